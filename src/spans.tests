@@ -1,0 +1,51 @@
+import random
+
+// Enough addresses to split leaves, and few enough that extents often meet.
+const address_count = 1500
+
+fn random_extent(edit rng: random.Rng) -> Extent {
+  first = u64(rng.below(address_count))
+  Extent { first, last: first + u64(rng.below(if rng.chance(0.02) { 200 } else { 3 })) }
+}
+
+fn highest_overlap(model: [Span<Int>], extent: Extent) -> Span<Int>? {
+  model
+    .filter(span => span.extent.first <= extent.last and extent.first <= span.extent.last)
+    .max_by(span => span.extent.first)
+}
+
+test "agrees with a plain list as it fills and empties" (seed: u8) {
+  var rng = random.new(u64(seed)), spans = Spans<Int>.new(), model = List<Span<Int>>()
+  for turn in 0..1500 {
+    extent = random_extent(edit rng)
+    obstacle = highest_overlap(model, extent)
+    expect spans.overlapping(extent) == obstacle
+    if rng.chance(if turn < 700 { 0.9 } else { 0.15 }) {
+      expect spans.add(extent, turn) == obstacle
+      if obstacle is none { model.push(Span { extent, value: turn }) }
+    } else {
+      address = if rng.chance(0.8) and rng.choice(model) is some(span) {
+        span.extent.first
+      } else {
+        extent.first
+      }
+
+      expect spans.remove(address) == model.first_where(span => span.extent.first == address)
+      model.retain(span => span.extent.first != address)
+    }
+
+    expect spans.size == model.size
+  }
+}
+
+test "visits the overlapping spans from the highest down, at both ends of memory" {
+  top = u64.max_value()
+  var spans = Spans<u64>.new(), seen = List<u64>()
+  for address in [u64(0), 7, top] { _ = spans.add(Extent.of_byte(address), address) }
+  spans.each_overlapping(Extent { first: 0, last: top }, span => {
+    seen.push(span.value)
+    true
+  })
+
+  expect seen == [top, 7, 0]
+}
