@@ -1,0 +1,30 @@
+// The mended history, as a sequence of entries.
+import ./event { Action }
+
+// A line of a log. Threads count from 0, in the order that the logs were named, and lines from 1.
+pub data Source { thread: Size, line: Size }
+
+// Why a recorded event can't be replayed. Each source is the other line that's involved.
+pub type Contradiction =
+  | overlaps(Source)        // It allocates memory that this line's block still has.
+  | inside(Source)          // It frees the middle of this line's block.
+  | already_freed(Source)   // It frees memory that this line freed.
+  | left_out_with(Source)   // It frees this line's block, which was left out.
+  | never_allocated
+
+pub type Status =
+  | recorded
+  | delayed                 // It comes after an event that the corrected clocks put later.
+  | invented(needed_by: Source)
+  | left_out(Contradiction)
+
+// An invented entry's source is its gap's line.
+pub data Entry {
+  time: Int,
+  source: Source,
+  action: Action,
+  status: Status,
+  is_backdated: Bool = false,  // Its log's clock stepped back at this line.
+}
+
+pub fn Entry.is_invented(self) -> Bool { @status is :invented(_) }
