@@ -101,3 +101,39 @@ fn Spans.merge_with_neighbor<V: Plain>(edit self, leaf: Int) {
   moved = @leaves.remove(upper)
   @leaves[upper - 1].append(moved)
 }
+
+// Returns the value of the span that starts at exactly `address`.
+pub fn Spans.value_at<V: Plain>(self, address: u64) -> edit V? {
+  Place { leaf, index } = @place_after(address)
+  if index == 0 or @leaves[leaf][index - 1].extent.first != address { return none }
+  @leaves[leaf][index - 1].value
+}
+
+// Adds a span, and cuts whatever it overlaps out of the others.
+pub fn Spans.overwrite<V: Plain>(edit self, extent: Extent, value: V) {
+  while @add(extent, value) is some(covered) {
+    Extent { first, last } = covered.extent
+    if covered.extent == extent {
+      edit old_value = @value_at(first) else panic("the span was just found")
+      old_value = value
+      return
+    }
+
+    _ = @remove(first)
+    if first < extent.first { _ = @add(Extent { first, last: extent.first - 1 }, covered.value) }
+    if last > extent.last { _ = @add(Extent { first: extent.last + 1, last }, covered.value) }
+  }
+}
+
+pub fn Spans.filter<V: Plain>(self, keeps: fn(V) -> Bool) -> Spans<V> {
+  var kept = Spans<V>.new()
+  for leaf in @leaves {
+    for span in leaf {
+      if not keeps(span.value) { continue }
+      end = kept.leaves.size - 1
+      kept.insert(Place { leaf: end, index: kept.leaves[end].size }, span)
+    }
+  }
+
+  kept
+}

@@ -49,3 +49,20 @@ test "visits the overlapping spans from the highest down, at both ends of memory
 
   expect seen == [top, 7, 0]
 }
+
+test "overwriting and filtering agree with a value for each byte" (seed: u8) {
+  var rng = random.new(u64(seed)), spans = Spans<Int>.new()
+  var bytes = List<Int?>.filled(address_count + 200, none)
+  for turn in 0..400 {
+    extent = random_extent(edit rng)
+    spans.overwrite(extent, turn)
+    bytes[Int(extent.first)..=Int(extent.last)].fill(turn)
+  }
+
+  odd = spans.filter(turn => turn % 2 == 1)
+  for address, turn in bytes {
+    byte = Extent.of_byte(u64(address))
+    expect spans.overlapping(byte)?.value == turn
+    expect odd.overlapping(byte)?.value == if turn is some(n) and n % 2 == 1 { turn } else { none }
+  }
+}
