@@ -6,15 +6,15 @@ pub data Source { thread: Size, line: Size }
 
 // Why a recorded event can't be replayed. Each source is the other line that's involved.
 pub type Contradiction =
-  | overlaps(Source)        // It allocates memory that this line's block still has.
-  | inside(Source)          // It frees the middle of this line's block.
-  | already_freed(Source)   // It frees memory that this line freed.
-  | left_out_with(Source)   // It frees this line's block, which was left out.
+  | overlaps(Source)       // It allocates memory that this line's block still has.
+  | inside(Source)         // It frees the middle of this line's block.
+  | already_freed(Source)  // It frees memory that this line freed.
+  | left_out_with(Source)  // It frees this line's block, which was left out.
   | never_allocated
 
 pub type Status =
   | recorded
-  | delayed                 // It comes after an event that the corrected clocks put later.
+  | delayed  // It comes after an event that the corrected clocks put later.
   | invented(needed_by: Source)
   | left_out(Contradiction)
 

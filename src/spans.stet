@@ -120,8 +120,13 @@ pub fn Spans.overwrite<V: Plain>(edit self, extent: Extent, value: V) {
     }
 
     _ = @remove(first)
-    if first < extent.first { _ = @add(Extent { first, last: extent.first - 1 }, covered.value) }
-    if last > extent.last { _ = @add(Extent { first: extent.last + 1, last }, covered.value) }
+    if first < extent.first {
+      _ = @add(Extent { first, last: extent.first - 1 }, covered.value)
+    }
+
+    if last > extent.last {
+      _ = @add(Extent { first: extent.last + 1, last }, covered.value)
+    }
   }
 }
 

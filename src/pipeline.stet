@@ -1,0 +1,32 @@
+// Passes the logs through each stage, a batch at a time.
+import ./history { Entry }
+import ./mend { Mender }
+import ./report { Report, Totals }
+import ./window { Window }
+
+// `next_chunk` returns the next bytes of a thread's log. `emit` is given the next bytes of the
+// trace and of the doubts.
+pub fn run<E>(
+  names: [Text],
+  window_size: Size,
+  next_chunk: fn(Size) -> List<u8>? fails E,
+  emit: fn([u8], [u8]) fails E,
+) -> Totals {
+  var window = Window.new(names.size, window_size)
+  var mender = Mender.new(window_size), report = Report.new(names)
+  loop {
+    window.fill(next_chunk)
+    is_last = window.has_read_everything()
+    mender.add(next_batch(edit window))
+    for entry in mender.release(is_last) { report.add(entry) }
+    emit(report.trace, report.doubts)
+    report.clear()
+    if is_last { return report.totals }
+  }
+}
+
+fn next_batch(edit window: Window) -> List<Entry> {
+  batch = window.merged()
+  window.drop(batch)
+  batch
+}
