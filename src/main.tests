@@ -37,6 +37,29 @@ test "lists each contradiction with its source lines" with scenarios {
   })
 }
 
+test "marks what it invents, and lists it" with scenarios {
+  with_logs("10 alloc 1 8\n30 alloc 1 8\n40 free 32", "15 alloc 16 8\ngap 5\n20 free 16", () => {
+    expect run_command("a b") == CommandResult {
+      stdout: """
+        {header}10 1:1 alloc 0x1 8
+        15 2:1 alloc 0x10 8
+        20 2:2 free 0x1 invented
+        20 2:2 alloc 0x20 1 invented
+        20 2:3 free 0x10
+        30 1:2 alloc 0x1 8
+        40 1:3 free 0x20
+
+        """,
+      stderr: """
+        b:2: invented: free 0x1 is needed before a:2
+        b:2: invented: alloc 0x20 1 is needed before a:3, and its true size is unknown
+        heapmend: 5 kept (0 delayed), 2 invented, 0 left out
+
+        """,
+    }
+  })
+}
+
 test "a clock that steps back is a doubt, and its log keeps its order" with scenarios {
   with_logs("10 alloc 1 1\n5 free 1", "", () => {
     result = run_command("a b")

@@ -1,5 +1,7 @@
-// Takes events in their final order, and settles each one that still doesn't fit the heap.
+// Takes events in their final order, and settles each one that still doesn't fit the heap. It
+// invents what's missing if a gap has room for it, and otherwise leaves the event out.
 import ./event { Block, Extent }
+import ./gaps { Gaps, Invention, Need, Seat }
 import ./history { Contradiction, Entry, Source }
 import ./spans { Span, Spans }
 
@@ -14,6 +16,7 @@ pub type Mender {
   window: Size,
   memory: Spans<Use>,
   size_after_sweep: Int = 0,
+  gaps: Gaps,
 
   // The allocations that were left out, by address, so that their frees can go with them.
   left_out: Map<u64, Source> = Map(),
@@ -25,14 +28,20 @@ pub type Mender {
 }
 
 // It holds back at least the last `window` entries.
-pub fn Mender.new(window: Size) -> Mender { Mender { window, memory: Spans<Use>.new() } }
+pub fn Mender.new(thread_count: Size, window: Size) -> Mender {
+  Mender { window, memory: Spans<Use>.new(), gaps: Gaps.new(thread_count) }
+}
 
 pub fn Mender.add(edit self, take batch: List<Entry>) {
   for edit entry in batch {
+    @gaps.close(entry.source.thread, @position)
     contradiction = match entry.action {
       :alloc(block) => @allocate(block, entry.source)
       :free(address) => @free(address, entry.source)
-      :gap(_) => none
+      :gap(lost) => {
+        @gaps.open(entry.source, lost, @position + 1)
+        none
+      }
     }
 
     if contradiction is some(reason) { entry.status = :left_out(reason) }
@@ -43,15 +52,9 @@ pub fn Mender.add(edit self, take batch: List<Entry>) {
 }
 
 fn Mender.allocate(edit self, block: Block, source: Source) -> Contradiction? {
-  var obstacle: Source? = none
-  @memory.each_overlapping(block.extent(), span => {
-    if span.value.is_live { obstacle = span.value.source }
-    obstacle is none
-  })
-
-  if obstacle is some(other) {
+  if @free_obstacles(block.extent(), source) is some(obstacle) {
     @left_out[block.address] = source
-    return :overlaps(other)
+    return :overlaps(obstacle)
   }
 
   if not @left_out.is_empty() { @left_out.swap_remove(block.address) }
@@ -59,14 +62,69 @@ fn Mender.allocate(edit self, block: Block, source: Source) -> Contradiction? {
   none
 }
 
+// Invents a free for every live block in `extent`. If one of them has no gap, this invents nothing,
+// and returns that block's source.
+fn Mender.free_obstacles(edit self, extent: Extent, needed_by: Source) -> Source? {
+  var seats = List<(Span<Use>, Seat)>(), stuck: Source? = none
+  @memory.each_overlapping(extent, span => {
+    if not span.value.is_live { return true }
+    if @gaps.reserve(need_to_free(span.value, @position)) is some(seat) {
+      seats.push((span, seat))
+    } else {
+      stuck = span.value.source
+    }
+
+    stuck is none
+  })
+
+  for (span, seat) in seats {
+    if stuck is none { @invent_free(span, seat, needed_by) } else { @gaps.cancel(seat) }
+  }
+
+  stuck
+}
+
+fn need_to_free(block: Use, latest: Int) -> Need {
+  Need { earliest: block.since, latest, likely_thread: block.source.thread }
+}
+
+fn Mender.invent_free(edit self, block: Span<Use>, seat: Seat, needed_by: Source) {
+  source = @gaps.fill(seat, :free(block.extent.first), needed_by, block.value.since)
+  @memory.overwrite(block.extent, Use { is_live: false, source, since: seat.position })
+}
+
 fn Mender.free(edit self, address: u64, source: Source) -> Contradiction? {
+  freed = Use { is_live: false, source, since: @position + 1 }
   if edit @memory.value_at(address) is some(block) and block.is_live {
-    block = Use { is_live: false, source, since: @position + 1 }
+    block = freed
     return none
   }
 
   if @left_out.swap_remove(address) is some(other) { return :left_out_with(other) }
-  why_not_freeable(@memory.overlapping(Extent.of_byte(address)))
+  last_use = @memory.overlapping(Extent.of_byte(address))
+  if not @invent_block(address, last_use, source) { return why_not_freeable(last_use) }
+  @memory.overwrite(Extent.of_byte(address), freed)
+  none
+}
+
+// Invents the allocation that a free needs, in a gap after that memory's last use. Nothing says how
+// large it was, so it gets one byte, which assumes the least.
+fn Mender.invent_block(edit self, address: u64, last_use: Span<Use>?, needed_by: Source) -> Bool {
+  var earliest = last_use?.value.since else 0
+  need = Need { earliest, latest: @position, likely_thread: needed_by.thread }
+  seat = @gaps.reserve(need) else return false
+  if last_use is some(around) and around.value.is_live {
+    seat_for_free = @gaps.reserve(need_to_free(around.value, seat.position)) else {
+      @gaps.cancel(seat)
+      return false
+    }
+
+    @invent_free(around, seat_for_free, needed_by)
+    earliest = seat_for_free.position
+  }
+
+  _ = @gaps.fill(seat, :alloc(Block { address, size: 1 }), needed_by, earliest)
+  true
 }
 
 fn why_not_freeable(last_use: Span<Use>?) -> Contradiction {
@@ -76,6 +134,7 @@ fn why_not_freeable(last_use: Span<Use>?) -> Contradiction {
 
 // Returns the entries that have left the window, or all of them if no more are coming.
 pub fn Mender.release(edit self, is_finished: Bool) -> List<Entry> {
+  start = @released
   var entries = List<Entry>()
   while @held.first() is some(oldest)
       and (is_finished or @position - @released - oldest.size >= @window) {
@@ -85,7 +144,23 @@ pub fn Mender.release(edit self, is_finished: Bool) -> List<Entry> {
   }
 
   @forget_old_frees()
-  entries
+  with_inventions(entries, start, @gaps.release(@released))
+}
+
+// `start` is the position of the first entry.
+fn with_inventions(take entries: List<Entry>, start: Int, inventions: [Invention]) -> List<Entry> {
+  if inventions.is_empty() { return entries }
+  var merged = List<Entry>(), done = 0
+  merged.reserve(entries.size + inventions.size)
+  for Invention { action, needed_by, gap_line, position, .. } in inventions {
+    merged.extend(entries[done..position - start])
+    done = position - start
+    time = entries[done].time
+    merged.push(Entry { time, source: gap_line, action, status: :invented(needed_by) })
+  }
+
+  merged.extend(entries[done..])
+  merged
 }
 
 // A program that never reuses an address would otherwise make the map grow with its log.

@@ -1,4 +1,5 @@
-import ./event
+import ./audit { Audit }
+import ./event { Action }
 import ./history { Status }
 
 // Each line is a thread's number and then a line of its log. Its index is its line number.
@@ -17,7 +18,7 @@ fn entries_of(lines: [Str]) -> List<Entry> {
 fn at(thread: Size, line: Size) -> Source { Source { thread, line } }
 
 fn mended(lines: [Str], window: Size = 100) -> List<Entry> {
-  var mender = Mender.new(window), entries = List<Entry>()
+  var mender = Mender.new(3, window), entries = List<Entry>()
   for entry in entries_of(lines) {
     mender.add([entry])
     entries.append(mender.release(false))
@@ -46,10 +47,77 @@ test "a free that has no block says what was there" {
 }
 
 test "memory that's never reused is forgotten" {
-  var mender = Mender.new(8)
+  var mender = Mender.new(3, 8)
   for address in 0..1000 {
     mender.add(entries_of(["0 0 alloc {address} 1", "0 0 free {address}"]))
     _ = mender.release(false)
     expect mender.memory.size <= 20 and mender.held.size <= 5
   }
+}
+
+// Each invented entry, as its index in the history, its gap's line and its action.
+fn inventions(lines: [Str], window: Size = 100) -> List<(Int, Int, Action)> {
+  var found = List<(Int, Int, Action)>()
+  for index, entry in mended(lines, window) {
+    if entry.is_invented() { found.push((index, entry.source.line, entry.action)) }
+  }
+
+  found
+}
+
+fn byte_at(address: u64) -> Action { :alloc(Block { address, size: 1 }) }
+
+test "a lost event is invented back in its gap" {
+  expect inventions(["0 0 alloc 16 8", "1 gap 1", "1 0 alloc 99 1", "0 0 alloc 20 8"])
+    == [(2, 1, :free(16))]
+  expect inventions(["1 gap", "1 0 alloc 99 1", "0 0 free 16"]) == [(1, 0, byte_at(16))]
+  expect inventions(["0 0 alloc 16 8", "1 gap 2", "0 0 free 20"])
+    == [(2, 1, :free(16)), (3, 1, byte_at(20))]
+}
+
+test "nothing is invented in a gap that ended too early, is full or has left the window" {
+  expect inventions(["1 gap", "1 0 alloc 16 8", "0 0 alloc 16 8"]) == []
+  expect inventions(["0 0 alloc 16 8", "1 gap", "1 0 free 16", "0 0 free 20"]) == []
+  expect inventions(["1 gap 0", "0 0 free 16"]) == []
+  expect inventions(["1 gap 1", "0 0 free 16", "0 0 free 32"]) == [(1, 0, byte_at(16))]
+  expect inventions(["1 gap", "1 0 alloc 1 1", "1 0 alloc 2 1", "0 0 free 16"], window: 1) == []
+}
+
+test "an event that can't be mended whole uses up no room" {
+  lines = [
+    "0 0 alloc 0 8", "0 0 alloc 8 8", "1 gap 1", "0 0 alloc 0 16", "0 0 free 4", "0 0 free 99",
+  ]
+  expect inventions(lines) == [(5, 2, byte_at(99))]
+}
+
+test "an invention moves to an older gap to make room" {
+  expect inventions([
+    "0 gap 1",
+    "0 0 alloc 16 8",
+    "0 gap 1",
+    "0 0 free 99",
+    "0 0 alloc 16 8",
+  ]) == [(1, 0, byte_at(99)), (4, 2, :free(16))]
+}
+
+table Call   | text: Str {
+  small_low  | "0 alloc 0 4"
+  small_high | "0 alloc 4 4"
+  large      | "0 alloc 0 8"
+  free_low   | "0 free 0"
+  free_high  | "0 free 4"
+  lose_one   | "gap 1"
+  lose_two   | "gap 2"
+  lose_some  | "gap"
+}
+
+test "any sequence passes the audit and keeps every line" (calls: List<(Bool, Call)>, window: u8) {
+  lines = calls.map(((is_second, call)) => "{Int(is_second)} {call.text}")
+  entries = mended(lines.map(line => line[..]), window % 8)
+  var audit = Audit.new(2)
+  for entry in entries {
+    expect audit.accepts(Entry { ..entry, source: at(entry.source.thread, entry.source.line + 1) })
+  }
+
+  expect entries.count(entry => not entry.is_invented()) == calls.size
 }

@@ -13,7 +13,7 @@ pub fn run<E>(
   emit: fn([u8], [u8]) fails E,
 ) -> Totals {
   var window = Window.new(names.size, window_size)
-  var mender = Mender.new(window_size), report = Report.new(names)
+  var mender = Mender.new(names.size, window_size), report = Report.new(names)
   loop {
     window.fill(next_chunk)
     is_last = window.has_read_everything()

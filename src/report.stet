@@ -49,7 +49,8 @@ pub fn Report.add(edit self, entry: Entry) {
     }
     :invented(needed_by) => {
       @totals.invented += 1
-      @doubt(entry, "invented", "is needed before {@place(needed_by)}")
+      caveat = if entry.action is :alloc(_) { ", and its true size is unknown" } else { "" }
+      @doubt(entry, "invented", "is needed before {@place(needed_by)}{caveat}")
     }
     :left_out(contradiction) => {
       @totals.left_out += 1
