@@ -1,0 +1,90 @@
+import ./rules { expect_rules_hold }
+import /test/service { Allocator, Service }
+
+// Mends the logs, and checks the rules on what comes out.
+fn mended(logs: [Text], window_size: Size = 100_000) -> Totals {
+  var trace = List<u8>(), doubts = List<u8>(), unread = logs.map(log => some(copy log.bytes))
+  names = List.filled_by(logs.size, thread => "{thread + 1}")
+  totals = run(
+    names,
+    window_size,
+    thread => unread[thread].take(),
+    (more_trace, more_doubts) => {
+      trace.extend(more_trace)
+      doubts.extend(more_doubts)
+    },
+  )
+
+  expect_rules_hold(logs, trace.utf8_lossy(), doubts.utf8_lossy())
+  totals
+}
+
+test "perfect logs are merged with no doubts" {
+  service = Service { allocator: each(Allocator.all), has_producers: each(false, true) }
+  expect mended(service.run(1).logs, each(16, 100_000)) == Totals { kept: service.events }
+}
+
+test "with true clocks, the gaps explain everything" {
+  service = Service {
+    allocator: each(Allocator.all),
+    has_producers: each(false, true),
+    gap_chance: 0.01,
+  }
+
+  run = service.run(u64(each(1..4)))
+  totals = mended(run.logs)
+  expect totals.left_out == 0 and 0 < totals.invented <= run.lost
+}
+
+test "each double free is one contradiction" {
+  run = Service { allocator: each(Allocator.all), double_free_chance: 0.02 }.run(1)
+  expect mended(run.logs).left_out == run.double_frees
+}
+
+test "the rules hold however bad the logs are" (allocator: Allocator, seed: u64, window: u8) {
+  service = Service {
+    events: 300,
+    blocks_per_thread: 4,
+    allocator,
+    skew: 5000,
+    jitter: 1000,
+    gap_chance: 0.05,
+    longest_gap: 4,
+    double_free_chance: 0.02,
+  }
+
+  _ = mended(service.run(seed).logs, Int(window) + 1)
+}
+
+table Call   | text: Str {
+  small_low  | "alloc 0 4"
+  small_high | "alloc 4 4"
+  large      | "alloc 0 8"
+  empty      | "alloc 4 0"
+  free_low   | "free 0"
+  free_high  | "free 4"
+}
+
+table Stamp | time: Int {
+  zero      | 0
+  early     | 10
+  late      | 20
+  far_off   | 1 << 61
+  very_last | (1 << 62) - 1
+}
+
+table Loss | line: Str {
+  nothing  | ""
+  one      | "gap 1\n"
+  unknown  | "gap\n"
+}
+
+test "the rules hold for logs that make no sense" (
+  lines: [List<(Loss, Stamp, Call)>; 3],
+  window: u8,
+) {
+  logs = lines.map(
+    log => log.map(((loss, stamp, call)) => "{loss.line}{stamp.time} {call.text}\n").join("")
+  )
+  _ = mended(logs, Int(window % 32) + 1)
+}
