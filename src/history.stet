@@ -14,7 +14,7 @@ pub type Contradiction =
 
 pub type Status =
   | recorded
-  | delayed  // It comes after an event that the corrected clocks put later.
+  | moved  // The heap's logic overruled its corrected clock.
   | invented(needed_by: Source)
   | left_out(Contradiction)
 
@@ -28,3 +28,8 @@ pub data Entry {
 }
 
 pub fn Entry.is_invented(self) -> Bool { @status is :invented(_) }
+
+pub fn Entry.move_to(edit self, time: Int) {
+  @time = time
+  @status = :moved
+}

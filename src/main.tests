@@ -12,7 +12,7 @@ test "merges logs that agree" with scenarios {
   with_logs("10 alloc 0x100 64\n30 alloc 0x120 8\n", "# b\n20 free 256\n", () => {
     expect run_command("a b --window {each(1, 2, 1000)}") == CommandResult {
       stdout: "{header}10 1:1 alloc 0x100 64\n20 2:2 free 0x100\n30 1:2 alloc 0x120 8\n",
-      stderr: "heapmend: 3 kept (0 delayed), 0 invented, 0 left out\n",
+      stderr: "heapmend: 3 kept (0 moved), 0 invented, 0 left out\n",
     }
   })
 }
@@ -22,7 +22,7 @@ test "lists each contradiction with its source lines" with scenarios {
   with_logs(a, "7 free 0x999", () => {
     expect run_command("a b -o trace -d doubts") == CommandResult {
       exit_code: 1,
-      stderr: "heapmend: 2 kept (0 delayed), 0 invented, 5 left out\n",
+      stderr: "heapmend: 2 kept (0 moved), 0 invented, 5 left out\n",
     }
 
     expect read_file("trace") == "{header}1 1:1 alloc 0x100 64\n5 1:5 free 0x100\n"
@@ -53,7 +53,7 @@ test "marks what it invents, and lists it" with scenarios {
       stderr: """
         b:2: invented: free 0x1 is needed before a:2
         b:2: invented: alloc 0x20 1 is needed before a:3, and its true size is unknown
-        heapmend: 5 kept (0 delayed), 2 invented, 0 left out
+        heapmend: 5 kept (0 moved), 2 invented, 0 left out
 
         """,
     }

@@ -1,6 +1,7 @@
 // Passes the logs through each stage, a batch at a time.
 import ./history { Entry }
 import ./mend { Mender }
+import ./order { Orderer }
 import ./report { Report, Totals }
 import ./window { Window }
 
@@ -12,12 +13,12 @@ pub fn run<E>(
   next_chunk: fn(Size) -> List<u8>? fails E,
   emit: fn([u8], [u8]) fails E,
 ) -> Totals {
-  var window = Window.new(names.size, window_size)
+  var window = Window.new(names.size, window_size), orderer = Orderer.new(names.size, window_size)
   var mender = Mender.new(names.size, window_size), report = Report.new(names)
   loop {
     window.fill(next_chunk)
     is_last = window.has_read_everything()
-    mender.add(next_batch(edit window))
+    mender.add(next_batch(edit window, edit orderer))
     for entry in mender.release(is_last) { report.add(entry) }
     emit(report.trace, report.doubts)
     report.clear()
@@ -25,8 +26,11 @@ pub fn run<E>(
   }
 }
 
-fn next_batch(edit window: Window) -> List<Entry> {
-  batch = window.merged()
+// Until the logs end, half of what's in view stays behind, so that each decision can look ahead.
+fn next_batch(edit window: Window, edit orderer: Orderer) -> List<Entry> {
+  in_view = window.merged()
+  count = if window.has_read_everything() { in_view.size } else { in_view.size.ceil_div(2) }
+  batch = orderer.order(in_view, count)
   window.drop(batch)
   batch
 }

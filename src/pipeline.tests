@@ -37,8 +37,45 @@ test "with true clocks, the gaps explain everything" {
 }
 
 test "each double free is one contradiction" {
-  run = Service { allocator: each(Allocator.all), double_free_chance: 0.02 }.run(1)
-  expect mended(run.logs).left_out == run.double_frees
+  frees_everything = each(true, false)
+  run = Service { allocator: each(Allocator.all), double_free_chance: 0.02, frees_everything }.run(
+    1
+  )
+  totals = mended(run.logs)
+
+  // Where another thread then takes that address for good, the second free could have been of its
+  // block, which is a possible history.
+  expect totals.left_out == run.double_frees
+    or (not frees_everything
+      and totals.left_out < run.double_frees <= totals.left_out + totals.moved)
+}
+
+test "stamps that are a little off leave no contradictions" {
+  service = Service {
+    allocator: each(Allocator.all),
+    has_producers: each(false, true),
+    jitter: 1000,
+  }
+
+  totals = mended(service.run(1).logs, each(1000, 100_000))
+  expect totals.left_out == 0 and totals.moved > 0
+}
+
+test "a coarse clock leaves no contradictions" {
+  expect mended(Service { allocator: each(Allocator.all), tick: 5000 }.run(1).logs).left_out == 0
+}
+
+test "a short true history is found whatever its clocks say" (allocator: Allocator, seed: u64) {
+  service = Service {
+    threads: 3,
+    events: 16,
+    blocks_per_thread: 1,
+    allocator,
+    skew: 3000,
+    jitter: 1000,
+  }
+
+  expect mended(service.run(seed).logs).left_out == 0
 }
 
 test "the rules hold however bad the logs are" (allocator: Allocator, seed: u64, window: u8) {

@@ -4,7 +4,7 @@ import ./audit { Audit }
 import ./event { Action }
 import ./history { Contradiction, Entry, Source }
 
-pub data Totals { kept: Int = 0, delayed: Int = 0, invented: Int = 0, left_out: Int = 0 }
+pub data Totals { kept: Int = 0, moved: Int = 0, invented: Int = 0, left_out: Int = 0 }
 
 // `trace` and `doubts` hold what has been added since the last `clear`.
 pub type Report {
@@ -42,10 +42,10 @@ pub fn Report.add(edit self, entry: Entry) {
 
   match entry.status {
     :recorded => @totals.kept += 1
-    :delayed => {
+    :moved => {
       @totals.kept += 1
-      @totals.delayed += 1
-      @doubt(entry, "delayed", "comes later than its clock says")
+      @totals.moved += 1
+      @doubt(entry, "moved", "is not where its clock puts it")
     }
     :invented(needed_by) => {
       @totals.invented += 1
@@ -96,7 +96,7 @@ fn write_ending(edit trace: List<u8>, entry: Entry) {
 
   match entry.status {
     :invented(_) => trace.extend(" invented\n")
-    :delayed => trace.extend(" delayed\n")
+    :moved => trace.extend(" moved\n")
     :recorded | :left_out(_) => trace.push('\n')
   }
 }
@@ -110,5 +110,5 @@ fn write_action(edit out: List<u8>, action: Action) {
 }
 
 pub fn Totals.summary(self) -> Text {
-  "{@kept} kept ({@delayed} delayed), {@invented} invented, {@left_out} left out"
+  "{@kept} kept ({@moved} moved), {@invented} invented, {@left_out} left out"
 }

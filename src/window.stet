@@ -52,17 +52,31 @@ pub fn Window.horizon(self) -> Int {
 
 pub fn Window.has_read_everything(self) -> Bool { @logs.all(log => log.is_ended) }
 
-// A log's next event, as it waits its turn.
-data Head { time: Int, thread: Size, index: Size }
+// A log's next event, as it waits its turn. A coarse clock gives a run of events the same time, and
+// they're taken to be spread evenly over its tick, so `fraction` is how far into its run this one
+// is.
+data Head { time: Int, fraction: F32, thread: Size, index: Size, run_start: Size, run_end: Size }
 
-fn is_before(a: Head, b: Head) -> Bool { (a.time, a.thread) < (b.time, b.thread) }
+fn is_before(a: Head, b: Head) -> Bool {
+  if a.time != b.time { return a.time < b.time }
+  a.fraction < b.fraction or (a.fraction == b.fraction and a.thread < b.thread)
+}
 
-fn Window.head(self, thread: Size, index: Size) -> Head? {
-  event = try @logs[thread].events.get(index)
+// Returns the head that comes after `previous` in a log, or its first.
+fn Window.head(self, thread: Size, previous: Head?) -> Head? {
+  events = @logs[thread].events[..]
+  index = if previous is some(head) { head.index + 1 } else { 0 }
+  event = try events.get(index)
+  var run_start = previous?.run_start else 0, run_end = previous?.run_end else 0
+  if index == run_end {
+    run_start = index
+    while events.get(run_end)?.time == event.time { run_end += 1 }
+  }
 
   // A gap opens as soon as it can: right after the event before it, or at the very start.
   time = if event.action is :gap(_) { Int.min_value() } else { event.time + @offsets[thread] }
-  Head { time, thread, index }
+  fraction = (F32(index - run_start) + 0.5) / F32(run_end - run_start)
+  Head { time, fraction, thread, index, run_start, run_end }
 }
 
 // Returns the events up to the horizon, in order of their corrected times.
@@ -71,15 +85,15 @@ pub fn Window.merged(self) -> List<Entry> {
   var heads = Heap<Head>(), entries = List<Entry>()
   entries.reserve(@logs.sum(log => log.events.size))
   for thread in 0..@logs.size {
-    if @head(thread, 0) is some(head) { heads.push(head, is_before) }
+    if @head(thread, none) is some(head) { heads.push(head, is_before) }
   }
 
   while heads.peek() is some(first) and first.time <= horizon {
-    Head { time, thread, index } = first
+    Head { time, thread, index, .. } = first
     Event { line, action, is_backdated, .. } = @logs[thread].events[index]
     source = Source { thread, line }
     entries.push(Entry { time, source, action, status: :recorded, is_backdated })
-    if @head(thread, index + 1) is some(next) {
+    if @head(thread, first) is some(next) {
       heads.replace_first(next, is_before)
     } else {
       heads.pop(is_before)

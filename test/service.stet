@@ -21,6 +21,7 @@ pub data Service {
   gap_chance: F64 = 0.0,
   longest_gap: Int = 20,
   double_free_chance: F64 = 0.0,
+  frees_everything: Bool = false,  // It ends with more events, which free the blocks that are left.
 }
 
 pub data Run { logs: List<Text>, skews: List<Int>, lost: Int = 0, double_frees: Int = 0 }
@@ -135,7 +136,15 @@ pub fn Service.run(self, seed: u64) -> Run {
     }
   }
 
-  for edit thread in threads { thread.end_gap() }
+  for edit thread in threads {
+    while @frees_everything and thread.blocks.pop() is some(block) {
+      now += rng.between(1, 199)
+      thread.record(self, edit rng, now, "free {address_of(block)}")
+    }
+
+    thread.end_gap()
+  }
+
   Run {
     logs: threads.map(thread => thread.log),
     skews: threads.map(thread => thread.skew),

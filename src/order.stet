@@ -1,0 +1,175 @@
+// Puts the events in an order that the heap allows, as close to the clocks' order as it can.
+//
+// It plays them by the clocks until one doesn't fit, and then looks for a repair. Whatever still
+// doesn't fit is passed on for the mender to settle, so a poor choice here can add doubts, but
+// can't break a rule.
+import ./history { Entry }
+import ./rehearsal { Evidence, Manner, Rehearsal }
+import ./repair { Limits, Rule, Trial, max_rewind, near }
+
+// How many entries are played past the end of a batch, so that a race across the cut is seen while
+// it can still be undone.
+const overshoot = 1024
+
+// The most that stamps are taken to be off, in entries, however bad they've been.
+const max_blur_reach = 4096
+
+// How many entries a gap may be stretched by, however good they've been.
+const min_stretch = 4
+
+// How many of an address's last uses are checked for a race that hid a loss.
+const max_suspects = 12
+
+// Each entry of the logs earns some work, so that searching can't take more than linear time.
+const work_per_entry = 32
+const max_saved_work = 4_000_000
+const max_work_per_repair = 50_000
+const min_work_per_repair = 500
+
+pub type Orderer {
+  window: Size,
+  pub readonly stage: Rehearsal,
+
+  // A running mean of how many entries out of place a stamp is, where no gap is likely to be to
+  // blame.
+  blur: F64 = 0.0,
+  saved_work: Int = max_saved_work,
+  time: Int = Int.min_value(),
+}
+
+pub fn Orderer.new(thread_count: Size, window: Size) -> Orderer {
+  Orderer { window, stage: Rehearsal.new(thread_count) }
+}
+
+// Returns the next `count` entries of the history. The rest of the batch is there to look ahead in.
+pub fn Orderer.order(edit self, take batch: List<Entry>, count: Size) -> List<Entry> {
+  require count <= batch.size
+
+  @saved_work = min(@saved_work, max_saved_work) + count * work_per_entry
+  end = min(count + overshoot, (count + batch.size) / 2)
+  @stage.load(batch)
+  for id in 0..end {
+    if not @stage.is_played(id) and not @stage.play(id) { @settle(id) }
+  }
+
+  @stage.rewind(count)
+  @stamped()
+}
+
+// Plays an entry that doesn't fit, in another order if there is one.
+fn Orderer.settle(edit self, id: Int) {
+  misfit = @stage.misfit(id)
+  cause = max(@stage.cause(misfit) else -@window, -@window)
+  has_gap = @stage.has_gap_since(cause)
+  otherwise = if has_gap { Manner.forced } else { Manner.skipped }
+  if @stage.spare_partner(misfit, id, @blur_reach()) is some(partner) {
+    // Moving an entry wrongly upsets its neighbors. So where a gap could explain the misfit, it's
+    // only moved as far as other stamps have been off.
+    reach = max(@blur_reach(), if has_gap { 0 } else { reach_on(partner.evidence) })
+    distance = partner.id - id
+    is_repaired = distance <= reach and @repair(id, Trial {}, reach, otherwise)
+    is_stamp_off = if has_gap {
+      partner.evidence is :only_use and distance <= near
+    } else {
+      is_repaired
+    }
+
+    if is_stamp_off {
+      @blur += (min(F64(distance), 4.0 * @blur + 8.0) - @blur) / 16.0
+    }
+
+    if is_repaired { return }
+  }
+
+  @blur *= 0.995
+  if has_gap or not (@stretch_gap(id, cause) or @blame_older_gap(id, cause)) {
+    _ = @stage.play(id, otherwise)
+  }
+}
+
+// How far a stamp can be off, to judge by the others.
+fn Orderer.blur_reach(self) -> Int { (8.0 * @blur).to_int_clamped(0, max_blur_reach) }
+
+// The stamps around a gap are no better than the others. This forces a misfit if a gap that just
+// missed it can end a little later, or start a little sooner.
+fn Orderer.stretch_gap(edit self, id: Int, cause: Int) -> Bool {
+  reach = max(@blur_reach(), min_stretch)
+  if @stage.last_gap_end() is some(end)
+      and end >= max(id - max_rewind, 0)
+      and cause >= 0
+      and cause - end <= reach {
+    if @force_after(id, Rule { first: cause, then: end }, id) { return true }
+  }
+
+  for next in id + 1..min(id + reach + 1, @stage.entries.size) {
+    if not @stage.opens_gap(next) or @stage.thread(next) == @stage.thread(id) { continue }
+    if @force_after(id, Rule { first: next, then: id }, id) { return true }
+  }
+
+  false
+}
+
+// A race can hide a loss: a free whose allocation was lost seems to fit, if the next allocation
+// there is stamped just before it. The misfit then shows up later, when the gap is past. This looks
+// back through the address's last uses for such a race, and reverses it.
+fn Orderer.blame_older_gap(edit self, id: Int, cause: Int) -> Bool {
+  var suspect = cause
+  for _ in 0..max_suspects {
+    if suspect < max(id - max_rewind, 0) { break }
+    for winner in @stage.races_lost(suspect, @blur_reach()) {
+      if @stage.is_alloc(winner) != @stage.is_alloc(suspect)
+          and @stage.has_gap_since(@stage.previous_use(winner) else -@window)
+          and @force_after(id, Rule { first: suspect, then: winner }, suspect) {
+        return true
+      }
+    }
+
+    suspect = @stage.previous_use(suspect) else break
+  }
+
+  false
+}
+
+// Plays `goal` in an order that keeps the rule, and in which `excused` is forced.
+fn Orderer.force_after(edit self, goal: Int, rule: Rule, excused: Int) -> Bool {
+  @repair(goal, Trial { rules: [rule], excused }, max(@blur_reach(), min_stretch), :forced)
+}
+
+fn Orderer.repair(edit self, goal: Int, first: Trial, reach: Int, otherwise: Manner) -> Bool {
+  work = min(min_work_per_repair + @saved_work / 16, max_work_per_repair)
+  limits = Limits { reach, blur: @blur_reach(), work, otherwise }
+  outcome = repair.repair(edit @stage, goal, first, limits)
+  @saved_work = max(@saved_work - outcome.work, 0)
+  outcome.is_repaired
+}
+
+table reach_on(evidence: Evidence) -> Int {
+  :only_use or :unpaired => 1 << 56
+  :last_use              => near
+}
+
+// Returns the entries that were played, with times that never go back. One that was pulled forward
+// takes the time of the earliest that it passed.
+fn Orderer.stamped(edit self) -> List<Entry> {
+  var ordered = @stage.moves.map(move => @stage.entries[move.id])
+  var next_time = Int.max_value()
+  for id, entry in @stage.entries {
+    if @stage.is_played(id) or entry.action is :gap(_) { continue }
+    next_time = entry.time
+    break
+  }
+
+  for edit entry in reverse ordered {
+    if entry.action is :gap(_) { continue }
+    if entry.time > next_time { entry.move_to(next_time) }
+    next_time = entry.time
+  }
+
+  for edit entry in ordered {
+    if entry.action is :gap(_) { continue }
+    if entry.time < @time { entry.move_to(@time) }
+    @time = entry.time
+  }
+
+  ordered
+}

@@ -1,0 +1,63 @@
+import ./event
+import ./history
+
+// Each line is a thread's number and a line of its log, and they're in order of their clocks.
+// Returns their indexes in the new order, with a star on those that were moved.
+fn ordered(lines: [Str]) -> Text {
+  batch = List.filled_by(lines.size, line => {
+    action = match event.parse("0 {lines[line][2..]}") catch _ { :gap(none) } {
+      :event(_, action) => action
+      else => :gap(none)
+    }
+
+    source = history.Source { thread: Int(lines[line][0] - '0'), line }
+    Entry { time: line, source, action, status: :recorded }
+  })
+
+  var orderer = Orderer.new(3, 1000)
+  entries = orderer.order(batch, lines.size)
+  entries
+    .map(entry => "{entry.source.line}{if entry.status is :moved { "*" } else { "" }}")
+    .join(" ")
+}
+
+test "a block is allocated before it's freed" {
+  expect ordered(["0 free 8", "1 alloc 99 1", "2 alloc 50 1", "1 alloc 8 8"]) == "1* 3* 0 2"
+}
+
+test "a block is freed before another overlaps it" {
+  expect ordered(["0 alloc 0 32", "1 alloc 16 32", "0 free 0"]) == "0 2* 1"
+}
+
+test "a race is reversed if its winner never lets go" {
+  expect ordered(["0 alloc 0 8", "1 alloc 4 8", "1 free 4"]) == "1* 2* 0"
+  expect ordered(["0 alloc 0 8", "1 free 0", "2 free 0", "2 alloc 0 8"]) == "0 2* 3* 1"
+}
+
+test "two threads that take two blocks in opposite orders don't deadlock" {
+  expect ordered([
+    "0 alloc 0 8",
+    "1 alloc 8 8",
+    "0 alloc 8 8",
+    "1 alloc 0 8",
+    "0 free 0",
+    "0 free 8",
+    "1 free 0",
+    "1 free 8",
+  ]) == "0 2* 4* 5* 1 3 6 7"
+}
+
+test "two blocks at one address change places if the larger is left in the way" {
+  expect ordered([
+    "0 alloc 0 8", "0 free 0", "0 free 0", "1 alloc 0 8", "2 alloc 0 32", "2 alloc 16 8",
+  ]) == "0 1 4* 2 3 5"
+}
+
+test "a double free doesn't take the next block that's allocated there" {
+  expect ordered(["0 alloc 0 8", "0 free 0", "0 free 0", "1 alloc 0 8", "1 free 0"]) == "0 1 2 3 4"
+}
+
+test "a gap that just misses a misfit is stretched" {
+  expect ordered(["0 alloc 0 8", "0 alloc 0 8", "1 alloc 99 1", "1 gap"]) == "0 2* 3 1"
+  expect ordered(["1 gap", "1 alloc 99 1", "0 alloc 0 8", "0 alloc 0 8"]) == "0 2* 1 3"
+}
