@@ -17,6 +17,19 @@ test "merges logs that agree" with scenarios {
   })
 }
 
+test "corrects a clock, and says so" with scenarios {
+  with_logs("1000 alloc 1 8\n1020 alloc 1 8", "5 free 1\n30 free 1", () => {
+    expect run_command("a b") == CommandResult {
+      stdout: "{header}1000 1:1 alloc 0x1 8\n1010 2:1 free 0x1\n1020 1:2 alloc 0x1 8\n1035 2:2 free 0x1\n",
+      stderr: """
+        b:1: clock: add 1005 to the times from here on
+        heapmend: 4 kept (0 moved), 0 invented, 0 left out
+
+        """,
+    }
+  })
+}
+
 test "lists each contradiction with its source lines" with scenarios {
   a = "1 alloc 0x100 64\n2 alloc 0x120 8\n3 free 0x120\n4 free 0x108\n5 free 0x100\n6 free 0x100"
   with_logs(a, "7 free 0x999", () => {

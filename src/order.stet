@@ -14,6 +14,9 @@ const overshoot = 1024
 // The most that stamps are taken to be off, in entries, however bad they've been.
 const max_blur_reach = 4096
 
+// The least that they're taken to be off, where the alternative is to report a contradiction.
+const least_blur = 16
+
 // How many entries a gap may be stretched by, however good they've been.
 const min_stretch = 4
 
@@ -41,13 +44,14 @@ pub fn Orderer.new(thread_count: Size, window: Size) -> Orderer {
   Orderer { window, stage: Rehearsal.new(thread_count) }
 }
 
+pub fn Orderer.load(edit self, take batch: List<Entry>) { @stage.load(batch) }
+
 // Returns the next `count` entries of the history. The rest of the batch is there to look ahead in.
-pub fn Orderer.order(edit self, take batch: List<Entry>, count: Size) -> List<Entry> {
-  require count <= batch.size
+pub fn Orderer.order(edit self, count: Size) -> List<Entry> {
+  require count <= @stage.entries.size
 
   @saved_work = min(@saved_work, max_saved_work) + count * work_per_entry
-  end = min(count + overshoot, (count + batch.size) / 2)
-  @stage.load(batch)
+  end = min(count + overshoot, (count + @stage.entries.size) / 2)
   for id in 0..end {
     if not @stage.is_played(id) and not @stage.play(id) { @settle(id) }
   }
@@ -62,12 +66,13 @@ fn Orderer.settle(edit self, id: Int) {
   cause = max(@stage.cause(misfit) else -@window, -@window)
   has_gap = @stage.has_gap_since(cause)
   otherwise = if has_gap { Manner.forced } else { Manner.skipped }
-  if @stage.spare_partner(misfit, id, @blur_reach()) is some(partner) {
+  blur = max(@blur_reach(), if has_gap { 0 } else { least_blur })
+  if @stage.spare_partner(misfit, id, blur) is some(partner) {
     // Moving an entry wrongly upsets its neighbors. So where a gap could explain the misfit, it's
     // only moved as far as other stamps have been off.
     reach = max(@blur_reach(), if has_gap { 0 } else { reach_on(partner.evidence) })
     distance = partner.id - id
-    is_repaired = distance <= reach and @repair(id, Trial {}, reach, otherwise)
+    is_repaired = distance <= reach and @repair(id, Trial {}, Limits { reach, blur, otherwise })
     is_stamp_off = if has_gap {
       partner.evidence is :only_use and distance <= near
     } else {
@@ -132,13 +137,18 @@ fn Orderer.blame_older_gap(edit self, id: Int, cause: Int) -> Bool {
 
 // Plays `goal` in an order that keeps the rule, and in which `excused` is forced.
 fn Orderer.force_after(edit self, goal: Int, rule: Rule, excused: Int) -> Bool {
-  @repair(goal, Trial { rules: [rule], excused }, max(@blur_reach(), min_stretch), :forced)
+  limits = Limits {
+    reach: max(@blur_reach(), min_stretch),
+    blur: @blur_reach(),
+    otherwise: :forced,
+  }
+
+  @repair(goal, Trial { rules: [rule], excused }, limits)
 }
 
-fn Orderer.repair(edit self, goal: Int, first: Trial, reach: Int, otherwise: Manner) -> Bool {
+fn Orderer.repair(edit self, goal: Int, first: Trial, limits: Limits) -> Bool {
   work = min(min_work_per_repair + @saved_work / 16, max_work_per_repair)
-  limits = Limits { reach, blur: @blur_reach(), work, otherwise }
-  outcome = repair.repair(edit @stage, goal, first, limits)
+  outcome = repair.repair(edit @stage, goal, first, limits, work)
   @saved_work = max(@saved_work - outcome.work, 0)
   outcome.is_repaired
 }

@@ -15,7 +15,8 @@ fn ordered(lines: [Str]) -> Text {
   })
 
   var orderer = Orderer.new(3, 1000)
-  entries = orderer.order(batch, lines.size)
+  orderer.load(batch)
+  entries = orderer.order(lines.size)
   entries
     .map(entry => "{entry.source.line}{if entry.status is :moved { "*" } else { "" }}")
     .join(" ")

@@ -58,7 +58,24 @@ test "stamps that are a little off leave no contradictions" {
   }
 
   totals = mended(service.run(1).logs, each(1000, 100_000))
-  expect totals.left_out == 0 and totals.moved > 0
+  expect totals.left_out == 0 and totals.kept == service.events
+}
+
+test "skewed clocks leave no contradictions, even if they drift or a thread starts late" {
+  service = Service {
+    events: 6000,
+    allocator: each(Allocator.all),
+    skew: 20_000,
+    drift: each(0, 1000),
+    has_latecomer: each(false, true),
+  }
+
+  expect mended(service.run(1).logs, 2000).left_out == 0
+}
+
+test "if blocks only pass one way, the clocks are corrected far enough to replay" {
+  service = Service { allocator: :fresh, has_producers: true, skew: each(5000, 1_000_000_000_000) }
+  expect mended(service.run(u64(each(1..5))).logs) == Totals { kept: service.events }
 }
 
 test "a coarse clock leaves no contradictions" {

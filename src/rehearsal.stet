@@ -71,6 +71,20 @@ pub fn Rehearsal.load(edit self, take entries: List<Entry>) {
   @entries = entries
 }
 
+// The share of a newly loaded batch that follows another of its kind at the same address.
+pub fn Rehearsal.clash_rate(self) -> F64 {
+  var clashes = 0
+  for group in 0..@by_address.count() {
+    uses = @by_address.group(group)
+    clashes += Int(not @is_alloc(uses[0]) and @live.value_at(@by_address.address(group)) is none)
+    for index in 1..uses.size {
+      clashes += Int(@is_alloc(uses[index - 1]) == @is_alloc(uses[index]))
+    }
+  }
+
+  F64(clashes) / F64(max(@entries.size, 1))
+}
+
 pub fn Rehearsal.thread(self, id: Int) -> Size { @entries[id].source.thread }
 
 pub fn Rehearsal.is_played(self, id: Int) -> Bool { @turns[id] != unplayed }

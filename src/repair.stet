@@ -31,9 +31,8 @@ pub data Trial {
 fn is_cheaper(a: Trial, b: Trial) -> Bool { a.cost < b.cost }
 
 pub data Limits {
-  reach: Int,  // How far an entry may move.
-  blur: Int,  // How far any stamp may be off.
-  work: Int,  // How many entries may be tried, though the first trial always runs to its end.
+  reach: Int,         // How far an entry may move.
+  blur: Int,          // How far any stamp may be off.
   otherwise: Manner,  // How to play an entry on the way that has no partner.
 }
 
@@ -55,11 +54,17 @@ type Search {
 pub data Outcome { is_repaired: Bool, work: Int }
 
 // `goal` is the first entry that hasn't been played. If this finds no way to play it that keeps the
-// first trial's rules, nothing changes.
-pub fn repair(edit stage: Rehearsal, goal: Int, first: Trial, limits: Limits) -> Outcome {
+// first trial's rules, nothing changes. It starts no more trials once it has done `max_work`.
+pub fn repair(
+  edit stage: Rehearsal,
+  goal: Int,
+  first: Trial,
+  limits: Limits,
+  max_work: Int,
+) -> Outcome {
   var search = Search { goal, limits, kept: stage.moves.size, floor: goal }
   search.to_try.push(first, is_cheaper)
-  while search.work <= limits.work and search.to_try.pop(is_cheaper) is some(trial) {
+  while search.work <= max_work and search.to_try.pop(is_cheaper) is some(trial) {
     if search.run(edit stage, trial) { return Outcome { is_repaired: true, work: search.work } }
 
     stage.rewind(search.kept)

@@ -62,6 +62,10 @@ pub fn Report.add(edit self, entry: Entry) {
   write_event(edit @trace, entry)
 }
 
+pub fn Report.add_offset(edit self, from: Source, offset: Int) {
+  @doubts.extend("{@place(from)}: clock: add {offset} to the times from here on\n")
+}
+
 fn Report.place(self, source: Source) -> Text { "{@names[source.thread]}:{source.line}" }
 
 fn Report.doubt(edit self, entry: Entry, kind: Str, reason: Str) {
