@@ -52,14 +52,22 @@ pub fn Mender.add(edit self, take batch: List<Entry>) {
 }
 
 fn Mender.allocate(edit self, block: Block, source: Source) -> Contradiction? {
-  if @free_obstacles(block.extent(), source) is some(obstacle) {
-    @left_out[block.address] = source
-    return :overlaps(obstacle)
+  allocated = Use { is_live: true, source, since: @position + 1 }
+  if not @memory.overwrite(block.extent(), allocated, use => not use.is_live) {
+    if @free_obstacles(block.extent(), source) is some(obstacle) {
+      @left_out[block.address] = source
+      return :overlaps(obstacle)
+    }
+
+    @record(block.extent(), allocated)
   }
 
   if not @left_out.is_empty() { @left_out.swap_remove(block.address) }
-  @memory.overwrite(block.extent(), Use { is_live: true, source, since: @position + 1 })
   none
+}
+
+fn Mender.record(edit self, extent: Extent, use: Use) {
+  _ = @memory.overwrite(extent, use, _ => true)
 }
 
 // Invents a free for every live block in `extent`. If one of them has no gap, this invents nothing,
@@ -90,7 +98,7 @@ fn need_to_free(block: Use, latest: Int) -> Need {
 
 fn Mender.invent_free(edit self, block: Span<Use>, seat: Seat, needed_by: Source) {
   source = @gaps.fill(seat, :free(block.extent.first), needed_by, block.value.since)
-  @memory.overwrite(block.extent, Use { is_live: false, source, since: seat.position })
+  @record(block.extent, Use { is_live: false, source, since: seat.position })
 }
 
 fn Mender.free(edit self, address: u64, source: Source) -> Contradiction? {
@@ -103,7 +111,7 @@ fn Mender.free(edit self, address: u64, source: Source) -> Contradiction? {
   if @left_out.swap_remove(address) is some(other) { return :left_out_with(other) }
   last_use = @memory.overlapping(Extent.of_byte(address))
   if not @invent_block(address, last_use, source) { return why_not_freeable(last_use) }
-  @memory.overwrite(Extent.of_byte(address), freed)
+  @record(Extent.of_byte(address), freed)
   none
 }
 

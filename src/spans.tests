@@ -55,8 +55,10 @@ test "overwriting and filtering agree with a value for each byte" (seed: u8) {
   var bytes = List<Int?>.filled(address_count + 200, none)
   for turn in 0..400 {
     extent = random_extent(edit rng)
-    spans.overwrite(extent, turn)
-    bytes[Int(extent.first)..=Int(extent.last)].fill(turn)
+    edit covered = bytes[Int(extent.first)..=Int(extent.last)]
+    yields = covered.all(byte => byte is not some(n) or n % 50 != 0)
+    expect spans.overwrite(extent, turn, n => n % 50 != 0) == yields
+    if yields { covered.fill(turn) }
   }
 
   odd = spans.filter(turn => turn % 2 == 1)
@@ -65,4 +67,28 @@ test "overwriting and filtering agree with a value for each byte" (seed: u8) {
     expect spans.overlapping(byte)?.value == turn
     expect odd.overlapping(byte)?.value == if turn is some(n) and n % 2 == 1 { turn } else { none }
   }
+}
+
+test "finds its neighbors across many shelves, as they fill and empty" {
+  count = 20_000
+  var rng = random.new(1), spans = Spans<Int>.new(), slots = List.filled_by(count, slot => slot)
+  order = each(0, 1, 2)
+  if order == 1 { slots.reverse() } else if order == 2 { rng.shuffle(edit slots) }
+  for slot in slots {
+    expect spans.add(Extent.of_byte(u64(slot * 4)), slot) is none
+  }
+
+  expect spans.shelves.size > 3
+
+  var is_present = List.filled(count, true)
+  for turn, slot in slots {
+    expect spans.remove(u64(slot * 4))?.value == slot
+    is_present[slot] = false
+    if turn % 40 != 0 { continue }
+    probe = rng.below(count)
+    below = Extent { first: 0, last: u64(probe * 4 + 1) }
+    expect spans.overlapping(below)?.value == is_present[..=probe].find_last(true)
+  }
+
+  expect spans.size == 0 and spans.shelves.size == 1
 }
