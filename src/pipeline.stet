@@ -1,43 +1,69 @@
 // Passes the logs through each stage, a batch at a time.
+import parallel
 import ./clocks { Clocks }
 import ./history { Entry, Source }
 import ./mend { Mender }
 import ./order { Orderer }
 import ./report { Report, Totals }
-import ./window { Window }
+import ./window { Offset, Window }
 
 // New offsets bring other events into view, which can give better ones.
 const max_estimates_per_batch = 4
 
 // The stages that decide the order.
-type Merger { window: Window, clocks: Clocks, orderer: Orderer }
+type Merger {
+  window: Window,
+  clocks: Clocks,
+  orderer: Orderer,
+  reported_offsets: List<Offset>,
+  estimates: Int = 0,  // How many times the offsets have changed since the last batch.
+}
 
-// `new_offsets` has the clocks that were corrected for this batch, each with its log's next line.
-data Batch { entries: List<Entry>, new_offsets: List<(Source, Int)>, is_last: Bool }
+data Batch {
+  entries: List<Entry> = [],
+  new_offsets: List<(Source, Offset)> = [],  // Each has the first line that it applies to.
+  is_last: Bool = false,
+}
 
-fn Merger.next_batch<E>(edit self, next_chunk: fn(Size) -> List<u8>? fails E) -> Batch {
-  old_offsets = copy @window.offsets
-  for estimates in 0..=max_estimates_per_batch {
-    @window.fill(next_chunk)
-    @orderer.load(@window.merged())
-    if estimates == max_estimates_per_batch { break }
-    if not @clocks.correct(edit @window, @orderer.stage.live, @orderer.stage.clash_rate()) { break }
+// The window has to be full. The batch is empty if the offsets changed, and it needs filling again.
+fn Merger.next_batch(edit self) -> Batch {
+  @orderer.load(@window.merged())
+  if @estimates < max_estimates_per_batch
+      and @clocks.correct(edit @window, @orderer.stage.live, @orderer.stage.clash_rate()) {
+    @estimates += 1
+    return Batch {}
   }
 
-  var new_offsets = List<(Source, Int)>()
-  for thread, offset in @window.offsets {
-    if offset != old_offsets[thread] and @window.logs[thread].events.first() is some(next) {
-      new_offsets.push((Source { thread, line: next.line }, offset))
-    }
-  }
+  @estimates = 0
+  @clocks.tick()
+  new_offsets = @unreported_offsets()
 
   // Until the logs end, half of what's in view stays behind, so that each decision can look ahead.
   is_last = @window.has_read_everything()
   in_view = @orderer.stage.entries.size
   entries = @orderer.order(if is_last { in_view } else { in_view.ceil_div(2) })
   @window.drop(entries)
-  @clocks.tick()
   Batch { entries, new_offsets, is_last }
+}
+
+fn Merger.unreported_offsets(edit self) -> List<(Source, Offset)> {
+  var changes = List<(Source, Offset)>()
+  for thread, offset in @window.offsets {
+    next = @window.logs[thread].events.first() else continue
+    if replace(edit @reported_offsets[thread], offset) != offset {
+      changes.push((Source { thread, line: next.line }, offset))
+    }
+  }
+
+  changes
+}
+
+fn write_batch(take batch: Batch, edit mender: Mender, edit report: Report) {
+  Batch { entries, new_offsets, is_last } = take batch
+  report.clear()
+  for (from, offset) in new_offsets { report.add_offset(from, offset) }
+  mender.add(entries)
+  for entry in mender.release(is_last) { report.add(entry) }
 }
 
 // `next_chunk` returns the next bytes of a thread's log. `emit` is given the next bytes of the
@@ -52,16 +78,25 @@ pub fn run<E>(
     window: Window.new(names.size, window_size),
     clocks: Clocks.new(),
     orderer: Orderer.new(names.size, window_size),
+    reported_offsets: List.filled(names.size, 0),
   }
 
-  var mender = Mender.new(names.size, window_size), report = Report.new(names)
-  loop {
-    Batch { entries, new_offsets, is_last } = merger.next_batch(next_chunk)
-    for (from, offset) in new_offsets { report.add_offset(from, offset) }
-    mender.add(entries)
-    for entry in mender.release(is_last) { report.add(entry) }
+  var mender = Mender.new(names.size, window_size), report = Report.new(names), batch = Batch {}
+  emit(report.trace, report.doubts)
+  while not batch.is_last {
+    merger.window.fill(next_chunk)
+
+    // One core orders the next batch while another mends and writes this one.
+    (next, _) = parallel.both_complete(
+      () => merger.next_batch(),
+      () => write_batch(replace(edit batch, Batch {}), edit mender, edit report),
+    )
+
+    batch = next
     emit(report.trace, report.doubts)
-    report.clear()
-    if is_last { return report.totals }
   }
+
+  write_batch(batch, edit mender, edit report)
+  emit(report.trace, report.doubts)
+  report.totals
 }

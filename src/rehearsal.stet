@@ -36,6 +36,7 @@ pub type Rehearsal {
   pub readonly heads: List<Int>,  // Each thread's next id, or the batch's size if it has none.
   turns: List<Int> = [],          // Each entry's index in `moves`, or `unplayed`.
   next_in_thread: List<Int> = [],
+  allocates: List<Bool> = [],  // This is asked of entries all over the batch, so it's kept compact.
   by_address: Groups,
   changes: List<Change> = [],
   gap_ends: List<Int> = [],  // The played entries that ended a gap.
@@ -68,6 +69,7 @@ pub fn Rehearsal.load(edit self, take entries: List<Entry>) {
   }
 
   @by_address = Groups.of(entries.size, id => entries[id].action.address())
+  @allocates = entries.map(entry => entry.action is :alloc(_))
   @entries = entries
 }
 
@@ -179,7 +181,7 @@ fn Rehearsal.obstacle(self, id: Int) -> Span<Int>? {
   if @entries[id].action == :free(block.extent.first) { none } else { block }
 }
 
-pub fn Rehearsal.is_alloc(self, id: Int) -> Bool { @entries[id].action is :alloc(_) }
+pub fn Rehearsal.is_alloc(self, id: Int) -> Bool { @allocates[id] }
 
 // An entry that doesn't fit the heap. It needs an event of the other kind at `address`.
 pub data Misfit { id: Int, address: u64 }
