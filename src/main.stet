@@ -24,23 +24,25 @@ Options is cli.Cli {
 
 type Failure = bad_input(Text) | lost_output(Text)
 
-fn is_same(first: cli.File, second: cli.File) -> Bool {
-  first.text() == second.text() or io.is_same_file(first.path(), second.path())
-}
-
 // An output would overwrite a log or the other output, and a log can't be two threads'.
 fn refuse_repeated_files(options: Options) {
-  var files = copy options.logs
+  var files = copy options.logs, seen = Set<(Int, Int)>()
   if options.out is some(file) { files.push(file) }
   if options.doubts is some(file) { files.push(file) }
-  for index, file in files {
-    is_repeated = files[..index].any(other => is_same(file, other)) catch e {
-      fail Failure.bad_input("{e}")
-    }
+  for file in files {
+    stat = io.stat(file.path()) else continue
+    if stat.kind is :file and not seen.add((stat.device, stat.inode)) { fail named_twice(file) }
+  }
 
-    if is_repeated { fail Failure.bad_input("{file.text()} is named twice") }
+  // The outputs may not exist yet.
+  if options.out is some(out) and options.doubts is some(doubts) and not io.exists(out.path()) {
+    if io.is_within(out.path(), doubts.path()) and io.is_within(doubts.path(), out.path()) {
+      fail named_twice(doubts)
+    }
   }
 }
+
+fn named_twice(file: cli.File) -> Failure { :bad_input("{file.text()} is named twice") }
 
 fn write_stderr(bytes: [u8]) {
   if Stderr.write(bytes) is :failed(_) { fail Failure.lost_output("can't write to standard error") }
@@ -64,7 +66,7 @@ fn mend_logs(options: Options, emit: fn([u8], [u8]) fails Failure | io.Error) ->
 }
 
 fn run(options: Options) -> Totals {
-  refuse_repeated_files(options)
+  refuse_repeated_files(options) catch io.Error(e) { fail Failure.bad_input("{e}") }
   var totals = Totals {}
   io.save_or_print(options.out?.path(), add_trace => {
     if options.doubts is some(file) {

@@ -100,7 +100,8 @@ test "bad input is refused, and leaves the outputs as they were" with scenarios 
 
 test "no file can be named twice" with scenarios {
   with_logs("", "", () => {
-    result = run_command(each("a a", "a -o ./a", "a b -d b", "a -o new -d new"))
+    result =
+      run_command(each("a a", "a -o ./a", "a b -d b", "a -o new -d new", "a -o new -d ./new"))
     expect result.exit_code == 2 and result.stderr.ends_with(" is named twice\n")
   })
 }

@@ -27,7 +27,6 @@ const max_suspects = 12
 const work_per_entry = 32
 const max_saved_work = 4_000_000
 const max_work_per_repair = 50_000
-const min_work_per_repair = 500
 
 pub type Orderer {
   window: Size,
@@ -137,6 +136,7 @@ fn Orderer.blame_older_gap(edit self, id: Int, cause: Int) -> Bool {
 
 // Plays `goal` in an order that keeps the rule, and in which `excused` is forced.
 fn Orderer.force_after(edit self, goal: Int, rule: Rule, excused: Int) -> Bool {
+  if @saved_work < max_rewind { return false }
   limits = Limits {
     reach: max(@blur_reach(), min_stretch),
     blur: @blur_reach(),
@@ -147,7 +147,7 @@ fn Orderer.force_after(edit self, goal: Int, rule: Rule, excused: Int) -> Bool {
 }
 
 fn Orderer.repair(edit self, goal: Int, first: Trial, limits: Limits) -> Bool {
-  work = min(min_work_per_repair + @saved_work / 16, max_work_per_repair)
+  work = min(@saved_work / 16, max_work_per_repair)
   outcome = repair.repair(edit @stage, goal, first, limits, work)
   @saved_work = max(@saved_work - outcome.work, 0)
   outcome.is_repaired

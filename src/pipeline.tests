@@ -82,6 +82,10 @@ test "a coarse clock leaves no contradictions" {
   expect mended(Service { allocator: each(Allocator.all), tick: 5000 }.run(1).logs).left_out == 0
 }
 
+test "logs with no usable times are merged by the heap's logic alone" {
+  expect mended(["0 alloc 16 8\n".repeat(500), "0 free 16\n".repeat(500)], 64).left_out == 0
+}
+
 test "a short true history is found whatever its clocks say" (allocator: Allocator, seed: u64) {
   service = Service {
     threads: 3,

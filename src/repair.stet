@@ -11,7 +11,7 @@ const short_pull = 8
 const rule_cost = 4
 
 // Looking into a misfit takes about as long as playing this many entries.
-const misfit_work = 16
+const misfit_work = 48
 
 // How many entries apart two can be, and still pass for a race on weak evidence.
 pub const near = 64

@@ -34,7 +34,10 @@ fn Window.furthest_behind(self) -> Size? {
   var found: Size? = none
   for thread, log in @logs {
     if log.is_ended { continue }
-    if found is not some(other) or @reach(thread) < @reach(other) { found = thread }
+    if found is not some(other)
+        or (@reach(thread), log.events.size) < (@reach(other), @logs[other].events.size) {
+      found = thread
+    }
   }
 
   found
