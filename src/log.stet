@@ -17,6 +17,7 @@ pub type Log {
   thread: Size,
   lines: streams.LineReader,
   last_stamp: Time = 0,
+  previous_latest: Time = 0,
   pub readonly latest: Time = 0,
   pub readonly events: List<Event> = [],
   pub readonly is_ended: Bool = false,
@@ -46,14 +47,28 @@ fn Log.add_line(edit self) -> Int {
       return 0
     }
     :event(stamp, action) => {
-      @latest = max(@latest, stamp)
       is_backdated = stamp < @last_stamp
+      if is_backdated { @undo_spike(stamp) }
+      @previous_latest = replace(edit @latest, max(@latest, stamp))
       @events.push(Event { time: @latest, line: @lines.number, action, is_backdated })
       @last_stamp = stamp
     }
   }
 
   1
+}
+
+// One stamp far in the future would otherwise hold back the whole rest of its log. If the next
+// stamp carries on from the one before it, the odd one gets the next one's time.
+fn Log.undo_spike(edit self, next_stamp: Time) {
+  step = next_stamp - @previous_latest
+  if step < 0 or (@latest - next_stamp) / 4 <= step { return }
+  for edit earlier in reverse @events {
+    if earlier.time <= next_stamp { break }
+    earlier.time = next_stamp
+  }
+
+  @latest = next_stamp
 }
 
 // Gaps with no event between them cover the same time, so they become one.

@@ -34,6 +34,11 @@ test "a log keeps its order when its clock steps back" {
   expect window.merged().map(entry => entry.is_backdated) == [false, false, true, false]
 }
 
+test "one stamp far in the future doesn't hold back the rest of its log" {
+  window = filled(["10 free 1\n9000 free 1\ngap\n20 free 1\n40 free 1", "30 free 1"])
+  expect sources(window) == "0:1 0:2 0:3 0:4 1:1 0:5"
+}
+
 test "a gap opens right after the event before it, and gaps in a row are one" {
   window = filled(["1 free 1\n5 free 1", "gap 1\ngap 2\n3 free 1\ngap 1\ngap"])
   expect sources(window) == "1:1 0:1 1:3 1:4 0:2"
