@@ -4,7 +4,7 @@
 // doesn't fit is passed on for the mender to settle, so a poor choice here can add doubts, but
 // can't break a rule.
 import ./history { Entry }
-import ./rehearsal { Evidence, Manner, Rehearsal }
+import ./rehearsal { Evidence, Manner, Misfit, Rehearsal }
 import ./repair { Limits, Rule, Trial, max_rewind, near }
 
 // How many entries are played past the end of a batch, so that a race across the cut is seen while
@@ -68,8 +68,8 @@ fn Orderer.settle(edit self, id: Int) {
   blur = max(@blur_reach(), if has_gap { 0 } else { least_blur })
   if @stage.spare_partner(misfit, id, blur) is some(partner) {
     // Moving an entry wrongly upsets its neighbors. So where a gap could explain the misfit, it's
-    // only moved as far as other stamps have been off.
-    reach = max(@blur_reach(), if has_gap { 0 } else { reach_on(partner.evidence) })
+    // only moved past its neighbor, or as far as other stamps have been off.
+    reach = max(@blur_reach(), if has_gap { 1 } else { reach_on(partner.evidence) })
     distance = partner.id - id
     is_repaired = distance <= reach and @repair(id, Trial {}, Limits { reach, blur, otherwise })
     is_stamp_off = if has_gap {
@@ -86,9 +86,9 @@ fn Orderer.settle(edit self, id: Int) {
   }
 
   @blur *= 0.995
-  if has_gap or not (@stretch_gap(id, cause) or @blame_older_gap(id, cause)) {
-    _ = @stage.play(id, otherwise)
-  }
+  is_played = not has_gap
+    and (@stretch_gap(id, cause) or @blame_older_gap(id, cause) or @blame_later_gap(misfit))
+  if not is_played { _ = @stage.play(id, otherwise) }
 }
 
 // How far a stamp can be off, to judge by the others.
@@ -102,12 +102,12 @@ fn Orderer.stretch_gap(edit self, id: Int, cause: Int) -> Bool {
       and end >= max(id - max_rewind, 0)
       and cause >= 0
       and cause - end <= reach {
-    if @force_after(id, Rule { first: cause, then: end }, id) { return true }
+    if @repair_by(id, Rule { first: cause, then: end }, id) { return true }
   }
 
   for next in id + 1..min(id + reach + 1, @stage.entries.size) {
     if not @stage.opens_gap(next) or @stage.thread(next) == @stage.thread(id) { continue }
-    if @force_after(id, Rule { first: next, then: id }, id) { return true }
+    if @repair_by(id, Rule { first: next, then: id }, id) { return true }
   }
 
   false
@@ -123,7 +123,7 @@ fn Orderer.blame_older_gap(edit self, id: Int, cause: Int) -> Bool {
     for winner in @stage.races_lost(suspect, @blur_reach()) {
       if @stage.is_alloc(winner) != @stage.is_alloc(suspect)
           and @stage.has_gap_since(@stage.previous_use(winner) else -@window)
-          and @force_after(id, Rule { first: suspect, then: winner }, suspect) {
+          and @repair_by(id, Rule { first: suspect, then: winner }, suspect) {
         return true
       }
     }
@@ -134,8 +134,27 @@ fn Orderer.blame_older_gap(edit self, id: Int, cause: Int) -> Bool {
   false
 }
 
-// Plays `goal` in an order that keeps the rule, and in which `excused` is forced.
-fn Orderer.force_after(edit self, goal: Int, rule: Rule, excused: Int) -> Bool {
+// A loss can also hide a race: the uses after a misfit seem to pair up without it, because one of
+// them was lost. So it may take the partner beside it, if a gap opens in time for the use that it
+// robs.
+fn Orderer.blame_later_gap(edit self, misfit: Misfit) -> Bool {
+  [partner, robbed, ..] = @stage.uses_to_come(misfit, misfit.id) else return false
+  if partner - misfit.id > max(@blur_reach(), 1)
+      or @stage.is_alloc(partner) == @stage.is_alloc(misfit.id) {
+    return false
+  }
+
+  for next in partner..min(robbed, partner + max_rewind) {
+    if @stage.opens_gap(next) {
+      return @repair_by(misfit.id, Rule { first: partner, then: misfit.id }, none)
+    }
+  }
+
+  false
+}
+
+// Plays `goal` in an order that keeps the rule, and in which `excused` may be forced.
+fn Orderer.repair_by(edit self, goal: Int, rule: Rule, excused: Int?) -> Bool {
   if @saved_work < max_rewind { return false }
   limits = Limits {
     reach: max(@blur_reach(), min_stretch),

@@ -62,3 +62,12 @@ test "a gap that just misses a misfit is stretched" {
   expect ordered(["0 alloc 0 8", "0 alloc 0 8", "1 alloc 99 1", "1 gap"]) == "0 2* 3 1"
   expect ordered(["1 gap", "1 alloc 99 1", "0 alloc 0 8", "0 alloc 0 8"]) == "0 2* 1 3"
 }
+
+test "neighbors swap if that's all it takes, even where a gap could explain them" {
+  expect ordered(["2 gap", "0 alloc 0 8", "1 alloc 0 8", "0 free 0", "1 free 0"]) == "0 1 3* 2 4"
+}
+
+test "a misfit takes the partner beside it if a later gap can make up for that" {
+  lines = ["0 alloc 0 8", "1 alloc 0 8", "0 free 0", "2 alloc 91 1", "2 alloc 92 1", "2 alloc 93 1"]
+  expect ordered(lines + ["1 gap", "0 alloc 0 8"]) == "0 2* 1 3 4 5 6 7"
+}

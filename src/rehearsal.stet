@@ -213,7 +213,7 @@ pub fn Rehearsal.previous_use(self, id: Int) -> Int? {
 }
 
 // The next few entries at a misfit's address, apart from itself. All before `floor` are played.
-fn Rehearsal.uses_to_come(self, misfit: Misfit, floor: Int) -> List<Int> {
+pub fn Rehearsal.uses_to_come(self, misfit: Misfit, floor: Int) -> List<Int> {
   uses = @by_address.at(misfit.address)
   var found = List<Int>()
   for use in uses[uses.partition_point(use => use < floor)..] {

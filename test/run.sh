@@ -24,6 +24,17 @@ printf '# thread 1 a.log\n# thread 2 b.log\n1 1:1 alloc 0x10 8\n2 2:1 free 0x10\
 expect_exit 0 "$PROGRAM" a.log b.log
 diff expected out
 
+# A log may be a pipe, as when it's being decompressed.
+mkdir piped
+mkfifo piped/b.log
+cp a.log piped
+cat b.log > piped/b.log &
+(cd piped && "$PROGRAM" a.log b.log 2> /dev/null) | diff expected -
+wait
+
+expect_exit 0 "$PROGRAM" a.log b.log -o /dev/null -d /dev/null
+expect_exit 3 "$PROGRAM" a.log b.log -o /dev/full
+
 expect_exit 1 "$PROGRAM" b.log -o trace -d doubts
 expect_text doubts 'b.log:1: contradiction'
 
