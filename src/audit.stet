@@ -74,6 +74,14 @@ pub fn Audit.new(thread_count: Size) -> Audit {
 
 // Returns false if the entry breaks a rule, and then the audit is of no more use.
 pub fn Audit.accepts(edit self, entry: Entry) -> Bool {
+  claim if result {
+    @logs[entry.source.thread].passed == (old @logs)[entry.source.thread].passed + [entry]
+  }
+
+  claim every thread, log in @logs {
+    thread == entry.source.thread or log.passed == (old @logs)[thread].passed
+  }
+
   if not @logs[entry.source.thread].advance(entry) { return false }
   if entry.status is :left_out(_) or entry.action is :gap(_) { return true }
   if entry.time < @time { return false }

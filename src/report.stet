@@ -85,6 +85,8 @@ fn Report.explain(self, contradiction: Contradiction) -> Text {
 }
 
 fn write_event(edit trace: List<u8>, entry: Entry) {
+  claim if entry.is_invented() { trace.ends_with(" invented\n") }
+
   trace.extend_number(entry.time, 10)
   trace.push(' ')
   trace.extend_number(entry.source.thread + 1, 10)
@@ -92,12 +94,6 @@ fn write_event(edit trace: List<u8>, entry: Entry) {
   trace.extend_number(entry.source.line, 10)
   trace.push(' ')
   write_action(edit trace, entry.action)
-  write_ending(edit trace, entry)
-}
-
-fn write_ending(edit trace: List<u8>, entry: Entry) {
-  claim if entry.is_invented() { trace == old trace + " invented\n".bytes }
-
   match entry.status {
     :invented(_) => trace.extend(" invented\n")
     :moved => trace.extend(" moved\n")
