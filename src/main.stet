@@ -16,7 +16,7 @@ data Options {
 }
 
 type Logs = List<cli.File> where it.size > 0
-type WindowSize = Size where it > 0
+type WindowSize = Int where 1 <= it <= 1 << 56
 
 Options is cli.Cli {
   logs as "LOG", out as "-o --out FILE", doubts as "-d --doubts FILE"

@@ -17,9 +17,6 @@ const max_blur_reach = 4096
 // The least that they're taken to be off, where the alternative is to report a contradiction.
 const least_blur = 16
 
-// How many entries a gap may be stretched by, however good they've been.
-const min_stretch = 4
-
 // How many of an address's last uses are checked for a race that hid a loss.
 const max_suspects = 12
 
@@ -69,7 +66,7 @@ fn Orderer.settle(edit self, id: Int) {
   if @stage.spare_partner(misfit, id, blur) is some(partner) {
     // Moving an entry wrongly upsets its neighbors. So where a gap could explain the misfit, it's
     // only moved past its neighbor, or as far as other stamps have been off.
-    reach = max(@blur_reach(), if has_gap { 1 } else { reach_on(partner.evidence) })
+    reach = max(@likely_reach(), if has_gap { 0 } else { reach_on(partner.evidence) })
     distance = partner.id - id
     is_repaired = distance <= reach and @repair(id, Trial {}, Limits { reach, blur, otherwise })
     is_stamp_off = if has_gap {
@@ -94,10 +91,13 @@ fn Orderer.settle(edit self, id: Int) {
 // How far a stamp can be off, to judge by the others.
 fn Orderer.blur_reach(self) -> Int { (8.0 * @blur).to_int_clamped(0, max_blur_reach) }
 
+// Neighbors may be the wrong way round however good the stamps have been.
+fn Orderer.likely_reach(self) -> Int { max(@blur_reach(), 1) }
+
 // The stamps around a gap are no better than the others. This forces a misfit if a gap that just
 // missed it can end a little later, or start a little sooner.
 fn Orderer.stretch_gap(edit self, id: Int, cause: Int) -> Bool {
-  reach = max(@blur_reach(), min_stretch)
+  reach = @likely_reach()
   if @stage.last_gap_end() is some(end)
       and end >= max(id - max_rewind, 0)
       and cause >= 0
@@ -105,7 +105,8 @@ fn Orderer.stretch_gap(edit self, id: Int, cause: Int) -> Bool {
     if @repair_by(id, Rule { first: cause, then: end }, id) { return true }
   }
 
-  for next in id + 1..min(id + reach + 1, @stage.entries.size) {
+  // A gap's entry comes just after the event that's in reach.
+  for next in id + 1..min(id + reach + 2, @stage.entries.size) {
     if not @stage.opens_gap(next) or @stage.thread(next) == @stage.thread(id) { continue }
     if @repair_by(id, Rule { first: next, then: id }, id) { return true }
   }
@@ -139,7 +140,7 @@ fn Orderer.blame_older_gap(edit self, id: Int, cause: Int) -> Bool {
 // robs.
 fn Orderer.blame_later_gap(edit self, misfit: Misfit) -> Bool {
   [partner, robbed, ..] = @stage.uses_to_come(misfit, misfit.id) else return false
-  if partner - misfit.id > max(@blur_reach(), 1)
+  if partner - misfit.id > @likely_reach()
       or @stage.is_alloc(partner) == @stage.is_alloc(misfit.id) {
     return false
   }
@@ -156,11 +157,7 @@ fn Orderer.blame_later_gap(edit self, misfit: Misfit) -> Bool {
 // Plays `goal` in an order that keeps the rule, and in which `excused` may be forced.
 fn Orderer.repair_by(edit self, goal: Int, rule: Rule, excused: Int?) -> Bool {
   if @saved_work < max_rewind { return false }
-  limits = Limits {
-    reach: max(@blur_reach(), min_stretch),
-    blur: @blur_reach(),
-    otherwise: :forced,
-  }
+  limits = Limits { reach: @likely_reach(), blur: @blur_reach(), otherwise: :forced }
 
   @repair(goal, Trial { rules: [rule], excused }, limits)
 }

@@ -63,6 +63,10 @@ test "a gap that just misses a misfit is stretched" {
   expect ordered(["1 gap", "1 alloc 99 1", "0 alloc 0 8", "0 alloc 0 8"]) == "0 2* 1 3"
 }
 
+test "a gap that's further off than any stamp has been doesn't excuse a double free" {
+  expect ordered(["1 gap", "1 alloc 99 1", "0 alloc 0 8", "0 free 0", "0 free 0"]) == "0 1 2 3 4"
+}
+
 test "neighbors swap if that's all it takes, even where a gap could explain them" {
   expect ordered(["2 gap", "0 alloc 0 8", "1 alloc 0 8", "0 free 0", "1 free 0"]) == "0 1 3* 2 4"
 }
