@@ -1,4 +1,83 @@
 # heapmend
 
 Merges per-thread allocation logs, whose clocks disagree and which have lost events, into one
-history that replays.
+history that replays. It estimates each clock's offset, orders the events by the heap's own logic,
+invents what's missing where a log admits a gap, and lists everything that it had to infer.
+
+    stet build -o heapmend
+    ./heapmend example/main.log example/worker.log -o trace.txt -d doubts.txt
+
+Without `-o` the trace goes to standard output, and without `-d` the doubts go to standard error. It
+exits with 0 if every event was kept, 1 if there were contradictions (the trace is still whole, and
+replays), 2 for bad input and 3 if output was lost.
+
+## The logs
+Give it one file or pipe for each thread. Times are whole numbers below 2^62, in any one unit.
+Addresses and sizes have 64 bits, in decimal or `0x` hex, and `#` starts a comment.
+
+| Line | Meaning |
+|-|-|
+| `TIME alloc ADDRESS SIZE` | A block was allocated. Log a `realloc` as a free and then an allocation. |
+| `TIME free ADDRESS` | A block was freed. |
+| `gap COUNT` | At most COUNT events were lost between the lines above and below. |
+| `gap` | The same, with no count. Start with one if logging began after the program did. |
+
+## The trace and the doubts
+Each line of the trace is `TIME THREAD:LINE EVENT`, and then `invented` or `moved` if it was. An
+invented event has its gap's line. The example gives this trace:
+
+    # thread 1 example/main.log
+    # thread 2 example/worker.log
+    1000 1:2 alloc 0x1000 64
+    1050 2:2 free 0x1000
+    1100 1:3 alloc 0x1000 64
+    1150 2:3 free 0x1000
+    1200 1:4 alloc 0x2000 256
+    1350 2:4 free 0x2000 invented
+    1350 2:5 alloc 0x3000 16
+    1400 1:5 alloc 0x2080 32
+    1500 1:6 free 0x2080
+
+and these doubts:
+
+    example/worker.log:2: clock: add 1000 to the times from here on
+    example/worker.log:4: invented: free 0x2000 is needed before example/main.log:5
+    example/main.log:7: contradiction: free 0x2080 was already freed by example/main.log:6
+
+A contradiction's event is left out of the trace. The other kinds of doubt are `moved`, for an event
+that the heap's logic put somewhere else than its corrected clock did, and `backdated`, for a stamp
+that's earlier than the one above it.
+
+## The window
+It reads `--window` events ahead, 262,144 by default, and holds back at least as many so that it can
+still invent an event among them. With a small heap that takes 100 to 300 MB however long the logs
+are, and live blocks add about 150 bytes each. Ten million events take about 10 seconds on two cores.
+
+- Raise it if a block can outlive the window after its gap, since a gap that has left the window
+  explains nothing. Raise it too for hundreds of threads, so that each has enough events in view.
+- Lower it if a clock drifts by more than a few dozen events within one window.
+
+The search for an order is bounded, so a contradiction can be a false alarm. In simulated logs of a
+million events, skew alone gave none, and stamps that were off by up to 100 events gave at most 9.
+Where stamps were off by 5 events and events were lost too, there were 1 or 2 for each 100 lost.
+
+## What's proved, checked and tested
+**Checked on every run.** Each event passes an audit before it's written, and the program stops
+rather than write one that breaks a rule. That no event is written without it is proved.
+- It's proved that what the audit accepts keeps each thread's lines in order, has no line twice, and
+  has invented events only in a gap, and no more of them than the gap's count. It's also proved that
+  an invented event's line ends with its mark.
+- The audit also replays the heap, to check that no two live blocks overlap and that only live blocks
+  are freed. The map of blocks that it uses for that is only tested, against plain lists.
+
+**Also proved:** parsing a line can't panic, whatever is in it.
+
+**Only tested:** that the audit never has to stop a run, that every recorded event is either in the
+trace unchanged or listed as a contradiction, the clock offsets, and the choice of order and of gaps.
+The tests check the rules on the output's text, for simulated services, for logs that make no sense,
+and for two million events. Memory was measured by hand, on up to 20 million.
+
+## The code
+src/pipeline.stet runs the stages: `window` reads and merges the logs, `clocks` and `alignment`
+estimate offsets, `order`, `repair` and `rehearsal` settle the order, `mend` and `gaps` invent events
+or leave them out, and `report` writes what `audit` accepts.

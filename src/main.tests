@@ -8,6 +8,23 @@ fn with_logs(a: Str, b: Str, scene: fn()) {
 
 const header = "# thread 1 a\n# thread 2 b\n"
 
+const main_log: [u8] = embed "../example/main.log"
+const worker_log: [u8] = embed "../example/worker.log"
+
+test "the README's example" with scenarios {
+  with_logs(main_log.utf8_lossy(), worker_log.utf8_lossy(), () => {
+    result = run_command("a b")
+    expect result.exit_code == 1 and result.stdout.contains("\n1350 2:4 free 0x2000 invented\n")
+    expect result.stderr == """
+      b:2: clock: add 1000 to the times from here on
+      b:4: invented: free 0x2000 is needed before a:5
+      a:7: contradiction: free 0x2080 was already freed by a:6
+      heapmend: 8 kept (0 moved), 1 invented, 1 left out
+
+      """
+  })
+}
+
 test "merges logs that agree" with scenarios {
   with_logs("10 alloc 0x100 64\n30 alloc 0x120 8\n", "# b\n20 free 256\n", () => {
     expect run_command("a b --window {each(1, 2, 1000)}") == CommandResult {
