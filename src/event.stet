@@ -16,11 +16,6 @@ pub fn Extent.overlaps(self, other: Extent) -> Bool {
     @first <= byte <= @last and other.first <= byte <= other.last
   }
 
-  spec shared = max(@first, other.first)
-  prove if @first <= other.last and other.first <= @last {
-    @first <= shared <= @last and other.first <= shared <= other.last
-  }
-
   @first <= other.last and other.first <= @last
 }
 
