@@ -58,8 +58,9 @@ are, and live blocks add about 150 bytes each. Ten million events take about 10 
 - Lower it if a clock drifts by more than a few dozen events within one window.
 
 The search for an order is bounded, so a contradiction can be a false alarm. In simulated logs of a
-million events, skew alone gave none, and stamps that were off by up to 100 events gave at most 9.
-Where stamps were off by 5 events and events were lost too, there were 1 or 2 for each 100 lost.
+million events from up to 200 threads, skew alone gave none. Stamps that were off by up to 100 events
+gave at most a few dozen, and coarse clocks that ticked out of step gave a few hundred. Where stamps
+were off by 5 events and events were lost too, there were 1 or 2 for each 100 lost.
 
 ## What's proved, checked and tested
 **Checked on every run.** Each event passes an audit before it's written, and the program stops
