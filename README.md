@@ -59,7 +59,7 @@ are, and live blocks add about 150 bytes each. Ten million events take about 10 
 
 The search for an order is bounded, so a contradiction can be a false alarm. In simulated logs of a
 million events from up to 200 threads, skew alone gave none. Stamps that were off by up to 100 events
-gave at most a few dozen, and coarse clocks that ticked out of step gave a few hundred. Where stamps
+gave at most a few dozen, and coarse clocks that ticked out of step gave 3,300. Where stamps
 were off by 5 events and events were lost too, there were 1 or 2 for each 100 lost.
 
 ## What's proved, checked and tested

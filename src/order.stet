@@ -24,6 +24,7 @@ const max_suspects = 12
 const work_per_entry = 32
 const max_saved_work = 4_000_000
 const max_work_per_repair = 50_000
+const work_while_succeeding = 5000
 
 pub type Orderer {
   window: Size,
@@ -33,6 +34,7 @@ pub type Orderer {
   // blame.
   blur: F64 = 0.0,
   saved_work: Int = max_saved_work,
+  success_rate: F64 = 1.0,  // A running mean over the searches.
   time: Int = Int.min_value(),
 }
 
@@ -163,9 +165,13 @@ fn Orderer.repair_by(edit self, goal: Int, rule: Rule, excused: Int?) -> Bool {
 }
 
 fn Orderer.repair(edit self, goal: Int, first: Trial, limits: Limits) -> Bool {
-  work = min(@saved_work / 16, max_work_per_repair)
+  // Running out of work where repairs are hard but mostly succeed would turn them all into
+  // contradictions.
+  least_work = if @success_rate > 0.5 { work_while_succeeding } else { 0 }
+  work = min(least_work + @saved_work / 16, max_work_per_repair)
   outcome = repair.repair(edit @stage, goal, first, limits, work)
   @saved_work = max(@saved_work - outcome.work, 0)
+  @success_rate += (F64(Int(outcome.is_repaired)) - @success_rate) / 256.0
   outcome.is_repaired
 }
 
