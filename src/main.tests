@@ -126,3 +126,46 @@ test "no file can be named twice" with scenarios {
 test "output that can't be written has its own exit code" with scenarios {
   with_logs("", "", () => { expect run_command("a -o missing/trace").exit_code == 3 })
 }
+
+// Runs the command on these logs, and returns its exit code and its summary.
+fn outcome(logs: [Text]) -> (Int, Text) {
+  names = List.filled_by(logs.size, thread => "t{thread + 1}")
+  var result = CommandResult {}
+  scenarios.run(main, autostart: false, () => {
+    for thread, log in logs { write_file("./{names[thread]}", log) }
+    result = run_command("{names.join(" ")} -o trace -d doubts")
+  })
+
+  (result.exit_code, result.stderr)
+}
+
+fn expect_left_out(logs: [Text], count: Int) {
+  (exit_code, summary) = outcome(logs)
+  expect summary.starts_with("heapmend: {logs.sum(log => log.count("\n")) - count} kept")
+  expect summary.ends_with(" 0 invented, {count} left out\n") and exit_code == min(count, 1)
+}
+
+// 41 events that take turns at one address, 10 apart.
+fn reusing(start: Int, calls: [Str; 2]) -> Text {
+  List.filled_by(41, index => "{start + 10 * index} {calls[index % 2]}\n").join("")
+}
+
+fn giver() -> Text { reusing(5000, ["alloc 0x10 8", "free 0x10"]) }
+
+fn taker() -> Text { reusing(100, ["free 0x10", "alloc 0x10 8"]) }
+
+test "a block that both threads reuse is handed to one whose clock is behind" with scenarios {
+  expect_left_out(if each(true, false) { [taker(), giver()] } else { [giver(), taker()] }, 0)
+}
+
+test "skew doesn't hide a double free, or add to it" with scenarios {
+  expect_left_out([taker() + "600 alloc 0x40 8\n610 free 0x40\n620 free 0x40\n", giver()], 1)
+}
+
+// Each file has the logs of one run, with a blank line between them.
+const skewed_runs = embed "../test/skewed/"
+
+test "pieces of a server's skewed logs lose nothing" with scenarios {
+  (_, run) = skewed_runs[each(0..4)]
+  expect_left_out(run.utf8_lossy().split_text("\n\n").map(log => "{log.trim()}\n"), 0)
+}
