@@ -1,4 +1,6 @@
+import random
 import ./rules { expect_rules_hold }
+import /test/server { Server }
 import /test/service { Allocator, Service }
 
 // Mends the logs, and checks the rules on what comes out.
@@ -97,6 +99,37 @@ test "a short true history is found whatever its clocks say" (allocator: Allocat
   }
 
   expect mended(service.run(seed).logs).left_out == 0
+}
+
+// A server of any shape. How far its clocks are off is up to the test.
+fn drawn_server(seed: u64) -> Server {
+  var rng = random.new(seed)
+  Server {
+    threads: rng.between(2, 12),
+    cores: rng.between(1, 4),
+    turn: [1, 20, 200][rng.below(3)],
+    events: [30, 200, 1500][rng.below(3)],
+    allocator: Allocator.all[rng.below(3)],
+    spares: [0, 2, 1 << 56][rng.below(3)],
+    slots: [1, 8, 200][rng.below(3)],
+    swap_chance: [0.05, 0.5][rng.below(2)],
+  }
+}
+
+test "fixed skew costs no event if the logs fit in the window" (seed: u64) {
+  server = Server { ..drawn_server(seed), skew: each(2000, 50_000, 1_000_000_000_000) }
+  expect mended(server.run(seed).logs).kept == server.events
+}
+
+test "fixed skew costs no event if it spans a small part of the window" (seed: u64) {
+  // Events are 40 apart, so the skew spans a sixteenth.
+  server = Server { ..drawn_server(seed), events: 8000, skew: 10_000 }
+  expect mended(server.run(seed).logs, 4000).kept == server.events
+}
+
+test "fixed skew costs no event where many threads wait their turn" {
+  server = Server { threads: 32, events: 20_000, skew: 5_000_000, slots: 64 }
+  expect mended(server.run(u64(each(1..4))).logs).kept == server.events
 }
 
 test "the rules hold however bad the logs are" (allocator: Allocator, seed: u64, window: u8) {

@@ -26,14 +26,18 @@ pub data Service {
 
 pub data Run { logs: List<Text>, skews: List<Int>, lost: Int = 0, double_frees: Int = 0 }
 
-data Block { cell: Int, cells: Int }
+pub data Block { cell: Int, cells: Int }
 
-const cell_bytes = 16
-const max_cells = 4
+pub const cell_bytes = 16
+pub const max_cells = 4
 
-type Memory { allocator: Allocator, is_used: List<Bool> = [], freed: List<List<Int>> }
+pub type Memory { allocator: Allocator, is_used: List<Bool> = [], freed: List<List<Int>> }
 
-fn Memory.allocate(edit self, cells: Int) -> Block {
+pub fn Memory.new(allocator: Allocator) -> Memory {
+  Memory { allocator, freed: List.filled(max_cells + 1, List<Int>()) }
+}
+
+pub fn Memory.allocate(edit self, cells: Int) -> Block {
   cell = match @allocator {
     :pooled => @freed[cells].pop() else @is_used.size
     :packed => @first_fit(cells)
@@ -58,7 +62,7 @@ fn Memory.first_fit(edit self, cells: Int) -> Int {
   @is_used.size
 }
 
-fn Memory.free(edit self, block: Block) {
+pub fn Memory.free(edit self, block: Block) {
   @is_used[block.cell..block.cell + block.cells].fill(false)
   @freed[if @allocator is :packed { 0 } else { block.cells }].push(block.cell)
 }
@@ -104,7 +108,7 @@ fn Thread.pick_block(edit self, edit rng: random.Rng) -> Block {
 
 pub fn Service.run(self, seed: u64) -> Run {
   var rng = random.new(seed), now = 0, made = 0, double_frees = 0
-  var memory = Memory { allocator: @allocator, freed: List.filled(max_cells + 1, List<Int>()) }
+  var memory = Memory.new(@allocator)
   var threads = List.filled_by(@threads, _ => {
     Thread { skew: rng.between(0, @skew), drift: rng.between(0, @drift) }
   })
@@ -153,4 +157,6 @@ pub fn Service.run(self, seed: u64) -> Run {
   }
 }
 
-fn address_of(block: Block) -> Text { "0x{(0x7f00_0000_0000 + block.cell * cell_bytes).hex(1)}" }
+pub fn address_of(block: Block) -> Text {
+  "0x{(0x7f00_0000_0000 + block.cell * cell_bytes).hex(1)}"
+}
