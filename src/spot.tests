@@ -1,0 +1,65 @@
+import ./alignment { count_clashes }
+
+// Three threads' uses. Under offsets that are multiples of 3, two threads never have the same time.
+fn spot_of(threads: [List<(u8, Bool)>], starts_live: Bool) -> Spot {
+  var uses = List<Use>()
+  for thread, own in threads {
+    for (time, is_alloc) in own.first_items(12).sorted_by(((time, _)) => time % 8) {
+      uses.push(Use { time: 3 * Int(time % 8) + thread, thread, is_alloc })
+    }
+  }
+
+  Spot.new(uses, starts_live)
+}
+
+fn Spot.takes_turns(self, offsets: [i128]) -> Bool {
+  count_clashes(@uses.sorted_by(use => offsets[use.thread] + use.time), @starts_live) == 0
+}
+
+fn Spot.any_clash(self, offsets: [i128]) -> Clash? {
+  var work_left = 1_000_000
+  @first_clash(offsets, 1000, edit work_left)
+}
+
+fn all_offsets() -> List<List<i128>> {
+  List.filled_by(33 * 33, at => [0, 3 * (at / 33 - 16), 3 * (at % 33 - 16)])
+}
+
+test "finds a clash just where a plain merge does, and offsets without one keep a cure" (
+  threads: [List<(u8, Bool)>; 3],
+  starts_live: Bool,
+) {
+  spot = spot_of(threads, starts_live)
+  found = spot.any_clash([0, 0, 0])
+  cures = found.map(clash => spot.likely_cures(clash) + spot.unlikely_cures(clash))
+  expect (cures else []).all(cure => cure.shortfall([0, 0, 0]) > 0)
+  for offsets in all_offsets() {
+    expect (spot.any_clash(offsets) is none) == spot.takes_turns(offsets)
+    expect spot.can_clash() or spot.takes_turns(offsets)
+    if spot.takes_turns(offsets) and cures is some(bounds) {
+      expect bounds.any(bound => bound.shortfall(offsets) <= 0)
+    }
+  }
+}
+
+// Uses that are 10 apart, and are written as "a" and "f".
+fn run_of(thread: Size, start: Int, kinds: Str) -> List<Use> {
+  List.filled_by(kinds.size, at => Use {
+    time: start + 10 * at,
+    thread,
+    is_alloc: kinds[at] == 'a',
+  })
+}
+
+test "of uses at the same time, one that fits goes first" {
+  expect Spot.new(run_of(0, 5, "f") + run_of(1, 5, "a"), false).any_clash([0, 0]) is none
+}
+
+test "a thread slides past all of another's reuse, if it has room" {
+  spot = Spot.new(run_of(0, 500, "afafafa") + run_of(1, 0, "fafaf"), false)
+  var work_left = 1_000_000
+  expect spot.slide(1, [0, 0], 9999, 9999, edit work_left)
+    == Bound { later: 1, earlier: 0, lead: 561 }
+  expect spot.slide(1, [0, 0], 9999, 560, edit work_left) is none
+  expect spot.slide(0, [0, 0], 9999, 9999, edit work_left) is none
+}
