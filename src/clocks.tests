@@ -1,10 +1,5 @@
+import ./windows { window_of }
 import /test/service { Allocator, Service }
-
-fn window_of(logs: [Text]) -> Window {
-  var window = Window.new(logs.size, 100_000), unread = logs.map(log => some(copy log.bytes))
-  window.fill(thread => unread[thread].take())
-  window
-}
 
 // How far the worst offset is from the truth. Events are 100 apart.
 fn worst_error(service: Service) -> Int {
