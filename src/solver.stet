@@ -1,0 +1,54 @@
+// Finds fixed offsets under which the window's events replay, or comes as close as it can.
+import ./board { Board, endless }
+import ./rehearsal { Live }
+import ./search { cure_spots }
+import ./spot { corrected }
+import ./touches { Touches }
+import ./window { Offset, Window }
+
+pub data Problem {
+  window: read Window,
+  live: read Live,  // The heap before the window's events.
+  work: Int,
+}
+
+pub data Solution {
+  offsets: List<Offset>,
+  spots: Size,  // How many spots could clash, how many did at the start, and how many still do.
+  clashing_before: Size,
+  clashing: Size,
+  is_out_of_work: Bool,
+}
+
+// The offsets only rise from `start`. Returns none if one would be out of range.
+pub fn solve(problem: Problem, start: [Offset]) -> Solution? {
+  touches = Touches.of(problem.window)
+  lowest = start.map(offset => i128(offset))
+  var board = Board.new(problem.window, lowest, problem.work)
+  board.add(touches.at_addresses(problem.live))
+  clashing_before = board.clashing_spots().size
+  cure_spots(edit board)
+
+  is_out_of_work = board.work_left <= 0
+  clashing = board.clashing_spots().size
+  var offsets = List<Offset>()
+  for offset in centered(edit board, lowest) { offsets.push(try Offset.of(try Int.of(offset))) }
+  Solution { offsets, spots: board.spots.size, clashing_before, clashing, is_out_of_work }
+}
+
+// An offset has risen to just past a bound. If the next bound is nearer than it has come, the
+// middle of the two is a better guess.
+fn centered(edit board: Board, start: [i128]) -> List<i128> {
+  var slack = List.filled(start.size, endless)
+  for spot in board.spots {
+    _ = spot.play(board.offsets, board.horizon, edit board.work_left, (first, then) => {
+      apart = corrected(then, board.offsets) - corrected(first, board.offsets)
+      slack[first.thread] = min(slack[first.thread], apart)
+    })
+  }
+
+  List.filled_by(start.size, thread => {
+    offset = board.offsets[thread]
+    if slack[thread] <= offset - start[thread] { offset + slack[thread] / 2 } else { offset }
+  })
+}
