@@ -6,6 +6,10 @@ import ./window { Window }
 // This is beyond any time or offset.
 pub const endless = i128(1) << 100
 
+// A clash near the end of the view may only be for want of an event that's still unread. So of the
+// events in view, only this many are expected to fit.
+pub fn judged_part(in_view: Size) -> Size { in_view - in_view / 4 }
+
 pub type Board {
   window: read Window,
   pub readonly offsets: List<i128>,
@@ -13,8 +17,7 @@ pub type Board {
   spots_of_thread: List<List<Int>>,
   pub work_left: Int,  // A unit is about one look at a use.
 
-  // Every log has been read up to the horizon. A clash that's near it may only be for want of an
-  // unread event, so clashes count only up to the cutoff, with a quarter of the view to spare.
+  // Every log has been read up to the horizon, and clashes count up to the cutoff.
   pub readonly horizon: i128 = endless,
   pub readonly cutoff: i128 = endless,
 
@@ -51,14 +54,14 @@ pub fn Board.update_view(edit self) {
 
   @cutoff = @horizon
   if @horizon == endless { return }
-  wanted = (3 * @events_until(@horizon)).ceil_div(4)
+  wanted = judged_part(@events_until(@horizon))
   for bit in reverse 0..66 {
     earlier = @cutoff - (i128(1) << bit)
     if @events_until(earlier) >= wanted { @cutoff = earlier }
   }
 }
 
-fn Board.events_until(self, time: i128) -> Int {
+fn Board.events_until(self, time: i128) -> Size {
   var count = 0
   for thread, log in @window.logs {
     count += log.events.partition_point(event => @offsets[thread] + event.time <= time)

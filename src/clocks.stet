@@ -207,6 +207,12 @@ pub fn Clocks.correct(edit self, edit window: Window, live: Live, clash_rate: F6
   false
 }
 
+// Gives the window offsets that were found some other way. Returns whether that changed them.
+pub fn Clocks.adopt(self, edit window: Window, found: [Offset]) -> Bool {
+  offsets = @anchored(found, window.offsets) else return false
+  replace(edit window.offsets, offsets) != offsets
+}
+
 // Call this after each batch.
 pub fn Clocks.tick(edit self) {
   @has_started = true

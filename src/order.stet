@@ -44,6 +44,24 @@ pub fn Orderer.new(thread_count: Size, window: Size) -> Orderer {
 
 pub fn Orderer.load(edit self, take batch: List<Entry>) { @stage.load(batch) }
 
+// Whether a gap could explain a misfit in this batch.
+pub fn Orderer.has_gaps(self) -> Bool {
+  @stage.has_gap_since(-@window)
+    or @stage.entries.any(entry => entry.action is :gap(lost) and lost != 0)
+}
+
+// Whether the first `count` entries fit as they are. If so they stay played, which saves `order`
+// the work.
+pub fn Orderer.dry_run(edit self, count: Size) -> Bool {
+  for id in 0..count {
+    if @stage.play(id) { continue }
+    @stage.rewind(0)
+    return false
+  }
+
+  true
+}
+
 // Returns the next `count` entries of the history. The rest of the batch is there to look ahead in.
 pub fn Orderer.order(edit self, count: Size) -> List<Entry> {
   require count <= @stage.entries.size

@@ -1,10 +1,12 @@
 // Passes the logs through each stage, a batch at a time.
 import parallel
+import ./board { judged_part }
 import ./clocks { Clocks }
 import ./history { Entry, Source }
 import ./mend { Mender }
 import ./order { Orderer }
 import ./report { Report, Totals }
+import ./skew { Skew }
 import ./window { Offset, Window }
 
 // New offsets bring other events into view, which can give better ones.
@@ -13,10 +15,11 @@ const max_estimates_per_batch = 4
 // The stages that decide the order.
 type Merger {
   window: Window,
+  skew: Skew,
   clocks: Clocks,
   orderer: Orderer,
   reported_offsets: List<Offset>,
-  estimates: Int = 0,  // How many times the offsets have changed since the last batch.
+  estimates: Int = 0,  // How many estimates have changed the offsets since the last batch.
 }
 
 data Batch {
@@ -28,13 +31,9 @@ data Batch {
 // The window has to be full. The batch is empty if the offsets changed, and it needs filling again.
 fn Merger.next_batch(edit self) -> Batch {
   @orderer.load(@window.merged())
-  if @estimates < max_estimates_per_batch
-      and @clocks.correct(edit @window, @orderer.stage.live, @orderer.stage.clash_rate()) {
-    @estimates += 1
-    return Batch {}
-  }
-
+  if @correct_clocks() { return Batch {} }
   @estimates = 0
+  @skew.tick()
   @clocks.tick()
   new_offsets = @unreported_offsets()
 
@@ -44,6 +43,24 @@ fn Merger.next_batch(edit self) -> Batch {
   entries = @orderer.order(if is_last { in_view } else { in_view.ceil_div(2) })
   @window.drop(entries)
   Batch { entries, new_offsets, is_last }
+}
+
+// Returns whether the offsets changed. If nothing was lost, it looks for ones under which every
+// event fits. Failing that, an estimate may at least give fewer clashes.
+fn Merger.correct_clocks(edit self) -> Bool {
+  if not @skew.is_resting() and not @orderer.has_gaps() {
+    in_view = @orderer.stage.entries.size
+    count = if @window.has_read_everything() { in_view } else { judged_part(in_view) }
+    if @orderer.dry_run(count) { return false }
+    if @skew.offsets(@window, @orderer.stage) is some(found) {
+      return @clocks.adopt(edit @window, found)
+    }
+  }
+
+  if @estimates == max_estimates_per_batch { return false }
+  has_changed = @clocks.correct(edit @window, @orderer.stage.live, @orderer.stage.clash_rate())
+  @estimates += Int(has_changed)
+  has_changed
 }
 
 fn Merger.unreported_offsets(edit self) -> List<(Source, Offset)> {
@@ -76,6 +93,7 @@ pub fn run<E>(
 ) -> Totals {
   var merger = Merger {
     window: Window.new(names.size, window_size),
+    skew: Skew.new(),
     clocks: Clocks.new(),
     orderer: Orderer.new(names.size, window_size),
     reported_offsets: List.filled(names.size, 0),

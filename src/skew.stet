@@ -1,0 +1,78 @@
+// Decides when to solve for fixed offsets, and whether to believe the answer. Where clocks jitter
+// or drift there are none, and looking for them mustn't take long.
+import ./rehearsal { Rehearsal }
+import ./solver { Problem, Solution, solve }
+import ./window { Offset, Window }
+
+const least_work = 25_000_000
+const work_per_entry = 100
+
+// New offsets bring other events into view, so a batch may take several rounds.
+const rounds_per_batch = 32
+
+// How a round ended, and how many rounds that counts for.
+table Outcome | rounds: Int {
+  solved      | 1
+  flawed      | 8  // A few clashes are left, which may be real bugs.
+  failed      | 16
+}
+
+const longest_rest = 64
+
+pub type Skew {
+  // These are about the current batch.
+  rounds: Int = 0,
+  outcome: Outcome = :solved,
+
+  is_frugal: Bool = false,  // The last batch that needed a search was left with clashes.
+  rest: Int = 0,            // How many batches to skip. This doubles while searches keep failing.
+  next_rest: Int = 0,
+}
+
+pub fn Skew.new() -> Skew { Skew {} }
+
+pub fn Skew.is_resting(self) -> Bool { @rest > 0 }
+
+// Returns the offsets for a batch that doesn't replay, or none if fixed offsets don't explain it.
+pub fn Skew.offsets(edit self, window: Window, stage: Rehearsal) -> List<Offset>? {
+  if @rounds >= rounds_per_batch {
+    return if @outcome is :failed { none } else { window.offsets }
+  }
+
+  work = (least_work + work_per_entry * stage.entries.size) / (if @is_frugal { 8 } else { 1 })
+  problem = Problem { window, live: stage.live, work }
+  found = best_solution(problem)
+  @outcome = match found?.clashing {
+    none => :failed
+    some(0) => :solved
+    some(_) => :flawed
+  }
+
+  @rounds += @outcome.rounds
+  solution = try found
+  solution.offsets
+}
+
+fn best_solution(problem: Problem) -> Solution? {
+  nearest = try solve(problem, problem.window.offsets)
+  if nearest.clashing <= most_bugs(nearest) { nearest } else { none }
+}
+
+// If more spots than this still clash, the clocks are more likely to blame than the program.
+fn most_bugs(solution: Solution) -> Int {
+  max(7, max(solution.clashing_before / 10, solution.spots / 100))
+}
+
+// Call this after each batch.
+pub fn Skew.tick(edit self) {
+  if @rest > 0 {
+    @rest -= 1
+  } else if @outcome is :failed {
+    @rest = replace(edit @next_rest, min(2 * @next_rest + 1, longest_rest))
+  } else {
+    @next_rest = 0
+  }
+
+  if @rounds > 0 { @is_frugal = @outcome is not :solved }
+  (@rounds, @outcome) = (0, :solved)
+}
