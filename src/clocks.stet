@@ -191,7 +191,7 @@ pub fn estimate(window: Window, live: Live) -> List<Offset>? {
 }
 
 // Decides when to estimate, since that costs far more than ordering a batch.
-pub type Clocks { usual_clash_rate: F64 = 0.0, has_started: Bool = false }
+pub type Clocks { usual_clash_rate: F64 = 0.0, pub readonly has_started: Bool = false }
 
 pub fn Clocks.new() -> Clocks { Clocks {} }
 

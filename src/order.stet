@@ -62,6 +62,18 @@ pub fn Orderer.dry_run(edit self, count: Size) -> Bool {
   true
 }
 
+// The most time by which an entry has to move for the whole batch to fit, if it can.
+pub fn Orderer.longest_move(self) -> i128? {
+  var trial = copy self, longest = i128(0)
+  for turn, entry in trial.order(@stage.entries.size) {
+    move = trial.stage.moves[turn]
+    if move.manner is not :fitting { return none }
+    longest = max(longest, i128(@stage.entries[move.id].time) - entry.time)
+  }
+
+  longest
+}
+
 // Returns the next `count` entries of the history. The rest of the batch is there to look ahead in.
 pub fn Orderer.order(edit self, count: Size) -> List<Entry> {
   require count <= @stage.entries.size

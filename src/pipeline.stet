@@ -12,6 +12,9 @@ import ./window { Offset, Window }
 // New offsets bring other events into view, which can give better ones.
 const max_estimates_per_batch = 4
 
+// A change of clocks that's this many times larger than the moves that it saves isn't believed.
+const max_spread_per_move = 16
+
 // The stages that decide the order.
 type Merger {
   window: Window,
@@ -52,7 +55,7 @@ fn Merger.correct_clocks(edit self) -> Bool {
     in_view = @orderer.stage.entries.size
     count = if @window.has_read_everything() { in_view } else { judged_part(in_view) }
     if @orderer.dry_run(count) { return false }
-    if @skew.offsets(@window, @orderer.stage) is some(found) {
+    if @skew.offsets(@window, @orderer.stage) is some(found) and not @hides_jitter(found) {
       return @clocks.adopt(edit @window, found)
     }
   }
@@ -61,6 +64,16 @@ fn Merger.correct_clocks(edit self) -> Bool {
   has_changed = @clocks.correct(edit @window, @orderer.stage.live, @orderer.stage.clash_rate())
   @estimates += Int(has_changed)
   has_changed
+}
+
+// Logs that fit in the window can be slid right past each other, and then their races vanish.
+// That's the wrong cure if far smaller moves would do.
+fn Merger.hides_jitter(self, offsets: [Offset]) -> Bool {
+  if @clocks.has_started or not @window.has_read_everything() { return false }
+  changes =
+    List.filled_by(offsets.size, thread => i128(offsets[thread]) - @window.offsets[thread]).sorted()
+  spread = changes[changes.size - 1] - changes[0]
+  spread > 0 and @orderer.longest_move() is some(time) and spread > max_spread_per_move * time
 }
 
 fn Merger.unreported_offsets(edit self) -> List<(Source, Offset)> {

@@ -3,8 +3,8 @@ import ./rules { expect_rules_hold }
 import /test/server { Server }
 import /test/service { Allocator, Service }
 
-// Mends the logs, and checks the rules on what comes out.
-fn mended(logs: [Text], window_size: Size = 100_000) -> Totals {
+// Mends the logs, and checks the rules on what comes out. Returns the totals and the doubts.
+fn mended_with_doubts(logs: [Text], window_size: Size = 100_000) -> (Totals, Text) {
   var trace = List<u8>(), doubts = List<u8>(), unread = logs.map(log => some(copy log.bytes))
   names = List.filled_by(logs.size, thread => "{thread + 1}")
   totals = run(
@@ -18,7 +18,16 @@ fn mended(logs: [Text], window_size: Size = 100_000) -> Totals {
   )
 
   expect_rules_hold(logs, trace.utf8_lossy(), doubts.utf8_lossy())
-  totals
+  (totals, doubts.utf8_lossy())
+}
+
+fn mended(logs: [Text], window_size: Size = 100_000) -> Totals {
+  mended_with_doubts(logs, window_size).0
+}
+
+// The offsets that the doubts list.
+fn corrections(doubts: Str) -> List<Int> {
+  doubts.lines().filter_map(line => (try line.cut_text(": clock: add ").1).cut(' ').0.to_int())
 }
 
 test "perfect logs are merged with no doubts" {
@@ -61,6 +70,12 @@ test "stamps that are a little off leave no contradictions" {
 
   totals = mended(service.run(1).logs, each(1000, 100_000))
   expect totals.left_out == 0 and totals.kept == service.events
+}
+
+test "threads aren't slid apart to hide their jitter" {
+  service = Service { threads: 2, events: 300, handoff: 0.0, jitter: 300, frees_everything: true }
+  (totals, doubts) = mended_with_doubts(service.run(u64(each(1..6))).logs)
+  expect totals.left_out == 0 and corrections(doubts).all(offset => offset.abs() <= service.jitter)
 }
 
 test "skewed clocks leave no contradictions, even if they drift or a thread starts late" {
