@@ -3,8 +3,9 @@
 // Each clash has a few cures, one of which has to hold. The search guesses one, and takes guesses
 // back when a later clash has none left. A wrong guess can cost a lot, so it cures one spot at a
 // time, and lets the offsets rise only a little before it lets them rise further.
-import ./board { Board }
+import ./board { Board, endless }
 import ./bounds { Bounds, Id }
+import ./spot { corrected }
 
 // How many guesses an attempt may take back at first.
 const first_retractions = 64
@@ -85,4 +86,32 @@ fn try_to_cure(edit board: Board, attempt: Attempt) -> Ending {
   }
 
   :cured
+}
+
+// Where few threads use a spot, and only one of them can slide clear of its clash, that's nearly
+// always right, however far it goes. This makes all such moves that stay in view, and says if there
+// were any.
+pub fn take_plain_cures(edit board: Board, max_threads: Int) -> Bool {
+  start = copy board.offsets
+  var bounds = Bounds.new(start, endless), spot_of_guess = List<Int>()
+  board.is_set_aside = board.spots.map(spot => not (2 <= spot.thread_count() <= max_threads))
+  for spot in 0..board.spots.size { board.make_due(spot) }
+  while board.work_left > 0 and board.next_clash() is some((spot, clash)) {
+    [bound] = board.slides(spot, clash, endless, bounds.ceilings) else continue
+    new_time = corrected(clash.use, board.offsets) + bound.shortfall(board.offsets)
+    if new_time > board.cutoff { continue }
+    var blamed = Set<Id>()
+    if bounds.guess(bound, edit blamed) {
+      spot_of_guess.push(spot)
+    } else {
+      // One of these spots misleads, and there are usually plenty of others.
+      board.is_set_aside[spot] = true
+      for guess in blamed { board.is_set_aside[spot_of_guess[guess]] = true }
+      (bounds, spot_of_guess) = (Bounds.new(start, endless), [])
+    }
+
+    board.move_to(bounds.offsets)
+  }
+
+  board.offsets != start
 }

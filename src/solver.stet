@@ -1,10 +1,13 @@
 // Finds fixed offsets under which the window's events replay, or comes as close as it can.
 import ./board { Board, endless }
 import ./rehearsal { Live }
-import ./search { cure_spots }
+import ./search { cure_spots, take_plain_cures }
 import ./spot { corrected }
 import ./touches { Touches }
 import ./window { Offset, Window }
+
+// Each pass may bring more into view.
+const max_passes = 16
 
 pub data Problem {
   window: read Window,
@@ -27,13 +30,29 @@ pub fn solve(problem: Problem, start: [Offset]) -> Solution? {
   var board = Board.new(problem.window, lowest, problem.work)
   board.add(touches.at_addresses(problem.live))
   clashing_before = board.clashing_spots().size
-  cure_spots(edit board)
+  cure(edit board)
 
   is_out_of_work = board.work_left <= 0
   clashing = board.clashing_spots().size
   var offsets = List<Offset>()
   for offset in centered(edit board, lowest) { offsets.push(try Offset.of(try Int.of(offset))) }
   Solution { offsets, spots: board.spots.size, clashing_before, clashing, is_out_of_work }
+}
+
+fn cure(edit board: Board) {
+  for _ in 0..max_passes {
+    if not take_safest_cures(edit board) { break }
+    board.update_view()
+  }
+
+  cure_spots(edit board)
+}
+
+// The more threads a spot has, the more a plain cure can mislead. That's worth risking only if the
+// search would otherwise have too much to do.
+fn take_safest_cures(edit board: Board) -> Bool {
+  take_plain_cures(edit board, max_threads: 2)
+    or (board.clashing_spots().size > 32 and take_plain_cures(edit board, max_threads: 5))
 }
 
 // An offset has risen to just past a bound. If the next bound is nearer than it has come, the

@@ -37,3 +37,8 @@ test "every spot of a small server is cured" (seed: u64) {
   logs = Server { threads: 5, turn: 20, events: 300, skew: 1_000_000 }.run(seed).logs
   expect solved(logs).clashing == 0
 }
+
+test "many threads that are far apart take little work" {
+  server = Server { threads: 32, events: 20_000, skew: 1_000_000_000_000, slots: 64 }
+  expect solved(server.run(1).logs, work: 5_000_000).clashing == 0
+}
