@@ -20,6 +20,9 @@ const least_blur = 16
 // How many of an address's last uses are checked for a race that hid a loss.
 const max_suspects = 12
 
+// How many misfits a dry run looks at.
+const max_misfits_seen = 256
+
 // Each entry of the logs earns some work, so that searching can't take more than linear time.
 const work_per_entry = 32
 const max_saved_work = 4_000_000
@@ -50,16 +53,27 @@ pub fn Orderer.has_gaps(self) -> Bool {
     or @stage.entries.any(entry => entry.action is :gap(lost) and lost != 0)
 }
 
-// Whether the first `count` entries fit as they are. If so they stay played, which saves `order`
-// the work.
-pub fn Orderer.dry_run(edit self, count: Size) -> Bool {
+// `overlaps` has a byte of each collision between two blocks that start at different addresses.
+pub data Misfits { count: Int = 0, overlaps: Set<u64> = Set() }
+
+// Finds some of the first `count` entries that don't fit as they are. If all do, they stay played,
+// which saves `order` the work.
+pub fn Orderer.dry_run(edit self, count: Size) -> Misfits {
+  var misfits = Misfits {}
   for id in 0..count {
     if @stage.play(id) { continue }
-    @stage.rewind(0)
-    return false
+    misfit = @stage.misfit(id)
+    if @stage.entries[id].action.address() is some(address) and address != misfit.address {
+      _ = misfits.overlaps.add(max(address, misfit.address))
+    }
+
+    misfits.count += 1
+    if misfits.count == max_misfits_seen { break }
+    _ = @stage.play(id, :skipped)
   }
 
-  true
+  if misfits.count > 0 { @stage.rewind(0) }
+  misfits
 }
 
 // The most time by which an entry has to move for the whole batch to fit, if it can.

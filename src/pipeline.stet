@@ -54,8 +54,9 @@ fn Merger.correct_clocks(edit self) -> Bool {
   if not @skew.is_resting() and not @orderer.has_gaps() {
     in_view = @orderer.stage.entries.size
     count = if @window.has_read_everything() { in_view } else { judged_part(in_view) }
-    if @orderer.dry_run(count) { return false }
-    if @skew.offsets(@window, @orderer.stage) is some(found) and not @hides_jitter(found) {
+    misfits = @orderer.dry_run(count)
+    if misfits.count == 0 { return false }
+    if @skew.offsets(@window, @orderer.stage, misfits) is some(found) and not @hides_jitter(found) {
       return @clocks.adopt(edit @window, found)
     }
   }

@@ -95,6 +95,12 @@ test "if blocks only pass one way, the clocks are corrected far enough to replay
   expect mended(service.run(u64(each(1..5))).logs) == Totals { kept: service.events }
 }
 
+test "a clock is corrected where the only sign is that blocks overlap" {
+  reuse = List.filled_by(200, at => "{1000 + 20 * at} alloc 0 64\n{1010 + 20 * at} free 0\n")
+  (totals, doubts) = mended_with_doubts([reuse.join(""), "5 alloc 32 8\n"])
+  expect totals == Totals { kept: 401 } and corrections(doubts) == [4986]
+}
+
 test "a coarse clock leaves no contradictions" {
   expect mended(Service { allocator: each(Allocator.all), tick: 5000 }.run(1).logs).left_out == 0
 }

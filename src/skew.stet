@@ -1,5 +1,6 @@
 // Decides when to solve for fixed offsets, and whether to believe the answer. Where clocks jitter
 // or drift there are none, and looking for them mustn't take long.
+import ./order { Misfits }
 import ./rehearsal { Rehearsal }
 import ./solver { Problem, Solution, solve }
 import ./window { Offset, Window }
@@ -7,7 +8,7 @@ import ./window { Offset, Window }
 const least_work = 25_000_000
 const work_per_entry = 100
 
-// New offsets bring other events into view, so a batch may take several rounds.
+// New offsets bring other events and overlaps into view, so a batch may take several rounds.
 const rounds_per_batch = 32
 
 // How a round ended, and how many rounds that counts for.
@@ -23,6 +24,7 @@ pub type Skew {
   // These are about the current batch.
   rounds: Int = 0,
   outcome: Outcome = :solved,
+  overlaps: Set<u64> = Set(),
 
   is_frugal: Bool = false,  // The last batch that needed a search was left with clashes.
   rest: Int = 0,            // How many batches to skip. This doubles while searches keep failing.
@@ -34,13 +36,19 @@ pub fn Skew.new() -> Skew { Skew {} }
 pub fn Skew.is_resting(self) -> Bool { @rest > 0 }
 
 // Returns the offsets for a batch that doesn't replay, or none if fixed offsets don't explain it.
-pub fn Skew.offsets(edit self, window: Window, stage: Rehearsal) -> List<Offset>? {
+pub fn Skew.offsets(
+  edit self,
+  window: Window,
+  stage: Rehearsal,
+  misfits: Misfits,
+) -> List<Offset>? {
   if @rounds >= rounds_per_batch {
     return if @outcome is :failed { none } else { window.offsets }
   }
 
   work = (least_work + work_per_entry * stage.entries.size) / (if @is_frugal { 8 } else { 1 })
-  problem = Problem { window, live: stage.live, work }
+  @overlaps.add_all(misfits.overlaps)
+  problem = Problem { window, live: stage.live, work, overlaps: @overlaps.keys().sorted() }
   found = best_solution(problem)
   @outcome = match found?.clashing {
     none => :failed
@@ -75,4 +83,5 @@ pub fn Skew.tick(edit self) {
 
   if @rounds > 0 { @is_frugal = @outcome is not :solved }
   (@rounds, @outcome) = (0, :solved)
+  @overlaps.clear()
 }

@@ -13,6 +13,7 @@ pub data Problem {
   window: read Window,
   live: read Live,  // The heap before the window's events.
   work: Int,
+  overlaps: List<u64> = [],  // Bytes at which blocks that start apart have collided, in order.
 }
 
 pub data Solution {
@@ -31,6 +32,10 @@ pub fn solve(problem: Problem, start: [Offset]) -> Solution? {
   board.add(touches.at_addresses(problem.live))
   clashing_before = board.clashing_spots().size
   cure(edit board)
+  if not problem.overlaps.is_empty() {
+    board.add(touches.covering(problem.overlaps, problem.live, board.offsets))
+    cure(edit board)
+  }
 
   is_out_of_work = board.work_left <= 0
   clashing = board.clashing_spots().size

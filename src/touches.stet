@@ -3,8 +3,11 @@ import ./alignment { Use }
 import ./event { Extent }
 import ./groups { Groups }
 import ./rehearsal { Live }
-import ./spot { Spot }
+import ./spot { Spot, corrected }
 import ./window { Window }
+
+// A huge block that's often reused would otherwise put all of its uses at every spot.
+const max_overlaps_per_event = 16
 
 // A free's extent is only its first byte.
 data Touch { use: Use, extent: Extent }
@@ -44,4 +47,26 @@ pub fn Touches.at_addresses(self, live: Live) -> List<Spot> {
   }
 
   spots
+}
+
+// A spot for each of some sorted bytes, with every block that covers it. How much a free covers
+// depends on which allocation it follows, so the offsets have to be nearly right.
+pub fn Touches.covering(self, bytes: [u64], live: Live, offsets: [i128]) -> List<Spot> {
+  var covering = List.filled(bytes.size, List<Int>()), room = max_overlaps_per_event * @all.size
+  for group in 0..@by_address.count() {
+    address = @by_address.address(group)
+    from = bytes.partition_point(byte => byte < address)
+    var last = live.overlapping(Extent.of_byte(address))?.extent.last else address
+    for id in @by_address.group(group).sorted_by(id => corrected(@all[id].use, offsets)) {
+      if @all[id].use.is_alloc { last = @all[id].extent.last }
+      count = bytes[from..].partition_point(byte => byte <= last)
+      room -= count
+      if room < 0 { return [] }
+      for edit ids in covering[from..from + count] { ids.push(id) }
+    }
+  }
+
+  List.filled_by(bytes.size, at => {
+    @spot(covering[at].sorted(), live.overlapping(Extent.of_byte(bytes[at])) is not none)
+  })
 }
