@@ -85,6 +85,8 @@ pub fn Board.max_room(self) -> i128 {
   (max(last - first, 0) + 1) * @offsets.size
 }
 
+pub fn Board.next_line(self, thread: Size) -> Size? { @window.logs[thread].events.first()?.line }
+
 pub fn Board.clash(edit self, spot: Int) -> Clash? {
   @spots[spot].first_clash(@offsets, @cutoff, edit @work_left)
 }

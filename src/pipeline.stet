@@ -38,12 +38,12 @@ fn Merger.next_batch(edit self) -> Batch {
   @estimates = 0
   @skew.tick()
   @clocks.tick()
-  new_offsets = @unreported_offsets()
 
   // Until the logs end, half of what's in view stays behind, so that each decision can look ahead.
   is_last = @window.has_read_everything()
   in_view = @orderer.stage.entries.size
   entries = @orderer.order(if is_last { in_view } else { in_view.ceil_div(2) })
+  new_offsets = @unreported_offsets(entries)
   @window.drop(entries)
   Batch { entries, new_offsets, is_last }
 }
@@ -77,10 +77,13 @@ fn Merger.hides_jitter(self, offsets: [Offset]) -> Bool {
   spread > 0 and @orderer.longest_move() is some(time) and spread > max_spread_per_move * time
 }
 
-fn Merger.unreported_offsets(edit self) -> List<(Source, Offset)> {
-  var changes = List<(Source, Offset)>()
+// A thread that's waiting may have many offsets before one is used.
+fn Merger.unreported_offsets(edit self, entries: [Entry]) -> List<(Source, Offset)> {
+  var changes = List<(Source, Offset)>(), is_used = List.filled(@window.logs.size, false)
+  for entry in entries { is_used[entry.source.thread] = true }
   for thread, offset in @window.offsets {
-    next = @window.logs[thread].events.first() else continue
+    if not is_used[thread] { continue }
+    next = @window.logs[thread].events[0]
     if replace(edit @reported_offsets[thread], offset) != offset {
       changes.push((Source { thread, line: next.line }, offset))
     }
@@ -107,7 +110,7 @@ pub fn run<E>(
 ) -> Totals {
   var merger = Merger {
     window: Window.new(names.size, window_size),
-    skew: Skew.new(),
+    skew: Skew.new(names.size),
     clocks: Clocks.new(),
     orderer: Orderer.new(names.size, window_size),
     reported_offsets: List.filled(names.size, 0),

@@ -153,6 +153,51 @@ test "fixed skew costs no event where many threads wait their turn" {
   expect mended(server.run(u64(each(1..4))).logs).kept == server.events
 }
 
+// A thread that reuses its own block, with events that are 10 apart.
+fn busy_log(address: Int, from: Int, to: Int) -> Text {
+  List
+    .filled_by((to - from) / 20, at => {
+      "{from + 20 * at} alloc {address} 1\n{from + 20 * at + 10} free {address}\n"
+    })
+    .join("")
+}
+
+fn calls_at(time: Int, verb: Str, count: Int) -> Text {
+  size = if verb == "alloc" { " 1" } else { "" }
+  List.filled_by(count, at => "{time} {verb} {100 + at}{size}\n").join("")
+}
+
+test "a thread waits for allocations that are several windows ahead" {
+  giver = busy_log(1, 0, 8000) + calls_at(8000, "alloc", 4)
+  (totals, doubts) = mended_with_doubts([giver, calls_at(5, "free", 4)], 200)
+  expect totals == Totals { kept: 808 } and corrections(doubts).size == 1
+}
+
+test "a thread doesn't wait for one wild free, or for long if there are more" {
+  count = each(1, 4)
+  logs = [busy_log(1, 0, 100_000), calls_at(5, "free", count) + busy_log(2, 10, 100_010)]
+  (totals, doubts) = mended_with_doubts(logs, 200)
+  expect totals.left_out == count and totals.moved == 0
+  expect corrections(doubts).all(offset => count > 1 and offset < 40_000)
+}
+
+test "real bugs in a skewed server are listed, and nothing else is" (seed: u64) {
+  server = Server { turn: 500, events: 8000, skew: 10_000 }
+  var logs = server.run(seed).logs, rng = random.new(seed), bugs = List<Text>()
+  for thread, edit log in logs {
+    var lines = log.lines().map(line => "{line}\n")
+    if thread % 2 == 1 or lines.is_empty() { continue }
+    at = rng.below(lines.size)
+    time = copy lines[at].cut(' ').0
+    lines.insert(at, "{time} alloc {thread} 1\n{time} free {thread}\n{time} free {thread}\n")
+    log = lines.join("")
+    bugs.push("{thread + 1}:{at + 3}: contradiction: free 0x{thread} was already freed")
+  }
+
+  (totals, doubts) = mended_with_doubts(logs, 4000)
+  expect totals.left_out == bugs.size and bugs.all(bug => doubts.contains(bug))
+}
+
 test "the rules hold however bad the logs are" (allocator: Allocator, seed: u64, window: u8) {
   service = Service {
     events: 300,

@@ -89,9 +89,9 @@ fn try_to_cure(edit board: Board, attempt: Attempt) -> Ending {
 }
 
 // Where few threads use a spot, and only one of them can slide clear of its clash, that's nearly
-// always right, however far it goes. This makes all such moves that stay in view, and says if there
-// were any.
-pub fn take_plain_cures(edit board: Board, max_threads: Int) -> Bool {
+// always right, however far it goes. This makes all such moves, and says if there were any. Only a
+// thread that `is_early` is moved past the cutoff.
+pub fn take_plain_cures(edit board: Board, is_early: [Bool], max_threads: Int) -> Bool {
   start = copy board.offsets
   var bounds = Bounds.new(start, endless), spot_of_guess = List<Int>()
   board.is_set_aside = board.spots.map(spot => not (2 <= spot.thread_count() <= max_threads))
@@ -99,7 +99,7 @@ pub fn take_plain_cures(edit board: Board, max_threads: Int) -> Bool {
   while board.work_left > 0 and board.next_clash() is some((spot, clash)) {
     [bound] = board.slides(spot, clash, endless, bounds.ceilings) else continue
     new_time = corrected(clash.use, board.offsets) + bound.shortfall(board.offsets)
-    if new_time > board.cutoff { continue }
+    if new_time > board.cutoff and not is_early[bound.later] { continue }
     var blamed = Set<Id>()
     if bounds.guess(bound, edit blamed) {
       spot_of_guess.push(spot)

@@ -6,7 +6,7 @@ import ./solver { Problem, Solution, solve }
 import ./window { Offset, Window }
 
 const least_work = 25_000_000
-const work_per_entry = 100
+const work_per_entry = 200
 
 // New offsets bring other events and overlaps into view, so a batch may take several rounds.
 const rounds_per_batch = 32
@@ -20,6 +20,10 @@ table Outcome | rounds: Int {
 
 const longest_rest = 64
 
+// What a thread waits for may never come, and while it waits, the blocks that it would free pile
+// up.
+const max_waits = 16
+
 pub type Skew {
   // These are about the current batch.
   rounds: Int = 0,
@@ -29,9 +33,10 @@ pub type Skew {
   is_frugal: Bool = false,  // The last batch that needed a search was left with clashes.
   rest: Int = 0,            // How many batches to skip. This doubles while searches keep failing.
   next_rest: Int = 0,
+  waits: List<Int>,  // How many rounds have held each thread back.
 }
 
-pub fn Skew.new() -> Skew { Skew {} }
+pub fn Skew.new(thread_count: Size) -> Skew { Skew { waits: List.filled(thread_count, 0) } }
 
 pub fn Skew.is_resting(self) -> Bool { @rest > 0 }
 
@@ -48,7 +53,15 @@ pub fn Skew.offsets(
 
   work = (least_work + work_per_entry * stage.entries.size) / (if @is_frugal { 8 } else { 1 })
   @overlaps.add_all(misfits.overlaps)
-  problem = Problem { window, live: stage.live, work, overlaps: @overlaps.keys().sorted() }
+  can_wait = @waits.map(count => count < max_waits)
+  problem = Problem {
+    window,
+    live: stage.live,
+    work,
+    can_wait,
+    overlaps: @overlaps.keys().sorted(),
+  }
+
   found = best_solution(problem)
   @outcome = match found?.clashing {
     none => :failed
@@ -58,6 +71,7 @@ pub fn Skew.offsets(
 
   @rounds += @outcome.rounds
   solution = try found
+  for thread in solution.held { @waits[thread] += 1 }
   solution.offsets
 }
 

@@ -4,15 +4,18 @@ import ./rehearsal { Live }
 import ./search { cure_spots, take_plain_cures }
 import ./spot { corrected }
 import ./touches { Touches }
+import ./waiting { early_threads, hold_past_horizon, hold_suspects }
 import ./window { Offset, Window }
 
-// Each pass may bring more into view.
+// Each pass may bring more into view. If this many don't end it, the threads that are being held
+// back are only waiting for each other.
 const max_passes = 16
 
 pub data Problem {
   window: read Window,
   live: read Live,  // The heap before the window's events.
   work: Int,
+  can_wait: List<Bool>,      // Which threads may be held back.
   overlaps: List<u64> = [],  // Bytes at which blocks that start apart have collided, in order.
 }
 
@@ -22,6 +25,7 @@ pub data Solution {
   clashing_before: Size,
   clashing: Size,
   is_out_of_work: Bool,
+  held: Set<Size>,  // The threads that were held back.
 }
 
 // The offsets only rise from `start`. Returns none if one would be out of range.
@@ -31,33 +35,51 @@ pub fn solve(problem: Problem, start: [Offset]) -> Solution? {
   var board = Board.new(problem.window, lowest, problem.work)
   board.add(touches.at_addresses(problem.live))
   clashing_before = board.clashing_spots().size
-  cure(edit board)
+  var held = cure(edit board, problem.can_wait)
   if not problem.overlaps.is_empty() {
     board.add(touches.covering(problem.overlaps, problem.live, board.offsets))
-    cure(edit board)
+    held.add_all(cure(edit board, problem.can_wait))
   }
 
   is_out_of_work = board.work_left <= 0
   clashing = board.clashing_spots().size
   var offsets = List<Offset>()
   for offset in centered(edit board, lowest) { offsets.push(try Offset.of(try Int.of(offset))) }
-  Solution { offsets, spots: board.spots.size, clashing_before, clashing, is_out_of_work }
+  Solution { offsets, spots: board.spots.size, clashing_before, clashing, is_out_of_work, held }
 }
 
-fn cure(edit board: Board) {
+// Returns the threads that were held back.
+fn cure(edit board: Board, can_wait: [Bool]) -> Set<Size> {
+  start = copy board.offsets
+  if cure_in_passes(edit board, can_wait) is some(held) { return held }
+  board.reset_to(start)
+  cure_in_passes(edit board, can_wait.map(_ => false)) else Set()
+}
+
+fn cure_in_passes(edit board: Board, can_wait: [Bool]) -> Set<Size>? {
+  var held = Set<Size>()
   for _ in 0..max_passes {
-    if not take_safest_cures(edit board) { break }
     board.update_view()
+    is_early = early_threads(edit board, can_wait)
+    waiting = hold_past_horizon(edit board, is_early)
+    held.add_all(waiting)
+    if take_safest_cures(edit board, is_early) or not waiting.is_empty() { continue }
+
+    cure_spots(edit board)
+    is_still_early = early_threads(edit board, can_wait)
+    suspects = hold_suspects(edit board, is_still_early)
+    if suspects.is_empty() { return held }
+    held.add_all(suspects)
   }
 
-  cure_spots(edit board)
+  none
 }
 
 // The more threads a spot has, the more a plain cure can mislead. That's worth risking only if the
 // search would otherwise have too much to do.
-fn take_safest_cures(edit board: Board) -> Bool {
-  take_plain_cures(edit board, max_threads: 2)
-    or (board.clashing_spots().size > 32 and take_plain_cures(edit board, max_threads: 5))
+fn take_safest_cures(edit board: Board, is_early: [Bool]) -> Bool {
+  take_plain_cures(edit board, is_early, max_threads: 2)
+    or (board.clashing_spots().size > 32 and take_plain_cures(edit board, is_early, max_threads: 5))
 }
 
 // An offset has risen to just past a bound. If the next bound is nearer than it has come, the

@@ -4,7 +4,8 @@ import /test/server { Server }
 fn solved(logs: [Text], window_size: Size = 100_000, work: Int = 10_000_000) -> Solution {
   window = window_of(logs, window_size)
   live = Live.new()
-  solve(Problem { window, live, work }, window.offsets) else panic("the offsets are in range")
+  problem = Problem { window, live, work, can_wait: logs.map(_ => true) }
+  solve(problem, window.offsets) else panic("the offsets are in range")
 }
 
 test "a clock goes just past a bound, or to the middle of two" {
@@ -25,7 +26,7 @@ test "times at both ends of their range don't overflow" {
   expect solved(["4611686018427387902 alloc 1 1", "0 free 1"]).offsets == [0, (1 << 62) - 1]
   window = window_of(["4611686018427387903 alloc 1 1", "0 free 1"])
   live = Live.new()
-  expect solve(Problem { window, live, work: 10_000_000 }, [0, 0]) is none
+  expect solve(Problem { window, live, work: 10_000_000, can_wait: [true, true] }, [0, 0]) is none
 }
 
 test "it stops when its work runs out" {

@@ -1,0 +1,84 @@
+// Holds back a thread whose clock is so far behind that the events it needs are still unread.
+//
+// One such event could as well be a real bug. But a thread that's far too early has many clashes,
+// and takes over few blocks cleanly.
+import ./board { Board, endless }
+import ./spot { Clash, corrected }
+
+const min_clashes = 4
+const max_handovers_per_clash = 16
+
+// A thread's first turn may be too short to show enough clashes, so up to this line, those that are
+// past the cutoff count too.
+const newcomer_lines = 1024
+
+// A thread that frees a block twice in a row is more likely wrong than early.
+fn is_own_doing(clash: Clash) -> Bool { clash.previous?.thread == clash.use.thread }
+
+// The clashes and the handovers are those up to the cutoff.
+data Signs { clashes: Int = 0, later_clashes: Int = 0, handovers: Int = 0 }
+
+// Which of the threads that `can_wait` look far too early.
+pub fn early_threads(edit board: Board, can_wait: [Bool]) -> List<Bool> {
+  var signs = List.filled(can_wait.size, Signs {})
+  for spot in board.spots {
+    clash = spot.play(board.offsets, endless, edit board.work_left, (_, use) => {
+      signs[use.thread].handovers += Int(corrected(use, board.offsets) <= board.cutoff)
+    }) else continue
+
+    if is_own_doing(clash) { continue }
+    edit sign = signs[clash.use.thread]
+    if corrected(clash.use, board.offsets) <= board.cutoff {
+      sign.clashes += 1
+    } else {
+      sign.later_clashes += 1
+    }
+  }
+
+  List.filled_by(signs.size, thread => {
+    Signs { clashes, later_clashes, handovers } = signs[thread]
+    is_newcomer = board.next_line(thread) is some(line) and line <= newcomer_lines
+    can_wait[thread]
+      and clashes + (if is_newcomer { later_clashes } else { 0 }) >= min_clashes
+      and handovers <= max_handovers_per_clash * clashes
+  })
+}
+
+// If a spot's first use clashes, it has to wait for another thread's. Where none is in view, this
+// moves it past the horizon. Returns the threads that moved.
+pub fn hold_past_horizon(edit board: Board, is_early: [Bool]) -> Set<Size> {
+  var offsets = copy board.offsets, held = Set<Size>()
+  if board.horizon == endless { return held }
+  for spot in 0..board.spots.size {
+    clash = board.clash(spot) else continue
+    thread = clash.use.thread
+    past_horizon = board.horizon + 1 - clash.use.time
+    if is_early[thread]
+        and clash.previous is none
+        and board.spots[spot].waits(clash)
+          .all(bound => bound.least(board.offsets) >= past_horizon) {
+      offsets[thread] = max(offsets[thread], past_horizon)
+      _ = held.add(thread)
+    }
+  }
+
+  board.reset_to(offsets)
+  held
+}
+
+// If the search had too little room to cure a clash, a suspect has to move at least that far.
+// Returns the threads that moved.
+pub fn hold_suspects(edit board: Board, is_early: [Bool]) -> Set<Size> {
+  var offsets = copy board.offsets, held = Set<Size>()
+  if board.horizon == endless or board.work_left <= 0 { return held }
+  for spot in 0..board.spots.size {
+    clash = board.clash(spot) else continue
+    if not is_own_doing(clash) {
+      held.extend(clash.suspects().filter(thread => is_early[thread]))
+    }
+  }
+
+  for thread in held { offsets[thread] += board.max_room() }
+  board.reset_to(offsets)
+  held
+}
