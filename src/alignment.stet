@@ -152,6 +152,15 @@ pub fn Slide.best_offset(take self, current: Offset) -> Offset? {
   if gain > 0 and is_convincing { @offset_in(lowest, current) } else { none }
 }
 
+// Returns an offset in the deepest valley, even if that may be chance, unless `current` is in it.
+pub fn Slide.deepest_offset(take self, current: Offset) -> Offset? {
+  deepest = try @stretches().min_by(stretch => (-stretch.depth, stretch.distance(current)))
+
+  // To cross one block's lifetime makes a valley of 2.
+  if deepest.depth <= 2 { return @best_offset(current) }
+  if deepest.distance(current) == 0 { none } else { @offset_in(deepest, current) }
+}
+
 // The middle of a narrow stretch is the best guess. A wide one only says how far to go at least.
 fn Slide.offset_in(self, stretch: Stretch, current: Offset) -> Offset {
   Stretch { from, to, .. } = stretch

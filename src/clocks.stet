@@ -70,7 +70,11 @@ fn Sample.add_address(edit self, uses: [Use], starts_live: Bool) {
 }
 
 // A guess at the offsets, and the threads that are being compared under it.
-type Guess { offsets: List<Offset>, is_included: List<Bool> }
+type Guess {
+  offsets: List<Offset>,
+  is_included: List<Bool>,
+  is_bold: Bool = false,  // It follows evidence that may be chance.
+}
 
 // Past this corrected time, some of the included threads' events are still unread.
 fn Sample.horizon(self, guess: Guess) -> Int {
@@ -126,7 +130,8 @@ fn Sample.fit(self, edit guess: Guess, thread: Size, radius: Int) {
       - address.from
   }
 
-  guess.offsets[thread] = slide.best_offset(current) else current
+  found = if guess.is_bold { slide.deepest_offset(current) } else { slide.best_offset(current) }
+  guess.offsets[thread] = found else current
   guess.is_included[thread] = true
 }
 
@@ -138,7 +143,7 @@ fn Sample.fit_each(self, edit guess: Guess, radius: Int) {
 
 // While many clocks are wrong, no one thread has a good place among the others. So this starts from
 // one, and adds next whichever has the most uses that could cross those of the threads so far.
-fn Sample.rebuild(self, edit guess: Guess) {
+fn Sample.rebuild(self, edit guess: Guess, first: Size? = none) {
   // Uses past the horizon only break ties, or a thread that starts late could take another's place.
   horizon = @horizon(guess)
   in_view = @uses.map(use => use.time + guess.offsets[use.thread] <= horizon)
@@ -150,7 +155,7 @@ fn Sample.rebuild(self, edit guess: Guess) {
   threads = List.filled_by(@runs.size, thread => thread)
   while threads
         .filter(thread => not guess.is_included[thread])
-        .max_by(thread => (ties[thread], in_view_counts[thread]))
+        .max_by(thread => (thread == first, ties[thread], in_view_counts[thread]))
       is some(next) {
     @fit(edit guess, next, anywhere)
     for run in @runs[next] {
@@ -188,6 +193,25 @@ pub fn estimate(window: Window, live: Live) -> List<Offset>? {
   rate = sample.clash_rate(guess)
   if min(rate, nudged_rate) > 0.9 * before { return none }
   if rate < 0.9 * nudged_rate { guess.offsets } else { nudged.offsets }
+}
+
+// `gain` is the share of the clashes that the offsets remove.
+pub data Hunch { offsets: List<Offset>, gain: F64 }
+
+// Finds offsets at which the threads' uses interlock, as a place for the solver to start. Each
+// `first` thread can give a different hunch.
+pub fn hunch(window: Window, live: Live, first: Size? = none) -> Hunch {
+  sample = Sample.of(window, live)
+  is_included = List.filled(window.logs.size, true)
+  var guess = Guess { offsets: window.offsets, is_included, is_bold: true }
+  before = sample.clash_rate(guess)
+  sample.rebuild(edit guess, first)
+  for _ in 0..3 {
+    if sample.clash_rate(guess) > 0.0 { sample.fit_each(edit guess, anywhere) }
+  }
+
+  gain = if before == 0.0 { 0.0 } else { 1.0 - sample.clash_rate(guess) / before }
+  Hunch { offsets: guess.offsets, gain }
 }
 
 // Decides when to estimate, since that costs far more than ordering a batch.

@@ -153,6 +153,19 @@ test "fixed skew costs no event where many threads wait their turn" {
   expect mended(server.run(u64(each(1..4))).logs).kept == server.events
 }
 
+test "fixed skew costs no event where threads share a pool, and seldom hand a block over" {
+  server = Server {
+    threads: 10,
+    turn: 1,
+    events: 1500,
+    skew: 1_000_000_000,
+    spares: 0,
+    swap_chance: 0.05,
+  }
+
+  expect mended(server.run(u64(each(1..9))).logs).kept == server.events
+}
+
 // A thread that reuses its own block, with events that are 10 apart.
 fn busy_log(address: Int, from: Int, to: Int) -> Text {
   List

@@ -1,5 +1,6 @@
 // Decides when to solve for fixed offsets, and whether to believe the answer. Where clocks jitter
 // or drift there are none, and looking for them mustn't take long.
+import ./clocks { hunch }
 import ./order { Misfits }
 import ./rehearsal { Rehearsal }
 import ./solver { Problem, Solution, solve }
@@ -17,6 +18,13 @@ table Outcome | rounds: Int {
   flawed      | 8  // A few clashes are left, which may be real bugs.
   failed      | 16
 }
+
+// So many clashes suggest that the threads take turns at the same addresses all the time.
+const dense_misfits = 32
+const dense_clash_rate = 0.01
+
+const convincing_gain = 0.75
+const max_last_hunches = 5
 
 const longest_rest = 64
 
@@ -62,7 +70,9 @@ pub fn Skew.offsets(
     overlaps: @overlaps.keys().sorted(),
   }
 
-  found = best_solution(problem)
+  is_dense =
+    @rounds == 0 and misfits.count >= dense_misfits and stage.clash_rate() > dense_clash_rate
+  found = best_solution(problem, is_dense)
   @outcome = match found?.clashing {
     none => :failed
     some(0) => :solved
@@ -75,9 +85,33 @@ pub fn Skew.offsets(
   solution.offsets
 }
 
-fn best_solution(problem: Problem) -> Solution? {
-  nearest = try solve(problem, problem.window.offsets)
-  if nearest.clashing <= most_bugs(nearest) { nearest } else { none }
+// Where clashes are dense, the true offsets are hard to reach a step at a time, but they stand out.
+fn best_solution(problem: Problem, is_dense: Bool) -> Solution? {
+  Problem { window, live, .. } = problem
+  var best: Solution? = none
+  if is_dense {
+    start = hunch(window, live)
+    if start.gain > convincing_gain { best = solve(problem, start.offsets) }
+    if best?.clashing == 0 { return best }
+  }
+
+  nearest = try solve(problem, window.offsets)
+  best = better(best, nearest)
+
+  // No later batch can make up for the last, so it's worth more tries.
+  if nearest.is_out_of_work and window.has_read_everything() {
+    for first in 0..min(max_last_hunches, window.logs.size) {
+      if best?.clashing == 0 { break }
+      best = better(best, solve(problem, hunch(window, live, first).offsets))
+    }
+  }
+
+  if (try best).clashing <= most_bugs(nearest) { best } else { none }
+}
+
+fn better(take first: Solution?, take second: Solution?) -> Solution? {
+  clashing = first?.clashing else return second
+  if second is some(other) and other.clashing < clashing { second } else { first }
 }
 
 // If more spots than this still clash, the clocks are more likely to blame than the program.
