@@ -74,6 +74,7 @@ type Guess {
   offsets: List<Offset>,
   is_included: List<Bool>,
   is_bold: Bool = false,  // It follows evidence that may be chance.
+  effort: Int = 1,        // How many times the usual work it may take.
 }
 
 // Past this corrected time, some of the included threads' events are still unread.
@@ -119,7 +120,8 @@ fn Sample.fit(self, edit guess: Guess, thread: Size, radius: Int) {
   horizon = @horizon(guess)
   var slide =
     Slide.new(current - min(radius, current + max_time), current + min(radius, max_time - current))
-  var work = (work_per_round / @runs.size).clamp(min_work_per_thread, max_work_per_thread)
+  share = (work_per_round / @runs.size).clamp(min_work_per_thread, max_work_per_thread)
+  var work = share * guess.effort
   var others = List<Use>()
   for run in @runs[thread] {
     if work <= 0 { break }
@@ -200,10 +202,10 @@ pub data Hunch { offsets: List<Offset>, gain: F64 }
 
 // Finds offsets at which the threads' uses interlock, as a place for the solver to start. Each
 // `first` thread can give a different hunch.
-pub fn hunch(window: Window, live: Live, first: Size? = none) -> Hunch {
+pub fn hunch(window: Window, live: Live, first: Size? = none, effort: Int = 1) -> Hunch {
   sample = Sample.of(window, live)
   is_included = List.filled(window.logs.size, true)
-  var guess = Guess { offsets: window.offsets, is_included, is_bold: true }
+  var guess = Guess { offsets: window.offsets, is_included, is_bold: true, effort }
   before = sample.clash_rate(guess)
   sample.rebuild(edit guess, first)
   for _ in 0..3 {

@@ -1,6 +1,6 @@
 // Decides when to solve for fixed offsets, and whether to believe the answer. Where clocks jitter
 // or drift there are none, and looking for them mustn't take long.
-import ./clocks { hunch }
+import ./clocks { Hunch, hunch }
 import ./order { Misfits }
 import ./rehearsal { Rehearsal }
 import ./solver { Problem, Solution, solve }
@@ -23,7 +23,10 @@ table Outcome | rounds: Int {
 const dense_misfits = 32
 const dense_clash_rate = 0.01
 
+// A hunch is followed if it's convincing. If it's only promising, it may be worth a longer look.
 const convincing_gain = 0.75
+const promising_gain = 0.25
+
 const max_last_hunches = 5
 
 const longest_rest = 64
@@ -88,15 +91,15 @@ pub fn Skew.offsets(
 // Where clashes are dense, the true offsets are hard to reach a step at a time, but they stand out.
 fn best_solution(problem: Problem, is_dense: Bool) -> Solution? {
   Problem { window, live, .. } = problem
-  var best: Solution? = none
-  if is_dense {
-    start = hunch(window, live)
-    if start.gain > convincing_gain { best = solve(problem, start.offsets) }
-    if best?.clashing == 0 { return best }
-  }
+  quick = if is_dense { some(hunch(window, live)) } else { none }
+  var best = if quick is some(start) { solve_if_convincing(problem, start) } else { none }
+  if best?.clashing == 0 { return best }
 
   nearest = try solve(problem, window.offsets)
   best = better(best, nearest)
+  if nearest.is_out_of_work and quick is some(start) and start.gain > promising_gain {
+    best = better(best, solve_if_convincing(problem, hunch(window, live, effort: 8)))
+  }
 
   // No later batch can make up for the last, so it's worth more tries.
   if nearest.is_out_of_work and window.has_read_everything() {
@@ -107,6 +110,10 @@ fn best_solution(problem: Problem, is_dense: Bool) -> Solution? {
   }
 
   if (try best).clashing <= most_bugs(nearest) { best } else { none }
+}
+
+fn solve_if_convincing(problem: Problem, start: Hunch) -> Solution? {
+  if start.gain > convincing_gain { solve(problem, start.offsets) } else { none }
 }
 
 fn better(take first: Solution?, take second: Solution?) -> Solution? {
