@@ -1,6 +1,5 @@
 // The window's spots under offsets that are being searched, and the spots that are due a check.
-import ./bounds { Bound }
-import ./spot { Clash, Spot }
+import ./spot { Clash, Slide, Spot }
 import ./window { Window }
 
 // This is beyond any time or offset.
@@ -129,16 +128,17 @@ pub fn Board.reset_to(edit self, take offsets: List<i128>) {
   @due.clear()
 }
 
-// The bounds by which each of a clash's suspects could slide clear of it alone.
+// Slides each of a clash's suspects, on its own.
 pub fn Board.slides(
   edit self,
   spot: Int,
   clash: Clash,
   until: i128,
   ceilings: [i128],
-) -> List<Bound> {
+  may_leap: Bool,
+) -> List<Slide> {
   clash.suspects().filter_map(thread => {
     @work_left -= @offsets.size
-    @spots[spot].slide(thread, @offsets, until, ceilings[thread], edit @work_left)
+    @spots[spot].slide(thread, @offsets, until, ceilings[thread], may_leap, edit @work_left)
   })
 }

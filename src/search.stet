@@ -1,34 +1,43 @@
 // Searches for offsets under which no spot clashes.
 //
 // Each clash has a few cures, one of which has to hold. The search guesses one, and takes guesses
-// back when a later clash has none left. A wrong guess can cost a lot, so it cures one spot at a
-// time, and lets the offsets rise only a little before it lets them rise further.
+// back when a later clash has none left. A wrong guess can cost a lot, so it lets the offsets rise
+// only a little before it lets them rise further.
 import ./board { Board, endless }
-import ./bounds { Bounds, Id }
-import ./spot { corrected }
+import ./bounds { Bound, Bounds, Id }
+import ./spot { Clash, Slide, corrected }
 
 // How many guesses an attempt may take back at first.
 const first_retractions = 64
 
-// An attempt to cure a spot, and keep all those that don't clash as they are.
-data Attempt {
-  setbacks: Int = 0,  // How often the attempts that led to this one gave up.
-  room: i128 = 1,     // How far any offset may rise.
+data Effort {
+  room: i128 = 1,  // How far any offset may rise.
   retractions: Int = first_retractions,
+  may_leap: Bool = true,
+}
+
+// An attempt to cure one spot, and keep all those that don't clash as they are.
+data Attempt {
+  setbacks: Int = 0,  // How often the attempts that led to this one were let down.
+  effort: Effort = Effort {},
   spot: Int,
 }
 
 fn is_sooner(a: Attempt, b: Attempt) -> Bool {
-  (a.setbacks, a.room, a.retractions, a.spot) < (b.setbacks, b.room, b.retractions, b.spot)
+  (a.setbacks, a.effort.room, a.effort.retractions, a.spot)
+    < (b.setbacks, b.effort.room, b.effort.retractions, b.spot)
 }
 
-type Ending = cured | impossible | gave_up
+type Outcome = cured | impossible | gave_up
 
 // Cures as many spots as it can. One that has a real bug can't be cured, and holds up no other.
 pub fn cure_spots(edit board: Board) {
-  var attempts = Heap<Attempt>()
   board.is_set_aside.fill(false)
-  for spot in board.clashing_spots() {
+  clashing = board.clashing_spots()
+  if clashing.size > 1 and cure_together(edit board, clashing) { return }
+
+  var attempts = Heap<Attempt>()
+  for spot in clashing {
     board.is_set_aside[spot] = true
     attempts.push(Attempt { spot }, is_sooner)
   }
@@ -36,43 +45,63 @@ pub fn cure_spots(edit board: Board) {
   max_room = board.max_room()
   while board.work_left > 0 and attempts.pop(is_sooner) is some(attempt) {
     if not replace(edit board.is_set_aside[attempt.spot], false) { continue }
-    offsets = copy board.offsets
-    ending = try_to_cure(edit board, attempt)
-    if ending is :cured { continue }
+    outcome = try_to_cure(edit board, [attempt.spot], attempt.effort)
+    if outcome is :cured { continue }
     board.is_set_aside[attempt.spot] = true
-    board.reset_to(offsets)
-
-    // Trying harder comes before going further, since a far solution is seldom the true one.
-    Attempt { setbacks, room, retractions, .. } = attempt
-    if ending is :gave_up {
-      harder = Attempt { ..attempt, setbacks: setbacks + 1, retractions: 2 * retractions }
-      attempts.push(harder, is_sooner)
-    }
-
-    if room < max_room and retractions == first_retractions {
-      further = Attempt {
-        ..attempt,
-        setbacks: setbacks + 2 * Int(ending is :gave_up),
-        room: min(4 * room, max_room),
-      }
-
-      attempts.push(further, is_sooner)
-    }
+    for next in attempt.sequels(outcome is :gave_up, max_room) { attempts.push(next, is_sooner) }
   }
 }
 
-fn try_to_cure(edit board: Board, attempt: Attempt) -> Ending {
-  var bounds = Bounds.new(board.offsets, attempt.room), retractions = 0
+// Trying harder comes before going further, since a far solution is seldom the true one.
+fn Attempt.sequels(self, gave_up: Bool, max_room: i128) -> List<Attempt> {
+  var sequels = List<Attempt>()
+  if gave_up {
+    sequels.push(@then(1, Effort { ..@effort, retractions: 2 * @effort.retractions }))
+  }
+
+  if @effort.retractions > first_retractions { return sequels }
+  if @effort.room < max_room {
+    sequels.push(@then(2 * Int(gave_up), Effort {
+      ..@effort,
+      room: min(4 * @effort.room, max_room),
+    }))
+  } else if @effort.may_leap {
+    sequels.push(@then(1, Effort { may_leap: false }))
+  }
+
+  sequels
+}
+
+fn Attempt.then(self, setbacks: Int, effort: Effort) -> Attempt {
+  Attempt { setbacks: @setbacks + setbacks, effort, spot: @spot }
+}
+
+// Many clashes usually have one cause, which it would be slow to look for once for each of them.
+fn cure_together(edit board: Board, spots: [Int]) -> Bool {
+  max_room = board.max_room()
+  var effort = Effort { retractions: 4 * first_retractions }, setbacks = 0
+  loop {
+    outcome = try_to_cure(edit board, spots, effort)
+    setbacks += Int(outcome is :gave_up)
+    if outcome is :cured or effort.room >= max_room or setbacks == 3 { return outcome is :cured }
+    effort.room = min(4 * effort.room, max_room)
+  }
+}
+
+// Unless it cures all of the spots, the offsets stay as they were.
+fn try_to_cure(edit board: Board, spots: [Int], effort: Effort) -> Outcome {
+  start = copy board.offsets
+  for spot in spots { board.make_due(spot) }
+  outcome = cure_due_spots(edit board, effort)
+  if outcome is not :cured { board.reset_to(start) }
+  outcome
+}
+
+fn cure_due_spots(edit board: Board, effort: Effort) -> Outcome {
+  var bounds = Bounds.new(board.offsets, effort.room), retractions = 0
   board.work_left -= 10 * board.offsets.size
-  board.make_due(attempt.spot)
   while board.next_clash() is some((spot, clash)) {
-    // A slide is the best guess, since it's known to cure the whole spot.
-    slides = board.slides(spot, clash, board.cutoff, bounds.ceilings)
-    likely = board.spots[spot].likely_cures(clash)
-    unlikely = board.spots[spot].unlikely_cures(clash)
-    cures = [slides, likely, unlikely].flat_map(
-      group => group.sorted_by(bound => bound.shortfall(board.offsets))
-    )
+    cures = cures_of(edit board, spot, clash, bounds.ceilings, effort.may_leap)
     board.work_left -= 50 + 10 * cures.size
     var blamed = Set<Id>()
     if not cures.any(bound => bounds.guess(bound, edit blamed)) {
@@ -80,7 +109,7 @@ fn try_to_cure(edit board: Board, attempt: Attempt) -> Ending {
       retractions += 1
     }
 
-    if retractions > attempt.retractions or board.work_left <= 0 { return :gave_up }
+    if retractions > effort.retractions or board.work_left <= 0 { return :gave_up }
     board.make_due(spot)
     board.move_to(bounds.offsets)
   }
@@ -88,18 +117,43 @@ fn try_to_cure(edit board: Board, attempt: Attempt) -> Ending {
   :cured
 }
 
+// The best guesses come first. Those are the slides, which are known to get past the clash.
+fn cures_of(
+  edit board: Board,
+  spot: Int,
+  clash: Clash,
+  ceilings: [i128],
+  may_leap: Bool,
+) -> List<Bound> {
+  slides = board.slides(spot, clash, board.cutoff, ceilings, may_leap)
+  var cures = slides
+    .filter(slide => slide.ending is :clear or (slide.has_leapt and slide.ending is not :stuck))
+    .map(slide => slide.bound)
+    .sorted_by(bound => bound.shortfall(board.offsets))
+  for steps in [board.spots[spot].likely_cures(clash), board.spots[spot].unlikely_cures(clash)] {
+    // To go through a long burst a guess at a time would take all the work that there is.
+    useful = steps.filter(
+      step => not slides.any(slide => slide.has_leapt and slide.bound.later == step.later)
+    )
+    cures.append(useful.sorted_by(bound => bound.shortfall(board.offsets)))
+  }
+
+  cures
+}
+
 // Where few threads use a spot, and only one of them can slide clear of its clash, that's nearly
-// always right, however far it goes. This makes all such moves, and says if there were any. Only a
-// thread that `is_early` is moved past the cutoff.
-pub fn take_plain_cures(edit board: Board, is_early: [Bool], max_threads: Int) -> Bool {
+// always right, however far it goes. This makes all such moves that take a thread's use no later
+// than its time in `limits`, and says if there were any.
+pub fn take_plain_cures(edit board: Board, limits: [i128], max_threads: Int) -> Bool {
   start = copy board.offsets
   var bounds = Bounds.new(start, endless), spot_of_guess = List<Int>()
   board.is_set_aside = board.spots.map(spot => not (2 <= spot.thread_count() <= max_threads))
   for spot in 0..board.spots.size { board.make_due(spot) }
   while board.work_left > 0 and board.next_clash() is some((spot, clash)) {
-    [bound] = board.slides(spot, clash, endless, bounds.ceilings) else continue
+    slides = board.slides(spot, clash, endless, bounds.ceilings, may_leap: true)
+    [Slide { bound, .. }] = slides.filter(slide => slide.ending is :clear) else continue
     new_time = corrected(clash.use, board.offsets) + bound.shortfall(board.offsets)
-    if new_time > board.cutoff and not is_early[bound.later] { continue }
+    if new_time > limits[bound.later] { continue }
     var blamed = Set<Id>()
     if bounds.guess(bound, edit blamed) {
       spot_of_guess.push(spot)

@@ -29,6 +29,8 @@ const promising_gain = 0.25
 
 const max_last_hunches = 5
 
+const few_bugs = 7
+
 const longest_rest = 64
 
 // What a thread waits for may never come, and while it waits, the blocks that it would free pile
@@ -101,6 +103,13 @@ fn best_solution(problem: Problem, is_dense: Bool) -> Solution? {
     best = better(best, solve_if_convincing(problem, hunch(window, live, effort: 8)))
   }
 
+  // A search that was getting somewhere gets more work, since failure would cost many events.
+  if best is some(partial)
+      and partial.is_out_of_work
+      and few_bugs < partial.clashing < nearest.clashing_before / 2 {
+    best = better(best, solve(Problem { ..problem, work: 8 * problem.work }, partial.offsets))
+  }
+
   // No later batch can make up for the last, so it's worth more tries.
   if nearest.is_out_of_work and window.has_read_everything() {
     for first in 0..min(max_last_hunches, window.logs.size) {
@@ -123,7 +132,7 @@ fn better(take first: Solution?, take second: Solution?) -> Solution? {
 
 // If more spots than this still clash, the clocks are more likely to blame than the program.
 fn most_bugs(solution: Solution) -> Int {
-  max(7, max(solution.clashing_before / 10, solution.spots / 100))
+  max(few_bugs, max(solution.clashing_before / 10, solution.spots / 100))
 }
 
 // Call this after each batch.

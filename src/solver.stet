@@ -58,12 +58,17 @@ fn cure(edit board: Board, can_wait: [Bool]) -> Set<Size> {
 
 fn cure_in_passes(edit board: Board, can_wait: [Bool]) -> Set<Size>? {
   var held = Set<Size>()
-  for _ in 0..max_passes {
+  for pass in 0..max_passes {
     board.update_view()
     is_early = early_threads(edit board, can_wait)
     waiting = hold_past_horizon(edit board, is_early)
     held.add_all(waiting)
-    if take_safest_cures(edit board, is_early) or not waiting.is_empty() { continue }
+
+    // A partner that's past the horizon may only be a later use, with the true one still unread. So
+    // it's believed only once waiting has got nowhere.
+    furthest = if pass < max_passes / 2 { board.horizon } else { endless }
+    limits = is_early.map(early => if early { furthest } else { board.cutoff })
+    if take_safest_cures(edit board, limits) or not waiting.is_empty() { continue }
 
     cure_spots(edit board)
     is_still_early = early_threads(edit board, can_wait)
@@ -77,9 +82,9 @@ fn cure_in_passes(edit board: Board, can_wait: [Bool]) -> Set<Size>? {
 
 // The more threads a spot has, the more a plain cure can mislead. That's worth risking only if the
 // search would otherwise have too much to do.
-fn take_safest_cures(edit board: Board, is_early: [Bool]) -> Bool {
-  take_plain_cures(edit board, is_early, max_threads: 2)
-    or (board.clashing_spots().size > 32 and take_plain_cures(edit board, is_early, max_threads: 5))
+fn take_safest_cures(edit board: Board, limits: [i128]) -> Bool {
+  take_plain_cures(edit board, limits, max_threads: 2)
+    or (board.clashing_spots().size > 32 and take_plain_cures(edit board, limits, max_threads: 5))
 }
 
 // An offset has risen to just past a bound. If the next bound is nearer than it has come, the

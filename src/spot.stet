@@ -7,6 +7,9 @@ import ./bounds { Bound }
 // for it, and gives a weaker bound.
 const max_uses_seen = 8
 
+// After this many cures against one thread's uses, a slide takes it that more won't help.
+const cures_before_leap = 24
+
 pub fn corrected(use: Use, offsets: [i128]) -> i128 { offsets[use.thread] + use.time }
 
 // The bound that puts one thread's use before another's.
@@ -151,25 +154,76 @@ pub fn Spot.unlikely_cures(self, clash: Clash) -> List<Bound> {
   bounds
 }
 
-// Slides one thread later until no use clashes, and returns the bound that takes it there. Returns
-// none if its offset would have to pass `ceiling`, or if a clash is left that it can't cure.
+// Where a thread ended up after it slid later, a cure at a time.
+pub data Slide {
+  bound: Bound,  // This takes it there.
+  ending: Ending,
+  has_leapt: Bool,  // It met a long burst of another thread's uses, and went past all of it.
+}
+
+pub type Ending =
+  | clear    // No use clashes.
+  | onward   // A later clash is left, which it can't cure.
+  | stuck    // The first clash is no later than it was, and it can't cure that.
+  | too_far  // It passed its ceiling, or the work ran out.
+
+// Returns none if the thread can't cure the first clash. A leap saves thousands of steps, but can
+// miss a short pause in which the thread would have fitted.
 pub fn Spot.slide(
   self,
   thread: Size,
   take offsets: List<i128>,
   until: i128,
   ceiling: i128,
+  may_leap: Bool,
   edit work_left: Int,
-) -> Bound? {
-  var last: Bound? = none
+) -> Slide? {
+  var slide: Slide? = none, first_time: i128? = none
+  var streak = 0, streak_start = offsets[thread]  // Cures in a row that were against one thread.
   while @first_clash(offsets, until, edit work_left) is some(clash) {
     work_left -= 20 + 5 * @runs.size
+    time = corrected(clash.use, offsets)
+    first_time = first_time else time
     cures = @likely_cures(clash).filter(bound => bound.later == thread)
-    nearest = try cures.min_by(bound => bound.least(offsets))
-    offsets[thread] = nearest.least(offsets)
-    if offsets[thread] > ceiling or work_left < 0 { return none }
-    last = nearest
+    var bound = cures.min_by(cure => cure.least(offsets)) else return Slide {
+      ..try slide,
+      ending: if first_time is some(first) and time > first { :onward } else { :stuck },
+    }
+
+    if bound.earlier != slide?.bound.earlier { (streak, streak_start) = (0, offsets[thread]) }
+    streak += 1
+    leaps = may_leap and streak == cures_before_leap
+    if leaps {
+      bound = @leap(clash, bound, offsets[thread] - streak_start, edit work_left)
+    }
+
+    offsets[thread] = bound.least(offsets)
+    if leaps { (streak, streak_start) = (0, offsets[thread]) }
+    moved = Slide { bound, ending: :clear, has_leapt: leaps or slide?.has_leapt == true }
+    if offsets[thread] > ceiling or work_left < 0 { return Slide { ..moved, ending: :too_far } }
+    slide = moved
   }
 
-  last
+  slide
+}
+
+// Tightens a cure, so that the later thread's whole burst of uses comes after the other's. A burst
+// ends at a longer pause than `pause`, or where its uses stop taking turns.
+fn Spot.leap(self, clash: Clash, cure: Bound, pause: i128, edit work_left: Int) -> Bound {
+  var last = clash.next[@run_of(cure.earlier)]
+  var first = clash.next[@run_of(cure.later)] - Int(clash.use.thread != cure.later)
+  work_left += last - first
+  while @is_in_burst(last, pause) { last += 1 }
+  while first > 0 and @is_in_burst(first - 1, pause) { first -= 1 }
+  work_left -= last - first
+  Bound { ..cure, lead: max(cure.lead, before(@uses[last], @uses[first]).lead) }
+}
+
+fn Spot.run_of(self, thread: Size) -> Int {
+  @runs.find_where(run => run.thread == thread) else panic("a cure's threads use its spot")
+}
+
+// Whether the next use is in the same burst as this one.
+fn Spot.is_in_burst(self, index: Int, pause: i128) -> Bool {
+  index + 1 < @turns_end[index] and @uses[index + 1].time - @uses[index].time <= pause
 }

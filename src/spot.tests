@@ -55,11 +55,27 @@ test "of uses at the same time, one that fits goes first" {
   expect Spot.new(run_of(0, 5, "f") + run_of(1, 5, "a"), false).any_clash([0, 0]) is none
 }
 
+fn Spot.slid(
+  self,
+  thread: Size,
+  ceiling: i128 = 1_000_000,
+  may_leap: Bool = true,
+) -> (Slide?, Int) {
+  var work_left = 1_000_000
+  slide = @slide(thread, [0, 0], 1_000_000, ceiling, may_leap, edit work_left)
+  (slide, 1_000_000 - work_left)
+}
+
 test "a thread slides past all of another's reuse, if it has room" {
   spot = Spot.new(run_of(0, 500, "afafafa") + run_of(1, 0, "fafaf"), false)
-  var work_left = 1_000_000
-  expect spot.slide(1, [0, 0], 9999, 9999, edit work_left)
-    == Bound { later: 1, earlier: 0, lead: 561 }
-  expect spot.slide(1, [0, 0], 9999, 560, edit work_left) is none
-  expect spot.slide(0, [0, 0], 9999, 9999, edit work_left) is none
+  bound = Bound { later: 1, earlier: 0, lead: 561 }
+  expect spot.slid(1).0 == Slide { bound, ending: :clear, has_leapt: false }
+  expect spot.slid(1, ceiling: 560).0?.ending == :too_far and spot.slid(0).0 is none
+}
+
+test "a leap gets past a long burst with a fraction of the work" {
+  spot = Spot.new(run_of(0, 500, "{"af".repeat(1000)}a") + run_of(1, 0, "fafaf"), false)
+  (leapt, leap_work) = spot.slid(1)
+  (stepped, step_work) = spot.slid(1, may_leap: false)
+  expect leapt?.ending == :clear and leapt?.bound == stepped?.bound and 10 * leap_work < step_work
 }
