@@ -1,12 +1,10 @@
 # Notes
 
 ## Open questions about the spec
-- SPEC.md gives no format for the logs or the trace, so README.md defines both.
-- What should the trace do with a contradiction? It can't both keep the event and replay, so the
-  event that meets the contradiction is left out, and the doubts list it.
-- Should a real bug be mended if some history would explain it? It is. A double free after a gap gets
-  an invented allocation, and one that's soon followed by another thread's lasting allocation of that
-  address moves the allocation forward. Both are listed as doubts, but not as contradictions.
+- Is README.md's limit on skew wide enough? Outside it, finding the offsets is a search that can run
+  out of work. Even inside it, rule 7 is only tested, and README.md gives the misses that are known.
+- Should logs that have both skew and gaps get the same promise? They don't: while a gap is in view,
+  the offsets are only estimated, since a clash may be a lost event.
 
 ## Rules that must always hold
 1. Each thread's recorded events appear in the trace in the order that it logged them.
@@ -16,8 +14,13 @@
 5. No recorded event vanishes. It's in the trace, or it's listed as a contradiction with its source
    line.
 6. Memory depends on the window and on the live blocks, and not on how long the logs are.
+7. Within the limit that README.md gives, fixed skew alone costs no event.
+8. A double free that no order explains is listed as a contradiction.
 
 ## Other rules
+- A real bug is mended if some history would explain it. A double free after a gap gets an invented
+  allocation, and one that's soon followed by another thread's lasting allocation of that address
+  moves the allocation or its clock. These are listed as doubts, but not as contradictions.
 - A block of size 0 takes up one byte. Address 0 is like any other, so don't log `free(NULL)` or a
   failed allocation.
 - An invented allocation has size 1, the least that its free implies.
@@ -30,6 +33,13 @@
 - The trace's times start on the first log's clock, may be negative, and never go back. If offsets
   change later, they stay with the majority of the logs.
 - If the evidence only bounds an offset on one side, the clock is corrected just past that bound.
+  So a correction makes the events fit, but needn't be the true skew, and later evidence may change it.
+- A clock correction is listed only once an event is written with it.
+- If the logs fit in the window, and moving single events would do, the clocks aren't moved more than
+  16 times as far as those events would be.
+- A thread that frees four or more blocks which aren't live, and few that are, is held back in case
+  their allocations are still unread. That happens at most 16 times to a thread, and shifts its clock
+  even if the frees turn out to be real bugs.
 - A backdated event gets the latest time so far in its log. But if the stamp above it was a lone leap
   into the future, that one gets this one's time.
 - A line that can't be read stops the run. Files named by `-o` and `-d` are then left as they were.

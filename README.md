@@ -52,15 +52,34 @@ that's earlier than the one above it.
 It reads `--window` events ahead, 262,144 by default, and holds back at least as many so that it can
 still invent an event among them. With a small heap that takes 100 to 300 MB however long the logs
 are, and live blocks add about 150 bytes each. Ten million events take about 10 seconds on two cores.
+Settling skewed clocks can add a few seconds.
 
 - Raise it if a block can outlive the window after its gap, since a gap that has left the window
   explains nothing. Raise it too for hundreds of threads, so that each has enough events in view.
 - Lower it if a clock drifts by more than a few dozen events within one window.
 
-The search for an order is bounded, so a contradiction can be a false alarm. In simulated logs of a
-million events from up to 200 threads, skew alone gave none. Stamps that were off by up to 100 events
-gave at most a few dozen, and coarse clocks that ticked out of step gave 3,300. Where stamps
-were off by 5 events and events were lost too, there were 1 or 2 for each 100 lost.
+## How much skew it can settle
+If each clock is off by one fixed amount, and nothing else is wrong, it searches for offsets under
+which every event fits. Expect every event to be kept if all of these hold:
+
+1. **No log has a `gap` line.**
+2. **The window spans the skew.** Either all the logs together have no more events than `--window`,
+   and then any skew will do. Or take the most that two clocks differ, and count the events that all
+   the threads together log in that time, at their busiest: `--window` is at least 16 times that. At
+   25 events a microsecond, the default covers 650 microseconds, and 5 ms takes `--window 2000000`.
+3. **`--window` is at least 1,024 times the number of logs.** The default covers 256.
+4. **Threads reuse their own memory.** Each `alloc` is of an address that's new, or that the same log
+   freed earlier.
+5. **Most addresses that are in several logs are in no more than five.**
+
+It often does better: 5 ms of skew cost no event at the default window, in a simulated server and in
+captures of a real allocator, each with up to 64 threads. But the search is bounded, so a contradiction
+can be a false alarm. To tell, raise `--window`: a real bug stays on its line.
+
+With other faults than skew, the offsets are only estimated. In simulated logs of a million events,
+stamps that were off by up to 100 events gave at most a few dozen false alarms, and coarse clocks that
+ticked out of step gave 3,300. Where stamps were off by 5 events and events were lost too, there were
+1 or 2 for each 100 lost.
 
 ## What's proved, checked and tested
 **Checked on every run.** Each event passes an audit before it's written, and the program stops
@@ -74,11 +93,18 @@ rather than write one that breaks a rule. That no event is written without it is
 **Also proved:** parsing a line can't panic, whatever is in it.
 
 **Only tested:** that the audit never has to stop a run, that every recorded event is either in the
-trace unchanged or listed as a contradiction, the clock offsets, and the choice of order and of gaps.
-The tests check the rules on the output's text, for simulated services, for logs that make no sense,
-and for two million events. Memory was measured by hand, on up to 20 million.
+trace unchanged or listed as a contradiction, the clock offsets, that skew costs no event, and the
+choice of order and of gaps. The tests check the rules on the output's text, for simulated services,
+for skewed servers of drawn shapes, with and without real bugs, for logs that make no sense, and for
+two million events. Memory was measured by hand, on up to 20 million.
 
 ## The code
-src/pipeline.stet runs the stages: `window` reads and merges the logs, `clocks` and `alignment`
-estimate offsets, `order`, `repair` and `rehearsal` settle the order, `mend` and `gaps` invent events
-or leave them out, and `report` writes what `audit` accepts.
+src/pipeline.stet runs the stages:
+- `window` reads and merges the logs.
+- If they don't replay and have no gap, `skew` asks `solver` for offsets under which they do.
+  `touches` gathers each address's events into a `spot`, and `board` tracks which spots clash.
+  `search` guesses `bounds` on the offsets that cure them, and `waiting` holds back a thread that
+  needs events which are still unread.
+- Failing that, `clocks` and `alignment` estimate offsets. They also give the solver a place to start.
+- `order`, `repair` and `rehearsal` settle the order.
+- `mend` and `gaps` invent events or leave them out, and `report` writes what `audit` accepts.
