@@ -70,7 +70,6 @@ which every event fits. Expect every event to be kept if all of these hold:
 3. **`--window` is at least 1,024 times the number of logs.** The default covers 256.
 4. **Threads reuse their own memory.** Each `alloc` is of an address that's new, or that the same log
    freed earlier.
-5. **Most addresses that are in several logs are in no more than five.**
 
 It often does better: 5 ms of skew cost no event at the default window, in a simulated server and in
 captures of a real allocator, each with up to 64 threads. But the search is bounded, so a contradiction
@@ -105,6 +104,7 @@ src/pipeline.stet runs the stages:
   `touches` gathers each address's events into a `spot`, and `board` tracks which spots clash.
   `search` guesses `bounds` on the offsets that cure them, and `waiting` holds back a thread that
   needs events which are still unread.
-- Failing that, `clocks` and `alignment` estimate offsets. They also give the solver a place to start.
+- `spares` gives the solver a place to start, if threads reuse their own memory.
+- Failing that, `clocks` and `alignment` estimate offsets. They can give the solver a start too.
 - `order`, `repair` and `rehearsal` settle the order.
 - `mend` and `gaps` invent events or leave them out, and `report` writes what `audit` accepts.

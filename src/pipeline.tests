@@ -153,6 +153,11 @@ test "fixed skew costs no event where many threads wait their turn" {
   expect mended(server.run(u64(each(1..4))).logs).kept == server.events
 }
 
+test "fixed skew costs no event where every block passes through many threads" {
+  server = Server { threads: 24, turn: 2000, events: 60_000, skew: 40_000, slots: 1 }
+  expect mended(server.run(u64(each(1..5))).logs, 32_000).kept == server.events
+}
+
 test "fixed skew costs no event where threads share a pool, and seldom hand a block over" {
   server = Server {
     threads: 10,

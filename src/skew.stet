@@ -4,6 +4,7 @@ import ./clocks { Hunch, hunch }
 import ./order { Misfits }
 import ./rehearsal { Rehearsal }
 import ./solver { Problem, Solution, solve }
+import ./spares { keep_spares_apart }
 import ./window { Offset, Window }
 
 const least_work = 25_000_000
@@ -27,8 +28,10 @@ const dense_clash_rate = 0.01
 const convincing_gain = 0.75
 const promising_gain = 0.25
 
+// Each of these starts from a different thread.
 const max_last_hunches = 5
 
+// So few clashes could all be real bugs, however short the logs are.
 const few_bugs = 7
 
 const longest_rest = 64
@@ -93,12 +96,17 @@ pub fn Skew.offsets(
 // Where clashes are dense, the true offsets are hard to reach a step at a time, but they stand out.
 fn best_solution(problem: Problem, is_dense: Bool) -> Solution? {
   Problem { window, live, .. } = problem
+  var best = if is_dense { solve_by_spares(problem) } else { none }
+  if best?.clashing == 0 { return best }
+
   quick = if is_dense { some(hunch(window, live)) } else { none }
-  var best = if quick is some(start) { solve_if_convincing(problem, start) } else { none }
+  if quick is some(start) { best = better(best, solve_if_convincing(problem, start)) }
   if best?.clashing == 0 { return best }
 
   nearest = try solve(problem, window.offsets)
   best = better(best, nearest)
+  if nearest.is_out_of_work and not is_dense { best = better(best, solve_by_spares(problem)) }
+
   if nearest.is_out_of_work and quick is some(start) and start.gain > promising_gain {
     best = better(best, solve_if_convincing(problem, hunch(window, live, effort: 8)))
   }
@@ -119,6 +127,10 @@ fn best_solution(problem: Problem, is_dense: Bool) -> Solution? {
   }
 
   if (try best).clashing <= most_bugs(nearest) { best } else { none }
+}
+
+fn solve_by_spares(problem: Problem) -> Solution? {
+  solve(problem, try keep_spares_apart(problem.window, problem.live, problem.work))
 }
 
 fn solve_if_convincing(problem: Problem, start: Hunch) -> Solution? {

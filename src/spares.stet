@@ -1,0 +1,123 @@
+// Finds offsets under which no two threads have the same spare block at once.
+//
+// Many allocators let a thread keep a block that it freed until it allocates it again. If all do,
+// any two threads' offsets can be judged on their own, however many others use the same addresses.
+import ./alignment { Use }
+import ./board { endless }
+import ./bounds { Bound, Bounds, Id }
+import ./rehearsal { Live }
+import ./touches { Touches }
+import ./window { Offset, Window }
+
+// Each pair of a spot's spells takes work, and the longest say the most.
+const max_spells_per_spot = 128
+
+// How long a thread had a spare block, by its own clock.
+data Spell { thread: Size, from: i128, to: i128 }
+
+// The offset of `second` less that of `first` can't be strictly between `low` and `high`.
+data Zone { first: Size, second: Size, low: i128, high: i128 }
+
+fn Zone.contains(self, offsets: [i128]) -> Bool {
+  @low < offsets[@second] - offsets[@first] < @high
+}
+
+// A spell with no start or no end leaves one way out at most.
+fn Zone.exits(self) -> List<Bound> {
+  above = Bound { later: @second, earlier: @first, lead: @high }
+  below = Bound { later: @first, earlier: @second, lead: -@low }
+  [above, below].filter(bound => bound.lead < endless / 2)
+}
+
+// Returns none if there seem to be no such offsets, as when the threads share one pool.
+pub fn keep_spares_apart(window: Window, live: Live, work: Int) -> List<Offset>? {
+  spots = Touches.of(window).at_addresses(live)
+  if spots.any(spot => is_pooled(spot.uses)) { return none }
+  spells = spots.map(spot => longest_spells(spot.uses, window))
+  var zones = List<Zone>()
+  for thread in 0..window.logs.size { zones.append(zones_of(thread, spells)) }
+  zones.sort_by(zone => zone.low - zone.high)
+  found = try avoid(zones, window.offsets.map(offset => i128(offset)), work)
+  var offsets = List<Offset>()
+  for offset in found { offsets.push(try Offset.of(try Int.of(offset))) }
+  offsets
+}
+
+// Only one thread can have had the block from the start.
+fn is_pooled(uses: [Use]) -> Bool {
+  uses.chunks_by(use => use.thread).filter(run => run[0].is_alloc).size > 1
+}
+
+// `uses` are sorted by thread, and so is the result.
+fn longest_spells(uses: [Use], window: Window) -> List<Spell> {
+  var spells = List<Spell>()
+  for run in uses.chunks_by(use => use.thread) {
+    thread = run[0].thread
+    var freed: i128? = some(-endless)
+    for use in run {
+      if use.is_alloc and freed is some(from) { spells.push(Spell { thread, from, to: use.time }) }
+      freed = if use.is_alloc { none } else { some(i128(use.time)) }
+    }
+
+    to = if window.logs[thread].is_ended { endless } else { i128(window.logs[thread].latest) }
+    if run[run.size - 1] is Use { is_alloc: false, time, .. } {
+      spells.push(Spell { thread, from: time, to })
+    }
+  }
+
+  spells.sort_by(spell => spell.from - spell.to)
+  spells.first_items(max_spells_per_spot).sorted_by(spell => spell.thread)
+}
+
+// The zones that a thread has with each later one. Those that overlap are joined.
+fn zones_of(first: Size, spells: [List<Spell>]) -> List<Zone> {
+  var all = List<Zone>()
+  for at_spot in spells {
+    from = at_spot.partition_point(spell => spell.thread < first)
+    to = at_spot.partition_point(spell => spell.thread <= first)
+    for own in at_spot[from..to] {
+      for other in at_spot[to..] {
+        (low, high) = (own.from - other.to, own.to - other.from)
+        all.push(Zone { first, second: other.thread, low, high })
+      }
+    }
+  }
+
+  all.sort_by(zone => (zone.second, zone.low))
+  var zones = List<Zone>()
+  for zone in all {
+    if zones.last() is some(last) and last.second == zone.second and zone.low < last.high {
+      zones[zones.size - 1].high = max(last.high, zone.high)
+    } else {
+      zones.push(zone)
+    }
+  }
+
+  zones
+}
+
+// Raises the offsets until they're in no zone. The widest zones come first, and mislead the least.
+fn avoid(zones: [Zone], start: [i128], work: Int) -> List<i128>? {
+  var bounds = Bounds.new(start, endless), work_left = work, at = 0, is_clear = true
+  while at < zones.size and work_left > 0 {
+    zone = zones[at]
+    work_left -= 1
+    if not zone.contains(bounds.offsets) {
+      at += 1
+      if at == zones.size and not replace(edit is_clear, true) { at = 0 }
+      continue
+    }
+
+    is_clear = false
+    work_left -= 50 + start.size
+    exits = zone.exits().sorted_by(bound => bound.shortfall(bounds.offsets))
+    var blamed = Set<Id>()
+    is_out = exits.any(bound => bounds.guess(bound, edit blamed))
+    if not is_out and not bounds.retract(blamed) { return none }
+
+    // If that was a real guess, the wider zones have the first say on it.
+    if not is_out or exits.size > 1 { at = 0 }
+  }
+
+  if at == zones.size { bounds.offsets } else { none }
+}

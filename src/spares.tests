@@ -1,0 +1,28 @@
+import ./windows { window_of }
+import /test/server { Server }
+
+fn offsets_for(logs: [Text]) -> List<Offset>? {
+  keep_spares_apart(window_of(logs, 100_000), Live.new(), 10_000_000)
+}
+
+test "a thread gets a spare block only once the other has used it" {
+  expect offsets_for(["100 alloc 1 1", "50 free 1"]) == [0, 50]
+}
+
+test "a thread's spell fits between two of another's" {
+  giver = "100 alloc 1 1\n200 free 1\n300 alloc 1 1\n400 free 1"
+  expect offsets_for([giver, "10 free 1\n20 alloc 1 1"]) == [0, 90]
+
+  // A longer spell fits only in the second place, or nowhere.
+  expect offsets_for([giver.replace("400", "900"), "10 free 1\n220 alloc 1 1"]) == [0, 290]
+  expect offsets_for([giver, "10 free 1\n220 alloc 1 1"]) is none
+}
+
+test "threads that share a pool have no spares" {
+  expect offsets_for(["1 alloc 1 1\n2 free 1", "3 alloc 1 1\n4 free 1"]) is none
+}
+
+test "offsets are found if threads reuse their own blocks" (seed: u64) {
+  server = Server { turn: each(1, 100), events: 1000, skew: 1_000_000, slots: 1 }
+  expect offsets_for(server.run(seed).logs) is not none
+}
