@@ -158,6 +158,22 @@ test "fixed skew costs no event where every block passes through many threads" {
   expect mended(server.run(u64(each(1..5))).logs, 32_000).kept == server.events
 }
 
+test "fixed skew costs no event where a thread reuses a block thousands of times in a turn" {
+  set_time_limit(120s)
+  server = Server {
+    threads: 30,
+    cores: 1,
+    turn: 20_000,
+    events: 600_000,
+    skew: 655_000,
+    allocator: :fresh,
+    slots: 1,
+    swap_chance: 0.05,
+  }
+
+  expect mended(server.run(254).logs, 262_144).kept == server.events
+}
+
 test "fixed skew costs no event where threads share a pool, and seldom hand a block over" {
   server = Server {
     threads: 10,

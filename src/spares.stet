@@ -9,8 +9,8 @@ import ./rehearsal { Live }
 import ./touches { Touches }
 import ./window { Offset, Window }
 
-// Each pair of a spot's spells takes work, and the longest say the most.
-const max_spells_per_spot = 128
+// Each pair of a spot's spells takes work, so a busy spot keeps only the longest.
+const max_pairs_per_spell = 64
 
 // How long a thread had a spare block, by its own clock.
 data Spell { thread: Size, from: i128, to: i128 }
@@ -66,12 +66,13 @@ fn longest_spells(uses: [Use], window: Window) -> List<Spell> {
   }
 
   spells.sort_by(spell => spell.from - spell.to)
-  spells.first_items(max_spells_per_spot).sorted_by(spell => spell.thread)
+  count = (2 * max_pairs_per_spell * spells.size).isqrt()
+  spells.first_items(count).sorted_by(spell => spell.thread)
 }
 
-// The zones that a thread has with each later one. Those that overlap are joined.
+// The zones that a thread has with each later one.
 fn zones_of(first: Size, spells: [List<Spell>]) -> List<Zone> {
-  var all = List<Zone>()
+  var all = List<Zone>(), joined_count = 0
   for at_spot in spells {
     from = at_spot.partition_point(spell => spell.thread < first)
     to = at_spot.partition_point(spell => spell.thread <= first)
@@ -80,9 +81,19 @@ fn zones_of(first: Size, spells: [List<Spell>]) -> List<Zone> {
         (low, high) = (own.from - other.to, own.to - other.from)
         all.push(Zone { first, second: other.thread, low, high })
       }
+
+      // Most zones overlap, so joining them now and then saves memory.
+      if all.size > 2 * joined_count + 10_000 {
+        all = joined(take all)
+        joined_count = all.size
+      }
     }
   }
 
+  joined(all)
+}
+
+fn joined(take all: List<Zone>) -> List<Zone> {
   all.sort_by(zone => (zone.second, zone.low))
   var zones = List<Zone>()
   for zone in all {
