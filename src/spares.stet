@@ -9,14 +9,22 @@ import ./rehearsal { Live }
 import ./touches { Touches }
 import ./window { Offset, Window }
 
-// Each pair of a spot's spells takes work, so a busy spot keeps only the longest.
+// Each pair of a spot's spells takes work, so a busy spot starts with only the longest.
+// The rest count once they're seen to overlap.
 const max_pairs_per_spell = 64
+const max_refinements = 16
 
 // How long a thread had a spare block, by its own clock.
 data Spell { thread: Size, from: i128, to: i128 }
 
 // The offset of `second` less that of `first` can't be strictly between `low` and `high`.
 data Zone { first: Size, second: Size, low: i128, high: i128 }
+
+// Where two spells would overlap.
+fn Zone.of(a: Spell, b: Spell) -> Zone {
+  if b.thread < a.thread { return Zone.of(b, a) }
+  Zone { first: a.thread, second: b.thread, low: a.from - b.to, high: a.to - b.from }
+}
 
 fn Zone.contains(self, offsets: [i128]) -> Bool {
   @low < offsets[@second] - offsets[@first] < @high
@@ -33,11 +41,21 @@ fn Zone.exits(self) -> List<Bound> {
 pub fn keep_spares_apart(window: Window, live: Live, work: Int) -> List<Offset>? {
   spots = Touches.of(window).at_addresses(live)
   if spots.any(spot => is_pooled(spot.uses)) { return none }
-  spells = spots.map(spot => longest_spells(spot.uses, window))
-  var zones = List<Zone>()
-  for thread in 0..window.logs.size { zones.append(zones_of(thread, spells)) }
-  zones.sort_by(zone => zone.low - zone.high)
-  found = try avoid(zones, window.offsets.map(offset => i128(offset)), work)
+  spells = spots.map(spot => spells_of(spot.uses, window))
+  longest = spells.map(longest_of)
+  var zones = List<Zone>(), work_left = work
+  for thread in 0..window.logs.size { zones.append(zones_of(thread, longest)) }
+
+  start = window.offsets.map(offset => i128(offset))
+  var found = try avoid(zones, start, edit work_left)
+  for _ in 0..max_refinements {
+    count = zones.size
+    for at_spot in spells { zones.append(missed_zones(at_spot, found)) }
+    if zones.size == count { break }
+    zones = joined(take zones)
+    found = avoid(zones, start, edit work_left) else break
+  }
+
   var offsets = List<Offset>()
   for offset in found { offsets.push(try Offset.of(try Int.of(offset))) }
   offsets
@@ -48,8 +66,8 @@ fn is_pooled(uses: [Use]) -> Bool {
   uses.chunks_by(use => use.thread).filter(run => run[0].is_alloc).size > 1
 }
 
-// `uses` are sorted by thread, and so is the result.
-fn longest_spells(uses: [Use], window: Window) -> List<Spell> {
+// `uses` are sorted by thread.
+fn spells_of(uses: [Use], window: Window) -> List<Spell> {
   var spells = List<Spell>()
   for run in uses.chunks_by(use => use.thread) {
     thread = run[0].thread
@@ -65,9 +83,26 @@ fn longest_spells(uses: [Use], window: Window) -> List<Spell> {
     }
   }
 
-  spells.sort_by(spell => spell.from - spell.to)
+  spells
+}
+
+// The result is sorted by thread.
+fn longest_of(spells: [Spell]) -> List<Spell> {
   count = (2 * max_pairs_per_spell * spells.size).isqrt()
-  spells.first_items(count).sorted_by(spell => spell.thread)
+  by_length = spells.sorted_by(spell => spell.from - spell.to)
+  by_length.first_items(count).sorted_by(spell => spell.thread)
+}
+
+// The zones of the spells that overlap the next one at their spot.
+fn missed_zones(spells: [Spell], offsets: [i128]) -> List<Zone> {
+  in_order = spells.sorted_by(spell => spell.from + offsets[spell.thread])
+  var zones = List<Zone>()
+  for at in 1..in_order.size {
+    zone = Zone.of(in_order[at - 1], in_order[at])
+    if zone.contains(offsets) { zones.push(zone) }
+  }
+
+  zones
 }
 
 // The zones that a thread has with each later one.
@@ -77,10 +112,7 @@ fn zones_of(first: Size, spells: [List<Spell>]) -> List<Zone> {
     from = at_spot.partition_point(spell => spell.thread < first)
     to = at_spot.partition_point(spell => spell.thread <= first)
     for own in at_spot[from..to] {
-      for other in at_spot[to..] {
-        (low, high) = (own.from - other.to, own.to - other.from)
-        all.push(Zone { first, second: other.thread, low, high })
-      }
+      for other in at_spot[to..] { all.push(Zone.of(own, other)) }
 
       // Most zones overlap, so joining them now and then saves memory.
       if all.size > 2 * joined_count + 10_000 {
@@ -94,10 +126,12 @@ fn zones_of(first: Size, spells: [List<Spell>]) -> List<Zone> {
 }
 
 fn joined(take all: List<Zone>) -> List<Zone> {
-  all.sort_by(zone => (zone.second, zone.low))
+  all.sort_by(zone => (zone.first, zone.second, zone.low))
   var zones = List<Zone>()
   for zone in all {
-    if zones.last() is some(last) and last.second == zone.second and zone.low < last.high {
+    if zones.last() is some(last)
+        and (last.first, last.second) == (zone.first, zone.second)
+        and zone.low < last.high {
       zones[zones.size - 1].high = max(last.high, zone.high)
     } else {
       zones.push(zone)
@@ -108,8 +142,9 @@ fn joined(take all: List<Zone>) -> List<Zone> {
 }
 
 // Raises the offsets until they're in no zone. The widest zones come first, and mislead the least.
-fn avoid(zones: [Zone], start: [i128], work: Int) -> List<i128>? {
-  var bounds = Bounds.new(start, endless), work_left = work, at = 0, is_clear = true
+fn avoid(unsorted: [Zone], start: [i128], edit work_left: Int) -> List<i128>? {
+  zones = unsorted.sorted_by(zone => zone.low - zone.high)
+  var bounds = Bounds.new(start, endless), at = 0, is_clear = true
   while at < zones.size and work_left > 0 {
     zone = zones[at]
     work_left -= 1

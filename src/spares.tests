@@ -1,3 +1,4 @@
+import ./board { Board }
 import ./windows { window_of }
 import /test/server { Server }
 
@@ -25,4 +26,14 @@ test "threads that share a pool have no spares" {
 test "offsets are found if threads reuse their own blocks" (seed: u64) {
   server = Server { turn: each(1, 100), events: 1000, skew: 1_000_000, slots: 1 }
   expect offsets_for(server.run(seed).logs) is not none
+}
+
+test "no spot clashes under them, even if many threads pass a few blocks around at once" {
+  server = Server { threads: 6, cores: 6, events: 200_000, skew: 200_000, slots: 1 }
+  window = window_of(server.run(u64(each(1..4))).logs, 400_000)
+  live = Live.new()
+  found = keep_spares_apart(window, live, 10_000_000) else panic("there are true offsets")
+  var board = Board.new(window, found.map(offset => i128(offset)), 0)
+  board.add(Touches.of(window).at_addresses(live))
+  expect board.clashing_spots().is_empty()
 }
