@@ -187,6 +187,22 @@ test "fixed skew costs no event where threads share a pool, and seldom hand a bl
   expect mended(server.run(u64(each(1..9))).logs).kept == server.events
 }
 
+test "fixed skew costs no event where each block is allocated again as soon as it's freed" {
+  set_time_limit(120s)
+  var rng = random.new(1), seen = Set<Int>()
+  skews = List.filled_by(8, _ => rng.between(0, 200_000))
+  var logs = skews.map(_ => Text()), now = 0
+  for _ in 0..40_000 {
+    (thread, address) = (rng.below(8), rng.below(8))
+    now += rng.between(4, 160)
+    time = now + skews[thread]
+    if not seen.add(address) { logs[thread] += "{time} free {address}\n" }
+    logs[thread] += "{time + 2} alloc {address} 1\n"
+  }
+
+  expect mended(logs, 100_000).left_out == 0
+}
+
 // A thread that reuses its own block, with events that are 10 apart.
 fn busy_log(address: Int, from: Int, to: Int) -> Text {
   List

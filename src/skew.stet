@@ -18,6 +18,7 @@ table Outcome | rounds: Int {
   solved      | 1
   flawed      | 8  // A few clashes are left, which may be real bugs.
   failed      | 16
+  rough       | 32  // Only the spares fit, and moving single events has to do the rest.
 }
 
 // So many clashes suggest that the threads take turns at the same addresses all the time.
@@ -81,14 +82,15 @@ pub fn Skew.offsets(
   is_dense =
     @rounds == 0 and misfits.count >= dense_misfits and stage.clash_rate() > dense_clash_rate
   found = best_solution(problem, is_dense)
+  rough = if found is none { keep_spares_apart(window, stage.live, work) } else { none }
   @outcome = match found?.clashing {
-    none => :failed
+    none => if rough is none { :failed } else { :rough }
     some(0) => :solved
     some(_) => :flawed
   }
 
   @rounds += @outcome.rounds
-  solution = try found
+  solution = found else return rough
   for thread in solution.held { @waits[thread] += 1 }
   solution.offsets
 }
