@@ -14,6 +14,9 @@ import ./window { Offset, Window }
 const max_pairs_per_spell = 64
 const max_refinements = 16
 
+// Where spells are short, few zones overlap, and there could be millions.
+const max_starting_zones = 250_000
+
 // How long a thread had a spare block, by its own clock.
 data Spell { thread: Size, from: i128, to: i128 }
 
@@ -44,7 +47,8 @@ pub fn keep_spares_apart(window: Window, live: Live, work: Int) -> List<Offset>?
   spells = spots.map(spot => spells_of(spot.uses, window))
   longest = spells.map(longest_of)
   var zones = List<Zone>(), work_left = work
-  for thread in 0..window.logs.size { zones.append(zones_of(thread, longest)) }
+  share = max_starting_zones / window.logs.size
+  for thread in 0..window.logs.size { zones.append(zones_of(thread, longest, share)) }
 
   start = window.offsets.map(offset => i128(offset))
   var found = try avoid(zones, start, edit work_left)
@@ -105,24 +109,23 @@ fn missed_zones(spells: [Spell], offsets: [i128]) -> List<Zone> {
   zones
 }
 
-// The zones that a thread has with each later one.
-fn zones_of(first: Size, spells: [List<Spell>]) -> List<Zone> {
-  var all = List<Zone>(), joined_count = 0
+// The widest `count` zones that a thread has with later ones.
+fn zones_of(first: Size, spells: [List<Spell>], count: Size) -> List<Zone> {
+  var all = List<Zone>()
   for at_spot in spells {
     from = at_spot.partition_point(spell => spell.thread < first)
     to = at_spot.partition_point(spell => spell.thread <= first)
     for own in at_spot[from..to] {
       for other in at_spot[to..] { all.push(Zone.of(own, other)) }
-
-      // Most zones overlap, so joining them now and then saves memory.
-      if all.size > 2 * joined_count + 10_000 {
-        all = joined(take all)
-        joined_count = all.size
-      }
+      if all.size > 4 * count + 10_000 { all = widest(joined(take all), count) }
     }
   }
 
-  joined(all)
+  widest(joined(all), count)
+}
+
+fn widest(zones: [Zone], count: Size) -> List<Zone> {
+  zones.sorted_by(zone => zone.low - zone.high).first_items(count).list()
 }
 
 fn joined(take all: List<Zone>) -> List<Zone> {
@@ -143,7 +146,7 @@ fn joined(take all: List<Zone>) -> List<Zone> {
 
 // Raises the offsets until they're in no zone. The widest zones come first, and mislead the least.
 fn avoid(unsorted: [Zone], start: [i128], edit work_left: Int) -> List<i128>? {
-  zones = unsorted.sorted_by(zone => zone.low - zone.high)
+  zones = widest(unsorted, unsorted.size)
   var bounds = Bounds.new(start, endless), at = 0, is_clear = true
   while at < zones.size and work_left > 0 {
     zone = zones[at]
