@@ -1,8 +1,8 @@
 # Notes
 
 ## Open questions about the spec
-- Is README.md's limit on skew wide enough? Outside it, finding the offsets is a search that can run
-  out of work. Even inside it, rule 7 is only tested, and README.md gives the misses that are known.
+- Is README.md's limit on skew wide enough? It asks for more than a large window: threads must reuse
+  their own memory. With one shared pool, the search for offsets can run out of work at any window.
 - Should logs that have both skew and gaps get the same promise? They don't: while a gap is in view,
   the offsets are only estimated, since a clash may be a lost event.
 
