@@ -52,8 +52,8 @@ that's earlier than the one above it.
 It reads `--window` events ahead, 262,144 by default, and holds back at least as many so that it can
 still invent an event among them. With a small heap that takes 100 to 300 MB however long the logs
 are, and live blocks add about 150 bytes each. Ten million events take about 10 seconds on two cores.
-Skewed clocks take one to four seconds more for each million events while they're being settled. If no
-fixed offsets quite fit, as with jitter on top of skew, the search for them can take 10 to 20.
+Settling skewed clocks adds up to 4 seconds for each million events. If no fixed offsets quite fit, as
+with jitter on top of skew, looking for them can add up to 20.
 
 - Raise it if a block can outlive the window after its gap, since a gap that has left the window
   explains nothing. Raise it too for hundreds of threads, so that each has enough events in view.
@@ -74,15 +74,16 @@ which every event fits. Expect every event to be kept if all of these hold:
    freed earlier.
 
 It often does better: 5 ms of skew cost no event at the default window, in a simulated server and in
-captures of a real allocator, each with up to 64 threads. But the search is bounded, so a contradiction
-can be a false alarm, and the limit comes from simulation and isn't proved. Where threads take their
-blocks from one shared pool, a few in 100 long simulated runs lost events, and one of 900 threads lost a
-quarter of them. A contradiction that goes away with a larger `--window` was a false alarm.
+captures of a real allocator, each with up to 64 threads. But the search is bounded, so a
+contradiction can be a false alarm, and the limit comes from simulation and isn't proved. Where
+threads take their blocks from one shared pool, a few in 100 long simulated runs lost events, and one
+of 900 threads lost a quarter of them. A contradiction that goes away with a larger `--window` was a
+false alarm.
 
-If no fixed offsets fit, or events were lost, the offsets are only estimated. In simulated logs of a million events,
-stamps that were off by up to 100 events gave at most a few dozen false alarms, and coarse clocks that
-ticked out of step gave 3,300. Where stamps were off by 5 events and events were lost too, there were
-1 or 2 for each 100 lost.
+If no fixed offsets fit, or events were lost, the offsets are only estimated. In simulated logs of a
+million events, stamps that were off by up to 100 events gave at most a few dozen false alarms, and
+coarse clocks that ticked out of step gave 3,300. Where stamps were off by 5 events and events were
+lost too, there were 1 or 2 for each 100 lost.
 
 ## What's proved, checked and tested
 **Checked on every run.** Each event passes an audit before it's written, and the program stops
