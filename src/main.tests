@@ -169,3 +169,31 @@ test "pieces of a server's skewed logs lose nothing" with scenarios {
   (_, run) = skewed_runs[each(0..4)]
   expect_left_out(run.utf8_lossy().split_text("\n\n").map(log => "{log.trim()}\n"), 0)
 }
+
+test "a gap line where nothing was lost changes nothing" with scenarios {
+  expect outcome([taker() + each("gap 1\n", "gap\n"), giver()])
+    == (0, "heapmend: 82 kept (0 moved), 0 invented, 0 left out\n")
+}
+
+fn lossy_giver() -> Text { giver().replace("5080 alloc 0x10 8", "gap 1") }
+
+test "a block is handed to a thread whose clock is behind by one that lost an event"
+    with scenarios {
+  expect outcome([taker(), lossy_giver()])
+    == (0, "heapmend: 81 kept (0 moved), 1 invented, 0 left out\n")
+}
+
+test "skew and a gap don't hide a double free, or add to it" with scenarios {
+  expect outcome([taker() + "600 alloc 0x40 8\n610 free 0x40\n620 free 0x40\n", lossy_giver()])
+    == (1, "heapmend: 83 kept (0 moved), 1 invented, 1 left out\n")
+}
+
+const lossy_runs = embed "../test/lossy/"
+
+test "pieces of a server's skewed logs with gaps lose nothing more" with scenarios {
+  (_, run) = lossy_runs[each(0..4)]
+  text = run.utf8_lossy()
+  (exit_code, summary) = outcome(text.split_text("\n\n").map(log => "{log.trim()}\n"))
+  events = text.count(" alloc ") + text.count(" free ")
+  expect exit_code == 0 and summary.starts_with("heapmend: {events} kept")
+}
