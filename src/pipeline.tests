@@ -1,5 +1,6 @@
 import random
 import ./rules { expect_rules_hold }
+import /test/loss { cry_wolf, lose }
 import /test/server { Server }
 import /test/service { Allocator, Service }
 
@@ -231,9 +232,9 @@ test "a thread doesn't wait for one wild free, or for long if there are more" {
   expect corrections(doubts).all(offset => count > 1 and offset < 40_000)
 }
 
-test "real bugs in a skewed server are listed, and nothing else is" (seed: u64) {
-  server = Server { turn: 500, events: 8000, skew: 10_000 }
-  var logs = server.run(seed).logs, rng = random.new(seed), bugs = List<Text>()
+// Adds a double free to every other log, and returns how each should be listed.
+fn add_double_frees(edit logs: [Text], seed: u64) -> List<Text> {
+  var rng = random.new(seed), bugs = List<Text>()
   for thread, edit log in logs {
     var lines = log.lines().map(line => "{line}\n")
     if thread % 2 == 1 or lines.is_empty() { continue }
@@ -244,8 +245,50 @@ test "real bugs in a skewed server are listed, and nothing else is" (seed: u64) 
     bugs.push("{thread + 1}:{at + 3}: contradiction: free 0x{thread} was already freed")
   }
 
+  bugs
+}
+
+test "real bugs in a skewed server are listed, and nothing else is" (seed: u64) {
+  var logs = Server { turn: 500, events: 8000, skew: 10_000 }.run(seed).logs
+  bugs = add_double_frees(edit logs, seed)
   (totals, doubts) = mended_with_doubts(logs, 4000)
   expect totals.left_out == bugs.size and bugs.all(bug => doubts.contains(bug))
+}
+
+// A server within README.md's limit on skew, and the window for it.
+fn server_within_limit(seed: u64) -> (Server, Size) {
+  server = Server { ..drawn_server(seed), spares: 1 << 56 }
+  match seed % 4 {
+    0 => (Server { ..server, threads: min(server.threads, 4), events: 8000, skew: 10_000 }, 4096)
+    1 => (Server { ..server, skew: 2000 }, 100_000)
+    2 => (Server { ..server, skew: 50_000 }, 100_000)
+    else => (Server { ..server, skew: 1_000_000_000_000 }, 100_000)
+  }
+}
+
+test "gap lines where nothing was lost cost no event" (seed: u64) {
+  (server, window) = server_within_limit(seed)
+  logs = cry_wolf(server.run(seed).logs, each("gap 1", "gap 50", "gap"), 3, seed)
+  expect mended(logs, window).kept == server.events
+}
+
+// How many more events are left out than with true clocks, and how many were lost.
+fn cost_of_skew(server: Server, window: Size, runs: Int, longest: Int, seed: u64) -> (Int, Int) {
+  skewed = lose(server.run(seed).logs, runs, longest, seed)
+  unskewed = lose(Server { ..server, skew: 0 }.run(seed).logs, runs, longest, seed)
+  (mended(skewed.logs, window).left_out - mended(unskewed.logs, window).left_out, skewed.lost)
+}
+
+test "with one event lost, skew costs none" (seed: u64) {
+  (server, window) = server_within_limit(seed)
+  expect cost_of_skew(server, window, 1, 1, seed).0 <= 0
+}
+
+test "with runs of events lost, skew costs at most one for each 100" (seed: u64) {
+  (server, window) = server_within_limit(seed)
+  longest = each(1, 4, 15, 80)
+  (cost, lost) = cost_of_skew(server, window, server.events / 100 / longest, longest, seed)
+  expect cost <= lost / 100
 }
 
 test "the rules hold however bad the logs are" (allocator: Allocator, seed: u64, window: u8) {
