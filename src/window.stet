@@ -6,7 +6,16 @@ import ./log { Event, Log }
 // What to add to a log's times to get the first log's.
 pub type Offset = Int where -max_time <= it <= max_time
 
-pub type Window { size: Size, pub readonly logs: List<Log>, pub offsets: List<Offset> }
+// A gap that has been dropped. `end` is how many entries had been dropped when it closed.
+pub data PastGap { thread: Size, lost: Size?, end: Int? = none }
+
+pub type Window {
+  size: Size,
+  pub readonly logs: List<Log>,
+  pub offsets: List<Offset>,
+  dropped: Int = 0,
+  pub readonly past_gaps: List<PastGap> = [],  // Those in which an event can still be invented.
+}
 
 pub fn Window.new(thread_count: Size, size: Size) -> Window {
   Window {
@@ -111,4 +120,24 @@ pub fn Window.drop(edit self, entries: [Entry]) {
   var counts = List.filled(@logs.size, 0)
   for entry in entries { counts[entry.source.thread] += 1 }
   for thread, edit log in @logs { log.drop_first(counts[thread]) }
+  @remember_gaps(entries)
+}
+
+fn Window.remember_gaps(edit self, entries: [Entry]) {
+  var open = List<Int?>.filled(@logs.size, none)
+  for index, gap in @past_gaps {
+    if gap.end is none { open[gap.thread] = index }
+  }
+
+  for Entry { source: Source { thread, .. }, action, .. } in entries {
+    @dropped += 1
+    if open[thread].take() is some(index) { @past_gaps[index].end = @dropped }
+    if action is :gap(lost) and lost != 0 {
+      open[thread] = @past_gaps.size
+      @past_gaps.push(PastGap { thread, lost })
+    }
+  }
+
+  oldest = @dropped - @size
+  @past_gaps.retain(gap => gap.end is not some(end) or end > oldest)
 }
