@@ -1,4 +1,5 @@
 // The window's spots under offsets that are being searched, and the spots that are due a check.
+import ./lapses { Lapses }
 import ./spot { Clash, Slide, Spot }
 import ./window { Window }
 
@@ -11,6 +12,7 @@ pub fn judged_part(in_view: Size) -> Size { in_view - in_view / 4 }
 
 pub type Board {
   window: read Window,
+  pub readonly lapses: Frozen<Lapses>,
   pub readonly offsets: List<i128>,
   pub readonly spots: List<Spot> = [],
   spots_of_thread: List<List<Int>>,
@@ -25,9 +27,14 @@ pub type Board {
   pub is_set_aside: List<Bool> = [],  // Such a spot isn't checked.
 }
 
-pub fn Board.new(window: Window, take offsets: List<i128>, work: Int) -> Board {
+pub fn Board.new(
+  window: Window,
+  take offsets: List<i128>,
+  work: Int,
+  take lapses: Lapses = Lapses { by_thread: [] },
+) -> Board {
   spots_of_thread = List.filled(offsets.size, List<Int>())
-  var board = Board { window, offsets, spots_of_thread, work_left: work }
+  var board = Board { window, lapses: Frozen.of(lapses), offsets, spots_of_thread, work_left: work }
   board.update_view()
   board
 }
@@ -92,6 +99,16 @@ pub fn Board.clash(edit self, spot: Int) -> Clash? {
 
 pub fn Board.clashing_spots(edit self) -> List<Int> {
   List.filled_by(@spots.size, spot => spot).filter(spot => @clash(spot) is not none)
+}
+
+// Lets any gap explain these spots' clashes, and checks them again whenever a gap moves.
+pub fn Board.tie_to_gaps(edit self, spots: [Int]) {
+  for spot in spots {
+    @spots[spot].excuses = @lapses
+    for thread, own in @lapses.by_thread {
+      if not own.is_empty() { @spots_of_thread[thread].push(spot) }
+    }
+  }
 }
 
 pub fn Board.make_due(edit self, spot: Int) {

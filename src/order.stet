@@ -47,12 +47,6 @@ pub fn Orderer.new(thread_count: Size, window: Size) -> Orderer {
 
 pub fn Orderer.load(edit self, take batch: List<Entry>) { @stage.load(batch) }
 
-// Whether a gap could explain a misfit in this batch.
-pub fn Orderer.has_gaps(self) -> Bool {
-  @stage.has_gap_since(-@window)
-    or @stage.entries.any(entry => entry.action is :gap(lost) and lost != 0)
-}
-
 // `overlaps` has a byte of each collision between two blocks that start at different addresses.
 pub data Misfits { count: Int = 0, overlaps: Set<u64> = Set() }
 

@@ -48,10 +48,10 @@ fn Merger.next_batch(edit self) -> Batch {
   Batch { entries, new_offsets, is_last }
 }
 
-// Returns whether the offsets changed. If nothing was lost, it looks for ones under which every
-// event fits. Failing that, an estimate may at least give fewer clashes.
+// Returns whether the offsets changed. It looks for ones under which every event fits, or has a gap
+// to explain it. Failing that, an estimate may at least give fewer clashes.
 fn Merger.correct_clocks(edit self) -> Bool {
-  if not @skew.is_resting() and not @orderer.has_gaps() {
+  if not @skew.is_resting() {
     in_view = @orderer.stage.entries.size
     count = if @window.has_read_everything() { in_view } else { judged_part(in_view) }
     misfits = @orderer.dry_run(count)

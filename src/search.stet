@@ -33,7 +33,12 @@ type Outcome = cured | impossible | gave_up
 // Cures as many spots as it can. One that has a real bug can't be cured, and holds up no other.
 pub fn cure_spots(edit board: Board) {
   board.is_set_aside.fill(false)
-  clashing = board.clashing_spots()
+  var clashing = board.clashing_spots()
+  for spot in clashing {
+    board.is_set_aside[spot] = board.spots[spot].is_orphan() and board.spots[spot].excuses is none
+  }
+
+  clashing.retain(spot => not board.is_set_aside[spot])
   if clashing.size > 1 and cure_together(edit board, clashing) { return }
 
   var attempts = Heap<Attempt>()
@@ -138,6 +143,12 @@ fn cures_of(
     cures.append(useful.sorted_by(bound => bound.shortfall(board.offsets)))
   }
 
+  // A clock isn't moved to hide a thread's own double free behind another's gap.
+  if board.spots[spot].excuses is some(lapses) and not clash.is_own_doing() {
+    excuses = lapses.cures(clash.previous, clash.use, board.offsets)
+    cures.append(excuses.sorted_by(bound => bound.shortfall(board.offsets)))
+  }
+
   cures
 }
 
@@ -147,7 +158,8 @@ fn cures_of(
 pub fn take_plain_cures(edit board: Board, limits: [i128], max_threads: Int) -> Bool {
   start = copy board.offsets
   var bounds = Bounds.new(start, endless), spot_of_guess = List<Int>()
-  board.is_set_aside = board.spots.map(spot => not (2 <= spot.thread_count() <= max_threads))
+  board.is_set_aside =
+    board.spots.map(spot => spot.is_orphan() or not (2 <= spot.thread_count() <= max_threads))
   for spot in 0..board.spots.size { board.make_due(spot) }
   while board.work_left > 0 and board.next_clash() is some((spot, clash)) {
     slides = board.slides(spot, clash, endless, bounds.ceilings, may_leap: true)

@@ -32,7 +32,7 @@ pub data Solution {
 pub fn solve(problem: Problem, start: [Offset]) -> Solution? {
   touches = Touches.of(problem.window)
   lowest = start.map(offset => i128(offset))
-  var board = Board.new(problem.window, lowest, problem.work)
+  var board = Board.new(problem.window, lowest, problem.work, touches.lapses.with_room())
   board.add(touches.at_addresses(problem.live))
   clashing_before = board.clashing_spots().size
   var held = cure(edit board, problem.can_wait)
@@ -42,10 +42,22 @@ pub fn solve(problem: Problem, start: [Offset]) -> Solution? {
   }
 
   is_out_of_work = board.work_left <= 0
-  clashing = board.clashing_spots().size
+  unfitting = board.clashing_spots()
+  clashing = unexplained(edit board, unfitting, problem.work / 8)
   var offsets = List<Offset>()
   for offset in centered(edit board, lowest) { offsets.push(try Offset.of(try Int.of(offset))) }
   Solution { offsets, spots: board.spots.size, clashing_before, clashing, is_out_of_work, held }
+}
+
+// The spots that no offsets cured may have lost an event, so this looks for offsets under which
+// each has a gap in the right place. Returns how many still clash, or are too many for the gaps.
+fn unexplained(edit board: Board, spots: [Int], least_work: Int) -> Size {
+  room = board.lapses.room()
+  if spots.is_empty() or room == 0 { return spots.size }
+  board.tie_to_gaps(spots)
+  board.work_left = max(board.work_left, least_work)
+  if spots.size <= room { cure_spots(edit board) }
+  Size(max(board.clashing_spots().size, spots.size - room))
 }
 
 // Returns the threads that were held back.

@@ -6,6 +6,7 @@ import ./alignment { Use }
 import ./board { endless }
 import ./bounds { Bound, Bounds, Id }
 import ./rehearsal { Live }
+import ./spot { Spot }
 import ./touches { Touches }
 import ./window { Offset, Window }
 
@@ -43,8 +44,8 @@ fn Zone.exits(self) -> List<Bound> {
 // Returns none if there seem to be no such offsets, as when the threads share one pool.
 pub fn keep_spares_apart(window: Window, live: Live, work: Int) -> List<Offset>? {
   spots = Touches.of(window).at_addresses(live)
-  if spots.any(spot => is_pooled(spot.uses)) { return none }
-  spells = spots.map(spot => spells_of(spot.uses, window))
+  if spots.any(spot => is_pooled(spot)) { return none }
+  spells = spots.map(spot => spells_of(spot, window))
   longest = spells.map(longest_of)
   var zones = List<Zone>(), work_left = work
   share = max_starting_zones / window.logs.size
@@ -66,25 +67,36 @@ pub fn keep_spares_apart(window: Window, live: Live, work: Int) -> List<Offset>?
 }
 
 // Only one thread can have had the block from the start.
-fn is_pooled(uses: [Use]) -> Bool {
-  uses.chunks_by(use => use.thread).filter(run => run[0].is_alloc).size > 1
+fn is_pooled(spot: Spot) -> Bool {
+  var owners = 0
+  for at, use in spot.uses {
+    is_first = spot.uses.get(at - 1)?.thread != use.thread
+    owners += Int(is_first and use.is_alloc and not spot.edges.has(at))
+  }
+
+  owners > 1
 }
 
-// `uses` are sorted by thread.
-fn spells_of(uses: [Use], window: Window) -> List<Spell> {
+// A spell is only certain as far as a gap's edge. The result is sorted by thread.
+fn spells_of(spot: Spot, window: Window) -> List<Spell> {
   var spells = List<Spell>()
-  for run in uses.chunks_by(use => use.thread) {
-    thread = run[0].thread
-    var freed: i128? = some(-endless)
-    for use in run {
-      if use.is_alloc and freed is some(from) { spells.push(Spell { thread, from, to: use.time }) }
-      freed = if use.is_alloc { none } else { some(i128(use.time)) }
+  for at, Use { time, thread, is_alloc } in spot.uses {
+    neighbor = spot.uses.get(if is_alloc { at - 1 } else { at + 1 })
+    log = window.logs[thread]
+    end = if spot.edges.get(at) is some(edge) {
+      edge
+    } else if neighbor is some(other) and other.thread == thread {
+      if is_alloc or not other.is_alloc { continue }
+      i128(other.time)
+    } else if is_alloc {
+      -endless
+    } else if log.is_ended {
+      endless
+    } else {
+      i128(log.latest)
     }
 
-    to = if window.logs[thread].is_ended { endless } else { i128(window.logs[thread].latest) }
-    if run[run.size - 1] is Use { is_alloc: false, time, .. } {
-      spells.push(Spell { thread, from: time, to })
-    }
+    spells.push(Spell { thread, from: min(end, time), to: max(end, time) })
   }
 
   spells

@@ -1,7 +1,13 @@
 // One byte of memory, at which allocations and frees have to take turns. This finds where they
 // don't under some clock offsets, and what would have to be true of offsets under which they do.
+//
+// A thread that frees a block usually keeps it as a spare until it allocates it again. So a lost
+// allocation is looked for in the next gap of the thread that freed the block, and a lost free in
+// the last gap of the thread that allocates it.
 import ./alignment { Use }
+import ./board { endless }
 import ./bounds { Bound }
+import ./lapses { Lapses }
 
 // How far along one thread's uses to look for one of the other kind. The use after those stands in
 // for it, and gives a weaker bound.
@@ -25,10 +31,19 @@ pub type Spot {
   pub readonly uses: List<Use>,
   runs: List<Run>,
   turns_end: List<Int>,  // For each use, where its thread's own uses stop taking turns.
+
+  // By the index of a use: for a free, when such a gap opens, and for an allocation, when it
+  // closed.
+  pub readonly edges: Map<Int, i128>,
+  pub excuses: Frozen<Lapses>? = none,  // Any of these gaps will do too, in whichever log.
 }
 
 // `uses` are sorted by thread, and have their logs' own times.
-pub fn Spot.new(take uses: List<Use>, starts_live: Bool) -> Spot {
+pub fn Spot.new(
+  take uses: List<Use>,
+  starts_live: Bool,
+  take edges: Map<Int, i128> = Map(),
+) -> Spot {
   var runs = List<Run>(), turns_end = List.filled(uses.size, 0)
   for run in uses.chunks_by(use => use.thread) {
     from = runs.last()?.to else 0
@@ -42,7 +57,7 @@ pub fn Spot.new(take uses: List<Use>, starts_live: Bool) -> Spot {
     turns_end[index] = if goes_on { turns_end[index + 1] } else { index + 1 }
   }
 
-  Spot { starts_live, uses, runs, turns_end }
+  Spot { starts_live, uses, runs, turns_end, edges }
 }
 
 pub fn Spot.thread_count(self) -> Size { @runs.size }
@@ -54,12 +69,19 @@ pub fn Spot.can_clash(self) -> Bool {
   @uses.first() is some(first) and (first.is_alloc == @starts_live or @turns_end[0] < @uses.size)
 }
 
+// Whether the use that has to come first is lost, unread or was never made.
+pub fn Spot.is_orphan(self) -> Bool { @runs.all(run => @uses[run.from].is_alloc == @starts_live) }
+
 // A use that follows another of its kind, or is the first and doesn't fit the heap.
 pub type Clash {
   pub readonly use: Use,
   pub readonly previous: Use?,
   next: List<Int>,  // How far each run had got.
+  bridge: Bound?,   // This would put an edge between the two uses.
 }
+
+// A thread that frees a block twice in a row is more likely wrong than early.
+pub fn Clash.is_own_doing(self) -> Bool { @previous?.thread == @use.thread }
 
 // The threads that might be to blame, by being too early.
 pub fn Clash.suspects(self) -> List<Size> {
@@ -77,9 +99,10 @@ pub fn Spot.play(
   edit work_left: Int,
   on_handover: fn(Use, Use),
 ) -> Clash? {
-  var next = @runs.map(run => run.from), previous: Use? = none
+  var next = @runs.map(run => run.from), previous_at: Int? = none
   loop {
     work_left -= @runs.size + 4
+    previous = previous_at.map(at => @uses[at])
     is_live = previous?.is_alloc else @starts_live
 
     // Of uses that have the same time, one that fits goes first.
@@ -97,14 +120,38 @@ pub fn Spot.play(
 
     run = try first
     use = @uses[next[run]]
-    if use.is_alloc == is_live { return Clash { use, previous, next } }
-    if previous is some(last) and last.thread != use.thread { on_handover(last, use) }
+    if use.is_alloc != is_live {
+      if previous is some(last) and last.thread != use.thread { on_handover(last, use) }
+    } else if not @is_excused(previous_at, next[run], offsets, edit work_left) {
+      return Clash { use, previous, bridge: @bridge(previous_at, next[run]), next }
+    }
 
     // A thread may reuse a block thousands of times before another gets it.
     own = @uses[next[run] + 1..@turns_end[next[run]]]
     next[run] += 1 + own.partition_point(later => corrected(later, offsets) < second_time)
-    previous = @uses[next[run] - 1]
+    previous_at = next[run] - 1
   }
+}
+
+// The bound that puts an edge between two uses of one kind, if they have one.
+fn Spot.bridge(self, previous_at: Int?, at: Int) -> Bound? {
+  (previous, use) = (@uses[try previous_at], @uses[at])
+  edge = try @edges.get(if use.is_alloc { at } else { try previous_at })
+  lead = if use.is_alloc { previous.time - edge } else { edge - use.time }
+  Bound {
+    later: use.thread,
+    earlier: previous.thread,
+    lead: lead + Int(previous.thread != use.thread),
+  }
+}
+
+// Whether a gap explains why a use doesn't fit.
+fn Spot.is_excused(self, previous_at: Int?, at: Int, offsets: [i128], edit work_left: Int) -> Bool {
+  if previous_at is none and @uses[at].is_alloc and @edges.has(at) { return true }
+  if @bridge(previous_at, at) is some(bound) and bound.shortfall(offsets) <= 0 { return true }
+  lapses = @excuses else return false
+  work_left -= offsets.size
+  lapses.has_between(previous_at.map(index => @uses[index]), @uses[at], offsets)
 }
 
 pub fn Spot.first_clash(self, offsets: [i128], until: i128, edit work_left: Int) -> Clash? {
@@ -127,11 +174,12 @@ pub fn Spot.waits(self, clash: Clash) -> List<Bound> {
   bounds
 }
 
-// Those, and the bound that would swap the two uses that clash.
+// Those, and the bounds that would swap the two uses that clash, or put an edge between them.
 pub fn Spot.likely_cures(self, clash: Clash) -> List<Bound> {
   var bounds = @waits(clash)
   if clash.previous is some(previous) and previous.thread != clash.use.thread {
     bounds.push(before(clash.use, previous))
+    if clash.bridge is some(bridge) and bridge.lead < endless / 2 { bounds.push(bridge) }
   }
 
   bounds
@@ -192,7 +240,7 @@ pub fn Spot.slide(
 
     if bound.earlier != slide?.bound.earlier { (streak, streak_start) = (0, offsets[thread]) }
     streak += 1
-    leaps = may_leap and streak == cures_before_leap
+    leaps = may_leap and streak == cures_before_leap and bound != clash.bridge
     if leaps {
       bound = @leap(clash, bound, offsets[thread] - streak_start, edit work_left)
     }

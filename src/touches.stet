@@ -2,6 +2,7 @@
 import ./alignment { Use }
 import ./event { Extent }
 import ./groups { Groups }
+import ./lapses { Lapses }
 import ./rehearsal { Live }
 import ./spot { Spot, corrected }
 import ./window { Window }
@@ -10,31 +11,81 @@ import ./window { Window }
 const max_overlaps_per_event = 16
 
 // A free's extent is only its first byte.
-data Touch { use: Use, extent: Extent }
+data Touch { use: Use, extent: Extent, lapses_before: Int }
 
-// They're in order of their threads, and then of their lines.
-pub type Touches { all: List<Touch>, by_address: Groups }
+pub type Touches {
+  all: List<Touch>,  // In order of their threads, and then of their lines.
+  by_address: Groups,
+  pub readonly lapses: Lapses,  // Their room is what's left after the losses that they show.
+}
 
 pub fn Touches.of(window: Window) -> Touches {
   var all = List<Touch>()
   for thread, log in window.logs {
+    var lapses_before = window.past_gaps.count(gap => gap.thread == thread)
     for event in log.events {
       extent = match event.action {
         :alloc(block) => block.extent()
         :free(address) => Extent.of_byte(address)
-        :gap(_) => continue
+        :gap(lost) => {
+          lapses_before += Int(lost != 0)
+          continue
+        }
       }
 
       use = Use { time: event.time, thread, is_alloc: event.action is :alloc(_) }
-      all.push(Touch { use, extent })
+      all.push(Touch { use, extent, lapses_before })
     }
   }
 
-  Touches { by_address: Groups.of(all.size, id => all[id].extent.first), all }
+  by_address = Groups.of(all.size, id => all[id].extent.first)
+  var touches = Touches { all, by_address, lapses: Lapses.of(window) }
+  if touches.lapses.room() > 0 { touches.count_losses() }
+  touches
+}
+
+// If a thread's own uses of an address stop taking turns across a gap, the one between was lost,
+// whatever the clocks say.
+fn shows_loss(first: Touch, then: Touch) -> Bool {
+  first.use.thread == then.use.thread
+    and first.use.is_alloc == then.use.is_alloc
+    and first.lapses_before < then.lapses_before
+}
+
+fn Touches.count_losses(edit self) {
+  for group in 0..@by_address.count() {
+    ids = @by_address.group(group)
+    for at in 1..ids.size {
+      (first, then) = (@all[ids[at - 1]], @all[ids[at]])
+      if shows_loss(first, then) and then.lapses_before == first.lapses_before + 1 {
+        edit lapse = @lapses.by_thread[first.use.thread][first.lapses_before]
+        lapse.room = max(lapse.room - 1, 0)
+      }
+    }
+  }
+}
+
+// The edge of the gap that may have hidden the other end of a use's spell, if there is one.
+fn Touches.edge(self, ids: [Int], at: Int) -> i128? {
+  touch = @all[ids[at]]
+  own = @lapses.by_thread[touch.use.thread][..]
+  if own.is_empty() { return none }
+  if touch.use.is_alloc {
+    if not shows_loss(@all[try ids.get(at - 1)], touch) { return none }
+    own[touch.lapses_before - 1].to
+  } else {
+    if not shows_loss(touch, @all[try ids.get(at + 1)]) { return none }
+    own[touch.lapses_before].from
+  }
 }
 
 fn Touches.spot(self, ids: [Int], starts_live: Bool) -> Spot {
-  Spot.new(ids.map(id => @all[id].use), starts_live)
+  var edges = Map<Int, i128>()
+  for at in 0..ids.size {
+    if @edge(ids, at) is some(time) { edges[at] = time }
+  }
+
+  Spot.new(ids.map(id => @all[id].use), starts_live, edges)
 }
 
 // A spot for each address that's named, if it can clash.

@@ -12,9 +12,6 @@ const max_handovers_per_clash = 16
 // past the cutoff count too.
 const newcomer_lines = 1024
 
-// A thread that frees a block twice in a row is more likely wrong than early.
-fn is_own_doing(clash: Clash) -> Bool { clash.previous?.thread == clash.use.thread }
-
 // The clashes and the handovers are those up to the cutoff.
 data Signs { clashes: Int = 0, later_clashes: Int = 0, handovers: Int = 0 }
 
@@ -26,7 +23,7 @@ pub fn early_threads(edit board: Board, can_wait: [Bool]) -> List<Bool> {
       signs[use.thread].handovers += Int(corrected(use, board.offsets) <= board.cutoff)
     }) else continue
 
-    if is_own_doing(clash) { continue }
+    if clash.is_own_doing() { continue }
     edit sign = signs[clash.use.thread]
     if corrected(clash.use, board.offsets) <= board.cutoff {
       sign.clashes += 1
@@ -73,7 +70,7 @@ pub fn hold_suspects(edit board: Board, is_early: [Bool]) -> Set<Size> {
   if board.horizon == endless or board.work_left <= 0 { return held }
   for spot in 0..board.spots.size {
     clash = board.clash(spot) else continue
-    if not is_own_doing(clash) {
+    if not clash.is_own_doing() {
       held.extend(clash.suspects().filter(thread => is_early[thread]))
     }
   }
