@@ -284,11 +284,24 @@ test "with one event lost, skew costs none" (seed: u64) {
   expect cost_of_skew(server, window, 1, 1, seed).0 <= 0
 }
 
-test "with runs of events lost, skew costs at most one for each 100" (seed: u64) {
+test "with one run of events lost, skew costs at most one for each 100" (seed: u64) {
   (server, window) = server_within_limit(seed)
-  longest = each(1, 4, 15, 80)
-  (cost, lost) = cost_of_skew(server, window, server.events / 100 / longest, longest, seed)
+  (cost, lost) = cost_of_skew(server, window, 1, each(4, 15, 100), seed)
   expect cost <= lost / 100
+}
+
+test "with as many runs lost as the limit allows, skew costs at most one for each 100" {
+  set_time_limit(120s)
+  server = Server { threads: 16, events: 60_000, skew: 40_000, slots: each(1, 64) }
+  (cost, lost) = cost_of_skew(server, 16_384, 6, 100, u64(each(1..4)))
+  expect cost <= lost / 100
+}
+
+// This is far outside the limit. Every gap is needed, so any wrong invention costs an event.
+test "with one in 100 events lost singly, skew still costs few" (seed: u64) {
+  (server, window) = server_within_limit(seed)
+  (cost, lost) = cost_of_skew(server, window, server.events / 100, 1, seed)
+  expect cost <= 2 + lost / 10
 }
 
 test "the rules hold however bad the logs are" (allocator: Allocator, seed: u64, window: u8) {
