@@ -13,6 +13,7 @@ pub fn judged_part(in_view: Size) -> Size { in_view - in_view / 4 }
 pub type Board {
   window: read Window,
   pub readonly lapses: Frozen<Lapses>,
+  pub expects_losses: Bool = false,  // A clash that a gap could explain is then weak evidence.
   pub readonly offsets: List<i128>,
   pub readonly spots: List<Spot> = [],
   spots_of_thread: List<List<Int>>,
@@ -91,6 +92,11 @@ pub fn Board.max_room(self) -> i128 {
   (max(last - first, 0) + 1) * @offsets.size
 }
 
+// How many of a thread's spots would have lost an event, if the gaps' losses were spread evenly.
+pub fn Board.likely_damage(self, thread: Size) -> i128 {
+  @lapses.room() * @spots_of_thread[thread].size / max(@events_until(endless), 1)
+}
+
 pub fn Board.next_line(self, thread: Size) -> Size? { @window.logs[thread].events.first()?.line }
 
 pub fn Board.clash(edit self, spot: Int) -> Clash? {
@@ -101,10 +107,15 @@ pub fn Board.clashing_spots(edit self) -> List<Int> {
   List.filled_by(@spots.size, spot => spot).filter(spot => @clash(spot) is not none)
 }
 
+// Sets whether any gap may explain a spot's clashes.
+pub fn Board.set_excused(edit self, spot: Int, is_excused: Bool) {
+  @spots[spot].excuses = if is_excused { @lapses } else { none }
+}
+
 // Lets any gap explain these spots' clashes, and checks them again whenever a gap moves.
 pub fn Board.tie_to_gaps(edit self, spots: [Int]) {
   for spot in spots {
-    @spots[spot].excuses = @lapses
+    @set_excused(spot, true)
     for thread, own in @lapses.by_thread {
       if not own.is_empty() { @spots_of_thread[thread].push(spot) }
     }

@@ -48,15 +48,23 @@ pub fn Orderer.new(thread_count: Size, window: Size) -> Orderer {
 pub fn Orderer.load(edit self, take batch: List<Entry>) { @stage.load(batch) }
 
 // `overlaps` has a byte of each collision between two blocks that start at different addresses.
-pub data Misfits { count: Int = 0, overlaps: Set<u64> = Set() }
+// Those that look like lost events are counted in `losses` alone.
+pub data Misfits { count: Int = 0, overlaps: Set<u64> = Set(), losses: Int = 0 }
 
 // Finds some of the first `count` entries that don't fit as they are. If all do, they stay played,
 // which saves `order` the work.
-pub fn Orderer.dry_run(edit self, count: Size) -> Misfits {
-  var misfits = Misfits {}
+pub fn Orderer.dry_run(edit self, count: Size, trusts_gaps: Bool) -> Misfits {
+  var misfits = Misfits {}, first_misfit: Int? = none
   for id in 0..count {
     if @stage.play(id) { continue }
     misfit = @stage.misfit(id)
+    first_misfit = first_misfit else id
+    if trusts_gaps and @looks_lost(misfit) {
+      misfits.losses += 1
+      _ = @stage.play(id, :forced)
+      continue
+    }
+
     if @stage.entries[id].action.address() is some(address) and address != misfit.address {
       _ = misfits.overlaps.add(max(address, misfit.address))
     }
@@ -66,9 +74,18 @@ pub fn Orderer.dry_run(edit self, count: Size) -> Misfits {
     _ = @stage.play(id, :skipped)
   }
 
-  if misfits.count > 0 { @stage.rewind(0) }
+  if first_misfit is not none { @stage.rewind(0) }
   misfits
 }
+
+// Whether a gap could explain a misfit, and there's no clear sign that it's only out of order.
+fn Orderer.looks_lost(self, misfit: Misfit) -> Bool {
+  if not @stage.has_gap_since(@cause(misfit)) { return false }
+  partner = @stage.spare_partner(misfit, misfit.id, 0) else return true
+  partner.evidence is :last_use or @stage.thread(partner.id) == @stage.thread(misfit.id)
+}
+
+fn Orderer.cause(self, misfit: Misfit) -> Int { max(@stage.cause(misfit) else -@window, -@window) }
 
 // The most time by which an entry has to move for the whole batch to fit, if it can.
 pub fn Orderer.longest_move(self) -> i128? {
@@ -99,7 +116,7 @@ pub fn Orderer.order(edit self, count: Size) -> List<Entry> {
 // Plays an entry that doesn't fit, in another order if there is one.
 fn Orderer.settle(edit self, id: Int) {
   misfit = @stage.misfit(id)
-  cause = max(@stage.cause(misfit) else -@window, -@window)
+  cause = @cause(misfit)
   has_gap = @stage.has_gap_since(cause)
   otherwise = if has_gap { Manner.forced } else { Manner.skipped }
   blur = max(@blur_reach(), if has_gap { 0 } else { least_blur })

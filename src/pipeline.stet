@@ -6,7 +6,7 @@ import ./history { Entry, Source }
 import ./mend { Mender }
 import ./order { Orderer }
 import ./report { Report, Totals }
-import ./skew { Skew }
+import ./skew { Skew, is_all_loss }
 import ./window { Offset, Window }
 
 // New offsets bring other events into view, which can give better ones.
@@ -54,8 +54,8 @@ fn Merger.correct_clocks(edit self) -> Bool {
   if not @skew.is_resting() {
     in_view = @orderer.stage.entries.size
     count = if @window.has_read_everything() { in_view } else { judged_part(in_view) }
-    misfits = @orderer.dry_run(count)
-    if misfits.count == 0 { return false }
+    misfits = @orderer.dry_run(count, @skew.trusts_gaps)
+    if is_all_loss(misfits, @window) { return false }
     if @skew.offsets(@window, @orderer.stage, misfits) is some(found) and not @hides_jitter(found) {
       return @clocks.adopt(edit @window, found)
     }

@@ -10,10 +10,15 @@ import ./spot { Clash, Slide, corrected }
 // How many guesses an attempt may take back at first.
 const first_retractions = 64
 
+// A clash that may only be a lost event gets this many, and this part of the usual room.
+const doubtful_retractions = 8
+const doubtful_room_divisor = 16
+
 data Effort {
   room: i128 = 1,  // How far any offset may rise.
   retractions: Int = first_retractions,
   may_leap: Bool = true,
+  may_move_gaps: Bool = false,  // It may cure an excused spot by putting a gap in the right place.
 }
 
 // An attempt to cure one spot, and keep all those that don't clash as they are.
@@ -30,8 +35,36 @@ fn is_sooner(a: Attempt, b: Attempt) -> Bool {
 
 type Outcome = cured | impossible | gave_up
 
+// Where events were lost, it cures the clashes that no gap explains first. To cure one that was
+// really a loss would put a clock wrong, so the rest get only a modest try.
+pub fn cure_likely_spots(edit board: Board) {
+  if not board.expects_losses { return cure_spots(edit board) }
+  excused = board.clashing_spots()
+  for spot in excused { board.set_excused(spot, true) }
+  cure_spots(edit board)
+
+  var doubtful =
+    excused.filter(spot => not board.is_set_aside[spot] and not board.spots[spot].is_orphan())
+  max_room = board.max_room() / (if board.horizon < endless { doubtful_room_divisor } else { 1 })
+  var effort = Effort { retractions: doubtful_retractions }
+  while board.work_left > 0 {
+    doubtful.retain(spot => try_without_excuse(edit board, spot, effort) is :impossible)
+    if effort.room >= max_room { break }
+    effort.room = min(4 * effort.room, max_room)
+  }
+
+  for spot in excused { board.set_excused(spot, false) }
+}
+
+fn try_without_excuse(edit board: Board, spot: Int, effort: Effort) -> Outcome {
+  board.set_excused(spot, false)
+  outcome = try_to_cure(edit board, [spot], effort)
+  board.set_excused(spot, outcome is not :cured)
+  outcome
+}
+
 // Cures as many spots as it can. One that has a real bug can't be cured, and holds up no other.
-pub fn cure_spots(edit board: Board) {
+pub fn cure_spots(edit board: Board, may_move_gaps: Bool = false) {
   board.is_set_aside.fill(false)
   var clashing = board.clashing_spots()
   for spot in clashing {
@@ -39,12 +72,12 @@ pub fn cure_spots(edit board: Board) {
   }
 
   clashing.retain(spot => not board.is_set_aside[spot])
-  if clashing.size > 1 and cure_together(edit board, clashing) { return }
+  if clashing.size > 1 and cure_together(edit board, clashing, may_move_gaps) { return }
 
   var attempts = Heap<Attempt>()
   for spot in clashing {
     board.is_set_aside[spot] = true
-    attempts.push(Attempt { spot }, is_sooner)
+    attempts.push(Attempt { spot, effort: Effort { may_move_gaps } }, is_sooner)
   }
 
   max_room = board.max_room()
@@ -71,7 +104,7 @@ fn Attempt.sequels(self, gave_up: Bool, max_room: i128) -> List<Attempt> {
       room: min(4 * @effort.room, max_room),
     }))
   } else if @effort.may_leap {
-    sequels.push(@then(1, Effort { may_leap: false }))
+    sequels.push(@then(1, Effort { may_leap: false, may_move_gaps: @effort.may_move_gaps }))
   }
 
   sequels
@@ -82,9 +115,9 @@ fn Attempt.then(self, setbacks: Int, effort: Effort) -> Attempt {
 }
 
 // Many clashes usually have one cause, which it would be slow to look for once for each of them.
-fn cure_together(edit board: Board, spots: [Int]) -> Bool {
+fn cure_together(edit board: Board, spots: [Int], may_move_gaps: Bool) -> Bool {
   max_room = board.max_room()
-  var effort = Effort { retractions: 4 * first_retractions }, setbacks = 0
+  var effort = Effort { retractions: 4 * first_retractions, may_move_gaps }, setbacks = 0
   loop {
     outcome = try_to_cure(edit board, spots, effort)
     setbacks += Int(outcome is :gave_up)
@@ -106,7 +139,7 @@ fn cure_due_spots(edit board: Board, effort: Effort) -> Outcome {
   var bounds = Bounds.new(board.offsets, effort.room), retractions = 0
   board.work_left -= 10 * board.offsets.size
   while board.next_clash() is some((spot, clash)) {
-    cures = cures_of(edit board, spot, clash, bounds.ceilings, effort.may_leap)
+    cures = cures_of(edit board, spot, clash, bounds.ceilings, effort)
     board.work_left -= 50 + 10 * cures.size
     var blamed = Set<Id>()
     if not cures.any(bound => bounds.guess(bound, edit blamed)) {
@@ -128,9 +161,9 @@ fn cures_of(
   spot: Int,
   clash: Clash,
   ceilings: [i128],
-  may_leap: Bool,
+  effort: Effort,
 ) -> List<Bound> {
-  slides = board.slides(spot, clash, board.cutoff, ceilings, may_leap)
+  slides = board.slides(spot, clash, board.cutoff, ceilings, effort.may_leap)
   var cures = slides
     .filter(slide => slide.ending is :clear or (slide.has_leapt and slide.ending is not :stuck))
     .map(slide => slide.bound)
@@ -144,7 +177,9 @@ fn cures_of(
   }
 
   // A clock isn't moved to hide a thread's own double free behind another's gap.
-  if board.spots[spot].excuses is some(lapses) and not clash.is_own_doing() {
+  if effort.may_move_gaps
+      and board.spots[spot].excuses is some(lapses)
+      and not clash.is_own_doing() {
     excuses = lapses.cures(clash.previous, clash.use, board.offsets)
     cures.append(excuses.sorted_by(bound => bound.shortfall(board.offsets)))
   }
@@ -161,11 +196,18 @@ pub fn take_plain_cures(edit board: Board, limits: [i128], max_threads: Int) -> 
   board.is_set_aside =
     board.spots.map(spot => spot.is_orphan() or not (2 <= spot.thread_count() <= max_threads))
   for spot in 0..board.spots.size { board.make_due(spot) }
-  while board.work_left > 0 and board.next_clash() is some((spot, clash)) {
-    slides = board.slides(spot, clash, endless, bounds.ceilings, may_leap: true)
-    [Slide { bound, .. }] = slides.filter(slide => slide.ending is :clear) else continue
-    new_time = corrected(clash.use, board.offsets) + bound.shortfall(board.offsets)
-    if new_time > limits[bound.later] { continue }
+  var proposals = List<Cure?>.filled(start.size, none)
+  while board.work_left > 0 and board.next_clash() is some((at, clash)) {
+    slides = board.slides(at, clash, endless, bounds.ceilings, may_leap: true)
+    [slide] = slides.filter(slide => slide.ending is :clear) else continue
+    new_time = corrected(clash.use, board.offsets) + slide.bound.shortfall(board.offsets)
+    if new_time > limits[slide.bound.later] { continue }
+    var cure = Cure { spot: at, bound: slide.bound }
+    if board.expects_losses {
+      cure = seconded(cure, edit proposals[slide.bound.later], board.offsets) else continue
+    }
+
+    Cure { spot, bound } = cure
     var blamed = Set<Id>()
     if bounds.guess(bound, edit blamed) {
       spot_of_guess.push(spot)
@@ -180,4 +222,16 @@ pub fn take_plain_cures(edit board: Board, limits: [i128], max_threads: Int) -> 
   }
 
   board.offsets != start
+}
+
+data Cure { spot: Int, bound: Bound }
+
+// A spot that lost an event can ask for a wild move, so a thread only goes as far as two spots
+// agree. `proposal` holds the furthest move so far, until another spot asks for as much.
+fn seconded(cure: Cure, edit proposal: Cure?, offsets: [i128]) -> Cure? {
+  other = try replace(edit proposal, cure)
+  if other.spot == cure.spot or other.bound.shortfall(offsets) <= 0 { return none }
+  if other.bound.least(offsets) <= cure.bound.least(offsets) { return other }
+  proposal = other
+  cure
 }

@@ -1,10 +1,12 @@
 // Decides when to solve for fixed offsets, and whether to believe the answer. Where clocks jitter
 // or drift there are none, and looking for them mustn't take long.
 import ./clocks { Hunch, hunch }
+import ./lapses { Lapses }
 import ./order { Misfits }
 import ./rehearsal { Rehearsal }
 import ./solver { Problem, Solution, solve }
 import ./spares { keep_spares_apart }
+import ./touches { Touches }
 import ./window { Offset, Window }
 
 const least_work = 25_000_000
@@ -35,6 +37,9 @@ const max_last_hunches = 5
 // So few clashes could all be real bugs, however short the logs are.
 const few_bugs = 7
 
+// About one lost event in this many looks like one that's out of order.
+const losses_per_stray = 16
+
 const longest_rest = 64
 
 // What a thread waits for may never come, and while it waits, the blocks that it would free pile
@@ -47,6 +52,9 @@ pub type Skew {
   outcome: Outcome = :solved,
   overlaps: Set<u64> = Set(),
 
+  // A gap line may have lost nothing. So gaps aren't trusted until one has shown a loss.
+  pub readonly trusts_gaps: Bool = false,
+
   is_frugal: Bool = false,  // The last batch that needed a search was left with clashes.
   rest: Int = 0,            // How many batches to skip. This doubles while searches keep failing.
   next_rest: Int = 0,
@@ -56,6 +64,11 @@ pub type Skew {
 pub fn Skew.new(thread_count: Size) -> Skew { Skew { waits: List.filled(thread_count, 0) } }
 
 pub fn Skew.is_resting(self) -> Bool { @rest > 0 }
+
+// Whether the gaps account for a batch's misfits, so that the clocks are best left alone.
+pub fn is_all_loss(misfits: Misfits, window: Window) -> Bool {
+  misfits.count <= misfits.losses / losses_per_stray and misfits.losses <= Lapses.of(window).room()
+}
 
 // Returns the offsets for a batch that doesn't replay, or none if fixed offsets don't explain it.
 pub fn Skew.offsets(
@@ -70,6 +83,8 @@ pub fn Skew.offsets(
 
   work = (least_work + work_per_entry * stage.entries.size) / (if @is_frugal { 8 } else { 1 })
   @overlaps.add_all(misfits.overlaps)
+  has_gaps = Lapses.of(window).room() > 0
+  @trusts_gaps = @trusts_gaps or (has_gaps and Touches.of(window).has_losses)
   can_wait = @waits.map(count => count < max_waits)
   problem = Problem {
     window,
@@ -77,12 +92,17 @@ pub fn Skew.offsets(
     work,
     can_wait,
     overlaps: @overlaps.keys().sorted(),
+    trusts_gaps: @trusts_gaps,
   }
 
   is_dense =
     @rounds == 0 and misfits.count >= dense_misfits and stage.clash_rate() > dense_clash_rate
-  found = best_solution(problem, is_dense)
-  rough = if found is none { keep_spares_apart(window, stage.live, work) } else { none }
+  var found = best_solution(problem, is_dense)
+  if found?.clashing != 0 and has_gaps and not @trusts_gaps {
+    found = better(found, best_solution(Problem { ..problem, trusts_gaps: true }, is_dense))
+  }
+
+  rough = if found is none { spares_start(problem) } else { none }
   @outcome = match found?.clashing {
     none => if rough is none { :failed } else { :rough }
     some(0) => :solved
@@ -131,9 +151,11 @@ fn best_solution(problem: Problem, is_dense: Bool) -> Solution? {
   if (try best).clashing <= most_bugs(nearest) { best } else { none }
 }
 
-fn solve_by_spares(problem: Problem) -> Solution? {
-  solve(problem, try keep_spares_apart(problem.window, problem.live, problem.work))
+fn spares_start(problem: Problem) -> List<Offset>? {
+  keep_spares_apart(problem.window, problem.live, problem.work, problem.trusts_gaps)
 }
+
+fn solve_by_spares(problem: Problem) -> Solution? { solve(problem, try spares_start(problem)) }
 
 fn solve_if_convincing(problem: Problem, start: Hunch) -> Solution? {
   if start.gain > convincing_gain { solve(problem, start.offsets) } else { none }
@@ -159,7 +181,9 @@ pub fn Skew.tick(edit self) {
     @next_rest = 0
   }
 
-  if @rounds > 0 { @is_frugal = @outcome is not :solved }
+  // Losses often leave a clash or two, which says nothing against fixed offsets.
+  is_settled = @outcome is :solved or (@outcome is :flawed and @trusts_gaps)
+  if @rounds > 0 { @is_frugal = not is_settled }
   (@rounds, @outcome) = (0, :solved)
   @overlaps.clear()
 }

@@ -1,7 +1,7 @@
 // Finds fixed offsets under which the window's events replay, or comes as close as it can.
 import ./board { Board, endless }
 import ./rehearsal { Live }
-import ./search { cure_spots, take_plain_cures }
+import ./search { cure_likely_spots, cure_spots, take_plain_cures }
 import ./spot { corrected }
 import ./touches { Touches }
 import ./waiting { early_threads, hold_past_horizon, hold_suspects }
@@ -15,8 +15,9 @@ pub data Problem {
   window: read Window,
   live: read Live,  // The heap before the window's events.
   work: Int,
-  can_wait: List<Bool>,      // Which threads may be held back.
-  overlaps: List<u64> = [],  // Bytes at which blocks that start apart have collided, in order.
+  can_wait: List<Bool>,       // Which threads may be held back.
+  overlaps: List<u64> = [],   // Bytes at which blocks that start apart have collided, in order.
+  trusts_gaps: Bool = false,  // Whether to suppose that the gaps lost more than they show.
 }
 
 pub data Solution {
@@ -30,9 +31,10 @@ pub data Solution {
 
 // The offsets only rise from `start`. Returns none if one would be out of range.
 pub fn solve(problem: Problem, start: [Offset]) -> Solution? {
-  touches = Touches.of(problem.window)
+  touches = Touches.of(problem.window, problem.trusts_gaps)
   lowest = start.map(offset => i128(offset))
   var board = Board.new(problem.window, lowest, problem.work, touches.lapses.with_room())
+  board.expects_losses = problem.trusts_gaps and board.lapses.room() > 0
   board.add(touches.at_addresses(problem.live))
   clashing_before = board.clashing_spots().size
   var held = cure(edit board, problem.can_wait)
@@ -56,7 +58,7 @@ fn unexplained(edit board: Board, spots: [Int], least_work: Int) -> Size {
   if spots.is_empty() or room == 0 { return spots.size }
   board.tie_to_gaps(spots)
   board.work_left = max(board.work_left, least_work)
-  if spots.size <= room { cure_spots(edit board) }
+  if spots.size <= room { cure_spots(edit board, may_move_gaps: true) }
   Size(max(board.clashing_spots().size, spots.size - room))
 }
 
@@ -82,7 +84,7 @@ fn cure_in_passes(edit board: Board, can_wait: [Bool]) -> Set<Size>? {
     limits = is_early.map(early => if early { furthest } else { board.cutoff })
     if take_safest_cures(edit board, limits) or not waiting.is_empty() { continue }
 
-    cure_spots(edit board)
+    cure_likely_spots(edit board)
     is_still_early = early_threads(edit board, can_wait)
     suspects = hold_suspects(edit board, is_still_early)
     if suspects.is_empty() { return held }

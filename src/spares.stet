@@ -42,8 +42,13 @@ fn Zone.exits(self) -> List<Bound> {
 }
 
 // Returns none if there seem to be no such offsets, as when the threads share one pool.
-pub fn keep_spares_apart(window: Window, live: Live, work: Int) -> List<Offset>? {
-  spots = Touches.of(window).at_addresses(live)
+pub fn keep_spares_apart(
+  window: Window,
+  live: Live,
+  work: Int,
+  trusts_gaps: Bool = false,
+) -> List<Offset>? {
+  spots = Touches.of(window, trusts_gaps).at_addresses(live)
   if spots.any(spot => is_pooled(spot)) { return none }
   spells = spots.map(spot => spells_of(spot, window))
   longest = spells.map(longest_of)

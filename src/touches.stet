@@ -17,9 +17,12 @@ pub type Touches {
   all: List<Touch>,  // In order of their threads, and then of their lines.
   by_address: Groups,
   pub readonly lapses: Lapses,  // Their room is what's left after the losses that they show.
+  pub readonly has_losses: Bool = false,  // Whether they show any.
+  trusts_gaps: Bool,
 }
 
-pub fn Touches.of(window: Window) -> Touches {
+// Unless it `trusts_gaps`, a gap has lost only the events that it shows.
+pub fn Touches.of(window: Window, trusts_gaps: Bool = false) -> Touches {
   var all = List<Touch>()
   for thread, log in window.logs {
     var lapses_before = window.past_gaps.count(gap => gap.thread == thread)
@@ -39,7 +42,7 @@ pub fn Touches.of(window: Window) -> Touches {
   }
 
   by_address = Groups.of(all.size, id => all[id].extent.first)
-  var touches = Touches { all, by_address, lapses: Lapses.of(window) }
+  var touches = Touches { all, by_address, lapses: Lapses.of(window), trusts_gaps }
   if touches.lapses.room() > 0 { touches.count_losses() }
   touches
 }
@@ -57,7 +60,9 @@ fn Touches.count_losses(edit self) {
     ids = @by_address.group(group)
     for at in 1..ids.size {
       (first, then) = (@all[ids[at - 1]], @all[ids[at]])
-      if shows_loss(first, then) and then.lapses_before == first.lapses_before + 1 {
+      if not shows_loss(first, then) { continue }
+      @has_losses = true
+      if then.lapses_before == first.lapses_before + 1 {
         edit lapse = @lapses.by_thread[first.use.thread][first.lapses_before]
         lapse.room = max(lapse.room - 1, 0)
       }
@@ -70,12 +75,18 @@ fn Touches.edge(self, ids: [Int], at: Int) -> i128? {
   touch = @all[ids[at]]
   own = @lapses.by_thread[touch.use.thread][..]
   if own.is_empty() { return none }
+  neighbor = ids.get(if touch.use.is_alloc { at - 1 } else { at + 1 }).map(id => @all[id])
+  var end = if touch.use.is_alloc { 0 } else { own.size }, is_shown = false
+  if neighbor is some(other) and other.use.thread == touch.use.thread {
+    end = other.lapses_before
+    is_shown = shows_loss(touch, other) or shows_loss(other, touch)
+  }
+
+  if not is_shown and not @trusts_gaps { return none }
   if touch.use.is_alloc {
-    if not shows_loss(@all[try ids.get(at - 1)], touch) { return none }
-    own[touch.lapses_before - 1].to
+    own[end..touch.lapses_before].last_where(lapse => is_shown or lapse.room > 0)?.to
   } else {
-    if not shows_loss(touch, @all[try ids.get(at + 1)]) { return none }
-    own[touch.lapses_before].from
+    own[touch.lapses_before..end].first_where(lapse => is_shown or lapse.room > 0)?.from
   }
 }
 

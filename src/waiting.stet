@@ -12,6 +12,15 @@ const max_handovers_per_clash = 16
 // past the cutoff count too.
 const newcomer_lines = 1024
 
+// Lost events leave a thread about this many clashes that no wait would cure.
+const usual_losses = 4
+
+// How many of a thread's clashes to put down to the gaps.
+fn allowance(board: Board, thread: Size) -> Int {
+  room = board.lapses.room()
+  Int(min(room, min(usual_losses + board.likely_damage(thread), board.spots.size)))
+}
+
 // The clashes and the handovers are those up to the cutoff.
 data Signs { clashes: Int = 0, later_clashes: Int = 0, handovers: Int = 0 }
 
@@ -33,7 +42,8 @@ pub fn early_threads(edit board: Board, can_wait: [Bool]) -> List<Bool> {
   }
 
   List.filled_by(signs.size, thread => {
-    Signs { clashes, later_clashes, handovers } = signs[thread]
+    Signs { later_clashes, handovers, .. } = signs[thread]
+    clashes = signs[thread].clashes - allowance(board, thread)
     is_newcomer = board.next_line(thread) is some(line) and line <= newcomer_lines
     can_wait[thread]
       and clashes + (if is_newcomer { later_clashes } else { 0 }) >= min_clashes
@@ -46,6 +56,7 @@ pub fn early_threads(edit board: Board, can_wait: [Bool]) -> List<Bool> {
 pub fn hold_past_horizon(edit board: Board, is_early: [Bool]) -> Set<Size> {
   var offsets = copy board.offsets, held = Set<Size>()
   if board.horizon == endless { return held }
+  var wanted = List.filled(offsets.size, List<i128>())
   for spot in 0..board.spots.size {
     clash = board.clash(spot) else continue
     thread = clash.use.thread
@@ -54,9 +65,13 @@ pub fn hold_past_horizon(edit board: Board, is_early: [Bool]) -> Set<Size> {
         and clash.previous is none
         and board.spots[spot].waits(clash)
           .all(bound => bound.least(board.offsets) >= past_horizon) {
-      offsets[thread] = max(offsets[thread], past_horizon)
-      _ = held.add(thread)
+      wanted[thread].push(past_horizon)
     }
+  }
+
+  for thread, own in wanted {
+    offsets[thread] = own.sorted().get(own.size - 1 - allowance(board, thread)) else continue
+    _ = held.add(thread)
   }
 
   board.reset_to(offsets)
