@@ -55,24 +55,37 @@ pub fn Lapses.with_room(self) -> Lapses {
   Lapses { by_thread: @by_thread.map(own => own.filter(lapse => lapse.room > 0)) }
 }
 
-// How many of a thread's lapses have opened by the time of a use.
+// How many of a thread's lapses opened before a use.
 fn Lapses.opened_by(self, use: Use, thread: Size, offsets: [i128]) -> Size {
   time = offsets[use.thread] + use.time - offsets[thread]
-  @by_thread[thread].partition_point(lapse => lapse.from <= time)
+  @by_thread[thread].partition_point(lapse => lapse.from < time)
 }
 
-// Whether any log is in a gap between two uses, or before one that has none before it.
-pub fn Lapses.has_between(self, previous: Use?, use: Use, offsets: [i128]) -> Bool {
+// How many events each lapse has been blamed for, by its thread and its index.
+pub type Blame = Map<(Size, Int), Int>
+
+// Blames a lapse that has room for a missing event between two uses, or before a first use. Returns
+// whether there was one.
+pub fn Lapses.blame(self, previous: Use?, use: Use, offsets: [i128], edit blame: Blame) -> Bool {
   for thread, own in @by_thread {
-    last = own.get(@opened_by(use, thread, offsets) - 1) else continue
-    first = previous else return true
-    if offsets[thread] + last.to >= offsets[first.thread] + first.time { return true }
+    for index, lapse in reverse own[..@opened_by(use, thread, offsets)] {
+      if previous is some(first)
+          and offsets[thread] + lapse.to <= offsets[first.thread] + first.time {
+        break
+      }
+
+      edit count = blame.get_or_insert((thread, index), 0)
+      if count < lapse.room {
+        count += 1
+        return true
+      }
+    }
   }
 
   false
 }
 
-// Where none is between two uses, the bounds that would put one there.
+// The bounds that would put another lapse between two uses.
 pub fn Lapses.cures(self, previous: Use?, use: Use, offsets: [i128]) -> List<Bound> {
   var bounds = List<Bound>()
   for thread, own in @by_thread {
@@ -89,5 +102,5 @@ pub fn Lapses.cures(self, previous: Use?, use: Use, offsets: [i128]) -> List<Bou
     }
   }
 
-  bounds
+  bounds.filter(bound => bound.shortfall(offsets) > 0)
 }

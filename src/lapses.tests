@@ -20,16 +20,20 @@ test "a gap counts until it's a window behind" {
   expect ends == [10, 10, -endless, -endless, -endless, -endless]
 }
 
-test "a cure puts a gap between two uses" (times: [u8; 3], has_previous: Bool) {
+test "a cure puts a gap between two uses, and it's blamed for no more than it lost" (
+  times: [u8; 3],
+  has_previous: Bool,
+) {
   from = i128(times[0])
   lapses = Lapses { by_thread: [[], [], [Lapse { from, to: from + 5, room: 1 }]] }
   use = Use { time: Int(times[1]) + Int(times[2]) + 2, thread: 1, is_alloc: false }
   previous = if has_previous { some(Use { ..use, time: times[1], thread: 0 }) } else { none }
-  var offsets: List<i128> = [0, 0, 0]
-  if not lapses.has_between(previous, use, offsets) {
+  var offsets: List<i128> = [0, 0, 0], earlier = Blame(), blame = Blame()
+  if not lapses.blame(previous, use, offsets, edit earlier) {
     [cure] = lapses.cures(previous, use, offsets) else panic("the gap is on one side")
     offsets[cure.later] = cure.least(offsets)
   }
 
-  expect lapses.has_between(previous, use, offsets)
+  expect lapses.blame(previous, use, offsets, edit blame)
+  expect not lapses.blame(previous, use, offsets, edit blame)
 }

@@ -39,6 +39,7 @@ pub type Orderer {
   saved_work: Int = max_saved_work,
   success_rate: F64 = 1.0,  // A running mean over the searches.
   time: Int = Int.min_value(),
+  pub doubts_gaps: Bool = false,  // A misfit is then put down to a gap only if no order helps.
 }
 
 pub fn Orderer.new(thread_count: Size, window: Size) -> Orderer {
@@ -119,14 +120,24 @@ fn Orderer.settle(edit self, id: Int) {
   cause = @cause(misfit)
   has_gap = @stage.has_gap_since(cause)
   otherwise = if has_gap { Manner.forced } else { Manner.skipped }
-  blur = max(@blur_reach(), if has_gap { 0 } else { least_blur })
+  may_be_lost = has_gap and not @doubts_gaps
+  is_tie = may_be_lost and @stage.ties_with_next_use(misfit)
+  blur = max(@blur_reach(), if may_be_lost and not is_tie { 0 } else { least_blur })
   if @stage.spare_partner(misfit, id, blur) is some(partner) {
     // Moving an entry wrongly upsets its neighbors. So where a gap could explain the misfit, it's
-    // only moved past its neighbor, or as far as other stamps have been off.
-    reach = max(@likely_reach(), if has_gap { 0 } else { reach_on(partner.evidence) })
+    // only moved past its neighbor, or as far as other stamps have been off, or among equal stamps.
+    least_reach = if not may_be_lost {
+      reach_on(partner.evidence)
+    } else if is_tie {
+      near
+    } else {
+      0
+    }
+
+    reach = max(@likely_reach(), least_reach)
     distance = partner.id - id
     is_repaired = distance <= reach and @repair(id, Trial {}, Limits { reach, blur, otherwise })
-    is_stamp_off = if has_gap {
+    is_stamp_off = if may_be_lost {
       partner.evidence is :only_use and distance <= near
     } else {
       is_repaired

@@ -3,7 +3,7 @@ import ./history
 
 // Each line is a thread's number and a line of its log, and they're in order of their clocks.
 // Returns their indexes in the new order, with a star on those that were moved.
-fn ordered(lines: [Str]) -> Text {
+fn ordered(lines: [Str], tick: Int = 1, doubts_gaps: Bool = false) -> Text {
   batch = List.filled_by(lines.size, line => {
     action = match event.parse("0 {lines[line][2..]}") catch _ { :gap(none) } {
       :event(_, action) => action
@@ -11,10 +11,11 @@ fn ordered(lines: [Str]) -> Text {
     }
 
     source = history.Source { thread: Int(lines[line][0] - '0'), line }
-    Entry { time: line, source, action, status: :recorded }
+    Entry { time: line / tick, source, action, status: :recorded }
   })
 
   var orderer = Orderer.new(3, 1000)
+  orderer.doubts_gaps = doubts_gaps
   orderer.load(batch)
   entries = orderer.order(lines.size)
   entries
@@ -74,4 +75,15 @@ test "neighbors swap if that's all it takes, even where a gap could explain them
 test "a misfit takes the partner beside it if a later gap can make up for that" {
   lines = ["0 alloc 0 8", "1 alloc 0 8", "0 free 0", "2 alloc 91 1", "2 alloc 92 1", "2 alloc 93 1"]
   expect ordered(lines + ["1 gap", "0 alloc 0 8"]) == "0 2* 1 3 4 5 6 7"
+}
+
+test "equal stamps swap, even where a gap could explain them" {
+  lines = ["2 gap", "0 free 8", "1 alloc 91 1", "1 alloc 92 1", "1 alloc 8 8"]
+  expect ordered(lines) == "0 1 2 3 4"
+  expect ordered(lines, tick: 100) == "0 2 3 4 1"
+}
+
+test "a gap that's in doubt is only the last resort" {
+  lines = ["2 gap", "0 free 8", "1 alloc 91 1", "1 alloc 92 1", "1 alloc 8 8", "0 free 9"]
+  expect ordered(lines, doubts_gaps: true) == "0 2* 3* 4* 1 5"
 }

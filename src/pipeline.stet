@@ -35,6 +35,7 @@ data Batch {
 fn Merger.next_batch(edit self) -> Batch {
   @orderer.load(@window.merged())
   if @correct_clocks() { return Batch {} }
+  @orderer.doubts_gaps = @skew.blames_clocks()
   @estimates = 0
   @skew.tick()
   @clocks.tick()

@@ -201,7 +201,7 @@ test "fixed skew costs no event where each block is allocated again as soon as i
     logs[thread] += "{time + 2} alloc {address} 1\n"
   }
 
-  expect mended(logs, 100_000).left_out == 0
+  expect mended(cry_wolf(logs, "gap 1", each(0, 8), 1), 100_000).left_out == 0
 }
 
 // A thread that reuses its own block, with events that are 10 apart.
@@ -270,6 +270,16 @@ test "gap lines where nothing was lost cost no event" (seed: u64) {
   (server, window) = server_within_limit(seed)
   logs = cry_wolf(server.run(seed).logs, each("gap 1", "gap 50", "gap"), 3, seed)
   expect mended(logs, window).kept == server.events
+}
+
+test "no clock is moved to hide a double free behind a gap" (seed: u64) {
+  var logs = Server { turn: 500, events: 8000, skew: 10_000 }.run(seed).logs
+  bugs = add_double_frees(edit logs, seed)
+
+  // This thread is free to move anywhere, but its gap comes after the others have ended.
+  logs.push("900000 alloc 99 1\n{each("gap 1", "gap")}\n900100 free 99\n")
+  (totals, doubts) = mended_with_doubts(logs, 16_384)
+  expect totals.left_out == bugs.size and bugs.all(bug => doubts.contains(bug))
 }
 
 // How many more events are left out than with true clocks, and how many were lost.

@@ -224,6 +224,13 @@ pub fn Rehearsal.uses_to_come(self, misfit: Misfit, floor: Int) -> List<Int> {
   found
 }
 
+// Whether another thread's next entry at a misfit's address has the same time as it.
+pub fn Rehearsal.ties_with_next_use(self, misfit: Misfit) -> Bool {
+  @uses_to_come(misfit, misfit.id).first() is some(next)
+    and @thread(next) != @thread(misfit.id)
+    and @entries[next].time == @entries[misfit.id].time
+}
+
 // What the other events at a misfit's address say about a spare partner.
 pub type Evidence =
   | only_use  // Nothing else in the batch has that address.

@@ -37,6 +37,9 @@ const max_last_hunches = 5
 // So few clashes could all be real bugs, however short the logs are.
 const few_bugs = 7
 
+// Fewer than this in view can be left to the search, which copes with a few real bugs too.
+const losses_to_trust = 4
+
 // About one lost event in this many looks like one that's out of order.
 const losses_per_stray = 16
 
@@ -52,7 +55,7 @@ pub type Skew {
   outcome: Outcome = :solved,
   overlaps: Set<u64> = Set(),
 
-  // A gap line may have lost nothing. So gaps aren't trusted until one has shown a loss.
+  // A gap line may have lost nothing. So gaps aren't trusted until they show several losses.
   pub readonly trusts_gaps: Bool = false,
 
   is_frugal: Bool = false,  // The last batch that needed a search was left with clashes.
@@ -64,6 +67,9 @@ pub type Skew {
 pub fn Skew.new(thread_count: Size) -> Skew { Skew { waits: List.filled(thread_count, 0) } }
 
 pub fn Skew.is_resting(self) -> Bool { @rest > 0 }
+
+// Whether this batch's misfits are more likely left over from the search than lost in a gap.
+pub fn Skew.blames_clocks(self) -> Bool { not @trusts_gaps and @outcome is :flawed | :rough }
 
 // Whether the gaps account for a batch's misfits, so that the clocks are best left alone.
 pub fn is_all_loss(misfits: Misfits, window: Window) -> Bool {
@@ -84,7 +90,7 @@ pub fn Skew.offsets(
   work = (least_work + work_per_entry * stage.entries.size) / (if @is_frugal { 8 } else { 1 })
   @overlaps.add_all(misfits.overlaps)
   has_gaps = Lapses.of(window).room() > 0
-  @trusts_gaps = @trusts_gaps or (has_gaps and Touches.of(window).has_losses)
+  @trusts_gaps = @trusts_gaps or (has_gaps and Touches.of(window).losses_shown >= losses_to_trust)
   can_wait = @waits.map(count => count < max_waits)
   problem = Problem {
     window,
@@ -98,8 +104,9 @@ pub fn Skew.offsets(
   is_dense =
     @rounds == 0 and misfits.count >= dense_misfits and stage.clash_rate() > dense_clash_rate
   var found = best_solution(problem, is_dense)
-  if found?.clashing != 0 and has_gaps and not @trusts_gaps {
-    found = better(found, best_solution(Problem { ..problem, trusts_gaps: true }, is_dense))
+  if found?.clashing != 0 and has_gaps and (not @trusts_gaps or window.has_read_everything()) {
+    contrary = Problem { ..problem, trusts_gaps: not @trusts_gaps }
+    found = better(found, best_solution(contrary, is_dense))
   }
 
   rough = if found is none { spares_start(problem) } else { none }
@@ -119,11 +126,11 @@ pub fn Skew.offsets(
 fn best_solution(problem: Problem, is_dense: Bool) -> Solution? {
   Problem { window, live, .. } = problem
   var best = if is_dense { solve_by_spares(problem) } else { none }
-  if best?.clashing == 0 { return best }
+  if is_exact(best) { return best }
 
   quick = if is_dense { some(hunch(window, live)) } else { none }
   if quick is some(start) { best = better(best, solve_if_convincing(problem, start)) }
-  if best?.clashing == 0 { return best }
+  if is_exact(best) { return best }
 
   nearest = try solve(problem, window.offsets)
   best = better(best, nearest)
@@ -143,7 +150,7 @@ fn best_solution(problem: Problem, is_dense: Bool) -> Solution? {
   // No later batch can make up for the last, so it's worth more tries.
   if nearest.is_out_of_work and window.has_read_everything() {
     for first in 0..min(max_last_hunches, window.logs.size) {
-      if best?.clashing == 0 { break }
+      if is_exact(best) { break }
       best = better(best, solve(problem, hunch(window, live, first).offsets))
     }
   }
@@ -162,9 +169,11 @@ fn solve_if_convincing(problem: Problem, start: Hunch) -> Solution? {
 }
 
 fn better(take first: Solution?, take second: Solution?) -> Solution? {
-  clashing = first?.clashing else return second
-  if second is some(other) and other.clashing < clashing { second } else { first }
+  flaws = first?.flaws() else return second
+  if second is some(other) and other.flaws() < flaws { second } else { first }
 }
+
+fn is_exact(solution: Solution?) -> Bool { solution?.flaws() == (0, 0) }
 
 // If more spots than this still clash, the clocks are more likely to blame than the program.
 fn most_bugs(solution: Solution) -> Int {

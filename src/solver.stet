@@ -25,9 +25,13 @@ pub data Solution {
   spots: Size,  // How many spots could clash, how many did at the start, and how many still do.
   clashing_before: Size,
   clashing: Size,
+  // How many spots were put down to gaps that aren't trusted, though they had a cure to try.
+  guesses: Size,
   is_out_of_work: Bool,
   held: Set<Size>,  // The threads that were held back.
 }
+
+pub fn Solution.flaws(self) -> (Size, Size) { (@clashing, @guesses) }
 
 // The offsets only rise from `start`. Returns none if one would be out of range.
 pub fn solve(problem: Problem, start: [Offset]) -> Solution? {
@@ -45,10 +49,24 @@ pub fn solve(problem: Problem, start: [Offset]) -> Solution? {
 
   is_out_of_work = board.work_left <= 0
   unfitting = board.clashing_spots()
+  guesses = if problem.trusts_gaps {
+    0
+  } else {
+    unfitting.count(spot => not board.spots[spot].is_orphan())
+  }
+
   clashing = unexplained(edit board, unfitting, problem.work / 8)
   var offsets = List<Offset>()
   for offset in centered(edit board, lowest) { offsets.push(try Offset.of(try Int.of(offset))) }
-  Solution { offsets, spots: board.spots.size, clashing_before, clashing, is_out_of_work, held }
+  Solution {
+    offsets,
+    spots: board.spots.size,
+    clashing_before,
+    clashing,
+    guesses,
+    is_out_of_work,
+    held,
+  }
 }
 
 // The spots that no offsets cured may have lost an event, so this looks for offsets under which

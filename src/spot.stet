@@ -7,7 +7,7 @@
 import ./alignment { Use }
 import ./board { endless }
 import ./bounds { Bound }
-import ./lapses { Lapses }
+import ./lapses { Blame, Lapses }
 
 // How far along one thread's uses to look for one of the other kind. The use after those stands in
 // for it, and gives a weaker bound.
@@ -99,7 +99,7 @@ pub fn Spot.play(
   edit work_left: Int,
   on_handover: fn(Use, Use),
 ) -> Clash? {
-  var next = @runs.map(run => run.from), previous_at: Int? = none
+  var next = @runs.map(run => run.from), previous_at: Int? = none, blame = Blame()
   loop {
     work_left -= @runs.size + 4
     previous = previous_at.map(at => @uses[at])
@@ -122,7 +122,7 @@ pub fn Spot.play(
     use = @uses[next[run]]
     if use.is_alloc != is_live {
       if previous is some(last) and last.thread != use.thread { on_handover(last, use) }
-    } else if not @is_excused(previous_at, next[run], offsets, edit work_left) {
+    } else if not @is_excused(previous_at, next[run], offsets, edit blame, edit work_left) {
       return Clash { use, previous, bridge: @bridge(previous_at, next[run]), next }
     }
 
@@ -146,12 +146,19 @@ fn Spot.bridge(self, previous_at: Int?, at: Int) -> Bound? {
 }
 
 // Whether a gap explains why a use doesn't fit.
-fn Spot.is_excused(self, previous_at: Int?, at: Int, offsets: [i128], edit work_left: Int) -> Bool {
+fn Spot.is_excused(
+  self,
+  previous_at: Int?,
+  at: Int,
+  offsets: [i128],
+  edit blame: Blame,
+  edit work_left: Int,
+) -> Bool {
   if previous_at is none and @uses[at].is_alloc and @edges.has(at) { return true }
   if @bridge(previous_at, at) is some(bound) and bound.shortfall(offsets) <= 0 { return true }
   lapses = @excuses else return false
   work_left -= offsets.size
-  lapses.has_between(previous_at.map(index => @uses[index]), @uses[at], offsets)
+  lapses.blame(previous_at.map(index => @uses[index]), @uses[at], offsets, edit blame)
 }
 
 pub fn Spot.first_clash(self, offsets: [i128], until: i128, edit work_left: Int) -> Clash? {

@@ -17,7 +17,7 @@ pub type Touches {
   all: List<Touch>,  // In order of their threads, and then of their lines.
   by_address: Groups,
   pub readonly lapses: Lapses,  // Their room is what's left after the losses that they show.
-  pub readonly has_losses: Bool = false,  // Whether they show any.
+  pub readonly losses_shown: Int = 0,
   trusts_gaps: Bool,
 }
 
@@ -61,7 +61,7 @@ fn Touches.count_losses(edit self) {
     for at in 1..ids.size {
       (first, then) = (@all[ids[at - 1]], @all[ids[at]])
       if not shows_loss(first, then) { continue }
-      @has_losses = true
+      @losses_shown += 1
       if then.lapses_before == first.lapses_before + 1 {
         edit lapse = @lapses.by_thread[first.use.thread][first.lapses_before]
         lapse.room = max(lapse.room - 1, 0)
