@@ -48,19 +48,25 @@ pub fn Orderer.new(thread_count: Size, window: Size) -> Orderer {
 
 pub fn Orderer.load(edit self, take batch: List<Entry>) { @stage.load(batch) }
 
+// Which of the misfits that a gap could explain look like lost events.
+pub type Trust =
+  | nil    // None do, since the gaps may have lost nothing.
+  | wary   // Those with no clear sign of being only out of order.
+  | blind  // All do. In a shared pool, any two losses at an address would give that sign.
+
 // `overlaps` has a byte of each collision between two blocks that start at different addresses.
 // Those that look like lost events are counted in `losses` alone.
 pub data Misfits { count: Int = 0, overlaps: Set<u64> = Set(), losses: Int = 0 }
 
 // Finds some of the first `count` entries that don't fit as they are. If all do, they stay played,
 // which saves `order` the work.
-pub fn Orderer.dry_run(edit self, count: Size, trusts_gaps: Bool) -> Misfits {
+pub fn Orderer.dry_run(edit self, count: Size, trust: Trust) -> Misfits {
   var misfits = Misfits {}, first_misfit: Int? = none
   for id in 0..count {
     if @stage.play(id) { continue }
     misfit = @stage.misfit(id)
     first_misfit = first_misfit else id
-    if trusts_gaps and @looks_lost(misfit) {
+    if @looks_lost(misfit, trust) {
       misfits.losses += 1
       _ = @stage.play(id, :forced)
       continue
@@ -79,9 +85,9 @@ pub fn Orderer.dry_run(edit self, count: Size, trusts_gaps: Bool) -> Misfits {
   misfits
 }
 
-// Whether a gap could explain a misfit, and there's no clear sign that it's only out of order.
-fn Orderer.looks_lost(self, misfit: Misfit) -> Bool {
-  if not @stage.has_gap_since(@cause(misfit)) { return false }
+fn Orderer.looks_lost(self, misfit: Misfit, trust: Trust) -> Bool {
+  if trust is :nil or not @stage.has_gap_since(@cause(misfit)) { return false }
+  if trust is :blind { return true }
   partner = @stage.spare_partner(misfit, misfit.id, 0) else return true
   partner.evidence is :last_use or @stage.thread(partner.id) == @stage.thread(misfit.id)
 }

@@ -55,7 +55,11 @@ fn Merger.correct_clocks(edit self) -> Bool {
   if not @skew.is_resting() {
     in_view = @orderer.stage.entries.size
     count = if @window.has_read_everything() { in_view } else { judged_part(in_view) }
-    misfits = @orderer.dry_run(count, @skew.trusts_gaps)
+    var misfits = @orderer.dry_run(count, @skew.trust)
+    if misfits.count > 0 and @skew.comes_to_trust(@window) {
+      misfits = @orderer.dry_run(count, @skew.trust)
+    }
+
     if is_all_loss(misfits, @window) { return false }
     if @skew.offsets(@window, @orderer.stage, misfits) is some(found) and not @hides_jitter(found) {
       return @clocks.adopt(edit @window, found)

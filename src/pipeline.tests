@@ -307,6 +307,13 @@ test "with as many runs lost as the limit allows, skew costs at most one for eac
   expect cost <= lost / 100
 }
 
+test "true clocks are left alone where the gaps account for the misfits" {
+  server = Server { events: 20_000, spares: each(0, 1 << 56) }
+  lossy = lose(server.run(1).logs, each(10, 100), 20, 1)
+  (totals, doubts) = mended_with_doubts(lossy.logs, 8192)
+  expect totals.invented > 0 and corrections(doubts) == []
+}
+
 // This is far outside the limit. Every gap is needed, so any wrong invention costs an event.
 test "with one in 100 events lost singly, skew still costs few" (seed: u64) {
   (server, window) = server_within_limit(seed)

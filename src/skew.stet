@@ -2,7 +2,7 @@
 // or drift there are none, and looking for them mustn't take long.
 import ./clocks { Hunch, hunch }
 import ./lapses { Lapses }
-import ./order { Misfits }
+import ./order { Misfits, Trust }
 import ./rehearsal { Rehearsal }
 import ./solver { Problem, Solution, solve }
 import ./spares { keep_spares_apart }
@@ -40,6 +40,9 @@ const few_bugs = 7
 // Fewer than this in view can be left to the search, which copes with a few real bugs too.
 const losses_to_trust = 4
 
+// Where no address is reused, this many frees that only a gap explains show as much.
+const orphans_to_trust = 16
+
 // About one lost event in this many looks like one that's out of order.
 const losses_per_stray = 16
 
@@ -56,7 +59,7 @@ pub type Skew {
   overlaps: Set<u64> = Set(),
 
   // A gap line may have lost nothing. So gaps aren't trusted until they show several losses.
-  pub readonly trusts_gaps: Bool = false,
+  pub readonly trust: Trust = :nil,
 
   is_frugal: Bool = false,  // The last batch that needed a search was left with clashes.
   rest: Int = 0,            // How many batches to skip. This doubles while searches keep failing.
@@ -68,8 +71,17 @@ pub fn Skew.new(thread_count: Size) -> Skew { Skew { waits: List.filled(thread_c
 
 pub fn Skew.is_resting(self) -> Bool { @rest > 0 }
 
+// Looks for losses in a batch that doesn't replay. Returns whether that made it trust the gaps.
+pub fn Skew.comes_to_trust(edit self, window: Window) -> Bool {
+  if @trust is not :nil or @rounds > 0 or Lapses.of(window).room() == 0 { return false }
+  touches = Touches.of(window)
+  if touches.losses_shown < losses_to_trust { return false }
+  @trust = if touches.shares_pool { :blind } else { :wary }
+  true
+}
+
 // Whether this batch's misfits are more likely left over from the search than lost in a gap.
-pub fn Skew.blames_clocks(self) -> Bool { not @trusts_gaps and @outcome is :flawed | :rough }
+pub fn Skew.blames_clocks(self) -> Bool { @trust is :nil and @outcome is :flawed | :rough }
 
 // Whether the gaps account for a batch's misfits, so that the clocks are best left alone.
 pub fn is_all_loss(misfits: Misfits, window: Window) -> Bool {
@@ -90,7 +102,6 @@ pub fn Skew.offsets(
   work = (least_work + work_per_entry * stage.entries.size) / (if @is_frugal { 8 } else { 1 })
   @overlaps.add_all(misfits.overlaps)
   has_gaps = Lapses.of(window).room() > 0
-  @trusts_gaps = @trusts_gaps or (has_gaps and Touches.of(window).losses_shown >= losses_to_trust)
   can_wait = @waits.map(count => count < max_waits)
   problem = Problem {
     window,
@@ -98,14 +109,14 @@ pub fn Skew.offsets(
     work,
     can_wait,
     overlaps: @overlaps.keys().sorted(),
-    trusts_gaps: @trusts_gaps,
+    trusts_gaps: @trust is not :nil,
   }
 
   is_dense =
     @rounds == 0 and misfits.count >= dense_misfits and stage.clash_rate() > dense_clash_rate
   var found = best_solution(problem, is_dense)
-  if found?.clashing != 0 and has_gaps and (not @trusts_gaps or window.has_read_everything()) {
-    contrary = Problem { ..problem, trusts_gaps: not @trusts_gaps }
+  if found?.clashing != 0 and has_gaps and (@trust is :nil or window.has_read_everything()) {
+    contrary = Problem { ..problem, trusts_gaps: not problem.trusts_gaps }
     found = better(found, best_solution(contrary, is_dense))
   }
 
@@ -118,6 +129,7 @@ pub fn Skew.offsets(
 
   @rounds += @outcome.rounds
   solution = found else return rough
+  if @trust is :nil and solution.orphans_excused >= orphans_to_trust { @trust = :wary }
   for thread in solution.held { @waits[thread] += 1 }
   solution.offsets
 }
@@ -191,7 +203,7 @@ pub fn Skew.tick(edit self) {
   }
 
   // Losses often leave a clash or two, which says nothing against fixed offsets.
-  is_settled = @outcome is :solved or (@outcome is :flawed and @trusts_gaps)
+  is_settled = @outcome is :solved or (@outcome is :flawed and @trust is not :nil)
   if @rounds > 0 { @is_frugal = not is_settled }
   (@rounds, @outcome) = (0, :solved)
   @overlaps.clear()

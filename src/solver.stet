@@ -27,6 +27,7 @@ pub data Solution {
   clashing: Size,
   // How many spots were put down to gaps that aren't trusted, though they had a cure to try.
   guesses: Size,
+  orphans_excused: Int,
   is_out_of_work: Bool,
   held: Set<Size>,  // The threads that were held back.
 }
@@ -49,11 +50,8 @@ pub fn solve(problem: Problem, start: [Offset]) -> Solution? {
 
   is_out_of_work = board.work_left <= 0
   unfitting = board.clashing_spots()
-  guesses = if problem.trusts_gaps {
-    0
-  } else {
-    unfitting.count(spot => not board.spots[spot].is_orphan())
-  }
+  orphans = unfitting.count(spot => board.spots[spot].is_orphan())
+  guesses = if problem.trusts_gaps { 0 } else { unfitting.size - orphans }
 
   clashing = unexplained(edit board, unfitting, problem.work / 8)
   var offsets = List<Offset>()
@@ -64,6 +62,7 @@ pub fn solve(problem: Problem, start: [Offset]) -> Solution? {
     clashing_before,
     clashing,
     guesses,
+    orphans_excused: orphans - clashing,
     is_out_of_work,
     held,
   }

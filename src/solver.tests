@@ -43,3 +43,12 @@ test "many threads that are far apart take little work" {
   server = Server { threads: 32, events: 20_000, skew: 1_000_000_000_000, slots: 64 }
   expect solved(server.run(1).logs, work: 5_000_000).clashing == 0
 }
+
+test "a free whose allocation was lost is put after the gap" {
+  solution = solved(["900 alloc 1 1\ngap 1\n910 free 1", "50 free 2"])
+  expect solution.offsets == [0, 851] and solution.clashing == 0
+}
+
+test "a gap explains no more spots than it lost events" {
+  expect solved(["gap 1\n10 free 1\n20 free 2\n30 free 3"]).clashing == 2
+}

@@ -37,3 +37,8 @@ test "no spot clashes under them, even if many threads pass a few blocks around 
   board.add(Touches.of(window).at_addresses(live))
   expect board.clashing_spots().is_empty()
 }
+
+test "a spell ends at a gap that lost its allocation" {
+  giver = "100 alloc 1 1\n200 free 1\n210 alloc 2 1\ngap 1\n900 free 1"
+  expect offsets_for([giver, "10 free 1\n220 alloc 1 1"]) == [0, 200]
+}

@@ -10,6 +10,9 @@ import ./window { Window }
 // A huge block that's often reused would otherwise put all of its uses at every spot.
 const max_overlaps_per_event = 16
 
+// Threads share a pool if one in this many of a thread's own uses follows another of its kind.
+const uses_per_repeat = 32
+
 // A free's extent is only its first byte.
 data Touch { use: Use, extent: Extent, lapses_before: Int }
 
@@ -18,6 +21,7 @@ pub type Touches {
   by_address: Groups,
   pub readonly lapses: Lapses,  // Their room is what's left after the losses that they show.
   pub readonly losses_shown: Int = 0,
+  pub readonly shares_pool: Bool = false,  // A thread's own uses often don't take turns anyway.
   trusts_gaps: Bool,
 }
 
@@ -56,10 +60,16 @@ fn shows_loss(first: Touch, then: Touch) -> Bool {
 }
 
 fn Touches.count_losses(edit self) {
+  var pairs = 0, repeats = 0
   for group in 0..@by_address.count() {
     ids = @by_address.group(group)
     for at in 1..ids.size {
       (first, then) = (@all[ids[at - 1]], @all[ids[at]])
+      if first.use.thread == then.use.thread and first.lapses_before == then.lapses_before {
+        pairs += 1
+        repeats += Int(first.use.is_alloc == then.use.is_alloc)
+      }
+
       if not shows_loss(first, then) { continue }
       @losses_shown += 1
       if then.lapses_before == first.lapses_before + 1 {
@@ -68,6 +78,8 @@ fn Touches.count_losses(edit self) {
       }
     }
   }
+
+  @shares_pool = repeats > pairs / uses_per_repeat
 }
 
 // The edge of the gap that may have hidden the other end of a use's spell, if there is one.
