@@ -13,6 +13,7 @@ pub fn judged_part(in_view: Size) -> Size { in_view - in_view / 4 }
 pub type Board {
   window: read Window,
   pub readonly lapses: Frozen<Lapses>,
+  pub readonly gap_room: i128,       // How many more events they may have lost, in all.
   pub expects_losses: Bool = false,  // A clash that a gap could explain is then weak evidence.
   pub readonly offsets: List<i128>,
   pub readonly spots: List<Spot> = [],
@@ -35,7 +36,15 @@ pub fn Board.new(
   take lapses: Lapses = Lapses { by_thread: [] },
 ) -> Board {
   spots_of_thread = List.filled(offsets.size, List<Int>())
-  var board = Board { window, lapses: Frozen.of(lapses), offsets, spots_of_thread, work_left: work }
+  var board = Board {
+    window,
+    gap_room: lapses.room(),
+    lapses: Frozen.of(lapses),
+    offsets,
+    spots_of_thread,
+    work_left: work,
+  }
+
   board.update_view()
   board
 }
@@ -94,7 +103,7 @@ pub fn Board.max_room(self) -> i128 {
 
 // How many of a thread's spots would have lost an event, if the gaps' losses were spread evenly.
 pub fn Board.likely_damage(self, thread: Size) -> i128 {
-  @lapses.room() * @spots_of_thread[thread].size / max(@events_until(endless), 1)
+  @gap_room * @spots_of_thread[thread].size / max(@events_until(endless), 1)
 }
 
 pub fn Board.next_line(self, thread: Size) -> Size? { @window.logs[thread].events.first()?.line }

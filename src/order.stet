@@ -61,11 +61,10 @@ pub data Misfits { count: Int = 0, overlaps: Set<u64> = Set(), losses: Int = 0 }
 // Finds some of the first `count` entries that don't fit as they are. If all do, they stay played,
 // which saves `order` the work.
 pub fn Orderer.dry_run(edit self, count: Size, trust: Trust) -> Misfits {
-  var misfits = Misfits {}, first_misfit: Int? = none
+  var misfits = Misfits {}
   for id in 0..count {
     if @stage.play(id) { continue }
     misfit = @stage.misfit(id)
-    first_misfit = first_misfit else id
     if @looks_lost(misfit, trust) {
       misfits.losses += 1
       _ = @stage.play(id, :forced)
@@ -81,7 +80,7 @@ pub fn Orderer.dry_run(edit self, count: Size, trust: Trust) -> Misfits {
     _ = @stage.play(id, :skipped)
   }
 
-  if first_misfit is not none { @stage.rewind(0) }
+  if misfits.count + misfits.losses > 0 { @stage.rewind(0) }
   misfits
 }
 

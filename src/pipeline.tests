@@ -321,6 +321,14 @@ test "with one in 100 events lost singly, skew still costs few" (seed: u64) {
   expect cost <= 2 + lost / 10
 }
 
+test "skewed logs that lost half of their events are mended without a long search" {
+  logs = Server { events: 20_000, skew: 100_000 }.run(1).logs.map(log => {
+    log.lines().chunks(2).map(pair => "{pair[0]}\ngap\n").join("")
+  })
+
+  expect mended(logs, 8192).left_out == 0
+}
+
 test "the rules hold however bad the logs are" (allocator: Allocator, seed: u64, window: u8) {
   service = Service {
     events: 300,

@@ -46,6 +46,10 @@ const orphans_to_trust = 16
 // About one lost event in this many looks like one that's out of order.
 const losses_per_stray = 16
 
+// It gives up if more losses than this are in view, and more than one in so many events.
+const many_losses = 500
+const events_per_loss = 64
+
 const longest_rest = 64
 
 // What a thread waits for may never come, and while it waits, the blocks that it would free pile
@@ -99,6 +103,11 @@ pub fn Skew.offsets(
     return if @outcome is :failed { none } else { window.offsets }
   }
 
+  if @rounds == 0 and @trust is not :nil and is_riddled(window) {
+    (@rounds, @outcome) = (rounds_per_batch, :failed)
+    return none
+  }
+
   work = (least_work + work_per_entry * stage.entries.size) / (if @is_frugal { 8 } else { 1 })
   @overlaps.add_all(misfits.overlaps)
   has_gaps = Lapses.of(window).room() > 0
@@ -132,6 +141,12 @@ pub fn Skew.offsets(
   if @trust is :nil and solution.orphans_excused >= orphans_to_trust { @trust = :wary }
   for thread in solution.held { @waits[thread] += 1 }
   solution.offsets
+}
+
+// With so much lost, a gap explains almost any clash, and a search would only wander.
+fn is_riddled(window: Window) -> Bool {
+  in_view = window.logs.sum(log => log.events.size)
+  Touches.of(window).losses_shown > max(many_losses, in_view / events_per_loss)
 }
 
 // Where clashes are dense, the true offsets are hard to reach a step at a time, but they stand out.

@@ -39,7 +39,7 @@ pub fn solve(problem: Problem, start: [Offset]) -> Solution? {
   touches = Touches.of(problem.window, problem.trusts_gaps)
   lowest = start.map(offset => i128(offset))
   var board = Board.new(problem.window, lowest, problem.work, touches.lapses.with_room())
-  board.expects_losses = problem.trusts_gaps and board.lapses.room() > 0
+  board.expects_losses = problem.trusts_gaps and board.gap_room > 0
   board.add(touches.at_addresses(problem.live))
   clashing_before = board.clashing_spots().size
   var held = cure(edit board, problem.can_wait)
@@ -71,7 +71,7 @@ pub fn solve(problem: Problem, start: [Offset]) -> Solution? {
 // The spots that no offsets cured may have lost an event, so this looks for offsets under which
 // each has a gap in the right place. Returns how many still clash, or are too many for the gaps.
 fn unexplained(edit board: Board, spots: [Int], least_work: Int) -> Size {
-  room = board.lapses.room()
+  room = board.gap_room
   if spots.is_empty() or room == 0 { return spots.size }
   board.tie_to_gaps(spots)
   board.work_left = max(board.work_left, least_work)

@@ -17,8 +17,7 @@ const usual_losses = 4
 
 // How many of a thread's clashes to put down to the gaps.
 fn allowance(board: Board, thread: Size) -> Int {
-  room = board.lapses.room()
-  Int(min(room, min(usual_losses + board.likely_damage(thread), board.spots.size)))
+  Int(min(board.gap_room, min(usual_losses + board.likely_damage(thread), board.spots.size)))
 }
 
 // The clashes and the handovers are those up to the cutoff.
