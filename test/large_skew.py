@@ -1,6 +1,7 @@
 #!/usr/bin/env python3
 """Mends two million events from 64 threads on 4 cores with $PROGRAM. Their clocks are up to 5 ms
-apart, and nothing else is wrong, so every event must be kept."""
+apart. If nothing else is wrong, or one event is lost, every event must be kept. If runs of them are
+lost, one may be left out for each 100."""
 import os
 import random
 import subprocess
@@ -42,21 +43,55 @@ def make_logs():
     return logs
 
 
-logs = make_logs()
-names = [str(thread) for thread in range(THREADS)]
-for name, log in zip(names, logs):
-    with open(name, "w") as file:
-        file.writelines(log)
-subprocess.run([os.environ["PROGRAM"], *names, "-o", "trace", "-d", "doubts"], check=True)
+def lose_runs(logs):
+    """Puts gap lines in place of about 0.5% of the events."""
+    lossy = []
+    for log in logs:
+        lines, at = [], 0
+        while at < len(log):
+            count = min(rng.randint(1, 200), len(log) - at) if rng.randrange(20_000) == 0 else 0
+            lines.append(f"gap {count}\n" if count else log[at])
+            at += max(count, 1)
+        lossy.append(lines)
+    return lossy
 
-kept, live = [0] * THREADS, set()
-for row in open("trace"):
-    if row.startswith("#"):
-        continue
-    _, source, *call = row.removesuffix(" moved\n").split()
-    thread, line = map(int, source.split(":"))
-    kept[thread - 1] += 1
-    assert line == kept[thread - 1] and call == logs[thread - 1][line - 1].split()[1:], row
-    assert (call[1] in live) == (call[0] == "free"), row
-    live ^= {call[1]}
-assert kept == [len(log) for log in logs]
+
+def mend(logs):
+    """Returns the exit code, which is 0 if every event was kept."""
+    names = [str(thread) for thread in range(THREADS)]
+    for name, log in zip(names, logs):
+        with open(name, "w") as file:
+            file.writelines(log)
+    return subprocess.run([os.environ["PROGRAM"], *names, "-o", "trace", "-d", "doubts"]).returncode
+
+
+def left_out(logs):
+    """Mends the logs and replays the trace. Returns how many recorded events it lacks."""
+    exit_code = mend(logs)
+    missing = sum(not line.startswith("gap") for log in logs for line in log)
+    last_line, live = [0] * THREADS, set()
+    for row in open("trace"):
+        if row.startswith("#"):
+            continue
+        _, source, *call = row.removesuffix(" moved\n").split()
+        thread, line = map(int, source.split(":"))
+        logged = logs[thread - 1][line - 1].split()
+        if logged[0] == "gap":
+            assert call[-1] == "invented" and line >= last_line[thread - 1], row
+        else:
+            assert call == logged[1:] and line > last_line[thread - 1], row
+            missing -= 1
+        last_line[thread - 1] = line
+        assert (call[1] in live) == (call[0] == "free"), row
+        live ^= {call[1]}
+    assert exit_code == min(missing, 1)
+    return missing
+
+
+logs = make_logs()
+assert left_out(logs) == 0
+assert mend([logs[0][:10] + ["gap 1\n"] + logs[0][11:]] + logs[1:]) == 0
+
+lossy = lose_runs(logs)
+lost = sum(int(line.split()[1]) for log in lossy for line in log if line.startswith("gap"))
+assert left_out(lossy) <= lost // 100
