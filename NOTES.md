@@ -3,8 +3,8 @@
 ## Open questions about the spec
 - Is README.md's limit on skew wide enough? It asks for more than a large window: threads must reuse
   their own memory. With one shared pool, the search for offsets can run out of work at any window.
-- Should logs that have both skew and gaps get the same promise? They don't: while a gap is in view,
-  the offsets are only estimated, since a clash may be a lost event.
+- Should the limit on loss cover many short gaps? It counts each as 100 events. When every gap's room
+  is needed, one wrong invention costs an event, and the search doesn't share that room out.
 
 ## Rules that must always hold
 1. Each thread's recorded events appear in the trace in the order that it logged them.
@@ -14,8 +14,10 @@
 5. No recorded event vanishes. It's in the trace, or it's listed as a contradiction with its source
    line.
 6. Memory depends on the window and on the live blocks, and not on how long the logs are.
-7. Within the limit that README.md gives, fixed skew alone costs no event.
-8. A double free that no order explains is listed as a contradiction.
+7. Within the limit that README.md gives, fixed skew costs no event if at most one was lost, and
+   otherwise at most one for each 100 lost.
+8. Within that limit, a gap line where nothing was lost never costs an event.
+9. A double free that no order and no gap explains is listed as a contradiction.
 
 ## Other rules
 - A real bug is mended if some history would explain it. A double free after a gap gets an invented
@@ -34,12 +36,18 @@
   change later, they stay with the majority of the logs.
 - If the evidence only bounds an offset on one side, the clock is corrected just past that bound.
   So a correction makes the events fit, but needn't be the true skew, and later evidence may change it.
+- If either a clock correction or an invented event would explain a clash, the clock is corrected.
+  But once the logs have shown several losses, the clocks are left alone while gaps account for
+  nearly everything that doesn't fit.
+- A clock may be corrected to put a gap where a lost event is needed, but not to put one between a
+  thread's free and its own second free.
 - A clock correction is listed only once an event is written with it.
 - If the logs fit in the window, and moving single events would do, the clocks aren't moved more than
   16 times as far as those events would be.
 - A thread that frees four or more blocks which aren't live, and few that are, is held back in case
   their allocations are still unread. That happens at most 16 times to a thread, and shifts its clock
-  even if the frees turn out to be real bugs.
+  even if the frees turn out to be real bugs. It takes more such frees if gaps could explain some, and
+  no thread is held back while a gap with no count is in the window.
 - A backdated event gets the latest time so far in its log. But if the stamp above it was a lone leap
   into the future, that one gets this one's time.
 - A line that can't be read stops the run. Files named by `-o` and `-d` are then left as they were.

@@ -52,18 +52,24 @@ that's earlier than the one above it.
 It reads `--window` events ahead, 262,144 by default, and holds back at least as many so that it can
 still invent an event among them. With a small heap that takes 100 to 300 MB however long the logs
 are, and live blocks add about 150 bytes each. Ten million events take about 10 seconds on two cores.
-Settling skewed clocks adds up to 4 seconds for each million events. If no fixed offsets quite fit, as
+Settling skewed clocks adds up to 4 seconds for each million events, with or without gaps. If no fixed offsets quite fit, as
 with jitter on top of skew, looking for them can add up to 20.
 
 - Raise it if a block can outlive the window after its gap, since a gap that has left the window
   explains nothing. Raise it too for hundreds of threads, so that each has enough events in view.
 - Lower it if a clock drifts by more than a few dozen events within one window.
 
-## How much skew it can settle
-If each clock is off by one fixed amount, and nothing else is wrong, it searches for offsets under
-which every event fits. Expect every event to be kept if all of these hold:
+## How much skew and loss it can settle
+If each clock is off by one fixed amount, it searches for offsets under which every event fits, or
+has a gap to explain it. The limit is that all of these hold:
 
-1. **No log has a `gap` line.**
+1. **The gaps add up to at most 1% of the events,** or to 100 if that's more. Take each gap's count,
+   or 100 if it's lower than that. Take 100 for a gap with no count too, if it can't have lost more.
+   If there are over a million events, this goes for each million of the run. Up to a million:
+
+       awk '$1 == "gap" { sum += $2 > 100 ? $2 : 100 } $2 ~ /^(alloc|free)$/ { events++ }
+            END { print sum <= 100 || sum <= events / 100 ? "within" : "outside" }' LOG...
+
 2. **The window spans the skew.** Either all the logs together have no more events than `--window`,
    and then any skew will do. Or take the most that two clocks differ, and count the events that all
    the threads together log in that time, at their busiest: `--window` is at least 16 times that. At
@@ -73,15 +79,20 @@ which every event fits. Expect every event to be kept if all of these hold:
 4. **Threads reuse their own memory.** Each `alloc` is of an address that's new, or that the same log
    freed earlier.
 
-It often does better: 5 ms of skew cost no event at the default window, in a simulated server and in
-captures of a real allocator, each with up to 64 threads. But the search is bounded, so a
+Within it, expect skew to cost no event if one was lost or none, and at most one for each 100 lost
+otherwise. A gap line where nothing was lost costs none. That's on top of what true clocks would
+leave out, since a gap that has left the window explains nothing.
+
+It often does better: a simulated server and most captures of a real allocator, each with up to 64
+threads and 5 ms of skew, met those figures at the default window. But the search is bounded, so a
 contradiction can be a false alarm, and the limit comes from simulation and isn't proved. Where
 threads take their blocks from one shared pool, a few in 100 long simulated runs lost events, and one
 of 900 threads lost a quarter of them. A contradiction that goes away with a larger `--window` was a
 false alarm.
 
-If no fixed offsets fit, or events were lost, the offsets are only estimated. In simulated logs of a
-million events, stamps that were off by up to 100 events gave at most a few dozen false alarms, and
+Where 1% of the events were lost one at a time, which is far outside the limit, up to 4 were left out
+for each 100 lost. If no fixed offsets fit, or several in 100 events were lost, the offsets are only
+estimated. In simulated logs of a million events, stamps that were off by up to 100 events gave at most a few dozen false alarms, and
 coarse clocks that ticked out of step gave 3,300. Where stamps were off by 5 events and events were
 lost too, there were 1 or 2 for each 100 lost.
 
@@ -97,18 +108,19 @@ rather than write one that breaks a rule. That no event is written without it is
 **Also proved:** parsing a line can't panic, whatever is in it.
 
 **Only tested:** that the audit never has to stop a run, that every recorded event is either in the
-trace unchanged or listed as a contradiction, the clock offsets, that skew costs no event, and the
+trace unchanged or listed as a contradiction, the clock offsets, what skew and loss cost, and the
 choice of order and of gaps. The tests check the rules on the output's text, for simulated services,
-for skewed servers of drawn shapes, with and without real bugs, for logs that make no sense, and for
+for skewed servers of drawn shapes, with and without gaps and real bugs, for logs that make no sense, and for
 two million events. Memory was measured by hand, on up to 20 million.
 
 ## The code
 src/pipeline.stet runs the stages:
 - `window` reads and merges the logs.
-- If they don't replay and have no gap, `skew` asks `solver` for offsets under which they do.
+- If they don't replay, and gaps don't account for that, `skew` asks `solver` for offsets under which they do.
   `touches` gathers each address's events into a `spot`, and `board` tracks which spots clash.
   `search` guesses `bounds` on the offsets that cure them, and `waiting` holds back a thread that
   needs events which are still unread.
+- `lapses` says when each log was in a gap, which can excuse a spot's clash.
 - `spares` gives the solver a place to start, if threads reuse their own memory.
 - Failing that, `clocks` and `alignment` estimate offsets. They can give the solver a start too.
 - `order`, `repair` and `rehearsal` settle the order.
