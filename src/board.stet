@@ -15,6 +15,7 @@ pub type Board {
   pub readonly lapses: Frozen<Lapses>,
   pub readonly gap_room: i128,       // How many more events they may have lost, in all.
   pub expects_losses: Bool = false,  // A clash that a gap could explain is then weak evidence.
+  pub hides_losses: Bool = false,    // No gap shows a loss.
   pub readonly offsets: List<i128>,
   pub readonly spots: List<Spot> = [],
   spots_of_thread: List<List<Int>>,

@@ -224,6 +224,12 @@ test "a thread waits for allocations that are several windows ahead" {
   expect totals == Totals { kept: 808 } and corrections(doubts).size == 1
 }
 
+test "a thread doesn't wait for blocks that its own gap lost" {
+  lossy = "gap 12\n" + calls_at(5, "free", 12) + busy_log(2, 10, 100_010)
+  (totals, doubts) = mended_with_doubts([busy_log(1, 0, 100_000), lossy], 1000)
+  expect totals.left_out == 0 and totals.invented == 12 and corrections(doubts) == []
+}
+
 test "a thread doesn't wait for one wild free, or for long if there are more" {
   count = each(1, 4)
   logs = [busy_log(1, 0, 100_000), calls_at(5, "free", count) + busy_log(2, 10, 100_010)]

@@ -40,6 +40,7 @@ pub fn solve(problem: Problem, start: [Offset]) -> Solution? {
   lowest = start.map(offset => i128(offset))
   var board = Board.new(problem.window, lowest, problem.work, touches.lapses.with_room())
   board.expects_losses = problem.trusts_gaps and board.gap_room > 0
+  board.hides_losses = touches.losses_shown == 0
   board.add(touches.at_addresses(problem.live))
   clashing_before = board.clashing_spots().size
   var held = cure(edit board, problem.can_wait)

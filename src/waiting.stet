@@ -15,9 +15,18 @@ const newcomer_lines = 1024
 // Lost events leave a thread about this many clashes that no wait would cure.
 const usual_losses = 4
 
+// If no address is reused, a gap in its own log leaves about this many more, from the blocks that
+// it was using at the time. Otherwise those show as losses, and aren't clashes.
+const blocks_in_use = 16
+
 // How many of a thread's clashes to put down to the gaps.
 fn allowance(board: Board, thread: Size) -> Int {
-  Int(min(board.gap_room, min(usual_losses + board.likely_damage(thread), board.spots.size)))
+  var likely = usual_losses + board.likely_damage(thread)
+  if board.hides_losses and not board.lapses.by_thread[thread].is_empty() {
+    likely += blocks_in_use
+  }
+
+  Int(min(board.gap_room, min(likely, board.spots.size)))
 }
 
 // The clashes and the handovers are those up to the cutoff.
