@@ -3,6 +3,8 @@
 ## Open questions about the spec
 - Is README.md's limit on skew wide enough? It asks for more than a large window: threads must reuse
   their own memory. With one shared pool, the search for offsets can run out of work at any window.
+- Should that limit be narrowed, or the search made stronger? Rules 7 and 8 are known to fail where
+  dozens of threads pass the same few hundred blocks around, gaps or no gaps. README.md has the figures.
 - Should the limit on loss cover many short gaps? It counts each as 100 events. When every gap's room
   is needed, one wrong invention costs an event, and the search doesn't share that room out.
 

@@ -90,6 +90,11 @@ threads take their blocks from one shared pool, a few in 100 long simulated runs
 of 900 threads lost a quarter of them. A contradiction that goes away with a larger `--window` was a
 false alarm.
 
+It's known to fall short within the limit in two ways:
+- Where 44 threads passed the same 250 blocks around, one size of block and one at a time, it left
+  out about 300 of 200,000 events. That happens with no gap at all, and a gap line changes how many.
+- A few in 1,000 other drawn servers that were longer than the window left out an event or two more.
+
 Where 1% of the events were lost one at a time, which is far outside the limit, up to 4 were left out
 for each 100 lost. If no fixed offsets fit, or several in 100 events were lost, the offsets are only
 estimated. In simulated logs of a million events, stamps that were off by up to 100 events gave at most a few dozen false alarms, and
