@@ -1,6 +1,9 @@
 import random
+import ./log { Unreadable }
 import ./rules { expect_rules_hold }
 import /test/loss { cry_wolf, lose }
+import /test/plain/log as plain_log
+import /test/plain/pipeline as plain
 import /test/server { Server }
 import /test/service { Allocator, Service }
 
@@ -381,4 +384,114 @@ test "the rules hold for logs that make no sense" (
     log => log.map(((loss, stamp, call)) => "{loss.line}{stamp.time} {call.text}\n").join("")
   )
   _ = mended(logs, Int(window % 32) + 1)
+}
+
+// All that a run writes.
+data Output { trace: List<u8> = [], doubts: List<u8> = [] }
+
+fn Output.add(edit self, trace: [u8], doubts: [u8]) {
+  @trace.extend(trace)
+  @doubts.extend(doubts)
+}
+
+// The logs come in chunks of `chunk_size` bytes.
+fn expect_plain_output(logs: [Text], window_size: Size, chunk_size: Size = 1 << 16) {
+  names = List.filled_by(logs.size, thread => "{thread + 1}")
+  var fast = Output {}, expected = Output {}
+  var unread = logs.map(log => log.bytes.chunks(chunk_size).map(chunk => chunk.list()).reversed())
+  var whole = logs.map(log => some(copy log.bytes))
+  fast_ending = run(
+    names,
+    window_size,
+    thread => unread[thread].pop(),
+    (trace, doubts) => fast.add(trace, doubts),
+  ).summary() catch Unreadable { source, problem } {
+    "{source} {problem}"
+  }
+
+  plain_ending = plain
+      .run(
+        names,
+        window_size,
+        thread => whole[thread].take(),
+        (trace, doubts) => expected.add(trace, doubts),
+      )
+      .summary() catch plain_log.Unreadable { source, problem } {
+    "{source} {problem}"
+  }
+
+  expect fast_ending == plain_ending
+  expect fast.doubts.utf8_lossy() == expected.doubts.utf8_lossy()
+  expect fast.trace.utf8_lossy() == expected.trace.utf8_lossy()
+}
+
+const skewed_runs = embed "../test/skewed/"
+const lossy_runs = embed "../test/lossy/"
+
+test "pieces of a server's logs give the plain version's output" {
+  (_, text) = if each(true, false) { skewed_runs[each(0..4)] } else { lossy_runs[each(0..4)] }
+  logs = text.utf8_lossy().split_text("\n\n").map(log => "{log}\n")
+  expect_plain_output(logs, each(1, 16, 1000), each(7, 1000))
+}
+
+test "any server gives the plain version's output" (seed: u64) {
+  var rng = random.new(seed)
+  server = Server { ..drawn_server(seed), skew: [0, 2000, 50_000, 1 << 40][rng.below(4)] }
+  lossy = lose(server.run(seed).logs, rng.below(server.events / 100 + 1), 20, seed)
+  expect_plain_output(lossy.logs, [64, 500, 100_000][rng.below(3)])
+}
+
+test "a long, skewed and lossy server gives the plain version's output" {
+  set_time_limit(120s)
+  server = Server { threads: 12, turn: 2000, events: 120_000, skew: 1_000_000, slots: 400 }
+  seed = u64(each(1..3))
+  expect_plain_output(lose(server.run(seed).logs, 20, 100, seed).logs, 32_768)
+}
+
+test "any service gives the plain version's output" (allocator: Allocator, seed: u64) {
+  var rng = random.new(seed)
+  service = Service {
+    threads: rng.between(1, 9),
+    events: rng.between(0, 1500),
+    blocks_per_thread: [1, 4, 30][rng.below(3)],
+    allocator,
+    skew: [0, 5000][rng.below(2)],
+    drift: [0, 1000][rng.below(2)],
+    jitter: [0, 0, 1000][rng.below(3)],
+    tick: [1, 1, 300, 20_000][rng.below(4)],
+    gap_chance: [0.0, 0.005, 0.05][rng.below(3)],
+    double_free_chance: [0.0, 0.02][rng.below(2)],
+  }
+
+  expect_plain_output(service.run(seed).logs, [20, 300, 100_000][rng.below(3)], rng.between(1, 999))
+}
+
+// Nearly all are lines that can be read, in each way that they can be written.
+fn odd_line(edit rng: random.Rng, edit now: Int) -> Text {
+  now += [0, 1, 7, 997, 9_999_999][rng.below(5)]
+  time = [now, now, now, now, now / 2, now + 5_000_000_000, (1 << 62) - 1][rng.below(7)]
+  address = ["0x10", "16", "0x18", "0x1F", "0x7f0000000010", "0xfffffffffffffff0"][rng.below(6)]
+  size = ["8", "16", "0", "0x10", "00000000000000000016"][rng.below(5)]
+  ending = ["\n", "\n", "\n", "\r\n", " # a comment\n", " \n"][rng.below(6)]
+  match rng.below(400) {
+    0 => "{time} free{ending}"
+    1 => "{time}x free {address}{ending}"
+    2..=19 => ending
+    20..=39 => "gap {rng.below(3)}{ending}"
+    40..=44 => "gap{ending}"
+    45..=59 => " 00{time}\tfree  {address}{ending}"
+    60..=229 => "{time} free {address}{ending}"
+    else => "{time} alloc {address} {size}{ending}"
+  }
+}
+
+test "odd and unreadable logs give the plain version's output" (seed: u64) {
+  var rng = random.new(seed)
+  logs = List.filled_by(rng.between(1, 3), _ => {
+    var now = rng.below(100), log = ""
+    for _ in 0..rng.below(60) { log.add(odd_line(edit rng, edit now)) }
+    if rng.chance(0.3) { copy log.trim_end() } else { log }
+  })
+
+  expect_plain_output(logs, [1, 5, 32, 1000][rng.below(4)], rng.between(1, 2000))
 }

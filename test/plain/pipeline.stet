@@ -1,0 +1,138 @@
+// The plain version of the program, which the tests compare with the fast one in src/. It has to
+// write the very same bytes, so a change of behavior is made in both.
+//
+// This passes the logs through each stage, a batch at a time.
+import ./board { judged_part }
+import ./clocks { Clocks }
+import /src/history { Entry, Source }
+import ./mend { Mender }
+import ./order { Orderer }
+import ./report { Report, Totals }
+import ./skew { Skew, is_all_loss }
+import ./window { Offset, Window }
+
+// New offsets bring other events into view, which can give better ones.
+const max_estimates_per_batch = 4
+
+// A change of clocks that's this many times larger than the moves that it saves isn't believed.
+const max_spread_per_move = 16
+
+// The stages that decide the order.
+type Merger {
+  window: Window,
+  skew: Skew,
+  clocks: Clocks,
+  orderer: Orderer,
+  reported_offsets: List<Offset>,
+  estimates: Int = 0,  // How many estimates have changed the offsets since the last batch.
+}
+
+data Batch {
+  entries: List<Entry> = [],
+  new_offsets: List<(Source, Offset)> = [],  // Each has the first line that it applies to.
+  is_last: Bool = false,
+}
+
+// The window has to be full. The batch is empty if the offsets changed, and it needs filling again.
+fn Merger.next_batch(edit self) -> Batch {
+  @orderer.load(@window.merged())
+  if @correct_clocks() { return Batch {} }
+  @orderer.doubts_gaps = @skew.blames_clocks()
+  @estimates = 0
+  @skew.tick()
+  @clocks.tick()
+
+  // Until the logs end, half of what's in view stays behind, so that each decision can look ahead.
+  is_last = @window.has_read_everything()
+  in_view = @orderer.stage.entries.size
+  entries = @orderer.order(if is_last { in_view } else { in_view.ceil_div(2) })
+  new_offsets = @unreported_offsets(entries)
+  @window.drop(entries)
+  Batch { entries, new_offsets, is_last }
+}
+
+// Returns whether the offsets changed. It looks for ones under which every event fits, or has a gap
+// to explain it. Failing that, an estimate may at least give fewer clashes.
+fn Merger.correct_clocks(edit self) -> Bool {
+  if not @skew.is_resting() {
+    in_view = @orderer.stage.entries.size
+    count = if @window.has_read_everything() { in_view } else { judged_part(in_view) }
+    var misfits = @orderer.dry_run(count, @skew.trust)
+    if misfits.count > 0 and @skew.comes_to_trust(@window) {
+      misfits = @orderer.dry_run(count, @skew.trust)
+    }
+
+    if is_all_loss(misfits, @window) { return false }
+    if @skew.offsets(@window, @orderer.stage, misfits) is some(found) and not @hides_jitter(found) {
+      return @clocks.adopt(edit @window, found)
+    }
+  }
+
+  if @estimates == max_estimates_per_batch { return false }
+  has_changed = @clocks.correct(edit @window, @orderer.stage.live, @orderer.stage.clash_rate())
+  @estimates += Int(has_changed)
+  has_changed
+}
+
+// Logs that fit in the window can be slid right past each other, and then their races vanish.
+// That's the wrong cure if far smaller moves would do.
+fn Merger.hides_jitter(self, offsets: [Offset]) -> Bool {
+  if @clocks.has_started or not @window.has_read_everything() { return false }
+  changes =
+    List.filled_by(offsets.size, thread => i128(offsets[thread]) - @window.offsets[thread]).sorted()
+  spread = changes[changes.size - 1] - changes[0]
+  spread > 0 and @orderer.longest_move() is some(time) and spread > max_spread_per_move * time
+}
+
+// A thread that's waiting may have many offsets before one is used.
+fn Merger.unreported_offsets(edit self, entries: [Entry]) -> List<(Source, Offset)> {
+  var changes = List<(Source, Offset)>(), is_used = List.filled(@window.logs.size, false)
+  for entry in entries { is_used[entry.source.thread] = true }
+  for thread, offset in @window.offsets {
+    if not is_used[thread] { continue }
+    next = @window.logs[thread].events[0]
+    if replace(edit @reported_offsets[thread], offset) != offset {
+      changes.push((Source { thread, line: next.line }, offset))
+    }
+  }
+
+  changes
+}
+
+fn write_batch(take batch: Batch, edit mender: Mender, edit report: Report) {
+  Batch { entries, new_offsets, is_last } = take batch
+  report.clear()
+  for (from, offset) in new_offsets { report.add_offset(from, offset) }
+  mender.add(entries)
+  for entry in mender.release(is_last) { report.add(entry) }
+}
+
+// `next_chunk` returns the next bytes of a thread's log. `emit` is given the next bytes of the
+// trace and of the doubts.
+pub fn run<E>(
+  names: [Text],
+  window_size: Size,
+  next_chunk: fn(Size) -> List<u8>? fails E,
+  emit: fn([u8], [u8]) fails E,
+) -> Totals {
+  var merger = Merger {
+    window: Window.new(names.size, window_size),
+    skew: Skew.new(names.size),
+    clocks: Clocks.new(),
+    orderer: Orderer.new(names.size, window_size),
+    reported_offsets: List.filled(names.size, 0),
+  }
+
+  var mender = Mender.new(names.size, window_size), report = Report.new(names), batch = Batch {}
+  emit(report.trace, report.doubts)
+  while not batch.is_last {
+    merger.window.fill(next_chunk)
+    next = merger.next_batch()
+    write_batch(replace(edit batch, next), edit mender, edit report)
+    emit(report.trace, report.doubts)
+  }
+
+  write_batch(batch, edit mender, edit report)
+  emit(report.trace, report.doubts)
+  report.totals
+}

@@ -1,0 +1,104 @@
+// Writes the trace and the list of doubts.
+import printf
+import /src/event { Action }
+import /src/history { Contradiction, Entry, Source }
+
+pub data Totals { kept: Int = 0, moved: Int = 0, invented: Int = 0, left_out: Int = 0 }
+
+// `trace` and `doubts` hold what has been added since the last `clear`.
+pub type Report {
+  names: List<Text>,
+  pub readonly totals: Totals = Totals {},
+  pub readonly trace: List<u8> = [],
+  pub readonly doubts: List<u8> = [],
+}
+
+pub fn Report.new(log_names: [Text]) -> Report {
+  // A line break in a file's name mustn't be able to forge a line.
+  names = log_names.map(name => printf.replace_control_chars(name))
+  var report = Report { names }
+  for thread, name in report.names { report.trace.extend("# thread {thread + 1} {name}\n") }
+  report
+}
+
+pub fn Report.clear(edit self) {
+  @trace.clear()
+  @doubts.clear()
+}
+
+pub fn Report.add(edit self, entry: Entry) {
+  if entry.action is :gap(_) { return }
+  if entry.is_backdated {
+    @doubt(entry, "backdated", "is stamped before the event above it")
+  }
+
+  match entry.status {
+    :recorded => @totals.kept += 1
+    :moved => {
+      @totals.kept += 1
+      @totals.moved += 1
+      @doubt(entry, "moved", "is not where its clock puts it")
+    }
+    :invented(needed_by) => {
+      @totals.invented += 1
+      caveat = if entry.action is :alloc(_) { ", and its true size is unknown" } else { "" }
+      @doubt(entry, "invented", "is needed before {@place(needed_by)}{caveat}")
+    }
+    :left_out(contradiction) => {
+      @totals.left_out += 1
+      @doubt(entry, "contradiction", @explain(contradiction))
+      return
+    }
+  }
+
+  write_event(edit @trace, entry)
+}
+
+pub fn Report.add_offset(edit self, from: Source, offset: Int) {
+  @doubts.extend("{@place(from)}: clock: add {offset} to the times from here on\n")
+}
+
+fn Report.place(self, source: Source) -> Text { "{@names[source.thread]}:{source.line}" }
+
+fn Report.doubt(edit self, entry: Entry, kind: Str, reason: Str) {
+  @doubts.extend("{@place(entry.source)}: {kind}: ")
+  write_action(edit @doubts, entry.action)
+  @doubts.extend(" {reason}\n")
+}
+
+fn Report.explain(self, contradiction: Contradiction) -> Text {
+  match contradiction {
+    :overlaps(other) => "overlaps the live block from {@place(other)}"
+    :inside(other) => "points into the live block from {@place(other)}"
+    :already_freed(other) => "was already freed by {@place(other)}"
+    :left_out_with(other) => "frees the block from {@place(other)}, which was left out"
+    :never_allocated => "has no live block"
+  }
+}
+
+fn write_event(edit trace: List<u8>, entry: Entry) {
+  trace.extend_number(entry.time, 10)
+  trace.push(' ')
+  trace.extend_number(entry.source.thread + 1, 10)
+  trace.push(':')
+  trace.extend_number(entry.source.line, 10)
+  trace.push(' ')
+  write_action(edit trace, entry.action)
+  match entry.status {
+    :invented(_) => trace.extend(" invented\n")
+    :moved => trace.extend(" moved\n")
+    :recorded | :left_out(_) => trace.push('\n')
+  }
+}
+
+fn write_action(edit out: List<u8>, action: Action) {
+  match action {
+    :alloc(block) => out.extend("alloc 0x{block.address.hex(1)} {block.size}")
+    :free(address) => out.extend("free 0x{address.hex(1)}")
+    :gap(_) => out.extend("gap")
+  }
+}
+
+pub fn Totals.summary(self) -> Text {
+  "{@kept} kept ({@moved} moved), {@invented} invented, {@left_out} left out"
+}
