@@ -1,7 +1,7 @@
 // The last check before an entry is written. It replays the history from scratch, and takes nothing
 // on trust from the code that put it in order or mended it.
 import ./history { Entry }
-import ./spans { Spans }
+import ./live { Live }
 
 // How far the trace has come through one log.
 type Progress {
@@ -66,10 +66,10 @@ fn Progress.advance(edit self, entry: Entry) -> Bool {
   true
 }
 
-pub type Audit { logs: List<Progress>, live: Spans<()>, time: Int = Int.min_value() }
+pub type Audit { logs: List<Progress>, live: Live, time: Int = Int.min_value() }
 
 pub fn Audit.new(thread_count: Size) -> Audit {
-  Audit { logs: List.filled(thread_count, Progress {}), live: Spans<()>.new() }
+  Audit { logs: List.filled(thread_count, Progress {}), live: Live.new() }
 }
 
 // Returns false if the entry breaks a rule, and then the audit is of no more use.
@@ -87,7 +87,7 @@ pub fn Audit.accepts(edit self, entry: Entry) -> Bool {
   if entry.time < @time { return false }
   @time = entry.time
   match entry.action {
-    :alloc(block) => @live.add(block.extent(), ()) is none
+    :alloc(block) => @live.add(block.extent(), 0) is none
     :free(address) => @live.remove(address) is not none
     :gap(_) => true
   }

@@ -1,4 +1,4 @@
-import ./rehearsal { Live }
+import ./live { Live }
 import ./touches { Touches }
 import ./windows { window_of }
 

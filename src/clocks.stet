@@ -2,7 +2,7 @@
 import ./alignment { Slide, Use, count_clashes }
 import ./event { max_time }
 import ./groups { Groups }
-import ./rehearsal { Live }
+import ./live { Live }
 import ./window { Offset, Window }
 
 // How many events and pairs of them one round may look at, over all threads, and the bounds on each
@@ -48,7 +48,7 @@ fn Sample.of(window: Window, live: Live) -> Sample {
   for group in by_size {
     ids = groups.group(group)
     if all[ids[0]].1.thread == all[ids[ids.size - 1]].1.thread { continue }
-    sample.add_address(ids.map(id => all[id].1), live.value_at(groups.address(group)) is not none)
+    sample.add_address(ids.map(id => all[id].1), live.has(groups.address(group)))
   }
 
   sample

@@ -53,7 +53,11 @@ pub fn Mender.add(edit self, take batch: List<Entry>) {
 
 fn Mender.allocate(edit self, block: Block, source: Source) -> Contradiction? {
   allocated = Use { is_live: true, source, since: @position + 1 }
-  if not @memory.overwrite(block.extent(), allocated, use => not use.is_live) {
+  if edit @memory.hinted(block.address) is some(freed)
+      and freed.extent == block.extent()
+      and not freed.value.is_live {
+    freed.value = allocated
+  } else if not @memory.overwrite(block.extent(), allocated, use => not use.is_live) {
     if @free_obstacles(block.extent(), source) is some(obstacle) {
       @left_out[block.address] = source
       return :overlaps(obstacle)
@@ -103,8 +107,8 @@ fn Mender.invent_free(edit self, block: Span<Use>, seat: Seat, needed_by: Source
 
 fn Mender.free(edit self, address: u64, source: Source) -> Contradiction? {
   freed = Use { is_live: false, source, since: @position + 1 }
-  if edit @memory.value_at(address) is some(block) and block.is_live {
-    block = freed
+  if edit @memory.find(address) is some(block) and block.value.is_live {
+    block.value = freed
     return none
   }
 
@@ -174,6 +178,7 @@ fn with_inventions(take entries: List<Entry>, start: Int, inventions: [Invention
 // A program that never reuses an address would otherwise make the map grow with its log.
 fn Mender.forget_old_frees(edit self) {
   if @memory.size < 2 * @size_after_sweep + @window { return }
-  @memory = @memory.filter(use => use.is_live or use.since > @released)
+  released = @released
+  @memory.retain(use => use.is_live or use.since > released)
   @size_after_sweep = @memory.size
 }

@@ -4,14 +4,12 @@
 import ./event { Extent }
 import ./groups { Groups }
 import ./history { Entry }
-import ./spans { Span, Spans }
+import ./live { Live }
+import ./spans { Span }
 
 // How many of an address's next events are looked at, and how many of the heap's last changes.
 const max_uses_seen = 64
 const max_changes_seen = 1024
-
-// Each live block's value is how many entries had been played before its allocation, in any batch.
-pub type Live = Spans<Int>
 
 // An entry that doesn't fit the heap is played in the way that the mender is likely to settle it.
 pub type Manner =
@@ -25,6 +23,7 @@ data Change { id: Int, block: Span<Int>, is_added: Bool }
 
 pub type Rehearsal {
   // These last from one batch to the next.
+  // Each block's turn is how many entries had been played before its allocation, in any batch.
   pub readonly live: Live,
   is_in_gap: List<Bool>,
   open_gaps: Int = 0,
@@ -78,7 +77,7 @@ pub fn Rehearsal.clash_rate(self) -> F64 {
   var clashes = 0
   for group in 0..@by_address.count() {
     uses = @by_address.group(group)
-    clashes += Int(not @is_alloc(uses[0]) and @live.value_at(@by_address.address(group)) is none)
+    clashes += Int(not @is_alloc(uses[0]) and not @live.has(@by_address.address(group)))
     for index in 1..uses.size {
       clashes += Int(@is_alloc(uses[index - 1]) == @is_alloc(uses[index]))
     }

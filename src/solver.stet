@@ -1,6 +1,6 @@
 // Finds fixed offsets under which the window's events replay, or comes as close as it can.
 import ./board { Board, endless }
-import ./rehearsal { Live }
+import ./live { Live }
 import ./search { cure_likely_spots, cure_spots, take_plain_cures }
 import ./spot { corrected }
 import ./touches { Touches }

@@ -1,24 +1,105 @@
 // A map from extents of memory to values, in which no two extents overlap.
 //
-// Every event is looked up here several times, so this is a B-tree of three levels, which each call
-// goes down once. That's several times faster than asking a SortedMap for a neighbor and then
-// inserting into it.
+// Each span stays in one cell. A program mostly comes back to addresses that it has just used, so a
+// table of hints finds nearly every cell in one step. A B-tree of three levels lists the cells in
+// order, for overlaps and for the addresses that have no hint.
 import ./event { Extent }
 
 const max_leaf_size = 32
+const packed_leaf_size = 24
 const max_shelf_size = 256
 
+const least_hint_bits = 8
+const hints_per_span = 3
+const no_cell = u32.max_value()
+
 pub data Span<V> { extent: Extent, value: V }
+
+pub type Cell<V: Plain> { pub readonly extent: Extent, pub value: V }
+
+data Listing { first: u64, cell: u32 }
 
 // At both levels, part `i` holds the spans that lie from `fences[i]` up to the next fence, in
 // order. The first shelf's fence is 0, and a shelf's first leaf has the same fence as the shelf. No
 // leaf is empty unless it's the only one of all.
-pub type Spans<V: Plain> { fences: List<u64>, shelves: List<Shelf<V>>, pub readonly size: Int }
+pub type Spans<V: Plain> {
+  fences: List<u64>,
+  shelves: List<Shelf>,
+  cells: List<Cell<V>> = [],
+  vacant: List<u32> = [],
 
-type Shelf<V: Plain> { fences: List<u64>, leaves: List<List<Span<V>>> }
+  // By the hash of a span's first address. Where two collide, the later one has it.
+  hints: List<u32>,
+  hash_shift: HashShift,
+  pub readonly size: Int = 0,
+}
+
+type Shelf { fences: List<u64>, leaves: List<List<Listing>> }
+type HashShift = Int where 8 <= it < 64
 
 pub fn Spans.new<V: Plain>() -> Spans<V> {
-  Spans { fences: [0], shelves: [Shelf { fences: [0], leaves: [[]] }], size: 0 }
+  Spans {
+    fences: [0],
+    shelves: [Shelf { fences: [0], leaves: [[]] }],
+    hints: List.filled(1 << least_hint_bits, no_cell),
+    hash_shift: 64 - least_hint_bits,
+  }
+}
+
+inline fn Spans.hash<V: Plain>(self, address: u64) -> Int {
+  Int((address *% 0x9e37_79b9_7f4a_7c15) >> @hash_shift)
+}
+
+// Returns the span that starts at exactly `address`, if it has a hint. So none says nothing.
+pub inline fn Spans.hinted<V: Plain>(self, address: u64) -> edit Cell<V>? {
+  cell = @hints[@hash(address)]
+  if cell >= @cells.size or @cells[cell].extent.first != address { return none }
+  @cells[cell]
+}
+
+// Returns the span that starts at exactly `address`, and gives it a hint.
+pub fn Spans.find<V: Plain>(edit self, address: u64) -> edit Cell<V>? {
+  if @hinted(address) is none {
+    place = @place_after(address)
+    listing = try @leaf(place).get(place.index - 1)
+    if listing.first != address { return none }
+    @hints[@hash(address)] = listing.cell
+  }
+
+  @hinted(address)
+}
+
+fn Spans.span<V: Plain>(self, listing: Listing) -> Span<V> {
+  Span { extent: @cells[listing.cell].extent, value: @cells[listing.cell].value }
+}
+
+// Puts a span in a cell, which the caller then lists.
+fn Spans.store<V: Plain>(edit self, span: Span<V>) -> Listing {
+  filled = Cell { extent: span.extent, value: span.value }
+  cell = @vacant.pop() else u32(@cells.size)
+  if cell == @cells.size { @cells.push(filled) } else { @cells[cell] = filled }
+  @hints[@hash(span.extent.first)] = cell
+  @size += 1
+  Listing { first: span.extent.first, cell }
+}
+
+fn Spans.vacate<V: Plain>(edit self, listing: Listing) {
+  edit hint = @hints[@hash(listing.first)]
+  if hint == listing.cell { hint = no_cell }
+  @vacant.push(listing.cell)
+  @size -= 1
+}
+
+fn Spans.double_hints<V: Plain>(edit self) {
+  @hash_shift -= 1
+  var hints = List.filled(2 * @hints.size, no_cell)
+  for shelf in @shelves {
+    for leaf in shelf.leaves {
+      for listing in leaf { hints[@hash(listing.first)] = listing.cell }
+    }
+  }
+
+  @hints = hints
 }
 
 // A place between two spans: after the first `index` spans of a leaf.
@@ -43,11 +124,11 @@ fn Spans.place_after<V: Plain>(self, address: u64) -> Place {
   leaf = part_of(@shelves[shelf].fences, address)
 
   // A leaf is seldom in the cache. A binary search would wait for its lines one after another.
-  index = @shelves[shelf].leaves[leaf].sum(span => Int(span.extent.first <= address))
+  index = @shelves[shelf].leaves[leaf].sum(listing => Int(listing.first <= address))
   Place { shelf, leaf, index }
 }
 
-fn Spans.leaf<V: Plain>(self, place: Place) -> edit List<Span<V>> {
+fn Spans.leaf<V: Plain>(self, place: Place) -> edit List<Listing> {
   @shelves[place.shelf].leaves[place.leaf]
 }
 
@@ -57,12 +138,16 @@ fn Spans.fence<V: Plain>(self, place: Place) -> u64 { @shelves[place.shelf].fenc
 fn Spans.reaching<V: Plain>(self, place: Place, address: u64) -> Span<V>? {
   if place.index == 0 and address >= @fence(place) { return none }
   at = if place.index > 0 { place } else { @place_after(@fence(place) - 1) }
-  before = @leaf(at)[at.index - 1]
+  before = @span(@leaf(at)[at.index - 1])
   if before.extent.last >= address { before } else { none }
 }
 
 // Returns the highest span that overlaps `extent`.
 pub fn Spans.overlapping<V: Plain>(self, extent: Extent) -> Span<V>? {
+  if @hinted(extent.first) is some(cell) and cell.extent.last >= extent.last {
+    return Span { extent: cell.extent, value: cell.value }
+  }
+
   @reaching(@place_after(extent.last), extent.first)
 }
 
@@ -75,21 +160,14 @@ pub fn Spans.each_overlapping<V: Plain>(self, extent: Extent, visit: fn(Span<V>)
   }
 }
 
-// Returns the value of the span that starts at exactly `address`.
-pub fn Spans.value_at<V: Plain>(self, address: u64) -> edit V? {
-  place = @place_after(address)
-  if place.index == 0 or @leaf(place)[place.index - 1].extent.first != address { return none }
-  @leaf(place)[place.index - 1].value
-}
-
 // Adds a span. If another is in its way, returns the highest such span and changes nothing.
 pub fn Spans.add<V: Plain>(edit self, extent: Extent, value: V) -> Span<V>? {
   place = @place_after(extent.last)
   if @reaching(place, extent.first) is some(obstacle) { return obstacle }
   if extent.first < @fence(place) { @lower_fence(place, extent.first) }
-  @leaf(place).insert(place.index, Span { extent, value })
-  @size += 1
-  @split_if_full(place)
+  listing = @store(Span { extent, value })
+  @leaf(place).insert(place.index, listing)
+  @make_room(place)
   none
 }
 
@@ -98,11 +176,17 @@ fn Spans.lower_fence<V: Plain>(edit self, place: Place, address: u64) {
   if place.leaf == 0 { @fences[place.shelf] = address }
 }
 
-fn Spans.split_if_full<V: Plain>(edit self, place: Place) {
+// Call this after adding to a leaf.
+fn Spans.make_room<V: Plain>(edit self, place: Place) {
+  if @size * hints_per_span > @hints.size { @double_hints() }
   if @leaf(place).size < max_leaf_size { return }
+  is_top = place.shelf == @shelves.size - 1 and place.leaf == @shelves[place.shelf].leaves.size - 1
   edit shelf = @shelves[place.shelf]
-  upper = shelf.leaves[place.leaf].split_off(max_leaf_size / 2)
-  shelf.fences.insert(place.leaf + 1, upper[0].extent.first)
+
+  // A heap that grows upward would otherwise leave every leaf half empty.
+  kept = if is_top { max(place.index - 2, max_leaf_size / 2) } else { max_leaf_size / 2 }
+  upper = shelf.leaves[place.leaf].split_off(kept)
+  shelf.fences.insert(place.leaf + 1, upper[0].first)
   shelf.leaves.insert(place.leaf + 1, upper)
   if shelf.leaves.size < max_shelf_size { return }
   half = max_shelf_size / 2
@@ -114,12 +198,11 @@ fn Spans.split_if_full<V: Plain>(edit self, place: Place) {
 // Removes the span that starts at exactly `address`.
 pub fn Spans.remove<V: Plain>(edit self, address: u64) -> Span<V>? {
   place = @place_after(address)
-  edit leaf = @leaf(place)
-  if place.index == 0 or leaf[place.index - 1].extent.first != address { return none }
-  removed = leaf.remove(place.index - 1)
-  if leaf.size < max_leaf_size / 8 { @merge_with_neighbor(place) }
-  @size -= 1
-  removed
+  if place.index == 0 or @leaf(place)[place.index - 1].first != address { return none }
+  listing = @leaf(place).remove(place.index - 1)
+  @vacate(listing)
+  if @leaf(place).size < max_leaf_size / 8 { @merge_with_neighbor(place) }
+  @span(listing)
 }
 
 // Without this, a few long-lived blocks could each keep a whole leaf's memory.
@@ -153,26 +236,34 @@ pub fn Spans.overwrite<V: Plain>(
 ) -> Bool {
   place = @place_after(extent.last)
   if extent.first < @fence(place) { return @overwrite_across_leaves(extent, value, yields) }
-  edit leaf = @leaf(place)
   var from = place.index
-  while from > 0 and leaf[from - 1].extent.last >= extent.first {
+  while from > 0 and @span(@leaf(place)[from - 1]).extent.last >= extent.first {
     from -= 1
-    if not yields(leaf[from].value) { return false }
+    if not yields(@span(@leaf(place)[from]).value) { return false }
   }
 
   // The new span and what's left on each side take the places from `from` to `place.index`.
   var pieces = [Span { extent, value }; 3], start = 1, end = 2
   if from < place.index {
-    if part_below(leaf[from], extent) is some(piece) { (pieces[0], start) = (piece, 0) }
-    if part_above(leaf[place.index - 1], extent) is some(piece) { (pieces[2], end) = (piece, 3) }
+    (lowest, highest) = (@span(@leaf(place)[from]), @span(@leaf(place)[place.index - 1]))
+    if part_below(lowest, extent) is some(piece) { (pieces[0], start) = (piece, 0) }
+    if part_above(highest, extent) is some(piece) { (pieces[2], end) = (piece, 3) }
   }
 
+  for index in from..place.index { @vacate(@leaf(place)[index]) }
   growth = (end - start) - (place.index - from)
-  if growth < 0 { leaf.remove_range(from, from - growth) }
-  for _ in 0..growth { leaf.insert(from, pieces[1]) }
-  for index in start..end { leaf[from + index - start] = pieces[index] }
-  @size += growth
-  @split_if_full(place)
+  if growth < 0 { @leaf(place).remove_range(from, from - growth) }
+  for index in start..end {
+    listing = @store(pieces[index])
+    at = from + index - start
+    if index - start < growth {
+      @leaf(place).insert(at, listing)
+    } else {
+      @leaf(place)[at] = listing
+    }
+  }
+
+  @make_room(place)
   true
 }
 
@@ -207,15 +298,24 @@ fn part_above<V: Plain>(span: Span<V>, cut: Extent) -> Span<V>? {
   Span { ..span, extent: Extent { first: cut.last + 1, last: span.extent.last } }
 }
 
-pub fn Spans.filter<V: Plain>(self, keeps: fn(V) -> Bool) -> Spans<V> {
-  var kept = Spans<V>.new()
-  for shelf in @shelves {
+// Removes the spans whose values aren't to be kept.
+pub fn Spans.retain<V: Plain>(edit self, keeps: fn(V) -> Bool) {
+  var kept = List<Listing>()
+  for shelf in replace(edit @shelves, []) {
     for leaf in shelf.leaves {
-      for span in leaf {
-        if keeps(span.value) { _ = kept.add(span.extent, span.value) }
+      for listing in leaf {
+        if keeps(@cells[listing.cell].value) { kept.push(listing) } else { @vacate(listing) }
       }
     }
   }
 
-  kept
+  @shelves = kept.chunks(max_shelf_size / 2 * packed_leaf_size).map(shelf_of)
+  if kept.is_empty() { @shelves.push(Shelf { fences: [0], leaves: [[]] }) }
+  @fences = @shelves.map(shelf => shelf.fences[0])
+  @lower_fence(Place { shelf: 0, leaf: 0, index: 0 }, 0)
+}
+
+fn shelf_of(listings: [Listing]) -> Shelf {
+  leaves = listings.chunks(packed_leaf_size).map(leaf => leaf.list())
+  Shelf { fences: leaves.map(leaf => leaf[0].first), leaves }
 }

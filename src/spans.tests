@@ -35,6 +35,8 @@ test "agrees with a plain list as it fills and empties" (seed: u8) {
     }
 
     expect spans.size == model.size
+    starting = model.first_where(span => span.extent.first == extent.first)
+    expect spans.find(extent.first)?.value == starting?.value
   }
 }
 
@@ -61,7 +63,8 @@ test "overwriting and filtering agree with a value for each byte" (seed: u8) {
     if yields { covered.fill(turn) }
   }
 
-  odd = spans.filter(turn => turn % 2 == 1)
+  var odd = copy spans
+  odd.retain(turn => turn % 2 == 1)
   for address, turn in bytes {
     byte = Extent.of_byte(u64(address))
     expect spans.overlapping(byte)?.value == turn
@@ -70,7 +73,7 @@ test "overwriting and filtering agree with a value for each byte" (seed: u8) {
 }
 
 test "finds its neighbors across many shelves, as they fill and empty" {
-  count = 20_000
+  count = 30_000
   var rng = random.new(1), spans = Spans<Int>.new(), slots = List.filled_by(count, slot => slot)
   order = each(0, 1, 2)
   if order == 1 { slots.reverse() } else if order == 2 { rng.shuffle(edit slots) }

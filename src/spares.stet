@@ -5,7 +5,7 @@
 import ./alignment { Use }
 import ./board { endless }
 import ./bounds { Bound, Bounds, Id }
-import ./rehearsal { Live }
+import ./live { Live }
 import ./spot { Spot }
 import ./touches { Touches }
 import ./window { Offset, Window }

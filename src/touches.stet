@@ -3,7 +3,7 @@ import ./alignment { Use }
 import ./event { Extent }
 import ./groups { Groups }
 import ./lapses { Lapses }
-import ./rehearsal { Live }
+import ./live { Live }
 import ./spot { Spot, corrected }
 import ./window { Window }
 
@@ -115,7 +115,7 @@ fn Touches.spot(self, ids: [Int], starts_live: Bool) -> Spot {
 pub fn Touches.at_addresses(self, live: Live) -> List<Spot> {
   var spots = List<Spot>()
   for group in 0..@by_address.count() {
-    starts_live = live.value_at(@by_address.address(group)) is not none
+    starts_live = live.has(@by_address.address(group))
     spot = @spot(@by_address.group(group), starts_live)
     if spot.can_clash() { spots.push(spot) }
   }

@@ -1,0 +1,91 @@
+// The blocks that are live in a heap.
+//
+// A freed block keeps its span, as a room that stands empty. To allocate or free in a room that's
+// already there only changes its tenant, which takes no search.
+import ./event { Extent }
+import ./spans { Span, Spans }
+
+// So many rooms may stand empty, on top of one for each live block.
+const spare_rooms = 8192
+
+// A live block starts where its room does, and ends at `last`. Its turn is the caller's number for
+// it.
+pub data Tenant { last: u64, turn: Int }
+
+// This is the turn of an empty room's tenant.
+pub const nobody = -1
+
+pub type Live { rooms: Spans<Tenant>, rooms_after_sweep: Int = 0 }
+
+pub fn Live.new() -> Live { Live { rooms: Spans<Tenant>.new() } }
+
+// Allocates or frees a block if that's quick and it fits, and returns the tenant that was there.
+// Otherwise it changes nothing. For a free, `extent` is the first byte.
+//
+// Allocations and frees come in no order that a processor could predict, so neither has a branch.
+pub inline fn Live.toggle(edit self, extent: Extent, is_alloc: Bool, turn: Size) -> Tenant? {
+  edit room = try @rooms.hinted(extent.first)
+  if (room.value.turn == nobody) != is_alloc or extent.last > room.extent.last { return none }
+  replace(edit room.value, Tenant { last: extent.last, turn: turn | (Int(is_alloc) - 1) })
+}
+
+fn block_in(room: Span<Tenant>) -> Span<Int> {
+  Span {
+    extent: Extent { first: room.extent.first, last: room.value.last },
+    value: room.value.turn,
+  }
+}
+
+fn is_in_the_way(room: Span<Tenant>, extent: Extent) -> Bool {
+  room.value.turn != nobody and room.value.last >= extent.first
+}
+
+// Adds a block. If another is in its way, returns the highest such block and its turn instead.
+pub fn Live.add(edit self, extent: Extent, turn: Size) -> Span<Int>? {
+  if @toggle(extent, true, turn) is not none { return none }
+  tenant = Tenant { last: extent.last, turn }
+  while @rooms.add(extent, tenant) is some(room) {
+    if is_in_the_way(room, extent) { return block_in(room) }
+    if room.extent.first == extent.first and room.extent.last >= extent.last {
+      _ = @rooms.find(extent.first)
+      _ = @toggle(extent, true, turn) else panic("the room is empty, and large enough")
+      return none
+    }
+
+    _ = @rooms.remove(room.extent.first)
+    if room.value.turn != nobody { _ = @rooms.add(block_in(room).extent, room.value) }
+  }
+
+  if @rooms.size > 2 * @rooms_after_sweep + spare_rooms {
+    @rooms.retain(other => other.turn != nobody)
+    @rooms_after_sweep = @rooms.size
+  }
+
+  none
+}
+
+// Frees the block that starts at exactly `address`, and returns it.
+pub fn Live.remove(edit self, address: u64) -> Span<Int>? {
+  edit room = try @rooms.find(address)
+  turn = replace(edit room.value.turn, nobody)
+  if turn == nobody { return none }
+  Span { extent: Extent { first: address, last: room.value.last }, value: turn }
+}
+
+// Whether a block starts at exactly `address`.
+pub fn Live.has(self, address: u64) -> Bool {
+  @rooms.overlapping(Extent.of_byte(address)) is some(room)
+    and room.extent.first == address
+    and room.value.turn != nobody
+}
+
+// Returns the highest block that overlaps `extent`.
+pub fn Live.overlapping(self, extent: Extent) -> Span<Int>? {
+  var found: Span<Int>? = none
+  @rooms.each_overlapping(extent, room => {
+    if is_in_the_way(room, extent) { found = block_in(room) }
+    found is none
+  })
+
+  found
+}
