@@ -1,5 +1,8 @@
 // The last check before an entry is written. It replays the history from scratch, and takes nothing
 // on trust from the code that put it in order or mended it.
+import hint
+import ./batch { Call, Row }
+import ./event { Action }
 import ./history { Entry }
 import ./live { Live }
 
@@ -66,6 +69,19 @@ fn Progress.advance(edit self, entry: Entry) -> Bool {
   true
 }
 
+// The same, for an allocation or a free that was recorded.
+inline fn Progress.advance_by_row(edit self, row: Row, call: Call) -> Bool {
+  require not call.is_gap()
+  claim @passed == if result { old @passed + [row.entry(call)] } else { old @passed }
+  claim result == (row.line > old @line)
+
+  if row.line <= @line { return false }
+  @line = row.line
+  @room = 0
+  @passed = proof_only(@passed + [row.entry(call)])
+  true
+}
+
 pub type Audit { logs: List<Progress>, live: Live, time: Int = Int.min_value() }
 
 pub fn Audit.new(thread_count: Size) -> Audit {
@@ -86,7 +102,50 @@ pub fn Audit.accepts(edit self, entry: Entry) -> Bool {
   if entry.status is :left_out(_) or entry.action is :gap(_) { return true }
   if entry.time < @time { return false }
   @time = entry.time
-  match entry.action {
+  @replays(entry.action)
+}
+
+// The same, for allocations and frees that are kept as they were recorded.
+pub fn Audit.accepts_rows(edit self, rows: [Row], calls: [Call]) -> Bool {
+  claim if result {
+    every thread, log in @logs {
+      log.passed == (old @logs)[thread].passed + entries_of(thread, rows, calls)
+    }
+  }
+
+  if not @are_in_order(rows, calls) { return false }
+  var done = 0
+  loop {
+    done += @live.toggle_all(rows[done..], calls)
+    row = rows.get(done) else return true
+    if not @replays(calls[row.call].action()) { return false }
+    done += 1
+  }
+}
+
+// One thread's rows, as entries.
+spec fn entries_of(thread: Int, rows: [Row], calls: [Call]) -> List<Entry> {
+  row = rows.last() else return []
+  earlier = entries_of(thread, rows[..rows.size - 1], calls)
+  if row.thread == thread { earlier + [row.entry(calls[row.call])] } else { earlier }
+}
+
+fn Audit.are_in_order(edit self, rows: [Row], calls: [Call]) -> Bool {
+  hint.no_inline()
+  for row in rows {
+    call = calls[row.call]
+    if call.is_gap() or row.time < @time { return false }
+    if not @logs[row.thread].advance_by_row(row, call) { return false }
+    @time = row.time
+  }
+
+  true
+}
+
+fn Audit.replays(edit self, action: Action) -> Bool {
+  claim @logs == old @logs
+
+  match action {
     :alloc(block) => @live.add(block.extent(), 0) is none
     :free(address) => @live.remove(address) is not none
     :gap(_) => true

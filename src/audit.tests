@@ -1,4 +1,4 @@
-import ./event { Action, Block }
+import ./event { Block }
 import ./history { Source }
 
 fn alloc(address: u64, size: u64) -> Action { :alloc(Block { address, size }) }
@@ -11,10 +11,23 @@ fn invented(thread: Size, line: Size, action: Action) -> Entry {
   Entry { ..recorded(thread, line, action), status: :invented(Source { thread, line }) }
 }
 
+// The entries that could be rows are tried both as entries and as rows.
 fn first_refused(entries: [Entry]) -> Int? {
   var audit = Audit.new(2)
+  uses_rows = each(false, true)
   for index, entry in entries {
-    if not audit.accepts(entry) { return index }
+    call = Call.of(entry.action)
+    row = Row {
+      time: entry.time,
+      line: entry.source.line,
+      thread: u32(entry.source.thread),
+      call: 0,
+    }
+
+    is_row = uses_rows and entry.status == :recorded and not call.is_gap()
+    if not (if is_row { audit.accepts_rows([row], [call]) } else { audit.accepts(entry) }) {
+      return index
+    }
   }
 
   none

@@ -37,7 +37,7 @@ type Gap { line: Source, end: Int = still_open, room: Size?, inventions: Heap<In
 pub type Gaps {
   by_id: Map<GapId, Gap> = Map(),
   last_of_thread: List<GapId?>,
-  is_in_gap: List<Bool>,
+  pub readonly is_in_gap: List<Bool>,
 
   // Each gap's end and id is in one of these, by whether it has room.
   spare: SortedSet<(Int, GapId)> = SortedSet<(Int, GapId)>.new(),

@@ -2,6 +2,8 @@
 //
 // A freed block keeps its span, as a room that stands empty. To allocate or free in a room that's
 // already there only changes its tenant, which takes no search.
+import hint
+import ./batch { Call, Row }
 import ./event { Extent }
 import ./spans { Span, Spans }
 
@@ -27,6 +29,17 @@ pub inline fn Live.toggle(edit self, extent: Extent, is_alloc: Bool, turn: Size)
   edit room = try @rooms.hinted(extent.first)
   if (room.value.turn == nobody) != is_alloc or extent.last > room.extent.last { return none }
   replace(edit room.value, Tenant { last: extent.last, turn: turn | (Int(is_alloc) - 1) })
+}
+
+// Toggles rows until it comes to one that it can't, and returns how many it did. None may be a gap.
+pub fn Live.toggle_all(edit self, rows: [Row], calls: [Call]) -> Int {
+  hint.no_inline()
+  for index, row in rows {
+    call = calls[row.call]
+    if @toggle(call.extent(), call.is_alloc(), 0) is none { return index }
+  }
+
+  rows.size
 }
 
 fn block_in(room: Span<Tenant>) -> Span<Int> {

@@ -1,5 +1,7 @@
 // Takes events in their final order, and settles each one that still doesn't fit the heap. It
 // invents what's missing if a gap has room for it, and otherwise leaves the event out.
+import hint
+import ./batch { Batch, Call, Row }
 import ./event { Block, Extent }
 import ./gaps { Gaps, Invention, Need, Seat }
 import ./history { Contradiction, Entry, Source }
@@ -22,7 +24,7 @@ pub type Mender {
   left_out: Map<u64, Source> = Map(),
 
   // The batches that can still be changed, which have the positions from `released` to `position`.
-  held: Deque<List<Entry>> = Deque(),
+  held: Deque<Batch> = Deque(),
   released: Int = 0,
   position: Int = 0,
 }
@@ -32,28 +34,64 @@ pub fn Mender.new(thread_count: Size, window: Size) -> Mender {
   Mender { window, memory: Spans<Use>.new(), gaps: Gaps.new(thread_count) }
 }
 
-pub fn Mender.add(edit self, take batch: List<Entry>) {
-  for edit entry in batch {
-    @gaps.close(entry.source.thread, @position)
-    contradiction = match entry.action {
-      :alloc(block) => @allocate(block, entry.source)
-      :free(address) => @free(address, entry.source)
-      :gap(lost) => {
-        @gaps.open(entry.source, lost, @position + 1)
-        none
-      }
+pub fn Mender.add(edit self, take batch: Batch) {
+  // An allocation that fits has to be struck off `left_out`, which `add_fitting` doesn't do.
+  var is_wary = not @left_out.is_empty() and batch.calls.any(call => @left_out.has(call.address))
+  var at = 0
+  loop {
+    if not is_wary or @left_out.is_empty() { at += @add_fitting(batch.rows[at..], batch.calls) }
+    row = batch.rows.get(at) else break
+    call = batch.calls[row.call]
+    if @settle(row, call) is some(reason) {
+      batch.statuses[at] = :left_out(reason)
+      is_wary = is_wary or call.is_alloc()
+    } else if call.is_gap() or call.is_backdated {
+      _ = batch.statuses.get_or_insert(at, :recorded)
     }
 
-    if contradiction is some(reason) { entry.status = :left_out(reason) }
-    @position += 1
+    at += 1
   }
 
   @held.push_back(batch)
 }
 
+// Takes rows for as long as each frees a block or allocates a freed one again, and ends no gap.
+// Returns how many it took. Neither kind of row has a branch of its own.
+fn Mender.add_fitting(edit self, rows: [Row], calls: [Call]) -> Int {
+  hint.no_inline()
+  var count = 0
+  for row in rows {
+    call = calls[row.call]
+    if call.is_gap() or call.is_backdated or @gaps.is_in_gap[row.thread] { break }
+    edit block = @memory.hinted(call.address) else break
+    is_resized = call.is_alloc() & (call.extent().last != block.extent.last)
+    if is_resized | (block.value.is_live == call.is_alloc()) { break }
+    count += 1
+    block.value = Use { is_live: call.is_alloc(), source: row.source(), since: @position + count }
+  }
+
+  @position += count
+  count
+}
+
+fn Mender.settle(edit self, row: Row, call: Call) -> Contradiction? {
+  @gaps.close(row.thread, @position)
+  contradiction = match call.action() {
+    :alloc(block) => @allocate(block, row.source())
+    :free(address) => @free(address, row.source())
+    :gap(lost) => {
+      @gaps.open(row.source(), lost, @position + 1)
+      none
+    }
+  }
+
+  @position += 1
+  contradiction
+}
+
 fn Mender.allocate(edit self, block: Block, source: Source) -> Contradiction? {
   allocated = Use { is_live: true, source, since: @position + 1 }
-  if edit @memory.hinted(block.address) is some(freed)
+  if edit @memory.find(block.address) is some(freed)
       and freed.extent == block.extent()
       and not freed.value.is_live {
     freed.value = allocated
@@ -144,35 +182,30 @@ fn why_not_freeable(last_use: Span<Use>?) -> Contradiction {
   if is_live { :inside(source) } else { :already_freed(source) }
 }
 
-// Returns the entries that have left the window, or all of them if no more are coming.
-pub fn Mender.release(edit self, is_finished: Bool) -> List<Entry> {
-  start = @released
-  var entries = List<Entry>()
+// Returns the batches that have left the window, or all of them if no more are coming.
+pub fn Mender.release(edit self, is_finished: Bool) -> List<Batch> {
+  var batches = List<Batch>(), start = @released
   while @held.first() is some(oldest)
-      and (is_finished or @position - @released - oldest.size >= @window) {
+      and (is_finished or @position - @released - oldest.rows.size >= @window) {
     batch = @held.pop_front() else panic("there's an oldest batch")
-    @released += batch.size
-    if entries.is_empty() { entries = batch } else { entries.append(batch) }
+    @released += batch.rows.size
+    batches.push(batch)
   }
 
   @forget_old_frees()
-  with_inventions(entries, start, @gaps.release(@released))
-}
+  var number = 0
+  for Invention { action, needed_by, gap_line, position, .. } in @gaps.release(@released) {
+    while position - start >= batches[number].rows.size {
+      start += batches[number].rows.size
+      number += 1
+    }
 
-// `start` is the position of the first entry.
-fn with_inventions(take entries: List<Entry>, start: Int, inventions: [Invention]) -> List<Entry> {
-  if inventions.is_empty() { return entries }
-  var merged = List<Entry>(), done = 0
-  merged.reserve(entries.size + inventions.size)
-  for Invention { action, needed_by, gap_line, position, .. } in inventions {
-    merged.extend(entries[done..position - start])
-    done = position - start
-    time = entries[done].time
-    merged.push(Entry { time, source: gap_line, action, status: :invented(needed_by) })
+    time = batches[number].rows[position - start].time
+    entry = Entry { time, source: gap_line, action, status: :invented(needed_by) }
+    batches[number].inventions.push((position - start, entry))
   }
 
-  merged.extend(entries[done..])
-  merged
+  batches
 }
 
 // A program that never reuses an address would otherwise make the map grow with its log.

@@ -1,4 +1,5 @@
 import ./audit { Audit }
+import ./batches { entries_in }
 import ./event { Action }
 import ./history { Status }
 
@@ -20,11 +21,11 @@ fn at(thread: Size, line: Size) -> Source { Source { thread, line } }
 fn mended(lines: [Str], window: Size = 100) -> List<Entry> {
   var mender = Mender.new(3, window), entries = List<Entry>()
   for entry in entries_of(lines) {
-    mender.add([entry])
-    entries.append(mender.release(false))
+    mender.add(Batch.of([entry]))
+    entries.append(mender.release(false).flat_map(entries_in))
   }
 
-  entries + mender.release(true)
+  entries + mender.release(true).flat_map(entries_in)
 }
 
 fn statuses(lines: [Str]) -> List<Status> { mended(lines).map(entry => entry.status) }
@@ -49,7 +50,7 @@ test "a free that has no block says what was there" {
 test "memory that's never reused is forgotten" {
   var mender = Mender.new(3, 8)
   for address in 0..1000 {
-    mender.add(entries_of(["0 0 alloc {address} 1", "0 0 free {address}"]))
+    mender.add(Batch.of(entries_of(["0 0 alloc {address} 1", "0 0 free {address}"])))
     _ = mender.release(false)
     expect mender.memory.size <= 20 and mender.held.size <= 5
   }
@@ -100,7 +101,7 @@ test "an invention moves to an older gap to make room" {
   ]) == [(1, 0, byte_at(99)), (4, 2, :free(16))]
 }
 
-table Call   | text: Str {
+table Step   | text: Str {
   small_low  | "0 alloc 0 4"
   small_high | "0 alloc 4 4"
   large      | "0 alloc 0 8"
@@ -111,7 +112,7 @@ table Call   | text: Str {
   lose_some  | "gap"
 }
 
-test "any sequence passes the audit and keeps every line" (calls: List<(Bool, Call)>, window: u8) {
+test "any sequence passes the audit and keeps every line" (calls: List<(Bool, Step)>, window: u8) {
   lines = calls.map(((is_second, call)) => "{Int(is_second)} {call.text}")
   entries = mended(lines.map(line => line[..]), window % 8)
   var audit = Audit.new(2)

@@ -1,5 +1,6 @@
 // Passes the logs through each stage, a batch at a time.
 import parallel
+import ./batch as compact
 import ./board { judged_part }
 import ./clocks { Clocks }
 import ./history { Entry, Source }
@@ -101,8 +102,8 @@ fn write_batch(take batch: Batch, edit mender: Mender, edit report: Report) {
   Batch { entries, new_offsets, is_last } = take batch
   report.clear()
   for (from, offset) in new_offsets { report.add_offset(from, offset) }
-  mender.add(entries)
-  for entry in mender.release(is_last) { report.add(entry) }
+  mender.add(compact.Batch.of(entries))
+  for mended in mender.release(is_last) { report.add_batch(mended) }
 }
 
 // `next_chunk` returns the next bytes of a thread's log. `emit` is given the next bytes of the
@@ -122,7 +123,7 @@ pub fn run<E>(
   }
 
   var mender = Mender.new(names.size, window_size), report = Report.new(names), batch = Batch {}
-  emit(report.trace, report.doubts)
+  emit(report.trace.text(), report.doubts)
   while not batch.is_last {
     merger.window.fill(next_chunk)
 
@@ -133,10 +134,10 @@ pub fn run<E>(
     )
 
     batch = next
-    emit(report.trace, report.doubts)
+    emit(report.trace.text(), report.doubts)
   }
 
   write_batch(batch, edit mender, edit report)
-  emit(report.trace, report.doubts)
+  emit(report.trace.text(), report.doubts)
   report.totals
 }

@@ -1,8 +1,13 @@
 // Writes the trace and the list of doubts.
 import printf
 import ./audit { Audit }
+import ./batch { Batch, Call, Row }
 import ./event { Action }
 import ./history { Contradiction, Entry, Source }
+import ./page { Page }
+
+// So many stay in the nearest cache while they're audited and written.
+const rows_at_once = 512
 
 pub data Totals { kept: Int = 0, moved: Int = 0, invented: Int = 0, left_out: Int = 0 }
 
@@ -11,15 +16,16 @@ pub type Report {
   names: List<Text>,
   audit: Audit,
   pub readonly totals: Totals = Totals {},
-  pub readonly trace: List<u8> = [],
+  line: List<u8> = [],  // Scratch space.
+  pub readonly trace: Page,
   pub readonly doubts: List<u8> = [],
 }
 
 pub fn Report.new(log_names: [Text]) -> Report {
   // A line break in a file's name mustn't be able to forge a line.
   names = log_names.map(name => printf.replace_control_chars(name))
-  var report = Report { names, audit: Audit.new(names.size) }
-  for thread, name in report.names { report.trace.extend("# thread {thread + 1} {name}\n") }
+  var report = Report { names, audit: Audit.new(names.size), trace: Page.new(names.size) }
+  for thread, name in report.names { report.trace.add("# thread {thread + 1} {name}\n") }
   report
 }
 
@@ -28,9 +34,41 @@ pub fn Report.clear(edit self) {
   @doubts.clear()
 }
 
-pub fn Report.add(edit self, entry: Entry) {
+pub fn Report.add_batch(edit self, batch: Batch) {
   claim before write_event(_, written) { Audit.accepts(entry: written) returned true }
+  claim before Page.add_rows(_, written, _) { Audit.accepts_rows(rows: written) returned true }
 
+  @trace.learn(batch.calls)
+  odd = batch.statuses.keys().sorted()
+  var at = 0, odd_done = 0, inventions_done = 0
+  loop {
+    next_odd = odd.get(odd_done) else batch.rows.size
+    next_invented = batch.inventions.get(inventions_done)?.0 else batch.rows.size
+    end = min(min(next_odd, next_invented), at + rows_at_once)
+    @add_rows(batch.rows[at..end], batch.calls)
+    at = end
+    if at == batch.rows.size { break }
+    if at == next_invented {
+      @add(batch.inventions[inventions_done].1)
+      inventions_done += 1
+    } else if at == next_odd {
+      @add(batch.entry(at))
+      odd_done += 1
+      at += 1
+    }
+  }
+}
+
+fn Report.add_rows(edit self, rows: [Row], calls: [Call]) {
+  if not @audit.accepts_rows(rows, calls) {
+    panic("the mended history breaks a rule at or after {@place(rows[0].source())}")
+  }
+
+  @trace.add_rows(rows, calls)
+  @totals.kept += rows.size
+}
+
+fn Report.add(edit self, entry: Entry) {
   if not @audit.accepts(entry) {
     panic("the mended history breaks a rule at {@place(entry.source)}")
   }
@@ -59,7 +97,9 @@ pub fn Report.add(edit self, entry: Entry) {
     }
   }
 
-  write_event(edit @trace, entry)
+  @line.clear()
+  write_event(edit @line, entry)
+  @trace.add(@line)
 }
 
 pub fn Report.add_offset(edit self, from: Source, offset: Int) {

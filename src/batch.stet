@@ -1,0 +1,85 @@
+// Entries in the compact form in which they pass between the stages.
+//
+// A log repeats the same few calls over and over. So a row only has a call's number, and whatever
+// follows from the call is worked out once for all of its rows.
+import ./event { Action, Block, Extent }
+import ./history { Entry, Source, Status }
+
+pub type Kind = free | alloc | gap | uncounted_gap
+
+pub data Call {
+  address: u64 = 0,
+  amount: u64 = 0,  // A block's size, or a gap's count.
+  kind: Kind,
+  is_backdated: Bool = false,
+}
+
+pub fn Call.of(action: Action) -> Call {
+  match action {
+    :alloc(block) => Call { address: block.address, amount: block.size, kind: :alloc }
+    :free(address) => Call { address, kind: :free }
+    :gap(some(lost)) => Call { amount: u64(lost), kind: :gap }
+    :gap(none) => Call { kind: :uncounted_gap }
+  }
+}
+
+pub fn Call.action(self) -> Action {
+  match @kind {
+    :alloc => :alloc(Block { address: @address, size: @amount })
+    :free => :free(@address)
+    :gap | :uncounted_gap => :gap(@lost())
+  }
+}
+
+pub inline fn Call.is_gap(self) -> Bool { Int(@kind) >= Int(Kind.gap) }
+
+pub inline fn Call.is_alloc(self) -> Bool { @kind == :alloc }
+
+pub fn Call.lost(self) -> Size? {
+  if @kind == :gap { Size(@amount) } else { none }
+}
+
+// The memory that it asks about, which for a free is the first byte.
+pub inline fn Call.extent(self) -> Extent {
+  Extent { first: @address, last: @address + (@amount - u64(@amount != 0)) }
+}
+
+pub data Row { time: Int, line: Size, thread: u32, call: u32 }
+
+pub inline fn Row.source(self) -> Source { Source { thread: @thread, line: @line } }
+
+pub fn Row.entry(self, call: Call, status: Status = :recorded) -> Entry {
+  Entry {
+    time: @time,
+    source: @source(),
+    action: call.action(),
+    status,
+    is_backdated: call.is_backdated,
+  }
+}
+
+pub data Batch {
+  rows: List<Row> = [],
+  calls: List<Call> = [],
+
+  // By index, the rows that were moved or left out. The mender adds the gaps and backdated rows
+  // too, so that any row that isn't here can be written without a look.
+  statuses: Map<Int, Status> = Map(),
+  inventions: List<(Int, Entry)> = [],  // In order, each with the index of the row after it.
+}
+
+pub fn Batch.of(entries: [Entry]) -> Batch {
+  var batch = Batch {}
+  for index, Entry { time, source, action, status, is_backdated } in entries {
+    batch.rows.push(Row { time, line: source.line, thread: u32(source.thread), call: u32(index) })
+    batch.calls.push(Call { ..Call.of(action), is_backdated })
+    if status != :recorded { batch.statuses[index] = status }
+  }
+
+  batch
+}
+
+pub fn Batch.entry(self, index: Int) -> Entry {
+  row = @rows[index]
+  row.entry(@calls[row.call], @statuses.get(index) else :recorded)
+}
