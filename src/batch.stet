@@ -35,6 +35,9 @@ pub inline fn Call.is_gap(self) -> Bool { Int(@kind) >= Int(Kind.gap) }
 
 pub inline fn Call.is_alloc(self) -> Bool { @kind == :alloc }
 
+// A gap that says it lost nothing is no gap.
+pub fn Call.opens_gap(self) -> Bool { @is_gap() and @lost() != 0 }
+
 pub fn Call.lost(self) -> Size? {
   if @kind == :gap { Size(@amount) } else { none }
 }

@@ -80,9 +80,7 @@ pub fn Board.update_view(edit self) {
 
 fn Board.events_until(self, time: i128) -> Size {
   var count = 0
-  for thread, log in @window.logs {
-    count += log.events.partition_point(event => @offsets[thread] + event.time <= time)
-  }
+  for thread, log in @window.logs { count += log.count_until(time - @offsets[thread]) }
 
   count
 }
@@ -93,8 +91,7 @@ pub fn Board.max_room(self) -> i128 {
   if @horizon < endless { return @horizon - @cutoff }
   var first = endless, last = -endless
   for thread, log in @window.logs {
-    event = log.events.first() else continue
-    first = min(first, @offsets[thread] + event.time)
+    first = min(first, @offsets[thread] + (log.first_time() else continue))
     last = max(last, @offsets[thread] + log.latest)
   }
 
@@ -107,7 +104,7 @@ pub fn Board.likely_damage(self, thread: Size) -> i128 {
   @gap_room * @spots_of_thread[thread].size / max(@events_until(endless), 1)
 }
 
-pub fn Board.next_line(self, thread: Size) -> Size? { @window.logs[thread].events.first()?.line }
+pub fn Board.next_line(self, thread: Size) -> Size? { @window.logs[thread].first_line() }
 
 pub fn Board.clash(edit self, spot: Int) -> Clash? {
   @spots[spot].first_clash(@offsets, @cutoff, edit @work_left)

@@ -29,17 +29,20 @@ type Sample {
 fn Sample.of(window: Window, live: Live) -> Sample {
   var all = List<(u64, Use)>()
   for thread, log in window.logs {
-    for event in log.events {
-      address = event.action.address() else continue
-      all.push((address, Use { time: event.time, thread, is_alloc: event.action is :alloc(_) }))
+    for part in log.parts {
+      for row in part.rows() {
+        call = part.calls()[row.call]
+        if call.is_gap() { continue }
+        all.push((call.address, Use { time: row.time, thread, is_alloc: call.is_alloc() }))
+      }
     }
   }
 
-  busiest = window.logs.max_by(log => log.events.size) else panic("there's at least one log")
+  busiest = window.logs.max_by(log => log.size) else panic("there's at least one log")
   var sample = Sample {
     runs: List.filled(window.logs.size, List<Run>()),
     latest: window.logs.map(log => if log.is_ended { none } else { some(Int(log.latest)) }),
-    time_span: busiest.latest - (busiest.events.first()?.time else busiest.latest),
+    time_span: busiest.latest - (busiest.first_time() else busiest.latest),
   }
 
   groups = Groups.of(all.size, id => all[id].0)

@@ -16,16 +16,19 @@ pub data Lapses { by_thread: List<List<Lapse>> }
 pub fn Lapses.of(window: Window) -> Lapses {
   var by_thread = List.filled(window.logs.size, List<Lapse>())
   for gap in window.past_gaps {
-    to = if gap.end is none { time_at(window, gap.thread, 0) } else { -endless }
+    to = if gap.end is none { end_at(window.logs[gap.thread].first_time()) } else { -endless }
     by_thread[gap.thread].push(Lapse { from: -endless, to, room: room_for(gap.lost) })
   }
 
   for thread, log in window.logs {
-    for index, event in log.events {
-      if event.action is :gap(lost) and lost != 0 {
-        from = if index == 0 { -endless } else { i128(event.time) }
-        to = time_at(window, thread, index + 1)
-        by_thread[thread].push(Lapse { from, to, room: room_for(lost) })
+    for number, part in log.parts {
+      for index in part.gaps() {
+        row = part.rows()[index]
+        call = part.calls()[row.call]
+        if not call.opens_gap() { continue }
+        next = part.rows().get(index + 1)?.time else log.parts.get(number + 1)?.rows().first()?.time
+        from = if number == 0 and index == 0 { -endless } else { i128(row.time) }
+        by_thread[thread].push(Lapse { from, to: end_at(next), room: room_for(call.lost()) })
       }
     }
   }
@@ -38,8 +41,8 @@ fn room_for(lost: Size?) -> i128 {
 }
 
 // A gap is read with the event below it, so one that has none is at the bottom of its log.
-fn time_at(window: Window, thread: Size, index: Size) -> i128 {
-  if window.logs[thread].events.get(index) is some(event) { event.time } else { endless }
+fn end_at(next_time: Int?) -> i128 {
+  if next_time is some(time) { time } else { endless }
 }
 
 pub fn Lapses.room(self) -> i128 {

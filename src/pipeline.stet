@@ -3,8 +3,10 @@ import parallel
 import ./batch as compact
 import ./board { judged_part }
 import ./clocks { Clocks }
+import ./feed { Feed }
 import ./history { Entry, Source }
 import ./mend { Mender }
+import ./merge { View }
 import ./order { Orderer }
 import ./report { Report, Totals }
 import ./skew { Skew, is_all_loss }
@@ -34,7 +36,9 @@ data Batch {
 
 // The window has to be full. The batch is empty if the offsets changed, and it needs filling again.
 fn Merger.next_batch(edit self) -> Batch {
-  @orderer.load(@window.merged())
+  var view = View {}
+  @window.show(edit view)
+  @orderer.load(view.rows.map(row => row.entry(view.calls[row.call])))
   if @correct_clocks() { return Batch {} }
   @orderer.doubts_gaps = @skew.blames_clocks()
   @estimates = 0
@@ -46,7 +50,8 @@ fn Merger.next_batch(edit self) -> Batch {
   in_view = @orderer.stage.entries.size
   entries = @orderer.order(if is_last { in_view } else { in_view.ceil_div(2) })
   new_offsets = @unreported_offsets(entries)
-  @window.drop(entries)
+  dropped = compact.Batch.of(entries)
+  @window.drop(dropped.rows, dropped.calls)
   Batch { entries, new_offsets, is_last }
 }
 
@@ -89,9 +94,9 @@ fn Merger.unreported_offsets(edit self, entries: [Entry]) -> List<(Source, Offse
   for entry in entries { is_used[entry.source.thread] = true }
   for thread, offset in @window.offsets {
     if not is_used[thread] { continue }
-    next = @window.logs[thread].events[0]
+    line = @window.logs[thread].first_line() else panic("its entries haven't been dropped yet")
     if replace(edit @reported_offsets[thread], offset) != offset {
-      changes.push((Source { thread, line: next.line }, offset))
+      changes.push((Source { thread, line }, offset))
     }
   }
 
@@ -122,10 +127,11 @@ pub fn run<E>(
     reported_offsets: List.filled(names.size, 0),
   }
 
+  var feeds = List.filled_by(names.size, thread => Feed.new(thread, merger.window.share()))
   var mender = Mender.new(names.size, window_size), report = Report.new(names), batch = Batch {}
   emit(report.trace.text(), report.doubts)
   while not batch.is_last {
-    merger.window.fill(next_chunk)
+    merger.window.fill(thread => feeds[thread].next(() => next_chunk(thread)))
 
     // One core orders the next batch while another mends and writes this one.
     (next, _) = parallel.both_complete(

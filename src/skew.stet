@@ -145,8 +145,7 @@ pub fn Skew.offsets(
 
 // With so much lost, a gap explains almost any clash, and a search would only wander.
 fn is_riddled(window: Window) -> Bool {
-  in_view = window.logs.sum(log => log.events.size)
-  Touches.of(window).losses_shown > max(many_losses, in_view / events_per_loss)
+  Touches.of(window).losses_shown > max(many_losses, window.row_count() / events_per_loss)
 }
 
 // Where clashes are dense, the true offsets are hard to reach a step at a time, but they stand out.

@@ -30,18 +30,14 @@ pub fn Touches.of(window: Window, trusts_gaps: Bool = false) -> Touches {
   var all = List<Touch>()
   for thread, log in window.logs {
     var lapses_before = window.past_gaps.count(gap => gap.thread == thread)
-    for event in log.events {
-      extent = match event.action {
-        :alloc(block) => block.extent()
-        :free(address) => Extent.of_byte(address)
-        :gap(lost) => {
-          lapses_before += Int(lost != 0)
-          continue
-        }
+    for part in log.parts {
+      for row in part.rows() {
+        call = part.calls()[row.call]
+        lapses_before += Int(call.opens_gap())
+        if call.is_gap() { continue }
+        use = Use { time: row.time, thread, is_alloc: call.is_alloc() }
+        all.push(Touch { use, extent: call.extent(), lapses_before })
       }
-
-      use = Use { time: event.time, thread, is_alloc: event.action is :alloc(_) }
-      all.push(Touch { use, extent, lapses_before })
     }
   }
 

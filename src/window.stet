@@ -1,7 +1,10 @@
 // The part of the logs that's in memory, and its order by the corrected clocks.
+import hint
+import ./batch { Call, Row }
 import ./event { max_time }
-import ./history { Entry, Source }
-import ./log { Event, Log }
+import ./log { Log }
+import ./merge { View, gap_time }
+import ./piece { Piece }
 
 // What to add to a log's times to get the first log's.
 pub type Offset = Int where -max_time <= it <= max_time
@@ -27,26 +30,32 @@ pub fn Window.new(thread_count: Size, size: Size) -> Window {
 
 // Half of the window is shared out equally, so that every log is in view however wrong its clock
 // is. The rest goes to whichever log is furthest behind.
-pub fn Window.fill<E>(edit self, next_chunk: fn(Size) -> List<u8>? fails E) {
-  share = max(@size / (2 * @logs.size), 1)
+pub fn Window.share(self) -> Size { max(@size / (2 * @logs.size), 1) }
+
+pub fn Window.row_count(self) -> Size { @logs.sum(log => log.size) }
+
+pub fn Window.fill<E>(edit self, next_piece: fn(Size) -> Piece? fails E) {
+  share = @share()
   for thread, edit log in @logs {
     // Two, since the first may be a gap.
-    log.read(max(share, 2) - log.events.size, () => next_chunk(thread))
+    log.read(max(share, 2) - log.size, () => next_piece(thread))
   }
 
-  while @logs.sum(log => log.events.size) < @size and @furthest_behind() is some(thread) {
-    @logs[thread].read(share.ceil_div(8), () => next_chunk(thread))
+  var count = @row_count()
+  while count < @size and @furthest_behind() is some(thread) {
+    edit log = @logs[thread]
+    count -= log.size
+    log.read(share.ceil_div(8), () => next_piece(thread))
+    count += log.size
   }
 }
 
 fn Window.furthest_behind(self) -> Size? {
-  var found: Size? = none
+  var found: Size? = none, least = (0, 0)
   for thread, log in @logs {
     if log.is_ended { continue }
-    if found is not some(other)
-        or (@reach(thread), log.events.size) < (@reach(other), @logs[other].events.size) {
-      found = thread
-    }
+    key = (log.latest + @offsets[thread], log.size)
+    if found is none or key < least { (found, least) = (thread, key) }
   }
 
   found
@@ -64,80 +73,49 @@ pub fn Window.horizon(self) -> Int {
 
 pub fn Window.has_read_everything(self) -> Bool { @logs.all(log => log.is_ended) }
 
-// A log's next event, as it waits its turn. A coarse clock gives a run of events the same time, and
-// they're taken to be spread evenly over its tick, so `fraction` is how far into its run this one
-// is.
-data Head { time: Int, fraction: F32, thread: Size, index: Size, run_start: Size, run_end: Size }
-
-fn is_before(a: Head, b: Head) -> Bool {
-  if a.time != b.time { return a.time < b.time }
-  a.fraction < b.fraction or (a.fraction == b.fraction and a.thread < b.thread)
+// Fills a view with the events up to the horizon, in order of their corrected times.
+pub fn Window.show(self, edit view: View) {
+  view.merge(@logs, @offsets.map(offset => Int(offset)), @horizon())
 }
 
-// Returns the head that comes after `previous` in a log, or its first.
-fn Window.head(self, thread: Size, previous: Head?) -> Head? {
-  events = @logs[thread].events[..]
-  index = if previous is some(head) { head.index + 1 } else { 0 }
-  event = try events.get(index)
-  var run_start = previous?.run_start else 0, run_end = previous?.run_end else 0
-  if index == run_end {
-    run_start = index
-    while events.get(run_end)?.time == event.time { run_end += 1 }
-  }
-
-  // A gap opens as soon as it can: right after the event before it, or at the very start.
-  time = if event.action is :gap(_) { Int.min_value() } else { event.time + @offsets[thread] }
-  fraction = (F32(index - run_start) + 0.5) / F32(run_end - run_start)
-  Head { time, fraction, thread, index, run_start, run_end }
-}
-
-// Returns the events up to the horizon, in order of their corrected times.
-pub fn Window.merged(self) -> List<Entry> {
-  horizon = @horizon()
-  var heads = Heap<Head>(), entries = List<Entry>()
-  entries.reserve(@logs.sum(log => log.events.size))
-  for thread in 0..@logs.size {
-    if @head(thread, none) is some(head) { heads.push(head, is_before) }
-  }
-
-  while heads.peek() is some(first) and first.time <= horizon {
-    Head { time, thread, index, .. } = first
-    Event { line, action, is_backdated, .. } = @logs[thread].events[index]
-    source = Source { thread, line }
-    entries.push(Entry { time, source, action, status: :recorded, is_backdated })
-    if @head(thread, first) is some(next) {
-      heads.replace_first(next, is_before)
-    } else {
-      heads.pop(is_before)
-    }
-  }
-
-  entries
-}
-
-// Drops entries that came from `merged`. They have to be the first of each of their logs.
-pub fn Window.drop(edit self, entries: [Entry]) {
-  var counts = List.filled(@logs.size, 0)
-  for entry in entries { counts[entry.source.thread] += 1 }
-  for thread, edit log in @logs { log.drop_first(counts[thread]) }
-  @remember_gaps(entries)
-}
-
-fn Window.remember_gaps(edit self, entries: [Entry]) {
-  var open = List<Int?>.filled(@logs.size, none)
+// Drops rows that came from a view. They have to be the first of each of their logs.
+pub fn Window.drop(edit self, rows: [Row], calls: [Call]) {
+  var open = List<Int?>.filled(@logs.size, none), is_open = List.filled(@logs.size, false)
   for index, gap in @past_gaps {
-    if gap.end is none { open[gap.thread] = index }
+    if gap.end is none { (open[gap.thread], is_open[gap.thread]) = (index, true) }
   }
 
-  for Entry { source: Source { thread, .. }, action, .. } in entries {
-    @dropped += 1
-    if open[thread].take() is some(index) { @past_gaps[index].end = @dropped }
-    if action is :gap(lost) and lost != 0 {
+  var last_lines = List<Size>.filled(@logs.size, 0), at = 0
+  loop {
+    at += note_lines(rows[at..], is_open, edit last_lines)
+    Row { thread, call, .. } = rows.get(at) else break
+    at += 1
+    if open[thread].take() is some(index) { @past_gaps[index].end = @dropped + at }
+    is_open[thread] = calls[call].opens_gap()
+    if is_open[thread] {
       open[thread] = @past_gaps.size
-      @past_gaps.push(PastGap { thread, lost })
+      @past_gaps.push(PastGap { thread, lost: calls[call].lost() })
     }
   }
 
+  for thread, line in last_lines {
+    if line > 0 { @logs[thread].drop_through(line) }
+  }
+
+  @dropped += rows.size
   oldest = @dropped - @size
   @past_gaps.retain(gap => gap.end is not some(end) or end > oldest)
+}
+
+// Notes each thread's last line, up to the first row that is a gap or ends one. Returns its index.
+fn note_lines(rows: [Row], is_in_gap: [Bool], edit last_lines: [Size]) -> Int {
+  require is_in_gap.size == last_lines.size
+
+  hint.no_inline()
+  for index, row in rows {
+    last_lines[row.thread] = row.line
+    if row.time == gap_time or is_in_gap[row.thread] { return index }
+  }
+
+  rows.size
 }

@@ -1,20 +1,15 @@
+import random
+import ./history { Entry, Source }
 import ./log { Unreadable }
+import ./windows { view_of, window_of }
+import /test/plain/window as plain
 
 // Hands out each log three bytes at a time, so that lines cross chunks.
-type Texts { rest: List<Text> }
+fn filled(logs: [Text], size: Size = 100) -> Window { window_of(logs, size, 3) }
 
-fn Texts.next_chunk(edit self, thread: Size) -> List<u8>? {
-  edit text = @rest[thread]
-  if text.is_empty() { return none }
-  chunk = copy text.first_bytes(3).bytes
-  text = copy text[chunk.size..]
-  chunk
-}
-
-fn filled(take logs: List<Text>, size: Size = 100) -> Window {
-  var window = Window.new(logs.size, size), texts = Texts { rest: logs }
-  window.fill(thread => texts.next_chunk(thread))
-  window
+fn Window.merged(self) -> List<Entry> {
+  view = view_of(self)
+  view.rows.map(row => row.entry(view.calls[row.call]))
 }
 
 fn sources(window: Window) -> Text {
@@ -49,11 +44,11 @@ test "reads a window's worth, and merges only as far as every log has been read"
   busy = List.filled_by(100, time => "{time} free 1").join("\n")
   quiet = List.filled_by(100, time => "{time * 10 + 5} free 1").join("\n")
   var window = filled([busy, quiet], 16)
-  expect window.logs.map(log => log.events.size) == [12, 4]
-  merged = window.merged()
-  expect merged.size == 13
-  window.drop(merged[..8])
-  expect window.logs.map(log => log.events[0].time) == [7, 15]
+  expect window.logs.map(log => log.size) == [12, 4]
+  view = view_of(window)
+  expect view.rows.size == 13
+  window.drop(view.rows[..8], view.calls)
+  expect window.logs.map(log => log.first_time()) == [some(7), some(15)]
 }
 
 test "a bad line is named" {
@@ -63,4 +58,35 @@ test "a bad line is named" {
   }
 
   expect filled(["gap 72057594037927936\ngap 1"]) fails Unreadable { problem: :bad_count, .. }
+}
+
+test "merges as the plain version does, however the times bunch up or spread out" (seed: u64) {
+  var rng = random.new(seed)
+  longest_step = [1, 3, 200, 1 << 40][rng.below(4)]
+  pause_chance = [0.0, 0.002][rng.below(2)]
+  logs = List.filled_by(rng.between(1, 5), _ => {
+    var log = "", now = 0
+    for _ in 0..rng.below(1500) {
+      now += if rng.chance(pause_chance) { 1 << 50 } else { rng.between(0, longest_step) }
+      log.add(if rng.chance(0.05) { "gap 1\n" } else { "{now} free 1\n" })
+    }
+
+    if rng.chance(0.3) { "gap\n0 free 2\n{log}" } else { log }
+  })
+
+  size = [3000, 100_000][rng.below(2)]
+  var window = window_of(logs, size, 5000), expected = plain.Window.new(logs.size, size)
+  var unread = logs.map(log => some(copy log.bytes))
+  expected.fill(thread => unread[thread].take())
+  for thread in 0..logs.size {
+    window.offsets[thread] = [0, 0, 2, -7, -max_time, max_time][rng.below(6)]
+    expected.offsets[thread] = window.offsets[thread]
+  }
+
+  expect window.merged() == expected.merged()
+}
+
+test "a tick with more rows than a slice can count is merged too" {
+  window = window_of(["5 free 1\n".repeat(40_000), "4 free 2\n" + "5 free 2\n".repeat(40_000)])
+  expect view_of(window).rows.chunks(2).all(pair => pair[0].thread == 1)
 }
