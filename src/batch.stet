@@ -71,18 +71,12 @@ pub data Batch {
   inventions: List<(Int, Entry)> = [],  // In order, each with the index of the row after it.
 }
 
-pub fn Batch.of(entries: [Entry]) -> Batch {
-  var batch = Batch {}
-  for index, Entry { time, source, action, status, is_backdated } in entries {
-    batch.rows.push(Row { time, line: source.line, thread: u32(source.thread), call: u32(index) })
-    batch.calls.push(Call { ..Call.of(action), is_backdated })
-    if status != :recorded { batch.statuses[index] = status }
-  }
-
-  batch
-}
-
 pub fn Batch.entry(self, index: Int) -> Entry {
   row = @rows[index]
   row.entry(@calls[row.call], @statuses.get(index) else :recorded)
+}
+
+pub fn Batch.move(edit self, index: Int, time: Int) {
+  @rows[index].time = time
+  @statuses[index] = :moved
 }

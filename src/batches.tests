@@ -1,5 +1,5 @@
-// A helper for the tests that look at a batch.
-import ./batch { Batch }
+// Helpers for the tests that look at a batch.
+import ./batch { Batch, Call, Row }
 import ./history { Entry }
 
 pub fn entries_in(batch: Batch) -> List<Entry> {
@@ -13,4 +13,15 @@ pub fn entries_in(batch: Batch) -> List<Entry> {
   }
 
   entries
+}
+
+// The entries have to be as they were recorded.
+pub fn batch_of(entries: [Entry]) -> Batch {
+  var batch = Batch {}
+  for index, Entry { time, source, action, .. } in entries {
+    batch.rows.push(Row { time, line: source.line, thread: u32(source.thread), call: u32(index) })
+    batch.calls.push(Call.of(action))
+  }
+
+  batch
 }

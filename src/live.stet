@@ -11,11 +11,11 @@ import ./spans { Span, Spans }
 const spare_rooms = 8192
 
 // A live block starts where its room does, and ends at `last`. Its turn is the caller's number for
-// it.
-pub data Tenant { last: u64, turn: Int }
+// it. An empty room's tenant ends where it starts.
+data Tenant { last: u64, turn: Int }
 
 // This is the turn of an empty room's tenant.
-pub const nobody = -1
+const nobody = -1
 
 pub type Live { rooms: Spans<Tenant>, rooms_after_sweep: Int = 0 }
 
@@ -25,7 +25,7 @@ pub fn Live.new() -> Live { Live { rooms: Spans<Tenant>.new() } }
 // Otherwise it changes nothing. For a free, `extent` is the first byte.
 //
 // Allocations and frees come in no order that a processor could predict, so neither has a branch.
-pub inline fn Live.toggle(edit self, extent: Extent, is_alloc: Bool, turn: Size) -> Tenant? {
+inline fn Live.toggle(edit self, extent: Extent, is_alloc: Bool, turn: Int) -> Tenant? {
   edit room = try @rooms.hinted(extent.first)
   if (room.value.turn == nobody) != is_alloc or extent.last > room.extent.last { return none }
   replace(edit room.value, Tenant { last: extent.last, turn: turn | (Int(is_alloc) - 1) })
@@ -40,6 +40,67 @@ pub fn Live.toggle_all(edit self, rows: [Row], calls: [Call]) -> Int {
   }
 
   rows.size
+}
+
+// A block that an entry added or removed. The entry's id is its index among the caller's rows.
+pub data Change { extent: Extent, removed_turn: Int, id: u32 }
+
+pub fn Change.adding(extent: Extent, id: Int) -> Change {
+  Change { extent, removed_turn: nobody, id: u32(id) }
+}
+
+pub fn Change.removing(block: Span<Int>, id: Int) -> Change {
+  Change { extent: block.extent, removed_turn: block.value, id: u32(id) }
+}
+
+// Toggles the rows from `from` until it comes to one that it can't, is a gap or ends one. It fills
+// in a change for each, and returns how many. A row's turn is `start` more than its id.
+pub fn Live.play_all(
+  edit self,
+  rows: [Row],
+  calls: [Call],
+  is_in_gap: [Bool],
+  from: u32,
+  start: Size,
+  edit changes: [Change],
+) -> Int {
+  require changes.size == rows.size, from + rows.size <= u32.max_value()
+
+  hint.no_inline()
+  for index, row in rows {
+    call = calls[row.call]
+    if call.is_gap() or is_in_gap[row.thread] { return index }
+    (extent, id) = (call.extent(), from + u32(index))
+    before = @toggle(extent, call.is_alloc(), start + id) else return index
+    changed = Extent { first: extent.first, last: max(extent.last, before.last) }
+    changes[index] = Change { extent: changed, removed_turn: before.turn, id }
+  }
+
+  rows.size
+}
+
+// Takes back the latest changes.
+pub fn Live.undo(edit self, changes: [Change]) {
+  var left = changes.size
+  loop {
+    left = @undo_quickly(changes[..left])
+    Change { extent, removed_turn, .. } = changes.get(left - 1) else return
+    _ = if removed_turn == nobody { @remove(extent.first) } else { @add(extent, removed_turn) }
+    left -= 1
+  }
+}
+
+// Returns how many are left when it comes to a change whose room has gone.
+fn Live.undo_quickly(edit self, changes: [Change]) -> Int {
+  hint.no_inline()
+  for index, Change { extent, removed_turn, .. } in reverse changes {
+    edit room = @rooms.hinted(extent.first) else return index + 1
+    if extent.last > room.extent.last { return index + 1 }
+    length = (extent.last - extent.first) * u64(removed_turn != nobody)
+    room.value = Tenant { last: extent.first + length, turn: removed_turn }
+  }
+
+  0
 }
 
 fn block_in(room: Span<Tenant>) -> Span<Int> {
@@ -80,9 +141,12 @@ pub fn Live.add(edit self, extent: Extent, turn: Size) -> Span<Int>? {
 // Frees the block that starts at exactly `address`, and returns it.
 pub fn Live.remove(edit self, address: u64) -> Span<Int>? {
   edit room = try @rooms.find(address)
-  turn = replace(edit room.value.turn, nobody)
-  if turn == nobody { return none }
-  Span { extent: Extent { first: address, last: room.value.last }, value: turn }
+  Tenant { last, turn } = replace(edit room.value, Tenant { last: address, turn: nobody })
+  if turn == nobody {
+    none
+  } else {
+    Span { extent: Extent { first: address, last }, value: turn }
+  }
 }
 
 // Whether a block starts at exactly `address`.

@@ -1,5 +1,5 @@
 import ./audit { Audit }
-import ./batches { entries_in }
+import ./batches { batch_of, entries_in }
 import ./event { Action }
 import ./history { Status }
 
@@ -21,7 +21,7 @@ fn at(thread: Size, line: Size) -> Source { Source { thread, line } }
 fn mended(lines: [Str], window: Size = 100) -> List<Entry> {
   var mender = Mender.new(3, window), entries = List<Entry>()
   for entry in entries_of(lines) {
-    mender.add(Batch.of([entry]))
+    mender.add(batch_of([entry]))
     entries.append(mender.release(false).flat_map(entries_in))
   }
 
@@ -50,7 +50,7 @@ test "a free that has no block says what was there" {
 test "memory that's never reused is forgotten" {
   var mender = Mender.new(3, 8)
   for address in 0..1000 {
-    mender.add(Batch.of(entries_of(["0 0 alloc {address} 1", "0 0 free {address}"])))
+    mender.add(batch_of(entries_of(["0 0 alloc {address} 1", "0 0 free {address}"])))
     _ = mender.release(false)
     expect mender.memory.size <= 20 and mender.held.size <= 5
   }

@@ -78,13 +78,17 @@ pub fn View.merge(edit self, logs: [Log], offsets: [Int], horizon: Int) {
   )
 }
 
-// A gap counts as being at address 0.
+// A gap's place is one past the last address's.
 pub fn number_addresses(calls: [Call], edit addresses: Map<u64, ()>, edit places: List<u32>) {
+  var gaps = List<Int>()
   addresses.clear()
   places.clear()
-  for call in calls {
-    places.push(u32(addresses.position_or_insert(call.address, ())))
+  for number, call in calls {
+    if call.is_gap() { gaps.push(number) }
+    places.push(if call.is_gap() { 0 } else { u32(addresses.position_or_insert(call.address, ())) })
   }
+
+  for number in gaps { places[number] = u32(addresses.size) }
 }
 
 // Collects the calls, and returns a run for each part that's in view, and the gaps that come first.

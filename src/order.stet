@@ -3,7 +3,8 @@
 // It plays them by the clocks until one doesn't fit, and then looks for a repair. Whatever still
 // doesn't fit is passed on for the mender to settle, so a poor choice here can add doubts, but
 // can't break a rule.
-import ./history { Entry }
+import ./batch { Batch, Row }
+import ./merge { View, gap_time }
 import ./rehearsal { Evidence, Manner, Misfit, Rehearsal }
 import ./repair { Limits, Rule, Trial, max_rewind, near }
 
@@ -46,7 +47,7 @@ pub fn Orderer.new(thread_count: Size, window: Size) -> Orderer {
   Orderer { window, stage: Rehearsal.new(thread_count) }
 }
 
-pub fn Orderer.load(edit self, take batch: List<Entry>) { @stage.load(batch) }
+pub fn Orderer.load(edit self, show: fn(edit View)) { @stage.load(show) }
 
 // Which of the misfits that a gap could explain look like lost events.
 pub type Trust =
@@ -62,8 +63,7 @@ pub data Misfits { count: Int = 0, overlaps: Set<u64> = Set(), losses: Int = 0 }
 // which saves `order` the work.
 pub fn Orderer.dry_run(edit self, count: Size, trust: Trust) -> Misfits {
   var misfits = Misfits {}
-  for id in 0..count {
-    if @stage.play(id) { continue }
+  while @stage.play_until_misfit(@stage.played, count) is some(id) {
     misfit = @stage.misfit(id)
     if @looks_lost(misfit, trust) {
       misfits.losses += 1
@@ -71,10 +71,8 @@ pub fn Orderer.dry_run(edit self, count: Size, trust: Trust) -> Misfits {
       continue
     }
 
-    if @stage.entries[id].action.address() is some(address) and address != misfit.address {
-      _ = misfits.overlaps.add(max(address, misfit.address))
-    }
-
+    address = @stage.call(id).address
+    if address != misfit.address { _ = misfits.overlaps.add(max(address, misfit.address)) }
     misfits.count += 1
     if misfits.count == max_misfits_seen { break }
     _ = @stage.play(id, :skipped)
@@ -96,23 +94,25 @@ fn Orderer.cause(self, misfit: Misfit) -> Int { max(@stage.cause(misfit) else -@
 // The most time by which an entry has to move for the whole batch to fit, if it can.
 pub fn Orderer.longest_move(self) -> i128? {
   var trial = copy self, longest = i128(0)
-  for turn, entry in trial.order(@stage.entries.size) {
-    move = trial.stage.moves[turn]
-    if move.manner is not :fitting { return none }
-    longest = max(longest, i128(@stage.entries[move.id].time) - entry.time)
+  batch = trial.order(@stage.size())
+  if not trial.stage.all_fit() { return none }
+  for turn, row in batch.rows {
+    longest = max(longest, i128(@stage.time(trial.stage.id_at(turn))) - row.time)
   }
 
   longest
 }
 
 // Returns the next `count` entries of the history. The rest of the batch is there to look ahead in.
-pub fn Orderer.order(edit self, count: Size) -> List<Entry> {
-  require count <= @stage.entries.size
+pub fn Orderer.order(edit self, count: Size) -> Batch {
+  require count <= @stage.size()
 
   @saved_work = min(@saved_work, max_saved_work) + count * work_per_entry
-  end = min(count + overshoot, (count + @stage.entries.size) / 2)
-  for id in 0..end {
-    if not @stage.is_played(id) and not @stage.play(id) { @settle(id) }
+  end = min(count + overshoot, (count + @stage.size()) / 2)
+  var next = @stage.played
+  while @stage.play_until_misfit(next, end) is some(id) {
+    @settle(id)
+    next = id + 1
   }
 
   @stage.rewind(count)
@@ -179,7 +179,7 @@ fn Orderer.stretch_gap(edit self, id: Int, cause: Int) -> Bool {
   }
 
   // A gap's entry comes just after the event that's in reach.
-  for next in id + 1..min(id + reach + 2, @stage.entries.size) {
+  for next in id + 1..min(id + reach + 2, @stage.size()) {
     if not @stage.opens_gap(next) or @stage.thread(next) == @stage.thread(id) { continue }
     if @repair_by(id, Rule { first: next, then: id }, id) { return true }
   }
@@ -253,26 +253,33 @@ table reach_on(evidence: Evidence) -> Int {
 
 // Returns the entries that were played, with times that never go back. One that was pulled forward
 // takes the time of the earliest that it passed.
-fn Orderer.stamped(edit self) -> List<Entry> {
-  var ordered = @stage.moves.map(move => @stage.entries[move.id])
-  var next_time = Int.max_value()
-  for id, entry in @stage.entries {
-    if @stage.is_played(id) or entry.action is :gap(_) { continue }
-    next_time = entry.time
-    break
+fn Orderer.stamped(edit self) -> Batch {
+  view = @stage.view
+  var batch = Batch { rows: copy view.rows[..@stage.played] }
+
+  // Outside the tangle, the entries are in order of their times.
+  (from, to) = (min(@stage.tangle.from, @stage.played), min(@stage.tangle.to, @stage.played))
+  var next_time = @stage.first_time_after(to)
+  for turn in reverse from..to {
+    batch.rows[turn] = view.rows[@stage.id_at(turn)]
+    if batch.rows[turn].time == gap_time { continue }
+    if batch.rows[turn].time > next_time { batch.move(turn, next_time) }
+    next_time = batch.rows[turn].time
   }
 
-  for edit entry in reverse ordered {
-    if entry.action is :gap(_) { continue }
-    if entry.time > next_time { entry.move_to(next_time) }
-    next_time = entry.time
+  for turn in 0..batch.rows.size {
+    if batch.rows[turn].time == gap_time { continue }
+    if batch.rows[turn].time >= @time { break }
+    batch.move(turn, @time)
   }
 
-  for edit entry in ordered {
-    if entry.action is :gap(_) { continue }
-    if entry.time < @time { entry.move_to(@time) }
-    @time = entry.time
-  }
+  @time = batch.rows.last_where(row => row.time != gap_time)?.time else @time
+  batch.calls = copy view.calls[..calls_used(batch.rows)]
+  batch
+}
 
-  ordered
+fn calls_used(rows: [Row]) -> Int {
+  var count = 0
+  for row in rows { count = max(count, Int(row.call) + 1) }
+  count
 }

@@ -1,5 +1,7 @@
+import ./batches { batch_of, entries_in }
 import ./event
-import ./history
+import ./history { Entry }
+import ./merge
 
 // Each line is a thread's number and a line of its log, and they're in order of their clocks.
 // Returns their indexes in the new order, with a star on those that were moved.
@@ -11,14 +13,23 @@ fn ordered(lines: [Str], tick: Int = 1, doubts_gaps: Bool = false) -> Text {
     }
 
     source = history.Source { thread: Int(lines[line][0] - '0'), line }
-    Entry { time: line / tick, source, action, status: :recorded }
+    Entry {
+      time: if action is :gap(_) { gap_time } else { line / tick },
+      source,
+      action,
+      status: :recorded,
+    }
   })
 
   var orderer = Orderer.new(3, 1000)
   orderer.doubts_gaps = doubts_gaps
-  orderer.load(batch)
-  entries = orderer.order(lines.size)
-  entries
+  orderer.load((edit view) => {
+    Batch { rows, calls, .. } = batch_of(batch)
+    (view.rows, view.calls) = (rows, calls)
+    merge.number_addresses(view.calls, edit view.addresses, edit view.places)
+  })
+
+  entries_in(orderer.order(lines.size))
     .map(entry => "{entry.source.line}{if entry.status is :moved { "*" } else { "" }}")
     .join(" ")
 }

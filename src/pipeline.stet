@@ -1,12 +1,11 @@
 // Passes the logs through each stage, a batch at a time.
 import parallel
-import ./batch as compact
+import ./batch { Batch }
 import ./board { judged_part }
 import ./clocks { Clocks }
 import ./feed { Feed }
-import ./history { Entry, Source }
+import ./history { Source }
 import ./mend { Mender }
-import ./merge { View }
 import ./order { Orderer }
 import ./report { Report, Totals }
 import ./skew { Skew, is_all_loss }
@@ -28,18 +27,16 @@ type Merger {
   estimates: Int = 0,  // How many estimates have changed the offsets since the last batch.
 }
 
-data Batch {
-  entries: List<Entry> = [],
+data Step {
+  batch: Batch = Batch {},
   new_offsets: List<(Source, Offset)> = [],  // Each has the first line that it applies to.
   is_last: Bool = false,
 }
 
 // The window has to be full. The batch is empty if the offsets changed, and it needs filling again.
-fn Merger.next_batch(edit self) -> Batch {
-  var view = View {}
-  @window.show(edit view)
-  @orderer.load(view.rows.map(row => row.entry(view.calls[row.call])))
-  if @correct_clocks() { return Batch {} }
+fn Merger.next_batch(edit self) -> Step {
+  @orderer.load((edit view) => @window.show(edit view))
+  if @correct_clocks() { return Step {} }
   @orderer.doubts_gaps = @skew.blames_clocks()
   @estimates = 0
   @skew.tick()
@@ -47,19 +44,18 @@ fn Merger.next_batch(edit self) -> Batch {
 
   // Until the logs end, half of what's in view stays behind, so that each decision can look ahead.
   is_last = @window.has_read_everything()
-  in_view = @orderer.stage.entries.size
-  entries = @orderer.order(if is_last { in_view } else { in_view.ceil_div(2) })
-  new_offsets = @unreported_offsets(entries)
-  dropped = compact.Batch.of(entries)
-  @window.drop(dropped.rows, dropped.calls)
-  Batch { entries, new_offsets, is_last }
+  in_view = @orderer.stage.size()
+  batch = @orderer.order(if is_last { in_view } else { in_view.ceil_div(2) })
+  first_lines = @window.logs.map(log => log.first_line())
+  @window.drop(batch.rows, batch.calls)
+  Step { batch, new_offsets: @unreported_offsets(first_lines), is_last }
 }
 
 // Returns whether the offsets changed. It looks for ones under which every event fits, or has a gap
 // to explain it. Failing that, an estimate may at least give fewer clashes.
 fn Merger.correct_clocks(edit self) -> Bool {
   if not @skew.is_resting() {
-    in_view = @orderer.stage.entries.size
+    in_view = @orderer.stage.size()
     count = if @window.has_read_everything() { in_view } else { judged_part(in_view) }
     var misfits = @orderer.dry_run(count, @skew.trust)
     if misfits.count > 0 and @skew.comes_to_trust(@window) {
@@ -89,12 +85,11 @@ fn Merger.hides_jitter(self, offsets: [Offset]) -> Bool {
 }
 
 // A thread that's waiting may have many offsets before one is used.
-fn Merger.unreported_offsets(edit self, entries: [Entry]) -> List<(Source, Offset)> {
-  var changes = List<(Source, Offset)>(), is_used = List.filled(@window.logs.size, false)
-  for entry in entries { is_used[entry.source.thread] = true }
+fn Merger.unreported_offsets(edit self, old_first_lines: [Size?]) -> List<(Source, Offset)> {
+  var changes = List<(Source, Offset)>()
   for thread, offset in @window.offsets {
-    if not is_used[thread] { continue }
-    line = @window.logs[thread].first_line() else panic("its entries haven't been dropped yet")
+    line = old_first_lines[thread] else continue
+    if @window.logs[thread].first_line() == line { continue }
     if replace(edit @reported_offsets[thread], offset) != offset {
       changes.push((Source { thread, line }, offset))
     }
@@ -103,11 +98,11 @@ fn Merger.unreported_offsets(edit self, entries: [Entry]) -> List<(Source, Offse
   changes
 }
 
-fn write_batch(take batch: Batch, edit mender: Mender, edit report: Report) {
-  Batch { entries, new_offsets, is_last } = take batch
+fn write_batch(take ordered: Step, edit mender: Mender, edit report: Report) {
+  Step { batch, new_offsets, is_last } = take ordered
   report.clear()
   for (from, offset) in new_offsets { report.add_offset(from, offset) }
-  mender.add(compact.Batch.of(entries))
+  mender.add(batch)
   for mended in mender.release(is_last) { report.add_batch(mended) }
 }
 
@@ -128,7 +123,7 @@ pub fn run<E>(
   }
 
   var feeds = List.filled_by(names.size, thread => Feed.new(thread, merger.window.share()))
-  var mender = Mender.new(names.size, window_size), report = Report.new(names), batch = Batch {}
+  var mender = Mender.new(names.size, window_size), report = Report.new(names), batch = Step {}
   emit(report.trace.text(), report.doubts)
   while not batch.is_last {
     merger.window.fill(thread => feeds[thread].next(() => next_chunk(thread)))
@@ -136,7 +131,7 @@ pub fn run<E>(
     // One core orders the next batch while another mends and writes this one.
     (next, _) = parallel.both_complete(
       () => merger.next_batch(),
-      () => write_batch(replace(edit batch, Batch {}), edit mender, edit report),
+      () => write_batch(replace(edit batch, Step {}), edit mender, edit report),
     )
 
     batch = next

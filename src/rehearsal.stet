@@ -1,11 +1,13 @@
 // Plays a batch's entries on a heap, one at a time, and can take them back.
 //
 // An entry's id is its index in the batch, which is in order of the corrected clocks.
+import parallel
+import ./batch { Call }
 import ./event { Extent }
-import ./groups { Groups }
-import ./history { Entry }
-import ./live { Live }
+import ./live { Change, Live }
+import ./merge { View }
 import ./spans { Span }
+import ./uses { Uses }
 
 // How many of an address's next events are looked at, and how many of the heap's last changes.
 const max_uses_seen = 64
@@ -19,85 +21,124 @@ pub type Manner =
 
 pub data Move { id: Int, manner: Manner }
 
-data Change { id: Int, block: Span<Int>, is_added: Bool }
+// A move that opened or ended a gap.
+data GapMove { id: Int, was_in_gap: Bool }
 
 pub type Rehearsal {
-  // These last from one batch to the next.
-  // Each block's turn is how many entries had been played before its allocation, in any batch.
+  // These last from one batch to the next. Each live block's turn is how many entries had been
+  // played before its allocation, in any batch.
   pub readonly live: Live,
   is_in_gap: List<Bool>,
   open_gaps: Int = 0,
   start: Int = 0,                // How many entries came before this batch.
   earlier_gap_end: Int? = none,  // The last entry before this batch that ended a gap, as an id.
 
-  pub readonly entries: List<Entry> = [],
-  pub readonly moves: List<Move> = [],
-  pub readonly heads: List<Int>,  // Each thread's next id, or the batch's size if it has none.
-  turns: List<Int> = [],          // Each entry's index in `moves`, or `unplayed`.
-  next_in_thread: List<Int> = [],
-  allocates: List<Bool> = [],  // This is asked of entries all over the batch, so it's kept compact.
-  by_address: Groups,
-  changes: List<Change> = [],
+  pub readonly view: View = View {},
+  uses: Uses,
+
+  // The ids in some order, of which the first `played` are the moves, and each id's place in that
+  // order. Nearly always the two are the same, and outside `tangle` they're known to be.
+  ids: List<u32> = [],
+  turns: List<u32> = [],
+  pub readonly played: Int = 0,
+  pub readonly tangle: Tangle = Tangle {},
+
+  unfitting: List<Move> = [],  // The moves that were forced or skipped.
+  changes: List<Change> = [],  // Those past `change_count` are only room.
+  change_count: Int = 0,
+  gap_moves: List<GapMove> = [],
   gap_ends: List<Int> = [],  // The played entries that ended a gap.
+
+  // These are empty until a repair needs them. A thread has played all that's before its head.
+  next_in_thread: List<u32> = [],
+  heads: List<Int> = [],
 }
 
-const unplayed = Int.max_value()
+pub data Tangle { from: Int = 0, to: Int = 0 }
 
 pub fn Rehearsal.new(thread_count: Size) -> Rehearsal {
-  Rehearsal {
-    live: Live.new(),
-    is_in_gap: List.filled(thread_count, false),
-    heads: List.filled(thread_count, 0),
-    by_address: Groups.of(0, _ => none),
-  }
+  Rehearsal { live: Live.new(), is_in_gap: List.filled(thread_count, false), uses: Uses.new() }
 }
 
-// Starts a new batch. The moves that have been played are now final.
-pub fn Rehearsal.load(edit self, take entries: List<Entry>) {
-  @earlier_gap_end = @last_gap_end().map(id => @turn(id) - @moves.size)
-  @start += @moves.size
-  @moves.clear()
-  @changes.clear()
+// Starts a new batch, which `show` puts in the view. The moves that have been played are now final.
+pub fn Rehearsal.load(edit self, show: fn(edit View)) {
+  @earlier_gap_end = @last_gap_end().map(id => @turn(id) - @played)
+  @start += replace(edit @played, 0)
+  @unfitting.clear()
+  @change_count = 0
+  @gap_moves.clear()
   @gap_ends.clear()
-  @turns.clear()
-  @turns.grow_to(entries.size, unplayed)
-  @heads.fill(entries.size)
-  @next_in_thread.grow_to(entries.size, 0)
-  for id, entry in reverse entries {
-    @next_in_thread[id] = replace(edit @heads[entry.source.thread], id)
+  @heads.clear()
+  show(edit @view)
+  @uses.link(@view)
+  for id in @tangle.from..@tangle.to { (@ids[id], @turns[id]) = (u32(id), u32(id)) }
+  @tangle = Tangle {}
+  for id in @ids.size..@size() {
+    @ids.push(u32(id))
+    @turns.push(u32(id))
   }
-
-  @by_address = Groups.of(entries.size, id => entries[id].action.address())
-  @allocates = entries.map(entry => entry.action is :alloc(_))
-  @entries = entries
 }
+
+pub fn Rehearsal.size(self) -> Size { @view.rows.size }
+
+pub fn Rehearsal.time(self, id: Int) -> Int { @view.rows[id].time }
+
+pub fn Rehearsal.thread(self, id: Int) -> Size { @view.rows[id].thread }
+
+pub fn Rehearsal.call(self, id: Int) -> Call { @view.calls[@view.rows[id].call] }
 
 // The share of a newly loaded batch that follows another of its kind at the same address.
 pub fn Rehearsal.clash_rate(self) -> F64 {
-  var clashes = 0
-  for group in 0..@by_address.count() {
-    uses = @by_address.group(group)
-    clashes += Int(not @is_alloc(uses[0]) and not @live.has(@by_address.address(group)))
-    for index in 1..uses.size {
-      clashes += Int(@is_alloc(uses[index - 1]) == @is_alloc(uses[index]))
-    }
-  }
+  clashes = parallel.fold(
+    @size(),
+    16,
+    0,
+    (edit count, id) => { count += Int(@clashes(id)) },
+    (edit count, more) => { count += more },
+  )
 
-  F64(clashes) / F64(max(@entries.size, 1))
+  F64(clashes) / F64(max(@size(), 1))
 }
 
-pub fn Rehearsal.thread(self, id: Int) -> Size { @entries[id].source.thread }
+inline fn Rehearsal.clashes(self, id: Int) -> Bool {
+  call = @call(id)
+  if @uses.before(id) is some(previous) {
+    (@is_alloc(previous) == call.is_alloc()) & (not call.is_gap())
+  } else {
+    call.kind == :free and not @live.has(call.address)
+  }
+}
 
-pub fn Rehearsal.is_played(self, id: Int) -> Bool { @turns[id] != unplayed }
+pub fn Rehearsal.is_played(self, id: Int) -> Bool { @turns[id] < @played }
 
 // Says when an entry was played. One from an earlier batch has a negative id, and keeps it.
 fn Rehearsal.turn(self, id: Int) -> Int {
-  if id < 0 { id } else { @turns[id] }
+  if id < 0 { id } else if @is_played(id) { @turns[id] } else { Int.max_value() }
 }
 
-pub fn Rehearsal.opens_gap(self, id: Int) -> Bool {
-  @entries[id].action is :gap(lost) and lost != 0
+pub fn Rehearsal.id_at(self, turn: Int) -> Int { @ids[turn] }
+
+// The earliest time of any event that isn't among the first `count` moves.
+pub fn Rehearsal.first_time_after(self, count: Int) -> Int {
+  for id in min(@tangle.from, count)..@size() {
+    if @turns[id] >= count and not @call(id).is_gap() { return @time(id) }
+  }
+
+  Int.max_value()
 }
+
+pub fn Rehearsal.last_move(self) -> Move {
+  id = @id_at(@played - 1)
+  if @unfitting.last() is some(move) and move.id == id {
+    move
+  } else {
+    Move { id, manner: :fitting }
+  }
+}
+
+pub fn Rehearsal.all_fit(self) -> Bool { @unfitting.is_empty() }
+
+pub fn Rehearsal.opens_gap(self, id: Int) -> Bool { @call(id).opens_gap() }
 
 pub fn Rehearsal.last_gap_end(self) -> Int? { @gap_ends.last() else @earlier_gap_end }
 
@@ -106,18 +147,89 @@ pub fn Rehearsal.has_gap_since(self, id: Int) -> Bool {
   @open_gaps > 0 or (@last_gap_end() is some(end) and @turn(end) > @turn(id))
 }
 
+// The first entry that an unplayed one's thread has yet to play.
+pub fn Rehearsal.head(edit self, id: Int) -> Int {
+  if @heads.is_empty() {
+    @heads.grow_to(@is_in_gap.size, @size())
+    @next_in_thread.grow_to(@size(), 0)
+    for other, row in reverse @view.rows {
+      @next_in_thread[other] = u32(replace(edit @heads[row.thread], other))
+    }
+  }
+
+  thread = @thread(id)
+  while @is_played(@heads[thread]) { @heads[thread] = @next_in_thread[@heads[thread]] }
+  @heads[thread]
+}
+
+// Plays the entries from `from` to `to` that haven't been played, in order, until one doesn't fit.
+// Returns its id. All before `from` have to have been played.
+pub fn Rehearsal.play_until_misfit(edit self, from: Int, to: Int) -> Int? {
+  var id = from
+  while id < to {
+    if id == @played and id >= @tangle.to { id = @play_quickly(to) }
+    if id == to { break }
+    if not @is_played(id) and not @play(id) { return id }
+    id += 1
+  }
+
+  none
+}
+
+// Returns the id at which it stopped.
+fn Rehearsal.play_quickly(edit self, to: Int) -> Int {
+  @make_room(to - @played)
+  rows = @view.rows[@played..to]
+  edit room = @changes[@change_count..@change_count + rows.size]
+  count = @live.play_all(rows, @view.calls, @is_in_gap, u32(@played), @start, edit room)
+  @change_count += count
+  @played += count
+  @played
+}
+
+fn Rehearsal.make_room(edit self, more: Int) {
+  @changes.grow_to(@change_count + more, Change.adding(Extent.of_byte(0), 0))
+}
+
+fn Rehearsal.note(edit self, change: Change) {
+  @make_room(1)
+  @changes[@change_count] = change
+  @change_count += 1
+}
+
+fn Rehearsal.last_changes(self, count: Int) -> [Change] {
+  @changes[..@change_count].last_items(count)
+}
+
 // Plays a thread's next entry. Returns false if it has to fit the heap, and doesn't.
 pub fn Rehearsal.play(edit self, id: Int, manner: Manner = :fitting) -> Bool {
-  require @heads[@thread(id)] == id
+  require not @is_played(id)
 
   if manner is :forced { @clear_obstacles(id) }
   if manner is not :skipped and not @change_heap(id) and manner is :fitting { return false }
-  @turns[id] = @moves.size
-  @moves.push(Move { id, manner })
-  @heads[@thread(id)] = @next_in_thread[id]
-  if @is_in_gap[@thread(id)] { @gap_ends.push(id) }
-  @set_in_gap(@thread(id), @opens_gap(id))
+  @take_turn(id)
+  if manner is not :fitting { @unfitting.push(Move { id, manner }) }
+  was_in_gap = @is_in_gap[@thread(id)]
+  if was_in_gap { @gap_ends.push(id) }
+  if was_in_gap or @opens_gap(id) {
+    @gap_moves.push(GapMove { id, was_in_gap })
+    @set_in_gap(@thread(id), @opens_gap(id))
+  }
+
   true
+}
+
+// The entry changes places with the one whose turn it would have been.
+fn Rehearsal.take_turn(edit self, id: Int) {
+  (place, other) = (@turns[id], @ids[@played])
+  if place != @played {
+    @ids.swap(place, @played)
+    @turns.swap(id, other)
+    from = if @tangle.to == 0 { @played } else { min(@tangle.from, @played) }
+    @tangle = Tangle { from, to: max(@tangle.to, Int(place) + 1) }
+  }
+
+  @played += 1
 }
 
 fn Rehearsal.set_in_gap(edit self, thread: Size, is_in_gap: Bool) {
@@ -125,17 +237,13 @@ fn Rehearsal.set_in_gap(edit self, thread: Size, is_in_gap: Bool) {
 }
 
 fn Rehearsal.change_heap(edit self, id: Int) -> Bool {
-  match @entries[id].action {
-    :alloc(block) => {
-      added = Span { extent: block.extent(), value: @start + @moves.size }
-      if @live.add(added.extent, added.value) is not none { return false }
-      @changes.push(Change { id, block: added, is_added: true })
-    }
-    :free(address) => {
-      removed = @live.remove(address) else return false
-      @changes.push(Change { id, block: removed, is_added: false })
-    }
-    :gap(_) => {}
+  call = @call(id)
+  if call.is_alloc() {
+    if @live.add(call.extent(), @start + @played) is not none { return false }
+    @note(Change.adding(call.extent(), id))
+  } else if not call.is_gap() {
+    removed = @live.remove(call.address) else return false
+    @note(Change.removing(removed, id))
   }
 
   true
@@ -144,50 +252,57 @@ fn Rehearsal.change_heap(edit self, id: Int) -> Bool {
 fn Rehearsal.clear_obstacles(edit self, id: Int) {
   while @obstacle(id) is some(block) {
     _ = @live.remove(block.extent.first)
-    @changes.push(Change { id, block, is_added: false })
+    @note(Change.removing(block, id))
   }
 }
 
 // Takes moves back until only `count` are left.
 pub fn Rehearsal.rewind(edit self, count: Int) {
-  while @moves.size > count and @moves.pop() is some(Move { id, .. }) {
-    @turns[id] = unplayed
-    @heads[@thread(id)] = id
-    ended_gap = @gap_ends.last() == id
-    if ended_gap { _ = @gap_ends.pop() }
-    @set_in_gap(@thread(id), ended_gap)
-    while @changes.last()?.id == id and @changes.pop() is some(Change { block, is_added, .. }) {
-      _ = if is_added {
-        @live.remove(block.extent.first)
-      } else {
-        @live.add(block.extent, block.value)
-      }
+  if count >= @played { return }
+  if not @heads.is_empty() {
+    for id in @ids[count..@played] {
+      thread = @thread(id)
+      @heads[thread] = min(@heads[thread], id)
     }
+  }
+
+  // Most entries make one change, so the last few moves need no long search.
+  guess = max(@change_count - 2 * (@played - count), 0)
+  @played = count
+  from = if guess > 0 and @is_played(@changes[guess - 1].id) { guess } else { 0 }
+  kept = from + @changes[from..@change_count].partition_point(change => @is_played(change.id))
+  @live.undo(@changes[kept..@change_count])
+  @change_count = kept
+  while @unfitting.last() is some(move) and not @is_played(move.id) { _ = @unfitting.pop() }
+  while @gap_moves.last() is some(GapMove { id, was_in_gap }) and not @is_played(id) {
+    @set_in_gap(@thread(id), was_in_gap)
+    if was_in_gap { _ = @gap_ends.pop() }
+    _ = @gap_moves.pop()
   }
 }
 
 // The memory that an entry asks about.
 fn Rehearsal.extent(self, id: Int) -> Extent? {
-  match @entries[id].action {
-    :alloc(block) => block.extent()
-    :free(address) => Extent.of_byte(address)
-    :gap(_) => none
-  }
+  if @call(id).is_gap() { none } else { @call(id).extent() }
 }
 
 fn Rehearsal.obstacle(self, id: Int) -> Span<Int>? {
   block = try @live.overlapping(try @extent(id))
-  if @entries[id].action == :free(block.extent.first) { none } else { block }
+  if not @is_alloc(id) and @call(id).address == block.extent.first { none } else { block }
 }
 
-pub fn Rehearsal.is_alloc(self, id: Int) -> Bool { @allocates[id] }
+pub fn Rehearsal.is_alloc(self, id: Int) -> Bool { @call(id).is_alloc() }
 
-// An entry that doesn't fit the heap. It needs an event of the other kind at `address`.
-pub data Misfit { id: Int, address: u64 }
+// An entry that doesn't fit the heap. It needs an event of the other kind at `address`, and `near`
+// is an entry at that address that's close to it, if the batch has any.
+pub data Misfit { id: Int, address: u64, near: Int? }
 
-pub fn Rehearsal.misfit(self, id: Int) -> Misfit {
+pub fn Rehearsal.misfit(edit self, id: Int) -> Misfit {
   extent = if @is_alloc(id) { @obstacle(id)?.extent } else { @extent(id) }
-  Misfit { id, address: extent?.first else panic("this entry fits") }
+  address = extent?.first else panic("this entry fits")
+  if address == @call(id).address { return Misfit { id, address, near: id } }
+  place = @view.addresses.position(address) else return Misfit { id, address, near: none }
+  Misfit { id, address, near: @uses.near(place, id) }
 }
 
 // The id of what put the heap in a misfit's way: the allocation of a block that's live there, or
@@ -195,29 +310,29 @@ pub fn Rehearsal.misfit(self, id: Int) -> Misfit {
 pub fn Rehearsal.cause(self, misfit: Misfit) -> Int? {
   if @obstacle(misfit.id) is some(block) {
     turn = block.value - @start
-    return if turn < 0 { turn } else { @moves[turn].id }
+    return if turn < 0 { turn } else { @id_at(turn) }
   }
 
   byte = Extent.of_byte(misfit.address)
-  recent =
-    @changes.last_items(max_changes_seen).last_where(change => change.block.extent.overlaps(byte))
-  if recent is some(change) { return change.id }
+  recent = @last_changes(max_changes_seen).last_where(change => change.extent.overlaps(byte))
+  if recent is some(change) { return Int(change.id) }
   @previous_use(misfit.id)
 }
 
 // The last played entry in this batch that's before this one, and at its address.
 pub fn Rehearsal.previous_use(self, id: Int) -> Int? {
-  uses = @by_address.at(try @entries[id].action.address())
-  uses[..uses.partition_point(use => use < id)].last_where(use => @is_played(use))
+  if @call(id).is_gap() { return none }
+  var use = try @uses.before(id)
+  while not @is_played(use) { use = try @uses.before(use) }
+  use
 }
 
 // The next few entries at a misfit's address, apart from itself. All before `floor` are played.
 pub fn Rehearsal.uses_to_come(self, misfit: Misfit, floor: Int) -> List<Int> {
-  uses = @by_address.at(misfit.address)
-  var found = List<Int>()
-  for use in uses[uses.partition_point(use => use < floor)..] {
+  var found = List<Int>(), next = @uses.first_from(misfit.near else return [], floor)
+  while next is some(use) and found.size < max_uses_seen {
     if use != misfit.id and not @is_played(use) { found.push(use) }
-    if found.size == max_uses_seen { break }
+    next = @uses.after(use)
   }
 
   found
@@ -227,7 +342,7 @@ pub fn Rehearsal.uses_to_come(self, misfit: Misfit, floor: Int) -> List<Int> {
 pub fn Rehearsal.ties_with_next_use(self, misfit: Misfit) -> Bool {
   @uses_to_come(misfit, misfit.id).first() is some(next)
     and @thread(next) != @thread(misfit.id)
-    and @entries[next].time == @entries[misfit.id].time
+    and @time(next) == @time(misfit.id)
 }
 
 // What the other events at a misfit's address say about a spare partner.
@@ -252,7 +367,7 @@ pub fn Rehearsal.spare_partner(self, misfit: Misfit, floor: Int, blur: Int) -> S
 }
 
 pub fn Rehearsal.is_at_own_address(self, misfit: Misfit) -> Bool {
-  @entries[misfit.id].action.address() == misfit.address
+  @call(misfit.id).address == misfit.address
 }
 
 // Finds the free of a block that starts somewhere else, and is in a misfit's way.
@@ -293,7 +408,7 @@ fn Rehearsal.spare_between(self, misfit: Misfit, uses: [Int], blur: Int) -> Spar
   id = try partner
   if doubled_at is not none { return Spare { id, evidence: :unpaired } }
   if surplus <= 0 or uses.size == max_uses_seen { return none }
-  is_alone = not @is_alloc(misfit.id) and @by_address.at(misfit.address).size == 2
+  is_alone = not @is_alloc(misfit.id) and @uses.is_one_of_two(misfit.id)
   Spare { id, evidence: if is_alone { :only_use } else { :last_use } }
 }
 
@@ -324,8 +439,8 @@ pub fn Rehearsal.partners(self, misfit: Misfit, floor: Int) -> List<Partner> {
 pub fn Rehearsal.rivals(self, id: Int, reach: Int) -> List<Int> {
   var rivals = List<Int>()
   extent = @extent(id) else return rivals
-  for change in reverse @changes.last_items(min(reach, max_changes_seen)) {
-    if not change.block.extent.overlaps(extent) { continue }
+  for change in reverse @last_changes(min(reach, max_changes_seen)) {
+    if not change.extent.overlaps(extent) { continue }
     thread = @thread(change.id)
     if thread != @thread(id) and not rivals.any(rival => @thread(rival) == thread) {
       rivals.push(change.id)
@@ -337,9 +452,12 @@ pub fn Rehearsal.rivals(self, id: Int, reach: Int) -> List<Int> {
 
 // The entries at the same address that a played entry came just after, and might have beaten.
 pub fn Rehearsal.races_lost(self, id: Int, blur: Int) -> List<Int> {
-  uses = @by_address.at(@entries[id].action.address() else return [])
-  near = uses[
-    uses.partition_point(use => use < id - blur)..uses.partition_point(use => use <= id + blur)
-  ]
-  near.filter(use => @turns[use] < @turns[id] and @thread(use) != @thread(id))
+  var found = List<Int>(), next = @uses.first_from(id, id - blur)
+  if @call(id).is_gap() { return found }
+  while next is some(use) and use <= id + blur {
+    if @turn(use) < @turn(id) and @thread(use) != @thread(id) { found.push(use) }
+    next = @uses.after(use)
+  }
+
+  found
 }

@@ -62,7 +62,7 @@ pub fn repair(
   limits: Limits,
   max_work: Int,
 ) -> Outcome {
-  var search = Search { goal, limits, kept: stage.moves.size, floor: goal }
+  var search = Search { goal, limits, kept: stage.played, floor: goal }
   search.to_try.push(first, is_cheaper)
   while search.work <= max_work and search.to_try.pop(is_cheaper) is some(trial) {
     if search.run(edit stage, trial) { return Outcome { is_repaired: true, work: search.work } }
@@ -92,7 +92,7 @@ fn Search.run(edit self, edit stage: Rehearsal, trial: Trial) -> Bool {
 
 fn Search.undo_one(edit self, edit stage: Rehearsal) {
   @kept -= 1
-  move = stage.moves[@kept]
+  move = stage.last_move()
   @undone.push(move)
   @floor = min(@floor, move.id)
   stage.rewind(@kept)
@@ -101,7 +101,7 @@ fn Search.undo_one(edit self, edit stage: Rehearsal) {
 // Plays an entry's thread up to and including that entry.
 fn Search.pull(edit self, edit stage: Rehearsal, id: Int, trial: Trial) -> Bool {
   while not stage.is_played(id) {
-    head = stage.heads[stage.thread(id)]
+    head = stage.head(id)
     if @is_waiting(stage, head) or not @play(edit stage, head, trial) { return false }
   }
 
@@ -109,7 +109,7 @@ fn Search.pull(edit self, edit stage: Rehearsal, id: Int, trial: Trial) -> Bool 
 }
 
 fn Search.is_waiting(self, stage: Rehearsal, id: Int) -> Bool {
-  @stuck.has(stage.heads[stage.thread(id)])
+  @stuck.any(other => stage.thread(other) == stage.thread(id))
 }
 
 fn Search.play(edit self, edit stage: Rehearsal, id: Int, trial: Trial) -> Bool {

@@ -108,7 +108,7 @@ pub fn Skew.offsets(
     return none
   }
 
-  work = (least_work + work_per_entry * stage.entries.size) / (if @is_frugal { 8 } else { 1 })
+  work = (least_work + work_per_entry * stage.size()) / (if @is_frugal { 8 } else { 1 })
   @overlaps.add_all(misfits.overlaps)
   has_gaps = Lapses.of(window).room() > 0
   can_wait = @waits.map(count => count < max_waits)

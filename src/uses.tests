@@ -1,0 +1,23 @@
+import ./batch { Call }
+import ./merge { number_addresses }
+
+test "agrees with a filter" (addresses: List<u8>, at: u8, floor: u8) {
+  var view = View {}, uses = Uses.new()
+  for id, address in addresses {
+    view.rows.push(Row { time: 0, line: id, thread: 0, call: u32(id) })
+    view.calls.push(Call { address: u64(address % 4), kind: :free })
+  }
+
+  number_addresses(view.calls, edit view.addresses, edit view.places)
+  uses.link(view)
+  if addresses.is_empty() { return }
+  id = at % addresses.size
+  same = List
+    .filled_by(addresses.size, other => other)
+    .filter(other => addresses[other] % 4 == addresses[id] % 4)
+  expect uses.before(id) == same.last_where(other => other < id)
+  expect uses.after(id) == same.first_where(other => other > id)
+  expect uses.is_one_of_two(id) == (same.size == 2)
+  near = uses.near(view.places[id], floor % 16) else panic("the place has a row")
+  expect uses.first_from(near, floor % 16) == same.first_where(other => other >= floor % 16)
+}
