@@ -41,13 +41,28 @@ pub type Orderer {
   success_rate: F64 = 1.0,  // A running mean over the searches.
   time: Int = Int.min_value(),
   pub doubts_gaps: Bool = false,  // A misfit is then put down to a gap only if no order helps.
+
+  // The dry run's first misfits, for as long as it played them as `order` would, each with the blur
+  // after it. Its moves stand up to `agreed_until`.
+  agreed: List<(Int, F64)> = [],
+  agreed_until: Int = 0,
 }
 
 pub fn Orderer.new(thread_count: Size, window: Size) -> Orderer {
   Orderer { window, stage: Rehearsal.new(thread_count) }
 }
 
-pub fn Orderer.load(edit self, show: fn(edit View)) { @stage.load(show) }
+pub fn Orderer.load(edit self, show: fn(edit View)) {
+  @stage.load(show)
+  @take_back()
+}
+
+// Takes back a dry run, so that the heap is as it was before the batch.
+pub fn Orderer.take_back(edit self) {
+  @stage.rewind(0)
+  @agreed.clear()
+  @agreed_until = 0
+}
 
 // Which of the misfits that a gap could explain look like lost events.
 pub type Trust =
@@ -59,18 +74,24 @@ pub type Trust =
 // Those that look like lost events are counted in `losses` alone.
 pub data Misfits { count: Int = 0, overlaps: Set<u64> = Set(), losses: Int = 0 }
 
-// Finds some of the first `count` entries that don't fit as they are. If all do, they stay played,
-// which saves `order` the work.
+// Finds some of the first `count` entries that don't fit as they are. They stay played, which saves
+// `order` most of its work.
 pub fn Orderer.dry_run(edit self, count: Size, trust: Trust) -> Misfits {
+  require @stage.played == 0
+
   var misfits = Misfits {}
+  @agreed_until = count
   while @stage.play_until_misfit(@stage.played, count) is some(id) {
     misfit = @stage.misfit(id)
-    if @looks_lost(misfit, trust) {
+    cause = @cause(misfit)
+    if @looks_lost(misfit, cause, trust) {
       misfits.losses += 1
+      if id < @agreed_until { @compare_with_settling(misfit, cause) }
       _ = @stage.play(id, :forced)
       continue
     }
 
+    @agreed_until = min(@agreed_until, id)
     address = @stage.call(id).address
     if address != misfit.address { _ = misfits.overlaps.add(max(address, misfit.address)) }
     misfits.count += 1
@@ -78,12 +99,22 @@ pub fn Orderer.dry_run(edit self, count: Size, trust: Trust) -> Misfits {
     _ = @stage.play(id, :skipped)
   }
 
-  if misfits.count + misfits.losses > 0 { @stage.rewind(0) }
   misfits
 }
 
-fn Orderer.looks_lost(self, misfit: Misfit, trust: Trust) -> Bool {
-  if trust is :nil or not @stage.has_gap_since(@cause(misfit)) { return false }
+// Notes whether `settle` would just force a misfit too. Gaps that are trusted are never doubted.
+fn Orderer.compare_with_settling(edit self, misfit: Misfit, cause: Int) {
+  blur = @agreed.last()?.1 else @blur
+  diagnosis = @diagnose(misfit, cause, blur, doubts_gaps: false)
+  if diagnosis.limits is none {
+    @agreed.push((misfit.id, diagnosis.next_blur(blur, is_repaired: false)))
+  } else {
+    @agreed_until = misfit.id
+  }
+}
+
+fn Orderer.looks_lost(self, misfit: Misfit, cause: Int, trust: Trust) -> Bool {
+  if trust is :nil or not @stage.has_gap_since(cause) { return false }
   if trust is :blind { return true }
   partner = @stage.spare_partner(misfit, misfit.id, 0) else return true
   partner.evidence is :last_use or @stage.thread(partner.id) == @stage.thread(misfit.id)
@@ -109,7 +140,9 @@ pub fn Orderer.order(edit self, count: Size) -> Batch {
 
   @saved_work = min(@saved_work, max_saved_work) + count * work_per_entry
   end = min(count + overshoot, (count + @stage.size()) / 2)
-  var next = @stage.played
+  var next = min(@agreed_until, end)
+  @stage.rewind(next)
+  @blur = @agreed.last_where(((id, _)) => id < next)?.1 else @blur
   while @stage.play_until_misfit(next, end) is some(id) {
     @settle(id)
     next = id + 1
@@ -119,58 +152,81 @@ pub fn Orderer.order(edit self, count: Size) -> Batch {
   @stamped()
 }
 
+// What a misfit's neighbors say about it.
+data Diagnosis {
+  has_gap: Bool,
+  may_be_lost: Bool,
+  distance: Int = 0,           // How far off its spare partner is.
+  evidence: Evidence? = none,  // This is none if it has no such partner.
+  limits: Limits? = none,      // This is none unless a repair is worth a try.
+}
+
+fn Orderer.diagnose(self, misfit: Misfit, cause: Int, blur: F64, doubts_gaps: Bool) -> Diagnosis {
+  has_gap = @stage.has_gap_since(cause)
+  may_be_lost = has_gap and not doubts_gaps
+  is_tie = may_be_lost and @stage.ties_with_next_use(misfit)
+  spread = max(blur_reach(blur), if may_be_lost and not is_tie { 0 } else { least_blur })
+  partner = @stage.spare_partner(misfit, misfit.id, spread)
+    else return Diagnosis { has_gap, may_be_lost }
+
+  // Moving an entry wrongly upsets its neighbors. So where a gap could explain the misfit, it's
+  // only moved past its neighbor, or as far as other stamps have been off, or among equal stamps.
+  least_reach = if not may_be_lost { reach_on(partner.evidence) } else if is_tie { near } else { 0 }
+
+  reach = max(likely_reach(blur), least_reach)
+  distance = partner.id - misfit.id
+  limits = Limits { reach, blur: spread, otherwise: last_resort(has_gap) }
+  Diagnosis {
+    has_gap,
+    may_be_lost,
+    distance,
+    evidence: partner.evidence,
+    limits: if distance <= reach { limits } else { none },
+  }
+}
+
+fn last_resort(has_gap: Bool) -> Manner {
+  if has_gap { :forced } else { :skipped }
+}
+
+fn Diagnosis.next_blur(self, blur: F64, is_repaired: Bool) -> F64 {
+  is_stamp_off = if @may_be_lost {
+    @evidence is some(:only_use) and @distance <= near
+  } else {
+    is_repaired
+  }
+
+  var next = blur
+  if is_stamp_off {
+    next += (min(F64(@distance), 4.0 * blur + 8.0) - blur) / 16.0
+  }
+
+  if is_repaired { next } else { next * 0.995 }
+}
+
 // Plays an entry that doesn't fit, in another order if there is one.
 fn Orderer.settle(edit self, id: Int) {
   misfit = @stage.misfit(id)
   cause = @cause(misfit)
-  has_gap = @stage.has_gap_since(cause)
-  otherwise = if has_gap { Manner.forced } else { Manner.skipped }
-  may_be_lost = has_gap and not @doubts_gaps
-  is_tie = may_be_lost and @stage.ties_with_next_use(misfit)
-  blur = max(@blur_reach(), if may_be_lost and not is_tie { 0 } else { least_blur })
-  if @stage.spare_partner(misfit, id, blur) is some(partner) {
-    // Moving an entry wrongly upsets its neighbors. So where a gap could explain the misfit, it's
-    // only moved past its neighbor, or as far as other stamps have been off, or among equal stamps.
-    least_reach = if not may_be_lost {
-      reach_on(partner.evidence)
-    } else if is_tie {
-      near
-    } else {
-      0
-    }
-
-    reach = max(@likely_reach(), least_reach)
-    distance = partner.id - id
-    is_repaired = distance <= reach and @repair(id, Trial {}, Limits { reach, blur, otherwise })
-    is_stamp_off = if may_be_lost {
-      partner.evidence is :only_use and distance <= near
-    } else {
-      is_repaired
-    }
-
-    if is_stamp_off {
-      @blur += (min(F64(distance), 4.0 * @blur + 8.0) - @blur) / 16.0
-    }
-
-    if is_repaired { return }
-  }
-
-  @blur *= 0.995
-  is_played = not has_gap
+  diagnosis = @diagnose(misfit, cause, @blur, @doubts_gaps)
+  is_repaired = diagnosis.limits is some(limits) and @repair(id, Trial {}, limits)
+  @blur = diagnosis.next_blur(@blur, is_repaired)
+  if is_repaired { return }
+  is_played = not diagnosis.has_gap
     and (@stretch_gap(id, cause) or @blame_older_gap(id, cause) or @blame_later_gap(misfit))
-  if not is_played { _ = @stage.play(id, otherwise) }
+  if not is_played { _ = @stage.play(id, last_resort(diagnosis.has_gap)) }
 }
 
 // How far a stamp can be off, to judge by the others.
-fn Orderer.blur_reach(self) -> Int { (8.0 * @blur).to_int_clamped(0, max_blur_reach) }
+fn blur_reach(blur: F64) -> Int { (8.0 * blur).to_int_clamped(0, max_blur_reach) }
 
 // Neighbors may be the wrong way round however good the stamps have been.
-fn Orderer.likely_reach(self) -> Int { max(@blur_reach(), 1) }
+fn likely_reach(blur: F64) -> Int { max(blur_reach(blur), 1) }
 
 // The stamps around a gap are no better than the others. This forces a misfit if a gap that just
 // missed it can end a little later, or start a little sooner.
 fn Orderer.stretch_gap(edit self, id: Int, cause: Int) -> Bool {
-  reach = @likely_reach()
+  reach = likely_reach(@blur)
   if @stage.last_gap_end() is some(end)
       and end >= max(id - max_rewind, 0)
       and cause >= 0
@@ -194,7 +250,7 @@ fn Orderer.blame_older_gap(edit self, id: Int, cause: Int) -> Bool {
   var suspect = cause
   for _ in 0..max_suspects {
     if suspect < max(id - max_rewind, 0) { break }
-    for winner in @stage.races_lost(suspect, @blur_reach()) {
+    for winner in @stage.races_lost(suspect, blur_reach(@blur)) {
       if @stage.is_alloc(winner) != @stage.is_alloc(suspect)
           and @stage.has_gap_since(@stage.previous_use(winner) else -@window)
           and @repair_by(id, Rule { first: suspect, then: winner }, suspect) {
@@ -213,7 +269,7 @@ fn Orderer.blame_older_gap(edit self, id: Int, cause: Int) -> Bool {
 // robs.
 fn Orderer.blame_later_gap(edit self, misfit: Misfit) -> Bool {
   [partner, robbed, ..] = @stage.uses_to_come(misfit, misfit.id) else return false
-  if partner - misfit.id > @likely_reach()
+  if partner - misfit.id > likely_reach(@blur)
       or @stage.is_alloc(partner) == @stage.is_alloc(misfit.id) {
     return false
   }
@@ -230,7 +286,7 @@ fn Orderer.blame_later_gap(edit self, misfit: Misfit) -> Bool {
 // Plays `goal` in an order that keeps the rule, and in which `excused` may be forced.
 fn Orderer.repair_by(edit self, goal: Int, rule: Rule, excused: Int?) -> Bool {
   if @saved_work < max_rewind { return false }
-  limits = Limits { reach: @likely_reach(), blur: @blur_reach(), otherwise: :forced }
+  limits = Limits { reach: likely_reach(@blur), blur: blur_reach(@blur), otherwise: :forced }
 
   @repair(goal, Trial { rules: [rule], excused }, limits)
 }

@@ -59,10 +59,12 @@ fn Merger.correct_clocks(edit self) -> Bool {
     count = if @window.has_read_everything() { in_view } else { judged_part(in_view) }
     var misfits = @orderer.dry_run(count, @skew.trust)
     if misfits.count > 0 and @skew.comes_to_trust(@window) {
+      @orderer.take_back()
       misfits = @orderer.dry_run(count, @skew.trust)
     }
 
     if is_all_loss(misfits, @window) { return false }
+    @orderer.take_back()
     if @skew.offsets(@window, @orderer.stage, misfits) is some(found) and not @hides_jitter(found) {
       return @clocks.adopt(edit @window, found)
     }
