@@ -122,7 +122,11 @@ pub fn Page.new(thread_count: Size) -> Page { Page { sources: List.filled(thread
 
 pub fn Page.text(self) -> [u8] { @bytes[..@size] }
 
-pub fn Page.clear(edit self) { @size = 0 }
+// Swaps its bytes for others to write over, and returns how many of them were text.
+pub fn Page.hand_over(edit self, edit bytes: List<u8>) -> Size {
+  swap(edit bytes, edit @bytes)
+  replace(edit @size, 0)
+}
 
 fn Page.make_room(edit self, more: Size) {
   if @size + more > @bytes.size { @bytes.grow_to(@size + more + min(@size, 1 << 16), 0) }

@@ -31,7 +31,7 @@ const width = 32
 const reach = 2 * width
 
 const memo_bits = 13
-const usual_line_size = 24
+pub const usual_line_size = 24
 
 // The part of a stamp that may differ from the model's, which is its last eight digits.
 const low_digits = 8

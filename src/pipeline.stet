@@ -1,146 +1,110 @@
-// Passes the logs through each stage, a batch at a time.
+// Passes the logs through each stage, a batch at a time. In each round, every stage works on what
+// the one before it made in the last round, so that they can all run at once.
 import parallel
-import ./batch { Batch }
-import ./board { judged_part }
-import ./clocks { Clocks }
-import ./feed { Feed }
-import ./history { Source }
+import ./feed { Feeds }
 import ./mend { Mender }
-import ./order { Orderer }
-import ./report { Report, Totals }
-import ./skew { Skew, is_all_loss }
-import ./window { Offset, Window }
+import ./merger { Merger, Step }
+import ./report { Report, Sheet, Totals }
 
-// New offsets bring other events into view, which can give better ones.
-const max_estimates_per_batch = 4
+// With a smaller window, a round is too short to share among cores.
+const least_parallel_window = 8192
 
-// A change of clocks that's this many times larger than the moves that it saves isn't believed.
-const max_spread_per_move = 16
-
-// The stages that decide the order.
-type Merger {
-  window: Window,
-  skew: Skew,
-  clocks: Clocks,
-  orderer: Orderer,
-  reported_offsets: List<Offset>,
-  estimates: Int = 0,  // How many estimates have changed the offsets since the last batch.
-}
-
-data Step {
-  batch: Batch = Batch {},
-  new_offsets: List<(Source, Offset)> = [],  // Each has the first line that it applies to.
-  is_last: Bool = false,
-}
-
-// The window has to be full. The batch is empty if the offsets changed, and it needs filling again.
-fn Merger.next_batch(edit self) -> Step {
-  @orderer.load((edit view) => @window.show(edit view))
-  if @correct_clocks() { return Step {} }
-  @orderer.doubts_gaps = @skew.blames_clocks()
-  @estimates = 0
-  @skew.tick()
-  @clocks.tick()
-
-  // Until the logs end, half of what's in view stays behind, so that each decision can look ahead.
-  is_last = @window.has_read_everything()
-  in_view = @orderer.stage.size()
-  batch = @orderer.order(if is_last { in_view } else { in_view.ceil_div(2) })
-  first_lines = @window.logs.map(log => log.first_line())
-  @window.drop(batch.rows, batch.calls)
-  Step { batch, new_offsets: @unreported_offsets(first_lines), is_last }
-}
-
-// Returns whether the offsets changed. It looks for ones under which every event fits, or has a gap
-// to explain it. Failing that, an estimate may at least give fewer clashes.
-fn Merger.correct_clocks(edit self) -> Bool {
-  if not @skew.is_resting() {
-    in_view = @orderer.stage.size()
-    count = if @window.has_read_everything() { in_view } else { judged_part(in_view) }
-    var misfits = @orderer.dry_run(count, @skew.trust)
-    if misfits.count > 0 and @skew.comes_to_trust(@window) {
-      @orderer.take_back()
-      misfits = @orderer.dry_run(count, @skew.trust)
-    }
-
-    if is_all_loss(misfits, @window) { return false }
-    @orderer.take_back()
-    if @skew.offsets(@window, @orderer.stage, misfits) is some(found) and not @hides_jitter(found) {
-      return @clocks.adopt(edit @window, found)
-    }
-  }
-
-  if @estimates == max_estimates_per_batch { return false }
-  has_changed = @clocks.correct(edit @window, @orderer.stage.live, @orderer.stage.clash_rate())
-  @estimates += Int(has_changed)
-  has_changed
-}
-
-// Logs that fit in the window can be slid right past each other, and then their races vanish.
-// That's the wrong cure if far smaller moves would do.
-fn Merger.hides_jitter(self, offsets: [Offset]) -> Bool {
-  if @clocks.has_started or not @window.has_read_everything() { return false }
-  changes =
-    List.filled_by(offsets.size, thread => i128(offsets[thread]) - @window.offsets[thread]).sorted()
-  spread = changes[changes.size - 1] - changes[0]
-  spread > 0 and @orderer.longest_move() is some(time) and spread > max_spread_per_move * time
-}
-
-// A thread that's waiting may have many offsets before one is used.
-fn Merger.unreported_offsets(edit self, old_first_lines: [Size?]) -> List<(Source, Offset)> {
-  var changes = List<(Source, Offset)>()
-  for thread, offset in @window.offsets {
-    line = old_first_lines[thread] else continue
-    if @window.logs[thread].first_line() == line { continue }
-    if replace(edit @reported_offsets[thread], offset) != offset {
-      changes.push((Source { thread, line }, offset))
-    }
-  }
-
-  changes
-}
-
-fn write_batch(take ordered: Step, edit mender: Mender, edit report: Report) {
-  Step { batch, new_offsets, is_last } = take ordered
-  report.clear()
-  for (from, offset) in new_offsets { report.add_offset(from, offset) }
+// Returns the steps that are ready to be written. A step's offsets are listed before any batch that
+// it lets out.
+fn mend(take step: Step, edit mender: Mender) -> List<Step> {
+  Step { batch, new_offsets, is_last } = take step
   mender.add(batch)
-  for mended in mender.release(is_last) { report.add_batch(mended) }
+  var steps: List<Step> = [Step { new_offsets }]
+  for mended in take mender.release(is_last) { steps.push(Step { batch: mended }) }
+  steps
 }
 
-// `next_chunk` returns the next bytes of a thread's log. `emit` is given the next bytes of the
-// trace and of the doubts.
+// Writes one batch, if there is one.
+fn write_next(edit steps: Deque<Step>, edit report: Report) {
+  while steps.pop_front() is some(step) {
+    for (from, offset) in step.new_offsets { report.add_offset(from, offset) }
+    if not step.batch.rows.is_empty() { return report.add_batch(step.batch) }
+  }
+}
+
+// `peek` and `next_chunk` return bytes from an offset in a thread's log, and may pass over the size
+// that's asked for. `peek` can't wait, and may always return none. `next_chunk` is then asked, once
+// the bytes are needed, and returns none only at the end.
+//
+// `emit` is given the next bytes of the trace and of the doubts. `store` is given the trace's as
+// well, while the other cores work, so a caller should keep them in one of the two.
 pub fn run<E>(
   names: [Text],
   window_size: Size,
-  next_chunk: fn(Size) -> List<u8>? fails E,
+  peek: nonblocking fn(Size, Size, Size) -> List<u8>?,
+  next_chunk: fn(Size, Size) -> List<u8>? fails E,
+  store: nonblocking fn([u8]) fails E,
   emit: fn([u8], [u8]) fails E,
 ) -> Totals {
-  var merger = Merger {
-    window: Window.new(names.size, window_size),
-    skew: Skew.new(names.size),
-    clocks: Clocks.new(),
-    orderer: Orderer.new(names.size, window_size),
-    reported_offsets: List.filled(names.size, 0),
+  var merger = Merger.new(names.size, window_size), mender = Mender.new(names.size, window_size)
+  var feeds = Feeds.new(names.size, merger.window.share()), report = Report.new(names)
+  var step = Step {}, mended = Deque<Step>(), sheet = Sheet {}
+  while not step.is_last {
+    report.hand_over(edit sheet)
+    emit(sheet.trace(), sheet.doubts)
+    merger.window.fill(thread => {
+      feeds.next(thread, (at, size) => peek(thread, at, size) else next_chunk(thread, at))
+    }) catch problem {
+      // What was mended before the failure is still written.
+      store(sheet.trace())
+      finish(edit mended, edit report, edit sheet, store, emit)
+      fail problem
+    }
+
+    var last_step = replace(edit step, Step {})
+    var steps = List<Step>()
+    if window_size < least_parallel_window {
+      store(sheet.trace())
+      step = merger.next_batch()
+      steps = mend(last_step, edit mender)
+      write_next(edit mended, edit report)
+    } else {
+      offsets = copy merger.window.offsets
+      (_, (next_step, (next_steps, _))) = parallel.both_complete(
+        () => {
+          passages = feeds.read_ahead(offsets, peek)
+          _ = parallel.both_complete(() => store(sheet.trace()), () => feeds.parse(passages))
+        },
+        () => parallel.both_complete(
+          () => merger.next_batch(),
+          () => parallel.both_complete(
+            () => mend(replace(edit last_step, Step {}), edit mender),
+            () => write_next(edit mended, edit report),
+          ),
+        ),
+      )
+
+      (step, steps) = (next_step, next_steps)
+    }
+
+    for next in take steps { mended.push_back(next) }
   }
 
-  var feeds = List.filled_by(names.size, thread => Feed.new(thread, merger.window.share()))
-  var mender = Mender.new(names.size, window_size), report = Report.new(names), batch = Step {}
-  emit(report.trace.text(), report.doubts)
-  while not batch.is_last {
-    merger.window.fill(thread => feeds[thread].next(() => next_chunk(thread)))
-
-    // One core orders the next batch while another mends and writes this one.
-    (next, _) = parallel.both_complete(
-      () => merger.next_batch(),
-      () => write_batch(replace(edit batch, Step {}), edit mender, edit report),
-    )
-
-    batch = next
-    emit(report.trace.text(), report.doubts)
-  }
-
-  write_batch(batch, edit mender, edit report)
-  emit(report.trace.text(), report.doubts)
+  for next in take mend(step, edit mender) { mended.push_back(next) }
+  finish(edit mended, edit report, edit sheet, store, emit)
   report.totals
+}
+
+// Writes all that has been mended.
+fn finish<E>(
+  edit mended: Deque<Step>,
+  edit report: Report,
+  edit sheet: Sheet,
+  store: nonblocking fn([u8]) fails E,
+  emit: fn([u8], [u8]) fails E,
+) {
+  loop {
+    report.hand_over(edit sheet)
+    emit(sheet.trace(), sheet.doubts)
+    if mended.is_empty() { return store(sheet.trace()) }
+    _ = parallel.both_complete(
+      () => store(sheet.trace()),
+      () => write_next(edit mended, edit report),
+    )
+  }
 }

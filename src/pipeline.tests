@@ -1,28 +1,50 @@
 import random
 import ./log { Unreadable }
 import ./rules { expect_rules_hold }
+import ./windows { chunk_of }
 import /test/loss { cry_wolf, lose }
 import /test/plain/log as plain_log
 import /test/plain/pipeline as plain
 import /test/server { Server }
 import /test/service { Allocator, Service }
 
+// All that a run writes.
+data Output { trace: List<u8> = [], doubts: List<u8> = [] }
+
+fn Output.add(edit self, trace: [u8], doubts: [u8]) {
+  @trace.extend(trace)
+  @doubts.extend(doubts)
+}
+
+fn names_of(logs: [Text]) -> List<Text> { List.filled_by(logs.size, thread => "{thread + 1}") }
+
+// The logs come in chunks of at most `chunk_size` bytes, and every third is like a pipe.
+fn Output.fill(edit self, logs: [Text], window_size: Size, chunk_size: Size) -> Totals {
+  var stored = List<u8>()
+  totals = run(
+    names_of(logs),
+    window_size,
+    (thread, at, size) => {
+      if thread % 3 == 2 { none } else { chunk_of(logs[thread], at, min(size, chunk_size)) }
+    },
+    (thread, at) => chunk_of(logs[thread], at, chunk_size),
+    trace => stored.extend(trace),
+    (trace, doubts) => @add(trace, doubts),
+  ) catch problem {
+    expect stored == @trace
+    fail problem
+  }
+
+  expect stored == @trace
+  totals
+}
+
 // Mends the logs, and checks the rules on what comes out. Returns the totals and the doubts.
 fn mended_with_doubts(logs: [Text], window_size: Size = 100_000) -> (Totals, Text) {
-  var trace = List<u8>(), doubts = List<u8>(), unread = logs.map(log => some(copy log.bytes))
-  names = List.filled_by(logs.size, thread => "{thread + 1}")
-  totals = run(
-    names,
-    window_size,
-    thread => unread[thread].take(),
-    (more_trace, more_doubts) => {
-      trace.extend(more_trace)
-      doubts.extend(more_doubts)
-    },
-  )
-
-  expect_rules_hold(logs, trace.utf8_lossy(), doubts.utf8_lossy())
-  (totals, doubts.utf8_lossy())
+  var output = Output {}
+  totals = output.fill(logs, window_size, 1 << 16)
+  expect_rules_hold(logs, output.trace.utf8_lossy(), output.doubts.utf8_lossy())
+  (totals, output.doubts.utf8_lossy())
 }
 
 fn mended(logs: [Text], window_size: Size = 100_000) -> Totals {
@@ -386,32 +408,17 @@ test "the rules hold for logs that make no sense" (
   _ = mended(logs, Int(window % 32) + 1)
 }
 
-// All that a run writes.
-data Output { trace: List<u8> = [], doubts: List<u8> = [] }
-
-fn Output.add(edit self, trace: [u8], doubts: [u8]) {
-  @trace.extend(trace)
-  @doubts.extend(doubts)
-}
-
 // The logs come in chunks of `chunk_size` bytes.
 fn expect_plain_output(logs: [Text], window_size: Size, chunk_size: Size = 1 << 16) {
-  names = List.filled_by(logs.size, thread => "{thread + 1}")
-  var fast = Output {}, expected = Output {}
-  var unread = logs.map(log => log.bytes.chunks(chunk_size).map(chunk => chunk.list()).reversed())
-  var whole = logs.map(log => some(copy log.bytes))
-  fast_ending = run(
-    names,
-    window_size,
-    thread => unread[thread].pop(),
-    (trace, doubts) => fast.add(trace, doubts),
-  ).summary() catch Unreadable { source, problem } {
+  var fast = Output {}, expected = Output {}, whole = logs.map(log => some(copy log.bytes))
+  fast_ending = fast.fill(logs, window_size, chunk_size)
+      .summary() catch Unreadable { source, problem } {
     "{source} {problem}"
   }
 
   plain_ending = plain
       .run(
-        names,
+        names_of(logs),
         window_size,
         thread => whole[thread].take(),
         (trace, doubts) => expected.add(trace, doubts),
@@ -493,5 +500,5 @@ test "odd and unreadable logs give the plain version's output" (seed: u64) {
     if rng.chance(0.3) { copy log.trim_end() } else { log }
   })
 
-  expect_plain_output(logs, [1, 5, 32, 1000][rng.below(4)], rng.between(1, 2000))
+  expect_plain_output(logs, [1, 5, 32, 10_000][rng.below(4)], rng.between(1, 2000))
 }

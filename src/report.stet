@@ -11,14 +11,14 @@ const rows_at_once = 512
 
 pub data Totals { kept: Int = 0, moved: Int = 0, invented: Int = 0, left_out: Int = 0 }
 
-// `trace` and `doubts` hold what has been added since the last `clear`.
+// `trace` and `doubts` hold what has been added since the last `hand_over`.
 pub type Report {
   names: List<Text>,
   audit: Audit,
   pub readonly totals: Totals = Totals {},
   line: List<u8> = [],  // Scratch space.
-  pub readonly trace: Page,
-  pub readonly doubts: List<u8> = [],
+  trace: Page,
+  doubts: List<u8> = [],
 }
 
 pub fn Report.new(log_names: [Text]) -> Report {
@@ -29,9 +29,16 @@ pub fn Report.new(log_names: [Text]) -> Report {
   report
 }
 
-pub fn Report.clear(edit self) {
-  @trace.clear()
-  @doubts.clear()
+// Text that's ready to be written out.
+pub data Sheet { bytes: List<u8> = [], trace_size: Size = 0, doubts: List<u8> = [] }
+
+pub fn Sheet.trace(self) -> [u8] { @bytes[..@trace_size] }
+
+// Puts all that has been added in the sheet, and keeps the sheet's old memory for what comes next.
+pub fn Report.hand_over(edit self, edit sheet: Sheet) {
+  sheet.trace_size = @trace.hand_over(edit sheet.bytes)
+  sheet.doubts.clear()
+  swap(edit sheet.doubts, edit @doubts)
 }
 
 pub fn Report.add_batch(edit self, batch: Batch) {
