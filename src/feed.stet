@@ -1,131 +1,83 @@
-// Cuts the logs' bytes into whole lines, and keeps the pieces that have been parsed until they're
-// wanted. It guesses which logs the window will want next, so that other cores can parse them
-// early.
-import parallel
+// Reads and parses the logs a chunk at a time, and guesses which the window will want next.
 import ./event { Time }
-import ./piece { Passage, Piece, max_piece_rows, usual_line_size }
+import ./piece { Piece, max_piece_rows, usual_line_size }
 import ./window { Offset }
 
 // A piece brings all of its calls into view, so it mustn't be much larger than a log's share of the
 // window.
-const least_piece_rows = 32
+const least_piece_rows = 16
 const least_chunk_size = 4096
 
-// This is the most that one round reads ahead, however large the window is.
+// However small or large the window is, the lines that are read ahead are within these bounds.
+const least_lines_ahead = 1 << 13
 const max_lines_ahead = 1 << 20
 
 type Feed {
-  position: Size = 0,
   unfinished_line: List<u8> = [],
-  has_ended: Bool = false,
-  pieces: Deque<Piece> = Deque(),
+  is_read_ahead: Bool,
 
   // The stamps at the ends of its last two chunks.
   earlier_stamp: Time = 0,
   last_stamp: Time = 0,
 }
 
-// Returns the lines that a chunk completes, if there are any.
-fn Feed.cut(edit self, take chunk: List<u8>) -> Passage? {
-  @position += chunk.size
-  first_end = chunk.find('\n') else {
-    @unfinished_line.extend(chunk)
-    return none
-  }
+pub data Chunk { pieces: List<Piece> = [], is_last: Bool = false }
 
-  last_end = chunk.find_last('\n') else first_end
-  @earlier_stamp = @last_stamp
-  if chunk[..last_end].cut_last('\n').1 is some(line) {
-    // If the line is bad, parsing its passage will say so.
-    if (event.parse(line) catch _ { :blank }) is :event(stamp, _) { @last_stamp = stamp }
-  }
+pub fn Chunk.line_count(self) -> Int { @pieces.sum(piece => piece.line_count) }
 
-  var first_line = replace(edit @unfinished_line, copy chunk[last_end + 1..])
-  first_line.extend(chunk[..first_end])
-  Passage { first_line, bytes: chunk, from: first_end + 1, to: last_end + 1 }
-}
+pub type Feeds { feeds: List<Feed>, buffer: List<u8> = [], max_rows: Int, chunk_size: Size }
 
-pub type Feeds {
-  feeds: List<Feed>,
-  max_rows: Int,
-  chunk_size: Size,
-  lines_wanted: Int,
-  lines_ready: Int = 0,
-}
-
-// `share` is each log's share of the window.
-pub fn Feeds.new(thread_count: Size, share: Size) -> Feeds {
+// `share` is each log's share of the window. A pipe can't be read ahead, since its writer may be
+// waiting for another pipe to be read.
+pub fn Feeds.new(can_read_ahead: [Bool], share: Size) -> Feeds {
   max_rows = (2 * share).clamp(least_piece_rows, max_piece_rows)
   Feeds {
-    feeds: List.filled(thread_count, Feed {}),
+    feeds: can_read_ahead.map(is_read_ahead => Feed { is_read_ahead }),
     max_rows,
     chunk_size: max(max_rows / 2 * usual_line_size, least_chunk_size),
-    lines_wanted: share * thread_count * 3 / 2,
   }
 }
 
-fn Feeds.add(edit self, thread: Size, take pieces: List<Piece>) {
-  for parsed in take pieces {
-    @lines_ready += parsed.line_count
-    @feeds[thread].pieces.push_back(parsed)
-  }
+// That's about a batch and a half.
+pub fn lines_to_read_ahead(window_size: Size) -> Int {
+  (window_size / 2).clamp(least_lines_ahead, max_lines_ahead)
 }
 
-// Returns none at the end of the log. `chunk_at` returns its bytes from an offset, or none at its
-// end, and is told how many would suit.
-pub fn Feeds.next<E>(
-  edit self,
-  thread: Size,
-  chunk_at: fn(Size, Size) -> List<u8>? fails E,
-) -> Piece? {
-  while @feeds[thread].pieces.is_empty() and not @feeds[thread].has_ended {
-    edit feed = @feeds[thread]
-    chunk = chunk_at(feed.position, @chunk_size)
-    feed.has_ended = chunk is none
-    passage = match take chunk {
-      some(bytes) => feed.cut(bytes) else continue
-      none => Passage { first_line: feed.unfinished_line.take() }
+// `read` puts some of the log's next bytes in a buffer, and returns how many, or 0 at its end.
+pub fn Feeds.next<E>(edit self, thread: Size, read: fn(edit [u8]) -> Int fails E) -> Chunk {
+  edit feed = @feeds[thread]
+  is_read_ahead = replace(edit feed.is_read_ahead, false)
+  var size = feed.unfinished_line.size, end: Int? = none
+  @buffer.grow_to(size, 0)
+  @buffer[..size].copy_from(feed.unfinished_line)
+  while end is none {
+    @buffer.grow_to(size + @chunk_size, 0)
+    count = read(edit @buffer[size..size + @chunk_size])
+    if count == 0 {
+      return Chunk { pieces: piece.parse(@buffer[..size], thread, @max_rows), is_last: true }
     }
 
-    @add(thread, piece.parse(passage, thread, @max_rows))
+    end = @buffer[size..size + count].find_last('\n').map(at => size + at + 1)
+    size += count
   }
 
-  next = try @feeds[thread].pieces.pop_front()
-  @lines_ready -= next.line_count
-  next
+  whole = end else size
+  feed.unfinished_line = copy @buffer[whole..size]
+  pieces = piece.parse(@buffer[..whole], thread, @max_rows)
+  feed.earlier_stamp = feed.last_stamp
+  feed.last_stamp = pieces.last()?.last_stamp() else feed.last_stamp
+  feed.is_read_ahead = is_read_ahead and pieces.all(parsed => parsed.problem is none)
+  Chunk { pieces }
 }
 
-// Reads about a batch's worth from the logs that are furthest behind. The window keeps a share of
-// each log in view past the horizon, so a log is judged by where its last chunk began.
-pub fn Feeds.read_ahead(
-  edit self,
-  offsets: [Offset],
-  peek: nonblocking fn(Size, Size, Size) -> List<u8>?,
-) -> List<(Size, Passage)> {
-  var passages = List<(Size, Passage)>(), behind = Heap<(Int, Size)>()
+// The window keeps a share of each log in view past the horizon, so a log is judged by where its
+// last chunk began.
+pub fn Feeds.furthest_behind(self, offsets: [Offset]) -> Size? {
+  var found: Size? = none, least = 0
   for thread, feed in @feeds {
-    if not feed.has_ended {
-      behind.push((feed.earlier_stamp + offsets[thread], thread), is_less)
-    }
+    time = feed.earlier_stamp + offsets[thread]
+    if feed.is_read_ahead and (found is none or time < least) { (found, least) = (thread, time) }
   }
 
-  var bytes_left = min(@lines_wanted - @lines_ready, max_lines_ahead) * usual_line_size
-  while bytes_left > 0 and behind.pop(is_less) is some((_, thread)) {
-    edit feed = @feeds[thread]
-    chunk = peek(thread, feed.position, @chunk_size) else continue
-    bytes_left -= chunk.size
-    if feed.cut(chunk) is some(passage) { passages.push((thread, passage)) }
-    behind.push((feed.earlier_stamp + offsets[thread], thread), is_less)
-  }
-
-  passages
-}
-
-fn is_less(a: (Int, Size), b: (Int, Size)) -> Bool { a < b }
-
-// Call this with what `read_ahead` returned, before anything else.
-pub fn Feeds.parse(edit self, passages: [(Size, Passage)]) {
-  max_rows = @max_rows
-  parsed = parallel.map(passages, ((thread, passage)) => piece.parse(passage, thread, max_rows))
-  for index, pieces in take parsed { @add(passages[index].0, pieces) }
+  found
 }

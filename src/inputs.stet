@@ -1,42 +1,31 @@
 // The files and pipes that the logs are read from.
 import io
 
-// A regular file, and the size that it had when it was opened.
-type Regular { file: io.File, size: Size }
+// The reader can wait, and knows the right reason for each failure. But a regular file is read
+// straight into the caller's buffer, for as long as that goes well.
+pub type Input { reader: io.Reader, file: io.File?, position: Size = 0 }
 
-// Each log has a reader, which may wait, and reports whatever goes wrong. Only some are files.
-pub data Inputs { readers: List<io.Reader>, files: Files }
+pub fn Input.open(path: Path) -> Input {
+  is_regular = io.stat(path)?.kind == :file
+  if not is_regular { return Input { reader: io.reader(path), file: none } }
+  file = io.open(path)
+  Input { reader: file.reader(), file }
+}
 
-pub type Files { by_thread: List<Regular?> }
+pub fn Input.is_regular(self) -> Bool { @file is not none }
 
-pub fn Inputs.open(paths: [Path]) -> Inputs {
-  var readers = List<io.Reader>(), by_thread = List<Regular?>()
-  for path in paths {
-    if io.stat(path)?.kind != :file {
-      readers.push(io.reader(path))
-      by_thread.push(none)
-      continue
-    }
-
-    file = io.open(path)
-    reader = file.reader()
-    by_thread.push(Regular { file, size: reader.size() else 0 })
-    readers.push(reader)
+// Returns how many bytes it read, which is 0 only at the end.
+pub fn Input.read(edit self, edit into: [u8]) -> Int {
+  wanted = min((@reader.size() else 0) - @position, into.size)
+  if wanted > 0 and @file is some(file) and file.read_at(@position, edit into[..wanted]) == wanted {
+    @position += wanted
+    return wanted
   }
 
-  Inputs { readers, files: Files { by_thread } }
-}
-
-// Returns up to `size` bytes from an offset, if that takes no waiting. After a failure, the log's
-// reader is asked for the same bytes, and gives the reason.
-pub fn Files.peek(self, thread: Size, at: Size, size: Size) -> List<u8>? {
-  regular = try @by_thread[thread]
-  if at >= regular.size { return none }
-  regular.file.read_exact(at, min(size, regular.size - at)) catch _ { none }
-}
-
-// Returns none at the end of the log.
-pub fn next_chunk(edit reader: io.Reader, at: Size) -> List<u8>? {
-  if reader.position() < at { _ = reader.seek(at) }
-  reader.next()
+  if @reader.position() < @position { _ = @reader.seek(@position) }
+  count = min(@reader.fill(1), into.size)
+  into[..count].copy_from(@reader.buffered()[..count])
+  @reader.skip(count)
+  @position += count
+  count
 }

@@ -76,7 +76,12 @@ pub fn Log.read<E>(edit self, count: Int, next_piece: fn() -> Piece? fails E) {
       continue
     }
 
-    lines_before = if @parts.last() is some(part) { part.lines_before + part.piece.line_count } else { 0 }
+    lines_before = if @parts.last() is some(part) {
+      part.lines_before + part.piece.line_count
+    } else {
+      0
+    }
+
     if @parts.last()?.piece.problem is some(problem) { fail @unreadable(lines_before, problem) }
     if next_piece() is some(piece) {
       @start(Part { piece, lines_before })

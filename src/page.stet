@@ -122,10 +122,9 @@ pub fn Page.new(thread_count: Size) -> Page { Page { sources: List.filled(thread
 
 pub fn Page.text(self) -> [u8] { @bytes[..@size] }
 
-// Swaps its bytes for others to write over, and returns how many of them were text.
-pub fn Page.hand_over(edit self, edit bytes: List<u8>) -> Size {
-  swap(edit bytes, edit @bytes)
-  replace(edit @size, 0)
+pub fn Page.flush<E>(edit self, emit: fn([u8]) fails E) {
+  emit(@text())
+  @size = 0
 }
 
 fn Page.make_room(edit self, more: Size) {

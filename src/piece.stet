@@ -21,8 +21,7 @@ pub data Piece {
   problem: BadLine? = none,  // What's wrong with its last line, after which nothing was read.
 }
 
-// Whole lines: `first_line`, which has no line break, and then those in `bytes[from..to]`.
-pub data Passage { first_line: List<u8>, bytes: List<u8> = [], from: Size = 0, to: Size = 0 }
+pub fn Piece.last_stamp(self) -> Time? { (try @rows.last_where(row => row.time != unstamped)).time }
 
 pub const max_piece_rows = 1 << 14
 
@@ -57,14 +56,12 @@ type Parser {
   memo: Memo = Memo {},
 }
 
-// No piece has more than `max_rows` rows.
-pub fn parse(passage: Passage, thread: Size, max_rows: Int) -> List<Piece> {
+// `text` is whole lines, though the last needs no line break. No piece has more than `max_rows`
+// rows.
+pub fn parse(text: [u8], thread: Size, max_rows: Int) -> List<Piece> {
   require 0 < max_rows <= max_piece_rows
 
-  var parser = Parser { thread: u32(thread), max_rows }, at = passage.from, model: Model? = none
-  text = passage.bytes[..passage.to]
-  parser.make_room(text.size - at)
-  _ = parser.add_line(passage.first_line, text.size - at)
+  var parser = Parser { thread: u32(thread), max_rows }, at = 0, model: Model? = none
   while at < text.size and parser.piece.problem is none {
     if model is some(known) { at = parser.add_usual_lines(text, at, known) }
     if at == text.size { break }

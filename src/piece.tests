@@ -1,16 +1,6 @@
 import random
 import ./event { Line }
 
-fn passage_of(text: Str) -> Passage {
-  (first_line, rest) = text.cut('\n')
-  Passage {
-    first_line: copy first_line.bytes,
-    bytes: copy text.bytes,
-    from: text.size - (rest else "").size,
-    to: text.size,
-  }
-}
-
 // Each line that isn't blank, by its number, up to the first that can't be read.
 fn described(pieces: [Piece]) -> List<Text> {
   var lines = List<Text>(), before = 0
@@ -69,13 +59,13 @@ test "agrees with parsing each line, even if a byte is wrong" (seed: u64, power:
 
   log = text.utf8_lossy()
   max_rows = each(1, 20, 1000)
-  pieces = parse(passage_of(log), 0, max_rows)
+  pieces = parse(log, 0, max_rows)
   expect described(pieces) == plainly_described(log)
   expect pieces.all(piece => piece.rows.size <= max_rows)
 }
 
 test "lines with the same tail share a call" {
   text = List.filled_by(500, at => "{99_999_900 + at}{tails[at % 8]}\n").join("")
-  [piece] = parse(passage_of(text), 0, 1000) else panic("they fit in one piece")
+  [piece] = parse(text, 0, 1000) else panic("they fit in one piece")
   expect piece.rows.size == 500 and piece.calls.size < 20
 }

@@ -1,110 +1,276 @@
-// Passes the logs through each stage, a batch at a time. In each round, every stage works on what
-// the one before it made in the last round, so that they can all run at once.
-import parallel
-import ./feed { Feeds }
+// Runs the four stages, each on a core of its own: reading, ordering, mending and writing.
+//
+// A stage's tables then stay in one core's cache, which matters more than sharing the work out
+// evenly. Only the last stage fails. The others pass their failure along to it, so that it comes
+// after all that was mended before.
+import cores
+import io
+import queue { Queue, Request, Response }
+import ./batch { Batch }
+import ./feed { Chunk, Feeds, lines_to_read_ahead }
+import ./history { Source }
+import ./inputs { Input }
+import ./log { Unreadable }
 import ./mend { Mender }
 import ./merger { Merger, Step }
-import ./report { Report, Sheet, Totals }
+import ./page { Page }
+import ./piece { Piece }
+import ./report { Report, Totals }
+import ./sheet { Sheet }
+import ./window { Offset, share_of }
 
-// With a smaller window, a round is too short to share among cores.
-const least_parallel_window = 8192
+// Short batches are passed on together, until they have this many rows.
+const least_rows_passed = 1 << 13
 
-// Returns the steps that are ready to be written. A step's offsets are listed before any batch that
-// it lets out.
-fn mend(take step: Step, edit mender: Mender) -> List<Step> {
-  Step { batch, new_offsets, is_last } = take step
-  mender.add(batch)
-  var steps: List<Step> = [Step { new_offsets }]
-  for mended in take mender.release(is_last) { steps.push(Step { batch: mended }) }
-  steps
-}
+// How many batches may wait for the next stage.
+const max_waiting = 2
 
-// Writes one batch, if there is one.
-fn write_next(edit steps: Deque<Step>, edit report: Report) {
-  while steps.pop_front() is some(step) {
-    for (from, offset) in step.new_offsets { report.add_offset(from, offset) }
-    if not step.batch.rows.is_empty() { return report.add_batch(step.batch) }
-  }
-}
-
-// `peek` and `next_chunk` return bytes from an offset in a thread's log, and may pass over the size
-// that's asked for. `peek` can't wait, and may always return none. `next_chunk` is then asked, once
-// the bytes are needed, and returns none only at the end.
-//
-// `emit` is given the next bytes of the trace and of the doubts. `store` is given the trace's as
-// well, while the other cores work, so a caller should keep them in one of the two.
-pub fn run<E>(
-  names: [Text],
+pub data Job {
+  names: List<Text>,
+  logs: List<Path>,
+  out: Path?,     // This is none for standard output,
+  doubts: Path?,  // and this for standard error.
   window_size: Size,
-  peek: nonblocking fn(Size, Size, Size) -> List<u8>?,
-  next_chunk: fn(Size, Size) -> List<u8>? fails E,
-  store: nonblocking fn([u8]) fails E,
-  emit: fn([u8], [u8]) fails E,
-) -> Totals {
-  var merger = Merger.new(names.size, window_size), mender = Mender.new(names.size, window_size)
-  var feeds = Feeds.new(names.size, merger.window.share()), report = Report.new(names)
-  var step = Step {}, mended = Deque<Step>(), sheet = Sheet {}
-  while not step.is_last {
-    report.hand_over(edit sheet)
-    emit(sheet.trace(), sheet.doubts)
-    merger.window.fill(thread => {
-      feeds.next(thread, (at, size) => peek(thread, at, size) else next_chunk(thread, at))
-    }) catch problem {
-      // What was mended before the failure is still written.
-      store(sheet.trace())
-      finish(edit mended, edit report, edit sheet, store, emit)
-      fail problem
-    }
-
-    var last_step = replace(edit step, Step {})
-    var steps = List<Step>()
-    if window_size < least_parallel_window {
-      store(sheet.trace())
-      step = merger.next_batch()
-      steps = mend(last_step, edit mender)
-      write_next(edit mended, edit report)
-    } else {
-      offsets = copy merger.window.offsets
-      (_, (next_step, (next_steps, _))) = parallel.both_complete(
-        () => {
-          passages = feeds.read_ahead(offsets, peek)
-          _ = parallel.both_complete(() => store(sheet.trace()), () => feeds.parse(passages))
-        },
-        () => parallel.both_complete(
-          () => merger.next_batch(),
-          () => parallel.both_complete(
-            () => mend(replace(edit last_step, Step {}), edit mender),
-            () => write_next(edit mended, edit report),
-          ),
-        ),
-      )
-
-      (step, steps) = (next_step, next_steps)
-    }
-
-    for next in take steps { mended.push_back(next) }
-  }
-
-  for next in take mend(step, edit mender) { mended.push_back(next) }
-  finish(edit mended, edit report, edit sheet, store, emit)
-  report.totals
 }
 
-// Writes all that has been mended.
-fn finish<E>(
-  edit mended: Deque<Step>,
-  edit report: Report,
-  edit sheet: Sheet,
-  store: nonblocking fn([u8]) fails E,
-  emit: fn([u8], [u8]) fails E,
-) {
+pub type Failure = bad_input(Text) | lost_output(Text)
+
+// What the ordering stage tells the reading one.
+type Wish =
+  | progress(offsets: List<Offset>, lines_taken: Int)
+  | chunk(thread: Size, chunks_received: Int)  // It's waiting for this, unless it's on its way.
+
+type Outcome = read(Chunk) | failed(Text)
+data Delivery { thread: Size, outcome: Outcome }
+
+type Parcel<T> = items(List<T>) | finished(Totals) | bad_input(Text)
+
+locked port Wishes = Queue<Wish> { handle }
+locked port Deliveries = Queue<Delivery> { handle }
+locked port Steps = Queue<Parcel<Step>> { handle }
+locked port Sheets = Queue<Parcel<Sheet>> { handle }
+
+fn wishes(take request: Request<Wish>) -> Response<Wish> { Wishes.handle(request) }
+fn deliveries(take request: Request<Delivery>) -> Response<Delivery> { Deliveries.handle(request) }
+fn steps(take request: Request<Parcel<Step>>) -> Response<Parcel<Step>> { Steps.handle(request) }
+
+fn sheets(take request: Request<Parcel<Sheet>>) -> Response<Parcel<Sheet>> {
+  Sheets.handle(request)
+}
+
+pub fn run(job: Job) -> Totals fails Failure {
+  // The reading stage limits itself, and neither it nor the ordering one may block the other.
+  unlimited = 1 << 56
+  with Wishes = Queue<Wish>.new(unlimited),
+      Deliveries = Queue<Delivery>.new(unlimited),
+      Steps = Queue<Parcel<Step>>.new(max_waiting),
+      Sheets = Queue<Parcel<Sheet>>.new(max_waiting) {
+    cores.each(4, core => match core {
+      0 => order_events(job)
+      1 => read_logs(job)
+      2 => mend_events(job)
+      else => {
+        totals = write_outputs(job)
+        _ = queue.put(sheets, :finished(totals))
+      }
+    })
+
+    :ok(:finished(totals)) = queue.try_pop(sheets) else fail Failure.lost_output("it was canceled")
+    totals
+  }
+}
+
+fn read_logs(job: Job) {
+  var inputs = job.logs.map(Input.open) catch e {
+    _ = queue.put(sheets, :bad_input("{e}"))
+    return
+  }
+
+  _ = queue.put(sheets, :items([report.header(job.names)]))
+  share = share_of(job.window_size, inputs.size)
+  var feeds = Feeds.new(inputs.map(input => input.is_regular()), share)
+  var offsets = List<Offset>.filled(inputs.size, 0), chunks_sent = List.filled(inputs.size, 0)
+  var lines_sent = 0, line_limit = job.window_size + lines_to_read_ahead(job.window_size)
   loop {
-    report.hand_over(edit sheet)
-    emit(sheet.trace(), sheet.doubts)
-    if mended.is_empty() { return store(sheet.trace()) }
-    _ = parallel.both_complete(
-      () => store(sheet.trace()),
-      () => write_next(edit mended, edit report),
-    )
+    guess = if lines_sent < line_limit { feeds.furthest_behind(offsets) } else { none }
+    thread = match if guess is none { queue.pop(wishes) } else { queue.try_pop(wishes) } {
+      :ok(:progress(new_offsets, lines_taken)) => {
+        (offsets, line_limit) = (new_offsets, lines_taken + lines_to_read_ahead(job.window_size))
+        continue
+      }
+      :ok(:chunk(wanted, received)) if received == chunks_sent[wanted] => wanted
+      :ok(:chunk(_, _)) => continue
+      :not_yet => guess else return
+      :done => return
+    }
+
+    outcome = Outcome.read(
+      feeds.next(thread, (edit into) => inputs[thread].read(edit into))
+    ) catch e {
+      Outcome.failed("{e}")
+    }
+
+    if outcome is :read(chunk) { lines_sent += chunk.line_count() }
+    chunks_sent[thread] += 1
+    if not queue.put(deliveries, Delivery { thread, outcome }) { return }
+  }
+}
+
+// What has come from the reading stage for one log.
+type Inbox {
+  pieces: Deque<Piece> = Deque(),
+  chunks_received: Int = 0,
+  has_ended: Bool = false,
+  failure: Text? = none,  // This comes after the pieces.
+}
+
+type Inboxes { by_thread: List<Inbox>, lines_taken: Int = 0 }
+
+data Canceled {}
+data ReadFailure { message: Text }
+
+fn Inboxes.add(edit self, take delivery: Delivery) {
+  Delivery { thread, outcome } = take delivery
+  edit inbox = @by_thread[thread]
+  inbox.chunks_received += 1
+  match take outcome {
+    :failed(message) => inbox.failure = message
+    :read(Chunk { pieces, is_last }) => {
+      for piece in take pieces { inbox.pieces.push_back(piece) }
+      inbox.has_ended = is_last
+    }
+  }
+}
+
+// Returns none at the end of the log.
+fn Inboxes.next(edit self, thread: Size) -> Piece? {
+  var has_asked = false
+  while @by_thread[thread].pieces.is_empty() and not @by_thread[thread].has_ended {
+    if @by_thread[thread].failure is some(message) { fail ReadFailure { message } }
+    match take (if has_asked { queue.pop(deliveries) } else { queue.try_pop(deliveries) }) {
+      :ok(delivery) => @add(delivery)
+      :not_yet if not has_asked => {
+        _ = queue.put(wishes, :chunk(thread, @by_thread[thread].chunks_received))
+        has_asked = true
+      }
+      :not_yet | :done => fail Canceled {}
+    }
+  }
+
+  piece = try @by_thread[thread].pieces.pop_front()
+  @lines_taken += piece.line_count
+  piece
+}
+
+fn order_events(job: Job) {
+  var merger = Merger.new(job.logs.size, job.window_size), step = Step {}
+  var inboxes = Inboxes { by_thread: List.filled(job.logs.size, Inbox {}) }
+  var ready = List<Step>(), ready_rows = 0, lines_reported = 0
+  while not step.is_last {
+    merger.window.fill(thread => inboxes.next(thread)) catch problem {
+      message = match problem {
+        Unreadable { source: Source { thread, line }, problem: bad_line } => {
+          "{job.names[thread]}:{line}: {bad_line.message}"
+        }
+        ReadFailure(failure) => failure.message
+        Canceled(_) => return
+      }
+
+      _ = queue.put(steps, :items(ready)) and queue.put(steps, :bad_input(message))
+      return
+    }
+
+    if inboxes.lines_taken >= lines_reported + least_rows_passed / 4 {
+      lines_reported = inboxes.lines_taken
+      _ = queue.put(wishes, :progress(copy merger.window.offsets, lines_reported))
+    }
+
+    ready_rows += step.batch.rows.size
+    ready.push(replace(edit step, Step {}))
+    if ready_rows >= least_rows_passed {
+      if not queue.put(steps, :items(ready.take())) { return }
+      ready_rows = 0
+    }
+
+    step = merger.next_batch()
+  }
+
+  queue.close(wishes)
+  ready.push(step)
+  _ = queue.put(steps, :items(ready))
+  queue.close(steps)
+}
+
+// Returns the sheets that a step lets out. Its offsets are listed before any of their doubts.
+pub fn mend(take step: Step, edit mender: Mender, edit report: Report) -> List<Sheet> {
+  Step { batch, new_offsets, is_last } = take step
+  for (from, offset) in new_offsets { report.add_offset(from, offset) }
+  mender.add(batch)
+  var released = mender.release(is_last), made = List<Sheet>()
+  if released.is_empty() and not new_offsets.is_empty() { released.push(Batch {}) }
+  for mended in take released { made.push(report.sheet_of(mended)) }
+  made
+}
+
+fn mend_events(job: Job) {
+  var mender = Mender.new(job.logs.size, job.window_size), report = Report.new(job.names)
+  loop {
+    match take queue.pop(steps) {
+      :ok(:items(items)) => {
+        var made = List<Sheet>()
+        for step in take items { made.append(mend(step, edit mender, edit report)) }
+        if not made.is_empty() and not queue.put(sheets, :items(made)) { return }
+      }
+      :ok(:bad_input(message)) => {
+        _ = queue.put(sheets, :bad_input(message))
+        return
+      }
+      :ok(:finished(_)) | :done => {
+        _ = queue.put(sheets, :finished(report.totals))
+        return
+      }
+      :not_yet => return
+    }
+  }
+}
+
+fn write_outputs(job: Job) -> Totals fails Failure {
+  var totals = Totals {}
+  io.save_or_print(job.out, add_trace => {
+    if job.doubts is some(path) {
+      io.save_or_print(path, add_doubts => { totals = write_sheets(job, add_trace, add_doubts) })
+    } else {
+      totals = write_sheets(job, add_trace, write_stderr)
+    }
+  }) catch io.Error(e) {
+    fail Failure.lost_output("the output is incomplete: {e}")
+  }
+
+  totals
+}
+
+fn write_stderr(bytes: [u8]) {
+  if Stderr.write(bytes) is :failed(_) { fail Failure.lost_output("can't write to standard error") }
+}
+
+fn write_sheets(
+  job: Job,
+  add_trace: fn([u8]) fails io.Error,
+  add_doubts: fn([u8]) fails Failure | io.Error,
+) -> Totals fails Failure | io.Error {
+  var page = Page.new(job.logs.size)
+  loop {
+    match queue.pop(sheets) {
+      :ok(:items(items)) => {
+        for sheet in items { sheet.print(edit page, add_trace) }
+        page.flush(add_trace)
+        for sheet in items {
+          if not sheet.doubts.is_empty() { add_doubts(sheet.doubts) }
+        }
+      }
+      :ok(:finished(totals)) => return totals
+      :ok(:bad_input(message)) => fail Failure.bad_input(message)
+      :not_yet | :done => fail Failure.lost_output("it was canceled")
+    }
   }
 }

@@ -1,7 +1,6 @@
 import random
-import ./log { Unreadable }
 import ./rules { expect_rules_hold }
-import ./windows { chunk_of }
+import ./windows { Texts }
 import /test/loss { cry_wolf, lose }
 import /test/plain/log as plain_log
 import /test/plain/pipeline as plain
@@ -18,25 +17,24 @@ fn Output.add(edit self, trace: [u8], doubts: [u8]) {
 
 fn names_of(logs: [Text]) -> List<Text> { List.filled_by(logs.size, thread => "{thread + 1}") }
 
-// The logs come in chunks of at most `chunk_size` bytes, and every third is like a pipe.
-fn Output.fill(edit self, logs: [Text], window_size: Size, chunk_size: Size) -> Totals {
-  var stored = List<u8>()
-  totals = run(
-    names_of(logs),
-    window_size,
-    (thread, at, size) => {
-      if thread % 3 == 2 { none } else { chunk_of(logs[thread], at, min(size, chunk_size)) }
-    },
-    (thread, at) => chunk_of(logs[thread], at, chunk_size),
-    trace => stored.extend(trace),
-    (trace, doubts) => @add(trace, doubts),
-  ) catch problem {
-    expect stored == @trace
-    fail problem
-  }
+fn Output.add_sheet(edit self, sheet: Sheet, edit page: Page) {
+  sheet.print(edit page, text => @trace.extend(text))
+  page.flush(text => @add(text, sheet.doubts))
+}
 
-  expect stored == @trace
-  totals
+// Runs the stages in turn, on logs that come in chunks of at most `chunk_size` bytes.
+fn Output.fill(edit self, logs: [Text], window_size: Size, chunk_size: Size) -> Totals {
+  var texts = Texts(logs, chunk_size, share_of(window_size, logs.size)), page = Page.new(logs.size)
+  var merger = Merger.new(logs.size, window_size), mender = Mender.new(logs.size, window_size)
+  var reporter = Report.new(names_of(logs)), step = Step {}
+  @add_sheet(report.header(names_of(logs)), edit page)
+  loop {
+    is_last = step.is_last
+    if not is_last { texts.fill(edit merger.window) }
+    for sheet in mend(step, edit mender, edit reporter) { @add_sheet(sheet, edit page) }
+    if is_last { return reporter.totals }
+    step = merger.next_batch()
+  }
 }
 
 // Mends the logs, and checks the rules on what comes out. Returns the totals and the doubts.

@@ -1,58 +1,58 @@
 // Writes the trace and the list of doubts.
 import printf
 import ./audit { Audit }
-import ./batch { Batch, Call, Row }
+import ./batch { Batch }
 import ./event { Action }
 import ./history { Contradiction, Entry, Source }
-import ./page { Page }
+import ./sheet { Layout, Sheet }
 
-// So many stay in the nearest cache while they're audited and written.
+// So many stay in the nearest cache while they're audited.
 const rows_at_once = 512
 
 pub data Totals { kept: Int = 0, moved: Int = 0, invented: Int = 0, left_out: Int = 0 }
 
-// `trace` and `doubts` hold what has been added since the last `hand_over`.
+// `layout` and `doubts` hold what has been added since the last sheet.
 pub type Report {
   names: List<Text>,
   audit: Audit,
   pub readonly totals: Totals = Totals {},
-  line: List<u8> = [],  // Scratch space.
-  trace: Page,
+  layout: Layout,
   doubts: List<u8> = [],
 }
 
+// A line break in a file's name mustn't be able to forge a line.
+fn printable(log_names: [Text]) -> List<Text> {
+  log_names.map(name => printf.replace_control_chars(name))
+}
+
+// What the trace starts with.
+pub fn header(log_names: [Text]) -> Sheet {
+  var layout = Layout.new()
+  for thread, name in printable(log_names) {
+    layout.add_text((edit text) => text.extend("# thread {thread + 1} {name}\n"))
+  }
+
+  Sheet { layout }
+}
+
 pub fn Report.new(log_names: [Text]) -> Report {
-  // A line break in a file's name mustn't be able to forge a line.
-  names = log_names.map(name => printf.replace_control_chars(name))
-  var report = Report { names, audit: Audit.new(names.size), trace: Page.new(names.size) }
-  for thread, name in report.names { report.trace.add("# thread {thread + 1} {name}\n") }
-  report
+  Report { names: printable(log_names), audit: Audit.new(log_names.size), layout: Layout.new() }
 }
 
-// Text that's ready to be written out.
-pub data Sheet { bytes: List<u8> = [], trace_size: Size = 0, doubts: List<u8> = [] }
-
-pub fn Sheet.trace(self) -> [u8] { @bytes[..@trace_size] }
-
-// Puts all that has been added in the sheet, and keeps the sheet's old memory for what comes next.
-pub fn Report.hand_over(edit self, edit sheet: Sheet) {
-  sheet.trace_size = @trace.hand_over(edit sheet.bytes)
-  sheet.doubts.clear()
-  swap(edit sheet.doubts, edit @doubts)
-}
-
-pub fn Report.add_batch(edit self, batch: Batch) {
+// The sheet also has the offsets that were added since the last one.
+pub fn Report.sheet_of(edit self, take batch: Batch) -> Sheet {
   claim before write_event(_, written) { Audit.accepts(entry: written) returned true }
-  claim before Page.add_rows(_, written, _) { Audit.accepts_rows(rows: written) returned true }
+  claim before Layout.add_rows(_, from, to) {
+    Audit.accepts_rows(rows: batch.rows[from..to], calls: batch.calls) returned true
+  }
 
-  @trace.learn(batch.calls)
   odd = batch.statuses.keys().sorted()
   var at = 0, odd_done = 0, inventions_done = 0
   loop {
     next_odd = odd.get(odd_done) else batch.rows.size
     next_invented = batch.inventions.get(inventions_done)?.0 else batch.rows.size
     end = min(min(next_odd, next_invented), at + rows_at_once)
-    @add_rows(batch.rows[at..end], batch.calls)
+    if at < end { @add_rows(batch, at, end) }
     at = end
     if at == batch.rows.size { break }
     if at == next_invented {
@@ -64,15 +64,18 @@ pub fn Report.add_batch(edit self, batch: Batch) {
       at += 1
     }
   }
+
+  Batch { rows, calls, .. } = take batch
+  Sheet { layout: replace(edit @layout, Layout.new()), rows, calls, doubts: @doubts.take() }
 }
 
-fn Report.add_rows(edit self, rows: [Row], calls: [Call]) {
-  if not @audit.accepts_rows(rows, calls) {
-    panic("the mended history breaks a rule at or after {@place(rows[0].source())}")
+fn Report.add_rows(edit self, batch: Batch, from: Int, to: Int) {
+  if not @audit.accepts_rows(batch.rows[from..to], batch.calls) {
+    panic("the mended history breaks a rule at or after {@place(batch.rows[from].source())}")
   }
 
-  @trace.add_rows(rows, calls)
-  @totals.kept += rows.size
+  @layout.add_rows(from, to)
+  @totals.kept += to - from
 }
 
 fn Report.add(edit self, entry: Entry) {
@@ -104,9 +107,7 @@ fn Report.add(edit self, entry: Entry) {
     }
   }
 
-  @line.clear()
-  write_event(edit @line, entry)
-  @trace.add(@line)
+  @layout.add_text((edit text) => write_event(edit text, entry))
 }
 
 pub fn Report.add_offset(edit self, from: Source, offset: Int) {

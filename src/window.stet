@@ -30,12 +30,12 @@ pub fn Window.new(thread_count: Size, size: Size) -> Window {
 
 // Half of the window is shared out equally, so that every log is in view however wrong its clock
 // is. The rest goes to whichever log is furthest behind.
-pub fn Window.share(self) -> Size { max(@size / (2 * @logs.size), 1) }
+pub fn share_of(size: Size, thread_count: Size) -> Size { max(size / (2 * thread_count), 1) }
 
 pub fn Window.row_count(self) -> Size { @logs.sum(log => log.size) }
 
 pub fn Window.fill<E>(edit self, next_piece: fn(Size) -> Piece? fails E) {
-  share = @share()
+  share = share_of(@size, @logs.size)
   for thread, edit log in @logs {
     // Two, since the first may be a gap.
     log.read(max(share, 2) - log.size, () => next_piece(thread))

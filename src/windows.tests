@@ -1,21 +1,34 @@
 // Helpers for the tests that look at one window.
-import ./feed { Feeds }
+import ./feed { Chunk, Feeds }
 import ./merge { View }
+import ./piece { Piece }
 import ./window { Window }
 
 // Logs that are handed out a few bytes at a time.
-pub type Texts { logs: List<Text>, chunk_size: Size, feeds: Feeds }
+pub type Texts { pieces: List<Deque<Piece>> }
 
-pub fn Texts.new(logs: [Text], chunk_size: Size = 1 << 16) -> Texts {
-  Texts { logs: logs.list(), chunk_size, feeds: Feeds.new(logs.size, 500) }
-}
+pub fn Texts.new(logs: [Text], chunk_size: Size = 1 << 16, share: Size = 500) -> Texts {
+  var feeds = Feeds.new(logs.map(_ => false), share)
+  var pieces = List.filled(logs.size, Deque<Piece>())
+  for thread, log in logs {
+    var at = 0, chunk = Chunk {}
+    while not chunk.is_last {
+      chunk = feeds.next(thread, (edit into) => {
+        bytes = log.bytes[at..].first_items(min(chunk_size, into.size))
+        into[..bytes.size].copy_from(bytes)
+        at += bytes.size
+        bytes.size
+      })
 
-pub fn chunk_of(log: Str, at: Size, size: Size) -> List<u8>? {
-  if at == log.size { none } else { log.bytes[at..].first_items(size).list() }
+      for piece in chunk.pieces { pieces[thread].push_back(piece) }
+    }
+  }
+
+  Texts { pieces }
 }
 
 pub fn Texts.fill(edit self, edit window: Window) {
-  window.fill(thread => @feeds.next(thread, (at, _) => chunk_of(@logs[thread], at, @chunk_size)))
+  window.fill(thread => @pieces[thread].pop_front())
 }
 
 pub fn window_of(logs: [Text], size: Size = 100_000, chunk_size: Size = 1 << 16) -> Window {
