@@ -75,8 +75,3 @@ pub fn Batch.entry(self, index: Int) -> Entry {
   row = @rows[index]
   row.entry(@calls[row.call], @statuses.get(index) else :recorded)
 }
-
-pub fn Batch.move(edit self, index: Int, time: Int) {
-  @rows[index].time = time
-  @statuses[index] = :moved
-}

@@ -30,10 +30,10 @@ fn Sample.of(window: Window, live: Live) -> Sample {
   var all = List<(u64, Use)>()
   for thread, log in window.logs {
     for part in log.parts {
-      for row in part.rows() {
-        call = part.calls()[row.call]
+      for at, time in part.times() {
+        call = part.piece.call_at(part.from + at)
         if call.is_gap() { continue }
-        all.push((call.address, Use { time: row.time, thread, is_alloc: call.is_alloc() }))
+        all.push((call.address, Use { time, thread, is_alloc: call.is_alloc() }))
       }
     }
   }

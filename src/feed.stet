@@ -1,12 +1,13 @@
 // Reads and parses the logs a chunk at a time, and guesses which the window will want next.
 import ./event { Time }
-import ./piece { Piece, max_piece_rows, usual_line_size }
+import ./piece { Parser, Piece, max_piece_rows }
 import ./window { Offset }
 
 // A piece brings all of its calls into view, so it mustn't be much larger than a log's share of the
 // window.
 const least_piece_rows = 16
 const least_chunk_size = 4096
+const usual_line_size = 24
 
 // However small or large the window is, the lines that are read ahead are within these bounds.
 const least_lines_ahead = 1 << 13
@@ -25,7 +26,7 @@ pub data Chunk { pieces: List<Piece> = [], is_last: Bool = false }
 
 pub fn Chunk.line_count(self) -> Int { @pieces.sum(piece => piece.line_count) }
 
-pub type Feeds { feeds: List<Feed>, buffer: List<u8> = [], max_rows: Int, chunk_size: Size }
+pub type Feeds { feeds: List<Feed>, buffer: List<u8> = [], parser: Parser, chunk_size: Size }
 
 // `share` is each log's share of the window. A pipe can't be read ahead, since its writer may be
 // waiting for another pipe to be read.
@@ -33,7 +34,7 @@ pub fn Feeds.new(can_read_ahead: [Bool], share: Size) -> Feeds {
   max_rows = (2 * share).clamp(least_piece_rows, max_piece_rows)
   Feeds {
     feeds: can_read_ahead.map(is_read_ahead => Feed { is_read_ahead }),
-    max_rows,
+    parser: Parser.new(max_rows),
     chunk_size: max(max_rows / 2 * usual_line_size, least_chunk_size),
   }
 }
@@ -54,7 +55,7 @@ pub fn Feeds.next<E>(edit self, thread: Size, read: fn(edit [u8]) -> Int fails E
     @buffer.grow_to(size + @chunk_size, 0)
     count = read(edit @buffer[size..size + @chunk_size])
     if count == 0 {
-      return Chunk { pieces: piece.parse(@buffer[..size], thread, @max_rows), is_last: true }
+      return Chunk { pieces: @parser.parse(@buffer[..size]), is_last: true }
     }
 
     end = @buffer[size..size + count].find_last('\n').map(at => size + at + 1)
@@ -63,9 +64,9 @@ pub fn Feeds.next<E>(edit self, thread: Size, read: fn(edit [u8]) -> Int fails E
 
   whole = end else size
   feed.unfinished_line = copy @buffer[whole..size]
-  pieces = piece.parse(@buffer[..whole], thread, @max_rows)
+  pieces = @parser.parse(@buffer[..whole])
   feed.earlier_stamp = feed.last_stamp
-  feed.last_stamp = pieces.last()?.last_stamp() else feed.last_stamp
+  feed.last_stamp = pieces.last()?.rows.times.last() else feed.last_stamp
   feed.is_read_ahead = is_read_ahead and pieces.all(parsed => parsed.problem is none)
   Chunk { pieces }
 }

@@ -23,11 +23,11 @@ pub fn Lapses.of(window: Window) -> Lapses {
   for thread, log in window.logs {
     for number, part in log.parts {
       for index in part.gaps() {
-        row = part.rows()[index]
-        call = part.calls()[row.call]
+        call = part.piece.call_at(index)
         if not call.opens_gap() { continue }
-        next = part.rows().get(index + 1)?.time else log.parts.get(number + 1)?.rows().first()?.time
-        from = if number == 0 and index == 0 { -endless } else { i128(row.time) }
+        times = part.piece.rows.times[..part.to]
+        next = times.get(index + 1) else log.parts.get(number + 1)?.times().first()
+        from = if number == 0 and index == part.from { -endless } else { i128(times[index]) }
         by_thread[thread].push(Lapse { from, to: end_at(next), room: room_for(call.lost()) })
       }
     }

@@ -1,4 +1,4 @@
-import ./windows { Texts, view_of, window_of }
+import ./windows { Texts, drop_first, window_of }
 
 test "a gap lasts from the event above it to the one below, or has no end" {
   window = window_of(["gap 2\n10 free 1\ngap 0\n20 free 2\ngap 3\n30 free 3", "5 free 4\ngap"])
@@ -13,8 +13,7 @@ test "a gap counts until it's a window behind" {
   var window = Window.new(1, 4), texts = Texts(["1 free 99\ngap 7\n{frees}"]), ends = List<i128>()
   texts.fill(edit window)
   for _ in 0..7 {
-    view = view_of(window)
-    window.drop(view.rows.first_items(1), view.calls)
+    drop_first(edit window, 1)
     texts.fill(edit window)
     ends.append(Lapses.of(window).by_thread[0].map(lapse => lapse.to))
   }

@@ -6,6 +6,7 @@ import hint
 import ./batch { Call, Row }
 import ./event { Extent }
 import ./spans { Span, Spans }
+import ./view { View }
 
 // So many rooms may stand empty, on top of one for each live block.
 const spare_rooms = 8192
@@ -57,26 +58,23 @@ pub fn Change.removing(block: Span<Int>, id: Int) -> Change {
 // in a change for each, and returns how many. A row's turn is `start` more than its id.
 pub fn Live.play_all(
   edit self,
-  rows: [Row],
-  calls: [Call],
+  view: View,
   is_in_gap: [Bool],
   from: u32,
   start: Size,
   edit changes: [Change],
 ) -> Int {
-  require changes.size == rows.size, from + rows.size <= u32.max_value()
-
   hint.no_inline()
-  for index, row in rows {
-    call = calls[row.call]
-    if call.is_gap() or is_in_gap[row.thread] { return index }
+  for index, pick in view.picks[from..from + changes.size] {
+    call = view.calls[pick.call]
+    if call.is_gap() or is_in_gap[view.origin(pick).thread] { return index }
     (extent, id) = (call.extent(), from + u32(index))
     before = @toggle(extent, call.is_alloc(), start + id) else return index
     changed = Extent { first: extent.first, last: max(extent.last, before.last) }
     changes[index] = Change { extent: changed, removed_turn: before.turn, id }
   }
 
-  rows.size
+  changes.size
 }
 
 // Takes back the latest changes.

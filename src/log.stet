@@ -1,33 +1,49 @@
 // One thread's log, of which only the next few events are in memory.
 //
 // They stay in the pieces that they were parsed into, so to read or drop them only moves a bound.
-import ./batch { Call, Row }
+import ./batch { Call }
 import ./event { BadLine, Time }
 import ./history { Source }
-import ./piece { Piece, unstamped }
+import ./piece { Piece, Tag }
 
 pub data Unreadable { source: Source, problem: BadLine }
 
 // A piece, whose rows from `from` to `to` have been read and not dropped. Their times are the
 // latest so far in the log, so that these never go back.
 pub type Part {
-  piece: Piece,
+  pub readonly piece: Piece,
   pub readonly lines_before: Size,
-  from: Int = 0,
-  to: Int = 0,
+  pub readonly from: Int = 0,
+  pub readonly to: Int = 0,
   breaks_read: Int = 0,
+
+  // These repeat the ends of `times`, which are often asked for and seldom in the cache.
+  pub readonly first_time: Int = 0,
+  pub readonly last_time: Int = 0,
 }
 
-pub fn Part.rows(self) -> [Row] { @piece.rows[@from..@to] }
+pub fn Part.is_empty(self) -> Bool { @from == @to }
 
-pub fn Part.calls(self) -> [Call] { @piece.calls[..] }
+pub fn Part.times(self) -> [Int] { @piece.rows.times[@from..@to] }
 
-// The indexes in `rows` of the gaps.
+pub fn Part.tags(self) -> [Tag] { @piece.rows.tags[@from..@to] }
+
+// The rows that are gaps, by their indexes in the piece.
 pub fn Part.gaps(self) -> List<Int> {
-  @piece.breaks.filter_map(at => {
-    is_in_view = @from <= at < @to and @piece.calls[@piece.rows[at].call].is_gap()
-    if is_in_view { some(at - @from) } else { none }
-  })
+  @piece.breaks.filter(at => @from <= at < @to and @piece.call_at(at).is_gap())
+}
+
+fn Part.note_ends(edit self) {
+  if not @is_empty() {
+    (@first_time, @last_time) = (@times()[0], @piece.rows.times[@to - 1])
+  }
+}
+
+// Changing a row that's shared copies them all.
+fn Part.set_time(edit self, at: Int, time: Int) {
+  if @piece.rows.times[at] != time {
+    @piece.rows.edit_value(rows => { rows.times[at] = time })
+  }
 }
 
 pub type Log {
@@ -44,23 +60,24 @@ pub type Log {
 
 pub fn Log.new(thread: Size) -> Log { Log { thread } }
 
-pub fn Log.first_time(self) -> Int? { (try @parts.first()).rows().first()?.time }
+pub fn Log.first_time(self) -> Int? {
+  if @size == 0 { none } else { @parts[0].first_time }
+}
 
 pub fn Log.first_line(self) -> Size? {
-  part = try @parts.first()
-  part.lines_before + (try part.rows().first()).line
+  if @size == 0 { none } else { @parts[0].lines_before + @parts[0].tags()[0].line }
 }
 
 // How many rows are no later than a time.
 pub fn Log.count_until(self, time: i128) -> Size {
   var count = 0
   for part in @parts {
-    rows = part.rows()
-    if rows.last() is not some(last) or last.time > time {
-      return count + rows.partition_point(row => row.time <= time)
+    if part.is_empty() or part.first_time > time { break }
+    if part.last_time > time {
+      return count + part.times().partition_point(own => own <= time)
     }
 
-    count += rows.size
+    count += part.to - part.from
   }
 
   count
@@ -71,18 +88,17 @@ pub fn Log.count_until(self, time: i128) -> Size {
 pub fn Log.read<E>(edit self, count: Int, next_piece: fn() -> Piece? fails E) {
   var left = count
   while left > 0 and not @is_ended {
-    if @parts.last() is some(part) and part.to < part.piece.rows.size {
-      left -= @read_rows(left)
-      continue
+    var lines_before = 0
+    if @parts.last() is some(part) {
+      if part.to < part.piece.size() {
+        left -= @read_rows(left)
+        continue
+      }
+
+      lines_before = part.lines_before + part.piece.line_count
+      if part.piece.problem is some(problem) { fail @unreadable(lines_before, problem) }
     }
 
-    lines_before = if @parts.last() is some(part) {
-      part.lines_before + part.piece.line_count
-    } else {
-      0
-    }
-
-    if @parts.last()?.piece.problem is some(problem) { fail @unreadable(lines_before, problem) }
     if next_piece() is some(piece) {
       @start(Part { piece, lines_before })
     } else {
@@ -91,58 +107,63 @@ pub fn Log.read<E>(edit self, count: Int, next_piece: fn() -> Piece? fails E) {
   }
 }
 
-fn Log.start(edit self, take part: Part) {
-  if @parts.last()?.rows().is_empty() == true { _ = @parts.pop() }
-  if edit @parts.last() is some(last) { join_gaps(edit last, edit part) }
-  @parts.push(part)
-}
-
 // Gaps with no event between them cover the same time, so they become one.
-fn join_gaps(edit above: Part, edit below: Part) {
-  row = below.piece.rows.first() else return
-  edit gap = above.piece.calls[above.piece.rows[above.to - 1].call]
-  if row.time != unstamped or not gap.is_gap() { return }
-  var total: Size? = none
-  if gap.lost() is some(first) and below.piece.calls[row.call].lost() is some(second) {
-    source = Source { thread: row.thread, line: below.lines_before + row.line }
-    total = Size.of(first + second) else fail Unreadable { source, problem: :bad_count }
+fn Log.start(edit self, take part: Part) {
+  if @parts.last()?.is_empty() == true { _ = @parts.pop() }
+  if part.piece.size() > 0
+      and part.piece.call_at(0).is_gap()
+      and @parts.last() is some(last)
+      and last.piece.call_at(last.to - 1).is_gap() {
+    var total: Size? = none
+    if last.piece.call_at(last.to - 1).lost() is some(first)
+        and part.piece.call_at(0).lost() is some(second) {
+      line = part.lines_before + part.piece.rows.tags[0].line
+      total = Size.of(first + second) else fail @unreadable(line, :bad_count)
+    }
+
+    edit above = @parts[@parts.size - 1]
+    above.piece.call_at(above.to - 1) = Call.of(:gap(total))
+    (part.from, part.to, part.breaks_read) = (1, 1, 1)
   }
 
-  gap = Call.of(:gap(total))
-  (below.from, below.to, below.breaks_read) = (1, 1, 1)
+  @parts.push(part)
 }
 
 // Reads at least one row of the last part. Returns how many allocations and frees it read.
 fn Log.read_rows(edit self, most: Int) -> Int {
   edit part = @parts[@parts.size - 1]
-  if part.piece.breaks.get(part.breaks_read) == part.to { part.breaks_read += 1 }
-  stamp = part.piece.rows[part.to].time
-  if stamp < @latest { return @read_late_row(stamp) }
+  is_break = part.piece.breaks.get(part.breaks_read) == part.to
+  part.breaks_read += Int(is_break)
+  times = part.piece.rows.times[..]
+  if is_break and part.piece.call_at(part.to).is_gap() { return @read_late_row(none) }
+  if times[part.to] < @latest { return @read_late_row(times[part.to]) }
 
   // Up to the next break, the stamps only rise.
-  count = min((part.piece.breaks.get(part.breaks_read) else part.piece.rows.size) - part.to, most)
+  count = min((part.piece.breaks.get(part.breaks_read) else times.size) - part.to, most)
+  if part.is_empty() { part.first_time = times[part.to] }
   part.to += count
   @size += count
-  @previous_latest = if count > 1 { part.piece.rows[part.to - 2].time } else { @latest }
-  @latest = part.piece.rows[part.to - 1].time
-  @last_stamp = @latest
+  @previous_latest = if count > 1 { times[part.to - 2] } else { @latest }
+  @latest = times[part.to - 1]
+  (@last_stamp, part.last_time) = (@latest, @latest)
   count
 }
 
-// Reads a gap, or an event that's stamped before the latest.
-fn Log.read_late_row(edit self, stamp: Int) -> Int {
-  is_backdated = stamp != unstamped and stamp < @last_stamp
-  if is_backdated { @undo_spike(stamp) }
+// Reads a gap, which has no stamp, or an event that's stamped before the latest.
+fn Log.read_late_row(edit self, stamp: Time?) -> Int {
+  is_backdated = stamp is some(time) and time < @last_stamp
+  if is_backdated and stamp is some(time) { @undo_spike(time) }
   edit part = @parts[@parts.size - 1]
-  edit row = part.piece.rows[part.to]
-  row.time = @latest
+  at = part.to
+  part.set_time(at, @latest)
   part.to += 1
+  part.note_ends()
   @size += 1
-  if stamp == unstamped { return 0 }
-  (@previous_latest, @last_stamp) = (@latest, stamp)
+  (@previous_latest, @last_stamp) = (@latest, stamp else return 0)
   if is_backdated {
-    part.piece.calls.push(Call { ..part.piece.calls[row.call], is_backdated })
-    row.call = u32(part.piece.calls.size - 1)
+    twin = u16(part.piece.calls.size)
+    part.piece.calls.push(Call { ..part.piece.call_at(at), is_backdated })
+    part.piece.rows.edit_value(rows => { rows.tags[at].call = twin })
   }
 
   1
@@ -155,10 +176,14 @@ fn Log.undo_spike(edit self, next_stamp: Time) {
   if step < 0 or (@latest - next_stamp) / 4 <= step { return }
   @latest = next_stamp
   for edit part in reverse @parts {
-    for edit earlier in reverse part.piece.rows[part.from..part.to] {
-      if earlier.time <= next_stamp { return }
-      earlier.time = next_stamp
+    var at = part.to
+    while at > part.from and part.piece.rows.times[at - 1] > next_stamp {
+      at -= 1
+      part.set_time(at, next_stamp)
     }
+
+    part.note_ends()
+    if at > part.from { return }
   }
 }
 
@@ -166,16 +191,10 @@ fn Log.unreadable(self, line: Size, problem: BadLine) -> Unreadable {
   Unreadable { source: Source { thread: @thread, line }, problem }
 }
 
-// Drops the rows up to and including a line.
-pub fn Log.drop_through(edit self, line: Size) {
-  var emptied = 0
-  for edit part in @parts {
-    count = part.rows().partition_point(row => part.lines_before + row.line <= line)
-    part.from += count
-    @size -= count
-    if part.from < part.to { break }
-    emptied += 1
-  }
-
-  @parts.remove_range(0, min(emptied, @parts.size - 1))
+// Drops the first part's rows up to an index in its piece.
+pub fn Log.drop_until(edit self, end: Int) {
+  edit part = @parts[0]
+  @size -= end - replace(edit part.from, end)
+  part.note_ends()
+  if part.is_empty() and @parts.size > 1 { _ = @parts.remove(0) }
 }

@@ -1,167 +1,182 @@
 // Merges the logs' rows by their corrected times.
 //
-// The time in view is cut into slices, which are sorted on all cores. Within one, the times are
-// spread evenly enough that a count for each short stretch puts nearly every row in its place.
+// It takes a slice of time that fits in the nearest cache. Within one, the times are spread evenly
+// enough that a count for each short stretch puts nearly every row in its place.
 import hint
-import parallel
-import ./batch { Call, Row }
-import ./log { Log }
+import ./log { Log, Part }
+import ./piece { Tag }
+import ./view { Origin, Pick, View }
 
-// A gap opens as soon as it can: right after the event before it, or at the very start.
-pub const gap_time = Int.min_value()
-
-// A slice ends at every so many of the times that are sampled, and then fits in the nearest cache.
-const rows_per_sample = 128
-const samples_per_slice = 8
-
+const rows_per_slice = 1200
 const buckets_per_row = 3
 
 // If the rows have to be moved further than this on average, they come in bursts.
 const max_steps_per_row = 8
 
-pub data View {
-  rows: List<Row> = [],
-  calls: List<Call> = [],  // Those that are first needed come first, roughly.
+// Some of a piece's rows, which start at `index` in it.
+data Run { times: [Int], tags: [Tag], index: Int, offset: Int, calls_before: u32, thread: Size }
 
-  // Each address has a number, which is its position here, and each call has its address's number.
-  addresses: Map<u64, ()> = Map(),
-  places: List<u32> = [],
+fn Run.first_time(self) -> Int { @times[0] + @offset }
+
+fn Run.last_time(self) -> Int { @times[@times.size - 1] + @offset }
+
+fn Run.until(self, count: Int) -> Run {
+  Run { ..self, times: @times[..count], tags: @tags[..count] }
 }
 
-// Some of one log's rows, and what to add to them for the view.
-data Run { rows: [Row], offset: Int, lines_before: Size, calls_before: u32 }
+fn Run.after(self, count: Int) -> Run {
+  Run { ..self, times: @times[count..], tags: @tags[count..], index: @index + count }
+}
 
-inline fn Run.moved(self, row: Row) -> Row {
-  Row {
-    time: row.time + @offset,
-    line: row.line + @lines_before,
-    thread: row.thread,
-    call: row.call + @calls_before,
+// A log's runs from `at` to `end` are still to be merged, and `time` is that of the first row.
+data Cursor { at: Int, end: Int, time: Int }
+
+// A gap opens as soon as it can: right after the event before it, or at the very start. This is one
+// that's the first of its log's rows, and the corrected time that it shares with any after it.
+data Opener { pick: Pick, thread: Size, time: Int, fraction: F32 }
+
+data Item { time: Int, pick: Pick }
+
+// Fills the view with the rows up to a corrected time.
+pub fn merge(logs: [Log], offsets: [Int], horizon: Int, edit view: View) {
+  var runs = List<Run>(), openers = List<Opener>()
+  parts = parts_in_view(logs, offsets, horizon)
+  calls_before = list_origins(parts, offsets, edit view)
+  for serial, (thread, part) in parts {
+    var run = Run {
+      times: part.times(),
+      tags: part.tags(),
+      index: part.from,
+      offset: offsets[thread],
+      calls_before: calls_before[serial],
+      thread,
+    }
+
+    if (serial == 0 or parts[serial - 1].0 != thread) and starts_with_gap(part) {
+      fraction = 0.5 / F32(logs[thread].count_until(part.first_time))
+      openers.push(Opener { pick: run.pick(0), thread, time: run.first_time(), fraction })
+      run = run.after(1)
+    }
+
+    if part.last_time + run.offset > horizon { run = run.until(count_until(run, horizon)) }
+    if not run.times.is_empty() { runs.push(run) }
   }
+
+  size = openers.size + runs.sum(run => run.times.size)
+  view.picks.truncate(size)
+  view.picks.grow_to(size, Pick { call: 0, index: 0 })
+  for at, opener in openers.sorted_by(opener => opener.fraction) { view.picks[at] = opener.pick }
+  var picks = view.picks.take()
+  merge_runs(runs, Ties { view, openers }, edit picks[openers.size..])
+  view.picks = picks
+}
+
+inline fn Run.pick(self, at: Int) -> Pick {
+  Pick { call: @calls_before + @tags[at].call, index: u16(@index + at) }
+}
+
+fn starts_with_gap(part: Part) -> Bool {
+  part.piece.breaks.has(part.from) and part.piece.call_at(part.from).is_gap()
+}
+
+// By thread and line.
+fn parts_in_view(logs: [Log], offsets: [Int], horizon: Int) -> List<(Size, read Part)> {
+  var parts = List<(Size, read Part)>()
+  for thread, log in logs {
+    for index, part in log.parts {
+      if part.is_empty() { break }
+      is_opener = index == 0 and starts_with_gap(part)
+      if part.first_time + offsets[thread] > horizon and not is_opener { break }
+      parts.push((thread, part))
+    }
+  }
+
+  parts
+}
+
+// Returns the number of each part's first call.
+fn list_origins(parts: [(Size, read Part)], offsets: [Int], edit view: View) -> List<u32> {
+  var calls_before = List.filled(parts.size, u32(0))
+  view.origins.clear()
+  view.calls.clear()
+  view.owners.clear()
+  starts = parts.map(((thread, part)) => part.first_time + offsets[thread])
+  for serial in starts.sorted_indexes((a, b) => a < b) {
+    (thread, part) = parts[serial]
+    calls_before[serial] = u32(view.calls.size)
+    view.calls.extend(part.piece.calls)
+    view.owners.grow_to(view.calls.size, u32(view.origins.size))
+    view.origins.push(Origin {
+      rows: part.piece.rows,
+      thread: u32(thread),
+      serial,
+      offset: offsets[thread],
+      lines_before: part.lines_before,
+      calls_before: calls_before[serial],
+    })
+  }
+
+  calls_before
+}
+
+// A binary search would wait for one line after another. This reads them in order, and they're
+// needed next anyway.
+fn count_until(run: Run, time: Int) -> Int {
+  var count = 0
+  while count + 8 <= run.times.size and run.times[count + 7] + run.offset <= time { count += 8 }
+  while count < run.times.size and run.times[count] + run.offset <= time { count += 1 }
+  count
 }
 
 // `runs` are in order of their threads, and then of their lines.
-data Slice { runs: List<Run> = [] }
-
-// A gap that's the first of its log's rows, and the corrected time that it shares with any after
-// it.
-data Opener { row: Row, time: Int, fraction: F32 }
-
-// Fills the view with the rows up to a corrected time.
-pub fn View.merge(edit self, logs: [Log], offsets: [Int], horizon: Int) {
-  (runs, openers) = @gather(logs, offsets, horizon)
-  slices = sliced(runs)
-  var bounds: List<Int> = [openers.size]
-  for slice in slices {
-    bounds.push(bounds[bounds.size - 1] + slice.runs.sum(run => run.rows.size))
+fn merge_runs(take runs: List<Run>, ties: Ties, edit out: [Pick]) {
+  var cursors = List<Cursor>(), at = 0
+  for own in runs.chunks_by(run => run.thread) {
+    cursors.push(Cursor { at, end: at + own.size, time: own[0].first_time() })
+    at += own.size
   }
 
-  size = bounds[slices.size]
-  @rows.truncate(size)
-  @rows.grow_to(size, Row { time: 0, line: 0, thread: 0, call: 0 })
-  in_order = openers.sorted_by(opener => opener.fraction)
-  for at, opener in in_order { @rows[at] = opener.row }
-  calls = @calls[..]
-  edit rows = @rows[..]
-  edit addresses = @addresses
-  edit places = @places
-  if slices.size <= 1 {
-    for slice in slices { sort_slice(slice, calls, openers, edit rows[openers.size..]) }
-    return number_addresses(calls, edit addresses, edit places)
-  }
+  var slice = List<Run>(), sorter = Sorter {}, done = 0, stride = rows_per_slice / 4
+  while not cursors.is_empty() {
+    end = end_of_slice(runs, cursors, stride)
+    slice.clear()
+    for edit cursor in cursors {
+      while cursor.time <= end and cursor.at < cursor.end {
+        run = runs[cursor.at]
+        count = count_until(run, end)
+        slice.push(run.until(count))
+        runs[cursor.at] = run.after(count)
+        cursor.at += Int(count == run.times.size)
+        if cursor.at < cursor.end { cursor.time = runs[cursor.at].first_time() }
+      }
+    }
 
-  _ = parallel.both_complete(
-    () => number_addresses(calls, edit addresses, edit places),
-    () => parallel.parts(edit rows, bounds, (k, edit out) => {
-      sort_slice(slices[k], calls, openers, edit out)
-    }),
-  )
+    cursors.retain(cursor => cursor.at < cursor.end)
+    count = slice.sum(run => run.times.size)
+    sorter.sort(slice, ties, edit out[done..done + count])
+    done += count
+    stride = (stride * rows_per_slice / count).clamp(1, min(2 * stride, rows_per_slice))
+  }
 }
 
-// A gap's place is one past the last address's.
-pub fn number_addresses(calls: [Call], edit addresses: Map<u64, ()>, edit places: List<u32>) {
-  var gaps = List<Int>()
-  addresses.clear()
-  places.clear()
-  for number, call in calls {
-    if call.is_gap() { gaps.push(number) }
-    places.push(if call.is_gap() { 0 } else { u32(addresses.position_or_insert(call.address, ())) })
-  }
-
-  for number in gaps { places[number] = u32(addresses.size) }
-}
-
-// Collects the calls, and returns a run for each part that's in view, and the gaps that come first.
-fn View.gather(edit self, logs: [Log], offsets: [Int], horizon: Int) -> (List<Run>, List<Opener>) {
-  var runs = List<Run>(), calls_of = List<[Call]>(), openers = List<Opener>()
-  @calls.clear()
-  for thread, log in logs {
-    offset = offsets[thread]
-    for index, part in log.parts {
-      var rows = part.rows()
-      if index == 0 and rows.first() is some(first) and part.calls()[first.call].is_gap() {
-        line = part.lines_before + first.line
-        openers.push(Opener {
-          row: Row { ..first, time: gap_time, line, call: u32(@calls.size) },
-          time: first.time + offset,
-          fraction: 0.5 / F32(log.count_until(first.time)),
-        })
-
-        @calls.push(part.calls()[first.call])
-        rows = rows[1..]
+// The latest time up to which no log has much more than `stride` rows, but for ties.
+fn end_of_slice(runs: [Run], cursors: [Cursor], stride: Int) -> Int {
+  var end = Int.max_value()
+  for cursor in cursors {
+    if cursor.time >= end { continue }
+    var left = stride
+    for run in runs[cursor.at..cursor.end] {
+      if left < run.times.size {
+        end = min(end, run.times[left] + run.offset)
+        run.times.prefetch(2 * left)
+        break
       }
 
-      if rows.last() is some(last) and last.time + offset > horizon {
-        rows = rows[..rows.partition_point(row => row.time + offset <= horizon)]
-        if rows.is_empty() { break }
-      }
-
-      if rows.is_empty() { continue }
-      runs.push(Run { rows, offset, lines_before: part.lines_before, calls_before: 0 })
-      calls_of.push(part.calls())
+      left -= run.times.size
     }
   }
 
-  for at in List.filled_by(runs.size, at => at).sorted_by(at => runs[at].first_time()) {
-    runs[at].calls_before = u32(@calls.size)
-    @calls.extend(calls_of[at])
-  }
-
-  (runs, openers)
-}
-
-fn Run.first_time(self) -> Int { @rows[0].time + @offset }
-
-fn Run.last_time(self) -> Int { @rows[@rows.size - 1].time + @offset }
-
-// Rows that have the same time end up in the same slice.
-fn sliced(runs: [Run]) -> List<Slice> {
-  var samples = List<Int>(), at = rows_per_sample / 2
-  for run in runs {
-    while at < run.rows.size {
-      samples.push(run.rows[at].time + run.offset)
-      at += rows_per_sample
-    }
-
-    at -= run.rows.size
-  }
-
-  samples.sort_by_int(time => time)
-  var ends =
-    List.filled_by(samples.size / samples_per_slice, k => samples[(k + 1) * samples_per_slice - 1])
-  ends.push(Int.max_value())
-  var slices = List.filled(ends.size, Slice {})
-  for run in runs {
-    var rest = run
-    while not rest.rows.is_empty() {
-      k = ends.partition_point(end => end < rest.first_time())
-      count = rest.rows.partition_point(row => row.time + run.offset <= ends[k])
-      slices[k].runs.push(Run { ..rest, rows: rest.rows[..count] })
-      rest.rows = rest.rows[count..]
-    }
-  }
-
-  slices.into_filtered(slice => not slice.runs.is_empty())
+  end
 }
 
 // Maps the times from `low` up to a number that never falls as they rise.
@@ -172,104 +187,123 @@ type Shift = Int where 0 <= it < 64
 // Two times can be further apart than an Int holds.
 inline fn distance(low: Int, high: Int) -> u64 { u64.wrap(high) -% u64.wrap(low) }
 
-inline fn Scale.bucket(self, time: Int) -> u32 { u32(distance(@low, time) >> @shift) }
+inline fn Scale.bucket(self, time: Int) -> u64 { distance(@low, time) >> @shift }
 
-fn sort_slice(slice: Slice, calls: [Call], openers: [Opener], edit out: [Row]) {
-  runs = slice.runs[..]
-  var low = Int.max_value(), high = Int.min_value(), may_repeat = true
+// Scratch space for a slice. Each bucket has two bytes of `starts`.
+type Sorter { items: List<Item> = [], starts: List<u8> = [] }
+
+fn Sorter.sort(edit self, runs: [Run], ties: Ties, edit out: [Pick]) {
+  if runs[0].thread == runs[runs.size - 1].thread {
+    var at = 0
+    for run in runs {
+      edit part = out[at..at + run.times.size]
+      for index in 0..part.size { part[index] = run.pick(index) }
+      at += part.size
+    }
+
+    return
+  }
+
+  @items.grow_to(out.size, Item { time: 0, pick: Pick { call: 0, index: 0 } })
+  edit items = @items[..out.size]
+  var low = Int.max_value(), high = Int.min_value()
   for run in runs {
     (low, high) = (min(low, run.first_time()), max(high, run.last_time()))
   }
 
-  is_one_log = runs[0].rows[0].thread == runs[runs.size - 1].rows[0].thread
-  if is_one_log or out.size > u16.max_value() {
-    concatenate(runs, edit out)
-    if not is_one_log { out.sort_by_int(row => row.time) }
-  } else {
+  var may_repeat = true, is_sorted = false
+  if out.size <= u16.max_value() {
     most_bits = (out.size * buckets_per_row).bit_width()
     scale = Scale { low, shift: max(distance(low, high).bit_width() - most_bits, 0) }
-    may_repeat = deal(runs, scale, Int(scale.bucket(high)) + 1, edit out)
-    if not straighten(edit out) { out.sort_by_int(row => row.time) }
+    @starts.clear()
+    @starts.grow_to(2 * (Int(scale.bucket(high)) + 1).round_up(4), 0)
+    may_repeat = deal(runs, scale, edit @starts, edit items)
+    is_sorted = straighten(edit items)
+  } else {
+    var at = 0
+    for run in runs {
+      for index, time in run.times {
+        items[at + index] = Item { time: time + run.offset, pick: run.pick(index) }
+      }
+
+      at += run.times.size
+    }
   }
 
-  if may_repeat or openers.any(opener => low <= opener.time <= high) {
-    settle_ties(edit out, calls, openers)
+  if not is_sorted { items.sort_by_int(item => item.time) }
+  if may_repeat or ties.openers.any(opener => low <= opener.time <= high) {
+    ties.settle(edit items)
   }
-}
 
-fn concatenate(runs: [Run], edit out: [Row]) {
-  var at = 0
-  for run in runs {
-    edit part = out[at..at + run.rows.size]
-    for index, row in run.rows { part[index] = run.moved(row) }
-    at += run.rows.size
-  }
+  for index, edit pick in out { pick = items[index].pick }
 }
 
 // Sorts the rows by bucket. Returns whether a log may have two with the same time.
-fn deal(runs: [Run], scale: Scale, bucket_count: Int, edit out: [Row]) -> Bool {
-  var starts = List.filled(2 * bucket_count.round_up(4), u8(0))  // Two bytes for each bucket.
-  var repeats = 0
+fn deal(runs: [Run], scale: Scale, edit starts: [u8], edit items: [Item]) -> Bool {
+  var may_repeat = false
   for at, run in runs {
-    repeats += count_rows(run, scale, edit starts)
-    repeats += Int(at > 0 and runs[at - 1].last_time() == run.first_time())
+    may_repeat = count_rows(run, scale, edit starts) or may_repeat
+    if at > 0 and runs[at - 1].last_time() == run.first_time() { may_repeat = true }
   }
 
   // One product adds up four counts at once.
   var total: u64 = 0
   for at in 0..starts.size by 8 {
     counts = starts.load_le64(at)
-    sums = (counts +% total) *% 0x0001_0001_0001_0001
-    starts.store_le64(at, sums -% counts)
+    starts.store_le64(at, (counts +% total) *% 0x0001_0001_0001_0001 -% counts)
     total = total +% ((counts *% 0x0001_0001_0001_0001) >> 48)
   }
 
-  for run in runs { place_rows(run, scale, edit starts, edit out) }
-  repeats > 0
+  for run in runs { place_rows(run, scale, edit starts, edit items) }
+  may_repeat
 }
 
-// Returns how many rows have the time of the one before.
-fn count_rows(run: Run, scale: Scale, edit counts: [u8]) -> Int {
+// Returns whether any row has the time of the one before.
+fn count_rows(run: Run, scale: Scale, edit counts: [u8]) -> Bool {
   hint.no_inline()
-  var repeats: u16 = 0, previous = -1
-  for row in run.rows {
-    at = 2 * Int(scale.bucket(row.time + run.offset))
+  var repeats = false, previous = -1
+  for time in run.times {
+    at = 2 * Int(u32(scale.bucket(time + run.offset)))
     counts.store_le16(at, counts.load_le16(at) + 1)
-    repeats += u16(replace(edit previous, row.time) == row.time)
+    repeats = repeats | (replace(edit previous, time) == time)
   }
 
   repeats
 }
 
-fn place_rows(run: Run, scale: Scale, edit starts: [u8], edit out: [Row]) {
+fn place_rows(run: Run, scale: Scale, edit starts: [u8], edit items: [Item]) {
+  require run.tags.size == run.times.size,
+    0 <= run.index,
+    run.index + run.times.size <= u16.max_value()
+
   hint.no_inline()
-  for row in run.rows {
-    moved = run.moved(row)
-    at = 2 * Int(scale.bucket(moved.time))
+  for index, own_time in run.times {
+    time = own_time + run.offset
+    at = 2 * Int(u32(scale.bucket(time)))
     position = starts.load_le16(at)
     starts.store_le16(at, position + 1)
-    out[position] = moved
+    items[position] = Item { time, pick: run.pick(index) }
   }
 }
 
-// Sorts rows that are nearly in order, and keeps ties as they are. Returns false if it gave up.
-fn straighten(edit rows: [Row]) -> Bool {
+// Sorts items that are nearly in order, and keeps ties as they are. Returns false if it gave up.
+fn straighten(edit items: [Item]) -> Bool {
   hint.no_inline()
-  var steps_left = max_steps_per_row * rows.size, latest = Int.min_value()
-  for index in 0..rows.size {
-    if rows[index].time >= latest {
-      latest = rows[index].time
+  var steps_left = max_steps_per_row * items.size, latest = Int.min_value()
+  for index in 0..items.size {
+    if items[index].time >= latest {
+      latest = items[index].time
       continue
     }
 
-    row = rows[index]
+    item = items[index]
     var at = index
-    while at > 0 and rows[at - 1].time > row.time {
-      rows[at] = rows[at - 1]
+    while at > 0 and items[at - 1].time > item.time {
+      items[at] = items[at - 1]
       at -= 1
     }
 
-    rows[at] = row
+    items[at] = item
     steps_left -= index - at
     if steps_left < 0 { return false }
   }
@@ -277,43 +311,48 @@ fn straighten(edit rows: [Row]) -> Bool {
   true
 }
 
-// The rows are sorted by time, and then by thread and line.
-fn settle_ties(edit rows: [Row], calls: [Call], openers: [Opener]) {
+// What it takes to order rows that have the same time. The openers are in order of their threads.
+data Ties { view: read View, openers: [Opener] }
+
+fn Ties.thread(self, item: Item) -> Size { @view.origin(item.pick).thread }
+
+// The items are sorted by time, and then by thread and line.
+fn Ties.settle(self, edit items: [Item]) {
   var from = 1
-  while from < rows.size {
-    if rows[from].time != rows[from - 1].time {
+  while from < items.size {
+    if items[from].time != items[from - 1].time {
       from += 1
       continue
     }
 
     var to = from + 1
-    while rows.get(to)?.time == rows[from].time { to += 1 }
-    interleave(edit rows[from - 1..to], calls, openers)
+    while items.get(to)?.time == items[from].time { to += 1 }
+    @interleave(edit items[from - 1..to])
     from = to + 1
   }
 }
 
-// Orders rows that have the same time. A coarse clock gives a run of a log's events the same time,
-// and they're taken to be spread evenly over its tick.
-fn interleave(edit rows: [Row], calls: [Call], openers: [Opener]) {
-  if openers.is_empty() and rows.size == 2 and rows[0].thread != rows[1].thread { return }
-  var spread = List<(F32, Row)>()
-  spread.reserve(rows.size)
-  for run in rows.chunks_by(row => row.thread) {
-    Row { time, thread, .. } = run[0]
-    opener = openers.get(openers.partition_point(other => other.row.thread < thread))
-    skipped = Int(opener is some(own) and own.row.thread == thread and own.time == time)
+// A coarse clock gives a run of a log's events the same time, and they're taken to be spread evenly
+// over its tick.
+fn Ties.interleave(self, edit items: [Item]) {
+  if @thread(items[0]) == @thread(items[items.size - 1]) { return }
+  if items.size == 2 and @openers.is_empty() { return }
+  var spread = List<(F32, Pick)>()
+  spread.reserve(items.size)
+  for run in items.chunks_by(item => @thread(item)) {
+    thread = @thread(run[0])
+    opener = @openers.get(@openers.partition_point(other => other.thread < thread))
+    skipped = Int(opener is some(own) and own.thread == thread and own.time == run[0].time)
     var fraction = F32(0)
-    for index, row in run {
-      if calls[row.call].is_gap() {
-        spread.push((fraction, Row { ..row, time: gap_time }))
-      } else {
+    for index, Item { pick, .. } in run {
+      if not @view.calls[pick.call].is_gap() {
         fraction = (F32(index + skipped) + 0.5) / F32(run.size + skipped)
-        spread.push((fraction, row))
       }
+
+      spread.push((fraction, pick))
     }
   }
 
   spread.sort_with((a, b) => a.0 < b.0)
-  for index, (_, row) in spread { rows[index] = row }
+  for index, (_, pick) in spread { items[index].pick = pick }
 }

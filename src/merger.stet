@@ -1,10 +1,10 @@
 // The stages that decide the order.
-import ./batch { Batch }
 import ./board { judged_part }
 import ./clocks { Clocks }
 import ./history { Source }
 import ./order { Orderer }
 import ./skew { Skew, is_all_loss }
+import ./view { Excerpt }
 import ./window { Offset, Window }
 
 // New offsets bring other events into view, which can give better ones.
@@ -33,7 +33,7 @@ pub fn Merger.new(thread_count: Size, window_size: Size) -> Merger {
 }
 
 pub data Step {
-  batch: Batch = Batch {},
+  excerpt: Excerpt = Excerpt {},
   new_offsets: List<(Source, Offset)> = [],  // Each has the first line that it applies to.
   is_last: Bool = false,
 }
@@ -50,10 +50,10 @@ pub fn Merger.next_batch(edit self) -> Step {
   // Until the logs end, half of what's in view stays behind, so that each decision can look ahead.
   is_last = @window.has_read_everything()
   in_view = @orderer.stage.size()
-  batch = @orderer.order(if is_last { in_view } else { in_view.ceil_div(2) })
+  excerpt = @orderer.order(if is_last { in_view } else { in_view.ceil_div(2) })
   first_lines = @window.logs.map(log => log.first_line())
-  @window.drop(batch.rows, batch.calls)
-  Step { batch, new_offsets: @unreported_offsets(first_lines), is_last }
+  @window.drop(excerpt)
+  Step { excerpt, new_offsets: @unreported_offsets(first_lines), is_last }
 }
 
 // Returns whether the offsets changed. It looks for ones under which every event fits, or has a gap

@@ -3,10 +3,9 @@
 // It plays them by the clocks until one doesn't fit, and then looks for a repair. Whatever still
 // doesn't fit is passed on for the mender to settle, so a poor choice here can add doubts, but
 // can't break a rule.
-import ./batch { Batch, Row }
-import ./merge { View, gap_time }
 import ./rehearsal { Evidence, Manner, Misfit, Rehearsal }
 import ./repair { Limits, Rule, Trial, max_rewind, near }
+import ./view { Excerpt, View }
 
 // How many entries are played past the end of a batch, so that a race across the cut is seen while
 // it can still be undone.
@@ -125,17 +124,14 @@ fn Orderer.cause(self, misfit: Misfit) -> Int { max(@stage.cause(misfit) else -@
 // The most time by which an entry has to move for the whole batch to fit, if it can.
 pub fn Orderer.longest_move(self) -> i128? {
   var trial = copy self, longest = i128(0)
-  batch = trial.order(@stage.size())
+  excerpt = trial.order(@stage.size())
   if not trial.stage.all_fit() { return none }
-  for turn, row in batch.rows {
-    longest = max(longest, i128(@stage.time(trial.stage.id_at(turn))) - row.time)
-  }
-
+  for (turn, time) in excerpt.moves { longest = max(longest, i128(excerpt.view.time(turn)) - time) }
   longest
 }
 
 // Returns the next `count` entries of the history. The rest of the batch is there to look ahead in.
-pub fn Orderer.order(edit self, count: Size) -> Batch {
+pub fn Orderer.order(edit self, count: Size) -> Excerpt {
   require count <= @stage.size()
 
   @saved_work = min(@saved_work, max_saved_work) + count * work_per_entry
@@ -309,33 +305,34 @@ table reach_on(evidence: Evidence) -> Int {
 
 // Returns the entries that were played, with times that never go back. One that was pulled forward
 // takes the time of the earliest that it passed.
-fn Orderer.stamped(edit self) -> Batch {
-  view = @stage.view
-  var batch = Batch { rows: copy view.rows[..@stage.played] }
-
+fn Orderer.stamped(edit self) -> Excerpt {
   // Outside the tangle, the entries are in order of their times.
   (from, to) = (min(@stage.tangle.from, @stage.played), min(@stage.tangle.to, @stage.played))
+  var picks = copy @stage.view.picks[..@stage.played]
+  for turn in from..to { picks[turn] = @stage.view.picks[@stage.id_at(turn)] }
+  var excerpt = @stage.view.excerpt(picks), new_times = Map<Int, Int>()
+  view = excerpt.view
   var next_time = @stage.first_time_after(to)
   for turn in reverse from..to {
-    batch.rows[turn] = view.rows[@stage.id_at(turn)]
-    if batch.rows[turn].time == gap_time { continue }
-    if batch.rows[turn].time > next_time { batch.move(turn, next_time) }
-    next_time = batch.rows[turn].time
+    if view.call(turn).is_gap() { continue }
+    if view.time(turn) > next_time {
+      new_times[turn] = next_time
+    } else {
+      next_time = view.time(turn)
+    }
   }
 
-  for turn in 0..batch.rows.size {
-    if batch.rows[turn].time == gap_time { continue }
-    if batch.rows[turn].time >= @time { break }
-    batch.move(turn, @time)
+  for turn in 0..view.size() {
+    if view.call(turn).is_gap() { continue }
+    if (new_times.get(turn) else view.time(turn)) >= @time { break }
+    new_times[turn] = @time
   }
 
-  @time = batch.rows.last_where(row => row.time != gap_time)?.time else @time
-  batch.calls = copy view.calls[..calls_used(batch.rows)]
-  batch
-}
+  if view.picks.find_last_where(pick => not view.calls[pick.call].is_gap()) is some(turn) {
+    @time = new_times.get(turn) else view.time(turn)
+  }
 
-fn calls_used(rows: [Row]) -> Int {
-  var count = 0
-  for row in rows { count = max(count, Int(row.call) + 1) }
-  count
+  excerpt.moves = new_times.map((turn, time) => (turn, time))
+  excerpt.gap_ids = @stage.gap_turns()
+  excerpt
 }

@@ -1,35 +1,36 @@
-import ./batches { batch_of, entries_in }
-import ./event
-import ./history { Entry }
-import ./merge
+import ./batch { Call }
+import ./batches { entries_in }
+import ./event { Action }
+import ./piece { Rows, Tag }
+import ./view { Origin, Pick }
 
 // Each line is a thread's number and a line of its log, and they're in order of their clocks.
 // Returns their indexes in the new order, with a star on those that were moved.
 fn ordered(lines: [Str], tick: Int = 1, doubts_gaps: Bool = false) -> Text {
-  batch = List.filled_by(lines.size, line => {
-    action = match event.parse("0 {lines[line][2..]}") catch _ { :gap(none) } {
-      :event(_, action) => action
-      else => :gap(none)
-    }
-
-    source = history.Source { thread: Int(lines[line][0] - '0'), line }
-    Entry {
-      time: if action is :gap(_) { gap_time } else { line / tick },
-      source,
-      action,
-      status: :recorded,
-    }
-  })
-
   var orderer = Orderer.new(3, 1000)
   orderer.doubts_gaps = doubts_gaps
   orderer.load((edit view) => {
-    Batch { rows, calls, .. } = batch_of(batch)
-    (view.rows, view.calls) = (rows, calls)
-    merge.number_addresses(view.calls, edit view.addresses, edit view.places)
+    for line, text in lines {
+      action: Action = match event.parse("0 {text[2..]}") catch _ { :gap(none) } {
+        :event(_, action) => action
+        else => :gap(none)
+      }
+
+      view.picks.push(Pick { call: u32(line), index: 0 })
+      view.calls.push(Call.of(action))
+      view.owners.push(u32(line))
+      view.origins.push(Origin {
+        rows: Frozen.of(Rows { times: [line / tick], tags: [Tag { line: 0, call: 0 }] }),
+        thread: text[0] - '0',
+        serial: line,
+        offset: 0,
+        lines_before: line,
+        calls_before: u32(line),
+      })
+    }
   })
 
-  entries_in(orderer.order(lines.size))
+  entries_in(orderer.order(lines.size).into_batch())
     .map(entry => "{entry.source.line}{if entry.status is :moved { "*" } else { "" }}")
     .join(" ")
 }

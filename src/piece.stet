@@ -3,34 +3,37 @@
 // Most lines are a stamp that starts as the last one did, and then a tail such as " free 0x10\n"
 // that has been seen already. Those take a few vector compares. Any other goes to `event.parse`.
 import masks
-import ./batch { Call, Row }
+import ./batch { Call }
 import ./event { BadLine, Time, max_time }
 
-// A gap's row has this time until its log gives it one.
-pub const unstamped = -1
+// A row's line, which counts from the piece's start, and the number of its call.
+pub data Tag { line: u16, call: u16 }
 
-// Rows have their own stamps, and lines that count from the piece's start. No two gaps are in a
-// row.
+// A row is a line that isn't blank. A gap has the time of the row above it, or 0 at the top.
+pub data Rows { times: List<Int> = [], tags: List<Tag> = [] }
+
+// No two gaps are in a row. The rows are shared with the stage that mends them.
 pub data Piece {
-  rows: List<Row> = [],
+  rows: Frozen<Rows>,
   calls: List<Call> = [],
   line_count: Size = 0,
-
-  // The rows that are gaps, or are stamped before the row above.
-  breaks: List<Int> = [],
+  breaks: List<Int> = [],    // The rows that are gaps, or are stamped before the row above.
   problem: BadLine? = none,  // What's wrong with its last line, after which nothing was read.
 }
 
-pub fn Piece.last_stamp(self) -> Time? { (try @rows.last_where(row => row.time != unstamped)).time }
+pub fn Piece.size(self) -> Size { @rows.times.size }
 
+pub fn Piece.call_at(self, row: Int) -> edit Call { @calls[@rows.tags[row].call] }
+
+// This leaves each row's call room for a backdated twin.
 pub const max_piece_rows = 1 << 14
+const max_piece_lines = u16.max_value()
 
 // How many bytes are compared at once, and how far past a line's start that can reach.
 const width = 32
 const reach = 2 * width
 
 const memo_bits = 13
-pub const usual_line_size = 24
 
 // The part of a stamp that may differ from the model's, which is its last eight digits.
 const low_digits = 8
@@ -47,71 +50,70 @@ type Memo { tails: List<Size> = [], calls: [u16; 1 << memo_bits] = [0; 1 << memo
 
 const no_tail = 1 << 56
 
-type Parser {
-  thread: u32,
-  max_rows: Int,
-  pieces: List<Piece> = [],
-  piece: Piece = Piece {},
-  row_count: Int = 0,  // The piece's other rows are only room.
+// The piece that's being made has the first `size` of the rows, and the lists after those.
+pub type Parser {
   memo: Memo = Memo {},
+  rows: Rows,
+  size: Size = 0,
+  calls: List<Call> = [],
+  line_count: Size = 0,
+  breaks: List<Int> = [],
+  pieces: List<Piece> = [],
 }
 
-// `text` is whole lines, though the last needs no line break. No piece has more than `max_rows`
-// rows.
-pub fn parse(text: [u8], thread: Size, max_rows: Int) -> List<Piece> {
+// No piece will have more than `max_rows` rows.
+pub fn Parser.new(max_rows: Int) -> Parser {
   require 0 < max_rows <= max_piece_rows
 
-  var parser = Parser { thread: u32(thread), max_rows }, at = 0, model: Model? = none
-  while at < text.size and parser.piece.problem is none {
-    if model is some(known) { at = parser.add_usual_lines(text, at, known) }
+  tags = List.filled(max_rows, Tag { line: 0, call: 0 })
+  Parser { rows: Rows { times: List.filled(max_rows, 0), tags } }
+}
+
+// `text` is whole lines, though the last needs no line break.
+pub fn Parser.parse(edit self, text: [u8]) -> List<Piece> {
+  var at = 0, model: Model? = none
+  while at < text.size {
+    if model is some(known) { at = @add_usual_lines(text, at, known) }
     if at == text.size { break }
+    if @size == @rows.times.size or @line_count == max_piece_lines { @end_piece() }
     size = text[at..].find_or_end('\n')
-    if parser.add_line(text[at..at + size], text.size - at) is some(stamp) {
-      model = parser.learn(text, at, size, stamp) else model
+    stamp = @add_line(text[at..at + size]) catch problem {
+      @line_count += 1
+      @end_piece(problem)
+      return @pieces.take()
     }
 
+    if stamp is some(time) { model = @learn(text, at, size, time) else model }
     at = min(at + size + 1, text.size)
   }
 
-  parser.end_piece()
-  take parser.pieces
+  @end_piece()
+  @pieces.take()
 }
 
-fn Parser.make_room(edit self, bytes_left: Size) {
-  if @row_count == @max_rows { @end_piece() }
-  more = min(@max_rows - @row_count, bytes_left / usual_line_size + 8)
-  @piece.rows.reserve_exact(more)
-  @piece.rows.grow_by(more, Row { time: 0, line: 0, thread: @thread, call: 0 })
-}
-
-fn Parser.end_piece(edit self) {
-  has_spare_room = @row_count < @piece.rows.size - @piece.rows.size / 4
-  @piece.rows.truncate(replace(edit @row_count, 0))
-  if has_spare_room { @piece.rows.shrink_to_fit() }
-  @pieces.push(replace(edit @piece, Piece {}))
+fn Parser.end_piece(edit self, problem: BadLine? = none) {
+  rows = Frozen.of(Rows { times: copy @rows.times[..@size], tags: copy @rows.tags[..@size] })
+  calls = copy @calls[..]
+  @pieces.push(Piece { rows, calls, line_count: @line_count, breaks: @breaks.take(), problem })
+  (@size, @line_count) = (0, 0)
+  @calls.clear()
   @memo.tails.clear()
 }
 
-fn Parser.last_time(self) -> Int? { @piece.rows.get(@row_count - 1)?.time }
+fn Parser.last_time(self) -> Int {
+  if @size == 0 { 0 } else { @rows.times[@size - 1] }
+}
 
 // Returns the line's stamp, if it has one.
-fn Parser.add_line(edit self, line: [u8], bytes_left: Size) -> Time? {
-  parsed = event.parse(line) catch problem {
-    @piece.line_count += 1
-    @piece.problem = problem
-    return none
-  }
-
-  match parsed {
-    :blank => @piece.line_count += 1
+fn Parser.add_line(edit self, line: [u8]) -> Time? {
+  match event.parse(line) {
+    :blank => @line_count += 1
     :gap(lost) => {
-      // Gaps in a row seldom stop at two, so the next piece starts with little room.
-      is_second = @last_time() == unstamped
-      if is_second { @end_piece() }
-      @add_row(unstamped, Call.of(:gap(lost)), if is_second { 0 } else { bytes_left })
+      if @size > 0 and @calls[@rows.tags[@size - 1].call].is_gap() { @end_piece() }
+      @add_row(@last_time(), Call.of(:gap(lost)))
     }
     :event(stamp, action) => {
-      @add_row(stamp, Call.of(action), bytes_left)
+      @add_row(stamp, Call.of(action))
       return stamp
     }
   }
@@ -119,19 +121,13 @@ fn Parser.add_line(edit self, line: [u8], bytes_left: Size) -> Time? {
   none
 }
 
-fn Parser.add_row(edit self, time: Int, call: Call, bytes_left: Size) {
-  if @row_count == @piece.rows.size { @make_room(bytes_left) }
-  if time < max(@last_time() else 0, 0) { @piece.breaks.push(@row_count) }
-  @piece.line_count += 1
-  @piece.rows[@row_count] = Row {
-    time,
-    line: @piece.line_count,
-    thread: @thread,
-    call: u32(@piece.calls.size),
-  }
-
-  @row_count += 1
-  @piece.calls.push(call)
+fn Parser.add_row(edit self, time: Int, call: Call) {
+  if call.is_gap() or time < @last_time() { @breaks.push(@size) }
+  @line_count += 1
+  @rows.times[@size] = time
+  @rows.tags[@size] = Tag { line: u16(@line_count), call: u16(@calls.size) }
+  @size += 1
+  @calls.push(call)
   @memo.tails.push(no_tail)
 }
 
@@ -156,11 +152,13 @@ inline fn hash_of(tail: [u8], size: Int) -> Int {
 
 // Returns where it stopped.
 fn Parser.add_usual_lines(edit self, text: [u8], start: Size, model: Model) -> Size {
-  latest = @last_time() else 0
-  edit rows = @piece.rows[@row_count..]
-  (count, end) = usual_lines(text, start, model, @memo, latest, @piece.line_count, edit rows)
-  @row_count += count
-  @piece.line_count += count
+  to = min(@rows.times.size, @size + max_piece_lines - @line_count)
+  (latest, line) = (@last_time(), u16(@line_count))
+  edit times = @rows.times[@size..to]
+  edit tags = @rows.tags[@size..to]
+  (count, end) = usual_lines(text, start, model, @memo, latest, line, edit times, edit tags)
+  @size += count
+  @line_count += count
   end
 }
 
@@ -172,14 +170,17 @@ simd fn usual_lines(
   model: Model,
   memo: Memo,
   latest: Int,
-  lines_before: Size,
-  edit rows: [Row],
+  lines_before: u16,
+  edit times: [Int],
+  edit tags: [Tag],
 ) -> (Int, Size) {
+  require times.size == tags.size, lines_before + times.size <= max_piece_lines
+
   high_digits = max(model.digits - low_digits, 0)
   spare_bits = 8 * max(low_digits - model.digits, 0)
   stem = text[model.at..model.at + width]
   var at = start, previous = latest
-  for index, edit row in rows {
+  for index in 0..times.size {
     if at > text.size - reach { return (index, at) }
     line = text[at..at + reach]
     tail = line[model.digits..model.digits + width]
@@ -196,12 +197,12 @@ simd fn usual_lines(
     low = value_of(line.load_le64(high_digits), spare_bits) else return (index, at)
     time = model.base + low
     if time < previous { return (index, at) }
-    (row.time, row.line, row.call) = (time, lines_before + index + 1, call)
+    (times[index], tags[index]) = (time, Tag { line: u16(lines_before + index + 1), call })
     previous = time
     at += model.digits + size + 1
   }
 
-  (rows.size, at)
+  (times.size, at)
 }
 
 inline fn common_size(a: [u8], b: [u8]) -> Int {

@@ -5,12 +5,13 @@ import ./event { Line }
 fn described(pieces: [Piece]) -> List<Text> {
   var lines = List<Text>(), before = 0
   for piece in pieces {
-    for index, row in piece.rows {
-      call = piece.calls[row.call]
-      line: Line = if call.is_gap() { :gap(call.lost()) } else { :event(row.time, call.action()) }
-      lines.push("{before + row.line} {line}")
-      is_break = call.is_gap() or piece.rows.get(index - 1) is some(above) and row.time < above.time
-      expect piece.breaks.has(index) == is_break
+    for index, time in piece.rows.times {
+      call = piece.call_at(index)
+      line: Line = if call.is_gap() { :gap(call.lost()) } else { :event(time, call.action()) }
+      lines.push("{before + piece.rows.tags[index].line} {line}")
+      above = piece.rows.times.get(index - 1) else 0
+      expect piece.breaks.has(index) == (call.is_gap() or time < above)
+      expect time == above or not call.is_gap()
     }
 
     before += piece.line_count
@@ -59,13 +60,23 @@ test "agrees with parsing each line, even if a byte is wrong" (seed: u64, power:
 
   log = text.utf8_lossy()
   max_rows = each(1, 20, 1000)
-  pieces = parse(log, 0, max_rows)
+  var parser = Parser(max_rows)
+  _ = parser.parse("5{tails[1]}\n".repeat(9))
+  pieces = parser.parse(log)
   expect described(pieces) == plainly_described(log)
-  expect pieces.all(piece => piece.rows.size <= max_rows)
+  expect pieces.all(piece => piece.size() <= max_rows)
 }
 
 test "lines with the same tail share a call" {
   text = List.filled_by(500, at => "{99_999_900 + at}{tails[at % 8]}\n").join("")
-  [piece] = parse(text, 0, 1000) else panic("they fit in one piece")
-  expect piece.rows.size == 500 and piece.calls.size < 20
+  var parser = Parser(1000)
+  [piece] = parser.parse(text) else panic("they fit in one piece")
+  expect piece.size() == 500 and piece.calls.size < 20
+}
+
+test "a piece ends before its lines are too many to count" {
+  events = List.filled_by(40, time => "{time} free 1\n").join("")
+  text = "\n".repeat(65_535 - each(0, 1, 20)) + events
+  var parser = Parser(1000)
+  expect described(parser.parse(text)) == plainly_described(text)
 }

@@ -185,7 +185,7 @@ fn order_events(job: Job) {
       _ = queue.put(wishes, :progress(copy merger.window.offsets, lines_reported))
     }
 
-    ready_rows += step.batch.rows.size
+    ready_rows += step.excerpt.view.size()
     ready.push(replace(edit step, Step {}))
     if ready_rows >= least_rows_passed {
       if not queue.put(steps, :items(ready.take())) { return }
@@ -203,9 +203,9 @@ fn order_events(job: Job) {
 
 // Returns the sheets that a step lets out. Its offsets are listed before any of their doubts.
 pub fn mend(take step: Step, edit mender: Mender, edit report: Report) -> List<Sheet> {
-  Step { batch, new_offsets, is_last } = take step
+  Step { excerpt, new_offsets, is_last } = take step
   for (from, offset) in new_offsets { report.add_offset(from, offset) }
-  mender.add(batch)
+  mender.add(excerpt.into_batch())
   var released = mender.release(is_last), made = List<Sheet>()
   if released.is_empty() and not new_offsets.is_empty() { released.push(Batch {}) }
   for mended in take released { made.push(report.sheet_of(mended)) }

@@ -5,9 +5,9 @@ import parallel
 import ./batch { Call }
 import ./event { Extent }
 import ./live { Change, Live }
-import ./merge { View }
 import ./spans { Span }
 import ./uses { Uses }
+import ./view { View }
 
 // How many of an address's next events are looked at, and how many of the heap's last changes.
 const max_uses_seen = 64
@@ -79,13 +79,13 @@ pub fn Rehearsal.load(edit self, show: fn(edit View)) {
   }
 }
 
-pub fn Rehearsal.size(self) -> Size { @view.rows.size }
+pub fn Rehearsal.size(self) -> Size { @view.size() }
 
-pub fn Rehearsal.time(self, id: Int) -> Int { @view.rows[id].time }
+pub fn Rehearsal.time(self, id: Int) -> Int { @view.time(id) }
 
-pub fn Rehearsal.thread(self, id: Int) -> Size { @view.rows[id].thread }
+pub fn Rehearsal.thread(self, id: Int) -> Size { @view.thread(id) }
 
-pub fn Rehearsal.call(self, id: Int) -> Call { @view.calls[@view.rows[id].call] }
+pub fn Rehearsal.call(self, id: Int) -> Call { @view.call(id) }
 
 // The share of a newly loaded batch that follows another of its kind at the same address.
 pub fn Rehearsal.clash_rate(self) -> F64 {
@@ -136,6 +136,9 @@ pub fn Rehearsal.last_move(self) -> Move {
   }
 }
 
+// The turns of the moves that opened or ended a gap.
+pub fn Rehearsal.gap_turns(self) -> List<Int> { @gap_moves.map(move => @turn(move.id)) }
+
 pub fn Rehearsal.all_fit(self) -> Bool { @unfitting.is_empty() }
 
 pub fn Rehearsal.opens_gap(self, id: Int) -> Bool { @call(id).opens_gap() }
@@ -152,8 +155,8 @@ pub fn Rehearsal.head(edit self, id: Int) -> Int {
   if @heads.is_empty() {
     @heads.grow_to(@is_in_gap.size, @size())
     @next_in_thread.grow_to(@size(), 0)
-    for other, row in reverse @view.rows {
-      @next_in_thread[other] = u32(replace(edit @heads[row.thread], other))
+    for other in reverse 0..@size() {
+      @next_in_thread[other] = u32(replace(edit @heads[@view.thread(other)], other))
     }
   }
 
@@ -179,9 +182,8 @@ pub fn Rehearsal.play_until_misfit(edit self, from: Int, to: Int) -> Int? {
 // Returns the id at which it stopped.
 fn Rehearsal.play_quickly(edit self, to: Int) -> Int {
   @make_room(to - @played)
-  rows = @view.rows[@played..to]
-  edit room = @changes[@change_count..@change_count + rows.size]
-  count = @live.play_all(rows, @view.calls, @is_in_gap, u32(@played), @start, edit room)
+  edit room = @changes[@change_count..@change_count + to - @played]
+  count = @live.play_all(@view, @is_in_gap, u32(@played), @start, edit room)
   @change_count += count
   @played += count
   @played
@@ -301,7 +303,7 @@ pub fn Rehearsal.misfit(edit self, id: Int) -> Misfit {
   extent = if @is_alloc(id) { @obstacle(id)?.extent } else { @extent(id) }
   address = extent?.first else panic("this entry fits")
   if address == @call(id).address { return Misfit { id, address, near: id } }
-  place = @view.addresses.position(address) else return Misfit { id, address, near: none }
+  place = @uses.addresses.position(address) else return Misfit { id, address, near: none }
   Misfit { id, address, near: @uses.near(place, id) }
 }
 

@@ -31,11 +31,11 @@ pub fn Touches.of(window: Window, trusts_gaps: Bool = false) -> Touches {
   for thread, log in window.logs {
     var lapses_before = window.past_gaps.count(gap => gap.thread == thread)
     for part in log.parts {
-      for row in part.rows() {
-        call = part.calls()[row.call]
+      for at, time in part.times() {
+        call = part.piece.call_at(part.from + at)
         lapses_before += Int(call.opens_gap())
         if call.is_gap() { continue }
-        use = Use { time: row.time, thread, is_alloc: call.is_alloc() }
+        use = Use { time, thread, is_alloc: call.is_alloc() }
         all.push(Touch { use, extent: call.extent(), lapses_before })
       }
     }

@@ -1,13 +1,16 @@
 // Links each of a view's rows to the one before it and the one after it at the same address. A
 // row's id is its index.
 import hint
-import ./batch { Row }
-import ./merge { View }
+import ./batch { Call }
+import ./view { Pick, View }
 
 // Ids are stored one higher, so that 0 can stand for none, and `links[0]` is only scratch space.
 data Link { before: u32, after: u32 }
 
 pub type Uses {
+  // Each address has a place, which is its position here, and each call has its address's place.
+  pub readonly addresses: Map<u64, ()> = Map(),
+  pub readonly places: List<u32> = [],
   links: List<Link> = [],
   fingers: List<u32> = [],  // A row at each place, which stays near the last that was asked about.
 }
@@ -19,18 +22,34 @@ fn id_of(stored: u32) -> Int? {
 }
 
 pub fn Uses.link(edit self, view: View) {
-  @links.grow_to(view.rows.size + 1, Link { before: 0, after: 0 })
+  @number(view.calls)
+  @links.grow_to(view.size() + 1, Link { before: 0, after: 0 })
   @fingers.clear()
-  @fingers.grow_to(view.addresses.size + 1, 0)
-  link_rows(view.rows, view.places, edit @links[..=view.rows.size], edit @fingers)
+  @fingers.grow_to(@addresses.size + 1, 0)
+  link_rows(view.picks, @places, edit @links[..=view.size()], edit @fingers)
 }
 
-fn link_rows(rows: [Row], places: [u32], edit links: [Link], edit firsts: [u32]) {
-  require links.size == rows.size + 1, rows.size < u32.max_value()
+// A gap's place is one past the last address's.
+fn Uses.number(edit self, calls: [Call]) {
+  var gaps = List<Int>()
+  @addresses.clear()
+  @places.clear()
+  for number, call in calls {
+    if call.is_gap() { gaps.push(number) }
+    @places.push(
+      if call.is_gap() { 0 } else { u32(@addresses.position_or_insert(call.address, ())) }
+    )
+  }
+
+  for number in gaps { @places[number] = u32(@addresses.size) }
+}
+
+fn link_rows(picks: [Pick], places: [u32], edit links: [Link], edit firsts: [u32]) {
+  require links.size == picks.size + 1, picks.size < u32.max_value()
 
   hint.no_inline()
-  for id, row in reverse rows {
-    after = replace(edit firsts[places[row.call]], u32(id + 1))
+  for id, pick in reverse picks {
+    after = replace(edit firsts[places[pick.call]], u32(id + 1))
     links[id + 1] = Link { before: 0, after }
     links[after].before = u32(id + 1)
   }

@@ -1,14 +1,10 @@
-import ./batch { Call }
-import ./merge { number_addresses }
-
 test "agrees with a filter" (addresses: List<u8>, at: u8, floor: u8) {
   var view = View {}, uses = Uses.new()
   for id, address in addresses {
-    view.rows.push(Row { time: 0, line: id, thread: 0, call: u32(id) })
+    view.picks.push(Pick { call: u32(id), index: 0 })
     view.calls.push(Call { address: u64(address % 4), kind: :free })
   }
 
-  number_addresses(view.calls, edit view.addresses, edit view.places)
   uses.link(view)
   if addresses.is_empty() { return }
   id = at % addresses.size
@@ -18,6 +14,6 @@ test "agrees with a filter" (addresses: List<u8>, at: u8, floor: u8) {
   expect uses.before(id) == same.last_where(other => other < id)
   expect uses.after(id) == same.first_where(other => other > id)
   expect uses.is_one_of_two(id) == (same.size == 2)
-  near = uses.near(view.places[id], floor % 16) else panic("the place has a row")
+  near = uses.near(uses.places[id], floor % 16) else panic("the place has a row")
   expect uses.first_from(near, floor % 16) == same.first_where(other => other >= floor % 16)
 }

@@ -1,10 +1,9 @@
 // The part of the logs that's in memory, and its order by the corrected clocks.
-import hint
-import ./batch { Call, Row }
 import ./event { max_time }
 import ./log { Log }
-import ./merge { View, gap_time }
+import ./merge { merge }
 import ./piece { Piece }
+import ./view { Excerpt, View }
 
 // What to add to a log's times to get the first log's.
 pub type Offset = Int where -max_time <= it <= max_time
@@ -75,47 +74,36 @@ pub fn Window.has_read_everything(self) -> Bool { @logs.all(log => log.is_ended)
 
 // Fills a view with the events up to the horizon, in order of their corrected times.
 pub fn Window.show(self, edit view: View) {
-  view.merge(@logs, @offsets.map(offset => Int(offset)), @horizon())
+  merge(@logs, @offsets.map(offset => Int(offset)), @horizon(), edit view)
 }
 
 // Drops rows that came from a view. They have to be the first of each of their logs.
-pub fn Window.drop(edit self, rows: [Row], calls: [Call]) {
-  var open = List<Int?>.filled(@logs.size, none), is_open = List.filled(@logs.size, false)
-  for index, gap in @past_gaps {
-    if gap.end is none { (open[gap.thread], is_open[gap.thread]) = (index, true) }
+pub fn Window.drop(edit self, excerpt: Excerpt) {
+  origins = excerpt.view.origins[..]
+  for number in origins.sorted_indexes((a, b) => a.serial < b.serial) {
+    end = excerpt.ends[number]
+    if end > 0 { @logs[origins[number].thread].drop_until(end) }
   }
 
-  var last_lines = List<Size>.filled(@logs.size, 0), at = 0
-  loop {
-    at += note_lines(rows[at..], is_open, edit last_lines)
-    Row { thread, call, .. } = rows.get(at) else break
-    at += 1
-    if open[thread].take() is some(index) { @past_gaps[index].end = @dropped + at }
-    is_open[thread] = calls[call].opens_gap()
-    if is_open[thread] {
+  @remember_gaps(excerpt)
+}
+
+fn Window.remember_gaps(edit self, excerpt: Excerpt) {
+  var open = List<Int?>.filled(@logs.size, none)
+  for index, gap in @past_gaps {
+    if gap.end is none { open[gap.thread] = index }
+  }
+
+  for id in excerpt.gap_ids {
+    (thread, call) = (excerpt.view.thread(id), excerpt.view.call(id))
+    if open[thread].take() is some(index) { @past_gaps[index].end = @dropped + id + 1 }
+    if call.opens_gap() {
       open[thread] = @past_gaps.size
-      @past_gaps.push(PastGap { thread, lost: calls[call].lost() })
+      @past_gaps.push(PastGap { thread, lost: call.lost() })
     }
   }
 
-  for thread, line in last_lines {
-    if line > 0 { @logs[thread].drop_through(line) }
-  }
-
-  @dropped += rows.size
+  @dropped += excerpt.view.size()
   oldest = @dropped - @size
   @past_gaps.retain(gap => gap.end is not some(end) or end > oldest)
-}
-
-// Notes each thread's last line, up to the first row that is a gap or ends one. Returns its index.
-fn note_lines(rows: [Row], is_in_gap: [Bool], edit last_lines: [Size]) -> Int {
-  require is_in_gap.size == last_lines.size
-
-  hint.no_inline()
-  for index, row in rows {
-    last_lines[row.thread] = row.line
-    if row.time == gap_time or is_in_gap[row.thread] { return index }
-  }
-
-  rows.size
 }

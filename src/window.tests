@@ -1,7 +1,7 @@
 import random
 import ./history { Entry, Source }
 import ./log { Unreadable }
-import ./windows { view_of, window_of }
+import ./windows { drop_first, view_of, window_of }
 import /test/plain/window as plain
 
 // Hands out each log three bytes at a time, so that lines cross chunks.
@@ -9,7 +9,13 @@ fn filled(logs: [Text], size: Size = 100) -> Window { window_of(logs, size, 3) }
 
 fn Window.merged(self) -> List<Entry> {
   view = view_of(self)
-  view.rows.map(row => row.entry(view.calls[row.call]))
+  batch = view.excerpt(view.picks).into_batch()
+
+  // The plain version gives a gap the least time.
+  List.filled_by(view.size(), id => {
+    entry = batch.entry(id)
+    if entry.action is :gap(_) { Entry { ..entry, time: Int.min_value() } } else { entry }
+  })
 }
 
 fn sources(window: Window) -> Text {
@@ -45,9 +51,8 @@ test "reads a window's worth, and merges only as far as every log has been read"
   quiet = List.filled_by(100, time => "{time * 10 + 5} free 1").join("\n")
   var window = filled([busy, quiet], 16)
   expect window.logs.map(log => log.size) == [12, 4]
-  view = view_of(window)
-  expect view.rows.size == 13
-  window.drop(view.rows[..8], view.calls)
+  expect view_of(window).size() == 13
+  drop_first(edit window, 8)
   expect window.logs.map(log => log.first_time()) == [some(7), some(15)]
 }
 
@@ -88,5 +93,5 @@ test "merges as the plain version does, however the times bunch up or spread out
 
 test "a tick with more rows than a slice can count is merged too" {
   window = window_of(["5 free 1\n".repeat(40_000), "4 free 2\n" + "5 free 2\n".repeat(40_000)])
-  expect view_of(window).rows.chunks(2).all(pair => pair[0].thread == 1)
+  expect window.merged().chunks(2).all(pair => pair[0].source.thread == 1)
 }

@@ -1,7 +1,7 @@
 // Helpers for the tests that look at one window.
 import ./feed { Chunk, Feeds }
-import ./merge { View }
 import ./piece { Piece }
+import ./view { View }
 import ./window { Window }
 
 // Logs that are handed out a few bytes at a time.
@@ -41,4 +41,12 @@ pub fn view_of(window: Window) -> View {
   var view = View {}
   window.show(edit view)
   view
+}
+
+// Drops the first rows of the view.
+pub fn drop_first(edit window: Window, count: Size) {
+  view = view_of(window)
+  var excerpt = view.excerpt(copy view.picks[..count])
+  excerpt.gap_ids = List.filled_by(count, id => id)
+  window.drop(excerpt)
 }
