@@ -16,8 +16,10 @@ test "agrees with a plain list, as rooms are reused, resized and cut" (seed: u8)
       continue
     }
 
-    if rng.chance(0.5) and live.toggle(Extent.of_byte(first), false, turn) is some(tenant) {
-      expect starting == Span { extent: Extent { first, last: tenant.last }, value: tenant.turn }
+    if rng.chance(0.3) and live.reserve(extent) { expect obstacle == starting }
+
+    if rng.chance(0.5) and live.toggle(Extent.of_byte(first), false, turn) {
+      expect starting is not none
     } else {
       expect live.remove(first) == starting
     }

@@ -76,7 +76,8 @@ fn Merger.correct_clocks(edit self) -> Bool {
   }
 
   if @estimates == max_estimates_per_batch { return false }
-  has_changed = @clocks.correct(edit @window, @orderer.stage.live, @orderer.stage.clash_rate())
+  has_changed =
+    @clocks.correct(edit @window, @orderer.stage.ledger.live, @orderer.stage.clash_rate())
   @estimates += Int(has_changed)
   has_changed
 }

@@ -1,17 +1,17 @@
 // Plays a batch's entries on a heap, one at a time, and can take them back.
 //
 // An entry's id is its index in the batch, which is in order of the corrected clocks.
-import parallel
 import ./batch { Call }
-import ./event { Extent }
-import ./live { Change, Live }
-import ./spans { Span }
+import ./ledger { Ledger, Obstacle }
 import ./uses { Uses }
 import ./view { View }
 
 // How many of an address's next events are looked at, and how many of the heap's last changes.
 const max_uses_seen = 64
 const max_changes_seen = 1024
+
+// While a gap is open, it looks this far ahead for the entry that ends it.
+const gap_lookahead = 128
 
 // An entry that doesn't fit the heap is played in the way that the mender is likely to settle it.
 pub type Manner =
@@ -25,12 +25,10 @@ pub data Move { id: Int, manner: Manner }
 data GapMove { id: Int, was_in_gap: Bool }
 
 pub type Rehearsal {
-  // These last from one batch to the next. Each live block's turn is how many entries had been
-  // played before its allocation, in any batch.
-  pub readonly live: Live,
+  // These last from one batch to the next.
+  pub readonly ledger: Ledger,
   is_in_gap: List<Bool>,
   open_gaps: Int = 0,
-  start: Int = 0,                // How many entries came before this batch.
   earlier_gap_end: Int? = none,  // The last entry before this batch that ended a gap, as an id.
 
   pub readonly view: View = View {},
@@ -44,8 +42,6 @@ pub type Rehearsal {
   pub readonly tangle: Tangle = Tangle {},
 
   unfitting: List<Move> = [],  // The moves that were forced or skipped.
-  changes: List<Change> = [],  // Those past `change_count` are only room.
-  change_count: Int = 0,
   gap_moves: List<GapMove> = [],
   gap_ends: List<Int> = [],  // The played entries that ended a gap.
 
@@ -57,20 +53,21 @@ pub type Rehearsal {
 pub data Tangle { from: Int = 0, to: Int = 0 }
 
 pub fn Rehearsal.new(thread_count: Size) -> Rehearsal {
-  Rehearsal { live: Live.new(), is_in_gap: List.filled(thread_count, false), uses: Uses.new() }
+  Rehearsal { ledger: Ledger.new(), is_in_gap: List.filled(thread_count, false), uses: Uses.new() }
 }
 
 // Starts a new batch, which `show` puts in the view. The moves that have been played are now final.
 pub fn Rehearsal.load(edit self, show: fn(edit View)) {
   @earlier_gap_end = @last_gap_end().map(id => @turn(id) - @played)
-  @start += replace(edit @played, 0)
+  @ledger.commit(@view, @ids[..@played])
+  @played = 0
   @unfitting.clear()
-  @change_count = 0
   @gap_moves.clear()
   @gap_ends.clear()
   @heads.clear()
   show(edit @view)
-  @uses.link(@view)
+  @ledger.load(@view.calls)
+  @uses.link(@view.picks, @ledger.places, @ledger.addresses.size + 1)
   for id in @tangle.from..@tangle.to { (@ids[id], @turns[id]) = (u32(id), u32(id)) }
   @tangle = Tangle {}
   for id in @ids.size..@size() {
@@ -89,24 +86,7 @@ pub fn Rehearsal.call(self, id: Int) -> Call { @view.call(id) }
 
 // The share of a newly loaded batch that follows another of its kind at the same address.
 pub fn Rehearsal.clash_rate(self) -> F64 {
-  clashes = parallel.fold(
-    @size(),
-    16,
-    0,
-    (edit count, id) => { count += Int(@clashes(id)) },
-    (edit count, more) => { count += more },
-  )
-
-  F64(clashes) / F64(max(@size(), 1))
-}
-
-inline fn Rehearsal.clashes(self, id: Int) -> Bool {
-  call = @call(id)
-  if @uses.before(id) is some(previous) {
-    (@is_alloc(previous) == call.is_alloc()) & (not call.is_gap())
-  } else {
-    call.kind == :free and not @live.has(call.address)
-  }
+  F64(@ledger.count_clashes(@view)) / F64(max(@size(), 1))
 }
 
 pub fn Rehearsal.is_played(self, id: Int) -> Bool { @turns[id] < @played }
@@ -170,7 +150,7 @@ pub fn Rehearsal.head(edit self, id: Int) -> Int {
 pub fn Rehearsal.play_until_misfit(edit self, from: Int, to: Int) -> Int? {
   var id = from
   while id < to {
-    if id == @played and id >= @tangle.to { id = @play_quickly(to) }
+    if id == @played and id >= @tangle.to and @ledger.is_quick(@view, id) { id = @play_quickly(to) }
     if id == to { break }
     if not @is_played(id) and not @play(id) { return id }
     id += 1
@@ -179,36 +159,32 @@ pub fn Rehearsal.play_until_misfit(edit self, from: Int, to: Int) -> Int? {
   none
 }
 
-// Returns the id at which it stopped.
+// Plays entries in order for as long as they need no thought, and returns the id at which it
+// stopped.
 fn Rehearsal.play_quickly(edit self, to: Int) -> Int {
-  @make_room(to - @played)
-  edit room = @changes[@change_count..@change_count + to - @played]
-  count = @live.play_all(@view, @is_in_gap, u32(@played), @start, edit room)
-  @change_count += count
-  @played += count
-  @played
-}
+  loop {
+    var end = if @open_gaps == 0 { to } else { min(to, @played + gap_lookahead) }
+    if @open_gaps > 0 {
+      picks = @view.picks[@played..end]
+      end = @played
+        + (picks.find_where(pick => @is_in_gap[@view.origin(pick).thread]) else picks.size)
+    }
 
-fn Rehearsal.make_room(edit self, more: Int) {
-  @changes.grow_to(@change_count + more, Change.adding(Extent.of_byte(0), 0))
-}
-
-fn Rehearsal.note(edit self, change: Change) {
-  @make_room(1)
-  @changes[@change_count] = change
-  @change_count += 1
-}
-
-fn Rehearsal.last_changes(self, count: Int) -> [Change] {
-  @changes[..@change_count].last_items(count)
+    count = @ledger.play_quickly(@view, @played, end)
+    @played += count
+    if count < gap_lookahead or @played < end or @played == to { return @played }
+  }
 }
 
 // Plays a thread's next entry. Returns false if it has to fit the heap, and doesn't.
 pub fn Rehearsal.play(edit self, id: Int, manner: Manner = :fitting) -> Bool {
   require not @is_played(id)
 
-  if manner is :forced { @clear_obstacles(id) }
-  if manner is not :skipped and not @change_heap(id) and manner is :fitting { return false }
+  if manner is :forced { @ledger.clear_obstacles(@view, id) }
+  if manner is not :skipped and not @ledger.play(@view, id, @played) and manner is :fitting {
+    return false
+  }
+
   @take_turn(id)
   if manner is not :fitting { @unfitting.push(Move { id, manner }) }
   was_in_gap = @is_in_gap[@thread(id)]
@@ -238,26 +214,6 @@ fn Rehearsal.set_in_gap(edit self, thread: Size, is_in_gap: Bool) {
   @open_gaps += Int(is_in_gap) - Int(replace(edit @is_in_gap[thread], is_in_gap))
 }
 
-fn Rehearsal.change_heap(edit self, id: Int) -> Bool {
-  call = @call(id)
-  if call.is_alloc() {
-    if @live.add(call.extent(), @start + @played) is not none { return false }
-    @note(Change.adding(call.extent(), id))
-  } else if not call.is_gap() {
-    removed = @live.remove(call.address) else return false
-    @note(Change.removing(removed, id))
-  }
-
-  true
-}
-
-fn Rehearsal.clear_obstacles(edit self, id: Int) {
-  while @obstacle(id) is some(block) {
-    _ = @live.remove(block.extent.first)
-    @note(Change.removing(block, id))
-  }
-}
-
 // Takes moves back until only `count` are left.
 pub fn Rehearsal.rewind(edit self, count: Int) {
   if count >= @played { return }
@@ -268,29 +224,15 @@ pub fn Rehearsal.rewind(edit self, count: Int) {
     }
   }
 
-  // Most entries make one change, so the last few moves need no long search.
-  guess = max(@change_count - 2 * (@played - count), 0)
   @played = count
-  from = if guess > 0 and @is_played(@changes[guess - 1].id) { guess } else { 0 }
-  kept = from + @changes[from..@change_count].partition_point(change => @is_played(change.id))
-  @live.undo(@changes[kept..@change_count])
-  @change_count = kept
+  turns = @turns[..]
+  @ledger.undo(@view, id => turns[id] < count)
   while @unfitting.last() is some(move) and not @is_played(move.id) { _ = @unfitting.pop() }
   while @gap_moves.last() is some(GapMove { id, was_in_gap }) and not @is_played(id) {
     @set_in_gap(@thread(id), was_in_gap)
     if was_in_gap { _ = @gap_ends.pop() }
     _ = @gap_moves.pop()
   }
-}
-
-// The memory that an entry asks about.
-fn Rehearsal.extent(self, id: Int) -> Extent? {
-  if @call(id).is_gap() { none } else { @call(id).extent() }
-}
-
-fn Rehearsal.obstacle(self, id: Int) -> Span<Int>? {
-  block = try @live.overlapping(try @extent(id))
-  if not @is_alloc(id) and @call(id).address == block.extent.first { none } else { block }
 }
 
 pub fn Rehearsal.is_alloc(self, id: Int) -> Bool { @call(id).is_alloc() }
@@ -300,25 +242,30 @@ pub fn Rehearsal.is_alloc(self, id: Int) -> Bool { @call(id).is_alloc() }
 pub data Misfit { id: Int, address: u64, near: Int? }
 
 pub fn Rehearsal.misfit(edit self, id: Int) -> Misfit {
-  extent = if @is_alloc(id) { @obstacle(id)?.extent } else { @extent(id) }
-  address = extent?.first else panic("this entry fits")
+  var address = @call(id).address
+  if @is_alloc(id) {
+    address = @ledger.obstacle(@view, id)?.address else panic("this entry fits")
+  }
+
   if address == @call(id).address { return Misfit { id, address, near: id } }
-  place = @uses.addresses.position(address) else return Misfit { id, address, near: none }
+  place = @ledger.addresses.position(address) else return Misfit { id, address, near: none }
   Misfit { id, address, near: @uses.near(place, id) }
 }
 
 // The id of what put the heap in a misfit's way: the allocation of a block that's live there, or
 // else the last use of that memory in this batch.
 pub fn Rehearsal.cause(self, misfit: Misfit) -> Int? {
-  if @obstacle(misfit.id) is some(block) {
-    turn = block.value - @start
+  if @ledger.obstacle(@view, misfit.id) is some(Obstacle { turn, .. }) {
     return if turn < 0 { turn } else { @id_at(turn) }
   }
 
-  byte = Extent.of_byte(misfit.address)
-  recent = @last_changes(max_changes_seen).last_where(change => change.extent.overlaps(byte))
-  if recent is some(change) { return Int(change.id) }
-  @previous_use(misfit.id)
+  var recent: Int? = none
+  @ledger.each_change(@view, misfit.id, max_changes_seen, id => {
+    recent = id
+    false
+  })
+
+  recent else @previous_use(misfit.id)
 }
 
 // The last played entry in this batch that's before this one, and at its address.
@@ -440,14 +387,14 @@ pub fn Rehearsal.partners(self, misfit: Misfit, floor: Int) -> List<Partner> {
 // back through `reach` changes to the heap.
 pub fn Rehearsal.rivals(self, id: Int, reach: Int) -> List<Int> {
   var rivals = List<Int>()
-  extent = @extent(id) else return rivals
-  for change in reverse @last_changes(min(reach, max_changes_seen)) {
-    if not change.extent.overlaps(extent) { continue }
-    thread = @thread(change.id)
+  @ledger.each_change(@view, id, min(reach, max_changes_seen), other => {
+    thread = @thread(other)
     if thread != @thread(id) and not rivals.any(rival => @thread(rival) == thread) {
-      rivals.push(change.id)
+      rivals.push(other)
     }
-  }
+
+    true
+  })
 
   rivals
 }

@@ -114,7 +114,7 @@ pub fn Skew.offsets(
   can_wait = @waits.map(count => count < max_waits)
   problem = Problem {
     window,
-    live: stage.live,
+    live: stage.ledger.live,
     work,
     can_wait,
     overlaps: @overlaps.keys().sorted(),

@@ -57,6 +57,13 @@ pub inline fn Spans.hinted<V: Plain>(self, address: u64) -> edit Cell<V>? {
   @cells[cell]
 }
 
+// Fetches what will be needed for the items a little after `index`. A hint comes first, and its
+// cell some items later.
+pub inline fn Spans.warm<V: Plain, T: Any>(self, items: [T], index: Int, address_of: fn(T) -> u64) {
+  if items.get(index + 32) is some(item) { @hints.prefetch(@hash(address_of(item))) }
+  if items.get(index + 16) is some(item) { @cells.prefetch(@hints[@hash(address_of(item))]) }
+}
+
 // Returns the span that starts at exactly `address`, and gives it a hint.
 pub fn Spans.find<V: Plain>(edit self, address: u64) -> edit Cell<V>? {
   if @hinted(address) is none {

@@ -1,16 +1,12 @@
 // Links each of a view's rows to the one before it and the one after it at the same address. A
 // row's id is its index.
 import hint
-import ./batch { Call }
-import ./view { Pick, View }
+import ./view { Pick }
 
 // Ids are stored one higher, so that 0 can stand for none, and `links[0]` is only scratch space.
 data Link { before: u32, after: u32 }
 
 pub type Uses {
-  // Each address has a place, which is its position here, and each call has its address's place.
-  pub readonly addresses: Map<u64, ()> = Map(),
-  pub readonly places: List<u32> = [],
   links: List<Link> = [],
   fingers: List<u32> = [],  // A row at each place, which stays near the last that was asked about.
 }
@@ -21,27 +17,12 @@ fn id_of(stored: u32) -> Int? {
   if stored == 0 { none } else { Int(stored) - 1 }
 }
 
-pub fn Uses.link(edit self, view: View) {
-  @number(view.calls)
-  @links.grow_to(view.size() + 1, Link { before: 0, after: 0 })
+// `places` has a number below `place_count` for each call's address.
+pub fn Uses.link(edit self, picks: [Pick], places: [u32], place_count: Size) {
+  @links.grow_to(picks.size + 1, Link { before: 0, after: 0 })
   @fingers.clear()
-  @fingers.grow_to(@addresses.size + 1, 0)
-  link_rows(view.picks, @places, edit @links[..=view.size()], edit @fingers)
-}
-
-// A gap's place is one past the last address's.
-fn Uses.number(edit self, calls: [Call]) {
-  var gaps = List<Int>()
-  @addresses.clear()
-  @places.clear()
-  for number, call in calls {
-    if call.is_gap() { gaps.push(number) }
-    @places.push(
-      if call.is_gap() { 0 } else { u32(@addresses.position_or_insert(call.address, ())) }
-    )
-  }
-
-  for number in gaps { @places[number] = u32(@addresses.size) }
+  @fingers.grow_to(place_count, 0)
+  link_rows(picks, places, edit @links[..=picks.size], edit @fingers)
 }
 
 fn link_rows(picks: [Pick], places: [u32], edit links: [Link], edit firsts: [u32]) {
