@@ -52,7 +52,7 @@ pub fn Board.new(
 
 // Spots are checked in order, and the simplest come first, since they mislead the least.
 pub fn Board.add(edit self, take spots: List<Spot>) {
-  spots.sort_by(spot => (spot.thread_count(), spot.uses.size))
+  spots.sort_by(spot => (spot.thread_count(), spot.use_count()))
   for spot in take spots {
     for thread in spot.threads() { @spots_of_thread[thread].push(@spots.size) }
     @spots.push(spot)

@@ -63,7 +63,7 @@ fn Merger.correct_clocks(edit self) -> Bool {
     in_view = @orderer.stage.size()
     count = if @window.has_read_everything() { in_view } else { judged_part(in_view) }
     var misfits = @orderer.dry_run(count, @skew.trust)
-    if misfits.count > 0 and @skew.comes_to_trust(@window) {
+    if misfits.count > 0 and @skew.comes_to_trust(@window, @orderer.stage.ledger.live) {
       @orderer.take_back()
       misfits = @orderer.dry_run(count, @skew.trust)
     }

@@ -2,6 +2,7 @@
 // or drift there are none, and looking for them mustn't take long.
 import ./clocks { Hunch, hunch }
 import ./lapses { Lapses }
+import ./live { Live }
 import ./order { Misfits, Trust }
 import ./rehearsal { Rehearsal }
 import ./solver { Problem, Solution, solve }
@@ -76,9 +77,9 @@ pub fn Skew.new(thread_count: Size) -> Skew { Skew { waits: List.filled(thread_c
 pub fn Skew.is_resting(self) -> Bool { @rest > 0 }
 
 // Looks for losses in a batch that doesn't replay. Returns whether that made it trust the gaps.
-pub fn Skew.comes_to_trust(edit self, window: Window) -> Bool {
+pub fn Skew.comes_to_trust(edit self, window: Window, live: Live) -> Bool {
   if @trust is not :nil or @rounds > 0 or Lapses.of(window).room() == 0 { return false }
-  touches = Touches.of(window)
+  touches = Touches.of(window, live)
   if touches.losses_shown < losses_to_trust { return false }
   @trust = if touches.shares_pool { :blind } else { :wary }
   true
@@ -103,7 +104,8 @@ pub fn Skew.offsets(
     return if @outcome is :failed { none } else { window.offsets }
   }
 
-  if @rounds == 0 and @trust is not :nil and is_riddled(window) {
+  touches = Touches.of(window, stage.ledger.live)
+  if @rounds == 0 and @trust is not :nil and is_riddled(window, touches) {
     (@rounds, @outcome) = (rounds_per_batch, :failed)
     return none
   }
@@ -115,6 +117,7 @@ pub fn Skew.offsets(
   problem = Problem {
     window,
     live: stage.ledger.live,
+    touches,
     work,
     can_wait,
     overlaps: @overlaps.keys().sorted(),
@@ -144,8 +147,8 @@ pub fn Skew.offsets(
 }
 
 // With so much lost, a gap explains almost any clash, and a search would only wander.
-fn is_riddled(window: Window) -> Bool {
-  Touches.of(window).losses_shown > max(many_losses, window.row_count() / events_per_loss)
+fn is_riddled(window: Window, touches: Touches) -> Bool {
+  touches.losses_shown > max(many_losses, window.row_count() / events_per_loss)
 }
 
 // Where clashes are dense, the true offsets are hard to reach a step at a time, but they stand out.
@@ -185,7 +188,7 @@ fn best_solution(problem: Problem, is_dense: Bool) -> Solution? {
 }
 
 fn spares_start(problem: Problem) -> List<Offset>? {
-  keep_spares_apart(problem.window, problem.live, problem.work, problem.trusts_gaps)
+  keep_spares_apart(problem.window, problem.touches, problem.work, problem.trusts_gaps)
 }
 
 fn solve_by_spares(problem: Problem) -> Solution? { solve(problem, try spares_start(problem)) }

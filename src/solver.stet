@@ -14,6 +14,7 @@ const max_passes = 16
 pub data Problem {
   window: read Window,
   live: read Live,  // The heap before the window's events.
+  touches: read Touches,
   work: Int,
   can_wait: List<Bool>,       // Which threads may be held back.
   overlaps: List<u64> = [],   // Bytes at which blocks that start apart have collided, in order.
@@ -36,16 +37,16 @@ pub fn Solution.flaws(self) -> (Size, Size) { (@clashing, @guesses) }
 
 // The offsets only rise from `start`. Returns none if one would be out of range.
 pub fn solve(problem: Problem, start: [Offset]) -> Solution? {
-  touches = Touches.of(problem.window, problem.trusts_gaps)
+  Problem { window, live, touches, trusts_gaps, .. } = problem
   lowest = start.map(offset => i128(offset))
-  var board = Board.new(problem.window, lowest, problem.work, touches.lapses.with_room())
+  var board = Board.new(window, lowest, problem.work, touches.lapses.with_room())
   board.expects_losses = problem.trusts_gaps and board.gap_room > 0
   board.hides_losses = touches.losses_shown == 0
-  board.add(touches.at_addresses(problem.live))
+  board.add(touches.at_addresses(trusts_gaps))
   clashing_before = board.clashing_spots().size
   var held = cure(edit board, problem.can_wait)
   if not problem.overlaps.is_empty() {
-    board.add(touches.covering(problem.overlaps, problem.live, board.offsets))
+    board.add(touches.covering(window, problem.overlaps, live, board.offsets, trusts_gaps))
     held.add_all(cure(edit board, problem.can_wait))
   }
 

@@ -4,7 +4,8 @@ import /test/server { Server }
 fn solved(logs: [Text], window_size: Size = 100_000, work: Int = 10_000_000) -> Solution {
   window = window_of(logs, window_size)
   live = Live.new()
-  problem = Problem { window, live, work, can_wait: logs.map(_ => true) }
+  touches = Touches.of(window, live)
+  problem = Problem { window, live, touches, work, can_wait: logs.map(_ => true) }
   solve(problem, window.offsets) else panic("the offsets are in range")
 }
 
@@ -26,7 +27,9 @@ test "times at both ends of their range don't overflow" {
   expect solved(["4611686018427387902 alloc 1 1", "0 free 1"]).offsets == [0, (1 << 62) - 1]
   window = window_of(["4611686018427387903 alloc 1 1", "0 free 1"])
   live = Live.new()
-  expect solve(Problem { window, live, work: 10_000_000, can_wait: [true, true] }, [0, 0]) is none
+  touches = Touches.of(window, live)
+  expect solve(Problem { window, live, touches, work: 10_000_000, can_wait: [true, true] }, [0, 0])
+    is none
 }
 
 test "it stops when its work runs out" {

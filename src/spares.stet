@@ -5,7 +5,6 @@
 import ./alignment { Use }
 import ./board { endless }
 import ./bounds { Bound, Bounds, Id }
-import ./live { Live }
 import ./spot { Spot }
 import ./touches { Touches }
 import ./window { Offset, Window }
@@ -44,11 +43,11 @@ fn Zone.exits(self) -> List<Bound> {
 // Returns none if there seem to be no such offsets, as when the threads share one pool.
 pub fn keep_spares_apart(
   window: Window,
-  live: Live,
+  touches: Touches,
   work: Int,
   trusts_gaps: Bool = false,
 ) -> List<Offset>? {
-  spots = Touches.of(window, trusts_gaps).at_addresses(live)
+  spots = touches.at_addresses(trusts_gaps)
   if spots.any(spot => is_pooled(spot)) { return none }
   spells = spots.map(spot => spells_of(spot, window))
   longest = spells.map(longest_of)
@@ -74,9 +73,9 @@ pub fn keep_spares_apart(
 // Only one thread can have had the block from the start.
 fn is_pooled(spot: Spot) -> Bool {
   var owners = 0
-  for at, use in spot.uses {
-    is_first = spot.uses.get(at - 1)?.thread != use.thread
-    owners += Int(is_first and use.is_alloc and not spot.edges.has(at))
+  for at, own in spot.series {
+    is_first = spot.series.get(at - 1)?.thread != own.thread
+    owners += Int(is_first and own.starts_with_alloc and not spot.edges.has(own.from))
   }
 
   owners > 1
@@ -85,10 +84,11 @@ fn is_pooled(spot: Spot) -> Bool {
 // A spell is only certain as far as a gap's edge. The result is sorted by thread.
 fn spells_of(spot: Spot, window: Window) -> List<Spell> {
   var spells = List<Spell>()
-  for at, Use { time, thread, is_alloc } in spot.uses {
-    neighbor = spot.uses.get(if is_alloc { at - 1 } else { at + 1 })
+  uses = spot.uses()
+  for at, Use { time, thread, is_alloc } in uses {
+    neighbor = uses.get(if is_alloc { at - 1 } else { at + 1 })
     log = window.logs[thread]
-    end = if spot.edges.get(at) is some(edge) {
+    end = if spot.edges.get(spot.series[0].from + at) is some(edge) {
       edge
     } else if neighbor is some(other) and other.thread == thread {
       if is_alloc or not other.is_alloc { continue }

@@ -1,9 +1,11 @@
 import ./board { Board }
+import ./live { Live }
 import ./windows { window_of }
 import /test/server { Server }
 
 fn offsets_for(logs: [Text]) -> List<Offset>? {
-  keep_spares_apart(window_of(logs, 100_000), Live.new(), 10_000_000)
+  window = window_of(logs, 100_000)
+  keep_spares_apart(window, Touches.of(window, Live.new()), 10_000_000)
 }
 
 test "a thread gets a spare block only once the other has used it" {
@@ -31,10 +33,10 @@ test "offsets are found if threads reuse their own blocks" (seed: u64) {
 test "no spot clashes under them, even if many threads pass a few blocks around at once" {
   server = Server { threads: 6, cores: 6, events: 200_000, skew: 200_000, slots: 1 }
   window = window_of(server.run(u64(each(1..4))).logs, 400_000)
-  live = Live.new()
-  found = keep_spares_apart(window, live, 10_000_000) else panic("there are true offsets")
+  touches = Touches.of(window, Live.new())
+  found = keep_spares_apart(window, touches, 10_000_000) else panic("there are true offsets")
   var board = Board.new(window, found.map(offset => i128(offset)), 0)
-  board.add(Touches.of(window).at_addresses(live))
+  board.add(touches.at_addresses())
   expect board.clashing_spots().is_empty()
 }
 

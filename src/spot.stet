@@ -23,14 +23,28 @@ fn before(first: Use, then: Use) -> Bound {
   Bound { later: then.thread, earlier: first.thread, lead: i128(first.time) - then.time + 1 }
 }
 
-// One thread's uses are those from `from` to `to`.
-data Run { thread: Size, from: Int, to: Int }
+// Some of one thread's uses in a row, which take turns. Most spots are played by these alone,
+// without a look at the times in between.
+pub data Series {
+  thread: Size,
+  from: Int,
+  to: Int,
+  starts_with_alloc: Bool,
+  first_time: Int,
+  last_time: Int,
+}
 
+pub fn Series.is_alloc(self, at: Int) -> Bool { @starts_with_alloc == ((at - @from) & 1 == 0) }
+
+// One thread's uses are those from `from` to `to`, and `series` is the first that it has.
+data Run { thread: Size, from: Int, to: Int, series: Int }
+
+// Its uses are a stretch of `times`, sorted by thread, and have their logs' own times.
 pub type Spot {
   starts_live: Bool,
-  pub readonly uses: List<Use>,
+  pub readonly times: Frozen<List<Int>>,
+  pub readonly series: List<Series>,  // Each is as long as it can be.
   runs: List<Run>,
-  turns_end: List<Int>,  // For each use, where its thread's own uses stop taking turns.
 
   // By the index of a use: for a free, when such a gap opens, and for an allocation, when it
   // closed.
@@ -38,26 +52,46 @@ pub type Spot {
   pub excuses: Frozen<Lapses>? = none,  // Any of these gaps will do too, in whichever log.
 }
 
-// `uses` are sorted by thread, and have their logs' own times.
 pub fn Spot.new(
-  take uses: List<Use>,
+  take times: Frozen<List<Int>>,
+  take series: List<Series>,
   starts_live: Bool,
   take edges: Map<Int, i128> = Map(),
 ) -> Spot {
-  var runs = List<Run>(), turns_end = List.filled(uses.size, 0)
-  for run in uses.chunks_by(use => use.thread) {
-    from = runs.last()?.to else 0
-    runs.push(Run { thread: run[0].thread, from, to: from + run.size })
+  var runs = List<Run>()
+  for number, Series { thread, from, to, .. } in series {
+    if edit runs.last() is some(run) and run.thread == thread {
+      run.to = to
+    } else {
+      runs.push(Run { thread, from, to, series: number })
+    }
   }
 
-  for index, use in reverse uses {
-    goes_on = uses.get(index + 1) is some(next)
-      and next.thread == use.thread
-      and next.is_alloc != use.is_alloc
-    turns_end[index] = if goes_on { turns_end[index + 1] } else { index + 1 }
+  Spot { starts_live, times, series, runs, edges }
+}
+
+pub fn Spot.use_count(self) -> Int {
+  if @series.first() is some(first) { @series[@series.size - 1].to - first.from } else { 0 }
+}
+
+fn Spot.series_at(self, at: Int) -> Series { @series[@series.partition_point(own => own.to <= at)] }
+
+inline fn Spot.use_in(self, own: Series, at: Int) -> Use {
+  time = if at == own.from {
+    own.first_time
+  } else if at == own.to - 1 {
+    own.last_time
+  } else {
+    @times[at]
   }
 
-  Spot { starts_live, uses, runs, turns_end, edges }
+  Use { time, thread: own.thread, is_alloc: own.is_alloc(at) }
+}
+
+fn Spot.use(self, at: Int) -> Use { @use_in(@series_at(at), at) }
+
+pub fn Spot.uses(self) -> List<Use> {
+  @series.flat_map(own => List.filled_by(own.to - own.from, at => @use_in(own, own.from + at)))
 }
 
 pub fn Spot.thread_count(self) -> Size { @runs.size }
@@ -65,12 +99,14 @@ pub fn Spot.thread_count(self) -> Size { @runs.size }
 pub fn Spot.threads(self) -> List<Size> { @runs.map(run => run.thread) }
 
 // Most spots have just one thread, whose uses take turns whatever its offset is.
-pub fn Spot.can_clash(self) -> Bool {
-  @uses.first() is some(first) and (first.is_alloc == @starts_live or @turns_end[0] < @uses.size)
+pub fn can_clash(series: [Series], starts_live: Bool) -> Bool {
+  series.size > 1 or series.first()?.starts_with_alloc == starts_live
 }
 
 // Whether the use that has to come first is lost, unread or was never made.
-pub fn Spot.is_orphan(self) -> Bool { @runs.all(run => @uses[run.from].is_alloc == @starts_live) }
+pub fn Spot.is_orphan(self) -> Bool {
+  @runs.all(run => @series[run.series].starts_with_alloc == @starts_live)
+}
 
 // A use that follows another of its kind, or is the first and doesn't fit the heap.
 pub type Clash {
@@ -90,6 +126,17 @@ pub fn Clash.suspects(self) -> List<Size> {
   threads
 }
 
+// How far a run has got, and the corrected time and kind of its next use.
+data Head { time: i128, at: Int, series: Int, is_alloc: Bool }
+
+// This is later than any time that's played.
+const finished = 4 * endless
+
+inline fn Spot.head(self, series: Int, at: Int, offsets: [i128]) -> Head {
+  use = @use_in(@series[series], at)
+  Head { time: corrected(use, offsets), at, series, is_alloc: use.is_alloc }
+}
+
 // Plays the uses up to the corrected time `until`, and returns the first that clashes. It calls
 // `on_handover` with any two in a row that are from different threads.
 pub fn Spot.play(
@@ -99,43 +146,61 @@ pub fn Spot.play(
   edit work_left: Int,
   on_handover: fn(Use, Use),
 ) -> Clash? {
-  var next = @runs.map(run => run.from), previous_at: Int? = none, blame = Blame()
+  var heads = @runs.map(run => @head(run.series, run.from, offsets)), blame = Blame()
+  var previous_at: Int? = none, previous_series = 0, is_live = @starts_live
   loop {
     work_left -= @runs.size + 4
-    previous = previous_at.map(at => @uses[at])
-    is_live = previous?.is_alloc else @starts_live
 
     // Of uses that have the same time, one that fits goes first.
-    var first: Int? = none, first_time = until + 1, second_time = until + 1
-    for index, run in @runs {
-      if next[index] == run.to { continue }
-      time = corrected(@uses[next[index]], offsets)
-      if time < first_time
-          or (time == first_time and first is not none and @uses[next[index]].is_alloc != is_live) {
-        (first, first_time, second_time) = (index, time, first_time)
+    var run = -1, first_time = until + 1, second_time = until + 1
+    for index, head in heads {
+      if head.time < first_time
+          or (head.time == first_time and run >= 0 and head.is_alloc != is_live) {
+        (run, first_time, second_time) = (index, head.time, first_time)
       } else {
-        second_time = min(second_time, time)
+        second_time = min(second_time, head.time)
       }
     }
 
-    run = try first
-    use = @uses[next[run]]
-    if use.is_alloc != is_live {
-      if previous is some(last) and last.thread != use.thread { on_handover(last, use) }
-    } else if not @is_excused(previous_at, next[run], offsets, edit blame, edit work_left) {
-      return Clash { use, previous, bridge: @bridge(previous_at, next[run]), next }
+    if run < 0 { return none }
+    Head { at, series: number, is_alloc, .. } = heads[run]
+    own = @series[number]
+    if is_alloc != is_live {
+      if previous_at is some(last) and @series[previous_series].thread != own.thread {
+        on_handover(@use_in(@series[previous_series], last), @use_in(own, at))
+      }
+    } else if not @is_excused(previous_at, at, offsets, edit blame, edit work_left) {
+      return Clash {
+        use: @use_in(own, at),
+        previous: previous_at.map(last => @use(last)),
+        bridge: @bridge(previous_at, at),
+        next: heads.map(head => head.at),
+      }
     }
 
     // A thread may reuse a block thousands of times before another gets it.
-    own = @uses[next[run] + 1..@turns_end[next[run]]]
-    next[run] += 1 + own.partition_point(later => corrected(later, offsets) < second_time)
-    previous_at = next[run] - 1
+    limit = second_time - offsets[own.thread]
+    next = if own.last_time < limit { own.to } else { @first_not_before(own, at + 1, limit) }
+    (previous_at, previous_series, is_live) = (next - 1, number, own.is_alloc(next - 1))
+    heads[run] = if next == @runs[run].to {
+      Head { time: finished, at: next, series: number, is_alloc }
+    } else {
+      @head(number + Int(next == own.to), next, offsets)
+    }
   }
+}
+
+// The answer is often near `from`, where threads take turns quickly.
+fn Spot.first_not_before(self, own: Series, from: Int, limit: i128) -> Int {
+  times = @times[from..own.to]
+  near = times.first_items(4).count(time => time < limit)
+  from + if near < 4 { near } else { times.partition_point(time => time < limit) }
 }
 
 // The bound that puts an edge between two uses of one kind, if they have one.
 fn Spot.bridge(self, previous_at: Int?, at: Int) -> Bound? {
-  (previous, use) = (@uses[try previous_at], @uses[at])
+  if @edges.is_empty() { return none }
+  (previous, use) = (@use(try previous_at), @use(at))
   edge = try @edges.get(if use.is_alloc { at } else { try previous_at })
   lead = if use.is_alloc { previous.time - edge } else { edge - use.time }
   Bound {
@@ -154,15 +219,25 @@ fn Spot.is_excused(
   edit blame: Blame,
   edit work_left: Int,
 ) -> Bool {
-  if previous_at is none and @uses[at].is_alloc and @edges.has(at) { return true }
+  if previous_at is none and @edges.has(at) and @use(at).is_alloc { return true }
   if @bridge(previous_at, at) is some(bound) and bound.shortfall(offsets) <= 0 { return true }
   lapses = @excuses else return false
   work_left -= offsets.size
-  lapses.blame(previous_at.map(index => @uses[index]), @uses[at], offsets, edit blame)
+  lapses.blame(previous_at.map(index => @use(index)), @use(at), offsets, edit blame)
 }
 
 pub fn Spot.first_clash(self, offsets: [i128], until: i128, edit work_left: Int) -> Clash? {
   @play(offsets, until, edit work_left, (_, _) => {})
+}
+
+// Steps from `start` towards `end`, to the first use that isn't of a kind.
+fn Spot.partner(self, start: Int, end: Int, step: Int, is_alloc: Bool) -> Use? {
+  for distance in 0..min((end - start) * step, max_uses_seen + 1) {
+    use = @use(start + step * distance)
+    if use.is_alloc != is_alloc or distance == max_uses_seen { return use }
+  }
+
+  none
 }
 
 // The bounds that would put a later use of the other kind in front of the one that clashes.
@@ -170,11 +245,7 @@ pub fn Spot.waits(self, clash: Clash) -> List<Bound> {
   var bounds = List<Bound>()
   for index, run in @runs {
     if run.thread == clash.use.thread { continue }
-    ahead = @uses[clash.next[index]..run.to]
-    partner = ahead.first_items(max_uses_seen)
-        .first_where(use => use.is_alloc != clash.use.is_alloc)
-      else ahead.get(max_uses_seen)
-      else continue
+    partner = @partner(clash.next[index], run.to, 1, clash.use.is_alloc) else continue
     bounds.push(before(partner, clash.use))
   }
 
@@ -199,10 +270,7 @@ pub fn Spot.unlikely_cures(self, clash: Clash) -> List<Bound> {
   previous = clash.previous else return bounds
   for index, run in @runs {
     if run.thread == previous.thread { continue }
-    behind = @uses[run.from..clash.next[index]]
-    partner = behind.last_items(max_uses_seen).last_where(use => use.is_alloc != previous.is_alloc)
-      else behind.get(behind.size - 1 - max_uses_seen)
-      else continue
+    partner = @partner(clash.next[index] - 1, run.from - 1, -1, previous.is_alloc) else continue
     bounds.push(before(previous, partner))
   }
 
@@ -268,17 +336,14 @@ fn Spot.leap(self, clash: Clash, cure: Bound, pause: i128, edit work_left: Int) 
   var last = clash.next[@run_of(cure.earlier)]
   var first = clash.next[@run_of(cure.later)] - Int(clash.use.thread != cure.later)
   work_left += last - first
-  while @is_in_burst(last, pause) { last += 1 }
-  while first > 0 and @is_in_burst(first - 1, pause) { first -= 1 }
+  last_end = @series_at(last).to - 1
+  while last < last_end and @times[last + 1] - @times[last] <= pause { last += 1 }
+  first_start = @series_at(first).from
+  while first > first_start and @times[first] - @times[first - 1] <= pause { first -= 1 }
   work_left -= last - first
-  Bound { ..cure, lead: max(cure.lead, before(@uses[last], @uses[first]).lead) }
+  Bound { ..cure, lead: max(cure.lead, before(@use(last), @use(first)).lead) }
 }
 
 fn Spot.run_of(self, thread: Size) -> Int {
   @runs.find_where(run => run.thread == thread) else panic("a cure's threads use its spot")
-}
-
-// Whether the next use is in the same burst as this one.
-fn Spot.is_in_burst(self, index: Int, pause: i128) -> Bool {
-  index + 1 < @turns_end[index] and @uses[index + 1].time - @uses[index].time <= pause
 }

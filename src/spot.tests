@@ -1,5 +1,29 @@
 import ./alignment { count_clashes }
 
+// `uses` are sorted by thread.
+fn spot_with(uses: [Use], starts_live: Bool) -> Spot {
+  var series = List<Series>()
+  for at, Use { time, thread, is_alloc } in uses {
+    if edit series.last() is some(last)
+        and last.thread == thread
+        and last.is_alloc(at) == is_alloc {
+      (last.to, last.last_time) = (at + 1, time)
+    } else {
+      (first_time, last_time) = (time, time)
+      series.push(Series {
+        thread,
+        from: at,
+        to: at + 1,
+        starts_with_alloc: is_alloc,
+        first_time,
+        last_time,
+      })
+    }
+  }
+
+  Spot.new(Frozen.of(uses.map(use => use.time)), series, starts_live)
+}
+
 // Three threads' uses. Under offsets that are multiples of 3, two threads never have the same time.
 fn spot_of(threads: [List<(u8, Bool)>], starts_live: Bool) -> Spot {
   var uses = List<Use>()
@@ -9,11 +33,11 @@ fn spot_of(threads: [List<(u8, Bool)>], starts_live: Bool) -> Spot {
     }
   }
 
-  Spot.new(uses, starts_live)
+  spot_with(uses, starts_live)
 }
 
 fn Spot.takes_turns(self, offsets: [i128]) -> Bool {
-  count_clashes(@uses.sorted_by(use => offsets[use.thread] + use.time), @starts_live) == 0
+  count_clashes(@uses().sorted_by(use => offsets[use.thread] + use.time), @starts_live) == 0
 }
 
 fn Spot.any_clash(self, offsets: [i128]) -> Clash? {
@@ -35,7 +59,7 @@ test "finds a clash just where a plain merge does, and offsets without one keep 
   expect (cures else []).all(cure => cure.shortfall([0, 0, 0]) > 0)
   for offsets in all_offsets() {
     expect (spot.any_clash(offsets) is none) == spot.takes_turns(offsets)
-    expect spot.can_clash() or spot.takes_turns(offsets)
+    expect can_clash(spot.series, starts_live) or spot.takes_turns(offsets)
     if spot.takes_turns(offsets) and cures is some(bounds) {
       expect bounds.any(bound => bound.shortfall(offsets) <= 0)
     }
@@ -52,7 +76,7 @@ fn run_of(thread: Size, start: Int, kinds: Str) -> List<Use> {
 }
 
 test "of uses at the same time, one that fits goes first" {
-  expect Spot.new(run_of(0, 5, "f") + run_of(1, 5, "a"), false).any_clash([0, 0]) is none
+  expect spot_with(run_of(0, 5, "f") + run_of(1, 5, "a"), false).any_clash([0, 0]) is none
 }
 
 fn Spot.slid(
@@ -67,14 +91,14 @@ fn Spot.slid(
 }
 
 test "a thread slides past all of another's reuse, if it has room" {
-  spot = Spot.new(run_of(0, 500, "afafafa") + run_of(1, 0, "fafaf"), false)
+  spot = spot_with(run_of(0, 500, "afafafa") + run_of(1, 0, "fafaf"), false)
   bound = Bound { later: 1, earlier: 0, lead: 561 }
   expect spot.slid(1).0 == Slide { bound, ending: :clear, has_leapt: false }
   expect spot.slid(1, ceiling: 560).0?.ending == :too_far and spot.slid(0).0 is none
 }
 
 test "a leap gets past a long burst with a fraction of the work" {
-  spot = Spot.new(run_of(0, 500, "{"af".repeat(1000)}a") + run_of(1, 0, "fafaf"), false)
+  spot = spot_with(run_of(0, 500, "{"af".repeat(1000)}a") + run_of(1, 0, "fafaf"), false)
   (leapt, leap_work) = spot.slid(1)
   (stepped, step_work) = spot.slid(1, may_leap: false)
   expect leapt?.ending == :clear and leapt?.bound == stepped?.bound and 10 * leap_work < step_work
