@@ -25,6 +25,9 @@ pub type Board {
   pub readonly horizon: i128 = endless,
   pub readonly cutoff: i128 = endless,
 
+  // For a spot that's known not to clash as things stand, the work that it took to find that out.
+  clean_work: List<Int?> = [],
+
   due: Heap<Int> = Heap(),
   is_due: List<Bool> = [],
   pub is_set_aside: List<Bool> = [],  // Such a spot isn't checked.
@@ -56,6 +59,7 @@ pub fn Board.add(edit self, take spots: List<Spot>) {
   for spot in take spots {
     for thread in spot.threads() { @spots_of_thread[thread].push(@spots.size) }
     @spots.push(spot)
+    @clean_work.push(none)
     @is_due.push(false)
     @is_set_aside.push(false)
   }
@@ -69,13 +73,20 @@ pub fn Board.update_view(edit self) {
     if not log.is_ended { @horizon = min(@horizon, @offsets[thread] + log.latest) }
   }
 
-  @cutoff = @horizon
-  if @horizon == endless { return }
+  cutoff = if @horizon == endless { endless } else { @judged_until() }
+  if replace(edit @cutoff, cutoff) != cutoff { @clean_work.fill(none) }
+}
+
+fn Board.judged_until(self) -> i128 {
   wanted = judged_part(@events_until(@horizon))
-  for bit in reverse 0..66 {
-    earlier = @cutoff - (i128(1) << bit)
-    if @events_until(earlier) >= wanted { @cutoff = earlier }
+  var bits = 0, cutoff = @horizon
+  while bits < 66 and @events_until(@horizon - (i128(1) << bits)) >= wanted { bits += 6 }
+  for bit in reverse 0..bits {
+    earlier = cutoff - (i128(1) << bit)
+    if @events_until(earlier) >= wanted { cutoff = earlier }
   }
+
+  cutoff
 }
 
 fn Board.events_until(self, time: i128) -> Size {
@@ -106,8 +117,17 @@ pub fn Board.likely_damage(self, thread: Size) -> i128 {
 
 pub fn Board.next_line(self, thread: Size) -> Size? { @window.logs[thread].first_line() }
 
+// A check counts as the same work whether or not its answer was known.
 pub fn Board.clash(edit self, spot: Int) -> Clash? {
-  @spots[spot].first_clash(@offsets, @cutoff, edit @work_left)
+  if @clean_work[spot] is some(work) {
+    @work_left -= work
+    return none
+  }
+
+  before = @work_left
+  clash = @spots[spot].first_clash(@offsets, @cutoff, edit @work_left)
+  if clash is none and @spots[spot].excuses is none { @clean_work[spot] = before - @work_left }
+  clash
 }
 
 pub fn Board.clashing_spots(edit self) -> List<Int> {
@@ -152,12 +172,21 @@ pub fn Board.move_to(edit self, offsets: [i128]) {
   for thread, offset in offsets {
     if replace(edit @offsets[thread], offset) == offset { continue }
     @work_left -= @spots_of_thread[thread].size
-    for index in 0..@spots_of_thread[thread].size { @make_due(@spots_of_thread[thread][index]) }
+    for index in 0..@spots_of_thread[thread].size {
+      spot = @spots_of_thread[thread][index]
+      @clean_work[spot] = none
+      @make_due(spot)
+    }
   }
 }
 
 // Changes the offsets, and leaves no spot due.
 pub fn Board.reset_to(edit self, take offsets: List<i128>) {
+  for thread, offset in offsets {
+    if @offsets[thread] == offset { continue }
+    for spot in @spots_of_thread[thread] { @clean_work[spot] = none }
+  }
+
   @offsets = offsets
   for spot in @due.unordered() { @is_due[spot] = false }
   @due.clear()

@@ -2,10 +2,9 @@
 //
 // Many allocators let a thread keep a block that it freed until it allocates it again. If all do,
 // any two threads' offsets can be judged on their own, however many others use the same addresses.
-import ./alignment { Use }
 import ./board { endless }
 import ./bounds { Bound, Bounds, Id }
-import ./spot { Spot }
+import ./spot { Series, Spot }
 import ./touches { Touches }
 import ./window { Offset, Window }
 
@@ -49,11 +48,14 @@ pub fn keep_spares_apart(
 ) -> List<Offset>? {
   spots = touches.at_addresses(trusts_gaps)
   if spots.any(spot => is_pooled(spot)) { return none }
-  spells = spots.map(spot => spells_of(spot, window))
+  spells =
+    spots.filter_map(spot => if spot.thread_count() > 1 { spells_of(spot, window) } else { none })
   longest = spells.map(longest_of)
   var zones = List<Zone>(), work_left = work
   share = max_starting_zones / window.logs.size
-  for thread in 0..window.logs.size { zones.append(zones_of(thread, longest, share)) }
+  for thread in 0..window.logs.size {
+    zones.append(zones_of(thread, window.logs.size, longest, share))
+  }
 
   start = window.offsets.map(offset => i128(offset))
   var found = try avoid(zones, start, edit work_left)
@@ -84,24 +86,28 @@ fn is_pooled(spot: Spot) -> Bool {
 // A spell is only certain as far as a gap's edge. The result is sorted by thread.
 fn spells_of(spot: Spot, window: Window) -> List<Spell> {
   var spells = List<Spell>()
-  uses = spot.uses()
-  for at, Use { time, thread, is_alloc } in uses {
-    neighbor = uses.get(if is_alloc { at - 1 } else { at + 1 })
+  for number, Series { thread, from, to, .. } in spot.series {
     log = window.logs[thread]
-    end = if spot.edges.get(spot.series[0].from + at) is some(edge) {
-      edge
-    } else if neighbor is some(other) and other.thread == thread {
-      if is_alloc or not other.is_alloc { continue }
-      i128(other.time)
-    } else if is_alloc {
-      -endless
-    } else if log.is_ended {
-      endless
-    } else {
-      i128(log.latest)
-    }
+    for at in from..to {
+      (time, is_alloc) = (spot.times[at], spot.series[number].is_alloc(at))
+      is_outermost = at == if is_alloc { from } else { to - 1 }
+      end = if spot.edges.get(at) is some(edge) {
+        edge
+      } else if not is_outermost {
+        if is_alloc { continue }
+        i128(spot.times[at + 1])
+      } else if spot.series.get(if is_alloc { number - 1 } else { number + 1 })?.thread == thread {
+        continue
+      } else if is_alloc {
+        -endless
+      } else if log.is_ended {
+        endless
+      } else {
+        i128(log.latest)
+      }
 
-    spells.push(Spell { thread, from: min(end, time), to: max(end, time) })
+      spells.push(Spell { thread, from: min(end, time), to: max(end, time) })
+    }
   }
 
   spells
@@ -127,18 +133,53 @@ fn missed_zones(spells: [Spell], offsets: [i128]) -> List<Zone> {
 }
 
 // The widest `count` zones that a thread has with later ones.
-fn zones_of(first: Size, spells: [List<Spell>], count: Size) -> List<Zone> {
-  var all = List<Zone>()
+fn zones_of(first: Size, thread_count: Size, spells: [List<Spell>], count: Size) -> List<Zone> {
+  var covers = List.filled(thread_count, Cover {}), added = 0
   for at_spot in spells {
     from = at_spot.partition_point(spell => spell.thread < first)
     to = at_spot.partition_point(spell => spell.thread <= first)
     for own in at_spot[from..to] {
-      for other in at_spot[to..] { all.push(Zone.of(own, other)) }
-      if all.size > 4 * count + 10_000 { all = widest(joined(take all), count) }
+      for other in at_spot[to..] {
+        (low, high) = (own.from - other.to, own.to - other.from)
+        edit cover = covers[other.thread]
+        if not cover.has(low, high) { cover.add(Zone { first, second: other.thread, low, high }) }
+      }
+
+      added += at_spot.size - to
+      if added <= 4 * count + 10_000 { continue }
+      kept = take_widest(edit covers, count)
+      for zone in kept { covers[zone.second].add(zone) }
+      added = kept.size
     }
   }
 
-  widest(joined(all), count)
+  take_widest(edit covers, count)
+}
+
+// Two threads' zones. They soon join into a few, which nearly all of the rest are inside.
+data Cover { joined: List<Zone> = [], loose: List<Zone> = [] }
+
+inline fn Cover.has(self, low: i128, high: i128) -> Bool {
+  @joined.get(@joined.partition_point(zone => zone.low <= low) - 1) is some(zone)
+    and low < zone.high
+    and high <= zone.high
+}
+
+fn Cover.add(edit self, zone: Zone) {
+  @loose.push(zone)
+  if @loose.size > @joined.size { @joined = @take_all() }
+}
+
+fn Cover.take_all(edit self) -> List<Zone> {
+  @joined.extend(@loose)
+  @loose.clear()
+  joined(replace(edit @joined, []))
+}
+
+fn take_widest(edit covers: [Cover], count: Size) -> List<Zone> {
+  var zones = List<Zone>()
+  for edit cover in covers { zones.append(cover.take_all()) }
+  widest(zones, count)
 }
 
 fn widest(zones: [Zone], count: Size) -> List<Zone> {

@@ -44,3 +44,17 @@ test "a spell ends at a gap that lost its allocation" {
   giver = "100 alloc 1 1\n200 free 1\n210 alloc 2 1\ngap 1\n900 free 1"
   expect offsets_for([giver, "10 free 1\n220 alloc 1 1"]) == [0, 200]
 }
+
+test "a cover joins zones just as one sort of them all does" (ends: List<(u8, u8)>) {
+  zones = ends.map(pair => {
+    low = i128(pair.0 % 32)
+    Zone { first: 0, second: 1, low, high: low + pair.1 % 4 }
+  })
+
+  var cover = Cover {}
+  for zone in zones {
+    if not cover.has(zone.low, zone.high) { cover.add(zone) }
+  }
+
+  expect cover.take_all() == joined(zones)
+}

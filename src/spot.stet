@@ -90,10 +90,6 @@ inline fn Spot.use_in(self, own: Series, at: Int) -> Use {
 
 fn Spot.use(self, at: Int) -> Use { @use_in(@series_at(at), at) }
 
-pub fn Spot.uses(self) -> List<Use> {
-  @series.flat_map(own => List.filled_by(own.to - own.from, at => @use_in(own, own.from + at)))
-}
-
 pub fn Spot.thread_count(self) -> Size { @runs.size }
 
 pub fn Spot.threads(self) -> List<Size> { @runs.map(run => run.thread) }

@@ -37,7 +37,8 @@ fn spot_of(threads: [List<(u8, Bool)>], starts_live: Bool) -> Spot {
 }
 
 fn Spot.takes_turns(self, offsets: [i128]) -> Bool {
-  count_clashes(@uses().sorted_by(use => offsets[use.thread] + use.time), @starts_live) == 0
+  uses = List.filled_by(@use_count(), at => @use(at))
+  count_clashes(uses.sorted_by(use => offsets[use.thread] + use.time), @starts_live) == 0
 }
 
 fn Spot.any_clash(self, offsets: [i128]) -> Clash? {
