@@ -7,6 +7,7 @@ import hint
 import ./batch { Call }
 import ./event { Extent }
 import ./live { Live }
+import ./places { Places }
 import ./view { Pick, View }
 
 // What's live at an address that's alone. A block from this batch is its turn plus `first_turn`.
@@ -31,8 +32,8 @@ pub type Ledger {
   pub readonly live: Live,
   pub readonly start: Int = 0,  // How many came before this batch.
 
-  // Each address has a place, which is its position here. A gap's place is one past the last.
-  pub readonly addresses: Map<u64, ()> = Map(),
+  // Each address has a place. A gap's is one past the last.
+  pub readonly by_address: Places,
 
   // These two are by call, and the next three by place.
   pub readonly places: List<u32> = [],
@@ -46,14 +47,14 @@ pub type Ledger {
   details: List<Detail> = [],
 }
 
-pub fn Ledger.new() -> Ledger { Ledger { live: Live.new() } }
+pub fn Ledger.new() -> Ledger { Ledger { live: Live.new(), by_address: Places.new() } }
 
 // Makes the moves final, before the view changes. `ids` has the id of each.
 pub fn Ledger.commit(edit self, view: View, ids: [u32]) {
   var changed = List<u64>(), holders = List<u32>()
   for place, holder in @holders {
     if @is_alone[place] and holder != u32(@was_live[place]) {
-      changed.push(@addresses.key_at(place))
+      changed.push(@by_address.addresses[place])
       holders.push(holder)
     }
   }
@@ -76,28 +77,23 @@ pub fn Ledger.commit(edit self, view: View, ids: [u32]) {
 
 // Gets ready for a new view's calls.
 pub fn Ledger.load(edit self, calls: [Call]) {
-  var firsts = List<u64>(), lasts = List<u64>(), gaps = List<Int>()
-  @addresses.clear()
+  var lasts = List.filled(calls.size, u64(0)), gaps = List<Int>()
+  @by_address.reset(calls.size)
   @places.clear()
+  @places.grow_to(calls.size, 0)
   for number, call in calls {
     if call.is_gap() {
       gaps.push(number)
-      @places.push(0)
       continue
     }
 
-    place = @addresses.position_or_insert(call.address, ())
-    @places.push(u32(place))
-    if place == firsts.size {
-      firsts.push(call.address)
-      lasts.push(call.address)
-    }
-
+    place = @by_address.find_or_add(call.address)
+    @places[number] = place
     lasts[place] = max(lasts[place], call.extent().last)
   }
 
-  for number in gaps { @places[number] = u32(firsts.size) }
-  @find_rooms(firsts, lasts)
+  for number in gaps { @places[number] = u32(@by_address.addresses.size) }
+  @find_rooms(lasts)
   @holders = @was_live.map(is_live => u32(is_live))
   @ways = List.filled_by(calls.size, number => {
     if @is_alone[@places[number]] { u8(calls[number].is_alloc()) } else { other }
@@ -105,7 +101,8 @@ pub fn Ledger.load(edit self, calls: [Call]) {
 }
 
 // Rooms don't overlap, so a place is alone if it has its own, unless one that has none reaches in.
-fn Ledger.find_rooms(edit self, firsts: [u64], lasts: [u64]) {
+fn Ledger.find_rooms(edit self, lasts: [u64]) {
+  firsts = @by_address.addresses[..]
   var homeless = List<Extent>()
   @live.tidy()
   @is_alone.clear()
@@ -123,7 +120,7 @@ fn Ledger.find_rooms(edit self, firsts: [u64], lasts: [u64]) {
   @was_live.push(false)
   for extent in joined(homeless) {
     @live.each_room(extent, first => {
-      if @addresses.position(first) is some(place) { @is_alone[place] = false }
+      if @by_address.find(first) is some(place) { @is_alone[place] = false }
     })
   }
 }

@@ -67,7 +67,7 @@ pub fn Rehearsal.load(edit self, show: fn(edit View)) {
   @heads.clear()
   show(edit @view)
   @ledger.load(@view.calls)
-  @uses.link(@view.picks, @ledger.places, @ledger.addresses.size + 1)
+  @uses.link(@view.picks, @ledger.places, @ledger.by_address.addresses.size + 1)
   for id in @tangle.from..@tangle.to { (@ids[id], @turns[id]) = (u32(id), u32(id)) }
   @tangle = Tangle {}
   for id in @ids.size..@size() {
@@ -248,7 +248,7 @@ pub fn Rehearsal.misfit(edit self, id: Int) -> Misfit {
   }
 
   if address == @call(id).address { return Misfit { id, address, near: id } }
-  place = @ledger.addresses.position(address) else return Misfit { id, address, near: none }
+  place = @ledger.by_address.find(address) else return Misfit { id, address, near: none }
   Misfit { id, address, near: @uses.near(place, id) }
 }
 

@@ -77,7 +77,7 @@ fn is_pooled(spot: Spot) -> Bool {
   var owners = 0
   for at, own in spot.series {
     is_first = spot.series.get(at - 1)?.thread != own.thread
-    owners += Int(is_first and own.starts_with_alloc and not spot.edges.has(own.from))
+    owners += Int(is_first and own.starts_with_alloc and spot.edge(own.from) is none)
   }
 
   owners > 1
@@ -91,7 +91,7 @@ fn spells_of(spot: Spot, window: Window) -> List<Spell> {
     for at in from..to {
       (time, is_alloc) = (spot.times[at], spot.series[number].is_alloc(at))
       is_outermost = at == if is_alloc { from } else { to - 1 }
-      end = if spot.edges.get(at) is some(edge) {
+      end = if spot.edge(at) is some(edge) {
         edge
       } else if not is_outermost {
         if is_alloc { continue }

@@ -39,16 +39,16 @@ pub fn Series.is_alloc(self, at: Int) -> Bool { @starts_with_alloc == ((at - @fr
 // One thread's uses are those from `from` to `to`, and `series` is the first that it has.
 data Run { thread: Size, from: Int, to: Int, series: Int }
 
+// When such a gap opens, if use number `at` is a free, or when it closed, if it's an allocation.
+pub data Edge { at: Int, time: i128 }
+
 // Its uses are a stretch of `times`, sorted by thread, and have their logs' own times.
 pub type Spot {
   starts_live: Bool,
   pub readonly times: Frozen<List<Int>>,
   pub readonly series: List<Series>,  // Each is as long as it can be.
   runs: List<Run>,
-
-  // By the index of a use: for a free, when such a gap opens, and for an allocation, when it
-  // closed.
-  pub readonly edges: Map<Int, i128>,
+  edges: List<Edge>,                    // In order.
   pub excuses: Frozen<Lapses>? = none,  // Any of these gaps will do too, in whichever log.
 }
 
@@ -56,7 +56,7 @@ pub fn Spot.new(
   take times: Frozen<List<Int>>,
   take series: List<Series>,
   starts_live: Bool,
-  take edges: Map<Int, i128> = Map(),
+  take edges: List<Edge> = [],
 ) -> Spot {
   var runs = List<Run>()
   for number, Series { thread, from, to, .. } in series {
@@ -89,6 +89,11 @@ inline fn Spot.use_in(self, own: Series, at: Int) -> Use {
 }
 
 fn Spot.use(self, at: Int) -> Use { @use_in(@series_at(at), at) }
+
+pub inline fn Spot.edge(self, at: Int) -> i128? {
+  edge = try @edges.get(@edges.partition_point(other => other.at < at))
+  if edge.at == at { edge.time } else { none }
+}
 
 pub fn Spot.thread_count(self) -> Size { @runs.size }
 
@@ -197,7 +202,7 @@ fn Spot.first_not_before(self, own: Series, from: Int, limit: i128) -> Int {
 fn Spot.bridge(self, previous_at: Int?, at: Int) -> Bound? {
   if @edges.is_empty() { return none }
   (previous, use) = (@use(try previous_at), @use(at))
-  edge = try @edges.get(if use.is_alloc { at } else { try previous_at })
+  edge = try @edge(if use.is_alloc { at } else { try previous_at })
   lead = if use.is_alloc { previous.time - edge } else { edge - use.time }
   Bound {
     later: use.thread,
@@ -215,7 +220,7 @@ fn Spot.is_excused(
   edit blame: Blame,
   edit work_left: Int,
 ) -> Bool {
-  if previous_at is none and @edges.has(at) and @use(at).is_alloc { return true }
+  if previous_at is none and @edge(at) is not none and @use(at).is_alloc { return true }
   if @bridge(previous_at, at) is some(bound) and bound.shortfall(offsets) <= 0 { return true }
   lapses = @excuses else return false
   work_left -= offsets.size

@@ -9,7 +9,8 @@ import ./groups { Groups }
 import ./lapses { Lapses }
 import ./live { Live }
 import ./piece { Tag }
-import ./spot { Series, Spot, can_clash }
+import ./places { Places }
+import ./spot { Edge, Series, Spot, can_clash }
 import ./window { Window }
 
 // A huge block that's often reused would otherwise put all of its uses at every spot.
@@ -80,17 +81,17 @@ data Opening { place: u32, count: u32, mark: u32 }
 
 // `live` is the heap before the window's events.
 pub fn Touches.of(window: Window, live: Live) -> Touches {
-  var addresses = Map<u64, ()>(), targets = List<Target>()
+  var places = Places.new(), targets = List<Target>()
+  places.reset(window.logs.sum(log => log.parts.sum(part => part.piece.calls.size)))
   for log in window.logs {
     for part in log.parts {
       for call in part.piece.calls {
-        place = addresses.position_or_insert(call.address, ())
-        targets.push(Target { place: u32(place), is_alloc: call.is_alloc() })
+        targets.push(Target { place: places.find_or_add(call.address), is_alloc: call.is_alloc() })
       }
     }
   }
 
-  stints = stints_in(window)
+  (addresses, stints) = (places.addresses[..], stints_in(window))
   var tallies = List.filled(addresses.size, Tally {}), openings = List<Opening>()
   var eras: List<Era?> = [none], found = List<Opening>()
   for stint in stints {
@@ -111,7 +112,7 @@ pub fn Touches.of(window: Window, live: Live) -> Touches {
     (next_use[place], next_streak[place]) = (use_count, starts[starts.size - 1])
     use_count += tallies[place].count
     starts.push(next_streak[place] + streak_counts[place])
-    in_order.push(addresses.key_at(place))
+    in_order.push(addresses[place])
   }
 
   blank = Streak {
@@ -259,15 +260,15 @@ fn series_of(streaks: [Streak], times: [Int]) -> List<Series> {
   series
 }
 
-fn Touches.edges(self, streaks: [Streak], trusts_gaps: Bool) -> Map<Int, i128> {
-  var edges = Map<Int, i128>()
+fn Touches.edges(self, streaks: [Streak], trusts_gaps: Bool) -> List<Edge> {
+  var edges = List<Edge>()
   for at, streak in streaks {
     if streak.starts_with_alloc and @edge(streaks, at, true, trusts_gaps) is some(time) {
-      edges[streak.from] = time
+      edges.push(Edge { at: streak.from, time })
     }
 
     if not streak.ends_with_alloc() and @edge(streaks, at, false, trusts_gaps) is some(time) {
-      edges[streak.to - 1] = time
+      edges.push(Edge { at: streak.to - 1, time })
     }
   }
 
