@@ -56,6 +56,8 @@ pub type Log {
   pub readonly parts: List<Part> = [],
   pub readonly size: Size = 0,  // How many rows they have.
   pub readonly is_ended: Bool = false,
+  pub readonly last_dropped: Int? = none,  // That row's time.
+  pub readonly spikes_undone: Int = 0,     // Nothing else changes a row that has been read.
 }
 
 pub fn Log.new(thread: Size) -> Log { Log { thread } }
@@ -175,6 +177,7 @@ fn Log.undo_spike(edit self, next_stamp: Time) {
   step = next_stamp - @previous_latest
   if step < 0 or (@latest - next_stamp) / 4 <= step { return }
   @latest = next_stamp
+  @spikes_undone += 1
   for edit part in reverse @parts {
     var at = part.to
     while at > part.from and part.piece.rows.times[at - 1] > next_stamp {
@@ -194,6 +197,7 @@ fn Log.unreadable(self, line: Size, problem: BadLine) -> Unreadable {
 // Drops the first part's rows up to an index in its piece.
 pub fn Log.drop_until(edit self, end: Int) {
   edit part = @parts[0]
+  @last_dropped = part.piece.rows.times[end - 1]
   @size -= end - replace(edit part.from, end)
   part.note_ends()
   if part.is_empty() and @parts.size > 1 { _ = @parts.remove(0) }

@@ -3,9 +3,10 @@
 // It takes a slice of time that fits in the nearest cache. Within one, the times are spread evenly
 // enough that a count for each short stretch puts nearly every row in its place.
 import hint
+import ./leftover { Leftover }
 import ./log { Log, Part }
 import ./piece { Tag }
-import ./view { Origin, Pick, View }
+import ./view { Clock, Origin, Pick, View }
 
 const rows_per_slice = 1200
 const buckets_per_row = 3
@@ -37,8 +38,15 @@ data Opener { pick: Pick, thread: Size, time: Int, fraction: F32 }
 
 data Item { time: Int, pick: Pick }
 
-// Fills the view with the rows up to a corrected time.
+// Fills the view with the rows up to a corrected time. It has to be empty, or these logs' last one.
 pub fn merge(logs: [Log], offsets: [Int], horizon: Int, edit view: View) {
+  clocks = List.filled_by(logs.size, thread => {
+    Clock { offset: offsets[thread], spikes_undone: logs[thread].spikes_undone }
+  })
+
+  leftover = if clocks == view.clocks { Leftover.take_from(edit view, logs) } else { none }
+  (view.clocks, view.horizon) = (clocks, horizon)
+
   var runs = List<Run>(), openers = List<Opener>()
   parts = parts_in_view(logs, offsets, horizon)
   calls_before = list_origins(parts, offsets, edit view)
@@ -58,16 +66,28 @@ pub fn merge(logs: [Log], offsets: [Int], horizon: Int, edit view: View) {
       run = run.after(1)
     }
 
-    if part.last_time + run.offset > horizon { run = run.until(count_until(run, horizon)) }
-    if not run.times.is_empty() { runs.push(run) }
+    if part.last_time + run.offset > horizon { run = run.until(search_until(run, horizon)) }
+    runs.push(run)
   }
 
   size = openers.size + runs.sum(run => run.times.size)
-  view.picks.truncate(size)
-  view.picks.grow_to(size, Pick { call: 0, index: 0 })
-  for at, opener in openers.sorted_by(opener => opener.fraction) { view.picks[at] = opener.pick }
   var picks = view.picks.take()
-  merge_runs(runs, Ties { view, openers }, edit picks[openers.size..])
+  picks.grow_to(size, Pick { call: 0, index: 0 })
+  ties = Ties { view, openers }
+  if leftover is some(middle) {
+    early = runs.map(run => run.until(search_until(run, middle.after)))
+    late = runs.map(run => run.after(search_until(run, middle.before - 1)))
+    from = openers.size + early.sum(run => run.times.size)
+    to = size - late.sum(run => run.times.size)
+    middle.move(edit picks, from, to, view.origins)
+    merge_runs(early, ties, edit picks[openers.size..from])
+    merge_runs(late, ties, edit picks[to..size])
+  } else {
+    merge_runs(runs, ties, edit picks[openers.size..size])
+  }
+
+  for at, opener in openers.sorted_by(opener => opener.fraction) { picks[at] = opener.pick }
+  picks.truncate(size)
   view.picks = picks
 }
 
@@ -119,6 +139,12 @@ fn list_origins(parts: [(Size, read Part)], offsets: [Int], edit view: View) -> 
   calls_before
 }
 
+fn search_until(run: Run, time: Int) -> Int {
+  if run.times.is_empty() or run.first_time() > time { return 0 }
+  if run.last_time() <= time { return run.times.size }
+  run.times.partition_point(own => own + run.offset <= time)
+}
+
 // A binary search would wait for one line after another. This reads them in order, and they're
 // needed next anyway.
 fn count_until(run: Run, time: Int) -> Int {
@@ -130,6 +156,7 @@ fn count_until(run: Run, time: Int) -> Int {
 
 // `runs` are in order of their threads, and then of their lines.
 fn merge_runs(take runs: List<Run>, ties: Ties, edit out: [Pick]) {
+  runs.retain(run => not run.times.is_empty())
   var cursors = List<Cursor>(), at = 0
   for own in runs.chunks_by(run => run.thread) {
     cursors.push(Cursor { at, end: at + own.size, time: own[0].first_time() })

@@ -25,7 +25,14 @@ pub data View {
   origins: List<Origin> = [],
   calls: List<Call> = [],
   owners: List<u32> = [],  // Each call's origin.
+
+  // What it was merged under.
+  clocks: List<Clock> = [],
+  horizon: Int = Int.min_value(),
 }
+
+// While a log's is the same, so are the corrected times of its rows.
+pub data Clock { offset: Int, spikes_undone: Int }
 
 pub fn View.size(self) -> Size { @picks.size }
 
@@ -74,7 +81,7 @@ fn note_ends(picks: [Pick], owners: [u32], edit ends: [u16]) {
 data Lookup { times: [Int], tags: [Tag], offset: Int, lines_before: Size, thread: u32 }
 
 pub fn Excerpt.into_batch(take self) -> Batch {
-  Excerpt { view: View { picks, origins, calls, owners }, moves, .. } = take self
+  Excerpt { view: View { picks, origins, calls, owners, .. }, moves, .. } = take self
   lookups = origins.map(origin => Lookup {
     times: origin.rows.times[..],
     tags: origin.rows.tags[..],

@@ -1,7 +1,7 @@
 import random
 import ./history { Entry, Source }
 import ./log { Unreadable }
-import ./windows { drop_first, view_of, window_of }
+import ./windows { Texts, drop_first, view_of, window_of }
 import /test/plain/window as plain
 
 // Hands out each log three bytes at a time, so that lines cross chunks.
@@ -94,4 +94,35 @@ test "merges as the plain version does, however the times bunch up or spread out
 test "a tick with more rows than a slice can count is merged too" {
   window = window_of(["5 free 1\n".repeat(40_000), "4 free 2\n" + "5 free 2\n".repeat(40_000)])
   expect window.merged().chunks(2).all(pair => pair[0].source.thread == 1)
+}
+
+test "a view that's merged again is the same as a new one" (seed: u64) {
+  var rng = random.new(seed)
+  longest_step = [1, 3, 200][rng.below(3)]
+  logs = List.filled_by(rng.between(1, 5), _ => {
+    var log = "", now = 0
+    for _ in 0..rng.below(1000) {
+      now += rng.between(0, longest_step)
+      stamp = if rng.chance(0.002) { now + rng.below(100 * longest_step) } else { now }
+      log.add(if rng.chance(0.05) { "gap 1\n" } else { "{stamp} free {now % 7}\n" })
+    }
+
+    log
+  })
+
+  var texts = Texts.new(logs, 500), window = Window.new(logs.size, 400), view = View {}
+  loop {
+    texts.fill(edit window)
+    window.show(edit view)
+    expect view == view_of(window)
+    if window.row_count() == 0 { break }
+    if rng.chance(0.1) { window.offsets[rng.below(logs.size)] += rng.between(-50, 50) }
+
+    // One thread may go ahead of its turn.
+    (count, hasty) = (rng.below(view.size()) + 1, rng.below(4 * logs.size))
+    ids = List
+      .filled_by(view.size(), id => id)
+      .filter(id => id < count or (id < count + 20 and view.thread(id) == hasty))
+    window.drop(view.excerpt(ids.map(id => view.picks[id])))
+  }
 }
