@@ -113,8 +113,8 @@ pub fn Spot.is_orphan(self) -> Bool {
 pub type Clash {
   pub readonly use: Use,
   pub readonly previous: Use?,
-  next: List<Int>,  // How far each run had got.
-  bridge: Bound?,   // This would put an edge between the two uses.
+  heads: List<Head>,
+  bridge: Bound?,  // This would put an edge between the two uses.
 }
 
 // A thread that frees a block twice in a row is more likely wrong than early.
@@ -152,18 +152,24 @@ pub fn Spot.play(
   loop {
     work_left -= @runs.size + 4
 
-    // Of uses that have the same time, one that fits goes first.
     var run = -1, first_time = until + 1, second_time = until + 1
-    for index, head in heads {
-      if head.time < first_time
-          or (head.time == first_time and run >= 0 and head.is_alloc != is_live) {
-        (run, first_time, second_time) = (index, head.time, first_time)
+    for index, Head { time, .. } in heads {
+      if time >= second_time { continue }
+      if time < first_time {
+        (run, first_time, second_time) = (index, time, first_time)
       } else {
-        second_time = min(second_time, head.time)
+        second_time = time
       }
     }
 
     if run < 0 { return none }
+
+    // Of uses that have the same time, one that fits goes first.
+    if second_time == first_time {
+      run = heads.find_last_where(head => head.time == first_time and head.is_alloc != is_live)
+        else run
+    }
+
     Head { at, series: number, is_alloc, .. } = heads[run]
     own = @series[number]
     if is_alloc != is_live {
@@ -173,9 +179,9 @@ pub fn Spot.play(
     } else if not @is_excused(previous_at, at, offsets, edit blame, edit work_left) {
       return Clash {
         use: @use_in(own, at),
-        previous: previous_at.map(last => @use(last)),
+        previous: previous_at.map(last => @use_in(@series[previous_series], last)),
         bridge: @bridge(previous_at, at),
-        next: heads.map(head => head.at),
+        heads,
       }
     }
 
@@ -231,11 +237,15 @@ pub fn Spot.first_clash(self, offsets: [i128], until: i128, edit work_left: Int)
   @play(offsets, until, edit work_left, (_, _) => {})
 }
 
-// Steps from `start` towards `end`, to the first use that isn't of a kind.
-fn Spot.partner(self, start: Int, end: Int, step: Int, is_alloc: Bool) -> Use? {
+// Steps from `start` towards `end`, to the first use that isn't of a kind. `near` is a series
+// that's at or next to the start.
+inline fn Spot.partner(self, start: Int, near: Int, end: Int, step: Int, is_alloc: Bool) -> Use? {
+  var number = near
   for distance in 0..min((end - start) * step, max_uses_seen + 1) {
-    use = @use(start + step * distance)
-    if use.is_alloc != is_alloc or distance == max_uses_seen { return use }
+    at = start + step * distance
+    if not (@series[number].from <= at < @series[number].to) { number += step }
+    own = @series[number]
+    if own.is_alloc(at) != is_alloc or distance == max_uses_seen { return @use_in(own, at) }
   }
 
   none
@@ -244,9 +254,11 @@ fn Spot.partner(self, start: Int, end: Int, step: Int, is_alloc: Bool) -> Use? {
 // The bounds that would put a later use of the other kind in front of the one that clashes.
 pub fn Spot.waits(self, clash: Clash) -> List<Bound> {
   var bounds = List<Bound>()
+  bounds.reserve(@runs.size + 1)
   for index, run in @runs {
     if run.thread == clash.use.thread { continue }
-    partner = @partner(clash.next[index], run.to, 1, clash.use.is_alloc) else continue
+    Head { at, series, .. } = clash.heads[index]
+    partner = @partner(at, series, run.to, 1, clash.use.is_alloc) else continue
     bounds.push(before(partner, clash.use))
   }
 
@@ -271,7 +283,8 @@ pub fn Spot.unlikely_cures(self, clash: Clash) -> List<Bound> {
   previous = clash.previous else return bounds
   for index, run in @runs {
     if run.thread == previous.thread { continue }
-    partner = @partner(clash.next[index] - 1, run.from - 1, -1, previous.is_alloc) else continue
+    Head { at, series, .. } = clash.heads[index]
+    partner = @partner(at - 1, series, run.from - 1, -1, previous.is_alloc) else continue
     bounds.push(before(previous, partner))
   }
 
@@ -334,8 +347,8 @@ pub fn Spot.slide(
 // Tightens a cure, so that the later thread's whole burst of uses comes after the other's. A burst
 // ends at a longer pause than `pause`, or where its uses stop taking turns.
 fn Spot.leap(self, clash: Clash, cure: Bound, pause: i128, edit work_left: Int) -> Bound {
-  var last = clash.next[@run_of(cure.earlier)]
-  var first = clash.next[@run_of(cure.later)] - Int(clash.use.thread != cure.later)
+  var last = clash.heads[@run_of(cure.earlier)].at
+  var first = clash.heads[@run_of(cure.later)].at - Int(clash.use.thread != cure.later)
   work_left += last - first
   last_end = @series_at(last).to - 1
   while last < last_end and @times[last + 1] - @times[last] <= pause { last += 1 }
