@@ -1,5 +1,8 @@
 // These tests run the real main on a simulated machine.
 import server/scenarios { CommandResult, read_file, run_command, write_file }
+import /test/loss { lose }
+import /test/plain/pipeline as plain
+import /test/server { Server }
 
 // Runs a test's commands on a machine that has the logs a and b.
 fn with_logs(a: Str, b: Str, scene: fn()) {
@@ -196,4 +199,64 @@ test "pieces of a server's skewed logs with gaps lose nothing more" with scenari
   (exit_code, summary) = outcome(text.split_text("\n\n").map(log => "{log.trim()}\n"))
   events = text.count(" alloc ") + text.count(" free ")
   expect exit_code == 0 and summary.starts_with("heapmend: {events} kept")
+}
+
+const log_names: List<Text> = ["a", "b", "c"]
+
+// What the plain version writes for some logs, up to any line that it can't read.
+fn plain_output(logs: [Text], window: Size) -> (Text, Text) {
+  var trace = List<u8>(), doubts = List<u8>(), whole = logs.map(log => some(copy log.bytes))
+  _ = plain.run(
+    log_names,
+    window,
+    thread => whole[thread].take(),
+    (more_trace, more_doubts) => {
+      trace.extend(more_trace)
+      doubts.extend(more_doubts)
+    },
+  ) catch _ {
+    none
+  }
+
+  (trace.utf8_lossy(), doubts.utf8_lossy())
+}
+
+// These are long enough that every stage has work at once, and that each queue fills.
+fn busy_logs() -> List<Text> {
+  server = Server { threads: 3, turn: 500, events: 50_000, skew: 20_000, slots: 100 }
+  lose(server.run(1).logs, 5, 20, 1).logs
+}
+
+test "the stages give the plain version's output, in whatever order they run" with scenarios {
+  set_time_limit(120s)
+  logs = busy_logs()
+  (trace, doubts) = plain_output(logs, 4096)
+  scenarios.run(main, autostart: false, () => {
+    for thread, log in logs { write_file("./{log_names[thread]}", log) }
+    result = simulate(only: [], () => run_command("a b c --window 4096 -d doubts"))
+    expect result.stdout == trace and read_file("doubts") == doubts
+  })
+}
+
+test "a bad line stops every stage, after what was mended before it" with scenarios {
+  set_time_limit(120s)
+  var logs = busy_logs()
+  line = logs[1].count("\n") + 1
+  logs[1].add("oops\n")
+  (trace, _) = plain_output(logs, 4096)
+  scenarios.run(main, autostart: false, () => {
+    for thread, log in logs { write_file("./{log_names[thread]}", log) }
+    result = simulate(only: [], () => run_command("a b c --window 4096 -d doubts"))
+    expect result.exit_code == 2 and result.stderr.starts_with("heapmend: b:{line}: ")
+    expect result.stdout == trace and read_file("doubts") is none
+  })
+}
+
+test "a fault leaves the trace whole or as it was, and the exit code says which" with scenarios {
+  with_logs("10 alloc 1 8\n30 alloc 1 8\n", "20 free 1\n", () => {
+    write_file("trace", "old")
+    result = simulate(() => run_command("a b -o trace"))
+    whole = "{header}10 1:1 alloc 0x1 8\n20 2:1 free 0x1\n30 1:2 alloc 0x1 8\n"
+    expect read_file("trace") == whole or (result.exit_code != 0 and read_file("trace") == "old")
+  })
 }
