@@ -34,14 +34,6 @@ pub type Action =
   | free(u64)
   | gap(lost: Size?)  // This is none if the log doesn't say how many events it lost.
 
-pub fn Action.address(self) -> u64? {
-  match self {
-    :alloc(block) => block.address
-    :free(address) => address
-    :gap(_) => none
-  }
-}
-
 pub type Line = blank | gap(lost: Size?) | event(Time, Action)
 
 pub table BadLine | message: Str {

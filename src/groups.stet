@@ -35,13 +35,10 @@ pub fn Groups.address(self, group: Int) -> u64 { @numbers.key_at(group) }
 // A group's numbers, in ascending order.
 pub fn Groups.group(self, group: Int) -> [Int] { @members[@starts[group]..@starts[group + 1]] }
 
-pub fn Groups.at(self, address: u64) -> [Int] {
-  if @numbers.position(address) is some(group) { @group(group) } else { @members[..0] }
-}
-
 test "agrees with a filter" (addresses: List<u8?>, wanted: u8) {
   groups = Groups.of(addresses.size, id => addresses[id].map(address => u64(address % 4)))
   ids = List.filled_by(addresses.size, id => id)
-  expect groups.at(u64(wanted % 4))
+  group = List.filled_by(groups.count(), n => n).first_where(n => groups.address(n) == wanted % 4)
+  expect (group.map(n => groups.group(n).list()) else [])
     == ids.filter(id => addresses[id] is some(a) and a % 4 == wanted % 4)
 }

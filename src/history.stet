@@ -28,8 +28,3 @@ pub data Entry {
 }
 
 pub fn Entry.is_invented(self) -> Bool { @status is :invented(_) }
-
-pub fn Entry.move_to(edit self, time: Int) {
-  @time = time
-  @status = :moved
-}

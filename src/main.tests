@@ -238,6 +238,16 @@ test "the stages give the plain version's output, in whatever order they run" wi
   })
 }
 
+test "short logs give the same output, in every order of the stages" with scenarios {
+  logs: List<Text> = ["1 alloc 1 8\ngap\n5 alloc 1 8\n", "3 free 2\n7 free 1\n", "2 alloc 2 0\n"]
+  (trace, doubts) = plain_output(logs, 2)
+  scenarios.run(main, autostart: false, () => {
+    for thread, log in logs { write_file("./{log_names[thread]}", log) }
+    result = simulate(only: [], () => run_command("a b c --window 2 -d doubts"))
+    expect result.stdout == trace and read_file("doubts") == doubts
+  })
+}
+
 test "a bad line stops every stage, after what was mended before it" with scenarios {
   set_time_limit(120s)
   var logs = busy_logs()

@@ -2,7 +2,7 @@
 import ./alignment { Slide, Use, count_clashes }
 import /src/event { max_time }
 import ./groups { Groups }
-import ./rehearsal { Live }
+import ./rehearsal { Live, address_in }
 import ./window { Offset, Window }
 
 // How many events and pairs of them one round may look at, over all threads, and the bounds on each
@@ -30,7 +30,7 @@ fn Sample.of(window: Window, live: Live) -> Sample {
   var all = List<(u64, Use)>()
   for thread, log in window.logs {
     for event in log.events {
-      address = event.action.address() else continue
+      address = address_in(event.action) else continue
       all.push((address, Use { time: event.time, thread, is_alloc: event.action is :alloc(_) }))
     }
   }

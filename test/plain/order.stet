@@ -4,7 +4,7 @@
 // doesn't fit is passed on for the mender to settle, so a poor choice here can add doubts, but
 // can't break a rule.
 import /src/history { Entry }
-import ./rehearsal { Evidence, Manner, Misfit, Rehearsal }
+import ./rehearsal { Evidence, Manner, Misfit, Rehearsal, address_in }
 import ./repair { Limits, Rule, Trial, max_rewind, near }
 
 // How many entries are played past the end of a batch, so that a race across the cut is seen while
@@ -71,7 +71,7 @@ pub fn Orderer.dry_run(edit self, count: Size, trust: Trust) -> Misfits {
       continue
     }
 
-    if @stage.entries[id].action.address() is some(address) and address != misfit.address {
+    if address_in(@stage.entries[id].action) is some(address) and address != misfit.address {
       _ = misfits.overlaps.add(max(address, misfit.address))
     }
 
@@ -264,13 +264,13 @@ fn Orderer.stamped(edit self) -> List<Entry> {
 
   for edit entry in reverse ordered {
     if entry.action is :gap(_) { continue }
-    if entry.time > next_time { entry.move_to(next_time) }
+    if entry.time > next_time { (entry.time, entry.status) = (next_time, :moved) }
     next_time = entry.time
   }
 
   for edit entry in ordered {
     if entry.action is :gap(_) { continue }
-    if entry.time < @time { entry.move_to(@time) }
+    if entry.time < @time { (entry.time, entry.status) = (@time, :moved) }
     @time = entry.time
   }
 

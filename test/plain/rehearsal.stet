@@ -1,7 +1,7 @@
 // Plays a batch's entries on a heap, one at a time, and can take them back.
 //
 // An entry's id is its index in the batch, which is in order of the corrected clocks.
-import /src/event { Extent }
+import /src/event { Action, Extent }
 import ./groups { Groups }
 import /src/history { Entry }
 import ./spans { Span, Spans }
@@ -68,7 +68,7 @@ pub fn Rehearsal.load(edit self, take entries: List<Entry>) {
     @next_in_thread[id] = replace(edit @heads[entry.source.thread], id)
   }
 
-  @by_address = Groups.of(entries.size, id => entries[id].action.address())
+  @by_address = Groups.of(entries.size, id => address_in(entries[id].action))
   @allocates = entries.map(entry => entry.action is :alloc(_))
   @entries = entries
 }
@@ -208,7 +208,7 @@ pub fn Rehearsal.cause(self, misfit: Misfit) -> Int? {
 
 // The last played entry in this batch that's before this one, and at its address.
 pub fn Rehearsal.previous_use(self, id: Int) -> Int? {
-  uses = @by_address.at(try @entries[id].action.address())
+  uses = @by_address.at(try address_in(@entries[id].action))
   uses[..uses.partition_point(use => use < id)].last_where(use => @is_played(use))
 }
 
@@ -253,7 +253,7 @@ pub fn Rehearsal.spare_partner(self, misfit: Misfit, floor: Int, blur: Int) -> S
 }
 
 pub fn Rehearsal.is_at_own_address(self, misfit: Misfit) -> Bool {
-  @entries[misfit.id].action.address() == misfit.address
+  address_in(@entries[misfit.id].action) == misfit.address
 }
 
 // Finds the free of a block that starts somewhere else, and is in a misfit's way.
@@ -338,9 +338,17 @@ pub fn Rehearsal.rivals(self, id: Int, reach: Int) -> List<Int> {
 
 // The entries at the same address that a played entry came just after, and might have beaten.
 pub fn Rehearsal.races_lost(self, id: Int, blur: Int) -> List<Int> {
-  uses = @by_address.at(@entries[id].action.address() else return [])
+  uses = @by_address.at(address_in(@entries[id].action) else return [])
   near = uses[
     uses.partition_point(use => use < id - blur)..uses.partition_point(use => use <= id + blur)
   ]
   near.filter(use => @turns[use] < @turns[id] and @thread(use) != @thread(id))
+}
+
+pub fn address_in(action: Action) -> u64? {
+  match action {
+    :alloc(block) => block.address
+    :free(address) => address
+    :gap(_) => none
+  }
 }
