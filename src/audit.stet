@@ -127,12 +127,27 @@ pub fn Audit.accepts_rows(edit self, rows: [Row], calls: [Call]) -> Bool {
 spec fn entries_of(thread: Int, rows: [Row], calls: [Call]) -> List<Entry> {
   row = rows.last() else return []
   earlier = entries_of(thread, rows[..rows.size - 1], calls)
-  if row.thread == thread { earlier + [row.entry(calls[row.call])] } else { earlier }
+  if row.thread == thread and calls.get(row.call) is some(call) {
+    earlier + [row.entry(call)]
+  } else {
+    earlier
+  }
 }
 
 fn Audit.are_in_order(edit self, rows: [Row], calls: [Call]) -> Bool {
+  claim if result {
+    every thread, log in @logs {
+      log.passed == (old @logs)[thread].passed + entries_of(thread, rows, calls)
+    }
+  }
+
   hint.no_inline()
-  for row in rows {
+  for index, row in rows {
+    invariant @logs.size == (old @logs).size
+    invariant every thread, log in @logs {
+      log.passed == (old @logs)[thread].passed + entries_of(thread, rows[..index], calls)
+    }
+
     call = calls[row.call]
     if call.is_gap() or row.time < @time { return false }
     if not @logs[row.thread].advance_by_row(row, call) { return false }

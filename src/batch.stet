@@ -13,6 +13,8 @@ pub data Call {
   kind: Kind,
   is_backdated: Bool = false,
 }
+  where (amount == 0 or amount - 1 <= u64.max_value() - address)
+    and (kind != :gap or amount <= Size.largest())
 
 pub fn Call.of(action: Action) -> Call {
   match action {
