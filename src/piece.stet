@@ -4,7 +4,7 @@
 // that has been seen already. Those take a few vector compares. Any other goes to `event.parse`.
 import masks
 import ./batch { Call }
-import ./event { BadLine, Time, max_time }
+import ./event { BadLine, Line, Time, max_time }
 
 // A row's line, which counts from the piece's start, and the number of its call.
 pub data Tag { line: u16, call: u16 }
@@ -33,6 +33,9 @@ const max_piece_lines = u16.max_value()
 const width = 32
 const reach = 2 * width
 
+// As in " free 0".
+const shortest_tail = 7
+
 const memo_bits = 13
 
 // The part of a stamp that may differ from the model's, which is its last eight digits.
@@ -60,6 +63,13 @@ pub type Parser {
   breaks: List<Int> = [],
   pieces: List<Piece> = [],
 }
+  claim 0 < @rows.times.size <= max_piece_rows and @rows.tags.size == @rows.times.size
+  claim @memo.tails.size == @calls.size <= @size <= @rows.times.size
+  claim @line_count <= max_piece_lines
+
+inline fn Parser.has_room(self) -> Bool {
+  @size < @rows.times.size and @line_count < max_piece_lines
+}
 
 // No piece will have more than `max_rows` rows.
 pub fn Parser.new(max_rows: Int) -> Parser {
@@ -71,19 +81,24 @@ pub fn Parser.new(max_rows: Int) -> Parser {
 
 // `text` is whole lines, though the last needs no line break.
 pub fn Parser.parse(edit self, text: [u8]) -> List<Piece> {
+  claim never panics
+
   var at = 0, model: Model? = none
   while at < text.size {
+    invariant at >= 0
+    invariant if model is some(known) { known.at + width <= text.size }
+
     if model is some(known) { at = @add_usual_lines(text, at, known) }
-    if at == text.size { break }
-    if @size == @rows.times.size or @line_count == max_piece_lines { @end_piece() }
+    if at >= text.size { break }
+    if not @has_room() { @end_piece() }
     size = text[at..].find_or_end('\n')
-    stamp = @add_line(text[at..at + size]) catch problem {
+    line = event.parse(text[at..at + size]) catch problem {
       @line_count += 1
       @end_piece(problem)
       return @pieces.take()
     }
 
-    if stamp is some(time) { model = @learn(text, at, size, time) else model }
+    if @add_line(line) is some(stamp) { model = @learn(text, at, size, stamp) else model }
     at = min(at + size + 1, text.size)
   }
 
@@ -92,6 +107,8 @@ pub fn Parser.parse(edit self, text: [u8]) -> List<Piece> {
 }
 
 fn Parser.end_piece(edit self, problem: BadLine? = none) {
+  claim @has_room()
+
   rows = Frozen.of(Rows { times: copy @rows.times[..@size], tags: copy @rows.tags[..@size] })
   calls = copy @calls[..]
   @pieces.push(Piece { rows, calls, line_count: @line_count, breaks: @breaks.take(), problem })
@@ -105,11 +122,14 @@ fn Parser.last_time(self) -> Int {
 }
 
 // Returns the line's stamp, if it has one.
-fn Parser.add_line(edit self, line: [u8]) -> Time? {
-  match event.parse(line) {
+fn Parser.add_line(edit self, line: Line) -> Time? {
+  require @has_room()
+  claim if result is not none { @calls.size > 0 }
+
+  match line {
     :blank => @line_count += 1
     :gap(lost) => {
-      if @size > 0 and @calls[@rows.tags[@size - 1].call].is_gap() { @end_piece() }
+      if @breaks.last() == @size - 1 and @calls.last()?.is_gap() == true { @end_piece() }
       @add_row(@last_time(), Call.of(:gap(lost)))
     }
     :event(stamp, action) => {
@@ -122,6 +142,9 @@ fn Parser.add_line(edit self, line: [u8]) -> Time? {
 }
 
 fn Parser.add_row(edit self, time: Int, call: Call) {
+  require @has_room()
+  claim @calls.size > 0
+
   if call.is_gap() or time < @last_time() { @breaks.push(@size) }
   @line_count += 1
   @rows.times[@size] = time
@@ -135,9 +158,12 @@ const decimal = ascii_set("0123456789")
 
 // Remembers the tail of the event that was just added, and returns its line as a model.
 fn Parser.learn(edit self, text: [u8], at: Size, size: Size, stamp: Time) -> Model? {
+  require @calls.size > 0
+  claim if result is some(model) { model.at + width <= text.size }
+
   line = try text.slice(at, at + reach)
   digits = try Digits.of(line.skip(0, decimal))
-  if size - digits >= width or stamp > max_time - low_range { return none }
+  if not (shortest_tail <= size - digits < width) or stamp > max_time - low_range { return none }
   call = @memo.tails.size - 1
   @memo.tails[call] = at + digits
   @memo.calls[hash_of(line[digits..], size - digits)] = u16(call)
@@ -152,6 +178,8 @@ inline fn hash_of(tail: [u8], size: Int) -> Int {
 
 // Returns where it stopped.
 fn Parser.add_usual_lines(edit self, text: [u8], start: Size, model: Model) -> Size {
+  require model.at + width <= text.size
+
   to = min(@rows.times.size, @size + max_piece_lines - @line_count)
   (latest, line) = (@last_time(), u16(@line_count))
   edit times = @rows.times[@size..to]
@@ -175,6 +203,8 @@ simd fn usual_lines(
   edit tags: [Tag],
 ) -> (Int, Size) {
   require times.size == tags.size, lines_before + times.size <= max_piece_lines
+  require model.at + width <= text.size
+  claim 0 <= result.0 <= times.size
 
   high_digits = max(model.digits - low_digits, 0)
   spare_bits = 8 * max(low_digits - model.digits, 0)
@@ -185,7 +215,7 @@ simd fn usual_lines(
     line = text[at..at + reach]
     tail = line[model.digits..model.digits + width]
     size = masks.bitmask_x32(k => tail[k] == '\n').trailing_zeros()
-    if size < 7 or size >= width { return (index, at) }
+    if size < shortest_tail or size >= width { return (index, at) }
     call = memo.calls[hash_of(tail, size)]
     known_at = memo.tails.get(call) else return (index, at)
     if known_at > text.size - width
