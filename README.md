@@ -50,10 +50,13 @@ that's earlier than the one above it.
 
 ## The window
 It reads `--window` events ahead, 262,144 by default, and holds back at least as many so that it can
-still invent an event among them. With a small heap that takes 100 to 300 MB however long the logs
-are, and live blocks add about 150 bytes each. Ten million events take about 10 seconds on two cores.
-Settling skewed clocks adds up to 4 seconds for each million events, with or without gaps. If no fixed offsets quite fit, as
-with jitter on top of skew, looking for them can add up to 20.
+still invent an event among them. That takes 50 to 180 MB however long the logs are, and live blocks
+add about 200 bytes each. A window that fills with over four billion events stops the run.
+
+On four cores, 20 million events of a busy server with skew and gaps take 0.5 to 1.5 seconds.
+`bench/make_logs.py` writes such logs. Where no address is used twice, expect about 2 million events a
+second. A hard search for offsets can take 3 seconds for each million events, and if no fixed offsets
+quite fit, as with jitter on top of skew, looking for them can add up to 20.
 
 - Raise it if a block can outlive the window after its gap, since a gap that has left the window
   explains nothing. Raise it too for hundreds of threads, so that each has enough events in view.
@@ -74,7 +77,7 @@ has a gap to explain it. The limit is that all of these hold:
    and then any skew will do. Or take the most that two clocks differ, and count the events that all
    the threads together log in that time, at their busiest: `--window` is at least 16 times that. At
    25 events a microsecond, the default covers 650 microseconds, and 5 ms takes `--window 2000000`
-   and about 700 MB.
+   and about 320 MB.
 3. **`--window` is at least 1,024 times the number of logs.** The default covers 256.
 4. **Threads reuse their own memory.** Each `alloc` is of an address that's new, or that the same log
    freed earlier.
@@ -103,30 +106,43 @@ lost too, there were 1 or 2 for each 100 lost.
 
 ## What's proved, checked and tested
 **Checked on every run.** Each event passes an audit before it's written, and the program stops
-rather than write one that breaks a rule. That no event is written without it is proved.
+rather than write one that breaks a rule. It's proved that no event is put on the list of what to
+write unless the audit has accepted it. Turning that list into text is only tested.
 - It's proved that what the audit accepts keeps each thread's lines in order, has no line twice, and
   has invented events only in a gap, and no more of them than the gap's count. It's also proved that
   an invented event's line ends with its mark.
 - The audit also replays the heap, to check that no two live blocks overlap and that only live blocks
   are freed. The map of blocks that it uses for that is only tested, against plain lists.
 
-**Also proved:** parsing a line can't panic, whatever is in it.
+**Also proved:** parsing a log's lines can't panic, whatever is in them. That the fast parser reads
+them rightly is only tested, against the plain one.
 
 **Only tested:** that the audit never has to stop a run, that every recorded event is either in the
 trace unchanged or listed as a contradiction, the clock offsets, what skew and loss cost, and the
 choice of order and of gaps. The tests check the rules on the output's text, for simulated services,
 for skewed servers of drawn shapes, with and without gaps and real bugs, for logs that make no sense, and for
-two million events. Memory was measured by hand, on up to 20 million.
+two million events. They also compare the output, byte for byte, with that of a plain version of the
+program. Memory was measured by hand, on up to 20 million.
 
 ## The code
-src/pipeline.stet runs the stages:
-- `window` reads and merges the logs.
-- If they don't replay, and gaps don't account for that, `skew` asks `solver` for offsets under which they do.
-  `touches` gathers each address's events into a `spot`, and `board` tracks which spots clash.
-  `search` guesses `bounds` on the offsets that cure them, and `waiting` holds back a thread that
-  needs events which are still unread.
-- `lapses` says when each log was in a gap, which can excuse a spot's clash.
-- `spares` gives the solver a place to start, if threads reuse their own memory.
-- Failing that, `clocks` and `alignment` estimate offsets. They can give the solver a start too.
-- `order`, `repair` and `rehearsal` settle the order.
-- `mend` and `gaps` invent events or leave them out, and `report` writes what `audit` accepts.
+src/pipeline.stet runs four stages, each on a core of its own.
+
+1. **Reading.** `inputs` and `feed` read each log a chunk at a time, and `piece` parses it. Most lines
+   repeat an earlier call, so a row only has a time, a line and its call's number.
+2. **Ordering,** which `merger` leads. This is the slowest stage.
+   - `window` and `log` hold the next pieces. `merge` sorts their rows into a `view`, and reuses the
+     `leftover` of the last one.
+   - If they don't replay, and gaps don't account for that, `skew` asks `solver` for offsets under
+     which they do. `touches` gathers each address's events into a `spot`, and `board` tracks which
+     spots clash. `search` guesses `bounds` on the offsets that cure them, and `waiting` holds back a
+     thread that needs events which are still unread.
+   - `lapses` says when each log was in a gap, which can excuse a spot's clash.
+   - `spares` gives the solver a place to start, if threads reuse their own memory.
+   - Failing that, `clocks` and `alignment` estimate offsets. They can give the solver a start too.
+   - `order`, `repair` and `rehearsal` settle the order. They play rows on a `ledger` of the heap, and
+     `uses` links those that have the same address.
+3. **Mending.** `mend` and `gaps` invent events or leave them out. `report` puts what `audit` accepts
+   on a `sheet`.
+4. **Writing.** `page` turns a sheet's rows into text.
+
+test/plain has the same rules in simpler and slower code, so a change of behavior is made in both.

@@ -39,7 +39,7 @@ pub fn Feeds.new(can_read_ahead: [Bool], share: Size) -> Feeds {
   }
 }
 
-// That's about a batch and a half.
+// That's about a batch.
 pub fn lines_to_read_ahead(window_size: Size) -> Int {
   (window_size / 2).clamp(least_lines_ahead, max_lines_ahead)
 }
