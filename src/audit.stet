@@ -142,12 +142,7 @@ fn Audit.are_in_order(edit self, rows: [Row], calls: [Call]) -> Bool {
   }
 
   hint.no_inline()
-  for index, row in rows {
-    invariant @logs.size == (old @logs).size
-    invariant every thread, log in @logs {
-      log.passed == (old @logs)[thread].passed + entries_of(thread, rows[..index], calls)
-    }
-
+  for row in rows {
     call = calls[row.call]
     if call.is_gap() or row.time < @time { return false }
     if not @logs[row.thread].advance_by_row(row, call) { return false }

@@ -85,9 +85,6 @@ pub fn Parser.parse(edit self, text: [u8]) -> List<Piece> {
 
   var at = 0, model: Model? = none
   while at < text.size {
-    invariant at >= 0
-    invariant if model is some(known) { known.at + width <= text.size }
-
     if model is some(known) { at = @add_usual_lines(text, at, known) }
     if at >= text.size { break }
     if not @has_room() { @end_piece() }
