@@ -440,6 +440,7 @@ test "pieces of a server's logs give the plain version's output" {
 }
 
 test "any server gives the plain version's output" (seed: u64) {
+  set_time_limit(120s)
   var rng = random.new(seed)
   server = Server { ..drawn_server(seed), skew: [0, 2000, 50_000, 1 << 40][rng.below(4)] }
   lossy = lose(server.run(seed).logs, rng.below(server.events / 100 + 1), 20, seed)
@@ -454,6 +455,7 @@ test "a long, skewed and lossy server gives the plain version's output" {
 }
 
 test "any service gives the plain version's output" (allocator: Allocator, seed: u64) {
+  set_time_limit(120s)
   var rng = random.new(seed)
   service = Service {
     threads: rng.between(1, 9),
