@@ -1,6 +1,5 @@
 // The last check before an entry is written. It replays the history from scratch, and takes nothing
 // on trust from the code that put it in order or mended it.
-import hint
 import ./batch { Call, Row }
 import ./event { Action }
 import ./history { Entry }
@@ -141,7 +140,6 @@ fn Audit.are_in_order(edit self, rows: [Row], calls: [Call]) -> Bool {
     }
   }
 
-  hint.no_inline()
   for row in rows {
     call = calls[row.call]
     if call.is_gap() or row.time < @time { return false }

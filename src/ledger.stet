@@ -3,7 +3,6 @@
 // Most addresses are alone: nothing else in the view or the heap overlaps their blocks. All that
 // can be in the way there is the address's own last block, so one number for each stands in for the
 // heap until the batch is over. Only the crowded addresses are played on `live` itself.
-import hint
 import ./batch { Call }
 import ./event { Extent }
 import ./live { Live }
@@ -191,7 +190,6 @@ fn play_alone(
   require ways.size == places.size, changes.size == picks.size
   require from + picks.size + first_turn < crowded
 
-  hint.no_inline()
   for index, pick in picks {
     way = ways[pick.call]
     edit holder = holders[places[pick.call]]
@@ -280,7 +278,6 @@ pub fn Ledger.undo(edit self, view: View, stands: fn(Int) -> Bool) {
 
 // What this leaves at a crowded place is never read.
 fn undo_alone(changes: [Change], picks: [Pick], places: [u32], edit holders: [u32]) {
-  hint.no_inline()
   for change in reverse changes { holders[places[picks[change.id].call]] = change.before }
 }
 

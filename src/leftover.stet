@@ -2,7 +2,6 @@
 //
 // A batch takes only the first half of its view. While the clocks stay as they are, so does the
 // order of the rest, apart from the times at its two ends.
-import hint
 import ./log { Log }
 import ./view { Origin, Pick, View }
 
@@ -56,7 +55,6 @@ pub fn Leftover.move(self, edit picks: [Pick], from: Int, to: Int, origins: [Ori
 fn renumber(edit picks: [Pick], distance: Int, owners: [u32], shifts: [Int]) {
   require 0 <= distance <= picks.size
 
-  hint.no_inline()
   for id in 0..picks.size - distance {
     Pick { call, index } = picks[id + distance]
     picks[id] = Pick { call: u32(call + shifts[owners[call]]), index }

@@ -2,7 +2,6 @@
 //
 // A freed block keeps its span, as a room that stands empty. To allocate or free in a room that's
 // already there only changes its tenant, which takes no search.
-import hint
 import ./batch { Call, Row }
 import ./event { Extent }
 import ./spans { Span, Spans }
@@ -34,7 +33,6 @@ inline fn Live.toggle(edit self, extent: Extent, is_alloc: Bool, turn: Int) -> B
 
 // Toggles rows until it comes to one that it can't, and returns how many it did. None may be a gap.
 pub fn Live.toggle_all(edit self, rows: [Row], calls: [Call]) -> Int {
-  hint.no_inline()
   for index, row in rows {
     call = calls[row.call]
     if not @toggle(call.extent(), call.is_alloc(), 0) { return index }

@@ -26,7 +26,7 @@
 @./src/audit
 =Audit_accepts#b4c96506 d3cb23ee 262144 9f8c8010dd8010dd800000791b74800000012a3280000001
 =Audit_accepts_rows#d2cf23f5 7c8aa16a 262144 3e8080290f861b7486a6fa86bb3486000001000080000001
-=Audit_are_in_order#2d0515f8 a58abc2f 262144 585b801b7490e660901b7490000001e66090000101585b90000290bb3490000001000080
+=Audit_are_in_order#2d0515f8 29d8272e 262144 0001801b7490e660901b7490000001e66090000101585b90000290bb3490000001000080
 =Audit_replays#f4238777 66a5cb0b 2097152 00048013187f1a707c000001000001
 =Progress_advance#b00997a8 3bc1f74b 262144 3e8080a3b87e10dd7e10dd7e00000110dd7ef0807e00017ecb107e00000110dd7e00017800017e00017e2a3280
 @./src/batch
@@ -145,12 +145,12 @@
 =Ledger_play_quickly#1b69356f 4b51eeb2 262144 b02380
 =Ledger_undo#e1ed2763 5dad72ba 524288 0001801b7482a2418295b880032c801b74859423843776830001849c27801b748570f68410dd84cb1082ffa182000001585b821b7484f08084000101000184000080
 =joined#1fc34be8 fcbcf0e9 4096 1b748000017f1b748c00028c000101bb348c00017f00017f585b801b748c1b748c70f68b44e78a000188bb348c000080
-=play_alone#9cce8cd8 1bb35137 262144 585b801b74910e339100007f836e9100007d
-=undo_alone#45bebf49 eac1a5e8 524288 585b801b748d29c18d000080
+=play_alone#9cce8cd8 ad8fcecd 262144 0001801b74910e339100007f836e9100007d
+=undo_alone#45bebf49 2301c742 524288 0001801b748d29c18d000080
 @./src/leftover
 =Leftover_move#00541b0a 035eccb1 2048 10dd8000006c585b801b748ac6418a0001801b748aabc38a0001882ef18a889a806f9480000001
 =Leftover_take_from#62d40605 790b3d34 2048 585b801b748810dd88f73e88bb34881b7480cb10800000731b7482708d82f08080000080
-=renumber#3f47bb40 0e7e951d 2048 3a9a801b749dfb079d000080
+=renumber#3f47bb40 8784cc2f 2048 f080801b749dfb079d000080
 @./src/live
 =Live_add#be516ee4 fcee30fd 8388608 619e805f7b7f00017db7157f1b747f00017bf2157e00028000007e00017eabc3803e807e2a327410dd7ecb107b619e755f7b747b88751b7475a3b87530ca75000101770d755f7b750000013f5275cd497d43af7700017d2a327e
 =Live_each_room#8cdcd7a2 4f99c18e 65536 2a3280
@@ -159,7 +159,7 @@
 =Live_remove#41f979f5 cb227099 4194304 619e805f7b807b887b1b747ba3b87b30ca7a000180770d805f7b80000074cad980000079b78280
 =Live_reserve#eb1ad2b4 dd57f877 4194304 619e805f7b7f7b887e1b747ea3b87e30ca7600017e770d7f5f7b7f1a707d909d7f00007fabc37300017300010110dd73585b73000273abc3701a7070000001000071
 =Live_tidy#42671048 931c2323 4194304 8487800000802a3262
-=Live_toggle_all#7f95a78e 013b38fc 2097152 585b801b74896960895f7b8900017fb715891b748900017af21589000289bb348900008000007a
+=Live_toggle_all#7f95a78e 3e0278ae 2097152 0001801b74896960895f7b8900017fb715891b748900017af21589000289bb348900008000007a
 =block_in#97e09766 afdcce09 524288 b78280
 =is_in_the_way#aa05bead f9670c24 4194304 a3b880b7827c00007f
 @./src/log
@@ -183,7 +183,7 @@
 =run#5db834ed e7fefddb 8 abc3800001801b748cc6418c0001801b748cc6418c10dd80585b8000010110dd80585b80000101abc38000008000000110dd012a3201000201000001000001
 @./src/mend
 =Mender_add#09b02951 335e14d8 4096 10dd8000017f1b748fabc38f00017bbb348f00017e00017f00018000029510dd8f630e94cb10951b74954de0953e8081253e78000181cb1095000295585b84000195bb34952a3280
-=Mender_add_fitting#77c280b3 5db1388e 4194304 585b801b7487e660870002875c3f87619e875f7b87ed148789d287f9e580
+=Mender_add_fitting#77c280b3 84b6111c 4194304 0001801b7487e660870002875c3f87619e875f7b87ed148789d287f9e580
 =Mender_allocate#48382b90 530588f9 4194304 294f805f7b7f7b887d1b747da3b87d30ca7400017f770d7f5f7b7f00017d3be87f00027700017775c2808251742a326b43af7300018010dd80585b77000080
 =Mender_forget_old_frees#1de31783 3322c1c2 4096 35d5800000802a3273
 =Mender_free#b923959c 24b8c2a0 524288 294f805f7b7f7b887e1b747ea3b87e30ca7e00017d770d805f7b80000176d26080000080abc37a00007055f57a30fd7a2a326f
@@ -204,7 +204,7 @@
 =Ties_interleave#eeefae9b 10410e2a 131072 72b08000007f10dd7b10dd7b00007b000171cb107410dd74a256730001731b7474bb34730001711b7474a311731b747353345e37760100015ecb10731b747300015e00017310dd7310dd5e253e5cc93b731b7476e66074be1374bb3474bb3473585b711b7475904174000071
 =Ties_settle#a25140ac 33e2d1a8 8192 0001801b74935cbb93bb3493bb3489cb108a1b748a00018a00017810dd8a10dd8abb348336e389000193000080
 =Ties_thread#88189f76 139a3962 524288 280480
-=count_rows#3403398a 030b93b5 262144 585b801b748fa1bd8f000080
+=count_rows#3403398a 14065775 262144 0001801b748fa1bd8f000080
 =count_until#516baa7b 347f7e62 262144 00018093a28934a289bb34891b74849dac84bb3484000080
 =deal#a17b14c8 d387c0ef 65536 0001801b74863e80851b7485bccc84bb34850001801b749381de93bb34930001801b748655b385000080
 =end_of_slice#239fbeeb ca22be47 65536 0001801b7486cb1086a95d851b74851b7485cb3185377680000185bb3486000080
@@ -212,10 +212,10 @@
 =merge#ab6ea45f fa03c8df 4096 0001801b7488904187000280585b7f00017d43af801b74896247895cbb893e8085c26f6cfe588943af85bb34890001801b7489eddc89fe5880725d7d10dd8000017f1b748821e48800017f1b748890b58800017f1b7488eddc8881eb7f1b7488eddc888d997f585b7d1b74800001011b7401000201cdcb017d97018e5201000101bb3401000101000101585b801b7480bb346ccb1080000180585b01000080
 =merge_runs#cf33f127 2cf7a852 4096 0001801b748aa3b8891b7487000185bb3487bb3489000180cb108710dd87a3b8870001841b7487bb34870001801b7485f49a8400018010dd87000080585b871b748d00018dcb108f1b748cb17e8ca3118c00018cbb348d0001871b748d1b748dbb348d10dd87000187bb34811b7485acf6840001810001871b748deddc8c2d4087
 =parts_in_view#8ae0c2a2 61e1dfe8 4096 0001801b74880001871b748a3e808a10dd8a585b87e72a8a000286bb3489bb3487000080
-=place_rows#b74b698c 6240e7bf 262144 585b801b748f8c328f000080
+=place_rows#b74b698c a855b314 262144 0001801b748f8c328f000080
 =search_until#a743ffb0 2cf82c55 131072 10dd8012168000007fd15a7d00007b00017b1b74823c218137768000018100007b
 =starts_with_gap#87749b1f 673fd42f 65536 1b7480585b805c256c00028028d166000080
-=straighten#0f50e047 596eb391 65536 e7bd801b7494cb109400019400018c1b748e54c88ef0808d76518c000001bb3494000080
+=straighten#0f50e047 a0172240 65536 95b8801b7494cb109400019400018c1b748e54c88ef0808d76518c000001bb3494000080
 @./src/merger
 =Merger_correct_clocks#2b93b1e7 542af8e1 4096 3e808075c280585b805192803e807f563e6d3e808000007d82517f3e807e0001012a327e00017410dd7a000001dc057a
 =Merger_hides_jitter#6ac87ff3 926747ec 2048 0002803e80700001011b7401c615019fb001abc301477f01000001000080
@@ -252,7 +252,7 @@
 =Stem_of#ec2bb0cd ee5dbfb2 524288 ea7380585b711b5380bf5780
 =leading_zeros#96f542c3 25ad3100 8388608 863680
 =put_decimal#085c425b e31330f1 8388608 1b7480c567804d5676
-=put_rows#b072df94 56ce9d1a 524288 585b801b748d4ce88d909d8d909d8dcb108d00007ecbcb8d00007e
+=put_rows#b072df94 bf4c882b 524288 0001801b748d4ce88d909d8d909d8dcb108d00007ecbcb8d00007e
 @./src/piece
 =Digits_where#5107612d ab021bcf 8388608 cb1080cdcb80000080
 =Parser_add_line#955d303d 771ef4d6 8388608 000480bb34011b746df0806d000168f5786d10dd6d1b740186760100010110dd0110dd01585b01412e6d00006d30fd80000001
@@ -482,11 +482,11 @@
 =Touches_of#9905cefc 838d3de8 2048 585b801b74860001861b7489eddc88eddc86cb1080ffa1801b74860001861b74890001881b7498d83b980001946e5798000198cd498e00018d00019495d398bb3488bb3486585b801b7489f57889585b89000289000186345089725d83dc1b890001801b74957842950001801b74951b7495940593bb34950001801b7495127295157f94f37895efab95000001c93b801b74897f75890001801b749393a2931b7493a7b39393a2931b74937eba93c64193702780585b7d000080000001
 =Touches_spot_of#73442db1 5ac05685 2048 0001801b74841b7483c06d82cd498081eb80bb3482bb34830001801b7484bb348304ab80
 =Touches_streaks_at#444c92f1 455dd3bf 2097152 e76180
-=scatter#8f68c371 0a257737 32768 585b801b7494566b94000080
+=scatter#8f68c371 f9f8216a 32768 0001801b7494566b94000080
 =series_of#04632a84 faf4205d 524288 0001801b74851b7484f57884abc382ce887aabc384bb3484000080
 =shows_loss#7858d3ae e7bbf947 2097152 10dd80abc37fc7c67f00007d
 =stints_in#e29a2551 1e0f2a20 4096 0001801b74860001851b748a10dd89bb347fbb34890001851b748943af881b748a08258824de823f7e88eddc88bb3485000080
-=tally#e0162d9c f190be1c 32768 585b801b7494a83b94000080
+=tally#e0162d9c a2a16f1c 32768 0001801b7494a83b94000080
 @./src/uses
 =Uses_after#f7b82ad4 375999fd 33554432 244080
 =Uses_before#5039d622 375999fd 1048576 244080
@@ -495,7 +495,7 @@
 =Uses_link#590ebc9c b853a4c3 4096 345080725d731b7480725d80107980
 =Uses_near#edc0c241 258767ba 32768 8d26800001801b7487abc3870001871b7489abc389000189af3880000076
 =id_of#1ba316fb 2ae822b7 33554432 10dd80000072723480
-=link_rows#83baafbe c3fd3cbc 4096 585b801b749e3f8c9e000080
+=link_rows#83baafbe 550ec769 4096 0001801b749e3f8c9e000080
 @./src/view
 =Excerpt_into_batch#f64e3e39 91542b38 4096 0001801b7487bb348743af801b748a10df8a000080
 =View_call#eb851f0f 498e6809 33554432 609b80
@@ -503,8 +503,8 @@
 =View_size#94d960d6 00000000 32768 000080
 =View_thread#d484f787 3d9736fd 67108864 7e1e80
 =View_time#6aefdaac 24ae9639 8388608 8aa480
-=note_ends#44479b43 0315f3fe 2048 585b801b749dae749d000080
-=rows_of#8c84776c 6c629f74 4096 585b801b749c6d8d9c3d0c9c000001000080
+=note_ends#44479b43 de337f72 2048 0001801b749dae749d000080
+=rows_of#8c84776c b53c6c5f 4096 0001801b749c6d8d9c3d0c9c000001000080
 @./src/waiting
 =allowance#ebb184dd 2f46e5c6 65536 9565809e657f81eb78792480
 =early_threads#f1640575 e66558d5 8192 0001801b748fabc38f3e808b00017d84508b81eb8581eb8b00018b00018ebb348f0001801b7486c4a685cdcb850002850002849dac8461f67e000185bb3485000080
@@ -592,7 +592,7 @@
 =fill_slot#7c472975 fd8eaea9 8 10dd802a32011b74801b7401585b01f080011b748000010110dd80000180000101000180abc38000018000010110dd801b7480585b01585b801b748cabc38c00028ccb108c585b01abc38cbb348c000101000180000101585b0100010110dd80cd4980111e0100018000010110dd80000080000001
 @std/hint
 =cold_path#9b73da66 00000000 65536 000080
-=no_inline#bdc64ade 00000000 8388608 000080
+=no_inline#bdc64ade 00000000 4194304 000080
 @std/io
 =File_read_at#368c963d 85be25af 16384 abc38000008004ab01
 =Reader_fill_slow#3e10b114 c6f3799b 512 00028042c90154c880bb340110dd801b74800001010001801b7480abc38010dd80bb3401000001000080
@@ -625,25 +625,25 @@
 =Deque_empty_slot#5511f237 be6f706e 4096 93a280f0807b00017f10dd80000001000080
 =Deque_empty_slot#7f9837ce be6f706e 512 93a280f0807c00017f10dd80000001000080
 =Deque_empty_slot#99b50a51 be6f706e 32768 93a280f0807b00017f10dd80000001000080
-=Deque_empty_slot#c853b80d be6f706e 8192 93a280f0807c00017f10dd80000001000080
+=Deque_empty_slot#c853b80d be6f706e 16384 93a280f0807c00017f10dd80000001000080
 =Deque_full_slot#292585c9 be6f706e 16384 93a280f0807500018010dd80000001000080
-=Deque_full_slot#40ba0ce1 be6f706e 8192 93a280f0807c00017f10dd80000001000080
+=Deque_full_slot#40ba0ce1 be6f706e 16384 93a280f0807c00017f10dd80000001000080
 =Deque_full_slot#80be466b be6f706e 512 93a280f0807c00017f10dd80000001000080
 =Deque_full_slot#a3b7c2cb be6f706e 4096 93a280f0807600018010dd80000001000080
 =Deque_full_slot#f8175001 be6f706e 32768 93a280f0807b00017f10dd80000001000080
 =Deque_full_slot#fa2d195a be6f706e 512 93a280f0807c00017f10dd80000001000080
-=Deque_grow#807b9f2d e46a2a91 32 8cdd801b7489bb348971fc801b74853f7e85000080
+=Deque_grow#807b9f2d e46a2a91 32 8cdd801b7488bb348871fc801b74853f7e84000080
 =Deque_grow#d99c01ce e46a2a91 512 8cdd801b7485bb348471fc801b74813f7e7d000080
 =Deque_pop_front#1b17abad cf6cf3a7 1024 10dd8000007e2aa67e
 =Deque_pop_front#2db47699 cf6cf3a7 4096 10dd800000012aa680
 =Deque_pop_front#4a8b2baf cf6cf3a7 32768 10dd8000007f2aa67d
-=Deque_pop_front#4fe6ac92 cf6cf3a7 32768 10dd8000007e2aa67e
+=Deque_pop_front#4fe6ac92 cf6cf3a7 65536 10dd8000007e2aa67e
 =Deque_pop_front#5b522039 cf6cf3a7 32768 10dd800000752aa680
 =Deque_pop_front#b57a0370 cf6cf3a7 1024 10dd8000007e2aa67e
-=Deque_push_back#18bb127e 3afcee39 8192 10dd80585b6babc38000000187af80
+=Deque_push_back#18bb127e 3afcee39 16384 10dd80585b6babc38000000187af80
 =Deque_push_back#5029e631 3afcee39 512 10dd80585b74abc38000000187af80
 =Deque_push_back#62e455da 3afcee39 512 10dd80585b74abc38000000187af80
-=Deque_push_back#76196556 3afcee39 16384 10dd80585b6eabc38000000187af80
+=Deque_push_back#76196556 3afcee39 16384 10dd80585b6dabc38000000187af80
 =Deque_push_back#bb5ef64c 3afcee39 4096 10dd80585b71abc38000000187af80
 =Deque_push_back#fcdeb2ea 3afcee39 32768 10dd80585b75abc38000000187af80
 =Heap_clear#fb6e4d32 00000000 65536 000080
@@ -688,17 +688,17 @@
 =Map_clear#4bc496b4 5c146f1a 2048 1b74801b7470645270000170000280000070000080
 =Map_clear#dbc84a02 5c146f1a 4096 1b74801b747a64527a00017a00028000007a000080
 =Map_find#00b8d80b d5a099e4 131072 1b74800001801b74803e807b00017abb347300018000008078a50110dd01585b0143af01000101abc301585b0143af0178a501abc30100010100010100000124e701599b01c93b01000101a3b801000101000101000401000001000001825101000101000101000001000001
-=Map_find#2c70ec93 eb2b450b 1048576 1b74800001801b748310dd8200017ebb348100017d00008078a57710dd77585b7743af01000177abc301585b0143af0178a501abc30100010100010100000124e777cad977c93b77000101a3b86f00010100016f00047700007700006f825101000101000101000001000001
+=Map_find#2c70ec93 eb2b450b 1048576 1b74800001801b748310dd8200017ebb348100017d00008078a57710dd77585b7743af01000177abc301585b0143af0178a501abc30100010100010100000124e777cad977c93b77000101a3b86f00015e00016f00047700007700006f82515e00015d00015b00005e000001
 =Map_find#3b3da6af eb2b450b 4096 1b74800001801b748110dd7f000174bb347f00018000008078a57a10dd7a585b7a43af0100017aabc301585b0143af0178a501abc30100010100010100000124e77acad975c93b75000101a3b87900016700017900047a000075000079825167000101000167000067000001
 =Map_find#435a0744 eb2b450b 1048576 1b74800001801b748110dd7f00017cbb347e00017f00008078a55e10dd5e585b5e43af0100015eabc301585b0143af0178a501abc30100010100010100000124e75ecad959c93b59000101a3b85d00010100015d00045e00005900005d825101000101000101000001000001
 =Map_find#4c5e031b eb2b450b 1048576 1b74800001771b747b10dd7a000175bb347a00017600007778a58010dd80585b8043af01000180abc301585b0143af0178a501abc30100010100010100000124e780cad97fc93b7f000101a3b87c00016f00017c00048000007f00007c82516f00016d00016c00006f000001
-=Map_find#6a84cb18 d5a099e4 65536 1b748000017b1b747f3e807f00017abb347f00017700007b78a58010dd80585b8043af01000180abc301585b0143af0178a501abc30100010100010100000124e780599b7ec93b7e000101a3b87d00016e00017d00048000007e00007d82516e00016600016e00006e000001
-=Map_find#7ef59503 eb2b450b 524288 1b74800001741b747610dd74000172bb347300017200007478a58010dd80585b8043af01000180abc301585b0143af0178a501abc30100010100010100000124e780cad980c93b80000101a3b875000172000173000480000080000073825172000172000164000072000001
+=Map_find#6a84cb18 d5a099e4 65536 1b748000017b1b747f3e807f00017abb347f00017700007b78a58010dd80585b8043af01000180abc301585b0143af0178a501abc30100010100010100000124e780599b7ec93b7e000101a3b87d00016e00017d00048000007e00007d82516e00016400016e00006e000001
+=Map_find#7ef59503 eb2b450b 524288 1b74800001741b747610dd74000172bb347300017200007478a58010dd80585b8043af01000180abc301585b0143af0178a501abc30100010100010100000124e780cad980c93b80000101a3b875000171000173000480000080000073825171000171000165000071000001
 =Map_find#b8d968d5 d5a099e4 512 1b748000017a1b747e3e807e000101bb347e00017a00007a78a58010dd80585b8043af01000180abc301585b0143af0178a501abc30100010100010100000124e780599b01c93b01000101a3b880000171000180000480000001000080825171000101000171000071000001
-=Map_find#c97d8441 eb2b450b 131072 1b74800001761b747910dd79000175bb347800017400007678a58010dd80585b8043af01000180abc301585b0143af0178a501abc30100010100010100000124e780cad980c93b80000101a3b87900016f00017900048000008000007982516f00016e00016b00006f000001
+=Map_find#c97d8441 eb2b450b 131072 1b74800001761b747910dd79000175bb347800017400007678a58010dd80585b8043af01000180abc301585b0143af0178a501abc30100010100010100000124e780cad980c93b8000015da3b87900016f00017900048000008000007982516f00016e00016b00006f000001
 =Map_find#eaa892bd eb2b450b 2048 1b74800001801b748210dd8100017dbb348000017e00008078a50110dd01585b0143af01000101abc301585b0143af0178a501abc30100010100010100000124e701cad901c93b01000101a3b801000101000101000401000001000001825101000101000101000001000001
-=Map_find#f2dd76be eb2b450b 4194304 1b74800001711b747510dd7400016cbb347400017000007178a58010dd80585b8043af01000180abc301585b0143af0178a501abc30100010100010100000124e780cad980c93b80000101a3b87500016b00017500048000008000007582516b00016b00016600006b000001
-=Map_find#fa2f182d eb2b450b 524288 1b74800001801b748210dd80000164bb348000018000008078a57a10dd7a585b7a43af0100017aabc301585b0143af0178a501abc30100010100010100000124e77acad96cc93b6c000101a3b87a00015f00017a00047a00006c00007a82515f00010100015f00005f000001
+=Map_find#f2dd76be eb2b450b 4194304 1b74800001711b747510dd7400016cbb347400017000007178a58010dd80585b8043af01000180abc301585b0143af0178a501abc30100010100010100000124e780cad980c93b80000101a3b87500016d00017500048000008000007582516d00016d00016600006d000001
+=Map_find#fa2f182d eb2b450b 524288 1b74800001801b748210dd80000164bb348000018000008078a57a10dd7a585b7a43af0100017aabc301585b0143af0178a501abc30100010100010100000124e77acad96cc93b6c000101a3b87a00015d00017a00047a00006c00007a82515d00010100015d00005d000001
 =Map_find_room_by_probing#1632e546 83fbf4f0 256 0f7880585b7f78a580585b8043af014a6d8078a57546ba75000075abc380abc301585b0143af01585b010004800000010000802a3201000001
 =Map_find_room_by_probing#36ecfdb6 83fbf4f0 2048 0f7880585b7e78a580585b8043af014a6d8078a57a46ba7a00007aabc380abc301585b0143af01585b010004800000010000802a3201000001
 =Map_find_room_by_probing#4646eda5 83fbf4f0 2048 0f7880585b8078a580585b8043af014a6d8078a58046ba80000080abc373abc301585b0143af01585b010004730000010000732a3201000001
@@ -722,27 +722,27 @@
 =Map_position_or_insert#43c86bb7 3e30ce52 4194304 abc380000080733c75
 =Map_position_or_insert#dd321cf3 3e30ce52 1048576 abc38000007f733c7c
 =Map_position_or_insert#df98ebcc 3e30ce52 131072 abc38000007a733c80
-=Map_probe#1dc7bb61 0bb2b497 2048 43af801b7480aad68078a5800001011030801b7480000080000001cad97b3f527b3f7e01000001
-=Map_probe#3665c207 ecea4d65 2048 43af801b7480aad68078a5800001011030801b7480000080000001599b703f52703f7e01000001
-=Map_probe#93a324fd 0bb2b497 1024 43af801b7480aad68078a5800001011030801b7480000080000001cad9013f52013f7e01000001
-=Map_probe#98c612c2 0bb2b497 4096 43af801b7480aad68078a5790001011030791b7479000079000001cad9803f52803f7e01000001
-=Map_probe#dc1048e6 0bb2b497 4096 43af801b7480aad68078a57f00010110307f1b747f00007f000001cad97d3f527d3f7e01000001
+=Map_probe#1dc7bb61 0bb2b497 2048 43af801b7480aad68078a5800001011030801b7480000080000001cad97a3f527a3f7e69000001
+=Map_probe#3665c207 ecea4d65 2048 43af801b7480aad68078a5800001011030801b7480000080000001599b6e3f526e3f7e01000001
+=Map_probe#93a324fd 0bb2b497 1024 43af801b7480aad68078a5800001011030801b7480000080000001cad96b3f52013f7e6b000001
+=Map_probe#98c612c2 0bb2b497 2048 43af801b7480aad68078a5790001011030791b7479000079000001cad9803f52803f7e01000001
+=Map_probe#dc1048e6 0bb2b497 8192 43af801b7480aad68078a57d00010110307d1b747d00007d000001cad97e3f527e3f7e01000001
 =Map_probe#e92bafcc 0bb2b497 4096 43af801b7480aad68078a57f00010110307f1b747f00007f000001cad97d3f527d3f7e01000001
 =Map_put#2be11b7f cbac47ef 2048 cb10802a32011b74800001801b748210dd80000101bb348000018010dd800001011b748000018078a50110dd01585b0143af0124e701cad901c93b01000101a3b80100010100010110dd0100010110dd011b7401000201c45301645201000201000101a38f010001010001010005800001018cf50100bd01000180000080000001000001
 =Map_put#59628ed3 cbac47ef 262144 cb10802a32011b74800001791b747c10dd7b000101bb347b00017910dd790001011b747900017978a58010dd80585b8043af0124e780cad901c93b01000101a3b88000017000018010dd8000010110dd801b7480000274c45380645274000280000180a38f720001010001720005800001018cf58000bd72000180000080000001000001
 =Map_put#60c83ff4 cbac47ef 65536 cb10802a32011b748000017b1b747f10dd7e000101bb347e00017b10dd7b0001011b747b00017a78a58010dd80585b8043af0124e780cad901c93b01000101a3b88000017100018010dd8000010110dd801b7480000276c4537f64527600028000017fa38f770001010001770005800001018cf57f00bd77000180000080000001000001
-=Map_put#7bbe3691 cbac47ef 262144 cb10802a32011b74800001801b748310dd81000101bb348100018010dd800001011b748000018078a57210dd72585b7243af0124e772cad901c93b01000101a3b87200010100017210dd7200010110dd721b7472000201c45372645201000272000172a38f710001010001710005800001018cf57200bd71000180000080000001000001
+=Map_put#7bbe3691 cbac47ef 262144 cb10802a32011b74800001801b748310dd81000101bb348100018010dd800001011b748000018078a57210dd72585b7243af0124e772cad901c93b01000101a3b87200015e00017210dd7200010110dd721b7472000201c45372645201000272000172a38f710001010001710005800001018cf57200bd71000180000080000001000001
 =Map_put#bb85cb55 abdf936e 512 cb10802a32011b748000017a1b747e3e807e000101bb347e00017a10dd7a0001011b747a00017a78a58010dd80585b8043af0124e780599b01c93b01000101a3b88000017100018010dd8000010110dd801b7480000201c45380645201000280000180a38f760001010001760005800001018cf58000bd76000180000080000001000001
 =Map_put#d2b0ecc7 cbac47ef 16384 cb10802a32011b748000017b1b747e10dd7d000101bb347d00017b10dd7b0001011b747b00017a78a58010dd80585b8043af0124e780cad901c93b01000101a3b88000017100018010dd8000010110dd801b7480000273c4537f64527300028000017fa38f730001010001730005800001018cf57f00bd73000180000080000001000001
 =Map_put#fa70f024 abdf936e 65536 cb10802a32011b74800001801b74803e8072000101bb347200018010dd800001011b748000018078a50110dd01585b0143af0124e701599b01c93b01000101a3b80100010100010110dd0100010110dd011b7401000201c45301645201000201000101a38f010001010001010005800001018cf50100bd01000180000080000001000001
-=Map_remove_from_table#b2fe21a8 9d651ab8 32768 78a580585b8043af0178a58000010124e780cad979c93b79000101a3b88000016b00018000018010dd8043af6b10dd806d977943af01359879fe527946ba7946ba790001795faa6c0001791b7479b98e79bb346246ba79bb346d10dd79a3b879825166000166000101aeb57943af010001790001790001791b7479f0807900010110dd791b7479000179000079000001000080
+=Map_remove_from_table#b2fe21a8 9d651ab8 32768 78a580585b8043af0178a58000010124e780cad979c93b79000101a3b88000016800018000018010dd8043af6810dd806d977943af01359879fe527946ba7946ba790001795faa6d0001791b7479b98e79bb340146ba79bb346d10dd79a3b879825168000168000101aeb57943af010001790001790001791b7479f0807900010110dd791b7479000179000079000001000080
 =Map_retain#d5729777 c1bcf890 4096 0001801b7488cb10881b7487000185bb3487bb348810dd8010dd7bcb107b0000802a327b
 =Map_set#27692105 cbac47ef 16384 cb10802a32011b74800001721b747510dd74000101bb347400017210dd720001011b747200017278a58010dd80585b8043af0124e780cad901c93b01000101a3b88000017200018010dd8000010110dd801b748000027dc4537f64527d000280000180a38f740001010001740005800001018cf58000bd74000180000080000001000001
-=Map_set#29cf2f8f cbac47ef 131072 cb10802a32011b74800001751b747910dd79000165bb347900017510dd750001651b747500017578a58010dd80585b8043af0124e780cad968c93b68000101a3b88000017200018010dd8000016810dd801b748000027cc4537f64527c000280000180a38f730001010001730005800001698cf58000bd73000180000080000001000001
+=Map_set#29cf2f8f cbac47ef 131072 cb10802a32011b74800001751b747910dd79000165bb347900017510dd750001651b747500017578a58010dd80585b8043af0124e780cad968c93b6800015da3b88000017200018010dd8000016810dd801b748000027cc4537f64527c000280000180a38f730001010001730005800001698cf58000bd73000180000080000001000001
 =Map_set#8aab5406 cbac47ef 1048576 cb10802a32011b74800001801b748110dd8000017dbb347e00017e10dd8000017d1b747e00017e78a55e10dd5e585b5e43af0124e75ecad95bc93b5b000101a3b85c00010100015c10dd5e00015b10dd5c1b745c000201c4535c64520100025c00015ca38f5900010100015900058000017d8cf55c00bd5900017e000080000001000001
-=Map_set#d72fbb18 cbac47ef 2048 cb10802a32011b74800001771b747910dd7700016cbb347700017610dd7700016c1b747600017678a58010dd80585b8043af0124e780cad97ac93b7a000101a3b88000016d00018010dd8000017a10dd801b7480000201c45380645201000280000180a38f6f00016800016e00058000017a8cf58000bd6e000180000080000001000001
-=Map_set#ee2d66b3 abdf936e 65536 cb10802a32011b748000017c1b74813e8080000101bb348000017c10dd7c0001011b747c00017c78a57f10dd7f585b7f43af0124e77f599b01c93b01000101a3b87f00017100017f10dd7f00010110dd7f1b747f000201c4537f64520100027f00017fa38f770001010001770005800001018cf57f00bd77000180000080000001000001
-=Map_set#efa9c8db cbac47ef 131072 cb10802a32011b74800001771b747b10dd7a000169bb347a00017710dd770001691b747700017678a58010dd80585b8043af0124e780cad970c93b70000101a3b88000017200018010dd8000017010dd801b748000027cc4537f64527c000280000180a38f740001010001740005800001708cf58000bd74000180000080000001000001
+=Map_set#d72fbb18 cbac47ef 2048 cb10802a32011b74800001771b747910dd7700016cbb347700017610dd7700016c1b747600017678a58010dd80585b8043af0124e780cad97ac93b7a000101a3b88000016e00018010dd8000017a10dd801b7480000201c45380645201000280000180a38f6f00010100016f00058000017a8cf58000bd6f000180000080000001000001
+=Map_set#ee2d66b3 abdf936e 65536 cb10802a32011b748000017c1b74813e8080000101bb348000017c10dd7c0001011b747c00017c78a57f10dd7f585b7f43af0124e77f599b01c93b01000101a3b87f00017000017f10dd7f00010110dd7f1b747f000201c4537f64520100027f00017fa38f770001010001770005800001018cf57f00bd77000180000080000001000001
+=Map_set#efa9c8db cbac47ef 131072 cb10802a32011b74800001771b747b10dd7a000169bb347a00017710dd770001691b747700017678a58010dd80585b8043af0124e780cad970c93b7000015da3b88000017200018010dd8000017010dd801b748000027cc4537f64527c000280000180a38f740001010001740005800001708cf58000bd74000180000080000001000001
 =Map_swap_remove#2bf49120 95ee38ab 262144 1b74800001801b748110dd7f00016abb347f00018010dd8054c86af0806a00010110dd6a00006a0000010000802a327a
 =Map_swap_remove#7911a752 95ee38ab 524288 1b74800001801b748110dd81000180bb347e00010110dd8054c880f0808000010110dd800000800000010000012a325e
 =Set_add#16cc6546 28170a05 512 abc3800000012a3280
@@ -922,7 +922,7 @@
 =Slice_prefetch#b03b13c6 00000000 524288 000080
 =Slice_prefetch#b2b0bb69 00000000 524288 000080
 =Slice_prefetch#b33a342c 00000000 2097152 000080
-=Slice_prefetch#c028cd13 00000000 8192 000080
+=Slice_prefetch#c028cd13 00000000 16384 000080
 =Slice_radix_pass#2a304056 a5944176 8192 c5ef801b748f9a548f10dd800000010b6f80d7106b99796b000001ae1380bb3480ebf480000001c06d801b748fc5498f0001801b749001ce900001801b748fb1038f1b748f00018f83b88fcb1080cb106b00008000016b1b74811b74811b748100000170f681cb1081cb108154c8814cfb80bb348100006b
 =Slice_radix_pass#6ce909ad a5944176 32768 c5ef801b74929a549210dd8000006f0b6f80d7108099798000006bae1380bb3480ebf480000001c06d801b7492c549920001801b749601ce960001801b7492b103921b749200019283b892cb1080cb10740000800001741b74861b74861b748600000170f686cb1086cb108654c8864cfb75bb3486000074
 =Slice_radix_pass#d474cd4d a5944176 4 c5ef801b74979a549710dd8000007a0b6f80d71080997980000001ae1380bb3480ebf480000001c06d801b7497c549970001801b749a01ce9a0001801b7497b103971b749700019783b897cb1080cb10010000800001011b74011b74011b740100000170f601cb1001cb100154c8014cfb01bb3401000001
@@ -1000,7 +1000,7 @@
 =build_table#8cd9bed4 59939b62 16 43af801b748010dd8010dd8000010110dd801b747e585b7d1b748410dd83585b8343af01bb3483585b801b748c12e38c3f7e8c10dd80f43580bb34012a3201
 =build_table#a406d746 59939b62 4096 43af801b748010dd8010dd8000010110dd801b747f585b7d1b748310dd83585b8343af01bb3483585b801b748a12e38a3f7e8a10dd80f43580bb34012a3201
 =build_table#adc33051 59939b62 512 43af801b748010dd8010dd8000010110dd801b747e585b7e1b748410dd84585b8443af01bb3484585b801b749112e3913f7e9110dd80f43580bb34012a3201
-=cell_of_entry#2c7c7fca 3885f9b4 256 3e80803bab0120c1800002800001011030800001801b74856a558500008000028499c701fc4784bb3484345080bb34803c80730001800001847a0284000001
+=cell_of_entry#2c7c7fca 3885f9b4 256 3e80803bab0120c1800002800001011030800001801b74856a558500008000028499c701fc4784bb3484345080bb34803c80740001800001847a0284000001
 =cells_for#2e12c130 18dfdc31 8192 585b801b74821b748200026ec4538264526e000282bc9380000080
 =choose_index#ecc84296 f7564351 33554432 277280
 =clean_up#43f5736d 458acb7c 512 10dd80585b80000080
@@ -1017,7 +1017,7 @@
 =first_indexes#04ec782a 47e387cb 4096 585b801b7489bb3489000080
 =four_digits_to_ascii#121f4ab4 35a24ced 262144 71f8801b7485719c84000080
 =needs_larger_table#a3ba8fd3 87bdb215 16384 197980000276c45380645276000080
-=next_lead#27c4a160 08711906 16384 e17b8000010110308010dd800002803bab0120c180000180e76b0199c701fc4701bb3401345001bb34013c8001000101000101cb1d010001801b7484a3b884e8658400028399c701fc4783bb348334507fbb347f3c807500017f0001837a02831b74804e748000028013757d000080
+=next_lead#27c4a160 08711906 16384 e17b8000010110308010dd800002803bab0120c180000180e76b6599c701fc4765bb3465345001bb34013c8001000101000165cb1d650001801b7484a3b884e8658400028399c701fc4783bb348334507fbb347f3c807400017f0001837a02831b74804e748000028013757e000080
 =plan_table#f67f095b 57e6c10a 8192 98d48000007700000178a58000018058f580253e80000080000001
 =quick_hash_native#4b7d2e2f 0bdad5f6 131072 a0c58055c50165e501000101331480779b80779b01689e8055c50165e501000101331480779b01779b80aeb080cb1080c99c017c998065e5801cd380000080
 =quick_hash_native#5ea7c945 e6c000c4 1048576 9a598055c50165e501000101331480779b80779b01aeb080cb1080c99c807c990165e5011cd301000080
@@ -1031,25 +1031,25 @@
 =up_to_four_digits#4bbf96c5 61969e46 262144 aa5280
 @std/queue
 =Queue_handle#61c7f340 072a5a93 2048 00078000027c000001cb107c2a320130fd7cabc37e00007c2a327c000101140001abc30100010100010110dd012a320100000110dd012a320100000130fd703e807c585b7c3e807c77b40100007c000001
-=Queue_handle#70afbb33 072a5a93 2048 00078000027c000001cb107c2a326930fd7cabc37e00007c2a327c000101140001abc30100010100010110dd012a320100000110dd012a320100000130fd013e807c585b7c3e807c77b46900007c000001
+=Queue_handle#70afbb33 072a5a93 2048 00078000027c000001cb107c2a320130fd7cabc37e00007c2a327c000101140001abc30100010100010110dd012a320100000110dd012a320100000130fd013e807c585b7c3e807c77b40100007c000001
 =Queue_handle#81f37918 072a5a93 65536 00078000027c000001cb107c2a320130fd7cabc37e00007c2a327d000101140001abc30100010100010110dd012a320100000110dd012a320100000130fd013e807b585b7b3e807b77b40100007b000001
 =Queue_handle#94611dd5 072a5a93 32768 00078000027c000001cb107c2a320130fd7cabc37f00007c2a327e000101140001abc30100010100010110dd012a320100000110dd012a320100000130fd673e8074585b743e807477b401000074000001
-=Queue_pop#19ed838e 4721489a 32768 10dd80585b7e2a3280
+=Queue_pop#19ed838e 4721489a 65536 10dd80585b7e2a3280
 =Queue_pop#1f15cfb5 4721489a 32768 10dd80585b7d2a3280
 =Queue_pop#2d7ff86a 4721489a 1024 10dd80585b7e2a3280
 =Queue_pop#7974e6c0 4721489a 1024 10dd80585b7e2a3280
-=Queue_ran_out#007826ef e14c8b8d 16384 0002800000692a3280
+=Queue_ran_out#007826ef e14c8b8d 16384 00028000006a2a3280
 =Queue_ran_out#088f5dae e14c8b8d 32768 0002800000012a3280
 =Queue_ran_out#9b8e7ce0 e14c8b8d 512 0002800000742a3280
 =Queue_ran_out#c4c04043 e14c8b8d 512 0002800000012a3280
 =UnusedWakeup_cancel_cleanup#b6030e96 4f99c18e 16384 2a3280
 =Waiters_join#35970194 d39a0059 32768 1b7480000101000180dee280bb348000010110dd80000180000080
-=Waiters_leave#e1bc8654 a5db2406 16384 1b7480f080801b7480585b6f000080
+=Waiters_leave#e1bc8654 a5db2406 16384 1b7480f080801b7480585b6a000080
 =Waiters_wake_one#56254e5c 2732dd65 65536 cb108000007e54c87e00010100017edee27ebb347e00010110dd7e00017e2a327e
 =end_wait#5d55eccc 57a7636a 512 10dd80585b8000010110dd8010dd803e80012a3201585b802a3280
-=end_wait#6b3bf3fa 57a7636a 512 10dd80585b8000010110dd8010dd803e80712a3201585b802a3280
+=end_wait#6b3bf3fa 57a7636a 512 10dd80585b8000010110dd8010dd803e80702a3201585b802a3280
 =end_wait#a6a9d9a4 57a7636a 512 10dd80585b8000010110dd8010dd803e80012a3201585b802a3280
-=end_wait#d0c5f22c 57a7636a 16384 10dd80585b8000010110dd8010dd803e80762a3201585b802a3280
+=end_wait#d0c5f22c 57a7636a 16384 10dd80585b8000010110dd8010dd803e80752a3201585b802a3280
 =pop#191dd66f 1a627800 512 abc38010dd80000080000073000001
 =pop#1d5753c4 1a627800 512 abc38010dd80000080000074000001
 =pop#e8e73ba2 1a627800 512 abc38010dd80000080000001000001
@@ -1063,7 +1063,7 @@
 =receive#4397c12b 6c6efb43 16384 3e8080585b8010dd82abc380000180000001000080000001
 =receive#5a6442ce 6c6efb43 512 3e8080585b8010dd82abc380000180000001000080000001
 =receive#ffdeb584 6c6efb43 512 3e8080585b8010dd82abc380000180000001000080000001
-=to_next#6c8ad9d4 4452ad4d 16384 00068000007e00007e10dd0110dd01000001000001
+=to_next#6c8ad9d4 4452ad4d 16384 00068000007d00007f10dd0110dd01000001000001
 =to_next#cb291ceb 4452ad4d 32768 00068000007d00007f10dd0110dd01000001000001
 =try_pop#2360fc99 62aef67a 16384 30fd80
 =try_pop#4129d3ab 62aef67a 32768 30fd80

@@ -1,6 +1,5 @@
 // Takes events in their final order, and settles each one that still doesn't fit the heap. It
 // invents what's missing if a gap has room for it, and otherwise leaves the event out.
-import hint
 import ./batch { Batch, Call, Row }
 import ./event { Block, Extent }
 import ./gaps { Gaps, Invention, Need, Seat }
@@ -58,7 +57,6 @@ pub fn Mender.add(edit self, take batch: Batch) {
 // Takes rows for as long as each frees a block or allocates a freed one again, and ends no gap.
 // Returns how many it took. Neither kind of row has a branch of its own.
 fn Mender.add_fitting(edit self, rows: [Row], calls: [Call]) -> Int {
-  hint.no_inline()
   var count = 0
   for row in rows {
     call = calls[row.call]

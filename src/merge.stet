@@ -2,7 +2,6 @@
 //
 // It takes a slice of time that fits in the nearest cache. Within one, the times are spread evenly
 // enough that a count for each short stretch puts nearly every row in its place.
-import hint
 import ./leftover { Leftover }
 import ./log { Log, Part }
 import ./piece { Tag }
@@ -287,7 +286,6 @@ fn deal(runs: [Run], scale: Scale, edit starts: [u8], edit items: [Item]) -> Boo
 
 // Returns whether any row has the time of the one before.
 fn count_rows(run: Run, scale: Scale, edit counts: [u8]) -> Bool {
-  hint.no_inline()
   var repeats = false, previous = -1
   for time in run.times {
     at = 2 * Int(u32(scale.bucket(time + run.offset)))
@@ -303,7 +301,6 @@ fn place_rows(run: Run, scale: Scale, edit starts: [u8], edit items: [Item]) {
     0 <= run.index,
     run.index + run.times.size <= u16.max_value()
 
-  hint.no_inline()
   for index, own_time in run.times {
     time = own_time + run.offset
     at = 2 * Int(u32(scale.bucket(time)))
@@ -315,7 +312,6 @@ fn place_rows(run: Run, scale: Scale, edit starts: [u8], edit items: [Item]) {
 
 // Sorts items that are nearly in order, and keeps ties as they are. Returns false if it gave up.
 fn straighten(edit items: [Item]) -> Bool {
-  hint.no_inline()
   var steps_left = max_steps_per_row * items.size, latest = Int.min_value()
   for index in 0..items.size {
     if items[index].time >= latest {

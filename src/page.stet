@@ -3,7 +3,6 @@
 // A line is put together from three pieces that are nearly always ready: all but the last four
 // digits of its time, the same for its thread and line, and its call's phrase. Each is copied at a
 // fixed width, and the next one overwrites what's left over.
-import hint
 import ./batch { Call, Row }
 
 const longest_line = 128
@@ -178,7 +177,6 @@ fn put_rows(
   sources: [Stem],
   phrases: [u8],
 ) -> (Int, Size) {
-  hint.no_inline()
   var at = start
   for index, row in rows {
     source = sources[row.thread]

@@ -2,7 +2,6 @@
 //
 // A thread's uses of an address nearly always take turns. So one pass finds where they stop doing
 // so, a second copies their times, and the rest of the work is on the few streaks in between.
-import hint
 import ./batch { Call }
 import ./event { Extent }
 import ./groups { Groups }
@@ -167,7 +166,6 @@ fn tally(
   edit tallies: [Tally],
   edit openings: [Opening],
 ) -> Int {
-  hint.no_inline()
   var kept = 0
   for tag in tags {
     Target { place, is_alloc } = targets[tag.call]
@@ -184,7 +182,6 @@ fn tally(
 fn scatter(stint: Stint, targets: [Target], edit next_use: [u32], edit times: [Int]) {
   require stint.tags.size == stint.times.size
 
-  hint.no_inline()
   for index, tag in stint.tags {
     edit at = next_use[targets[tag.call].place]
     times[at] = stint.times[index]

@@ -1,6 +1,5 @@
 // Links each of a view's rows to the one before it and the one after it at the same address. A
 // row's id is its index.
-import hint
 import ./view { Pick }
 
 // Ids are stored one higher, so that 0 can stand for none, and `links[0]` is only scratch space.
@@ -28,7 +27,6 @@ pub fn Uses.link(edit self, picks: [Pick], places: [u32], place_count: Size) {
 fn link_rows(picks: [Pick], places: [u32], edit links: [Link], edit firsts: [u32]) {
   require links.size == picks.size + 1, picks.size < u32.max_value()
 
-  hint.no_inline()
   for id, pick in reverse picks {
     after = replace(edit firsts[places[pick.call]], u32(id + 1))
     links[id + 1] = Link { before: 0, after }

@@ -2,7 +2,6 @@
 // order.
 //
 // It's made again for each batch, and read several times, so it only says where to find each row.
-import hint
 import ./batch { Batch, Call, Row }
 import ./piece { Rows, Tag }
 
@@ -73,7 +72,6 @@ pub fn View.excerpt(self, take picks: List<Pick>) -> Excerpt {
 }
 
 fn note_ends(picks: [Pick], owners: [u32], edit ends: [u16]) {
-  hint.no_inline()
   for pick in picks { ends[owners[pick.call]] = pick.index + 1 }
 }
 
@@ -100,7 +98,6 @@ pub fn Excerpt.into_batch(take self) -> Batch {
 }
 
 fn rows_of(picks: [Pick], owners: [u32], lookups: [Lookup]) -> List<Row> {
-  hint.no_inline()
   picks.map(pick => {
     from = lookups[owners[pick.call]]
     Row {
