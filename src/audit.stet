@@ -1,9 +1,8 @@
 // The last check before an entry is written. It replays the history from scratch, and takes nothing
 // on trust from the code that put it in order or mended it.
 import ./batch { Call, Row }
-import ./event { Action }
+import ./registry { Registry }
 import ./history { Entry }
-import ./live { Live }
 
 // How far the trace has come through one log.
 type Progress {
@@ -81,10 +80,10 @@ inline fn Progress.advance_by_row(edit self, row: Row, call: Call) -> Bool {
   true
 }
 
-pub type Audit { logs: List<Progress>, live: Live, time: Int = Int.min_value() }
+pub type Audit { logs: List<Progress>, heap: Registry, time: Int = Int.min_value() }
 
 pub fn Audit.new(thread_count: Size) -> Audit {
-  Audit { logs: List.filled(thread_count, Progress {}), live: Live.new() }
+  Audit { logs: List.filled(thread_count, Progress {}), heap: Registry.new() }
 }
 
 // Returns false if the entry breaks a rule, and then the audit is of no more use.
@@ -101,7 +100,7 @@ pub fn Audit.accepts(edit self, entry: Entry) -> Bool {
   if entry.status is :left_out(_) or entry.action is :gap(_) { return true }
   if entry.time < @time { return false }
   @time = entry.time
-  @replays(entry.action)
+  @heap.play(Call.of(entry.action))
 }
 
 // The same, for allocations and frees that are kept as they were recorded.
@@ -113,13 +112,11 @@ pub fn Audit.accepts_rows(edit self, rows: [Row], calls: [Call]) -> Bool {
   }
 
   if not @are_in_order(rows, calls) { return false }
-  var done = 0
-  loop {
-    done += @live.toggle_all(rows[done..], calls)
-    row = rows.get(done) else return true
-    if not @replays(calls[row.call].action()) { return false }
-    done += 1
+  for row in rows {
+    if not @heap.play(calls[row.call]) { return false }
   }
+
+  true
 }
 
 // One thread's rows, as entries.
@@ -148,14 +145,4 @@ fn Audit.are_in_order(edit self, rows: [Row], calls: [Call]) -> Bool {
   }
 
   true
-}
-
-fn Audit.replays(edit self, action: Action) -> Bool {
-  claim @logs == old @logs
-
-  match action {
-    :alloc(block) => @live.add(block.extent(), 0) is none
-    :free(address) => @live.remove(address) is not none
-    :gap(_) => true
-  }
 }

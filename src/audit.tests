@@ -1,4 +1,4 @@
-import ./event { Block }
+import ./event { Action, Block }
 import ./history { Source }
 
 fn alloc(address: u64, size: u64) -> Action { :alloc(Block { address, size }) }

@@ -2,7 +2,6 @@
 //
 // A freed block keeps its span, as a room that stands empty. To allocate or free in a room that's
 // already there only changes its tenant, which takes no search.
-import ./batch { Call, Row }
 import ./event { Extent }
 import ./spans { Span, Spans }
 
@@ -20,25 +19,12 @@ pub type Live { rooms: Spans<Tenant>, rooms_after_sweep: Int = 0 }
 
 pub fn Live.new() -> Live { Live { rooms: Spans<Tenant>.new() } }
 
-// Allocates or frees a block if that's quick and it fits, and returns whether it did.
-// For a free, `extent` is the first byte.
-//
-// Allocations and frees come in no order that a processor could predict, so neither has a branch.
-inline fn Live.toggle(edit self, extent: Extent, is_alloc: Bool, turn: Int) -> Bool {
+// Allocates a block if an empty room for it is quick to find, and returns whether it did.
+inline fn Live.move_in(edit self, extent: Extent, turn: Int) -> Bool {
   edit room = @rooms.hinted(extent.first) else return false
-  if (room.value.turn == nobody) != is_alloc or extent.last > room.extent.last { return false }
-  room.value = Tenant { last: extent.last, turn: turn | (Int(is_alloc) - 1) }
+  if room.value.turn != nobody or extent.last > room.extent.last { return false }
+  room.value = Tenant { last: extent.last, turn }
   true
-}
-
-// Toggles rows until it comes to one that it can't, and returns how many it did. None may be a gap.
-pub fn Live.toggle_all(edit self, rows: [Row], calls: [Call]) -> Int {
-  for index, row in rows {
-    call = calls[row.call]
-    if not @toggle(call.extent(), call.is_alloc(), 0) { return index }
-  }
-
-  rows.size
 }
 
 fn block_in(room: Span<Tenant>) -> Span<Int> {
@@ -54,7 +40,7 @@ fn is_in_the_way(room: Span<Tenant>, extent: Extent) -> Bool {
 
 // Adds a block. If another is in its way, returns the highest such block and its turn instead.
 pub fn Live.add(edit self, extent: Extent, turn: Size) -> Span<Int>? {
-  if @toggle(extent, true, turn) { return none }
+  if @move_in(extent, turn) { return none }
   tenant = Tenant { last: extent.last, turn }
   while @rooms.add(extent, tenant) is some(room) {
     if is_in_the_way(room, extent) { return block_in(room) }

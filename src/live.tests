@@ -17,13 +17,7 @@ test "agrees with a plain list, as rooms are reused, resized and cut" (seed: u8)
     }
 
     if rng.chance(0.3) and live.reserve(extent) { expect obstacle == starting }
-
-    if rng.chance(0.5) and live.toggle(Extent.of_byte(first), false, turn) {
-      expect starting is not none
-    } else {
-      expect live.remove(first) == starting
-    }
-
+    expect live.remove(first) == starting
     model.retain(block => block.extent.first != first)
   }
 }
