@@ -1,8 +1,9 @@
 // The last check before an entry is written. It replays the history from scratch, and takes nothing
 // on trust from the code that put it in order or mended it.
-import ./batch { Call, Row }
+import ./batch { Call, Row, entries_of }
+import ./history { Entry, is_in_trace, trace_of }
 import ./registry { Registry }
-import ./history { Entry }
+import ./replay { replays }
 
 // How far the trace has come through one log.
 type Progress {
@@ -45,104 +46,108 @@ spec fn invented_at(entries: [Entry], line: Int) -> Int {
   entries.count(entry => entry.is_invented() and entry.source.line == line)
 }
 
-fn Progress.advance(edit self, entry: Entry) -> Bool {
-  claim @passed == if result { old @passed + [entry] } else { old @passed }
-  claim result
-    == if entry.is_invented() {
-      entry.source.line == old @line and old @room != 0
-    } else {
-      entry.source.line > old @line
-    }
+fn Progress.allows(self, entry: Entry) -> Bool {
+  if entry.is_invented() {
+    entry.source.line == @line and @room != 0
+  } else {
+    entry.source.line > @line
+  }
+}
+
+fn Progress.advance(edit self, entry: Entry) {
+  proved require @allows(entry)
+  claim @passed == old @passed + [entry]
 
   if entry.is_invented() {
-    if entry.source.line != @line or @room == 0 { return false }
     if @room is some(room) { @room = room - 1 }
   } else {
-    if entry.source.line <= @line { return false }
     @line = entry.source.line
     @room = if entry.action is :gap(lost) { lost } else { 0 }
   }
 
   @passed = proof_only(@passed + [entry])
-  true
 }
 
 // The same, for an allocation or a free that was recorded.
-inline fn Progress.advance_by_row(edit self, row: Row, call: Call) -> Bool {
-  require not call.is_gap()
-  claim @passed == if result { old @passed + [row.entry(call)] } else { old @passed }
-  claim result == (row.line > old @line)
+inline fn Progress.advance_by_row(edit self, row: Row, call: Call) {
+  proved require not call.is_gap() and row.line > @line
+  claim @passed == old @passed + [row.entry(call)]
 
-  if row.line <= @line { return false }
   @line = row.line
   @room = 0
   @passed = proof_only(@passed + [row.entry(call)])
-  true
 }
 
-pub type Audit { logs: List<Progress>, heap: Registry, time: Int = Int.min_value() }
+pub type Audit {
+  logs: List<Progress>,
+  registry: Registry,
+  time: Int = Int.min_value(),
+  pub readonly passed: ProofOnly<List<Entry>> = proof_only([]),  // All that it has accepted.
+}
+  // So each log's rules hold of its part of the history.
+  claim every thread, log in @logs { log.passed == of_thread(@passed, thread) }
+  claim every entry in @passed { entry.source.thread < @logs.size }
+
+  // The trace replays, and its times never go back.
+  claim @registry.plots.played == trace_of(@passed).map(entry => entry.action)
+  claim replays(trace_of(@passed).map(entry => entry.action))
+  claim every j, later in @passed {
+    not is_in_trace(later)
+      or (later.time <= @time
+        and every i in 0..j { not is_in_trace(@passed[i]) or @passed[i].time <= later.time })
+  }
+
+spec fn of_thread(entries: [Entry], thread: Int) -> List<Entry> {
+  entries.filter(entry => entry.source.thread == thread)
+}
 
 pub fn Audit.new(thread_count: Size) -> Audit {
-  Audit { logs: List.filled(thread_count, Progress {}), heap: Registry.new() }
+  claim result.passed.is_empty()
+
+  Audit { logs: List.filled(thread_count, Progress {}), registry: Registry.new() }
 }
 
-// Returns false if the entry breaks a rule, and then the audit is of no more use.
+// Returns false if the entry breaks a rule.
 pub fn Audit.accepts(edit self, entry: Entry) -> Bool {
-  claim if result {
-    @logs[entry.source.thread].passed == (old @logs)[entry.source.thread].passed + [entry]
+  claim @passed == if result { old @passed + [entry] } else { old @passed }
+
+  if not @logs[entry.source.thread].allows(entry) { return false }
+  if entry.status is not :left_out(_) and entry.action is not :gap(_) {
+    if entry.time < @time or not @registry.play(Call.of(entry.action)) { return false }
+    @time = entry.time
   }
 
-  claim every thread, log in @logs {
-    thread == entry.source.thread or log.passed == (old @logs)[thread].passed
-  }
-
-  if not @logs[entry.source.thread].advance(entry) { return false }
-  if entry.status is :left_out(_) or entry.action is :gap(_) { return true }
-  if entry.time < @time { return false }
-  @time = entry.time
-  @heap.play(Call.of(entry.action))
+  @logs[entry.source.thread].advance(entry)
+  @passed = proof_only(@passed + [entry])
+  true
 }
 
 // The same, for allocations and frees that are kept as they were recorded.
 pub fn Audit.accepts_rows(edit self, rows: [Row], calls: [Call]) -> Bool {
+  claim if result { @passed == old @passed + entries_of(rows, calls) }
   claim if result {
-    every thread, log in @logs {
-      log.passed == (old @logs)[thread].passed + entries_of(thread, rows, calls)
-    }
+    every entry in entries_of(rows, calls) { is_in_trace(entry) }
   }
 
-  if not @are_in_order(rows, calls) { return false }
-  for row in rows {
-    if not @heap.play(calls[row.call]) { return false }
+  for at, row in rows {
+    invariant @passed == old @passed + entries_of(rows[..at], calls)
+    invariant every entry in entries_of(rows[..at], calls) { is_in_trace(entry) }
+
+    if not @accepts_row(row, calls[row.call]) { return false }
   }
 
   true
 }
 
-// One thread's rows, as entries.
-spec fn entries_of(thread: Int, rows: [Row], calls: [Call]) -> List<Entry> {
-  row = rows.last() else return []
-  earlier = entries_of(thread, rows[..rows.size - 1], calls)
-  if row.thread == thread and calls.get(row.call) is some(call) {
-    earlier + [row.entry(call)]
-  } else {
-    earlier
-  }
-}
-
-fn Audit.are_in_order(edit self, rows: [Row], calls: [Call]) -> Bool {
+inline fn Audit.accepts_row(edit self, row: Row, call: Call) -> Bool {
   claim if result {
-    every thread, log in @logs {
-      log.passed == (old @logs)[thread].passed + entries_of(thread, rows, calls)
-    }
+    @passed == old @passed + [row.entry(call)] and is_in_trace(row.entry(call))
   }
 
-  for row in rows {
-    call = calls[row.call]
-    if call.is_gap() or row.time < @time { return false }
-    if not @logs[row.thread].advance_by_row(row, call) { return false }
-    @time = row.time
-  }
-
+  edit log = @logs[row.thread]
+  if row.line <= log.line or row.time < @time or not @registry.play(call) { return false }
+  log.advance_by_row(row, call)
+  @time = row.time
+  @passed = proof_only(@passed + [row.entry(call)])
   true
 }

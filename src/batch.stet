@@ -17,6 +17,8 @@ pub data Call {
     and (kind != :gap or amount <= Size.largest())
 
 pub fn Call.of(action: Action) -> Call {
+  claim result.action() == action
+
   match action {
     :alloc(block) => Call { address: block.address, amount: block.size, kind: :alloc }
     :free(address) => Call { address, kind: :free }
@@ -61,6 +63,14 @@ pub fn Row.entry(self, call: Call, status: Status = :recorded) -> Entry {
     status,
     is_backdated: call.is_backdated,
   }
+}
+
+pub spec fn call_of(number: Int, calls: [Call]) -> Call {
+  calls.get(number) else Call { kind: :gap }
+}
+
+pub spec fn entries_of(rows: [Row], calls: [Call]) -> List<Entry> {
+  rows.map(row => row.entry(call_of(row.call, calls)))
 }
 
 pub data Batch {

@@ -28,3 +28,12 @@ pub data Entry {
 }
 
 pub fn Entry.is_invented(self) -> Bool { @status is :invented(_) }
+
+// A gap has no line in the trace, and nor does an event that was left out.
+pub spec fn is_in_trace(entry: Entry) -> Bool {
+  entry.status is not :left_out(_) and entry.action is not :gap(_)
+}
+
+pub spec fn trace_of(entries: [Entry]) -> List<Entry> {
+  entries.filter(entry => is_in_trace(entry))
+}

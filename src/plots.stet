@@ -56,6 +56,7 @@ pub fn Plots.new() -> Plots {
 //
 // Allocations and frees come in no order that a processor could predict, so neither has a branch.
 pub inline fn Plots.play(edit self, number: u32, call: Call) -> Bool {
+  claim not (result and call.is_gap())
   claim @played == if result { old @played + [call.action()] } else { old @played }
 
   edit plot = @all.get(number) else return false

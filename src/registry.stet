@@ -40,6 +40,7 @@ inline fn Registry.hash(self, address: u64) -> Int {
 
 // Plays an allocation or a free. Returns false if it doesn't fit.
 pub inline fn Registry.play(edit self, call: Call) -> Bool {
+  claim not (result and call.is_gap())
   claim @plots.played
     == if result { old @plots.played + [call.action()] } else { old @plots.played }
 
@@ -47,6 +48,7 @@ pub inline fn Registry.play(edit self, call: Call) -> Bool {
 }
 
 fn Registry.search_and_play(edit self, call: Call) -> Bool {
+  claim not (result and call.is_gap())
   claim @plots.played
     == if result { old @plots.played + [call.action()] } else { old @plots.played }
 
