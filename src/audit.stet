@@ -1,6 +1,6 @@
 // The last check before an entry is written. It replays the history from scratch, and takes nothing
 // on trust from the code that put it in order or mended it.
-import ./batch { Call, Row, entries_of }
+import ./batch { Call, Row, are_events, entries_of }
 import ./history { Entry, is_in_trace, trace_of }
 import ./registry { Registry }
 import ./replay { replays }
@@ -125,13 +125,11 @@ pub fn Audit.accepts(edit self, entry: Entry) -> Bool {
 // The same, for allocations and frees that are kept as they were recorded.
 pub fn Audit.accepts_rows(edit self, rows: [Row], calls: [Call]) -> Bool {
   claim if result { @passed == old @passed + entries_of(rows, calls) }
-  claim if result {
-    every entry in entries_of(rows, calls) { is_in_trace(entry) }
-  }
+  claim if result { are_events(rows, calls) }
 
   for at, row in rows {
     invariant @passed == old @passed + entries_of(rows[..at], calls)
-    invariant every entry in entries_of(rows[..at], calls) { is_in_trace(entry) }
+    invariant are_events(rows[..at], calls)
 
     if not @accepts_row(row, calls[row.call]) { return false }
   }
@@ -141,7 +139,7 @@ pub fn Audit.accepts_rows(edit self, rows: [Row], calls: [Call]) -> Bool {
 
 inline fn Audit.accepts_row(edit self, row: Row, call: Call) -> Bool {
   claim if result {
-    @passed == old @passed + [row.entry(call)] and is_in_trace(row.entry(call))
+    @passed == old @passed + [row.entry(call)] and not call.is_gap()
   }
 
   edit log = @logs[row.thread]

@@ -69,6 +69,11 @@ pub spec fn call_of(number: Int, calls: [Call]) -> Call {
   calls.get(number) else Call { kind: :gap }
 }
 
+// Each row names a call, and none is a gap.
+pub spec fn are_events(rows: [Row], calls: [Call]) -> Bool {
+  every row in rows { row.call < calls.size and not calls[row.call].is_gap() }
+}
+
 pub spec fn entries_of(rows: [Row], calls: [Call]) -> List<Entry> {
   rows.map(row => row.entry(call_of(row.call, calls)))
 }

@@ -33,3 +33,12 @@ test "the longest time and line fit" {
   page.add_rows([Row { time: Int.max_value(), line: 1 << 56, thread: 0, call: 0 }], calls)
   expect page.text() == "9223372036854775807 1:72057594037927936 free 0xffffffffffffffff\n"
 }
+
+test "the lowest time isn't taken for the one after the highest" {
+  var page = Page.new(1)
+  calls = [Call { kind: :free }]
+  page.learn(calls)
+  rows = [Int.max_value(), Int.min_value()].map(time => Row { time, line: 1, thread: 0, call: 0 })
+  page.add_rows(rows, calls)
+  expect page.text() == "9223372036854775807 1:1 free 0x0\n-9223372036854775808 1:1 free 0x0\n"
+}
