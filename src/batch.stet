@@ -87,8 +87,3 @@ pub data Batch {
   statuses: Map<Int, Status> = Map(),
   inventions: List<(Int, Entry)> = [],  // In order, each with the index of the row after it.
 }
-
-pub fn Batch.entry(self, index: Int) -> Entry {
-  row = @rows[index]
-  row.entry(@calls[row.call], @statuses.get(index) else :recorded)
-}

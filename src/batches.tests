@@ -2,6 +2,11 @@
 import ./batch { Batch, Call, Row }
 import ./history { Entry }
 
+pub fn entry_at(batch: Batch, index: Int) -> Entry {
+  row = batch.rows[index]
+  row.entry(batch.calls[row.call], batch.statuses.get(index) else :recorded)
+}
+
 pub fn entries_in(batch: Batch) -> List<Entry> {
   var entries = List<Entry>()
   for index in 0..batch.rows.size {
@@ -9,7 +14,7 @@ pub fn entries_in(batch: Batch) -> List<Entry> {
       if before == index { entries.push(invention) }
     }
 
-    entries.push(batch.entry(index))
+    entries.push(entry_at(batch, index))
   }
 
   entries

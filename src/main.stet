@@ -1,8 +1,16 @@
 import cli
 import io
 import system
+import ./page { Page }
 import ./pipeline { Failure, Job }
-import ./report { Totals }
+import ./report { Report, Totals }
+import ./sheet { Sheet }
+
+// Only a sheet puts text on a page, and only a report's own audit lets an event onto a sheet.
+claim never uses Page.add except [Sheet.print]
+claim never uses Page.add_rows except [Sheet.print]
+claim never uses Sheet.add except [Report.sheet_of]
+claim never uses Sheet.add_rows except [Report.sheet_of]
 
 // Merges per-thread allocation logs into one history that replays, and lists its doubts. Exits with
 // 1 if there's a contradiction that it can't mend.

@@ -1,24 +1,21 @@
 // Writes the trace and the list of doubts.
 import printf
 import ./audit { Audit }
-import ./batch { Batch }
-import ./event { Action }
-import ./history { Contradiction, Entry, Source }
-import ./sheet { Layout, Sheet }
-
-// So many stay in the nearest cache while they're audited.
-const rows_at_once = 512
+import ./batch { Batch, entries_of }
+import ./history { Contradiction, Entry, Source, trace_of }
+import ./sheet { Sheet, write_action }
 
 pub data Totals { kept: Int = 0, moved: Int = 0, invented: Int = 0, left_out: Int = 0 }
 
-// `layout` and `doubts` hold what has been added since the last sheet.
+// `doubts` holds what has been added since the last sheet.
 pub type Report {
   names: List<Text>,
   audit: Audit,
   pub readonly totals: Totals = Totals {},
-  layout: Layout,
   doubts: List<u8> = [],
 }
+
+spec fn Report.trace(self) -> [Entry] { trace_of(@audit.passed) }
 
 // A line break in a file's name mustn't be able to forge a line.
 fn printable(log_names: [Text]) -> List<Text> {
@@ -26,60 +23,67 @@ fn printable(log_names: [Text]) -> List<Text> {
 }
 
 // What the trace starts with.
-pub fn header(log_names: [Text]) -> Sheet {
-  var layout = Layout.new()
-  for thread, name in printable(log_names) {
-    layout.add_text((edit text) => text.extend("# thread {thread + 1} {name}\n"))
-  }
-
-  Sheet { layout }
-}
+pub fn header(log_names: [Text]) -> Sheet { Sheet.header(printable(log_names)) }
 
 pub fn Report.new(log_names: [Text]) -> Report {
-  Report { names: printable(log_names), audit: Audit.new(log_names.size), layout: Layout.new() }
+  Report { names: printable(log_names), audit: Audit.new(log_names.size) }
 }
 
 // The sheet also has the offsets that were added since the last one.
 pub fn Report.sheet_of(edit self, take batch: Batch) -> Sheet {
-  claim before write_event(_, written) { Audit.accepts(entry: written) returned true }
-  claim before Layout.add_rows(_, from, to) {
-    Audit.accepts_rows(rows: batch.rows[from..to], calls: batch.calls) returned true
-  }
+  // The sheet carries on the trace with just what the audit has accepted for it.
+  claim @trace() == (old self).trace() + result.events() and result.heading.is_empty()
 
-  odd = batch.statuses.keys().sorted()
-  var at = 0, odd_done = 0, inventions_done = 0
+  Batch { rows, calls, statuses, inventions } = take batch
+  odd = statuses.keys().sorted()
+  var sheet = Sheet.new(rows, calls), at = 0, odd_done = 0, inventions_done = 0
   loop {
-    next_odd = odd.get(odd_done) else batch.rows.size
-    next_invented = batch.inventions.get(inventions_done)?.0 else batch.rows.size
-    end = min(min(next_odd, next_invented), at + rows_at_once)
-    if at < end { @add_rows(batch, at, end) }
+    invariant @trace() == (old self).trace() + sheet.events() and sheet.heading.is_empty()
+
+    next_odd = odd.get(odd_done) else sheet.rows.size
+    next_invented = inventions.get(inventions_done)?.0 else sheet.rows.size
+    end = min(next_odd, next_invented)
+    if at < end { @add_rows(edit sheet, at, end) }
     at = end
-    if at == batch.rows.size { break }
+    if at == sheet.rows.size { break }
     if at == next_invented {
-      @add(batch.inventions[inventions_done].1)
+      @add(edit sheet, inventions[inventions_done].1)
       inventions_done += 1
-    } else if at == next_odd {
-      @add(batch.entry(at))
+    } else {
+      row = sheet.rows[at]
+      @add(edit sheet, row.entry(sheet.calls[row.call], statuses[at]))
       odd_done += 1
       at += 1
     }
   }
 
-  Batch { rows, calls, .. } = take batch
-  Sheet { layout: replace(edit @layout, Layout.new()), rows, calls, doubts: @doubts.take() }
+  sheet.doubts = @doubts.take()
+  sheet
 }
 
-fn Report.add_rows(edit self, batch: Batch, from: Int, to: Int) {
-  if not @audit.accepts_rows(batch.rows[from..to], batch.calls) {
-    panic("the mended history breaks a rule at or after {@place(batch.rows[from].source())}")
+fn Report.add_rows(edit self, edit sheet: Sheet, from: Int, to: Int) {
+  require 0 <= from <= to <= sheet.rows.size
+  claim sheet.heading == old sheet.heading
+    and sheet.rows == old sheet.rows
+    and sheet.calls == old sheet.calls
+  claim @trace() == (old self).trace() + entries_of(sheet.rows[from..to], sheet.calls)
+  claim sheet.events() == (old sheet).events() + entries_of(sheet.rows[from..to], sheet.calls)
+
+  if not sheet.add_rows(edit @audit, from, to) {
+    panic("the mended history breaks a rule at or after {@place(sheet.rows[from].source())}")
   }
 
-  @layout.add_rows(from, to)
+  spec added = entries_of(sheet.rows[from..to], sheet.calls)
+  prove trace_of(added) == added
   @totals.kept += to - from
 }
 
-fn Report.add(edit self, entry: Entry) {
-  if not @audit.accepts(entry) {
+fn Report.add(edit self, edit sheet: Sheet, entry: Entry) {
+  claim sheet.heading == old sheet.heading
+  claim @trace() == (old self).trace() + trace_of([entry])
+  claim sheet.events() == (old sheet).events() + trace_of([entry])
+
+  if not sheet.add(edit @audit, entry) {
     panic("the mended history breaks a rule at {@place(entry.source)}")
   }
 
@@ -103,11 +107,8 @@ fn Report.add(edit self, entry: Entry) {
     :left_out(contradiction) => {
       @totals.left_out += 1
       @doubt(entry, "contradiction", @explain(contradiction))
-      return
     }
   }
-
-  @layout.add_text((edit text) => write_event(edit text, entry))
 }
 
 pub fn Report.add_offset(edit self, from: Source, offset: Int) {
@@ -129,31 +130,6 @@ fn Report.explain(self, contradiction: Contradiction) -> Text {
     :already_freed(other) => "was already freed by {@place(other)}"
     :left_out_with(other) => "frees the block from {@place(other)}, which was left out"
     :never_allocated => "has no live block"
-  }
-}
-
-fn write_event(edit trace: List<u8>, entry: Entry) {
-  claim if entry.is_invented() { trace.ends_with(" invented\n") }
-
-  trace.extend_number(entry.time, 10)
-  trace.push(' ')
-  trace.extend_number(entry.source.thread + 1, 10)
-  trace.push(':')
-  trace.extend_number(entry.source.line, 10)
-  trace.push(' ')
-  write_action(edit trace, entry.action)
-  match entry.status {
-    :invented(_) => trace.extend(" invented\n")
-    :moved => trace.extend(" moved\n")
-    :recorded | :left_out(_) => trace.push('\n')
-  }
-}
-
-fn write_action(edit out: List<u8>, action: Action) {
-  match action {
-    :alloc(block) => out.extend("alloc 0x{block.address.hex(1)} {block.size}")
-    :free(address) => out.extend("free 0x{address.hex(1)}")
-    :gap(_) => out.extend("gap")
   }
 }
 

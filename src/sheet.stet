@@ -1,40 +1,147 @@
 // Output that has passed the audit. Most of its lines are still rows, so that the core that writes
 // them can make their text in its own cache.
-import ./batch { Call, Row }
+//
+// The only way onto a sheet is through the audit.
+import ./audit { Audit }
+import ./batch { Call, Row, are_events, entries_of }
+import ./digits { add_hex }
+import ./event { Action }
+import ./history { Entry, trace_of }
 import ./page { Page }
+import ./wording { line_of, lines_of, words_of }
 
 // The text is passed on in parts of about this size.
 const page_size = 1 << 18
 
-// Some of a sheet's rows, or some bytes of its ready text.
-type Stretch = rows(from: Int, to: Int) | text(from: Int, to: Int)
+// Some of a sheet's rows, or one line of its ready text.
+type Stretch = rows(from: Int, to: Int) | line(from: Int, to: Int, entry: ProofOnly<Entry>)
 
-// What the trace has, in order.
-pub type Layout { stretches: List<Stretch> = [], text: List<u8> = [] }
+pub type Sheet {
+  pub readonly heading: List<u8> = [],
+  pub readonly rows: List<Row> = [],
+  pub readonly calls: List<Call> = [],
+  stretches: List<Stretch> = [],
+  text: List<u8> = [],
+  pub doubts: List<u8> = [],
+}
+  claim every stretch in @stretches {
+    match stretch {
+      :rows(from, to) => 0 <= from <= to <= @rows.size and are_events(@rows[from..to], @calls)
+      :line(from, to, entry) => 0 <= from <= to <= @text.size and @text[from..to] == line_of(entry)
+    }
+  }
 
-pub fn Layout.new() -> Layout { Layout {} }
+// Its part of the trace.
+pub spec fn Sheet.events(self) -> [Entry] { events_in(@stretches, @rows, @calls) }
 
-pub fn Layout.add_rows(edit self, from: Int, to: Int) { @stretches.push(:rows(from, to)) }
-
-pub fn Layout.add_text(edit self, write: fn(edit List<u8>)) {
-  from = @text.size
-  write(edit @text)
-  @stretches.push(:text(from, @text.size))
+spec fn events_in(stretches: [Stretch], rows: [Row], calls: [Call]) -> [Entry] {
+  last = stretches.last() else return []
+  events_in(stretches[..stretches.size - 1], rows, calls) + match last {
+    :rows(from, to) => if 0 <= from <= to <= rows.size {
+      entries_of(rows[from..to], calls)
+    } else {
+      []
+    }
+    :line(_, _, entry) => [entry]
+  }
 }
 
-pub data Sheet {
-  layout: Layout,
-  rows: List<Row> = [],
-  calls: List<Call> = [],
-  doubts: List<u8> = [],
+// What the trace starts with.
+pub fn Sheet.header(log_names: [Text]) -> Sheet {
+  claim result.events().is_empty()
+
+  var heading = List<u8>()
+  for thread, name in log_names { heading.extend("# thread {thread + 1} {name}\n") }
+  Sheet { heading }
+}
+
+// None of the rows is on it yet.
+pub fn Sheet.new(take rows: List<Row>, take calls: List<Call>) -> Sheet {
+  claim result.events().is_empty() and result.heading.is_empty()
+
+  Sheet { rows, calls }
+}
+
+// Returns false if the audit refuses one of them.
+pub fn Sheet.add_rows(edit self, edit audit: Audit, from: Int, to: Int) -> Bool {
+  require 0 <= from <= to <= @rows.size
+  claim @heading == old @heading and @rows == old @rows and @calls == old @calls
+  claim if result {
+    audit.passed == old audit.passed + entries_of(@rows[from..to], @calls)
+      and @events() == (old self).events() + entries_of(@rows[from..to], @calls)
+      and are_events(@rows[from..to], @calls)
+  }
+
+  if not audit.accepts_rows(@rows[from..to], @calls) { return false }
+  @stretches.push(:rows(from, to))
+  true
+}
+
+// Returns false if the audit refuses it.
+pub fn Sheet.add(edit self, edit audit: Audit, entry: Entry) -> Bool {
+  claim @heading == old @heading
+  claim audit.passed == if result { old audit.passed + [entry] } else { old audit.passed }
+  claim @events() == (old self).events() + if result { trace_of([entry]) } else { [] }
+
+  if not audit.accepts(entry) { return false }
+  if entry.status is :left_out(_) or entry.action is :gap(_) { return true }
+  from = @text.size
+  write_event(edit @text, entry)
+  @stretches.push(:line(from, @text.size, proof_only(entry)))
+  true
+}
+
+fn write_event(edit trace: List<u8>, entry: Entry) {
+  claim trace == old trace + line_of(entry)
+  claim if entry.is_invented() { trace.ends_with(" invented\n") }
+
+  trace.extend_number(entry.time, 10)
+  trace.push(' ')
+  trace.extend_number(entry.source.thread + 1, 10)
+  trace.push(':')
+  trace.extend_number(entry.source.line, 10)
+  trace.push(' ')
+  write_action(edit trace, entry.action)
+  match entry.status {
+    :invented(_) => trace.extend(" invented\n")
+    :moved => trace.extend(" moved\n")
+    :recorded | :left_out(_) => trace.push('\n')
+  }
+}
+
+pub fn write_action(edit out: List<u8>, action: Action) {
+  claim out == old out + words_of(action)
+
+  match action {
+    :alloc(block) => {
+      out.extend("alloc 0x")
+      add_hex(edit out, block.address)
+      out.extend(" {block.size}")
+    }
+    :free(address) => {
+      out.extend("free 0x")
+      add_hex(edit out, address)
+    }
+    :gap(_) => out.extend("gap")
+  }
 }
 
 // Adds the sheet's part of the trace to a page, and passes the page on whenever it's full.
 pub fn Sheet.print<E>(self, edit page: Page, emit: fn([u8]) fails E) {
+  // It prints each of its events once, in order, and no other.
+  claim if succeeds {
+    page.written() == (old page).written() + @heading + lines_of(@events())
+  }
+
+  page.add(@heading)
   page.learn(@calls)
-  for stretch in @layout.stretches {
+  for at, stretch in @stretches {
+    invariant page.learned == @calls
+    invariant page.written()
+      == (old page).written() + @heading + lines_of(events_in(@stretches[..at], @rows, @calls))
+
     match stretch {
-      :text(from, to) => page.add(@layout.text[from..to])
+      :line(from, to, _) => page.add(@text[from..to])
       :rows(from, to) => page.add_rows(@rows[from..to], @calls)
     }
 

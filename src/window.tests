@@ -1,4 +1,5 @@
 import random
+import ./batches { entry_at }
 import ./history { Entry, Source }
 import ./log { Unreadable }
 import ./windows { Texts, drop_first, view_of, window_of }
@@ -13,7 +14,7 @@ fn Window.merged(self) -> List<Entry> {
 
   // The plain version gives a gap the least time.
   List.filled_by(view.size(), id => {
-    entry = batch.entry(id)
+    entry = entry_at(batch, id)
     if entry.action is :gap(_) { Entry { ..entry, time: Int.min_value() } } else { entry }
   })
 }
