@@ -37,3 +37,7 @@ pub spec fn is_in_trace(entry: Entry) -> Bool {
 pub spec fn trace_of(entries: [Entry]) -> List<Entry> {
   entries.filter(entry => is_in_trace(entry))
 }
+
+pub spec fn is_contradiction(entry: Entry) -> Bool {
+  entry.status is :left_out(_) and entry.action is not :gap(_)
+}

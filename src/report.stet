@@ -2,8 +2,9 @@
 import printf
 import ./audit { Audit }
 import ./batch { Batch, entries_of }
-import ./history { Contradiction, Entry, Source, trace_of }
+import ./history { Contradiction, Entry, Source, Status, is_contradiction, trace_of }
 import ./sheet { Sheet, write_action }
+import ./wording { words_of }
 
 pub data Totals { kept: Int = 0, moved: Int = 0, invented: Int = 0, left_out: Int = 0 }
 
@@ -13,6 +14,27 @@ pub type Report {
   audit: Audit,
   pub readonly totals: Totals = Totals {},
   doubts: List<u8> = [],
+}
+  // The exit code comes from this.
+  claim @totals.left_out == @audit.passed.count(entry => is_contradiction(entry))
+
+// As in "a.log:7: contradiction: free 0x10 ".
+spec fn listing(names: [Text], entry: Entry, kind: [u8]) -> [u8] {
+  name = if names.get(entry.source.thread) is some(known) { known.bytes } else { [] }
+  name
+    + ":".bytes
+    + decimal(entry.source.line)
+    + ": ".bytes
+    + kind
+    + ": ".bytes
+    + words_of(entry.action)
+    + " ".bytes
+}
+
+spec fn lists_contradictions(doubts: [u8], names: [Text], entries: [Entry]) -> Bool {
+  every entry in entries {
+    not is_contradiction(entry) or doubts.contains(listing(names, entry, "contradiction"))
+  }
 }
 
 spec fn Report.trace(self) -> [Entry] { trace_of(@audit.passed) }
@@ -34,11 +56,17 @@ pub fn Report.sheet_of(edit self, take batch: Batch) -> Sheet {
   // The sheet carries on the trace with just what the audit has accepted for it.
   claim @trace() == (old self).trace() + result.events() and result.heading.is_empty()
 
+  // Whatever was left out is among its doubts, with its file and line.
+  claim (old @audit.passed).is_prefix_of(@audit.passed)
+  claim lists_contradictions(result.doubts, @names, @audit.passed[old @audit.passed.size..])
+
   Batch { rows, calls, statuses, inventions } = take batch
   odd = statuses.keys().sorted()
   var sheet = Sheet.new(rows, calls), at = 0, odd_done = 0, inventions_done = 0
   loop {
     invariant @trace() == (old self).trace() + sheet.events() and sheet.heading.is_empty()
+    invariant (old @audit.passed).is_prefix_of(@audit.passed)
+    invariant lists_contradictions(@doubts, @names, @audit.passed[old @audit.passed.size..])
 
     next_odd = odd.get(odd_done) else sheet.rows.size
     next_invented = inventions.get(inventions_done)?.0 else sheet.rows.size
@@ -67,10 +95,13 @@ fn Report.add_rows(edit self, edit sheet: Sheet, from: Int, to: Int) {
     and sheet.rows == old sheet.rows
     and sheet.calls == old sheet.calls
   claim @trace() == (old self).trace() + entries_of(sheet.rows[from..to], sheet.calls)
+  claim @audit.passed == old @audit.passed + entries_of(sheet.rows[from..to], sheet.calls)
+  claim @names == old @names and @doubts == old @doubts
   claim sheet.events() == (old sheet).events() + entries_of(sheet.rows[from..to], sheet.calls)
 
   if not sheet.add_rows(edit @audit, from, to) {
-    panic("the mended history breaks a rule at or after {@place(sheet.rows[from].source())}")
+    first = sheet.rows[from]
+    panic("the mended history breaks a rule at or after {@names[first.thread]}:{first.line}")
   }
 
   spec added = entries_of(sheet.rows[from..to], sheet.calls)
@@ -81,6 +112,8 @@ fn Report.add_rows(edit self, edit sheet: Sheet, from: Int, to: Int) {
 fn Report.add(edit self, edit sheet: Sheet, entry: Entry) {
   claim sheet.heading == old sheet.heading
   claim @trace() == (old self).trace() + trace_of([entry])
+  claim @audit.passed == old @audit.passed + [entry] and @names == old @names
+  claim (old @doubts).is_prefix_of(@doubts) and lists_contradictions(@doubts, @names, [entry])
   claim sheet.events() == (old sheet).events() + trace_of([entry])
 
   if not sheet.add(edit @audit, entry) {
@@ -88,26 +121,19 @@ fn Report.add(edit self, edit sheet: Sheet, entry: Entry) {
   }
 
   if entry.action is :gap(_) { return }
+  @totals.count(entry.status)
   if entry.is_backdated {
     @doubt(entry, "backdated", "is stamped before the event above it")
   }
 
   match entry.status {
-    :recorded => @totals.kept += 1
-    :moved => {
-      @totals.kept += 1
-      @totals.moved += 1
-      @doubt(entry, "moved", "is not where its clock puts it")
-    }
+    :recorded => {}
+    :moved => @doubt(entry, "moved", "is not where its clock puts it")
     :invented(needed_by) => {
-      @totals.invented += 1
       caveat = if entry.action is :alloc(_) { ", and its true size is unknown" } else { "" }
       @doubt(entry, "invented", "is needed before {@place(needed_by)}{caveat}")
     }
-    :left_out(contradiction) => {
-      @totals.left_out += 1
-      @doubt(entry, "contradiction", @explain(contradiction))
-    }
+    :left_out(contradiction) => @doubt(entry, "contradiction", @explain(contradiction))
   }
 }
 
@@ -118,6 +144,9 @@ pub fn Report.add_offset(edit self, from: Source, offset: Int) {
 fn Report.place(self, source: Source) -> Text { "{@names[source.thread]}:{source.line}" }
 
 fn Report.doubt(edit self, entry: Entry, kind: Str, reason: Str) {
+  claim @doubts == old @doubts + listing(@names, entry, kind) + reason.bytes + "\n".bytes
+  claim identical(self, Report { ..old self, doubts: @doubts })
+
   @doubts.extend("{@place(entry.source)}: {kind}: ")
   write_action(edit @doubts, entry.action)
   @doubts.extend(" {reason}\n")
@@ -130,6 +159,15 @@ fn Report.explain(self, contradiction: Contradiction) -> Text {
     :already_freed(other) => "was already freed by {@place(other)}"
     :left_out_with(other) => "frees the block from {@place(other)}, which was left out"
     :never_allocated => "has no live block"
+  }
+}
+
+fn Totals.count(edit self, status: Status) {
+  match status {
+    :recorded => @kept += 1
+    :moved => (@kept, @moved) = (@kept + 1, @moved + 1)
+    :invented(_) => @invented += 1
+    :left_out(_) => @left_out += 1
   }
 }
 
