@@ -1,16 +1,23 @@
-// The last check before an entry is written. It replays the history from scratch, and takes nothing
-// on trust from the code that put it in order or mended it.
+// The last check before an entry is written. It replays the history from scratch, and ticks it off
+// against the logs. It takes nothing on trust from the code that put it in order or mended it.
 import ./batch { Call, Row, are_events, entries_of }
 import ./history { Entry, is_in_trace, trace_of }
 import ./registry { Registry }
 import ./replay { replays }
+import ./transcript { Backlog, Record, Transcript, records_in }
 
 // How far the trace has come through one log.
 type Progress {
   line: Size = 0,
   room: Size? = 0,  // How many more events may be invented here, or none if there's no limit.
+  backlog: Backlog,
+  has_ended: Bool = false,
+  logged: ProofOnly<List<Record>> = proof_only([]),
   passed: ProofOnly<List<Entry>> = proof_only([]),
 }
+  // No line of the log is skipped or changed, and none is made up without being called invented.
+  claim @logged == recorded(@passed) + @backlog.records()
+
   claim every entry in @passed { entry.source.line <= @line }
 
   // Recorded events keep their order, and none appears twice.
@@ -40,6 +47,18 @@ type Progress {
     }
   }
 
+spec fn recorded(entries: [Entry]) -> [Record] {
+  entries
+    .filter(entry => not entry.is_invented())
+    .map(entry => Record { line: entry.source.line, action: entry.action })
+}
+
+proof fn one_more(entries: [Entry], entry: Entry) {
+  require not entry.is_invented()
+  claim recorded(entries + [entry])
+    == recorded(entries) + [Record { line: entry.source.line, action: entry.action }]
+}
+
 spec fn is_in_gap(entry: Entry) -> Bool { entry.is_invented() or entry.action is :gap(_) }
 
 spec fn invented_at(entries: [Entry], line: Int) -> Int {
@@ -50,17 +69,19 @@ fn Progress.allows(self, entry: Entry) -> Bool {
   if entry.is_invented() {
     entry.source.line == @line and @room != 0
   } else {
-    entry.source.line > @line
+    entry.source.line > @line and @backlog.starts_with(entry.source.line, Call.of(entry.action))
   }
 }
 
 fn Progress.advance(edit self, entry: Entry) {
   proved require @allows(entry)
-  claim @passed == old @passed + [entry]
+  claim @passed == old @passed + [entry] and @logged == old @logged
 
   if entry.is_invented() {
     if @room is some(room) { @room = room - 1 }
   } else {
+    proof one_more(@passed, entry)
+    @backlog.drop_first()
     @line = entry.source.line
     @room = if entry.action is :gap(lost) { lost } else { 0 }
   }
@@ -70,9 +91,11 @@ fn Progress.advance(edit self, entry: Entry) {
 
 // The same, for an allocation or a free that was recorded.
 inline fn Progress.advance_by_row(edit self, row: Row, call: Call) {
-  proved require not call.is_gap() and row.line > @line
-  claim @passed == old @passed + [row.entry(call)]
+  proved require not call.is_gap() and row.line > @line and @backlog.starts_with(row.line, call)
+  claim @passed == old @passed + [row.entry(call)] and @logged == old @logged
 
+  proof one_more(@passed, row.entry(call))
+  @backlog.drop_first()
   @line = row.line
   @room = 0
   @passed = proof_only(@passed + [row.entry(call)])
@@ -96,6 +119,11 @@ pub type Audit {
       or (later.time <= @time
         and every i in 0..j { not is_in_trace(@passed[i]) or @passed[i].time <= later.time })
   }
+  // What the logs say only changes by `hear`.
+  claim every method except [hear] {
+    @logs.size == old @logs.size
+      and every thread, log in @logs { log.logged == (old @logs)[thread].logged }
+  }
 
 spec fn of_thread(entries: [Entry], thread: Int) -> List<Entry> {
   entries.filter(entry => entry.source.thread == thread)
@@ -104,7 +132,39 @@ spec fn of_thread(entries: [Entry], thread: Int) -> List<Entry> {
 pub fn Audit.new(thread_count: Size) -> Audit {
   claim result.passed.is_empty()
 
-  Audit { logs: List.filled(thread_count, Progress {}), registry: Registry.new() }
+  Audit {
+    logs: List.filled(thread_count, Progress { backlog: Backlog.new() }),
+    registry: Registry.new(),
+  }
+}
+
+// Tells it what comes next in a log.
+pub fn Audit.hear(edit self, take transcript: Transcript) {
+  claim @passed == old @passed
+  claim every thread, log in @logs {
+    log.logged
+      == (old @logs)[thread].logged
+        + if thread == transcript.thread { records_in(transcript.passages) } else { [] }
+  }
+
+  Transcript { thread, passages, is_last } = take transcript
+  edit log = @logs[thread]
+  log.logged = proof_only(log.logged + records_in(passages))
+  log.backlog.add(passages)
+  log.has_ended = is_last
+}
+
+// Whether each log has been heard to its end, and the history has every line of it.
+pub fn Audit.is_complete(self) -> Bool {
+  claim if result { @has_every_line() }
+
+  @logs.all(log => log.has_ended and log.backlog.is_empty())
+}
+
+pub spec fn Audit.has_every_line(self) -> Bool {
+  every thread, log in @logs {
+    log.has_ended and recorded(of_thread(@passed, thread)) == log.logged
+  }
 }
 
 // Returns false if the entry breaks a rule.
@@ -143,7 +203,8 @@ inline fn Audit.accepts_row(edit self, row: Row, call: Call) -> Bool {
   }
 
   edit log = @logs[row.thread]
-  if row.line <= log.line or row.time < @time or not @registry.play(call) { return false }
+  if row.line <= log.line or not log.backlog.starts_with(row.line, call) { return false }
+  if row.time < @time or not @registry.play(call) { return false }
   log.advance_by_row(row, call)
   @time = row.time
   @passed = proof_only(@passed + [row.entry(call)])

@@ -1,6 +1,9 @@
 // Helpers for the tests that look at a batch.
+import ./audit { Audit }
 import ./batch { Batch, Call, Row }
 import ./history { Entry }
+import ./piece { Tag }
+import ./transcript { Passage, Transcript }
 
 pub fn entry_at(batch: Batch, index: Int) -> Entry {
   row = batch.rows[index]
@@ -29,4 +32,22 @@ pub fn batch_of(entries: [Entry]) -> Batch {
   }
 
   batch
+}
+
+// An audit of two logs, which have just the entries that weren't invented.
+pub fn audit_of(entries: [Entry]) -> Audit {
+  var audit = Audit.new(2)
+  for thread in 0..2 {
+    passages = entries
+      .filter(entry => entry.source.thread == thread and not entry.is_invented())
+      .map(entry => Passage {
+        lines_before: entry.source.line,
+        tags: [Tag { line: 0, call: 0 }],
+        calls: [Call.of(entry.action)],
+      })
+
+    audit.hear(Transcript { thread, passages, is_last: true })
+  }
+
+  audit
 }

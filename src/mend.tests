@@ -1,5 +1,4 @@
-import ./audit { Audit }
-import ./batches { batch_of, entries_in }
+import ./batches { audit_of, batch_of, entries_in }
 import ./event { Action }
 import ./history { Status }
 
@@ -112,13 +111,15 @@ table Step   | text: Str {
   lose_some  | "gap"
 }
 
+fn counted_from_one(entry: Entry) -> Entry {
+  Entry { ..entry, source: at(entry.source.thread, entry.source.line + 1) }
+}
+
 test "any sequence passes the audit and keeps every line" (calls: List<(Bool, Step)>, window: u8) {
   lines = calls.map(((is_second, call)) => "{Int(is_second)} {call.text}")
   entries = mended(lines.map(line => line[..]), window % 8)
-  var audit = Audit.new(2)
-  for entry in entries {
-    expect audit.accepts(Entry { ..entry, source: at(entry.source.thread, entry.source.line + 1) })
-  }
-
+  var audit = audit_of(entries_of(lines.map(line => line[..])).map(counted_from_one))
+  for entry in entries { expect audit.accepts(counted_from_one(entry)) }
+  expect audit.is_complete()
   expect entries.count(entry => not entry.is_invented()) == calls.size
 }

@@ -17,6 +17,7 @@ import ./page { Page }
 import ./piece { Piece }
 import ./report { Report, Totals }
 import ./sheet { Sheet }
+import ./transcript { Scribe, Transcript }
 import ./window { Offset, share_of }
 
 // Short batches are passed on together, until they have this many rows.
@@ -47,12 +48,17 @@ type Parcel<T> = items(List<T>) | finished(Totals) | bad_input(Text)
 
 locked port Wishes = Queue<Wish> { handle }
 locked port Deliveries = Queue<Delivery> { handle }
+locked port Transcripts = Queue<Transcript> { handle }
 locked port Steps = Queue<Parcel<Step>> { handle }
 locked port Sheets = Queue<Parcel<Sheet>> { handle }
 
 fn wishes(take request: Request<Wish>) -> Response<Wish> { Wishes.handle(request) }
 fn deliveries(take request: Request<Delivery>) -> Response<Delivery> { Deliveries.handle(request) }
 fn steps(take request: Request<Parcel<Step>>) -> Response<Parcel<Step>> { Steps.handle(request) }
+
+fn transcripts(take request: Request<Transcript>) -> Response<Transcript> {
+  Transcripts.handle(request)
+}
 
 fn sheets(take request: Request<Parcel<Sheet>>) -> Response<Parcel<Sheet>> {
   Sheets.handle(request)
@@ -63,6 +69,7 @@ pub fn run(job: Job) -> Totals fails Failure {
   unlimited = 1 << 56
   with Wishes = Queue<Wish>.new(unlimited),
       Deliveries = Queue<Delivery>.new(unlimited),
+      Transcripts = Queue<Transcript>.new(unlimited),
       Steps = Queue<Parcel<Step>>.new(max_waiting),
       Sheets = Queue<Parcel<Sheet>>.new(max_waiting) {
     cores.each(4, core => match core {
@@ -90,6 +97,7 @@ fn read_logs(job: Job) {
   share = share_of(job.window_size, inputs.size)
   var feeds = Feeds.new(inputs.map(input => input.is_regular()), share)
   var offsets = List<Offset>.filled(inputs.size, 0), chunks_sent = List.filled(inputs.size, 0)
+  var scribes = List.filled_by(inputs.size, Scribe.new)
   var lines_sent = 0, line_limit = job.window_size + lines_to_read_ahead(job.window_size)
   loop {
     guess = if lines_sent < line_limit { feeds.furthest_behind(offsets) } else { none }
@@ -110,7 +118,15 @@ fn read_logs(job: Job) {
       Outcome.failed("{e}")
     }
 
-    if outcome is :read(chunk) { lines_sent += chunk.line_count() }
+    // The transcript goes first, so that it's there when its lines reach the audit. An empty one
+    // isn't sent, or they would pile up during a long run of comments or gaps.
+    if outcome is :read(chunk) {
+      lines_sent += chunk.line_count()
+      transcript = scribes[thread].transcribe(chunk)
+      is_news = transcript.is_last or not transcript.passages.is_empty()
+      if is_news and not queue.put(transcripts, transcript) { return }
+    }
+
     chunks_sent[thread] += 1
     if not queue.put(deliveries, Delivery { thread, outcome }) { return }
   }
@@ -217,6 +233,7 @@ fn mend_events(job: Job) {
   loop {
     match take queue.pop(steps) {
       :ok(:items(items)) => {
+        while queue.try_pop(transcripts) is :ok(transcript) { report.hear(transcript) }
         var made = List<Sheet>()
         for step in take items { made.append(mend(step, edit mender, edit report)) }
         if not made.is_empty() and not queue.put(sheets, :items(made)) { return }
@@ -226,7 +243,7 @@ fn mend_events(job: Job) {
         return
       }
       :ok(:finished(_)) | :done => {
-        _ = queue.put(sheets, :finished(report.totals))
+        _ = queue.put(sheets, :finished(report.finish()))
         return
       }
       :not_yet => return

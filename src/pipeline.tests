@@ -27,12 +27,13 @@ fn Output.fill(edit self, logs: [Text], window_size: Size, chunk_size: Size) -> 
   var texts = Texts(logs, chunk_size, share_of(window_size, logs.size)), page = Page.new(logs.size)
   var merger = Merger.new(logs.size, window_size), mender = Mender.new(logs.size, window_size)
   var reporter = Report.new(names_of(logs)), step = Step {}
+  for transcript in texts.transcripts.take() { reporter.hear(transcript) }
   @add_sheet(report.header(names_of(logs)), edit page)
   loop {
     is_last = step.is_last
     if not is_last { texts.fill(edit merger.window) }
     for sheet in mend(step, edit mender, edit reporter) { @add_sheet(sheet, edit page) }
-    if is_last { return reporter.totals }
+    if is_last { return reporter.finish() }
     step = merger.next_batch()
   }
 }

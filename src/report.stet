@@ -4,6 +4,7 @@ import ./audit { Audit }
 import ./batch { Batch, entries_of }
 import ./history { Contradiction, Entry, Source, Status, is_contradiction, trace_of }
 import ./sheet { Sheet, write_action }
+import ./transcript { Transcript }
 import ./wording { words_of }
 
 pub data Totals { kept: Int = 0, moved: Int = 0, invented: Int = 0, left_out: Int = 0 }
@@ -12,7 +13,7 @@ pub data Totals { kept: Int = 0, moved: Int = 0, invented: Int = 0, left_out: In
 pub type Report {
   names: List<Text>,
   audit: Audit,
-  pub readonly totals: Totals = Totals {},
+  totals: Totals = Totals {},
   doubts: List<u8> = [],
 }
   // The exit code comes from this.
@@ -49,6 +50,17 @@ pub fn header(log_names: [Text]) -> Sheet { Sheet.header(printable(log_names)) }
 
 pub fn Report.new(log_names: [Text]) -> Report {
   Report { names: printable(log_names), audit: Audit.new(log_names.size) }
+}
+
+// A line has to come here before its entry does.
+pub fn Report.hear(edit self, take transcript: Transcript) { @audit.hear(transcript) }
+
+// This is the only way to get the totals, which a run needs for its summary and its exit code.
+pub fn Report.finish(self) -> Totals {
+  claim @audit.has_every_line() and result == @totals
+
+  if not @audit.is_complete() { panic("the mended history lacks the end of a log") }
+  @totals
 }
 
 // The sheet also has the offsets that were added since the last one.

@@ -1,17 +1,18 @@
 // Helpers for the tests that look at one window.
 import ./feed { Chunk, Feeds }
 import ./piece { Piece }
+import ./transcript { Scribe, Transcript }
 import ./view { View }
 import ./window { Window }
 
 // Logs that are handed out a few bytes at a time.
-pub type Texts { pieces: List<Deque<Piece>> }
+pub type Texts { pieces: List<Deque<Piece>>, pub transcripts: List<Transcript> }
 
 pub fn Texts.new(logs: [Text], chunk_size: Size = 1 << 16, share: Size = 500) -> Texts {
   var feeds = Feeds.new(logs.map(_ => false), share)
-  var pieces = List.filled(logs.size, Deque<Piece>())
+  var pieces = List.filled(logs.size, Deque<Piece>()), transcripts = List<Transcript>()
   for thread, log in logs {
-    var at = 0, chunk = Chunk {}
+    var at = 0, chunk = Chunk {}, scribe = Scribe(thread)
     while not chunk.is_last {
       chunk = feeds.next(thread, (edit into) => {
         bytes = log.bytes[at..].first_items(min(chunk_size, into.size))
@@ -20,11 +21,12 @@ pub fn Texts.new(logs: [Text], chunk_size: Size = 1 << 16, share: Size = 500) ->
         bytes.size
       })
 
+      transcripts.push(scribe.transcribe(chunk))
       for piece in chunk.pieces { pieces[thread].push_back(piece) }
     }
   }
 
-  Texts { pieces }
+  Texts { pieces, transcripts }
 }
 
 pub fn Texts.fill(edit self, edit window: Window) {
