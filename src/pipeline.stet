@@ -44,7 +44,7 @@ type Wish =
 type Outcome = read(Chunk) | failed(Text)
 data Delivery { thread: Size, outcome: Outcome }
 
-type Parcel<T> = items(List<T>) | finished(Totals) | bad_input(Text)
+type Parcel<T> = items(List<T>) | finished(Totals, sheet_count: Int) | bad_input(Text)
 
 locked port Wishes = Queue<Wish> { handle }
 locked port Deliveries = Queue<Delivery> { handle }
@@ -78,11 +78,12 @@ pub fn run(job: Job) -> Totals fails Failure {
       2 => mend_events(job)
       else => {
         totals = write_outputs(job)
-        _ = queue.put(sheets, :finished(totals))
+        _ = queue.put(sheets, :finished(totals, 0))
       }
     })
 
-    :ok(:finished(totals)) = queue.try_pop(sheets) else fail Failure.lost_output("it was canceled")
+    :ok(:finished(totals, _)) =
+      queue.try_pop(sheets) else fail Failure.lost_output("it was canceled")
     totals
   }
 }
@@ -242,8 +243,8 @@ fn mend_events(job: Job) {
         _ = queue.put(sheets, :bad_input(message))
         return
       }
-      :ok(:finished(_)) | :done => {
-        _ = queue.put(sheets, :finished(report.finish()))
+      :ok(:finished(_, _)) | :done => {
+        _ = queue.put(sheets, :finished(report.finish(), report.sheet_count))
         return
       }
       :not_yet => return
@@ -275,17 +276,25 @@ fn write_sheets(
   add_trace: fn([u8]) fails io.Error,
   add_doubts: fn([u8]) fails Failure | io.Error,
 ) -> Totals fails Failure | io.Error {
-  var page = Page.new(job.logs.size)
+  var page = Page.new(job.logs.size), printed = 0
   loop {
     match queue.pop(sheets) {
       :ok(:items(items)) => {
-        for sheet in items { sheet.print(edit page, add_trace) }
+        for sheet in items {
+          if sheet.number != printed { panic("a sheet was lost, repeated or out of order") }
+          sheet.print(edit page, add_trace)
+          printed += 1
+        }
+
         page.flush(add_trace)
         for sheet in items {
           if not sheet.doubts.is_empty() { add_doubts(sheet.doubts) }
         }
       }
-      :ok(:finished(totals)) => return totals
+      :ok(:finished(totals, sheet_count)) => {
+        if sheet_count != printed { panic("the last sheet was lost") }
+        return totals
+      }
       :ok(:bad_input(message)) => fail Failure.bad_input(message)
       :not_yet | :done => fail Failure.lost_output("it was canceled")
     }

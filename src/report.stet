@@ -15,6 +15,7 @@ pub type Report {
   audit: Audit,
   totals: Totals = Totals {},
   doubts: List<u8> = [],
+  pub readonly sheet_count: Int = 1,  // With the header.
 }
   // The exit code comes from this.
   claim @totals.left_out == @audit.passed.count(entry => is_contradiction(entry))
@@ -74,7 +75,7 @@ pub fn Report.sheet_of(edit self, take batch: Batch) -> Sheet {
 
   Batch { rows, calls, statuses, inventions } = take batch
   odd = statuses.keys().sorted()
-  var sheet = Sheet.new(rows, calls), at = 0, odd_done = 0, inventions_done = 0
+  var sheet = Sheet.new(@sheet_count, rows, calls), at = 0, odd_done = 0, inventions_done = 0
   loop {
     invariant @trace() == (old self).trace() + sheet.events() and sheet.heading.is_empty()
     invariant (old @audit.passed).is_prefix_of(@audit.passed)
@@ -98,6 +99,7 @@ pub fn Report.sheet_of(edit self, take batch: Batch) -> Sheet {
   }
 
   sheet.doubts = @doubts.take()
+  @sheet_count += 1
   sheet
 }
 

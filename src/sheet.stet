@@ -17,6 +17,7 @@ const page_size = 1 << 18
 type Stretch = rows(from: Int, to: Int) | line(from: Int, to: Int, entry: ProofOnly<Entry>)
 
 pub type Sheet {
+  pub readonly number: Int = 0,  // The header is number 0.
   pub readonly heading: List<u8> = [],
   pub readonly rows: List<Row> = [],
   pub readonly calls: List<Call> = [],
@@ -56,10 +57,10 @@ pub fn Sheet.header(log_names: [Text]) -> Sheet {
 }
 
 // None of the rows is on it yet.
-pub fn Sheet.new(take rows: List<Row>, take calls: List<Call>) -> Sheet {
+pub fn Sheet.new(number: Int, take rows: List<Row>, take calls: List<Call>) -> Sheet {
   claim result.events().is_empty() and result.heading.is_empty()
 
-  Sheet { rows, calls }
+  Sheet { number, rows, calls }
 }
 
 // Returns false if the audit refuses one of them.
