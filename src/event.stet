@@ -1,6 +1,8 @@
 // What a log can record, and how one line of it is read.
 must not panic
 
+import ./grammar { action_in, after_word, first_word, meaning, number_in }
+
 // This leaves room to add a clock's offset, and to subtract two times, without overflow.
 pub const max_time = (1 << 62) - 1
 
@@ -48,6 +50,8 @@ pub table BadLine | message: Str {
 
 // Reads `TIME alloc ADDRESS SIZE`, `TIME free ADDRESS`, `gap` or `gap COUNT`.
 pub fn parse(line: [u8]) -> Line {
+  claim if succeeds { meaning(line) == result } else { meaning(line) is none }
+
   var words = Words { rest: line[..line.find_or_end('#')] }
   first = words.next()
   if first.is_empty() { return :blank }
@@ -63,6 +67,15 @@ fn parse_gap(count: [u8]) -> Line {
 }
 
 fn parse_event(stamp: [u8], edit words: Words) -> Line {
+  claim if succeeds { result is :event(time, _) and stamp.parse_digits(10) == time }
+  claim if succeeds and result is :event(_, action) {
+    action_in(old words.rest) == if first_word(words.rest).is_empty() { action } else { none }
+  }
+
+  claim if fails {
+    action_in(old words.rest) is none or stamp.parse_digits(10) is not some(time) or time > max_time
+  }
+
   number = stamp.parse_digits(10) else fail BadLine.bad_time
   time = Time.of(number) else fail BadLine.bad_time
   verb = words.next()
@@ -76,6 +89,8 @@ fn parse_event(stamp: [u8], edit words: Words) -> Line {
 }
 
 fn parse_number(word: [u8]) -> u64? {
+  claim result == number_in(word)
+
   if word.strip_prefix("0x") is some(digits) { digits.parse_digits_u64(16) } else { word.to_u64() }
 }
 
@@ -85,6 +100,8 @@ type Words { rest: [u8] }
 
 // Returns an empty word at the end of the line.
 fn Words.next(edit self) -> [u8] {
+  claim result == first_word(old @rest) and @rest == after_word(old @rest)
+
   text = @rest[@rest.skip(0, spaces)..]
   end = text.find_in_or_end(spaces)
   @rest = text[end..]
