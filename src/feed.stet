@@ -27,6 +27,7 @@ pub data Chunk { pieces: List<Piece> = [], is_last: Bool = false }
 pub fn Chunk.line_count(self) -> Int { @pieces.sum(piece => piece.line_count) }
 
 pub type Feeds { feeds: List<Feed>, buffer: List<u8> = [], parser: Parser, chunk_size: Size }
+  claim @parser.is_idle()
 
 // `share` is each log's share of the window. A pipe can't be read ahead, since its writer may be
 // waiting for another pipe to be read.

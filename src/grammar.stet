@@ -18,6 +18,9 @@ pub spec fn before_comment(line: [u8]) -> [u8] { line[..line.find_or_end('#')] }
 // This is none for a line that can't be read.
 pub spec fn meaning(line: [u8]) -> Line? {
   opaque
+
+  claim result is not some(:event(_, :gap(_)))
+
   (first, rest) = (first_word(before_comment(line)), after_word(before_comment(line)))
   if first.is_empty() { return :blank }
   if first == "gap" { return :gap(try count_in(rest)) }
