@@ -1,6 +1,7 @@
 // Reads and parses the logs a chunk at a time, and guesses which the window will want next.
 import ./event { Time }
-import ./piece { Parser, Piece, max_piece_rows }
+import ./grammar { count_lines, readings }
+import ./piece { Parser, Piece, lines_in, max_piece_rows, readings_in }
 import ./window { Offset }
 
 // A piece brings all of its calls into view, so it mustn't be much larger than a log's share of the
@@ -20,6 +21,10 @@ type Feed {
   // The stamps at the ends of its last two chunks.
   earlier_stamp: Time = 0,
   last_stamp: Time = 0,
+
+  // For the last chunk, what was read from the log and what was given to the parser.
+  received: ProofOnly<List<u8>> = proof_only([]),
+  parsed: ProofOnly<List<u8>> = proof_only([]),
 }
 
 pub data Chunk { pieces: List<Piece> = [], is_last: Bool = false }
@@ -47,24 +52,44 @@ pub fn lines_to_read_ahead(window_size: Size) -> Int {
 
 // `read` puts some of the log's next bytes in a buffer, and returns how many, or 0 at its end.
 pub fn Feeds.next<E>(edit self, thread: Size, read: fn(edit [u8]) -> Int fails E) -> Chunk {
+  // No byte is lost or parsed twice, and no line is cut in two.
+  claim if succeeds {
+    feed = @feeds[thread]
+    (old @feeds)[thread].unfinished_line + feed.received == feed.parsed + feed.unfinished_line
+      and (if result.is_last {
+        feed.unfinished_line.is_empty()
+      } else {
+        feed.parsed.last() == '\n'
+      })
+      and readings_in(result.pieces) == readings(feed.parsed, 0, 0)
+      and lines_in(result.pieces) == count_lines(feed.parsed, 0)
+  }
+
   edit feed = @feeds[thread]
   is_read_ahead = replace(edit feed.is_read_ahead, false)
   var size = feed.unfinished_line.size, end: Int? = none
   @buffer.grow_to(size, 0)
   @buffer[..size].copy_from(feed.unfinished_line)
+  feed.received = proof_only([])
   while end is none {
+    invariant size <= @buffer.size and @buffer[..size] == feed.unfinished_line + feed.received
+    invariant end is not some(at) or (0 < at <= size and @buffer[at - 1] == '\n')
+
     @buffer.grow_to(size + @chunk_size, 0)
     count = read(edit @buffer[size..size + @chunk_size])
     if count == 0 {
+      (feed.parsed, feed.unfinished_line) = (proof_only(@buffer[..size]), [])
       return Chunk { pieces: @parser.parse(@buffer[..size]), is_last: true }
     }
 
     end = @buffer[size..size + count].find_last('\n').map(at => size + at + 1)
+    feed.received = proof_only(feed.received + @buffer[size..size + count])
     size += count
   }
 
   whole = end else size
   feed.unfinished_line = copy @buffer[whole..size]
+  feed.parsed = proof_only(@buffer[..whole])
   pieces = @parser.parse(@buffer[..whole])
   feed.earlier_stamp = feed.last_stamp
   feed.last_stamp = pieces.last()?.rows.times.last() else feed.last_stamp

@@ -40,12 +40,12 @@ pub spec fn readings_in(pieces: [Piece]) -> [Reading] {
   readings_in(above) + readings_of(last.rows.times, last.rows.tags, last.calls, lines_in(above))
 }
 
-spec fn readings_of(times: [Int], tags: [Tag], calls: [Call], above: Int) -> [Reading] {
-  range_list(0, min(times.size, tags.size))
-    .map(at => reading_of(times[at], tags[at].line + above, call_of(tags[at].call, calls)))
+pub spec fn readings_of(times: [Int], tags: [Tag], calls: [Call], above: Int) -> [Reading] {
+  range_list(0, tags.size)
+    .map(at => reading_of(times.get(at), tags[at].line + above, call_of(tags[at].call, calls)))
 }
 
-spec fn reading_of(time: Int, line: Int, call: Call) -> Reading {
+spec fn reading_of(time: Int?, line: Int, call: Call) -> Reading {
   Reading { line, time: if call.is_gap() { none } else { time }, action: call.action() }
 }
 

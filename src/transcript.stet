@@ -3,7 +3,8 @@
 import ./batch { Call, call_of }
 import ./event { Action }
 import ./feed { Chunk }
-import ./piece { Piece, Tag }
+import ./grammar { Reading }
+import ./piece { Piece, Tag, lines_in, readings_in, readings_of }
 
 // A line that isn't blank. It has no time, since the trace corrects those.
 pub spec data Record { line: Int, action: Action }
@@ -49,11 +50,59 @@ spec fn joined(above: [Record], below: [Record]) -> [Record] {
 // A sum that's too large stops the run before the audit comes to it.
 fn total(first: Size?, second: Size?) -> Size? { Size.of((try first) + (try second)) }
 
+spec fn events_in(records: [Record]) -> [Record] {
+  records.filter(record => record.action is not :gap(_))
+}
+
+spec fn renumbered(readings: [Reading], above: Int) -> [Record] {
+  readings.map(reading => Record { line: above + reading.line, action: reading.action })
+}
+
 pub fn Scribe.transcribe(edit self, chunk: Chunk) -> Transcript {
+  claim @line_count == old @line_count + lines_in(chunk.pieces)
+  claim if chunk.is_last { @gap is none }
+
+  // It has each of the chunk's allocations and frees, under its line's number in the whole log.
+  claim events_in(records_in(result.passages))
+    == events_in(renumbered(readings_in(chunk.pieces), old @line_count))
+
   var passages = List<Passage>()
-  for piece in chunk.pieces { @add(piece, edit passages) }
+  for at, piece in chunk.pieces {
+    invariant @line_count == old @line_count + lines_in(chunk.pieces[..at])
+    invariant events_in(records_in(passages))
+      == events_in(renumbered(readings_in(chunk.pieces[..at]), old @line_count))
+
+    spec own = records_of(piece.rows.tags, piece.calls, @line_count)
+    spec read =
+      readings_of(piece.rows.times, piece.rows.tags, piece.calls, lines_in(chunk.pieces[..at]))
+    prove own == renumbered(read, old @line_count)
+    prove readings_in(chunk.pieces[..at + 1]) == readings_in(chunk.pieces[..at]) + read
+    proof joining_keeps_events(@held(), own)
+    spec (before, held) = (records_in(passages), @held())
+    @add(piece, edit passages)
+    prove events_in(@held()).is_empty()
+    proof adds_up(records_in(passages), @held())
+    proof adds_up(before, joined(held, own))
+    prove events_in(records_in(passages)) == events_in(before) + events_in(own)
+    proof renumbers_in_parts(readings_in(chunk.pieces[..at]), read, old @line_count)
+  }
+
   if chunk.is_last { @release(edit passages) }
   Transcript { thread: @thread, passages, is_last: chunk.is_last }
+}
+
+proof fn adds_up(a: [Record], b: [Record]) { claim events_in(a + b) == events_in(a) + events_in(b) }
+
+proof fn renumbers_in_parts(a: [Reading], b: [Reading], above: Int) {
+  claim events_in(renumbered(a + b, above))
+    == events_in(renumbered(a, above)) + events_in(renumbered(b, above))
+}
+
+proof fn joining_keeps_events(above: [Record], below: [Record]) {
+  require every record in above { record.action is :gap(_) }
+  claim events_in(joined(above, below)) == events_in(below)
+
+  prove below.is_empty() or below == [below[0]] + below[1..]
 }
 
 fn Scribe.add(edit self, piece: Piece, edit passages: List<Passage>) {
