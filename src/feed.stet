@@ -10,8 +10,7 @@ const least_piece_rows = 16
 const least_chunk_size = 4096
 const usual_line_size = 24
 
-// However small or large the window is, the lines that are read ahead are within these bounds.
-const least_lines_ahead = 1 << 13
+// However large the window is, no more lines than this are read ahead.
 const max_lines_ahead = 1 << 20
 
 type Feed {
@@ -46,8 +45,8 @@ pub fn Feeds.new(can_read_ahead: [Bool], share: Size) -> Feeds {
 }
 
 // That's about a batch.
-pub fn lines_to_read_ahead(window_size: Size) -> Int {
-  (window_size / 2).clamp(least_lines_ahead, max_lines_ahead)
+pub fn lines_to_read_ahead(window_size: Size, least: Size) -> Int {
+  (window_size / 2).clamp(least, max_lines_ahead)
 }
 
 // `read` puts some of the log's next bytes in a buffer, and returns how many, or 0 at its end.

@@ -262,6 +262,59 @@ test "a bad line stops every stage, after what was mended before it" with scenar
   })
 }
 
+// The stages as main runs them, but passing on a few rows at a time.
+fn main_in_small_steps() -> u8 {
+  logs: List<Path> = ["a", "b", "c"]
+  job = Job {
+    names: log_names,
+    logs,
+    out: none,
+    doubts: "doubts",
+    window_size: 48,
+    least_rows_passed: 8,
+  }
+
+  _ = pipeline.run(job) catch failure {
+    return if failure is :bad_input(_) { 2 } else { 3 }
+  }
+
+  0
+}
+
+// Each has several chunks, and together they have dozens of batches.
+fn logs_for_small_steps() -> List<Text> {
+  server = Server { threads: 3, turn: 20, events: 600, skew: 100, slots: 8 }
+  lose(server.run(1).logs, 3, 4, 1).logs.map(log => log.replace("\n", " # {"-".repeat(50)}\n"))
+}
+
+test "with every queue full, each order of the stages gives the plain output" with scenarios {
+  set_time_limit(120s)
+  var logs = logs_for_small_steps()
+  has_bad_line = each(false, true)
+  if has_bad_line { logs[1].add("oops\n") }
+  (trace, doubts) = plain_output(logs, 48)
+  scenarios.run(main_in_small_steps, autostart: false, () => {
+    for thread, log in logs { write_file("./{log_names[thread]}", log) }
+    result = simulate(only: [], () => run_command(""))
+    expect result.stdout == trace and result.exit_code == if has_bad_line { 2 } else { 0 }
+    expect read_file("doubts") == if has_bad_line { none } else { some(doubts) }
+  })
+}
+
+test "a fault in the middle of a run stops every stage, and is never called a success"
+    with scenarios {
+  set_time_limit(120s)
+  logs = logs_for_small_steps()
+  (trace, doubts) = plain_output(logs, 48)
+  scenarios.run(main_in_small_steps, autostart: false, () => {
+    for thread, log in logs { write_file("./{log_names[thread]}", log) }
+    result = simulate(() => run_command(""))
+    expect trace.starts_with(result.stdout)
+    expect read_file("doubts") is none or read_file("doubts") == doubts
+    expect result.exit_code != 0 or (result.stdout == trace and read_file("doubts") == doubts)
+  })
+}
+
 test "a fault leaves the trace whole or as it was, and the exit code says which" with scenarios {
   with_logs("10 alloc 1 8\n30 alloc 1 8\n", "20 free 1\n", () => {
     write_file("trace", "old")

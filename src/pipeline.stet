@@ -20,9 +20,6 @@ import ./sheet { Sheet }
 import ./transcript { Scribe, Transcript }
 import ./window { Offset, share_of }
 
-// Short batches are passed on together, until they have this many rows.
-const least_rows_passed = 1 << 13
-
 // How many batches may wait for the next stage.
 const max_waiting = 2
 
@@ -32,6 +29,10 @@ pub data Job {
   out: Path?,     // This is none for standard output,
   doubts: Path?,  // and this for standard error.
   window_size: Size,
+
+  // The stages pass on at least this many rows at once, and read at least as many ahead. It doesn't
+  // change the output, so a test can lower it to fill every queue with a short log.
+  least_rows_passed: Size = 1 << 13,
 }
 
 pub type Failure = bad_input(Text) | lost_output(Text)
@@ -99,12 +100,13 @@ fn read_logs(job: Job) {
   var feeds = Feeds.new(inputs.map(input => input.is_regular()), share)
   var offsets = List<Offset>.filled(inputs.size, 0), chunks_sent = List.filled(inputs.size, 0)
   var scribes = List.filled_by(inputs.size, Scribe.new)
-  var lines_sent = 0, line_limit = job.window_size + lines_to_read_ahead(job.window_size)
+  lines_ahead = lines_to_read_ahead(job.window_size, job.least_rows_passed)
+  var lines_sent = 0, line_limit = job.window_size + lines_ahead
   loop {
     guess = if lines_sent < line_limit { feeds.furthest_behind(offsets) } else { none }
     thread = match if guess is none { queue.pop(wishes) } else { queue.try_pop(wishes) } {
       :ok(:progress(new_offsets, lines_taken)) => {
-        (offsets, line_limit) = (new_offsets, lines_taken + lines_to_read_ahead(job.window_size))
+        (offsets, line_limit) = (new_offsets, lines_taken + lines_ahead)
         continue
       }
       :ok(:chunk(wanted, received)) if received == chunks_sent[wanted] => wanted
@@ -197,14 +199,14 @@ fn order_events(job: Job) {
       return
     }
 
-    if inboxes.lines_taken >= lines_reported + least_rows_passed / 4 {
+    if inboxes.lines_taken >= lines_reported + job.least_rows_passed / 4 {
       lines_reported = inboxes.lines_taken
       _ = queue.put(wishes, :progress(copy merger.window.offsets, lines_reported))
     }
 
     ready_rows += step.excerpt.view.size()
     ready.push(replace(edit step, Step {}))
-    if ready_rows >= least_rows_passed {
+    if ready_rows >= job.least_rows_passed {
       if not queue.put(steps, :items(ready.take())) { return }
       ready_rows = 0
     }
