@@ -69,6 +69,7 @@ fn main() -> u8 {
     return match failure {
       :bad_input(message) => finish(2, message)
       :lost_output(message) => finish(3, message)
+      :reader_left => 141  // As if by SIGPIPE, which is what `| head` expects.
     }
   }
 

@@ -35,7 +35,7 @@ pub data Job {
   least_rows_passed: Size = 1 << 13,
 }
 
-pub type Failure = bad_input(Text) | lost_output(Text)
+pub type Failure = bad_input(Text) | lost_output(Text) | reader_left
 
 // What the ordering stage tells the reading one.
 type Wish =
@@ -256,7 +256,7 @@ fn mend_events(job: Job) {
 
 fn write_outputs(job: Job) -> Totals fails Failure {
   var totals = Totals {}
-  io.save_or_print(job.out, add_trace => {
+  with_trace(job.out, add_trace => {
     if job.doubts is some(path) {
       io.save_or_print(path, add_doubts => { totals = write_sheets(job, add_trace, add_doubts) })
     } else {
@@ -269,13 +269,22 @@ fn write_outputs(job: Job) -> Totals fails Failure {
   totals
 }
 
+// `io.save_or_print` would end the program at a closed pipe, and leave the doubts' unfinished file.
+fn with_trace(out: Path?, fill: fn(fn([u8]) fails Failure | io.Error) fails Failure | io.Error) {
+  if out is none { fill(write_stdout) } else { io.save_or_print(out, add => fill(add)) }
+}
+
+fn write_stdout(bytes: [u8]) {
+  io.write_stdout(bytes) catch io.Error { reason: :closed, .. } { fail Failure.reader_left }
+}
+
 fn write_stderr(bytes: [u8]) {
   if Stderr.write(bytes) is :failed(_) { fail Failure.lost_output("can't write to standard error") }
 }
 
 fn write_sheets(
   job: Job,
-  add_trace: fn([u8]) fails io.Error,
+  add_trace: fn([u8]) fails Failure | io.Error,
   add_doubts: fn([u8]) fails Failure | io.Error,
 ) -> Totals fails Failure | io.Error {
   var page = Page.new(job.logs.size), printed = 0

@@ -34,6 +34,7 @@ wait
 
 expect_exit 0 "$PROGRAM" a.log b.log -o /dev/null -d /dev/null
 expect_exit 3 "$PROGRAM" a.log b.log -o /dev/full
+expect_exit 3 sh -c '"$PROGRAM" a.log b.log > /dev/full'
 
 expect_exit 1 "$PROGRAM" b.log -o trace -d doubts
 expect_text doubts 'b.log:1: contradiction'
