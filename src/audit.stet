@@ -53,12 +53,6 @@ spec fn recorded(entries: [Entry]) -> [Record] {
     .map(entry => Record { line: entry.source.line, action: entry.action })
 }
 
-proof fn one_more(entries: [Entry], entry: Entry) {
-  require not entry.is_invented()
-  claim recorded(entries + [entry])
-    == recorded(entries) + [Record { line: entry.source.line, action: entry.action }]
-}
-
 spec fn is_in_gap(entry: Entry) -> Bool { entry.is_invented() or entry.action is :gap(_) }
 
 spec fn invented_at(entries: [Entry], line: Int) -> Int {
@@ -80,7 +74,6 @@ fn Progress.advance(edit self, entry: Entry) {
   if entry.is_invented() {
     if @room is some(room) { @room = room - 1 }
   } else {
-    proof one_more(@passed, entry)
     @backlog.drop_first()
     @line = entry.source.line
     @room = if entry.action is :gap(lost) { lost } else { 0 }
@@ -94,7 +87,6 @@ inline fn Progress.advance_by_row(edit self, row: Row, call: Call) {
   proved require not call.is_gap() and row.line > @line and @backlog.starts_with(row.line, call)
   claim @passed == old @passed + [row.entry(call)] and @logged == old @logged
 
-  proof one_more(@passed, row.entry(call))
   @backlog.drop_first()
   @line = row.line
   @room = 0
@@ -187,10 +179,7 @@ pub fn Audit.accepts_rows(edit self, rows: [Row], calls: [Call]) -> Bool {
   claim if result { @passed == old @passed + entries_of(rows, calls) }
   claim if result { are_events(rows, calls) }
 
-  for at, row in rows {
-    invariant @passed == old @passed + entries_of(rows[..at], calls)
-    invariant are_events(rows[..at], calls)
-
+  for row in rows {
     if not @accepts_row(row, calls[row.call]) { return false }
   }
 

@@ -22,16 +22,8 @@ pub inline fn put_digits(edit out: [u8], at: Int, number: Int, shift: Int) {
   claim appears_at(out, padded(number)[shift / 8..], at)
 
   prove four_digits[number] == word_of(number)
-  spec word = four_digits[number]
-  prove word
-    == padded(number)[0]
-      + 0x100 * padded(number)[1]
-      + 0x1_0000 * padded(number)[2]
-      + 0x100_0000 * padded(number)[3]
   out.store_le32(at, four_digits[number] >> shift)
-  prove every k in 0..4 - shift / 8 { out[at + k] == padded(number)[shift / 8 + k] } by {
-    cases shift / 8
-  }
+  prove every k in 0..4 - shift / 8 { out[at + k] == padded(number)[shift / 8 + k] }
 }
 
 // Writes a number, and up to three bytes more. Returns where the number ends.
@@ -53,13 +45,11 @@ pub fn put_decimal(edit out: [u8], at: Int, number: u64) -> Int {
 pub proof fn decimal_by_fours(n: Int) {
   require n >= 0
   claim decimal(n)
-      == if n < 10_000 {
-        padded(n)[Int(n < 1000) + Int(n < 100) + Int(n < 10)..]
-      } else {
-        decimal(n / 10_000) + padded(n % 10_000)
-      } by {
-    unfold decimal(n) 4
-  }
+    == if n < 10_000 {
+      padded(n)[Int(n < 1000) + Int(n < 100) + Int(n < 10)..]
+    } else {
+      decimal(n / 10_000) + padded(n % 10_000)
+    }
 }
 
 type Zeros = Int where 0 <= it <= 3
@@ -82,9 +72,7 @@ inline fn hex_digits(number: u32) -> u64 {
 
 inline fn put_eight(edit out: [u8], at: Int, number: u32) {
   claim 0 <= at <= out.size - 8 and out[..at] == (old out)[..at]
-  claim every i in at..at + 8 { out[i] == hex_digit(nibble(number, 7 - (i - at))) } by {
-    cases i - at
-  }
+  claim every i in at..at + 8 { out[i] == hex_digit(nibble(number, 7 - (i - at))) }
 
   out.store_be64(at, hex_digits(number))
 }
@@ -100,7 +88,6 @@ pub inline fn put_hex(edit out: [u8], at: Int, number: u64) -> Int {
   if zeros < 8 { put_eight(edit out, at + 8, u32.wrap(shifted)) }
   prove every k in 0..16 - zeros { out[at + k] == hex_digit(nibble(shifted, 15 - k)) } by {
     halves(shifted, k)
-    cases k < 8
   }
 
   prove every k in 0..16 - zeros { hex(number)[k] == hex_digit(nibble(shifted, 15 - k)) } by {
@@ -115,8 +102,6 @@ pub fn add_hex(edit out: List<u8>, number: u64) {
 
   text = number.hex(1)
   proof size_in_hex(number, text, (number | 1).leading_zeros() / 4)
-  prove every k in 0..text.size { text[k] == hex_digit(nibble(number, text.size - 1 - k)) }
-  prove text.bytes == hex(number)
   out.extend(text)
 }
 
@@ -162,7 +147,7 @@ proof fn size_in_hex(number: u64, text: [u8], zeros: Int) {
 
 proof fn zeros_by_size(number: u64, size: Int) {
   require 1 <= size <= 16, number < 1 << (4 * size), size == 1 or number >= 1 << (4 * (size - 1))
-  claim (number | 1).leading_zeros() / 4 == 16 - size by { cases size }
+  claim (number | 1).leading_zeros() / 4 == 16 - size
 }
 
 proof fn hex_is_small(text: [u8]) {

@@ -102,9 +102,7 @@ proof fn is_short(n: Int) {
   claim decimal(n).size <= 16
 
   decimal_by_fours(n)
-  decimal_by_fours(n / 10_000)
   decimal_by_fours(n / 10_000 / 10_000)
-  decimal_by_fours(n / 10_000 / 10_000 / 10_000)
 }
 
 // A number below the first wraps around to a great distance.
@@ -177,8 +175,6 @@ fn put_phrases(edit phrases: List<u8>, calls: [Call]) {
 
   phrases.grow_to((calls.size + 2) * phrase_width, 0)
   for number, call in calls {
-    invariant every earlier in 0..number { has_phrase(phrases, earlier, calls[earlier]) }
-
     edit out = phrases[number * phrase_width..][..2 * phrase_width]
     out[phrase_width - 1] = u8(put_phrase(edit out, call))
   }
@@ -193,6 +189,8 @@ pub fn Page.add_rows(edit self, rows: [Row], calls: [Call]) {
   var done = 0
   while rows.get(done) is some(row) {
     invariant 0 <= done <= rows.size and @learned == calls
+
+    // Both kinds of step add the lines of just the rows that they count as done.
     invariant @written() == (old self).written() + lines_of(entries_of(rows[..done], calls))
 
     spec before = done
@@ -243,9 +241,6 @@ proof fn more_lines(rows: [Row], calls: [Call], at: Int, count: Int) {
   require 0 <= at and 0 <= count <= rows.size - at
   claim lines_of(entries_of(rows[..at + count], calls))
     == lines_of(entries_of(rows[..at], calls)) + lines_of(entries_of(rows[at..][..count], calls))
-
-  prove entries_of(rows[..at + count], calls)
-    == entries_of(rows[..at], calls) + entries_of(rows[at..][..count], calls)
 }
 
 // Writes rows for as long as their pieces are ready and there's room. Returns how many it wrote,
@@ -268,7 +263,6 @@ fn put_rows(
 
   var at = start
   for index, row in rows {
-    invariant at <= bytes.size
     invariant bytes[..at] == (old bytes)[..start] + lines_of(entries_of(rows[..index], calls))
 
     source = sources[row.thread]
@@ -281,14 +275,8 @@ fn put_rows(
       return (index, at)
     }
 
-    spec before = bytes[..at]
-    spec call = calls[row.call]
-    prove phrase[..phrase_size] == phrase_of(call)
     put_line(edit bytes[at..at + longest_line], row, time, source, phrase)
     at += Int(time.width) + source.width + phrase_size
-    prove bytes[..at]
-      == before + decimal(row.time) + label_of(row.thread) + decimal(row.line) + phrase_of(call)
-    prove bytes[..at] == before + line_of(row.entry(call))
     proof one_more_line(rows, calls, index)
   }
 
@@ -316,6 +304,5 @@ inline fn Stem.put_ending(self, edit out: [u8], number: Int, label: ProofOnly<Li
   proved require @size <= out.size and out[..@size] == @text[..@size]
   claim number >= 0 and @width <= out.size and out[..@width] == label + decimal(number)
 
-  prove @first <= number < @first + @count and @distance(number) == number - @first
   put_digits(edit out, @size, Int(@distance(number)) + @first_digits, @shift)
 }

@@ -219,10 +219,6 @@ fn Parser.add_row(edit self, time: Int, call: Call) {
   @size += 1
   @calls.push(call)
   @memo.tails.push(no_tail)
-  spec above = lines_in(@pieces)
-  prove readings_of(@rows.times[..@size], @rows.tags[..@size], @calls, above)
-    == readings_of((old @rows).times[..@size - 1], (old @rows).tags[..@size - 1], old @calls, above)
-      + [reading_of(time, above + @line_count, call)]
 }
 
 const decimal = ascii_set("0123456789")
@@ -244,7 +240,6 @@ fn Parser.learn(edit self, text: [u8], at: Size, size: Size, stamp: Time) -> Mod
   proof stamp_and_tail(line_at(text, at), digits)
   proof value_in_parts(line_at(text, at)[..digits], max(digits - low_digits, 0))
   proof line_ends(text, at + digits, size - digits)
-  prove line_at(text, at + digits) == line_at(text, at)[digits..]
   call = @memo.tails.size - 1
   @memo.tails[call] = at + digits
   @memo.calls[hash_of(line[digits..], size - digits)] = u16(call)
@@ -276,10 +271,6 @@ fn Parser.add_usual_lines(edit self, text: [u8], start: Size, model: Model) -> S
     usual_lines(text, start, model, @memo, latest, line, edit times, edit tags, proof_only(context))
   @size += count
   @line_count += count
-  spec (from, above) = (old @size, lines_in(@pieces))
-  prove readings_of(@rows.times[..@size], @rows.tags[..@size], @calls, above)
-    == readings_of((old @rows).times[..from], (old @rows).tags[..from], @calls, above)
-      + readings_of(@rows.times[from..@size], @rows.tags[from..@size], @calls, above)
   end
 }
 

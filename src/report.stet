@@ -78,7 +78,6 @@ pub fn Report.sheet_of(edit self, take batch: Batch) -> Sheet {
   var sheet = Sheet.new(@sheet_count, rows, calls), at = 0, odd_done = 0, inventions_done = 0
   loop {
     invariant @trace() == (old self).trace() + sheet.events() and sheet.heading.is_empty()
-    invariant (old @audit.passed).is_prefix_of(@audit.passed)
     invariant lists_contradictions(@doubts, @names, @audit.passed[old @audit.passed.size..])
 
     next_odd = odd.get(odd_done) else sheet.rows.size

@@ -76,14 +76,10 @@ pub fn Scribe.transcribe(edit self, chunk: Chunk) -> Transcript {
     spec read =
       readings_of(piece.rows.times, piece.rows.tags, piece.calls, lines_in(chunk.pieces[..at]))
     prove own == renumbered(read, old @line_count)
-    prove readings_in(chunk.pieces[..at + 1]) == readings_in(chunk.pieces[..at]) + read
     proof joining_keeps_events(@held(), own)
-    spec (before, held) = (records_in(passages), @held())
     @add(piece, edit passages)
     prove events_in(@held()).is_empty()
     proof adds_up(records_in(passages), @held())
-    proof adds_up(before, joined(held, own))
-    prove events_in(records_in(passages)) == events_in(before) + events_in(own)
     proof renumbers_in_parts(readings_in(chunk.pieces[..at]), read, old @line_count)
   }
 
@@ -101,8 +97,6 @@ proof fn renumbers_in_parts(a: [Reading], b: [Reading], above: Int) {
 proof fn joining_keeps_events(above: [Record], below: [Record]) {
   require every record in above { record.action is :gap(_) }
   claim events_in(joined(above, below)) == events_in(below)
-
-  prove below.is_empty() or below == [below[0]] + below[1..]
 }
 
 fn Scribe.add(edit self, piece: Piece, edit passages: List<Passage>) {

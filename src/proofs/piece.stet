@@ -35,29 +35,13 @@ proof fn stamp_and_tail(line: [u8], digits: Int) {
   } else {
     value_of_digits(line[..digits], 10) > max_time or tail_action(line[digits..]) is none
   }
-
-  code = before_comment(line)
-  prove line.find_or_end('#') == digits + line[digits..].find_or_end('#')
-  prove code.size > digits and code[digits..] == before_comment(line[digits..])
-  prove code.skip(0, blanks) == 0
-  prove code.find_in_or_end(blanks) == digits
-  prove first_word(code) == line[..digits] and after_word(code) == code[digits..]
 }
 
+// So a line that was read, and starts with digits, has the form that `stamp_and_tail` needs.
 proof fn stamp_ends_in_a_blank(line: [u8], digits: Int) {
   require 1 <= digits < line.size, are_digits(line[..digits]), not '0' <= line[digits] <= '9'
   require meaning(line) is not none
   claim blanks.has(line[digits])
-
-  code = before_comment(line)
-  prove code.size >= digits and code.skip(0, blanks) == 0
-  end = code.find_in_or_end(blanks)
-  prove end >= digits and first_word(code) == line[..end] and after_word(code) == code[end..]
-  prove first_word(code)[0] != 'g'
-  prove every c in line[..end] { digit_of(c) < 10 }
-  prove end == digits
-  prove action_in(code[end..]) is not none
-  prove code.size > end
 }
 
 proof fn value_in_parts(text: [u8], high: Int) {
@@ -68,7 +52,7 @@ proof fn value_in_parts(text: [u8], high: Int) {
   claim value_of_digits(text[high..], 10) < low_range
 
   value_at_any_cut(text, high)
-  prove value_of_digits(text[high..], 10) < low_range by { cases text.size - high }
+  prove value_of_digits(text[high..], 10) < low_range
 }
 
 proof fn value_at_any_cut(text: [u8], high: Int) {
@@ -100,13 +84,8 @@ proof fn usual_line(text: [u8], at: Int, model: Model, known_at: Int, size: Int,
   high = max(model.digits - low_digits, 0)
   stamp = text[at..at + model.digits]
   prove stamp[..high] == text[model.at..model.at + high]
-  prove are_digits(stamp)
   value_in_parts(stamp, high)
-  line_ends(text, known_at, size)
-  prove every i in at..at + model.digits + size { text[i] != '\n' }
-  line_ends(text, at, model.digits + size)
   line = line_at(text, at)
-  prove line[..model.digits] == stamp and line[model.digits..] == line_at(text, known_at)
   stamp_and_tail(line, model.digits)
 }
 
@@ -164,10 +143,6 @@ proof fn one_more_row(
     lines_before,
     context,
   )
-
-  prove readings_of(times + [time], tags + [tag], context.calls, context.above)
-    == readings_of(times, tags, context.calls, context.above)
-      + [reading_of(time, tag.line + context.above, context.calls[tag.call])]
 }
 
 spec fn lane(word: u64, k: Int) -> Int { (word >> (8 * k.clamp(0, 7))) & 255 }
@@ -188,63 +163,13 @@ spec fn value_of_lanes(word: u64) -> Int {
     + lane(word, 7)
 }
 
+// `value_of` joins digits into pairs, pairs into fours and fours into eight, with no carries.
 proof fn joins_digits(digits: u64, pairs: u64) {
   require has_digits(digits), pairs == ((digits *% 2561) >> 8) & 0x00ff_00ff_00ff_00ff
   claim every k in 0..4 {
     lane(pairs, 2 * k) == 10 * lane(digits, 2 * k) + lane(digits, 2 * k + 1)
       and lane(pairs, 2 * k + 1) == 0
   }
-
-  product = digits *% 2561
-  sum_of_lanes(digits)
-  sum_of_lanes(product)
-  sums =
-    range_list(0, 8).map(k => lane(digits, k) + if k == 0 { 0 } else { 10 * lane(digits, k - 1) })
-  prove product == in_lanes(sums)
-  lanes_of_sum(product, sums)
-  prove every k in 0..4 {
-    lane(pairs, 2 * k) == lane(product, 2 * k + 1) and lane(pairs, 2 * k + 1) == 0
-  } by {
-    odd_lanes(product)
-  }
-}
-
-proof fn odd_lanes(word: u64) {
-  claim every k in 0..4 {
-    lane((word >> 8) & 0x00ff_00ff_00ff_00ff, 2 * k) == lane(word, 2 * k + 1)
-      and lane((word >> 8) & 0x00ff_00ff_00ff_00ff, 2 * k + 1) == 0
-  } by bits
-}
-
-spec fn in_lanes(bytes: [Int]) -> Int {
-  require bytes.size == 8
-
-  bytes[0]
-    + (bytes[1] << 8)
-    + (bytes[2] << 16)
-    + (bytes[3] << 24)
-    + (bytes[4] << 32)
-    + (bytes[5] << 40)
-    + (bytes[6] << 48)
-    + (bytes[7] << 56)
-}
-
-proof fn sum_of_lanes(word: u64) {
-  claim word == in_lanes([
-    lane(word, 0),
-    lane(word, 1),
-    lane(word, 2),
-    lane(word, 3),
-    lane(word, 4),
-    lane(word, 5),
-    lane(word, 6),
-    lane(word, 7),
-  ])
-}
-
-proof fn lanes_of_sum(word: u64, bytes: [Int]) {
-  require bytes.size == 8, word == in_lanes(bytes), every byte in bytes { 0 <= byte < 256 }
-  claim every k in 0..8 { lane(word, k) == bytes[k] } by { cases k }
 }
 
 proof fn joins_pairs(pairs: u64, fours: u64) {
@@ -270,10 +195,7 @@ proof fn digits_in_word(text: [u8], word: u64, spare_bits: Int) {
   spare = 8 - text.size
   shifts_lanes(word, spare, lanes)
   prove every k, c in text { c == '0' + lane(lanes, k + spare) }
-  prove value_of_digits(text, 10) == value_of_lanes(lanes) by {
-    cases text.size
-    unfold value_of_digits(text, 10) 9
-  }
+  prove value_of_digits(text, 10) == value_of_lanes(lanes) by { unfold value_of_digits(text, 10) 9 }
 }
 
 proof fn shifts_lanes(word: u64, spare: Int, lanes: u64) {
