@@ -7,6 +7,8 @@
   dozens of threads pass the same few hundred blocks around, gaps or no gaps. README.md has the figures.
 - Should the limit on loss cover many short gaps? It counts each as 100 events. When every gap's room
   is needed, one wrong invention costs an event, and the search doesn't share that room out.
+- Should the search for offsets have a limit on its time? One capture of 2 million events took 1 second
+  at the default window and 112 at `--window 2000000`, and left out the same number of events.
 
 ## Rules that must always hold
 1. Each thread's recorded events appear in the trace in the order that it logged them.
@@ -33,7 +35,8 @@
   first, and then the gap that ended last.
 - Gaps with no event between them are one gap, which has the first one's line and the sum of the counts.
 - A gap at the top of a log has been open from the start, and one at the bottom never closes.
-- If an allocation is left out, so is its free, unless that fits a block that's live there.
+- If an allocation is left out, so is its free, unless that fits a block that's live there. Until
+  its address is used again, it takes memory as a live block does.
 - The trace's times start on the first log's clock, may be negative, and never go back. If offsets
   change later, they stay with the majority of the logs.
 - If the evidence only bounds an offset on one side, the clock is corrected just past that bound.
@@ -53,4 +56,5 @@
 - A backdated event gets the latest time so far in its log. But if the stamp above it was a lone leap
   into the future, that one gets this one's time.
 - A line that can't be read stops the run. Files named by `-o` and `-d` are then left as they were.
+  So is the one named by `-d` if the trace's reader goes away.
 - No file may be named twice, as a log or as an output.

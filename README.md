@@ -9,7 +9,8 @@ invents what's missing where a log admits a gap, and lists everything that it ha
 
 Without `-o` the trace goes to standard output, and without `-d` the doubts go to standard error. It
 exits with 0 if every event was kept, 1 if there were contradictions (the trace is still whole, and
-replays), 2 for bad input and 3 if output was lost.
+replays), 2 for bad input and 3 if output was lost. If the trace's reader goes away, as with `| head`,
+it stops quietly with 141.
 
 ## The logs
 Give it one file or pipe for each thread. Times are whole numbers below 2^62, in any one unit.
@@ -50,13 +51,23 @@ that's earlier than the one above it.
 
 ## The window
 It reads `--window` events ahead, 262,144 by default, and holds back at least as many so that it can
-still invent an event among them. That takes 50 to 180 MB however long the logs are, and live blocks
-add about 200 bytes each. A window that fills with over four billion events stops the run.
+still invent an event among them. Memory levels off however long the logs are: at about 90 MB for a
+busy server, 190 MB where no address is used twice, and 300 to 360 MB where nearly every event is a
+doubt. Live blocks add about 200 bytes each, and a line is held whole, however long it is. A window
+that fills with over four billion events stops the run.
 
-On four cores, 20 million events of a busy server with skew and gaps take 0.5 to 1.5 seconds.
+On four cores, 20 million events of a busy server with skew and gaps take 0.6 to 3 seconds.
 `bench/make_logs.py` writes such logs. Where no address is used twice, expect about 2 million events a
-second. A hard search for offsets can take 3 seconds for each million events, and if no fixed offsets
-quite fit, as with jitter on top of skew, looking for them can add up to 20.
+second. A hard search for offsets takes far longer, and a larger window can make it worse. These are
+the slowest that have been seen, and not a limit:
+
+| Logs | Seconds for each million events |
+|-|-|
+| A real allocator with 5 ms of skew and 0.5% lost in runs, from 200 threads | 7 to 14 |
+| The same from 4 threads, with `--window 2000000` | 16 to 56 |
+| Nothing but frees of blocks that were never allocated | 10 to 13 |
+| Jitter on top of skew, so that no fixed offsets quite fit | 20 |
+| 44 threads passing 250 blocks around, for 200,000 events | 15 to 60 |
 
 - Raise it if a block can outlive the window after its gap, since a gap that has left the window
   explains nothing. Raise it too for hundreds of threads, so that each has enough events in view.
@@ -77,7 +88,7 @@ has a gap to explain it. The limit is that all of these hold:
    and then any skew will do. Or take the most that two clocks differ, and count the events that all
    the threads together log in that time, at their busiest: `--window` is at least 16 times that. At
    25 events a microsecond, the default covers 650 microseconds, and 5 ms takes `--window 2000000`
-   and about 320 MB.
+   and about 410 MB.
 3. **`--window` is at least 1,024 times the number of logs.** The default covers 256.
 4. **Threads reuse their own memory.** Each `alloc` is of an address that's new, or that the same log
    freed earlier.
@@ -90,12 +101,13 @@ It often does better: a simulated server and most captures of a real allocator, 
 threads and 5 ms of skew, met those figures at the default window. But the search is bounded, so a
 contradiction can be a false alarm, and the limit comes from simulation and isn't proved. Where
 threads take their blocks from one shared pool, a few in 100 long simulated runs lost events, and one
-of 900 threads lost a quarter of them. A contradiction that goes away with a larger `--window` was a
-false alarm.
+of 900 threads lost a quarter of them. So did a capture of a real allocator with 200 threads. A
+contradiction that goes away with a larger `--window` was a false alarm.
 
 It's known to fall short within the limit in two ways:
 - Where 44 threads passed the same 250 blocks around, one size of block and one at a time, it left
-  out about 300 of 200,000 events. That happens with no gap at all, and a gap line changes how many.
+  out up to about 1,050 of 200,000 events. That happens with no gap at all, and a gap line changes how
+  many. test/crowd.py fails if any of five such runs gets worse.
 - A few in 1,000 other drawn servers that were longer than the window left out an event or two more.
 
 Where 1% of the events were lost one at a time, which is far outside the limit, up to 4 were left out
@@ -106,29 +118,48 @@ lost too, there were 1 or 2 for each 100 lost.
 
 ## What's proved, checked and tested
 **Checked on every run.** Each event passes an audit before it's written, and the program stops
-rather than write one that breaks a rule. It's proved that no event is put on the list of what to
-write unless the audit has accepted it. Turning that list into text is only tested.
-- It's proved that what the audit accepts keeps each thread's lines in order, has no line twice, and
-  has invented events only in a gap, and no more of them than the gap's count. It's also proved that
-  an invented event's line ends with its mark.
-- The audit also replays the heap, to check that no two live blocks overlap and that only live blocks
-  are freed. The map of blocks that it uses for that is only tested, against plain lists.
+rather than write one that breaks a rule. The audit has its own map of blocks, and its own copy of the
+logs straight from the parser. Of all that it accepts, it's proved that:
+- No two live blocks overlap, only a live block is freed, and times never go back.
+- Each log's lines come in order and unchanged but for their times, with none skipped or repeated. A
+  run checks at its end that no log has lines left, so each event is in the trace or was left out.
+- Invented events are only in a gap, and are no more than the gap's count.
 
-**Also proved:** parsing a log's lines can't panic, whatever is in them. That the fast parser reads
-them rightly is only tested, against the plain one.
+**Proved of the output,** which is made a sheet at a time:
+- No event gets onto a sheet without the audit, and none that was left out gets there at all.
+- A sheet prints exactly the lines of its audited events, byte for byte, each once and in order. An
+  invented event's line has its mark.
+- Each event that was left out is among its sheet's doubts, as a contradiction with its file and line,
+  and is in the count that sets the exit code.
 
-**Only tested:** that the audit never has to stop a run, that every recorded event is either in the
-trace unchanged or listed as a contradiction, the clock offsets, what skew and loss cost, and the
-choice of order and of gaps. The tests check the rules on the output's text, for simulated services,
-for skewed servers of drawn shapes, with and without gaps and real bugs, for logs that make no sense, and for
-two million events. They also compare the output, byte for byte, with that of a plain version of the
-program. Memory was measured by hand, on up to 20 million.
+These proofs stop at a sheet's text. That each sheet reaches the writer in its turn is checked on
+every run. Handing its text and doubts to the files is only tested, as is the trace's header.
+
+**Proved of the input:** the fast parser can't panic, and reads any text just as the grammar in
+src/grammar.stet does, up to the first line that can't be read. Cutting a log into chunks loses no
+byte and splits no line, and the audit's copy of a chunk has each of its events under the right line
+number. For gaps, it's proved of each piece of a chunk that they're copied, and added up where two
+pieces meet. Getting the bytes from a file or a pipe, passing the copy to the audit, and the message
+for a bad line are only tested.
+
+**Only tested:** that the audit never has to stop a run, that an event is only left out if it has to
+be, the other doubts, the clock offsets and the trace's times, what skew and loss cost, the choice of
+order and of gaps, and memory.
+- The tests check the rules on the output's text, for simulated services, for skewed servers of drawn
+  shapes, with and without gaps and real bugs, for logs that make no sense, and for two million events.
+  They also compare the output, byte for byte, with that of a plain version of the program.
+- The four stages run in over 100 simulated orders with their queues small, and under faults.
+  test/pipes.py sends the built program long logs in bursts, on one core and on several.
+- test/memory.py checks that memory stays level up to 3 million lines, for ten shapes of log at a small
+  window, and that the two costliest stay under 400 MB at the default one. Longer runs, and all of the
+  times above, were measured by hand.
 
 ## The code
 src/pipeline.stet runs four stages, each on a core of its own.
 
 1. **Reading.** `inputs` and `feed` read each log a chunk at a time, and `piece` parses it. Most lines
-   repeat an earlier call, so a row only has a time, a line and its call's number.
+   repeat an earlier call, so a row only has a time, a line and its call's number. `transcript`
+   makes the audit's copy.
 2. **Ordering,** which `merger` leads. This is the slowest stage.
    - `window` and `log` hold the next pieces. `merge` sorts their rows into a `view`, and reuses the
      `leftover` of the last one.
@@ -141,8 +172,10 @@ src/pipeline.stet runs four stages, each on a core of its own.
    - Failing that, `clocks` and `alignment` estimate offsets. They can give the solver a start too.
    - `order`, `repair` and `rehearsal` settle the order. They play rows on a `ledger` of the heap, and
      `uses` links those that have the same address.
-3. **Mending.** `mend` and `gaps` invent events or leave them out. `report` puts what `audit` accepts
-   on a `sheet`.
-4. **Writing.** `page` turns a sheet's rows into text.
+3. **Mending.** `mend` and `gaps` invent events or leave them out. `report` offers each to a `sheet`,
+   which asks the `audit`. That replays the heap on `plots`, which a `registry` finds.
+4. **Writing.** `page` and `digits` turn a sheet's rows into text.
+
+`grammar`, `replay` and `wording` define the terms that the claims use, and aren't compiled.
 
 test/plain has the same rules in simpler and slower code, so a change of behavior is made in both.
