@@ -66,8 +66,9 @@ the slowest that have been seen, and not a limit:
 | A real allocator with 5 ms of skew and 0.5% lost in runs, from 200 threads | 7 to 14 |
 | The same from 4 threads, with `--window 2000000` | 16 to 56 |
 | Nothing but frees of blocks that were never allocated | 10 to 13 |
-| Jitter on top of skew, so that no fixed offsets quite fit | 20 |
 | 44 threads passing 250 blocks around, for 200,000 events | 15 to 60 |
+
+If no fixed offsets quite fit, as with jitter on top of skew, looking for them can add 20 seconds.
 
 - Raise it if a block can outlive the window after its gap, since a gap that has left the window
   explains nothing. Raise it too for hundreds of threads, so that each has enough events in view.
