@@ -39,6 +39,10 @@ expect_exit 3 sh -c '"$PROGRAM" a.log b.log > /dev/full'
 expect_exit 1 "$PROGRAM" b.log -o trace -d doubts
 expect_text doubts 'b.log:1: contradiction'
 
+# Saving the doubts would replace the file that the trace went to.
+expect_exit 2 sh -c '"$PROGRAM" a.log b.log -d both > both'
+expect_text err 'both is named twice'
+
 expect_exit 2 "$PROGRAM" missing
 expect_text err 'no such file or folder'
 
