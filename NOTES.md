@@ -57,4 +57,5 @@
   into the future, that one gets this one's time.
 - A line that can't be read stops the run. Files named by `-o` and `-d` are then left as they were.
   So is the one named by `-d` if the trace's reader goes away.
-- No file may be named twice, as a log or as an output.
+- No file may be named twice, as a log or as an output, and no pipe that's a log. That counts links,
+  and where standard output or error leads if it gets the trace or the doubts. But `2>&1` is fine.

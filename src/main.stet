@@ -1,4 +1,5 @@
 import cli
+import file_details
 import io
 import system
 import ./page { Page }
@@ -28,25 +29,46 @@ Options is cli.Cli {
   logs as "LOG", out as "-o --out FILE", doubts as "-d --doubts FILE"
 }
 
-// An output would overwrite a log or the other output, and a log can't be two threads'.
+// An output that's named by one of these adds to that stream, and replaces no file.
+const stream_names: List<Text> = ["/dev/stdout", "/dev/stderr", "/dev/fd/1", "/dev/fd/2"]
+
+// A log can't be two threads', and an output would spoil a log or replace the other output.
 fn refuse_repeated_files(options: Options) {
-  var files = copy options.logs, seen = Set<(Int, Int)>()
-  if options.out is some(file) { files.push(file) }
-  if options.doubts is some(file) { files.push(file) }
-  for file in files {
-    stat = io.stat(file.path()) else continue
-    if stat.kind is :file and not seen.add((stat.device, stat.inode)) { fail named_twice(file) }
+  var logs = Set<(Int, Int)>()
+  for log in options.logs {
+    if identity(log.path()) is some(id) and not logs.add(id) { fail named_twice(log.text()) }
   }
 
-  // The outputs may not exist yet.
-  if options.out is some(out) and options.doubts is some(doubts) and not io.exists(out.path()) {
-    if io.is_within(out.path(), doubts.path()) and io.is_within(doubts.path(), out.path()) {
-      fail named_twice(doubts)
-    }
+  trace: Path = options.out?.path() else "/dev/stdout"
+  doubts: Path = options.doubts?.path() else "/dev/stderr"
+  if identity(trace) is some(id) and logs.has(id) {
+    fail named_twice(options.out?.text() else "standard output")
   }
+
+  if identity(doubts) is some(id) and logs.has(id) {
+    fail named_twice(options.doubts?.text() else "standard error")
+  }
+
+  // The shell may join the two streams, as with `2>&1`.
+  named = (options.doubts else options.out) else return
+  is_stream = (options.out is none or options.doubts is none) and stream_names.has(named.text())
+  if not is_stream and saves_to_same_file(trace, doubts) { fail named_twice(named.text()) }
 }
 
-fn named_twice(file: cli.File) -> Failure { :bad_input("{file.text()} is named twice") }
+// This is none for what can be shared, such as a terminal or /dev/null.
+fn identity(path: Path) -> (Int, Int)? {
+  stat = try io.stat(path)
+  if stat.kind is :file | :pipe { (stat.device, stat.inode) } else { none }
+}
+
+// The file may not exist yet, and either path may be a link to it.
+fn saves_to_same_file(first: Path, second: Path) -> Bool {
+  if io.stat(first) is some(stat) { return stat.kind is :file and io.is_same_file(first, second) }
+  (a, b) = (file_details.resolve_link(first), file_details.resolve_link(second))
+  io.is_within(a, b) and io.is_within(b, a)
+}
+
+fn named_twice(name: Str) -> Failure { :bad_input("{name} is named twice") }
 
 fn run(options: Options) -> Totals {
   refuse_repeated_files(options) catch io.Error(e) { fail Failure.bad_input("{e}") }
