@@ -191,6 +191,13 @@ test "skew and a gap don't hide a double free, or add to it" with scenarios {
     == (1, "heapmend: 83 kept (0 moved), 1 invented, 1 left out\n")
 }
 
+test "a true clock isn't corrected at the cost of an event" with scenarios {
+  expect outcome([
+    "1452 alloc 1 1\n1630 alloc 2 1\n",
+    "gap 1\n1259 alloc 1 1\n1306 free 1\ngap 1\n2078 alloc 2 1\n2101 free 1\n",
+  ]) == (0, "heapmend: 6 kept (0 moved), 1 invented, 0 left out\n")
+}
+
 const lossy_runs = embed "../test/lossy/"
 
 test "pieces of a server's skewed logs with gaps lose nothing more" with scenarios {
