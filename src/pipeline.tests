@@ -3,7 +3,9 @@ import ./rules { expect_rules_hold }
 import ./windows { Texts }
 import /test/loss { cry_wolf, lose }
 import /test/plain/log as plain_log
+import /test/plain/mend as plain_mend
 import /test/plain/pipeline as plain
+import /test/plain/window as plain_window
 import /test/server { Server }
 import /test/service { Allocator, Service }
 
@@ -342,6 +344,31 @@ test "true clocks are left alone where the gaps account for the misfits" {
   lossy = lose(server.run(1).logs, each(10, 100), 20, 1)
   (totals, doubts) = mended_with_doubts(lossy.logs, 8192)
   expect totals.invented > 0 and corrections(doubts) == []
+}
+
+// How many events are left out if no clock is corrected and no event is moved.
+fn left_out_as_stamped(logs: [Text]) -> Int {
+  var window = plain_window.Window.new(logs.size, 100_000)
+  var mender = plain_mend.Mender.new(logs.size, 100_000)
+  var whole = logs.map(log => some(copy log.bytes))
+  window.fill(thread => whole[thread].take())
+  mender.add(window.merged())
+  mender.release(true).count(entry => entry.status is :left_out(_))
+}
+
+test "true stamps aren't overruled at the cost of an event, if the logs fit in the window" {
+  set_time_limit(120s)
+  seed = u64(each(0..200))
+  server = Server { ..drawn_server(seed), events: 100, spares: 0 }
+  logs = lose(server.run(seed).logs, Int(seed % 16), 2, seed).logs
+  expect mended(logs).left_out <= left_out_as_stamped(logs)
+}
+
+test "a gap that never closes doesn't stand in for a clock's correction, to hide a real bug" {
+  var logs = Server { events: 2000, skew: 50_000 }.run(1).logs
+  bugs = add_double_frees(edit logs, 1)
+  logs.push("0 alloc 99 1\ngap\n")
+  expect mended(logs).invented <= bugs.size
 }
 
 // This is far outside the limit. Every gap is needed, so any wrong invention costs an event.
