@@ -49,6 +49,8 @@
 - A clock correction is listed only once an event is written with it.
 - If the logs fit in the window, and moving single events would do, the clocks aren't moved more than
   16 times as far as those events would be.
+- If the logs fit in the window, and their stamps as they are would leave out fewer events, no clock
+  is corrected and no event is moved. That may cost up to 16 more inventions for each event it saves.
 - A thread that frees four or more blocks which aren't live, and few that are, is held back in case
   their allocations are still unread. That happens at most 16 times to a thread, and shifts its clock
   even if the frees turn out to be real bugs. It takes more such frees if gaps could explain some, and

@@ -2,9 +2,10 @@
 import ./board { judged_part }
 import ./clocks { Clocks }
 import ./history { Source }
+import ./mend { Mender }
 import ./order { Orderer }
 import ./skew { Skew, is_all_loss }
-import ./view { Excerpt }
+import ./view { Excerpt, View }
 import ./window { Offset, Window }
 
 // New offsets bring other events into view, which can give better ones.
@@ -12,6 +13,9 @@ const max_estimates_per_batch = 4
 
 // A change of clocks that's this many times larger than the moves that it saves isn't believed.
 const max_spread_per_move = 16
+
+// The stamps as they are may cost this many more inventions for each event that they save.
+const max_inventions_per_save = 16
 
 pub type Merger {
   pub window: Window,
@@ -42,6 +46,7 @@ pub data Step {
 pub fn Merger.next_batch(edit self) -> Step {
   @orderer.load((edit view) => @window.show(edit view))
   if @correct_clocks() { return Step {} }
+  is_first = not @clocks.has_started
   @orderer.doubts_gaps = @skew.blames_clocks()
   @estimates = 0
   @skew.tick()
@@ -50,7 +55,8 @@ pub fn Merger.next_batch(edit self) -> Step {
   // Until the logs end, half of what's in view stays behind, so that each decision can look ahead.
   is_last = @window.has_read_everything()
   in_view = @orderer.stage.size()
-  excerpt = @orderer.order(if is_last { in_view } else { in_view.ceil_div(2) })
+  var excerpt = @orderer.order(if is_last { in_view } else { in_view.ceil_div(2) })
+  if is_first and is_last and not @orderer.stage.all_fit() { @fall_back_on_stamps(edit excerpt) }
   first_lines = @window.logs.map(log => log.first_line())
   @window.drop(excerpt)
   Step { excerpt, new_offsets: @unreported_offsets(first_lines), is_last }
@@ -90,6 +96,36 @@ fn Merger.hides_jitter(self, offsets: [Offset]) -> Bool {
     List.filled_by(offsets.size, thread => i128(offsets[thread]) - @window.offsets[thread]).sorted()
   spread = changes[changes.size - 1] - changes[0]
   spread > 0 and @orderer.longest_move() is some(time) and spread > max_spread_per_move * time
+}
+
+// A search that leaves clashes may have moved clocks that were true. So a whole history gives way
+// to the stamps' own order if that keeps more events, and not just by leaning on a gap with no end.
+fn Merger.fall_back_on_stamps(edit self, edit history: Excerpt) {
+  cost = cost_of(history, @window.logs.size)
+  if cost.left_out == 0 { return }
+  offsets = replace(edit @window.offsets, List.filled(@window.logs.size, 0))
+  var view = View {}
+  @window.show(edit view)
+  as_stamped = view.excerpt(view.picks)
+  other = cost_of(as_stamped, @window.logs.size)
+  saved = cost.left_out - other.left_out
+  if saved > 0 and other.invented - cost.invented <= max_inventions_per_save * saved {
+    history = as_stamped
+  } else {
+    @window.offsets = offsets
+  }
+}
+
+data Cost { left_out: Int, invented: Int }
+
+fn cost_of(history: Excerpt, thread_count: Size) -> Cost {
+  var mender = Mender.new(thread_count, history.view.size())
+  mender.add((copy history).into_batch())
+  [mended] = mender.release(true) else panic("it was given one batch")
+  Cost {
+    left_out: mended.statuses.count((_, status) => status is :left_out(_)),
+    invented: mended.inventions.size,
+  }
 }
 
 // A thread that's waiting may have many offsets before one is used.

@@ -17,6 +17,9 @@ const max_estimates_per_batch = 4
 // A change of clocks that's this many times larger than the moves that it saves isn't believed.
 const max_spread_per_move = 16
 
+// The stamps as they are may cost this many more inventions for each event that they save.
+const max_inventions_per_save = 16
+
 // The stages that decide the order.
 type Merger {
   window: Window,
@@ -37,6 +40,7 @@ data Batch {
 fn Merger.next_batch(edit self) -> Batch {
   @orderer.load(@window.merged())
   if @correct_clocks() { return Batch {} }
+  is_first = not @clocks.has_started
   @orderer.doubts_gaps = @skew.blames_clocks()
   @estimates = 0
   @skew.tick()
@@ -45,7 +49,8 @@ fn Merger.next_batch(edit self) -> Batch {
   // Until the logs end, half of what's in view stays behind, so that each decision can look ahead.
   is_last = @window.has_read_everything()
   in_view = @orderer.stage.entries.size
-  entries = @orderer.order(if is_last { in_view } else { in_view.ceil_div(2) })
+  var entries = @orderer.order(if is_last { in_view } else { in_view.ceil_div(2) })
+  if is_first and is_last { @fall_back_on_stamps(edit entries) }
   new_offsets = @unreported_offsets(entries)
   @window.drop(entries)
   Batch { entries, new_offsets, is_last }
@@ -82,6 +87,32 @@ fn Merger.hides_jitter(self, offsets: [Offset]) -> Bool {
     List.filled_by(offsets.size, thread => i128(offsets[thread]) - @window.offsets[thread]).sorted()
   spread = changes[changes.size - 1] - changes[0]
   spread > 0 and @orderer.longest_move() is some(time) and spread > max_spread_per_move * time
+}
+
+// A search that leaves clashes may have moved clocks that were true. So a whole history gives way
+// to the stamps' own order if that keeps more events, and not just by leaning on a gap with no end.
+fn Merger.fall_back_on_stamps(edit self, edit history: List<Entry>) {
+  offsets = replace(edit @window.offsets, List.filled(@window.logs.size, 0))
+  as_stamped = @window.merged()
+  (cost, other) = (cost_of(history, @window.logs.size), cost_of(as_stamped, @window.logs.size))
+  saved = cost.left_out - other.left_out
+  if saved > 0 and other.invented - cost.invented <= max_inventions_per_save * saved {
+    history = as_stamped
+  } else {
+    @window.offsets = offsets
+  }
+}
+
+data Cost { left_out: Int, invented: Int }
+
+fn cost_of(history: List<Entry>, thread_count: Size) -> Cost {
+  var mender = Mender.new(thread_count, history.size)
+  mender.add(history)
+  mended = mender.release(true)
+  Cost {
+    left_out: mended.count(entry => entry.status is :left_out(_)),
+    invented: mended.count(entry => entry.is_invented()),
+  }
 }
 
 // A thread that's waiting may have many offsets before one is used.
