@@ -103,6 +103,19 @@ test "a clock that steps back is a doubt, and its log keeps its order" with scen
   })
 }
 
+test "each event that gets another time than its stamp is a doubt" with scenarios {
+  with_logs(
+    "10 alloc 1 1\n5 free 1\n6 alloc 1 1",
+    "20 alloc 2 1\n9000 free 2\n30 alloc 2 1",
+    () => {
+      result = run_command("a b")
+      expect result.stdout.contains("\n10 1:3 alloc") and result.stdout.contains("\n30 2:2 free")
+      expect result.stderr.contains("\na:3: backdated: ")
+      expect result.stderr.contains("\nb:2: postdated: ")
+    },
+  )
+}
+
 test "bad input is refused, and leaves the outputs as they were" with scenarios {
   with_logs("1 free 1\n2 alloc 1", "", () => {
     write_file("trace", "old")
