@@ -28,9 +28,38 @@ fn replay(edit owners: Map<Int, Int>, words: [Str]) {
   }
 }
 
+// By their lines' names, such as "1:7", the time that the doubts say each event has. An event that's
+// a doubt itself has none.
+fn expected_times(logs: [List<Str>], doubts: Str) -> Map<Text, Int> {
+  var offsets = Map<Text, Int>(), doubted = Set<Text>(), times = Map<Text, Int>()
+  for doubt in doubts.lines() {
+    words = words_of(doubt)
+    source = words[0].trim_suffix(":")
+    if words[1] == "clock:" {
+      offsets[source] = number(words[3])
+    } else {
+      _ = doubted.add(source)
+    }
+  }
+
+  for thread, log in logs {
+    var offset = 0
+    for index, line in log {
+      source = "{thread + 1}:{index + 1}"
+      offset = offsets.get(source) else offset
+      if not doubted.has(source) and line.cut(' ').0.to_int() is some(stamp) {
+        times[source] = stamp + offset
+      }
+    }
+  }
+
+  times
+}
+
 // The logs are named 1, 2 and so on, and have no blank lines, comments or gaps in a row.
 pub fn expect_rules_hold(logs: [Text], trace: Str, doubts: Str) {
   lines = logs.map(log => log.lines())
+  times = expected_times(lines, doubts)
   var owners = Map<Int, Int>(), uses = Map<Text, Int>(), last_line = List.filled(logs.size, 0)
   var last_time = Int.min_value(), invented = 0
   for row in trace.lines() {
@@ -40,6 +69,7 @@ pub fn expect_rules_hold(logs: [Text], trace: Str, doubts: Str) {
     (thread, line) = (number(thread_word) - 1, number(line_word))
     expect number(words[0]) >= last_time and line >= last_line[thread]
     (last_time, last_line[thread]) = (number(words[0]), line)
+    if times.get(words[1]) is some(time) { expect number(words[0]) == time }
     replay(edit owners, words[2..])
     uses.increment(words[1])
     logged = words_of(lines[thread][line - 1])
