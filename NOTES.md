@@ -56,7 +56,8 @@
   even if the frees turn out to be real bugs. It takes more such frees if gaps could explain some, and
   no thread is held back while a gap with no count is in the window.
 - A backdated event gets the latest time so far in its log. But if the stamp above it was a lone leap
-  into the future, that one gets this one's time.
+  into the future, that one gets this one's time, and is postdated. A leap is over five times the step
+  from the stamp before it to this one. At the top of a log, the stamp before it counts as 0.
 - A line that can't be read stops the run. Files named by `-o` and `-d` are then left as they were.
   So is the one named by `-d` if the trace's reader goes away.
 - No file may be named twice, as a log or as an output, and no pipe that's a log. That counts links,

@@ -46,8 +46,9 @@ and these doubts:
     example/main.log:7: contradiction: free 0x2080 was already freed by example/main.log:6
 
 A contradiction's event is left out of the trace. The other kinds of doubt are `moved`, for an event
-that the heap's logic put somewhere else than its corrected clock did, and `backdated`, for a stamp
-that's earlier than the one above it.
+that the heap's logic put somewhere else than its corrected clock did, `backdated`, for a stamp that's
+earlier than any one above it, and `postdated`, for one that leaps far past the stamp below it. An
+event that isn't among the doubts has its own stamp, plus its clock's last correction.
 
 ## The window
 It reads `--window` events ahead, 262,144 by default, and holds back at least as many so that it can

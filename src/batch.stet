@@ -3,7 +3,7 @@
 // A log repeats the same few calls over and over. So a row only has a call's number, and whatever
 // follows from the call is worked out once for all of its rows.
 import ./event { Action, Block, Extent }
-import ./history { Entry, Source, Status }
+import ./history { Dating, Entry, Source, Status }
 
 pub type Kind = free | alloc | gap | uncounted_gap
 
@@ -11,7 +11,7 @@ pub data Call {
   address: u64 = 0,
   amount: u64 = 0,  // A block's size, or a gap's count.
   kind: Kind,
-  is_backdated: Bool = false,
+  dating: Dating = :in_order,
 }
   where (amount == 0 or amount - 1 <= u64.max_value() - address)
     and (kind != :gap or amount <= Size.largest())
@@ -56,13 +56,7 @@ pub data Row { time: Int, line: Size, thread: u32, call: u32 }
 pub inline fn Row.source(self) -> Source { Source { thread: @thread, line: @line } }
 
 pub fn Row.entry(self, call: Call, status: Status = :recorded) -> Entry {
-  Entry {
-    time: @time,
-    source: @source(),
-    action: call.action(),
-    status,
-    is_backdated: call.is_backdated,
-  }
+  Entry { time: @time, source: @source(), action: call.action(), status, dating: call.dating }
 }
 
 pub spec fn call_of(number: Int, calls: [Call]) -> Call {
@@ -82,7 +76,7 @@ pub data Batch {
   rows: List<Row> = [],
   calls: List<Call> = [],
 
-  // By index, the rows that were moved or left out. The mender adds the gaps and backdated rows
+  // By index, the rows that were moved or left out. The mender adds the gaps and misdated rows
   // too, so that any row that isn't here can be written without a look.
   statuses: Map<Int, Status> = Map(),
   inventions: List<(Int, Entry)> = [],  // In order, each with the index of the row after it.

@@ -18,13 +18,19 @@ pub type Status =
   | invented(needed_by: Source)
   | left_out(Contradiction)
 
+// How an event's stamp stands among its log's. Any but `in_order` may have been changed.
+pub type Dating =
+  | in_order
+  | backdated  // It's earlier than one above it.
+  | postdated  // It leaps far past the one below it.
+
 // An invented entry's source is its gap's line.
 pub data Entry {
   time: Int,
   source: Source,
   action: Action,
   status: Status,
-  is_backdated: Bool = false,  // Its log's clock stepped back at this line.
+  dating: Dating = :in_order,
 }
 
 pub fn Entry.is_invented(self) -> Bool { @status is :invented(_) }

@@ -3,7 +3,7 @@
 // They stay in the pieces that they were parsed into, so to read or drop them only moves a bound.
 import ./batch { Call }
 import ./event { BadLine, Time }
-import ./history { Source }
+import ./history { Dating, Source }
 import ./piece { Piece, Tag }
 
 pub data Unreadable { source: Source, problem: BadLine }
@@ -39,16 +39,21 @@ fn Part.note_ends(edit self) {
   }
 }
 
-// Changing a row that's shared copies them all.
-fn Part.set_time(edit self, at: Int, time: Int) {
+// This is the only way to change a time, so no event's changes without a mark. Changing a row
+// that's shared copies them all.
+fn Part.restamp(edit self, at: Int, time: Int, dating: Dating) {
   if @piece.rows.times[at] != time {
     @piece.rows.edit_value(rows => { rows.times[at] = time })
   }
+
+  if @piece.call_at(at).is_gap() { return }
+  twin = u16(@piece.calls.size)
+  @piece.calls.push(Call { ..@piece.call_at(at), dating })
+  @piece.rows.edit_value(rows => { rows.tags[at].call = twin })
 }
 
 pub type Log {
   thread: Size,
-  last_stamp: Time = 0,
   previous_latest: Time = 0,
   pub readonly latest: Time = 0,
 
@@ -147,27 +152,21 @@ fn Log.read_rows(edit self, most: Int) -> Int {
   @size += count
   @previous_latest = if count > 1 { times[part.to - 2] } else { @latest }
   @latest = times[part.to - 1]
-  (@last_stamp, part.last_time) = (@latest, @latest)
+  part.last_time = @latest
   count
 }
 
 // Reads a gap, which has no stamp, or an event that's stamped before the latest.
 fn Log.read_late_row(edit self, stamp: Time?) -> Int {
-  is_backdated = stamp is some(time) and time < @last_stamp
-  if is_backdated and stamp is some(time) { @undo_spike(time) }
+  if stamp is some(time) { @undo_spike(time) }
   edit part = @parts[@parts.size - 1]
   at = part.to
-  part.set_time(at, @latest)
+  part.restamp(at, @latest, :backdated)
   part.to += 1
   part.note_ends()
   @size += 1
-  (@previous_latest, @last_stamp) = (@latest, stamp else return 0)
-  if is_backdated {
-    twin = u16(part.piece.calls.size)
-    part.piece.calls.push(Call { ..part.piece.call_at(at), is_backdated })
-    part.piece.rows.edit_value(rows => { rows.tags[at].call = twin })
-  }
-
+  if stamp is none { return 0 }
+  @previous_latest = @latest
   1
 }
 
@@ -182,7 +181,7 @@ fn Log.undo_spike(edit self, next_stamp: Time) {
     var at = part.to
     while at > part.from and part.piece.rows.times[at - 1] > next_stamp {
       at -= 1
-      part.set_time(at, next_stamp)
+      part.restamp(at, next_stamp, :postdated)
     }
 
     part.note_ends()

@@ -98,7 +98,7 @@ test "a clock that steps back is a doubt, and its log keeps its order" with scen
     result = run_command("a b")
     expect result.stdout == "{header}10 1:1 alloc 0x1 1\n10 1:2 free 0x1\n"
     expect result.stderr.starts_with(
-      "a:2: backdated: free 0x1 is stamped before the event above it\n"
+      "a:2: backdated: free 0x1 is stamped before an event above it\n"
     )
   })
 }

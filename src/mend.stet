@@ -44,7 +44,7 @@ pub fn Mender.add(edit self, take batch: Batch) {
     if @settle(row, call) is some(reason) {
       batch.statuses[at] = :left_out(reason)
       is_wary = is_wary or call.is_alloc()
-    } else if call.is_gap() or call.is_backdated {
+    } else if call.is_gap() or call.dating != :in_order {
       _ = batch.statuses.get_or_insert(at, :recorded)
     }
 
@@ -60,7 +60,7 @@ fn Mender.add_fitting(edit self, rows: [Row], calls: [Call]) -> Int {
   var count = 0
   for row in rows {
     call = calls[row.call]
-    if call.is_gap() or call.is_backdated or @gaps.is_in_gap[row.thread] { break }
+    if call.is_gap() or call.dating != :in_order or @gaps.is_in_gap[row.thread] { break }
     edit block = @memory.hinted(call.address) else break
     is_resized = call.is_alloc() & (call.extent().last != block.extent.last)
     if is_resized | (block.value.is_live == call.is_alloc()) { break }

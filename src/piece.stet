@@ -49,7 +49,7 @@ spec fn reading_of(time: Int?, line: Int, call: Call) -> Reading {
   Reading { line, time: if call.is_gap() { none } else { time }, action: call.action() }
 }
 
-// This leaves each row's call room for a backdated twin.
+// This leaves each row's call room for a misdated twin.
 pub const max_piece_rows = 1 << 14
 const max_piece_lines = u16.max_value()
 

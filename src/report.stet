@@ -135,8 +135,10 @@ fn Report.add(edit self, edit sheet: Sheet, entry: Entry) {
 
   if entry.action is :gap(_) { return }
   @totals.count(entry.status)
-  if entry.is_backdated {
-    @doubt(entry, "backdated", "is stamped before the event above it")
+  match entry.dating {
+    :in_order => {}
+    :backdated => @doubt(entry, "backdated", "is stamped before an event above it")
+    :postdated => @doubt(entry, "postdated", "is stamped long after the event below it")
   }
 
   match entry.status {

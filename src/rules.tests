@@ -28,18 +28,14 @@ fn replay(edit owners: Map<Int, Int>, words: [Str]) {
   }
 }
 
-// By their lines' names, such as "1:7", the time that the doubts say each event has. An event that's
-// a doubt itself has none.
+// By their lines' names, such as "1:7", the time that the doubts say each event has. An event
+// that's a doubt itself has none.
 fn expected_times(logs: [List<Str>], doubts: Str) -> Map<Text, Int> {
   var offsets = Map<Text, Int>(), doubted = Set<Text>(), times = Map<Text, Int>()
   for doubt in doubts.lines() {
     words = words_of(doubt)
     source = words[0].trim_suffix(":")
-    if words[1] == "clock:" {
-      offsets[source] = number(words[3])
-    } else {
-      _ = doubted.add(source)
-    }
+    if words[1] == "clock:" { offsets[source] = number(words[3]) } else { _ = doubted.add(source) }
   }
 
   for thread, log in logs {

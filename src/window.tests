@@ -33,7 +33,8 @@ test "merges by corrected time" {
 test "a log keeps its order when its clock steps back" {
   window = filled(["10 free 1\n5 free 1\n6 free 1", "7 free 1"])
   expect sources(window) == "1:1 0:1 0:2 0:3"
-  expect window.merged().map(entry => entry.is_backdated) == [false, false, true, false]
+  expect window.merged().map(entry => entry.dating.name).join(" ")
+    == "in_order in_order backdated backdated"
 }
 
 test "one stamp far in the future doesn't hold back the rest of its log" {

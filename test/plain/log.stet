@@ -2,13 +2,13 @@
 import streams
 import system
 import /src/event { Action, BadLine, Time }
-import /src/history { Source }
+import /src/history { Dating, Source }
 
 pub data Event {
   time: Time,  // The latest time so far in its log, so that these never go back.
   line: Size,
   action: Action,
-  is_backdated: Bool = false,  // Its own time was before the last event's.
+  dating: Dating = :in_order,
 }
 
 pub data Unreadable { source: Source, problem: BadLine }
@@ -16,7 +16,6 @@ pub data Unreadable { source: Source, problem: BadLine }
 pub type Log {
   thread: Size,
   lines: streams.LineReader,
-  last_stamp: Time = 0,
   previous_latest: Time = 0,
   pub readonly latest: Time = 0,
   pub readonly events: List<Event> = [],
@@ -47,11 +46,10 @@ fn Log.add_line(edit self) -> Int {
       return 0
     }
     :event(stamp, action) => {
-      is_backdated = stamp < @last_stamp
-      if is_backdated { @undo_spike(stamp) }
+      dating = if stamp < @latest { Dating.backdated } else { Dating.in_order }
+      if dating is :backdated { @undo_spike(stamp) }
       @previous_latest = replace(edit @latest, max(@latest, stamp))
-      @events.push(Event { time: @latest, line: @lines.number, action, is_backdated })
-      @last_stamp = stamp
+      @events.push(Event { time: @latest, line: @lines.number, action, dating })
     }
   }
 
@@ -66,6 +64,7 @@ fn Log.undo_spike(edit self, next_stamp: Time) {
   for edit earlier in reverse @events {
     if earlier.time <= next_stamp { break }
     earlier.time = next_stamp
+    if earlier.action is not :gap(_) { earlier.dating = :postdated }
   }
 
   @latest = next_stamp

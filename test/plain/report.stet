@@ -28,8 +28,10 @@ pub fn Report.clear(edit self) {
 
 pub fn Report.add(edit self, entry: Entry) {
   if entry.action is :gap(_) { return }
-  if entry.is_backdated {
-    @doubt(entry, "backdated", "is stamped before the event above it")
+  match entry.dating {
+    :in_order => {}
+    :backdated => @doubt(entry, "backdated", "is stamped before an event above it")
+    :postdated => @doubt(entry, "postdated", "is stamped long after the event below it")
   }
 
   match entry.status {

@@ -102,9 +102,9 @@ pub fn Window.merged(self) -> List<Entry> {
 
   while heads.peek() is some(first) and first.time <= horizon {
     Head { time, thread, index, .. } = first
-    Event { line, action, is_backdated, .. } = @logs[thread].events[index]
+    Event { line, action, dating, .. } = @logs[thread].events[index]
     source = Source { thread, line }
-    entries.push(Entry { time, source, action, status: :recorded, is_backdated })
+    entries.push(Entry { time, source, action, status: :recorded, dating })
     if @head(thread, first) is some(next) {
       heads.replace_first(next, is_before)
     } else {
