@@ -243,17 +243,24 @@ pub fn Ledger.obstacle(self, view: View, id: Int) -> Obstacle? {
   Obstacle { address: block.extent.first, turn: block.value - @start }
 }
 
-pub fn Ledger.clear_obstacles(edit self, view: View, id: Int) {
+// Returns how many there were.
+pub fn Ledger.clear_obstacles(edit self, view: View, id: Int) -> Int {
+  if @obstacle(view, id) is none { return 0 }
   number = view.picks[id].call
-  while @obstacle(view, id) is some(obstacle) {
-    if @ways[number] != other {
-      before = replace(edit @holders[@places[number]], empty)
-      @note(id, before)
-    } else {
-      block = @live.remove(obstacle.address) else panic("an obstacle is live")
-      @note_crowded(id, block.extent, block.value)
-    }
+  if @ways[number] != other {
+    before = replace(edit @holders[@places[number]], empty)
+    @note(id, before)
+    return 1
   }
+
+  // To look for one at a time would pass again over the rooms that the others had left empty.
+  blocks = @live.all_overlapping(view.calls[number].extent())
+  for block in blocks {
+    _ = @live.remove(block.extent.first)
+    @note_crowded(id, block.extent, block.value)
+  }
+
+  blocks.size
 }
 
 // Takes back the last changes, which are those of rows that no longer `stand`.

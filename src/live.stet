@@ -108,6 +108,17 @@ pub fn Live.has(self, address: u64) -> Bool {
     and room.value.turn != nobody
 }
 
+// Returns the blocks that overlap `extent`, from the highest down.
+pub fn Live.all_overlapping(self, extent: Extent) -> List<Span<Int>> {
+  var found = List<Span<Int>>()
+  @rooms.each_overlapping(extent, room => {
+    if is_in_the_way(room, extent) { found.push(block_in(room)) }
+    true
+  })
+
+  found
+}
+
 // Returns the highest block that overlaps `extent`.
 pub fn Live.overlapping(self, extent: Extent) -> Span<Int>? {
   var found: Span<Int>? = none

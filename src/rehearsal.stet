@@ -28,6 +28,7 @@ pub type Rehearsal {
   // These last from one batch to the next.
   pub readonly ledger: Ledger,
   is_in_gap: List<Bool>,
+  pub readonly cleared: Int = 0,  // How many blocks it has ever cleared away for forced moves.
   open_gaps: Int = 0,
   earlier_gap_end: Int? = none,  // The last entry before this batch that ended a gap, as an id.
 
@@ -180,7 +181,7 @@ fn Rehearsal.play_quickly(edit self, to: Int) -> Int {
 pub fn Rehearsal.play(edit self, id: Int, manner: Manner = :fitting) -> Bool {
   require not @is_played(id)
 
-  if manner is :forced { @ledger.clear_obstacles(@view, id) }
+  if manner is :forced { @cleared += @ledger.clear_obstacles(@view, id) }
   if manner is not :skipped and not @ledger.play(@view, id, @played) and manner is :fitting {
     return false
   }

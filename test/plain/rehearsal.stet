@@ -27,6 +27,7 @@ pub type Rehearsal {
   // These last from one batch to the next.
   pub readonly live: Live,
   is_in_gap: List<Bool>,
+  pub readonly cleared: Int = 0,  // How many blocks it has ever cleared away for forced moves.
   open_gaps: Int = 0,
   start: Int = 0,                // How many entries came before this batch.
   earlier_gap_end: Int? = none,  // The last entry before this batch that ended a gap, as an id.
@@ -146,6 +147,7 @@ fn Rehearsal.clear_obstacles(edit self, id: Int) {
   while @obstacle(id) is some(block) {
     _ = @live.remove(block.extent.first)
     @changes.push(Change { id, block, is_added: false })
+    @cleared += 1
   }
 }
 

@@ -39,7 +39,8 @@ pub data Limits {
 type Search {
   goal: Int,
   limits: Limits,
-  work: Int = 0,
+  steps: Int = 0,
+  cleared_before: Int,
   to_try: Heap<Trial> = Heap(),
 
   // Trials start after this many moves. `undone` has the moves that followed, last first.
@@ -50,6 +51,9 @@ type Search {
   // The entries that are waiting for others to be pulled forward, outermost first.
   stuck: List<Int> = [],
 }
+
+// One forced move can clear away any number of blocks, each time that it's played.
+fn Search.work(self, stage: Rehearsal) -> Int { @steps + stage.cleared - @cleared_before }
 
 pub data Outcome { is_repaired: Bool, work: Int }
 
@@ -62,10 +66,19 @@ pub fn repair(
   limits: Limits,
   max_work: Int,
 ) -> Outcome {
-  var search = Search { goal, limits, kept: stage.moves.size, floor: goal }
+  var search = Search {
+    goal,
+    limits,
+    kept: stage.moves.size,
+    floor: goal,
+    cleared_before: stage.cleared,
+  }
+
   search.to_try.push(first, is_cheaper)
-  while search.work <= max_work and search.to_try.pop(is_cheaper) is some(trial) {
-    if search.run(edit stage, trial) { return Outcome { is_repaired: true, work: search.work } }
+  while search.work(stage) <= max_work and search.to_try.pop(is_cheaper) is some(trial) {
+    if search.run(edit stage, trial) {
+      return Outcome { is_repaired: true, work: search.work(stage) }
+    }
 
     stage.rewind(search.kept)
   }
@@ -74,7 +87,7 @@ pub fn repair(
     if not stage.play(move.id, move.manner) { panic("these moves were played before") }
   }
 
-  Outcome { is_repaired: false, work: search.work }
+  Outcome { is_repaired: false, work: search.work(stage) }
 }
 
 fn Search.run(edit self, edit stage: Rehearsal, trial: Trial) -> Bool {
@@ -113,14 +126,14 @@ fn Search.is_waiting(self, stage: Rehearsal, id: Int) -> Bool {
 }
 
 fn Search.play(edit self, edit stage: Rehearsal, id: Int, trial: Trial) -> Bool {
-  @work += 1
+  @steps += 1
   @stuck.push(id)
   for rule in trial.rules {
     if rule.then == id and not @pull(edit stage, rule.first, trial) { return false }
   }
 
   while not stage.play(id) {
-    @work += misfit_work
+    @steps += misfit_work
     misfit = stage.misfit(id)
     if @manner_of(stage, misfit, trial) is some(manner) {
       _ = stage.play(id, manner)
