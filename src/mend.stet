@@ -19,6 +19,10 @@ pub type Mender {
   size_after_sweep: Int = 0,
   gaps: Gaps,
 
+  // Freed memory that's kept out of `memory`, so that an allocation which is left out again and
+  // again passes over it only once.
+  set_aside: Spans<Use>,
+
   // The allocations that were left out, by address, so that their frees can go with them.
   left_out: Map<u64, Source> = Map(),
 
@@ -30,7 +34,12 @@ pub type Mender {
 
 // It holds back at least the last `window` entries.
 pub fn Mender.new(thread_count: Size, window: Size) -> Mender {
-  Mender { window, memory: Spans<Use>.new(), gaps: Gaps.new(thread_count) }
+  Mender {
+    window,
+    memory: Spans<Use>.new(),
+    set_aside: Spans<Use>.new(),
+    gaps: Gaps.new(thread_count),
+  }
 }
 
 pub fn Mender.add(edit self, take batch: Batch) {
@@ -93,7 +102,9 @@ fn Mender.allocate(edit self, block: Block, source: Source) -> Contradiction? {
       and freed.extent == block.extent()
       and not freed.value.is_live {
     freed.value = allocated
-  } else if not @memory.overwrite(block.extent(), allocated, use => not use.is_live) {
+  } else if @memory.overwrite(block.extent(), allocated, use => not use.is_live) {
+    @set_aside.cut(block.extent())
+  } else {
     if @free_obstacles(block.extent(), source) is some(obstacle) {
       @left_out[block.address] = source
       return :overlaps(obstacle)
@@ -108,15 +119,17 @@ fn Mender.allocate(edit self, block: Block, source: Source) -> Contradiction? {
 
 fn Mender.record(edit self, extent: Extent, use: Use) {
   _ = @memory.overwrite(extent, use, _ => true)
+  @set_aside.cut(extent)
 }
 
 // Invents a free for every live block in `extent`. If one of them has no gap, this invents nothing,
 // and returns that block's source.
 fn Mender.free_obstacles(edit self, extent: Extent, needed_by: Source) -> Source? {
-  var seats = List<(Span<Use>, Seat)>(), stuck: Source? = none
+  var seats = List<(Span<Use>, Seat)>(), freed = List<Span<Use>>(), stuck: Source? = none
   @memory.each_overlapping(extent, span => {
-    if not span.value.is_live { return true }
-    if @gaps.reserve(need_to_free(span.value, @position)) is some(seat) {
+    if not span.value.is_live {
+      freed.push(span)
+    } else if @gaps.reserve(need_to_free(span.value, @position)) is some(seat) {
       seats.push((span, seat))
     } else {
       stuck = span.value.source
@@ -127,6 +140,13 @@ fn Mender.free_obstacles(edit self, extent: Extent, needed_by: Source) -> Source
 
   for (span, seat) in seats {
     if stuck is none { @invent_free(span, seat, needed_by) } else { @gaps.cancel(seat) }
+  }
+
+  if stuck is not none {
+    for span in freed {
+      _ = @memory.remove(span.extent.first)
+      _ = @set_aside.add(span.extent, span.value)
+    }
   }
 
   stuck
@@ -149,9 +169,10 @@ fn Mender.free(edit self, address: u64, source: Source) -> Contradiction? {
   }
 
   if @left_out.swap_remove(address) is some(other) { return :left_out_with(other) }
-  last_use = @memory.overlapping(Extent.of_byte(address))
+  byte = Extent.of_byte(address)
+  last_use = @memory.overlapping(byte) else @set_aside.overlapping(byte)
   if not @invent_block(address, last_use, source) { return why_not_freeable(last_use) }
-  @record(Extent.of_byte(address), freed)
+  @record(byte, freed)
   none
 }
 
@@ -208,8 +229,9 @@ pub fn Mender.release(edit self, is_finished: Bool) -> List<Batch> {
 
 // A program that never reuses an address would otherwise make the map grow with its log.
 fn Mender.forget_old_frees(edit self) {
-  if @memory.size < 2 * @size_after_sweep + @window { return }
+  if @memory.size + @set_aside.size < 2 * @size_after_sweep + @window { return }
   released = @released
   @memory.retain(use => use.is_live or use.since > released)
-  @size_after_sweep = @memory.size
+  @set_aside.retain(use => use.since > released)
+  @size_after_sweep = @memory.size + @set_aside.size
 }

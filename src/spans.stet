@@ -286,13 +286,21 @@ fn Spans.overwrite_across_leaves<V: Plain>(
     all_yield
   })
 
-  while all_yield and @add(extent, value) is some(covered) {
+  if all_yield {
+    @cut(extent)
+    _ = @add(extent, value)
+  }
+
+  all_yield
+}
+
+// Cuts an extent out of the spans that overlap it.
+pub fn Spans.cut<V: Plain>(edit self, extent: Extent) {
+  while @size > 0 and @overlapping(extent) is some(covered) {
     _ = @remove(covered.extent.first)
     if part_below(covered, extent) is some(piece) { _ = @add(piece.extent, piece.value) }
     if part_above(covered, extent) is some(piece) { _ = @add(piece.extent, piece.value) }
   }
-
-  all_yield
 }
 
 fn part_below<V: Plain>(span: Span<V>, cut: Extent) -> Span<V>? {
