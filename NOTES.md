@@ -31,6 +31,8 @@
   failed allocation.
 - An invented allocation has size 1, the least that its free implies.
 - Only what the trace needs is invented. A block that's never freed or overlapped stays live.
+- If allocations are left out again and again for want of room in the gaps, with over a million frees
+  tried in vain, then for a while any that needs more than 16 invented frees is left out too.
 - If several gaps would do, the last gap of the thread that has the block's other event is tried
   first, and then the gap that ended last.
 - Gaps with no event between them are one gap, which has the first one's line and the sum of the counts.

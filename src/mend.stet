@@ -6,6 +6,11 @@ import ./gaps { Gaps, Invention, Need, Seat }
 import ./history { Contradiction, Entry, Source }
 import ./spans { Span, Spans }
 
+// An allocation that's left out may first have reserved room for many frees, all in vain. Once that
+// has happened to more than the logs have earned, one may only take a few.
+const spare_seats_at_first = 1 << 20
+const spare_seats_per_entry = 16
+
 // The last thing that happened to some memory. Positions count the entries that were added.
 data Use {
   is_live: Bool,
@@ -18,6 +23,7 @@ pub type Mender {
   memory: Spans<Use>,
   size_after_sweep: Int = 0,
   gaps: Gaps,
+  seats_wasted: Int = 0,
 
   // Freed memory that's kept out of `memory`, so that an allocation which is left out again and
   // again passes over it only once.
@@ -126,10 +132,12 @@ fn Mender.record(edit self, extent: Extent, use: Use) {
 // and returns that block's source.
 fn Mender.free_obstacles(edit self, extent: Extent, needed_by: Source) -> Source? {
   var seats = List<(Span<Use>, Seat)>(), freed = List<Span<Use>>(), stuck: Source? = none
+  is_frugal = @seats_wasted > spare_seats_at_first + spare_seats_per_entry * @position
   @memory.each_overlapping(extent, span => {
     if not span.value.is_live {
       freed.push(span)
-    } else if @gaps.reserve(need_to_free(span.value, @position)) is some(seat) {
+    } else if not (is_frugal and seats.size == spare_seats_per_entry)
+        and @gaps.reserve(need_to_free(span.value, @position)) is some(seat) {
       seats.push((span, seat))
     } else {
       stuck = span.value.source
@@ -143,6 +151,7 @@ fn Mender.free_obstacles(edit self, extent: Extent, needed_by: Source) -> Source
   }
 
   if stuck is not none {
+    @seats_wasted += seats.size
     for span in freed {
       _ = @memory.remove(span.extent.first)
       _ = @set_aside.add(span.extent, span.value)
