@@ -48,7 +48,15 @@ spec fn joined(above: [Record], below: [Record]) -> [Record] {
 }
 
 // A sum that's too large stops the run before the audit comes to it.
-fn total(first: Size?, second: Size?) -> Size? { Size.of((try first) + (try second)) }
+fn total(first: Size?, second: Size?) -> Size? {
+  claim if first is some(a) and second is some(b) {
+    result == a + b or a + b > Size.largest()
+  } else {
+    result is none
+  }
+
+  Size.of((try first) + (try second))
+}
 
 spec fn events_in(records: [Record]) -> [Record] {
   records.filter(record => record.action is not :gap(_))
