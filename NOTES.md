@@ -9,6 +9,15 @@
   is needed, one wrong invention costs an event, and the search doesn't share that room out.
 - Should the search for offsets have a limit on its time? One capture of 2 million events took 1 second
   at the default window and 112 at `--window 2000000`, and left out the same number of events.
+- Should a clock that jumps in the middle of a log be followed? Only fixed offsets are searched for, so
+  a jump gives false contradictions. So do two wild stamps in a row, or one at the top of a log.
+- Should true clocks be guaranteed to cost nothing? README.md gives the two ways in which they do.
+  Logs that are longer than the window could be spared one by an option that corrects no clock.
+- Should a last line with no line break be a doubt? A killed service may leave half a line, and
+  `alloc 0x10 128` that's cut to `alloc 0x10 12` is read as it stands.
+- Should the two outputs be saved together? If the trace's very last write fails, the exit code is 3,
+  but new doubts stand beside the old trace. And Ctrl-C, or a closed pipe that `-d` names, leaves a
+  hidden unfinished file beside an output.
 
 ## Rules that must always hold
 1. Each thread's recorded events appear in the trace in the order that it logged them.

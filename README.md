@@ -14,7 +14,8 @@ it stops quietly with 141.
 
 ## The logs
 Give it one file or pipe for each thread. Times are whole numbers below 2^62, in any one unit.
-Addresses and sizes have 64 bits, in decimal or `0x` hex, and `#` starts a comment.
+Addresses and sizes have 64 bits, in decimal or `0x` hex, and `#` starts a comment. Each pipe needs a
+writer of its own: one program that writes to several in turn can hang the run.
 
 | Line | Meaning |
 |-|-|
@@ -66,6 +67,7 @@ the slowest that have been seen, and not a limit:
 |-|-|
 | A real allocator with 5 ms of skew and 0.5% lost in runs, from 200 threads | 7 to 14 |
 | The same from 4 threads, with `--window 2000000` | 16 to 56 |
+| A busy server's 32 logs, cut off at different times, with `--window 2000000` | 63 |
 | Nothing but frees of blocks that were never allocated | 10 to 13 |
 | 44 threads passing 250 blocks around, for 200,000 events | 15 to 60 |
 
@@ -97,7 +99,7 @@ has a gap to explain it. The limit is that all of these hold:
 
 Within it, expect skew to cost no event if one was lost or none, and at most one for each 100 lost
 otherwise. A gap line where nothing was lost costs none. That's on top of what true clocks would
-leave out, since a gap that has left the window explains nothing.
+leave out, which is given at the end of this section.
 
 It often does better: a simulated server and most captures of a real allocator, each with up to 64
 threads and 5 ms of skew, met those figures at the default window. But the search is bounded, so a
@@ -116,7 +118,16 @@ Where 1% of the events were lost one at a time, which is far outside the limit, 
 for each 100 lost. If no fixed offsets fit, or several in 100 events were lost, the offsets are only
 estimated. In simulated logs of a million events, stamps that were off by up to 100 events gave at most a few dozen false alarms, and
 coarse clocks that ticked out of step gave 3,300. Where stamps were off by 5 events and events were
-lost too, there were 1 or 2 for each 100 lost.
+lost too, there were 1 or 2 for each 100 lost. A clock that jumped by 2,500 events or more in the
+middle of a run of 600,000 cost up to 3,000, and a wild first stamp up to 21,000.
+
+With true clocks, a gap that has left the window explains nothing. Lost events can cost good ones in
+two more ways:
+- Events are invented one need at a time. That can use up a gap's room, or miss that a block was freed
+  and allocated again within a gap. It cost an event or two in 1 of 40 simulated runs of 20,000.
+- If the logs are longer than the window, the losses can pass for skew. At `--window 8192`, 15 of 2,500
+  simulated runs did worse than their stamps alone would have, by up to 245 of 40,000 events. All were
+  outside the limit, and none of 300 longer runs did so at the default window.
 
 ## What's proved, checked and tested
 **Checked on every run.** Each event passes an audit before it's written, and the program stops
@@ -141,17 +152,19 @@ every run. Handing its text and doubts to the files is only tested, as is the tr
 src/grammar.stet does, up to the first line that can't be read. Cutting a log into chunks loses no
 byte and splits no line, and the audit's copy of a chunk has each of its events under the right line
 number. For gaps, it's proved of each piece of a chunk that they're copied, and added up where two
-pieces meet. Getting the bytes from a file or a pipe, passing the copy to the audit, and the message
-for a bad line are only tested.
+pieces meet. Getting the bytes from a file or a pipe, passing the copy to the audit, and stopping the
+run at a bad line are only tested.
 
 **Only tested:** that the audit never has to stop a run, that an event is only left out if it has to
-be, the other doubts, the clock offsets and the trace's times, what skew and loss cost, the choice of
+be, the reason and the other line that a contradiction gives, the other doubts, the refusal of a file
+that's named twice, the clock offsets and the trace's times, what skew and loss cost, the choice of
 order and of gaps, and memory.
 - The tests check the rules on the output's text, for simulated services, for skewed servers of drawn
   shapes, with and without gaps and real bugs, for logs that make no sense, and for two million events.
   They also compare the output, byte for byte, with that of a plain version of the program.
 - The four stages run in over 100 simulated orders with their queues small, and under faults.
   test/pipes.py sends the built program long logs in bursts, on one core and on several.
+- test/large_blocks.py limits the time that a large block over 100,000 small ones may take.
 - test/memory.py checks that memory stays level up to 3 million lines, for ten shapes of log at a small
   window, and that the two costliest stay under 400 MB at the default one. Longer runs, and all of the
   times above, were measured by hand.
