@@ -1,36 +1,29 @@
 # Notes
 
 ## Open questions about the spec
-- Is README.md's limit on skew wide enough? It asks for more than a large window: threads must reuse
-  their own memory. With one shared pool, the search for offsets can run out of work at any window.
-- Should that limit be narrowed, or the search made stronger? Rules 7 and 8 are known to fail where
-  dozens of threads pass the same few hundred blocks around, gaps or no gaps. README.md has the figures.
-- Should the limit on loss cover many short gaps? It counts each as 100 events. When every gap's room
-  is needed, one wrong invention costs an event, and the search doesn't share that room out.
-- Should the search for offsets have a limit on its time? One capture of 2 million events took 1 second
-  at the default window and 112 at `--window 2000000`, and left out the same number of events.
-- Should a clock that jumps in the middle of a log be followed? Only fixed offsets are searched for, so
-  a jump gives false contradictions. So do two wild stamps in a row, or one at the top of a log.
-- Should true clocks be guaranteed to cost nothing? README.md gives the two ways in which they do.
-  Logs that are longer than the window could be spared one by an option that corrects no clock.
-- Should a last line with no line break be a doubt? A killed service may leave half a line, and
-  `alloc 0x10 128` that's cut to `alloc 0x10 12` is read as it stands.
-- Should the two outputs be saved together? If the trace's very last write fails, the exit code is 3,
-  but new doubts stand beside the old trace. And Ctrl-C, or a closed pipe that `-d` names, leaves a
-  hidden unfinished file beside an output.
+None.
 
 ## Rules that must always hold
 1. Each thread's recorded events appear in the trace in the order that it logged them.
 2. The trace replays: no two live blocks overlap, and only a live block is freed.
 3. An event is invented only where a log admits a gap, and never more of them than the gap lost.
 4. Every invented event is marked.
-5. No recorded event vanishes. It's in the trace, or it's listed as a contradiction with its source
-   line.
+5. No line but a blank one, a comment or a gap is missing from the trace without a doubt that names
+   it. For a recorded event that's a contradiction, and for a line that was cut short it's `unfinished`.
 6. Memory depends on the window and on the live blocks, and not on how long the logs are.
-7. Within the limit that README.md gives, fixed skew costs no event if at most one was lost, and
-   otherwise at most one for each 100 lost.
-8. Within that limit, a gap line where nothing was lost never costs an event.
+7. Within the limit that README.md gives, fixed skew is expected to cost no event if at most one was
+   lost, and otherwise at most one for each 100 lost. Those figures aren't promised. Dozens of threads
+   that pass a few hundred blocks around are outside the limit, as are shared pools, many short gaps,
+   clocks that jump and wild stamps.
+8. Within that limit, a gap line where nothing was lost is expected to cost no event. That isn't
+   promised either.
 9. A double free that no order and no gap explains is listed as a contradiction.
+10. With `--true-clocks`, every recorded event that isn't among the doubts has exactly its own stamp in
+    the trace.
+11. The same logs and options always give the same trace, so the search has no time limit.
+12. After SIGINT, SIGTERM or SIGHUP, the run ends by that signal within five seconds. The files named by
+    `-o` and `-d` are as they were, unless already finished, and no other file is left. A closed pipe
+    leaves no unfinished file either.
 
 ## Other rules
 - A real bug is mended if some history would explain it. A double free after a gap gets an invented
@@ -69,7 +62,13 @@
 - A backdated event gets the latest time so far in its log. But if the stamp above it was a lone leap
   into the future, that one gets this one's time, and is postdated. A leap is over five times the step
   from the stamp before it to this one. At the top of a log, the stamp before it counts as 0.
-- A line that can't be read stops the run. Files named by `-o` and `-d` are then left as they were.
-  So is the one named by `-d` if the trace's reader goes away.
+- A last line with no line break is a doubt, unless it's blank or only a comment. It's used as it
+  stands if it can be read, and skipped if it's only the beginning of a line that could be. It admits
+  no gap, and by itself changes neither the summary nor the exit code.
+- Any other line that can't be read stops the run. Files named by `-o` and `-d` are then left as they
+  were. So is the one named by `-d` if the trace's reader goes away.
+- The two outputs needn't be saved together.
+- With `--true-clocks`, no offsets are searched for, no clock is corrected and no thread is held back.
+  Single events may still be moved, backdated or postdated.
 - No file may be named twice, as a log or as an output, and no pipe that's a log. That counts links,
   and where standard output or error leads if it gets the trace or the doubts. But `2>&1` is fine.
