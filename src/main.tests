@@ -221,6 +221,23 @@ test "pieces of a server's skewed logs with gaps lose nothing more" with scenari
   expect exit_code == 0 and summary.starts_with("heapmend: {events} kept")
 }
 
+test "after many frees were tried in vain, one that needs many is left out only for a while"
+    with scenarios {
+  set_time_limit(120s)
+
+  // Each large block reserves all of the gap's room, and is then one free short.
+  var calls = List.filled_by(1030, at => "alloc {2 * at} 1") + ["gap 1029"]
+  calls += List.filled(1030, "alloc 0 2060")
+  for _ in 0..500 { calls += ["alloc 9000 1", "free 9000"] }
+  calls.push("alloc 0 40")
+  lines = List.filled_by(calls.size, at => {
+    if calls[at].starts_with("gap") { "{calls[at]}\n" } else { "{at} {calls[at]}\n" }
+  })
+
+  expect outcome([lines.join("")])
+    == (1, "heapmend: 2031 kept (0 moved), 20 invented, 1030 left out\n")
+}
+
 const log_names: List<Text> = ["a", "b", "c"]
 
 // What the plain version writes for some logs, up to any line that it can't read.
