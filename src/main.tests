@@ -131,6 +131,58 @@ test "bad input is refused, and leaves the outputs as they were" with scenarios 
   })
 }
 
+test "a last line that was cut short is skipped, and is a doubt" with scenarios {
+  a = "100 alloc 0x1000 64\n120 alloc 0x2000 32\n140 fr"
+  with_logs(a, "110 free 0x1000\n130 free 0x2000\n150 alloc 0x", () => {
+    expect run_command("a b") == CommandResult {
+      stdout: """
+        {header}100 1:1 alloc 0x1000 64
+        110 2:1 free 0x1000
+        120 1:2 alloc 0x2000 32
+        130 2:2 free 0x2000
+
+        """,
+      stderr: """
+        a:3: unfinished: the last line is cut short, and was skipped
+        b:3: unfinished: the last line is cut short, and was skipped
+        heapmend: 4 kept (0 moved), 0 invented, 0 left out
+
+        """,
+    }
+  })
+}
+
+test "a last line that may have been cut short is used as it stands, and is a doubt"
+    with scenarios {
+  with_logs("10 alloc 0x1000 64\n20 alloc 0x3000 12", "", () => {
+    expect run_command("a b") == CommandResult {
+      stdout: "{header}10 1:1 alloc 0x1000 64\n20 1:2 alloc 0x3000 12\n",
+      stderr: """
+        a:2: unfinished: the last line may be cut short, and was read as it stands
+        heapmend: 2 kept (0 moved), 0 invented, 0 left out
+
+        """,
+    }
+  })
+}
+
+test "a line that was cut short admits no gap" with scenarios {
+  with_logs("10 alloc 0x10 8\n{each("20 alloc 0x20", "ga")}", "30 free 0x20\n", () => {
+    result = run_command("a b")
+    expect result.exit_code == 1 and result.stdout == "{header}10 1:1 alloc 0x10 8\n"
+    expect result.stderr.ends_with("heapmend: 1 kept (0 moved), 0 invented, 1 left out\n")
+  })
+}
+
+test "a last line that nothing could finish is refused" with scenarios {
+  with_logs("10 alloc 0x10 8\n20 malloc", "", () => {
+    expect run_command("a -o trace") == CommandResult {
+      exit_code: 2,
+      stderr: "heapmend: a:2: expected \"alloc\" or \"free\" after the time\n",
+    }
+  })
+}
+
 test "no file can be named twice" with scenarios {
   with_logs("", "", () => {
     result =
