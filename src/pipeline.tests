@@ -1,4 +1,5 @@
 import random
+import ./event
 import ./rules { expect_rules_hold }
 import ./windows { Texts }
 import /test/loss { cry_wolf, lose }
@@ -529,4 +530,40 @@ test "odd and unreadable logs give the plain version's output" (seed: u64) {
   })
 
   expect_plain_output(logs, [1, 5, 32, 10_000][rng.below(4)], rng.between(1, 2000))
+}
+
+fn is_readable_line(line: Str) -> Bool {
+  _ = event.parse(line) catch _ { return false }
+  true
+}
+
+test "logs that are cut at any byte give what their whole lines do, and doubt the cut" (seed: u64) {
+  var rng = random.new(seed)
+  logs = List.filled_by(3, _ => {
+    var now = rng.below(100)
+    lines = List.filled_by(rng.between(1, 12), _ => odd_line(edit rng, edit now))
+    log = lines.filter(line => is_readable_line(line.trim_end())).join("")
+    copy log.first_bytes(rng.between(0, log.size))
+  })
+
+  var whole = List<Text>(), doubts = ""
+  for thread, log in logs {
+    last = log.cut_last('\n').1 else log
+    is_used = is_readable_line(last)
+    whole.push(if is_used { "{log}\n" } else { copy log.trim_suffix(last) })
+    if last.cut('#').0.is_blank() { continue }
+    fate = if is_used {
+      "may be cut short, and was read as it stands"
+    } else {
+      "is cut short, and was skipped"
+    }
+
+    doubts.add("{thread + 1}:{log.count("\n") + 1}: unfinished: the last line {fate}\n")
+  }
+
+  window = [1, 5, 10_000][rng.below(3)]
+  var output = Output {}, expected = Output {}
+  expect output.fill(logs, window, rng.between(1, 200)) == expected.fill(whole, window, 1 << 16)
+  expect output.trace.utf8_lossy() == expected.trace.utf8_lossy()
+  expect output.doubts.utf8_lossy() == expected.doubts.utf8_lossy() + doubts
 }
