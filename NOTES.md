@@ -64,7 +64,8 @@ None.
   from the stamp before it to this one. At the top of a log, the stamp before it counts as 0.
 - A last line with no line break is a doubt, unless it's blank or only a comment. It's used as it
   stands if it can be read, and skipped if it's only the beginning of a line that could be. It admits
-  no gap, and by itself changes neither the summary nor the exit code.
+  no gap, and by itself changes neither the summary nor the exit code. These doubts are listed last,
+  in the order of the logs.
 - Any other line that can't be read stops the run. Files named by `-o` and `-d` are then left as they
   were. So is the one named by `-d` if the trace's reader goes away.
 - The two outputs needn't be saved together.

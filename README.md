@@ -24,6 +24,11 @@ writer of its own: one program that writes to several in turn can hang the run.
 | `gap COUNT` | At most COUNT events were lost between the lines above and below. |
 | `gap` | The same, with no count. Start with one if logging began after the program did. |
 
+A service that's killed may leave half a line. So a last line with no line break is an `unfinished`
+doubt, unless it's blank or only a comment. It's used as it stands if it can be read, though its size
+128 may have become 12, and skipped if it's only the beginning of a line that could be. Anything else
+is bad input. This doubt admits no gap, and by itself changes neither the summary nor the exit code.
+
 ## The trace and the doubts
 Each line of the trace is `TIME THREAD:LINE EVENT`, and then `invented` or `moved` if it was. An
 invented event has its gap's line. The example gives this trace:
@@ -152,8 +157,10 @@ every run. Handing its text and doubts to the files is only tested, as is the tr
 src/grammar.stet does, up to the first line that can't be read. Cutting a log into chunks loses no
 byte and splits no line, and the audit's copy of a chunk has each of its events under the right line
 number. For gaps, it's proved of each piece of a chunk that they're copied, and added up where two
-pieces meet. Getting the bytes from a file or a pipe, passing the copy to the audit, and stopping the
-run at a bad line are only tested.
+pieces meet. The only text that's skipped is a last line with no line break, which can't be read but
+begins a line that could. The copy notes that line, and also one that's used as it stands. Getting the
+bytes from a file or a pipe, passing the copy to the audit, and stopping the run at a bad line are only
+tested. So is it that every such beginning is skipped and not refused, and that each note becomes a doubt.
 
 **Only tested:** that the audit never has to stop a run, that an event is only left out if it has to
 be, the reason and the other line that a contradiction gives, the other doubts, the refusal of a file
@@ -173,8 +180,8 @@ order and of gaps, and memory.
 src/pipeline.stet runs four stages, each on a core of its own.
 
 1. **Reading.** `inputs` and `feed` read each log a chunk at a time, and `piece` parses it. Most lines
-   repeat an earlier call, so a row only has a time, a line and its call's number. `transcript`
-   makes the audit's copy.
+   repeat an earlier call, so a row only has a time, a line and its call's number. `unfinished`
+   judges a last line with no line break, and `transcript` makes the audit's copy.
 2. **Ordering,** which `merger` leads. This is the slowest stage.
    - `window` and `log` hold the next pieces. `merge` sorts their rows into a `view`, and reuses the
      `leftover` of the last one.

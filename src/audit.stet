@@ -139,7 +139,7 @@ pub fn Audit.hear(edit self, take transcript: Transcript) {
         + if thread == transcript.thread { records_in(transcript.passages) } else { [] }
   }
 
-  Transcript { thread, passages, is_last } = take transcript
+  Transcript { thread, passages, is_last, unfinished: _ } = take transcript
   edit log = @logs[thread]
   log.logged = proof_only(log.logged + records_in(passages))
   log.backlog.add(passages)

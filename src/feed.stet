@@ -2,6 +2,7 @@
 import ./event { Time }
 import ./grammar { count_lines, readings }
 import ./piece { Parser, Piece, lines_in, max_piece_rows, readings_in }
+import ./unfinished { Fate, fate_of }
 import ./window { Offset }
 
 // A piece brings all of its calls into view, so it mustn't be much larger than a log's share of the
@@ -25,8 +26,10 @@ type Feed {
   received: ProofOnly<List<u8>> = proof_only([]),
   parsed: ProofOnly<List<u8>> = proof_only([]),
 }
+  claim not @unfinished_line.has('\n')
 
-pub data Chunk { pieces: List<Piece> = [], is_last: Bool = false }
+// A last line with no line break is a chunk by itself, and `unfinished` says what became of it.
+pub data Chunk { pieces: List<Piece> = [], is_last: Bool = false, unfinished: Fate? = none }
 
 pub fn Chunk.line_count(self) -> Int { @pieces.sum(piece => piece.line_count) }
 
@@ -57,11 +60,22 @@ pub fn Feeds.next<E>(edit self, thread: Size, read: fn(edit [u8]) -> Int fails E
     (old @feeds)[thread].unfinished_line + feed.received == feed.parsed + feed.unfinished_line
       and (if result.is_last {
         feed.unfinished_line.is_empty()
+          or (feed.parsed.is_empty() and result.unfinished == :skipped)
       } else {
         feed.parsed.last() == '\n'
       })
       and readings_in(result.pieces) == readings(feed.parsed, 0, 0)
       and lines_in(result.pieces) == count_lines(feed.parsed, 0)
+  }
+
+  // A line is only passed over, or called unfinished, if it's the last and has no line break.
+  claim if succeeds {
+    last_line = (old @feeds)[thread].unfinished_line + @feeds[thread].received
+    if result.is_last {
+      not last_line.has('\n') and result.unfinished == fate_of(last_line)
+    } else {
+      result.unfinished is none
+    }
   }
 
   edit feed = @feeds[thread]
@@ -73,12 +87,15 @@ pub fn Feeds.next<E>(edit self, thread: Size, read: fn(edit [u8]) -> Int fails E
   while end is none {
     invariant size <= @buffer.size and @buffer[..size] == feed.unfinished_line + feed.received
     invariant end is not some(at) or (0 < at <= size and @buffer[at - 1] == '\n')
+    invariant not @buffer[(end else 0)..size].has('\n')
 
     @buffer.grow_to(size + @chunk_size, 0)
     count = read(edit @buffer[size..size + @chunk_size])
     if count == 0 {
-      (feed.parsed, feed.unfinished_line) = (proof_only(@buffer[..size]), [])
-      return Chunk { pieces: @parser.parse(@buffer[..size]), is_last: true }
+      unfinished = fate_of(@buffer[..size])
+      kept = if unfinished == :skipped { 0 } else { size }
+      (feed.parsed, feed.unfinished_line) = (proof_only(@buffer[..kept]), copy @buffer[kept..size])
+      return Chunk { pieces: @parser.parse(@buffer[..kept]), is_last: true, unfinished }
     }
 
     end = @buffer[size..size + count].find_last('\n').map(at => size + at + 1)

@@ -38,7 +38,7 @@ test "merges logs that agree" with scenarios {
 }
 
 test "corrects a clock, and says so" with scenarios {
-  with_logs("1000 alloc 1 8\n1020 alloc 1 8", "5 free 1\n30 free 1", () => {
+  with_logs("1000 alloc 1 8\n1020 alloc 1 8\n", "5 free 1\n30 free 1\n", () => {
     expect run_command("a b") == CommandResult {
       stdout: "{header}1000 1:1 alloc 0x1 8\n1010 2:1 free 0x1\n1020 1:2 alloc 0x1 8\n1035 2:2 free 0x1\n",
       stderr: """
@@ -51,8 +51,8 @@ test "corrects a clock, and says so" with scenarios {
 }
 
 test "lists each contradiction with its source lines" with scenarios {
-  a = "1 alloc 0x100 64\n2 alloc 0x120 8\n3 free 0x120\n4 free 0x108\n5 free 0x100\n6 free 0x100"
-  with_logs(a, "7 free 0x999", () => {
+  a = "1 alloc 0x100 64\n2 alloc 0x120 8\n3 free 0x120\n4 free 0x108\n5 free 0x100\n6 free 0x100\n"
+  with_logs(a, "7 free 0x999\n", () => {
     expect run_command("a b -o trace -d doubts") == CommandResult {
       exit_code: 1,
       stderr: "heapmend: 2 kept (0 moved), 0 invented, 5 left out\n",
@@ -71,26 +71,30 @@ test "lists each contradiction with its source lines" with scenarios {
 }
 
 test "marks what it invents, and lists it" with scenarios {
-  with_logs("10 alloc 1 8\n30 alloc 1 8\n40 free 32", "15 alloc 16 8\ngap 5\n20 free 16", () => {
-    expect run_command("a b") == CommandResult {
-      stdout: """
-        {header}10 1:1 alloc 0x1 8
-        15 2:1 alloc 0x10 8
-        20 2:2 free 0x1 invented
-        20 2:2 alloc 0x20 1 invented
-        20 2:3 free 0x10
-        30 1:2 alloc 0x1 8
-        40 1:3 free 0x20
+  with_logs(
+    "10 alloc 1 8\n30 alloc 1 8\n40 free 32\n",
+    "15 alloc 16 8\ngap 5\n20 free 16\n",
+    () => {
+      expect run_command("a b") == CommandResult {
+        stdout: """
+          {header}10 1:1 alloc 0x1 8
+          15 2:1 alloc 0x10 8
+          20 2:2 free 0x1 invented
+          20 2:2 alloc 0x20 1 invented
+          20 2:3 free 0x10
+          30 1:2 alloc 0x1 8
+          40 1:3 free 0x20
 
-        """,
-      stderr: """
-        b:2: invented: free 0x1 is needed before a:2
-        b:2: invented: alloc 0x20 1 is needed before a:3, and its true size is unknown
-        heapmend: 5 kept (0 moved), 2 invented, 0 left out
+          """,
+        stderr: """
+          b:2: invented: free 0x1 is needed before a:2
+          b:2: invented: alloc 0x20 1 is needed before a:3, and its true size is unknown
+          heapmend: 5 kept (0 moved), 2 invented, 0 left out
 
-        """,
-    }
-  })
+          """,
+      }
+    },
+  )
 }
 
 test "a clock that steps back is a doubt, and its log keeps its order" with scenarios {
@@ -117,7 +121,7 @@ test "each event that gets another time than its stamp is a doubt" with scenario
 }
 
 test "bad input is refused, and leaves the outputs as they were" with scenarios {
-  with_logs("1 free 1\n2 alloc 1", "", () => {
+  with_logs("1 free 1\n2 alloc 1\n", "", () => {
     write_file("trace", "old")
     expect run_command("a b -o trace -d doubts") == CommandResult {
       exit_code: 2,

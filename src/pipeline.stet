@@ -154,7 +154,7 @@ fn Inboxes.add(edit self, take delivery: Delivery) {
   inbox.chunks_received += 1
   match take outcome {
     :failed(message) => inbox.failure = message
-    :read(Chunk { pieces, is_last }) => {
+    :read(Chunk { pieces, is_last, unfinished: _ }) => {
       for piece in take pieces { inbox.pieces.push_back(piece) }
       inbox.has_ended = is_last
     }
@@ -228,6 +228,7 @@ pub fn mend(take step: Step, edit mender: Mender, edit report: Report) -> List<S
   var released = mender.release(is_last), made = List<Sheet>()
   if released.is_empty() and not new_offsets.is_empty() { released.push(Batch {}) }
   for mended in take released { made.push(report.sheet_of(mended)) }
+  if is_last { made.push(report.last_sheet()) }
   made
 }
 

@@ -567,3 +567,16 @@ test "logs that are cut at any byte give what their whole lines do, and doubt th
   expect output.trace.utf8_lossy() == expected.trace.utf8_lossy()
   expect output.doubts.utf8_lossy() == expected.doubts.utf8_lossy() + doubts
 }
+
+test "a last line with a wrong byte or two gives the plain version's output" (seed: u64) {
+  var rng = random.new(seed), now = rng.below(100)
+  for _ in 0..50 {
+    line = odd_line(edit rng, edit now)
+    var bytes = copy line.first_bytes(rng.below(line.size)).bytes
+    for _ in 0..min(rng.below(3), bytes.size) {
+      bytes[rng.below(bytes.size)] = "09afgx# \r".bytes[rng.below(9)]
+    }
+
+    expect_plain_output(["1 alloc 16 8\n{bytes.utf8_lossy()}"], 4)
+  }
+}

@@ -5,6 +5,7 @@ import ./batch { Batch, entries_of }
 import ./history { Contradiction, Entry, Source, Status, is_contradiction, trace_of }
 import ./sheet { Sheet, write_action }
 import ./transcript { Transcript }
+import ./unfinished { Fate }
 import ./wording { words_of }
 
 pub data Totals { kept: Int = 0, moved: Int = 0, invented: Int = 0, left_out: Int = 0 }
@@ -15,7 +16,8 @@ pub type Report {
   audit: Audit,
   totals: Totals = Totals {},
   doubts: List<u8> = [],
-  pub readonly sheet_count: Int = 1,  // With the header.
+  unfinished: List<(Source, Fate)> = [],  // The last lines that are still to be listed.
+  pub readonly sheet_count: Int = 1,      // With the header.
 }
   // The exit code comes from this.
   claim @totals.left_out == @audit.passed.count(entry => is_contradiction(entry))
@@ -54,13 +56,29 @@ pub fn Report.new(log_names: [Text]) -> Report {
 }
 
 // A line has to come here before its entry does.
-pub fn Report.hear(edit self, take transcript: Transcript) { @audit.hear(transcript) }
+pub fn Report.hear(edit self, take transcript: Transcript) {
+  if transcript.unfinished is some((line, fate)) {
+    @unfinished.push((Source { thread: transcript.thread, line }, fate))
+  }
+
+  @audit.hear(transcript)
+}
+
+// These doubts come last, so that their place doesn't depend on how far ahead the logs were read.
+pub fn Report.last_sheet(edit self) -> Sheet {
+  for (source, fate) in @unfinished.take().sorted_by(((source, _)) => source.thread) {
+    @doubts.extend("{@place(source)}: unfinished: {fate.message}\n")
+  }
+
+  @sheet_of(Batch {})
+}
 
 // This is the only way to get the totals, which a run needs for its summary and its exit code.
 pub fn Report.finish(self) -> Totals {
-  claim @audit.has_every_line() and result == @totals
+  claim @audit.has_every_line() and @unfinished.is_empty() and result == @totals
 
   if not @audit.is_complete() { panic("the mended history lacks the end of a log") }
+  if not @unfinished.is_empty() { panic("an unfinished line wasn't listed") }
   @totals
 }
 

@@ -5,6 +5,7 @@ import ./event { Action }
 import ./feed { Chunk }
 import ./grammar { Reading }
 import ./piece { Piece, Tag, lines_in, readings_in, readings_of }
+import ./unfinished { Fate }
 
 // A line that isn't blank. It has no time, since the trace corrects those.
 pub spec data Record { line: Int, action: Action }
@@ -24,7 +25,12 @@ pub spec fn records_in(passages: [Passage]) -> [Record] {
 }
 
 // What comes next in one log.
-pub data Transcript { thread: Size, passages: List<Passage>, is_last: Bool }
+pub data Transcript {
+  thread: Size,
+  passages: List<Passage>,
+  is_last: Bool,
+  unfinished: (Size, Fate)? = none,  // A last line that has no line break, by its number.
+}
 
 data Gap { line: Size, lost: Size? }
 
@@ -69,12 +75,18 @@ spec fn renumbered(readings: [Reading], above: Int) -> [Record] {
 pub fn Scribe.transcribe(edit self, chunk: Chunk) -> Transcript {
   claim @line_count == old @line_count + lines_in(chunk.pieces)
   claim if chunk.is_last { @gap is none }
+  claim if chunk.unfinished is some(fate) {
+    result.unfinished is some((line, copied)) and line == old @line_count + 1 and copied == fate
+  } else {
+    result.unfinished is none
+  }
 
   // It has each of the chunk's allocations and frees, under its line's number in the whole log.
   claim events_in(records_in(result.passages))
     == events_in(renumbered(readings_in(chunk.pieces), old @line_count))
 
-  var passages = List<Passage>()
+  var passages = List<Passage>(), unfinished: (Size, Fate)? = none
+  if chunk.unfinished is some(fate) { unfinished = (@line_count + 1, fate) }
   for at, piece in chunk.pieces {
     invariant @line_count == old @line_count + lines_in(chunk.pieces[..at])
     invariant events_in(records_in(passages))
@@ -92,7 +104,7 @@ pub fn Scribe.transcribe(edit self, chunk: Chunk) -> Transcript {
   }
 
   if chunk.is_last { @release(edit passages) }
-  Transcript { thread: @thread, passages, is_last: chunk.is_last }
+  Transcript { thread: @thread, passages, is_last: chunk.is_last, unfinished }
 }
 
 proof fn adds_up(a: [Record], b: [Record]) { claim events_in(a + b) == events_in(a) + events_in(b) }

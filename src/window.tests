@@ -59,7 +59,7 @@ test "reads a window's worth, and merges only as far as every log has been read"
 }
 
 test "a bad line is named" {
-  expect filled(["1 free 1", "\n2 free"]) fails Unreadable {
+  expect filled(["1 free 1", "\n2 free\n"]) fails Unreadable {
     source: Source { thread: 1, line: 2 },
     problem: :bad_address,
   }

@@ -69,9 +69,11 @@ for log in logs:
 now = logs[2][-1].split()[0]
 logs[2] += [f"{now} alloc 0x1 1\n", f"{now} free 0x1\n", f"{now} free 0x1"]
 texts = ["".join(log).encode() for log in logs]
+texts[4] += f"{now} alloc 0x".encode()
 
 whole = exit_code, trace, doubts, _ = run(texts, 0)
 assert exit_code == 1 and left_out(logs, trace, doubts) == 1 and ": invented: " in doubts
+assert all(f"\n{at}: unfinished: " in doubts for at in [f"2:{len(logs[2])}", f"4:{len(logs[4]) + 1}"])
 for seed in range(1, RUNS):
     assert run(texts, seed) == whole, seed
 

@@ -13,6 +13,9 @@ pub data Event {
 
 pub data Unreadable { source: Source, problem: BadLine }
 
+// A last line that has no line break.
+pub data Unfinished { source: Source, is_used: Bool }
+
 pub type Log {
   thread: Size,
   lines: streams.LineReader,
@@ -20,6 +23,7 @@ pub type Log {
   pub readonly latest: Time = 0,
   pub readonly events: List<Event> = [],
   pub readonly is_ended: Bool = false,
+  pub readonly unfinished: Unfinished? = none,
 }
 
 pub fn Log.new(thread: Size) -> Log {
@@ -38,7 +42,15 @@ pub fn Log.read<E>(edit self, count: Int, next_chunk: fn() -> List<u8>? fails E)
 
 // Returns how many allocations and frees the line had.
 fn Log.add_line(edit self) -> Int {
-  line = event.parse(@lines.line()) catch problem { fail @unreadable(problem) }
+  has_break = @lines.line_with_ending().last() == '\n'
+  source = Source { thread: @thread, line: @lines.number }
+  line = event.parse(@lines.line()) catch problem {
+    if has_break or not is_beginning(@lines.line_with_ending()) { fail @unreadable(problem) }
+    @unfinished = Unfinished { source, is_used: false }
+    return 0
+  }
+
+  if not has_break and line is not :blank { @unfinished = Unfinished { source, is_used: true } }
   match line {
     :blank => return 0
     :gap(lost) => {
@@ -54,6 +66,38 @@ fn Log.add_line(edit self) -> Int {
   }
 
   1
+}
+
+// Whether a line that can't be read is the beginning of one that could. Its last word may still
+// grow, unless a blank follows it.
+fn is_beginning(line: [u8]) -> Bool {
+  text = line.utf8_lossy()
+  words = text.split_in(blanks).filter(word => not word.is_empty())
+  can_grow = line.last() is some(last) and not blanks.has(last)
+  if words.size == 1 and can_grow and "gap".starts_with(words[0]) { return true }
+  for verb in ["alloc", "free"] {
+    places = if verb == "alloc" { 4 } else { 3 }
+    var fits = words.size < places or (words.size == places and words[places - 1] == "0x")
+    for at, word in words {
+      is_growing = can_grow and at == words.size - 1
+      fits = fits and match at {
+        0 => word.bytes.parse_digits(10) is some(time) and time <= event.max_time
+        1 => word == verb or (is_growing and verb.starts_with(word))
+        else => is_number(word) or (is_growing and word == "0x")
+      }
+    }
+
+    if fits { return true }
+  }
+
+  false
+}
+
+const blanks = ascii_set(" \t\r")
+
+fn is_number(word: Str) -> Bool {
+  hex = word.strip_prefix("0x") else return word.to_u64() is not none
+  hex.bytes.parse_digits_u64(16) is not none
 }
 
 // One stamp far in the future would otherwise hold back the whole rest of its log. If the next

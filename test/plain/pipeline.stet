@@ -164,6 +164,10 @@ pub fn run<E>(
   }
 
   write_batch(batch, edit mender, edit report)
+  for log in merger.window.logs {
+    if log.unfinished is some(last) { report.add_unfinished(last) }
+  }
+
   emit(report.trace, report.doubts)
   report.totals
 }

@@ -2,6 +2,7 @@
 import printf
 import /src/event { Action }
 import /src/history { Contradiction, Entry, Source }
+import ./log { Unfinished }
 
 pub data Totals { kept: Int = 0, moved: Int = 0, invented: Int = 0, left_out: Int = 0 }
 
@@ -58,6 +59,16 @@ pub fn Report.add(edit self, entry: Entry) {
 
 pub fn Report.add_offset(edit self, from: Source, offset: Int) {
   @doubts.extend("{@place(from)}: clock: add {offset} to the times from here on\n")
+}
+
+pub fn Report.add_unfinished(edit self, last: Unfinished) {
+  fate = if last.is_used {
+    "may be cut short, and was read as it stands"
+  } else {
+    "is cut short, and was skipped"
+  }
+
+  @doubts.extend("{@place(last.source)}: unfinished: the last line {fate}\n")
 }
 
 fn Report.place(self, source: Source) -> Text { "{@names[source.thread]}:{source.line}" }
