@@ -134,6 +134,21 @@ two more ways:
   simulated runs did worse than their stamps alone would have, by up to 245 of 40,000 events. All were
   outside the limit, and none of 300 longer runs did so at the default window.
 
+## Clocks that are true
+The logs can't always show whether their clocks are true. Use `--true-clocks` if you know that they
+are, as when every thread reads one monotonic clock, and above all if the logs are longer than the
+window and have lost much. Then no offsets are searched for, no clock is corrected and no thread is
+held back, so an event that isn't among the doubts has exactly its own stamp. Single events may still
+be moved, since stamps can tie or race. If the clocks do differ, expect false contradictions.
+
+Without the option, heavy losses can pass for skew. These logs had true clocks and the default window,
+and the first 30% of each was replaced by one `gap`, as a ring buffer would:
+
+| Logs | Left out without the option | By their stamps |
+|-|-|-|
+| `bench/make_logs.py DIR --threads 32 --events 2000000 --skew 0 --loss 0` | 3,578, and 123,933 moved, in 9 seconds | 0, as with `--true-clocks` |
+| A real capture of 16 threads | 175,336 | 1,727 |
+
 ## What's proved, checked and tested
 **Checked on every run.** Each event passes an audit before it's written, and the program stops
 rather than write one that breaks a rule. The audit has its own map of blocks, and its own copy of the

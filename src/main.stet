@@ -20,6 +20,7 @@ data Options {
   out: cli.File?,                // write the trace here, and not to standard output
   doubts: cli.File?,             // write the doubts here, and not to standard error
   window: WindowSize = 262_144,  // how many events to look ahead, and how many to hold back
+  true_clocks: Bool,             // the logs' clocks agree, so correct none of them
 }
 
 type Logs = List<cli.File> where it.size > 0
@@ -78,6 +79,7 @@ fn run(options: Options) -> Totals {
     out: options.out?.path(),
     doubts: options.doubts?.path(),
     window_size: options.window,
+    has_true_clocks: options.true_clocks,
   })
 }
 

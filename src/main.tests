@@ -267,6 +267,80 @@ test "a true clock isn't corrected at the cost of an event" with scenarios {
   ]) == (0, "heapmend: 6 kept (0 moved), 1 invented, 0 left out\n")
 }
 
+test "with --true-clocks, logs that are longer than the window keep their stamps" with scenarios {
+  a = """
+    110 alloc 0x10 16
+    120 free 0x20
+    140 free 0x20
+    160 free 0x10
+    170 free 0x20
+    190 alloc 0x10 16
+
+    """
+  b = """
+    gap 1
+    130 alloc 0x20 16
+    150 alloc 0x20 16
+    180 alloc 0x20 16
+    200 free 0x10
+    210 free 0x20
+
+    """
+  with_logs(a, b, () => {
+    expect run_command("a b --window 8 --true-clocks -d doubts") == CommandResult {
+      stdout: """
+        {header}110 1:1 alloc 0x10 16
+        120 2:1 alloc 0x20 1 invented
+        120 1:2 free 0x20
+        130 2:2 alloc 0x20 16
+        140 1:3 free 0x20
+        150 2:3 alloc 0x20 16
+        160 1:4 free 0x10
+        170 1:5 free 0x20
+        180 2:4 alloc 0x20 16
+        190 1:6 alloc 0x10 16
+        200 2:5 free 0x10
+        210 2:6 free 0x20
+
+        """,
+      stderr: "heapmend: 11 kept (0 moved), 1 invented, 0 left out\n",
+    }
+  })
+}
+
+test "with --true-clocks, a single event is still moved, and listed" with scenarios {
+  with_logs("100 alloc 0x10 8\n200 free 0x20\n300 free 0x10\n", "201 alloc 0x20 8\n", () => {
+    expect run_command("--true-clocks a b -o trace") == CommandResult {
+      stderr: """
+        b:1: moved: alloc 0x20 8 is not where its clock puts it
+        heapmend: 4 kept (1 moved), 0 invented, 0 left out
+
+        """,
+    }
+  })
+}
+
+test "with --true-clocks, a tie is settled and a double free is listed" with scenarios {
+  b = "100 alloc 0x10 8\n120 free 0x20\n130 free 0x20\n"
+  with_logs("100 free 0x10\n110 alloc 0x20 8\n", b, () => {
+    expect run_command("--true-clocks a b") == CommandResult {
+      exit_code: 1,
+      stdout: """
+        {header}100 2:1 alloc 0x10 8
+        100 1:1 free 0x10
+        110 1:2 alloc 0x20 8
+        120 2:2 free 0x20
+
+        """,
+      stderr: """
+        b:3: contradiction: free 0x20 was already freed by b:2
+        heapmend: 4 kept (0 moved), 0 invented, 1 left out
+
+        """,
+    }
+  })
+}
+
 const lossy_runs = embed "../test/lossy/"
 
 test "pieces of a server's skewed logs with gaps lose nothing more" with scenarios {

@@ -19,6 +19,7 @@ const max_inventions_per_save = 16
 
 pub type Merger {
   pub window: Window,
+  has_true_clocks: Bool,
   skew: Skew,
   clocks: Clocks,
   orderer: Orderer,
@@ -26,9 +27,10 @@ pub type Merger {
   estimates: Int = 0,  // How many estimates have changed the offsets since the last batch.
 }
 
-pub fn Merger.new(thread_count: Size, window_size: Size) -> Merger {
+pub fn Merger.new(thread_count: Size, window_size: Size, has_true_clocks: Bool) -> Merger {
   Merger {
     window: Window.new(thread_count, window_size),
+    has_true_clocks,
     skew: Skew.new(thread_count),
     clocks: Clocks.new(),
     orderer: Orderer.new(thread_count, window_size),
@@ -45,7 +47,7 @@ pub data Step {
 // The window has to be full. The batch is empty if the offsets changed, and it needs filling again.
 pub fn Merger.next_batch(edit self) -> Step {
   @orderer.load((edit view) => @window.show(edit view))
-  if @correct_clocks() { return Step {} }
+  if not @has_true_clocks and @correct_clocks() { return Step {} }
   is_first = not @clocks.has_started
   @orderer.doubts_gaps = @skew.blames_clocks()
   @estimates = 0

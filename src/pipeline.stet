@@ -29,6 +29,7 @@ pub data Job {
   out: Path?,     // This is none for standard output,
   doubts: Path?,  // and this for standard error.
   window_size: Size,
+  has_true_clocks: Bool = false,
 
   // The stages pass on at least this many rows at once, and read at least as many ahead. It doesn't
   // change the output, so a test can lower it to fill every queue with a short log.
@@ -182,7 +183,7 @@ fn Inboxes.next(edit self, thread: Size) -> Piece? {
 }
 
 fn order_events(job: Job) {
-  var merger = Merger.new(job.logs.size, job.window_size), step = Step {}
+  var merger = Merger.new(job.logs.size, job.window_size, job.has_true_clocks), step = Step {}
   var inboxes = Inboxes { by_thread: List.filled(job.logs.size, Inbox {}) }
   var ready = List<Step>(), ready_rows = 0, lines_reported = 0
   while not step.is_last {

@@ -26,9 +26,16 @@ fn Output.add_sheet(edit self, sheet: Sheet, edit page: Page) {
 }
 
 // Runs the stages in turn, on logs that come in chunks of at most `chunk_size` bytes.
-fn Output.fill(edit self, logs: [Text], window_size: Size, chunk_size: Size) -> Totals {
+fn Output.fill(
+  edit self,
+  logs: [Text],
+  window_size: Size,
+  chunk_size: Size,
+  has_true_clocks: Bool = false,
+) -> Totals {
   var texts = Texts(logs, chunk_size, share_of(window_size, logs.size)), page = Page.new(logs.size)
-  var merger = Merger.new(logs.size, window_size), mender = Mender.new(logs.size, window_size)
+  var merger = Merger.new(logs.size, window_size, has_true_clocks)
+  var mender = Mender.new(logs.size, window_size)
   var reporter = Report.new(names_of(logs)), step = Step {}
   for transcript in texts.transcripts.take() { reporter.hear(transcript) }
   @add_sheet(report.header(names_of(logs)), edit page)
@@ -51,6 +58,15 @@ fn mended_with_doubts(logs: [Text], window_size: Size = 100_000) -> (Totals, Tex
 
 fn mended(logs: [Text], window_size: Size = 100_000) -> Totals {
   mended_with_doubts(logs, window_size).0
+}
+
+// With no correction among the doubts, the rules say that each other event has its own stamp.
+fn mended_with_true_clocks(logs: [Text], window_size: Size) -> Totals {
+  var output = Output {}
+  totals = output.fill(logs, window_size, 1 << 16, has_true_clocks: true)
+  expect not output.doubts.contains(": clock: ")
+  expect_rules_hold(logs, output.trace.utf8_lossy(), output.doubts.utf8_lossy())
+  totals
 }
 
 // The offsets that the doubts list.
@@ -433,12 +449,18 @@ test "the rules hold for logs that make no sense" (
     log => log.map(((loss, stamp, call)) => "{loss.line}{stamp.time} {call.text}\n").join("")
   )
   _ = mended(logs, Int(window % 32) + 1)
+  _ = mended_with_true_clocks(logs, Int(window % 32) + 1)
 }
 
 // The logs come in chunks of `chunk_size` bytes.
-fn expect_plain_output(logs: [Text], window_size: Size, chunk_size: Size = 1 << 16) {
+fn expect_plain_output(
+  logs: [Text],
+  window_size: Size,
+  chunk_size: Size = 1 << 16,
+  has_true_clocks: Bool = false,
+) {
   var fast = Output {}, expected = Output {}, whole = logs.map(log => some(copy log.bytes))
-  fast_ending = fast.fill(logs, window_size, chunk_size)
+  fast_ending = fast.fill(logs, window_size, chunk_size, has_true_clocks)
       .summary() catch Unreadable { source, problem } {
     "{source} {problem}"
   }
@@ -449,6 +471,7 @@ fn expect_plain_output(logs: [Text], window_size: Size, chunk_size: Size = 1 << 
         window_size,
         thread => whole[thread].take(),
         (trace, doubts) => expected.add(trace, doubts),
+        has_true_clocks,
       )
       .summary() catch plain_log.Unreadable { source, problem } {
     "{source} {problem}"
@@ -500,6 +523,33 @@ test "any service gives the plain version's output" (allocator: Allocator, seed:
   }
 
   expect_plain_output(service.run(seed).logs, [20, 300, 100_000][rng.below(3)], rng.between(1, 999))
+}
+
+test "clocks that are said to be true keep their stamps, however wrong they are" (
+  allocator: Allocator,
+  seed: u64,
+) {
+  var rng = random.new(seed)
+  service = Service {
+    events: 300,
+    blocks_per_thread: 4,
+    allocator,
+    skew: [0, 5000][rng.below(2)],
+    jitter: [0, 1000][rng.below(2)],
+    tick: [1, 300][rng.below(2)],
+    gap_chance: [0.0, 0.05][rng.below(2)],
+    double_free_chance: [0.0, 0.02][rng.below(2)],
+  }
+
+  (logs, window) = (service.run(seed).logs, [1, 20, 100, 100_000][rng.below(4)])
+  _ = mended_with_true_clocks(logs, window)
+  expect_plain_output(logs, window, has_true_clocks: true)
+}
+
+test "no thread is held back if the clocks are said to be true" {
+  giver = busy_log(1, 0, 8000) + calls_at(8000, "alloc", 4)
+  expect mended_with_true_clocks([giver, calls_at(5, "free", 4)], 200)
+    == Totals { kept: 804, left_out: 4 }
 }
 
 // Nearly all are lines that can be read, in each way that they can be written.

@@ -1,7 +1,7 @@
 """Makes logs for the scripts here, and checks the rules in NOTES.md on what comes out.
 
-The logs are lists of lines, and are named 0, 1 and so on. Their gaps have counts, and two blocks
-that overlap start at the same address."""
+The logs are lists of lines, and are named 0, 1 and so on. Two blocks that overlap start at the
+same address."""
 import collections
 
 
@@ -16,7 +16,8 @@ def left_out(logs, trace, doubts):
         logged = logs[thread - 1][line - 1].split()
         uses[thread - 1, line] += 1
         if logged[0] == "gap":
-            assert call[-1] == "invented" and uses[thread - 1, line] <= int(logged[1]), row
+            assert call[-1] == "invented", row
+            assert len(logged) == 1 or uses[thread - 1, line] <= int(logged[1]), row
         else:
             assert call == logged[1:], row
         assert line >= last_line[thread - 1] and (call[1] in live) == (call[0] == "free"), row

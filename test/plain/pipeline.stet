@@ -23,6 +23,7 @@ const max_inventions_per_save = 16
 // The stages that decide the order.
 type Merger {
   window: Window,
+  has_true_clocks: Bool,
   skew: Skew,
   clocks: Clocks,
   orderer: Orderer,
@@ -39,7 +40,7 @@ data Batch {
 // The window has to be full. The batch is empty if the offsets changed, and it needs filling again.
 fn Merger.next_batch(edit self) -> Batch {
   @orderer.load(@window.merged())
-  if @correct_clocks() { return Batch {} }
+  if not @has_true_clocks and @correct_clocks() { return Batch {} }
   is_first = not @clocks.has_started
   @orderer.doubts_gaps = @skew.blames_clocks()
   @estimates = 0
@@ -145,9 +146,11 @@ pub fn run<E>(
   window_size: Size,
   next_chunk: fn(Size) -> List<u8>? fails E,
   emit: fn([u8], [u8]) fails E,
+  has_true_clocks: Bool = false,
 ) -> Totals {
   var merger = Merger {
     window: Window.new(names.size, window_size),
+    has_true_clocks,
     skew: Skew.new(names.size),
     clocks: Clocks.new(),
     orderer: Orderer.new(names.size, window_size),
