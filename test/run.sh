@@ -43,6 +43,10 @@ expect_text doubts 'b.log:1: contradiction'
 expect_exit 2 sh -c '"$PROGRAM" a.log b.log -d both > both'
 expect_text err 'both is named twice'
 
+# The doubts may go to a pipe that the shell made, as with `-d >(less)`.
+"$PROGRAM" b.log -o new -d /dev/fd/3 3>&1 | cat > piped_doubts
+expect_text piped_doubts 'b.log:1: contradiction'
+
 expect_exit 2 "$PROGRAM" missing
 expect_text err 'no such file or folder'
 
