@@ -1,6 +1,7 @@
 #!/usr/bin/env python3
 """Gives $PROGRAM one file in two roles, in each way that a file can be reached. It has to refuse
-and change nothing. But the shell may join its two streams, and then all of the output is there."""
+and change nothing. But the shell may join its two streams, and then all of the output is there.
+Two outputs that are apart have to be accepted, whatever each one is."""
 import itertools
 import os
 import subprocess
@@ -68,7 +69,36 @@ def cases():
                 yield kind, {first: a.format(name), second: b.format("shared")}
 
 
+# What to do first, and the output's name. All that it's given ends up in the file `{}`.
+OUTPUTS = {
+    "a new file": ("", "{}"),
+    "an old file": ("echo old > {};", "{}"),
+    "a link to a new file": ("ln -s {} {}.link;", "{}.link"),
+    "a named pipe": ("mkfifo {}.pipe; timeout 60 cat {}.pipe > {} &", "{}.pipe"),
+    "the shell's pipe": ("", ">(cat > {})"),
+    "a descriptor": ("exec {{}}> {};", "/dev/fd/${}"),
+}
+
+
+def try_apart(trace, doubts):
+    with open("log", "w") as file:
+        file.write(LOG)
+    (before_a, a), (before_b, b) = (
+        [part.replace("{}", name) for part in OUTPUTS[kind]]
+        for kind, name in [(trace, "trace"), (doubts, "doubts")]
+    )
+    # The readers hold standard error open, so this waits for them too.
+    command = ["bash", "-c", f'{before_a} {before_b} "$PROGRAM" log -o {a} -d {b}']
+    run = subprocess.run(command, capture_output=True)
+    return run.returncode == 1 and TRACE_LINE in read("trace") and DOUBT in read("doubts")
+
+
 top, count = os.getcwd(), 0
+for pair in itertools.product(OUTPUTS, OUTPUTS):
+    with tempfile.TemporaryDirectory(dir=top) as folder:
+        os.chdir(folder)
+        assert try_apart(*pair), pair
+
 for kind, shared in cases():
     with tempfile.TemporaryDirectory(dir=top) as folder:
         os.chdir(folder)
