@@ -65,6 +65,7 @@ fn identity(path: Path) -> (Int, Int)? {
 // The file may not exist yet, and either path may be a link to it.
 fn saves_to_same_file(first: Path, second: Path) -> Bool {
   if io.stat(first) is some(stat) { return stat.kind is :file and io.is_same_file(first, second) }
+  if io.stat(second) is not none { return false }
   (a, b) = (file_details.resolve_link(first), file_details.resolve_link(second))
   io.is_within(a, b) and io.is_within(b, a)
 }
