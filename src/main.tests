@@ -1,5 +1,10 @@
 // These tests run the real main on a simulated machine.
-import server/scenarios { CommandResult, read_file, run_command, write_file }
+import sim
+import tasks
+import unix { SignalKind }
+import server/scenarios {
+  CommandResult, main_host, read_file, run_command, start_command, write_file,
+}
 import /test/loss { lose }
 import /test/plain/pipeline as plain
 import /test/server { Server }
@@ -488,5 +493,30 @@ test "a fault leaves the trace whole or as it was, and the exit code says which"
     result = simulate(() => run_command("a b -o trace"))
     whole = "{header}10 1:1 alloc 0x1 8\n20 2:1 free 0x1\n30 1:2 alloc 0x1 8\n"
     expect read_file("trace") == whole or (result.exit_code != 0 and read_file("trace") == "old")
+  })
+}
+
+test "a signal at any moment leaves each output whole or as it was, and no other file"
+    with scenarios {
+  set_time_limit(120s)
+  logs = logs_for_small_steps()
+  (trace, doubts) = plain_output(logs, 48)
+  scenarios.run(main, autostart: false, () => {
+    for thread, log in logs { write_file("./{log_names[thread]}", log) }
+    write_file("trace", "old")
+    signal = each(SignalKind.int, :term, :hup)
+    exit_code = simulate(only: [], () => {
+      run = start_command("a b c --window 48 -o trace -d doubts")
+      _ = tasks.sleep(100us * Sim.below(300))
+      run.signal(signal)
+      run.wait_for_exit(5s)
+    })
+
+    is_whole = read_file("trace") == trace and read_file("doubts") == doubts
+    expect exit_code == 128 + signal.number or (exit_code == 0 and is_whole)
+    expect is_whole or read_file("trace") == "old"
+    expect read_file("doubts") is none or read_file("doubts") == doubts
+    files = main_host().edit_disk(disk => disk.files.keys())
+    expect files.all(path => ["a", "b", "c", "trace", "doubts"].has(path.trim_prefix("./")))
   })
 }
