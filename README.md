@@ -10,7 +10,13 @@ invents what's missing where a log admits a gap, and lists everything that it ha
 Without `-o` the trace goes to standard output, and without `-d` the doubts go to standard error. It
 exits with 0 if every event was kept, 1 if there were contradictions (the trace is still whole, and
 replays), 2 for bad input and 3 if output was lost. If the trace's reader goes away, as with `| head`,
-it stops quietly with 141.
+it stops quietly with 141. The two outputs aren't saved together, so after exit code 3 they may be from
+different runs.
+
+SIGINT, SIGTERM or SIGHUP ends a run by that signal, within five seconds and usually at once. Each file
+named by `-o` or `-d` is then as it was, unless it was already finished, and no other file is left. A
+closed pipe leaves no unfinished file either, but SIGKILL or a second Ctrl-C may. If the disk is busy
+syncing an output, the run has to wait for that first.
 
 ## The logs
 Give it one file or pipe for each thread. Times are whole numbers below 2^62, in any one unit.
@@ -179,13 +185,15 @@ tested. So is it that every such beginning is skipped and not refused, and that 
 
 **Only tested:** that the audit never has to stop a run, that an event is only left out if it has to
 be, the reason and the other line that a contradiction gives, the other doubts, the refusal of a file
-that's named twice, the clock offsets and the trace's times, what skew and loss cost, the choice of
+that's named twice, stopping at a signal, the clock offsets and the trace's times, what skew and loss cost, the choice of
 order and of gaps, and memory.
 - The tests check the rules on the output's text, for simulated services, for skewed servers of drawn
   shapes, with and without gaps and real bugs, for logs that make no sense, and for two million events.
   They also compare the output, byte for byte, with that of a plain version of the program.
 - The four stages run in over 100 simulated orders with their queues small, and under faults.
   test/pipes.py sends the built program long logs in bursts, on one core and on several.
+- test/signals.py sends each signal during a long search and while the run waits for each kind of pipe,
+  and closes the outputs' pipes. A simulation sends signals at other moments.
 - test/large_blocks.py limits the time that a large block over 100,000 small ones may take.
 - test/memory.py checks that memory stays level up to 3 million lines, for ten shapes of log at a small
   window, and that the two costliest stay under 400 MB at the default one. Longer runs, and all of the
@@ -211,7 +219,8 @@ src/pipeline.stet runs four stages, each on a core of its own.
      `uses` links those that have the same address.
 3. **Mending.** `mend` and `gaps` invent events or leave them out. `report` offers each to a `sheet`,
    which asks the `audit`. That replays the heap on `plots`, which a `registry` finds.
-4. **Writing.** `page` and `digits` turn a sheet's rows into text.
+4. **Writing.** `page` and `digits` turn a sheet's rows into text. The doubts are written from a
+   thread of their own, so that a blocked output can't keep the other from cleaning up for `signals`.
 
 `grammar`, `replay` and `wording` define the terms that the claims use, and aren't compiled.
 

@@ -3,7 +3,7 @@ import file_details
 import io
 import system
 import ./page { Page }
-import ./pipeline { Failure, Job }
+import ./pipeline { Failure, Job, Target }
 import ./report { Report, Totals }
 import ./sheet { Sheet }
 
@@ -31,7 +31,12 @@ Options is cli.Cli {
 }
 
 // An output that's named by one of these adds to that stream, and replaces no file.
-const stream_names: List<Text> = ["/dev/stdout", "/dev/stderr", "/dev/fd/1", "/dev/fd/2"]
+const stdout_names: List<Text> = ["/dev/stdout", "/dev/fd/1"]
+const stream_names: List<Text> = stdout_names + ["/dev/stderr", "/dev/fd/2"]
+
+fn target_of(file: cli.File) -> Target {
+  if stdout_names.has(file.text()) { :stdout } else { :named(file.path()) }
+}
 
 // A log can't be two threads', and an output would spoil a log or replace the other output.
 fn refuse_repeated_files(options: Options) {
@@ -77,8 +82,8 @@ fn run(options: Options) -> Totals {
   pipeline.run(Job {
     names: options.logs.map(file => copy file.text()),
     logs: options.logs.map(file => file.path()),
-    out: options.out?.path(),
-    doubts: options.doubts?.path(),
+    out: options.out.map(target_of) else :stdout,
+    doubts: options.doubts.map(target_of) else :stderr,
     window_size: options.window,
     has_true_clocks: options.true_clocks,
   })

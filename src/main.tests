@@ -440,8 +440,8 @@ fn main_in_small_steps() -> u8 {
   job = Job {
     names: log_names,
     logs,
-    out: none,
-    doubts: "doubts",
+    out: :stdout,
+    doubts: :named("doubts"),
     window_size: 48,
     least_rows_passed: 8,
   }

@@ -3,6 +3,10 @@
 // A stage's tables then stay in one core's cache, which matters more than sharing the work out
 // evenly. Only the last stage fails. The others pass their failure along to it, so that it comes
 // after all that was mended before.
+//
+// A write to a stream can block its core for good. So the writing stage has a second core for the
+// doubts, and after a signal each output can remove its unfinished file whatever the other is
+// doing.
 import cores
 import io
 import queue { Queue, Request, Response }
@@ -17,17 +21,22 @@ import ./page { Page }
 import ./piece { Piece }
 import ./report { Report, Totals }
 import ./sheet { Sheet }
+import ./signals { end_at_signal }
 import ./transcript { Scribe, Transcript }
 import ./window { Offset, share_of }
 
 // How many batches may wait for the next stage.
 const max_waiting = 2
 
+// Standard output mustn't be `named`. `io.save_or_print` would then end the program at a closed
+// pipe, and leave the other output's unfinished file.
+pub type Target = stdout | stderr | named(Path)
+
 pub data Job {
   names: List<Text>,
   logs: List<Path>,
-  out: Path?,     // This is none for standard output,
-  doubts: Path?,  // and this for standard error.
+  out: Target,
+  doubts: Target,
   window_size: Size,
   has_true_clocks: Bool = false,
 
@@ -48,14 +57,24 @@ data Delivery { thread: Size, outcome: Outcome }
 
 type Parcel<T> = items(List<T>) | finished(Totals, sheet_count: Int) | bad_input(Text)
 
+// What the trace's core asks of the doubts' core. It waits for a receipt, so the two never overlap.
+type Errand = open | add(List<u8>) | finish
+data Receipt {}
+
 locked port Wishes = Queue<Wish> { handle }
 locked port Deliveries = Queue<Delivery> { handle }
 locked port Transcripts = Queue<Transcript> { handle }
 locked port Steps = Queue<Parcel<Step>> { handle }
 locked port Sheets = Queue<Parcel<Sheet>> { handle }
+locked port Errands = Queue<Errand> { handle }
+locked port Receipts = Queue<Receipt> { handle }
+locked port EndedSaves = Queue<Receipt> { handle }
 
 fn wishes(take request: Request<Wish>) -> Response<Wish> { Wishes.handle(request) }
 fn deliveries(take request: Request<Delivery>) -> Response<Delivery> { Deliveries.handle(request) }
+fn errands(take request: Request<Errand>) -> Response<Errand> { Errands.handle(request) }
+fn receipts(take request: Request<Receipt>) -> Response<Receipt> { Receipts.handle(request) }
+fn ended_saves(take request: Request<Receipt>) -> Response<Receipt> { EndedSaves.handle(request) }
 fn steps(take request: Request<Parcel<Step>>) -> Response<Parcel<Step>> { Steps.handle(request) }
 
 fn transcripts(take request: Request<Transcript>) -> Response<Transcript> {
@@ -73,22 +92,50 @@ pub fn run(job: Job) -> Totals fails Failure {
       Deliveries = Queue<Delivery>.new(unlimited),
       Transcripts = Queue<Transcript>.new(unlimited),
       Steps = Queue<Parcel<Step>>.new(max_waiting),
-      Sheets = Queue<Parcel<Sheet>>.new(max_waiting) {
-    cores.each(4, core => match core {
-      0 => order_events(job)
-      1 => read_logs(job)
-      2 => mend_events(job)
-      else => {
-        totals = write_outputs(job)
-        _ = queue.put(sheets, :finished(totals, 0))
-      }
-    })
+      Sheets = Queue<Parcel<Sheet>>.new(max_waiting),
+      Errands = Queue<Errand>.new(1),
+      Receipts = Queue<Receipt>.new(1),
+      EndedSaves = Queue<Receipt>.new(2) {
+    saves = Saves { trace: job.out.is_saved(), doubts: job.doubts.is_saved() }
+    if saves.trace or saves.doubts {
+      end_at_signal(() => run_stages(job, saves), () => wait_for(saves))
+    } else {
+      run_stages(job, saves)
+    }
 
-    :ok(:finished(totals, _)) =
-      queue.try_pop(sheets) else fail Failure.lost_output("it was canceled")
+    :ok(:finished(totals, _)) = queue.try_pop(sheets) else fail canceled()
     totals
   }
 }
+
+fn run_stages(job: Job, saves: Saves) fails Failure {
+  cores.each(6, core => match core {
+    0 => {}  // This is main's own, which has to be free to notice a signal.
+    1 => order_events(job)
+    2 => read_logs(job)
+    3 => mend_events(job)
+    4 => note_end(saves.doubts, () => write_doubts(job.doubts))
+    else => note_end(saves.trace, () => { _ = queue.put(sheets, :finished(write_outputs(job), 0)) })
+  })
+}
+
+// Which outputs have an unfinished file until their writing ends.
+data Saves { trace: Bool, doubts: Bool }
+
+fn note_end(is_save: Bool, write: fn() fails Failure) {
+  write() catch failure {
+    if is_save { _ = queue.try_put(ended_saves, Receipt {}) }
+    fail failure
+  }
+
+  if is_save { _ = queue.try_put(ended_saves, Receipt {}) }
+}
+
+fn wait_for(saves: Saves) {
+  for _ in 0..Int(saves.trace) + Int(saves.doubts) { _ = queue.pop(ended_saves) }
+}
+
+fn canceled() -> Failure { :lost_output("it was canceled") }
 
 fn read_logs(job: Job) {
   var inputs = job.logs.map(Input.open) catch e {
@@ -217,8 +264,7 @@ fn order_events(job: Job) {
 
   queue.close(wishes)
   ready.push(step)
-  _ = queue.put(steps, :items(ready))
-  queue.close(steps)
+  if queue.put(steps, :items(ready)) { queue.close(steps) }
 }
 
 // Returns the sheets that a step lets out. Its offsets are listed before any of their doubts.
@@ -258,22 +304,53 @@ fn mend_events(job: Job) {
 
 fn write_outputs(job: Job) -> Totals fails Failure {
   var totals = Totals {}
-  with_trace(job.out, add_trace => {
-    if job.doubts is some(path) {
-      io.save_or_print(path, add_doubts => { totals = write_sheets(job, add_trace, add_doubts) })
-    } else {
-      totals = write_sheets(job, add_trace, write_stderr)
-    }
-  }) catch io.Error(e) {
-    fail Failure.lost_output("the output is incomplete: {e}")
-  }
+  job.out.write(add_trace => {
+    send_errand(:open)
+    totals = write_sheets(job, add_trace)
+    send_errand(:finish)
+  })
 
   totals
 }
 
-// `io.save_or_print` would end the program at a closed pipe, and leave the doubts' unfinished file.
-fn with_trace(out: Path?, fill: fn(fn([u8]) fails Failure | io.Error) fails Failure | io.Error) {
-  if out is none { fill(write_stdout) } else { io.save_or_print(out, add => fill(add)) }
+fn send_errand(take errand: Errand) {
+  if not queue.put(errands, errand) or queue.pop(receipts) is not :ok(_) { fail canceled() }
+}
+
+fn write_doubts(doubts: Target) fails Failure {
+  :ok(:open) = queue.pop(errands) else fail canceled()
+  doubts.write(
+    add => loop {
+      _ = queue.put(receipts, Receipt {})
+      match queue.pop(errands) {
+        :ok(:add(text)) => add(text)
+        :ok(:finish) => break
+        :ok(:open) => panic("the doubts were opened twice")
+        :not_yet | :done => fail canceled()
+      }
+    }
+  )
+
+  _ = queue.put(receipts, Receipt {})
+}
+
+// Anything but a file is written in place.
+fn Target.is_saved(self) -> Bool {
+  :named(path) = self else return false
+  stat = io.stat(path) catch _ { return true }  // The save will fail too, and say why.
+  stat is not some(found) or found.kind is :file
+}
+
+fn Target.write(self, fill: fn(fn([u8]) fails Failure | io.Error) fails Failure | io.Error) {
+  {
+    match self {
+      :stdout => fill(write_stdout)
+      :stderr => fill(write_stderr)
+      :named(path) => io.save_or_print(path, add => fill(add))
+    }
+  } catch io.Error(e) {
+    fail Failure.lost_output("the output is incomplete: {e}")
+  }
 }
 
 fn write_stdout(bytes: [u8]) {
@@ -284,14 +361,11 @@ fn write_stderr(bytes: [u8]) {
   if Stderr.write(bytes) is :failed(_) { fail Failure.lost_output("can't write to standard error") }
 }
 
-fn write_sheets(
-  job: Job,
-  add_trace: fn([u8]) fails Failure | io.Error,
-  add_doubts: fn([u8]) fails Failure | io.Error,
-) -> Totals fails Failure | io.Error {
+fn write_sheets(job: Job, add_trace: fn([u8]) fails Failure | io.Error) -> Totals
+    fails Failure | io.Error {
   var page = Page.new(job.logs.size), printed = 0
   loop {
-    match queue.pop(sheets) {
+    match take queue.pop(sheets) {
       :ok(:items(items)) => {
         for sheet in items {
           if sheet.number != printed { panic("a sheet was lost, repeated or out of order") }
@@ -300,16 +374,16 @@ fn write_sheets(
         }
 
         page.flush(add_trace)
-        for sheet in items {
-          if not sheet.doubts.is_empty() { add_doubts(sheet.doubts) }
-        }
+        var doubts = List<u8>()
+        for sheet in take items { doubts.append(take sheet.doubts) }
+        if not doubts.is_empty() { send_errand(:add(doubts)) }
       }
       :ok(:finished(totals, sheet_count)) => {
         if sheet_count != printed { panic("the last sheet was lost") }
         return totals
       }
       :ok(:bad_input(message)) => fail Failure.bad_input(message)
-      :not_yet | :done => fail Failure.lost_output("it was canceled")
+      :not_yet | :done => fail canceled()
     }
   }
 }

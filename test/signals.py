@@ -1,6 +1,6 @@
 #!/usr/bin/env python3
 """Stops $PROGRAM wherever a run can be held up, by each signal, and closes each pipe that an output
-can go to. It has to end in time, and leave the folder as it was."""
+can go to. It has to end in time, quietly, and leave the folder as it was."""
 import concurrent.futures
 import os
 import pathlib
@@ -23,23 +23,23 @@ HELD_UP = [
     ("../noisy -o trace 2> idle", 0.5),
     ("../noisy -o trace -d idle", 0.5),
     ("../noisy -o trace -d lonely", 0.5),
-    ("../noisy -o trace -d /dev/stdout > idle", 0.5),
+    ("../noisy -o trace -d /dev/stdout > idle 2>&1", 0.5),
     ("../noisy -o trace -d /dev/stderr 2> idle", 0.5),
-    ("../noisy -d doubts > idle", 0.5),
+    ("../noisy -d doubts > idle 2>&1", 0.5),
     ("../noisy -d doubts -o idle", 0.5),
-    ("../noisy -d doubts -o /dev/stdout > idle", 0.5),
+    ("../noisy -d doubts -o /dev/stdout > idle 2>&1", 0.5),
     ("../wild* -o trace -d doubts --window 2000000", 2),
 ]
 
 # Standard output is the pipe that's closed. Each has the exit code that it ends with.
 CLOSED = [
-    ("../noisy -o trace -d /dev/stdout", -signal.SIGPIPE),
-    ("../noisy -o trace -d /dev/fd/1", -signal.SIGPIPE),
+    ("../noisy -o trace -d /dev/stdout", 141),
+    ("../noisy -o trace -d /dev/fd/1", 141),
     ("../noisy -o trace -d /dev/fd/3 3>&1 2> /dev/null", 3),
     ("../noisy -o trace -d /dev/stderr 2>&1", 3),
     ("../noisy -o trace 2>&1", 3),
     ("../noisy -d doubts", 141),
-    ("../noisy -d doubts -o /dev/stdout", -signal.SIGPIPE),
+    ("../noisy -d doubts -o /dev/stdout", 141),
     ("../noisy -d doubts -o /dev/fd/3 3>&1 2> /dev/null", 3),
 ]
 
@@ -69,13 +69,13 @@ def finish(folder, before, child, limit, exit_code):
 
 
 def try_signal(words, delay, kind):
-    folder, before, child = start(words)
+    folder, before, child = start(words, stderr=subprocess.PIPE)
     deadline = time.monotonic() + START_LIMIT
     while len(os.listdir(folder)) == len(before) and time.monotonic() < deadline:
         time.sleep(0.01)
     time.sleep(delay)
     child.send_signal(kind)
-    return finish(folder, before, child, STOP_LIMIT, -kind)
+    return finish(folder, before, child, STOP_LIMIT, -kind) or child.stderr.read()
 
 
 def try_closing(words, exit_code):
