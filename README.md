@@ -71,8 +71,9 @@ that fills with over four billion events stops the run.
 
 On four cores, 20 million events of a busy server with skew and gaps take 0.6 to 3 seconds.
 `bench/make_logs.py` writes such logs. Where no address is used twice, expect about 2 million events a
-second. A hard search for offsets takes far longer, and a larger window can make it worse. These are
-the slowest that have been seen, and not a limit:
+second. A hard search for offsets takes far longer, and a larger window can make it worse. It has no
+time limit, since the same logs must always give the same trace. These are the slowest that have been
+seen, and not a limit:
 
 | Logs | Seconds for each million events |
 |-|-|
@@ -90,10 +91,12 @@ If no fixed offsets quite fit, as with jitter on top of skew, looking for them c
 
 ## How much skew and loss it can settle
 If each clock is off by one fixed amount, it searches for offsets under which every event fits, or
-has a gap to explain it. The limit is that all of these hold:
+has a gap to explain it. The figures here are expected, and not promised. The limit is that all of
+these hold:
 
 1. **The gaps add up to at most 1% of the events,** or to 100 if that's more. Take each gap's count,
-   or 100 if it's lower than that. Take 100 for a gap with no count too, if it can't have lost more.
+   or 100 if it's lower than that, so many short gaps are outside the limit. Take 100 for a gap with no
+   count too, if it can't have lost more. A ring buffer's may have, and the command below can't tell.
    If there are over a million events, this goes for each million of the run. Up to a million:
 
        awk '$1 == "gap" { sum += $2 > 100 ? $2 : 100 } $2 ~ /^(alloc|free)$/ { events++ }
@@ -106,11 +109,15 @@ has a gap to explain it. The limit is that all of these hold:
    and about 410 MB.
 3. **`--window` is at least 1,024 times the number of logs.** The default covers 256.
 4. **Threads reuse their own memory.** Each `alloc` is of an address that's new, or that the same log
-   freed earlier.
+   freed earlier. So a shared pool is outside the limit.
+5. **The threads don't crowd around a few blocks.** Dozens of threads that pass a few hundred blocks
+   around are outside the limit.
+6. **No clock jumps, and no stamp is wild.**
 
 Within it, expect skew to cost no event if one was lost or none, and at most one for each 100 lost
-otherwise. A gap line where nothing was lost costs none. That's on top of what true clocks would
-leave out, which is given at the end of this section.
+otherwise. Expect a gap line where nothing was lost to cost none. That's on top of what true clocks
+would leave out, which is given at the end of this section. Even within the limit, a few in 1,000 drawn
+servers that were longer than the window left out an event or two more.
 
 It often does better: a simulated server and most captures of a real allocator, each with up to 64
 threads and 5 ms of skew, met those figures at the default window. But the search is bounded, so a
@@ -119,11 +126,9 @@ threads take their blocks from one shared pool, a few in 100 long simulated runs
 of 900 threads lost a quarter of them. So did a capture of a real allocator with 200 threads. A
 contradiction that goes away with a larger `--window` was a false alarm.
 
-It's known to fall short within the limit in two ways:
-- Where 44 threads passed the same 250 blocks around, one size of block and one at a time, it left
-  out up to about 1,050 of 200,000 events. That happens with no gap at all, and a gap line changes how
-  many. test/crowd.py fails if any of five such runs gets worse.
-- A few in 1,000 other drawn servers that were longer than the window left out an event or two more.
+Where 44 threads passed the same 250 blocks around, one size of block and one at a time, it left out
+up to about 1,050 of 200,000 events. That happens with no gap at all, and a gap line changes how many.
+test/crowd.py fails if any of five such runs gets worse.
 
 Where 1% of the events were lost one at a time, which is far outside the limit, up to 4 were left out
 for each 100 lost. If no fixed offsets fit, or several in 100 events were lost, the offsets are only
@@ -138,17 +143,19 @@ two more ways:
   and allocated again within a gap. It cost an event or two in 1 of 40 simulated runs of 20,000.
 - If the logs are longer than the window, the losses can pass for skew. At `--window 8192`, 15 of 2,500
   simulated runs did worse than their stamps alone would have, by up to 245 of 40,000 events. All were
-  outside the limit, and none of 300 longer runs did so at the default window.
+  outside the limit. Heavy losses do so at the default window too, as the next section shows.
 
 ## Clocks that are true
 The logs can't always show whether their clocks are true. Use `--true-clocks` if you know that they
 are, as when every thread reads one monotonic clock, and above all if the logs are longer than the
 window and have lost much. Then no offsets are searched for, no clock is corrected and no thread is
 held back, so an event that isn't among the doubts has exactly its own stamp. Single events may still
-be moved, since stamps can tie or race. If the clocks do differ, expect false contradictions.
+be moved, since stamps can tie or race. If the clocks do differ, expect false contradictions. A gap
+that has left the window still explains nothing, so blocks that outlive it need a larger one.
 
-Without the option, heavy losses can pass for skew. These logs had true clocks and the default window,
-and the first 30% of each was replaced by one `gap`, as a ring buffer would:
+Without the option, heavy losses can pass for skew, which is a known limit of the guess. These logs
+had true clocks and the default window, and the first 30% of each was replaced by one `gap`, as a ring
+buffer would:
 
 | Logs | Left out without the option | By their stamps |
 |-|-|-|
@@ -180,18 +187,21 @@ byte and splits no line, and the audit's copy of a chunk has each of its events 
 number. For gaps, it's proved of each piece of a chunk that they're copied, and added up where two
 pieces meet. The only text that's skipped is a last line with no line break, which can't be read but
 begins a line that could. The copy notes that line, and also one that's used as it stands. Getting the
-bytes from a file or a pipe, passing the copy to the audit, and stopping the run at a bad line are only
-tested. So is it that every such beginning is skipped and not refused, and that each note becomes a doubt.
+bytes from a file or a pipe, passing the copy to the audit, and stopping the run at a bad line are
+only tested. So is it that every such beginning is skipped and not refused, and that each note becomes
+a doubt.
 
 **Only tested:** that the audit never has to stop a run, that an event is only left out if it has to
 be, the reason and the other line that a contradiction gives, the other doubts, the refusal of a file
-that's named twice, stopping at a signal, the clock offsets and the trace's times, what skew and loss cost, the choice of
-order and of gaps, and memory.
+that's named twice, stopping at a signal, the clock offsets and the trace's times, what skew and loss
+cost, the choice of order and of gaps, and memory.
 - The tests check the rules on the output's text, for simulated services, for skewed servers of drawn
   shapes, with and without gaps and real bugs, for logs that make no sense, and for two million events.
   They also compare the output, byte for byte, with that of a plain version of the program.
 - The four stages run in over 100 simulated orders with their queues small, and under faults.
   test/pipes.py sends the built program long logs in bursts, on one core and on several.
+- test/true_clocks.py checks every stamp of the ring buffer's logs above. Other tests check them for
+  drawn logs whose clocks are said to be true, and cut drawn logs at any byte.
 - test/signals.py sends each signal during a long search and while the run waits for each kind of pipe,
   and closes the outputs' pipes. A simulation sends signals at other moments.
 - test/large_blocks.py limits the time that a large block over 100,000 small ones may take.

@@ -1,6 +1,6 @@
 #!/usr/bin/env python3
-"""Mends logs in which 44 threads pass 250 blocks around. Rules 7 and 8 say that no event should be
-left out, and README.md admits that some are. This keeps that from getting worse unnoticed."""
+"""Mends logs in which 44 threads pass 250 blocks around. That's outside README.md's limit, and
+some events are left out. This keeps that from getting worse unnoticed."""
 import os
 import random
 import subprocess
