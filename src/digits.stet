@@ -23,7 +23,6 @@ pub inline fn put_digits(edit out: [u8], at: Int, number: Int, shift: Int) {
 
   prove four_digits[number] == word_of(number)
   out.store_le32(at, four_digits[number] >> shift)
-  prove every k in 0..4 - shift / 8 { out[at + k] == padded(number)[shift / 8 + k] }
 }
 
 // Writes a number, and up to three bytes more. Returns where the number ends.

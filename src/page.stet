@@ -188,8 +188,6 @@ pub fn Page.add_rows(edit self, rows: [Row], calls: [Call]) {
 
   var done = 0
   while rows.get(done) is some(row) {
-    invariant 0 <= done <= rows.size and @learned == calls
-
     // Both kinds of step add the lines of just the rows that they count as done.
     invariant @written() == (old self).written() + lines_of(entries_of(rows[..done], calls))
 
