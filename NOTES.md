@@ -1,7 +1,9 @@
 # Notes
 
 ## Open questions about the spec
-None.
+- With `--far-gaps`, memory may grow with the number of distinct addresses. Does the place where a block
+  ends count as one? It does here. Blocks that start at one address, each smaller than the last, each
+  leave some memory behind, and a later free of that has to name the line that freed it.
 
 ## Rules that must always hold
 1. Each thread's recorded events appear in the trace in the order that it logged them.
@@ -10,7 +12,8 @@ None.
 4. Every invented event is marked.
 5. No line but a blank one, a comment or a gap is missing from the trace without a doubt that names
    it. For a recorded event that's a contradiction, and for a line that was cut short it's `unfinished`.
-6. Memory depends on the window and on the live blocks, and not on how long the logs are.
+6. Memory depends on the window and on the live blocks, and not on how long the logs are. With
+   `--far-gaps` it also depends on the number of gaps, invented events and distinct addresses.
 7. Within the limit that README.md gives, fixed skew is expected to cost no event if at most one was
    lost, and otherwise at most one for each 100 lost. Those figures aren't promised. Dozens of threads
    that pass a few hundred blocks around are outside the limit, as are shared pools, many short gaps,
@@ -24,6 +27,10 @@ None.
 12. After SIGINT, SIGTERM or SIGHUP, the run ends by that signal within five seconds. The files named by
     `-o` and `-d` are as they were, unless already finished, and no other file is left. A closed pipe
     leaves no unfinished file either.
+13. `--far-gaps` changes only what's invented and what's left out. Recorded events that are kept both
+    with and without it have the same order and times, and the clock corrections are the same.
+14. With `--far-gaps`, the outputs are those of one beginning of each log, even if it's still growing. If
+    lines change between the two readings, the run stops with exit code 2, and breaks no rule before that.
 
 ## Other rules
 - A real bug is mended if some history would explain it. A double free after a gap gets an invented
@@ -71,5 +78,11 @@ None.
 - The two outputs needn't be saved together.
 - With `--true-clocks`, no offsets are searched for, no clock is corrected and no thread is held back.
   Single events may still be moved, backdated or postdated.
+- With `--far-gaps`, events are invented and left out just as if no gap ever left the window, and no use
+  of memory were ever forgotten. So a double free names the first free's line, even with no gap at all.
+- With `--far-gaps`, a log that's a pipe, a device or a socket is refused without being opened. Standard
+  input will do if it's a regular file.
+- With `--far-gaps`, each log ends where it did when it was opened, and may be renamed or removed after
+  that. The outputs are only opened after the first reading, so one that can't be written is found then.
 - No file may be named twice, as a log or as an output, and no pipe that's a log. That counts links,
   and where standard output or error leads if it gets the trace or the doubts. But `2>&1` is fine.
