@@ -4,6 +4,7 @@ import ./batch { Batch, Call, Row }
 import ./event { Block, Extent }
 import ./gaps { Gaps, Invention, Need, Seat }
 import ./history { Contradiction, Entry, Source }
+import ./plan { Plan }
 import ./spans { Span, Spans }
 
 // An allocation that's left out may first have reserved room for many frees, all in vain. Once that
@@ -25,6 +26,9 @@ pub type Mender {
   gaps: Gaps,
   seats_wasted: Int = 0,
 
+  // With a plan, it forgets no gap and no free, and releases the plan's inventions for its own.
+  plan: Plan?,
+
   // Freed memory that's kept out of `memory`, so that an allocation which is left out again and
   // again passes over it only once.
   set_aside: Spans<Use>,
@@ -39,9 +43,10 @@ pub type Mender {
 }
 
 // It holds back at least the last `window` entries.
-pub fn Mender.new(thread_count: Size, window: Size) -> Mender {
+pub fn Mender.new(thread_count: Size, window: Size, take plan: Plan? = none) -> Mender {
   Mender {
     window,
+    plan,
     memory: Spans<Use>.new(),
     set_aside: Spans<Use>.new(),
     gaps: Gaps.new(thread_count),
@@ -220,9 +225,8 @@ pub fn Mender.release(edit self, is_finished: Bool) -> List<Batch> {
     batches.push(batch)
   }
 
-  @forget_old_frees()
   var number = 0
-  for Invention { action, needed_by, gap_line, position, .. } in @gaps.release(@released) {
+  for Invention { action, needed_by, gap_line, position, .. } in @release_inventions() {
     while position - start >= batches[number].rows.size {
       start += batches[number].rows.size
       number += 1
@@ -236,6 +240,12 @@ pub fn Mender.release(edit self, is_finished: Bool) -> List<Batch> {
   batches
 }
 
+fn Mender.release_inventions(edit self) -> List<Invention> {
+  if edit @plan is some(plan) { return plan.release(@released) }
+  @forget_old_frees()
+  @gaps.release(@released)
+}
+
 // A program that never reuses an address would otherwise make the map grow with its log.
 fn Mender.forget_old_frees(edit self) {
   if @memory.size + @set_aside.size < 2 * @size_after_sweep + @window { return }
@@ -244,3 +254,17 @@ fn Mender.forget_old_frees(edit self) {
   @set_aside.retain(use => use.since > released)
   @size_after_sweep = @memory.size + @set_aside.size
 }
+
+// The first pass for far gaps, which mends the whole history only to learn what it invents.
+pub type Planner { mender: Mender }
+
+pub fn Planner.new(thread_count: Size) -> Planner {
+  Planner { mender: Mender.new(thread_count, 0, Plan.new([])) }
+}
+
+pub fn Planner.add(edit self, take batch: Batch) {
+  @mender.add(batch)
+  _ = @mender.release(false)
+}
+
+pub fn Planner.finish(edit self) -> Plan { Plan.new(@mender.gaps.release(@mender.position)) }

@@ -17,8 +17,8 @@ fn entries_of(lines: [Str]) -> List<Entry> {
 
 fn at(thread: Size, line: Size) -> Source { Source { thread, line } }
 
-fn mended(lines: [Str], window: Size = 100) -> List<Entry> {
-  var mender = Mender.new(3, window), entries = List<Entry>()
+fn mended(lines: [Str], window: Size = 100, take plan: Plan? = none) -> List<Entry> {
+  var mender = Mender.new(3, window, plan), entries = List<Entry>()
   for entry in entries_of(lines) {
     mender.add(batch_of([entry]))
     entries.append(mender.release(false).flat_map(entries_in))
@@ -122,4 +122,27 @@ test "any sequence passes the audit and keeps every line" (calls: List<(Bool, St
   for entry in entries { expect audit.accepts(counted_from_one(entry)) }
   expect audit.is_complete()
   expect entries.count(entry => not entry.is_invented()) == calls.size
+}
+
+fn mended_with_far_gaps(lines: [Str], window: Size) -> List<Entry> {
+  var planner = Planner.new(3)
+  for entry in entries_of(lines) { planner.add(batch_of([entry])) }
+  mended(lines, window, planner.finish())
+}
+
+test "with a plan, a gap that has left the window still explains a free" {
+  lines = ["1 gap", "1 0 alloc 1 1", "1 0 alloc 2 1", "0 0 free 16"]
+  entries = mended_with_far_gaps(lines, 1)
+  expect entries[1]
+    == Entry { time: 1, source: at(1, 0), action: byte_at(16), status: :invented(at(0, 3)) }
+  expect entries.filter(entry => not entry.is_invented()) == entries_of(lines)
+}
+
+test "with a plan, any window gives what one that holds everything does" (
+  calls: List<(Bool, Step)>,
+  window: u8,
+) {
+  texts = calls.map(((is_second, call)) => "{Int(is_second)} {call.text}")
+  lines = texts.map(line => line[..])
+  expect mended_with_far_gaps(lines, window % 8) == mended(lines, lines.size)
 }
