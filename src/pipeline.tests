@@ -1,5 +1,7 @@
 import random
 import ./event
+import ./mend { Planner }
+import ./plan { Plan }
 import ./rules { expect_rules_hold }
 import ./windows { Texts }
 import /test/loss { cry_wolf, lose }
@@ -25,6 +27,21 @@ fn Output.add_sheet(edit self, sheet: Sheet, edit page: Page) {
   page.flush(text => @add(text, sheet.doubts))
 }
 
+// The first pass, which sees the steps that a bad line lets through.
+fn plan_of(take texts: Texts, take merger: Merger) -> Plan {
+  var planner = Planner.new(merger.window.logs.size), step = Step {}
+  loop {
+    is_last = step.is_last
+    if not is_last {
+      texts.fill(edit merger.window) catch Unreadable(_) { return planner.finish() }
+    }
+
+    planner.add(step.excerpt.into_batch())
+    if is_last { return planner.finish() }
+    step = merger.next_batch()
+  }
+}
+
 // Runs the stages in turn, on logs that come in chunks of at most `chunk_size` bytes.
 fn Output.fill(
   edit self,
@@ -32,10 +49,12 @@ fn Output.fill(
   window_size: Size,
   chunk_size: Size,
   has_true_clocks: Bool = false,
+  has_far_gaps: Bool = false,
 ) -> Totals {
   var texts = Texts(logs, chunk_size, share_of(window_size, logs.size)), page = Page.new(logs.size)
   var merger = Merger.new(logs.size, window_size, has_true_clocks)
-  var mender = Mender.new(logs.size, window_size)
+  plan = if has_far_gaps { some(plan_of(texts, merger)) } else { none }
+  var mender = Mender.new(logs.size, window_size, plan)
   var reporter = Report.new(names_of(logs)), step = Step {}
   for transcript in texts.transcripts.take() { reporter.hear(transcript) }
   @add_sheet(report.header(names_of(logs)), edit page)
@@ -66,6 +85,28 @@ fn mended_with_true_clocks(logs: [Text], window_size: Size) -> Totals {
   totals = output.fill(logs, window_size, 1 << 16, has_true_clocks: true)
   expect not output.doubts.contains(": clock: ")
   expect_rules_hold(logs, output.trace.utf8_lossy(), output.doubts.utf8_lossy())
+  totals
+}
+
+// The recorded events of a trace that another has too, each as its whole line.
+fn kept_in_both(trace: Str, other: Str) -> List<Str> {
+  sources = Set.of(other.lines().filter_map(line => line.words().get(1).map(word => copy word)))
+  trace.lines().filter(line => {
+    not line.ends_with(" invented") and line.words().get(1) is some(source) and sources.has(source)
+  })
+}
+
+// It also checks that far gaps change only what's invented and what's left out.
+fn mended_with_far_gaps(logs: [Text], window_size: Size, has_true_clocks: Bool) -> Totals {
+  var far = Output {}, near = Output {}
+  totals = far.fill(logs, window_size, 1 << 16, has_true_clocks, has_far_gaps: true)
+  _ = near.fill(logs, window_size, 1 << 16, has_true_clocks)
+  (trace, doubts) = (far.trace.utf8_lossy(), far.doubts.utf8_lossy())
+  (near_trace, near_doubts) = (near.trace.utf8_lossy(), near.doubts.utf8_lossy())
+  expect_rules_hold(logs, trace, doubts)
+  expect kept_in_both(trace, near_trace) == kept_in_both(near_trace, trace)
+  expect doubts.lines().filter(line => line.contains(": clock: "))
+    == near_doubts.lines().filter(line => line.contains(": clock: "))
   totals
 }
 
@@ -450,6 +491,7 @@ test "the rules hold for logs that make no sense" (
   )
   _ = mended(logs, Int(window % 32) + 1)
   _ = mended_with_true_clocks(logs, Int(window % 32) + 1)
+  _ = mended_with_far_gaps(logs, Int(window % 32) + 1, has_true_clocks: window >= 128)
 }
 
 // The logs come in chunks of `chunk_size` bytes.
@@ -458,9 +500,10 @@ fn expect_plain_output(
   window_size: Size,
   chunk_size: Size = 1 << 16,
   has_true_clocks: Bool = false,
+  has_far_gaps: Bool = false,
 ) {
   var fast = Output {}, expected = Output {}, whole = logs.map(log => some(copy log.bytes))
-  fast_ending = fast.fill(logs, window_size, chunk_size, has_true_clocks)
+  fast_ending = fast.fill(logs, window_size, chunk_size, has_true_clocks, has_far_gaps)
       .summary() catch Unreadable { source, problem } {
     "{source} {problem}"
   }
@@ -472,6 +515,7 @@ fn expect_plain_output(
         thread => whole[thread].take(),
         (trace, doubts) => expected.add(trace, doubts),
         has_true_clocks,
+        has_far_gaps,
       )
       .summary() catch plain_log.Unreadable { source, problem } {
     "{source} {problem}"
@@ -552,6 +596,46 @@ test "no thread is held back if the clocks are said to be true" {
     == Totals { kept: 804, left_out: 4 }
 }
 
+test "far gaps keep the rules, and give the plain version's output" (
+  allocator: Allocator,
+  seed: u64,
+) {
+  set_time_limit(120s)
+  var rng = random.new(seed)
+  service = Service {
+    threads: rng.between(1, 5),
+    events: 400,
+    blocks_per_thread: [4, 30][rng.below(2)],
+    allocator,
+    skew: [0, 5000][rng.below(2)],
+    jitter: [0, 1000][rng.below(2)],
+    tick: [1, 300][rng.below(2)],
+    gap_chance: [0.005, 0.05][rng.below(2)],
+    longest_gap: [2, 20][rng.below(2)],
+    double_free_chance: [0.0, 0.02][rng.below(2)],
+  }
+
+  logs = cry_wolf(service.run(seed).logs, "gap", rng.below(2), seed)
+  (window, has_true_clocks) = ([1, 8, 50, 100_000][rng.below(4)], rng.chance(0.5))
+  _ = mended_with_far_gaps(logs, window, has_true_clocks)
+  expect_plain_output(logs, window, rng.between(1, 999), has_true_clocks, has_far_gaps: true)
+}
+
+test "far gaps explain all that a late start or an outage lost, and none of the real bugs" {
+  var logs = Server { turn: 20, events: 8000, slots: 200 }.run(u64(each(1..3))).logs
+  is_outage = each(false, true)
+  for edit log in logs {
+    lines = log.lines().map(line => "{line}\n")
+    (from, to) = (if is_outage { lines.size / 5 } else { 0 }, lines.size * 3 / 10)
+    gap = if is_outage { "gap {to - from}\n" } else { "gap\n" }
+    log = lines[..from].join("") + gap + lines[to..].join("")
+  }
+
+  logs.push("1000000 alloc 1 1\n1000001 free 1\n1000002 free 1\n")
+  expect mended_with_true_clocks(logs, 256).left_out > 10
+  expect mended_with_far_gaps(logs, 256, has_true_clocks: true).left_out == 1
+}
+
 // Nearly all are lines that can be read, in each way that they can be written.
 fn odd_line(edit rng: random.Rng, edit now: Int) -> Text {
   now += [0, 1, 7, 997, 9_999_999][rng.below(5)]
@@ -579,7 +663,9 @@ test "odd and unreadable logs give the plain version's output" (seed: u64) {
     if rng.chance(0.3) { copy log.trim_end() } else { log }
   })
 
-  expect_plain_output(logs, [1, 5, 32, 10_000][rng.below(4)], rng.between(1, 2000))
+  (window, chunk_size) = ([1, 5, 32, 10_000][rng.below(4)], rng.between(1, 2000))
+  expect_plain_output(logs, window, chunk_size)
+  expect_plain_output(logs, window, chunk_size, has_far_gaps: true)
 }
 
 fn is_readable_line(line: Str) -> Bool {

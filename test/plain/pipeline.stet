@@ -1,10 +1,11 @@
 // The plain version of the program, which the tests compare with the fast one in src/. It has to
 // write the very same bytes, so a change of behavior is made in both.
 //
-// This passes the logs through each stage, a batch at a time.
+// This orders the logs a batch at a time, and then mends them.
 import ./board { judged_part }
 import ./clocks { Clocks }
 import /src/history { Entry, Source }
+import ./log { Unreadable }
 import ./mend { Mender }
 import ./order { Orderer }
 import ./report { Report, Totals }
@@ -131,22 +132,54 @@ fn Merger.unreported_offsets(edit self, entries: [Entry]) -> List<(Source, Offse
   changes
 }
 
-fn write_batch(take batch: Batch, edit mender: Mender, edit report: Report) {
-  Batch { entries, new_offsets, is_last } = take batch
-  report.clear()
-  for (from, offset) in new_offsets { report.add_offset(from, offset) }
-  mender.add(entries)
-  for entry in mender.release(is_last) { report.add(entry) }
+fn write_batches(batches: [Batch], thread_count: Size, window_size: Size, edit report: Report) {
+  var mender = Mender.new(thread_count, window_size)
+  for Batch { entries, new_offsets, is_last } in batches {
+    for (from, offset) in new_offsets { report.add_offset(from, offset) }
+    mender.add(entries)
+    for entry in mender.release(is_last) { report.add(entry) }
+  }
 }
 
-// `next_chunk` returns the next bytes of a thread's log. `emit` is given the next bytes of the
-// trace and of the doubts.
+// With far gaps, the whole history is mended at once, as if no gap had left the window. It's still
+// written a window behind, which decides where the offsets are listed and what a bad line cuts off.
+fn write_with_far_gaps(
+  batches: [Batch],
+  thread_count: Size,
+  window_size: Size,
+  edit report: Report,
+) {
+  var mender = Mender.new(thread_count, 1 << 56)
+  for batch in batches { mender.add(batch.entries) }
+
+  // An invention at the very end of a batch goes with the next one.
+  var mended = mender.release(true).reversed(), held = Deque<Int>(), held_size = 0
+  for batch in batches {
+    for (from, offset) in batch.new_offsets { report.add_offset(from, offset) }
+    held.push_back(batch.entries.size)
+    held_size += batch.entries.size
+    while held.first() is some(oldest) and (batch.is_last or held_size - oldest >= window_size) {
+      _ = held.pop_front()
+      held_size -= oldest
+      var left = oldest
+      while left > 0 {
+        entry = mended.pop() else panic("every entry was mended")
+        report.add(entry)
+        left -= Int(not entry.is_invented())
+      }
+    }
+  }
+}
+
+// `next_chunk` returns the next bytes of a thread's log. `emit` is given the trace and the doubts,
+// even if a bad line cuts them short.
 pub fn run<E>(
   names: [Text],
   window_size: Size,
   next_chunk: fn(Size) -> List<u8>? fails E,
   emit: fn([u8], [u8]) fails E,
   has_true_clocks: Bool = false,
+  has_far_gaps: Bool = false,
 ) -> Totals {
   var merger = Merger {
     window: Window.new(names.size, window_size),
@@ -157,16 +190,29 @@ pub fn run<E>(
     reported_offsets: List.filled(names.size, 0),
   }
 
-  var mender = Mender.new(names.size, window_size), report = Report.new(names), batch = Batch {}
-  emit(report.trace, report.doubts)
+  var report = Report.new(names), batch = Batch {}
+  var batches = List<Batch>(), bad_line: Unreadable? = none
   while not batch.is_last {
-    merger.window.fill(next_chunk)
-    next = merger.next_batch()
-    write_batch(replace(edit batch, next), edit mender, edit report)
-    emit(report.trace, report.doubts)
+    merger.window.fill(next_chunk) catch Unreadable(problem) {
+      bad_line = problem
+      break
+    }
+
+    batches.push(replace(edit batch, merger.next_batch()))
   }
 
-  write_batch(batch, edit mender, edit report)
+  if bad_line is none { batches.push(batch) }
+  if has_far_gaps {
+    write_with_far_gaps(batches, names.size, window_size, edit report)
+  } else {
+    write_batches(batches, names.size, window_size, edit report)
+  }
+
+  if bad_line is some(problem) {
+    emit(report.trace, report.doubts)
+    fail problem
+  }
+
   for log in merger.window.logs {
     if log.unfinished is some(last) { report.add_unfinished(last) }
   }

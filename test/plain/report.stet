@@ -6,7 +6,6 @@ import ./log { Unfinished }
 
 pub data Totals { kept: Int = 0, moved: Int = 0, invented: Int = 0, left_out: Int = 0 }
 
-// `trace` and `doubts` hold what has been added since the last `clear`.
 pub type Report {
   names: List<Text>,
   pub readonly totals: Totals = Totals {},
@@ -20,11 +19,6 @@ pub fn Report.new(log_names: [Text]) -> Report {
   var report = Report { names }
   for thread, name in report.names { report.trace.extend("# thread {thread + 1} {name}\n") }
   report
-}
-
-pub fn Report.clear(edit self) {
-  @trace.clear()
-  @doubts.clear()
 }
 
 pub fn Report.add(edit self, entry: Entry) {
