@@ -21,6 +21,7 @@ data Options {
   doubts: cli.File?,             // write the doubts here, and not to standard error
   window: WindowSize = 262_144,  // how many events to look ahead, and how many to hold back
   true_clocks: Bool,             // the logs' clocks agree, so correct none of them
+  far_gaps: Bool,                // let a gap explain events past the window; reads each log twice
 }
 
 type Logs = List<cli.File> where it.size > 0
@@ -86,6 +87,7 @@ fn run(options: Options) -> Totals {
     doubts: options.doubts.map(target_of) else :stderr,
     window_size: options.window,
     has_true_clocks: options.true_clocks,
+    has_far_gaps: options.far_gaps,
   })
 }
 

@@ -128,13 +128,13 @@ test "each event that gets another time than its stamp is a doubt" with scenario
 test "bad input is refused, and leaves the outputs as they were" with scenarios {
   with_logs("1 free 1\n2 alloc 1\n", "", () => {
     write_file("trace", "old")
-    expect run_command("a b -o trace -d doubts") == CommandResult {
+    expect run_command("a b -o trace -d doubts{each("", " --far-gaps")}") == CommandResult {
       exit_code: 2,
       stderr: "heapmend: a:2: expected a size in bytes after the address\n",
     }
 
     expect read_file("trace") == "old" and read_file("doubts") is none
-    expect run_command("x")
+    expect run_command(each("x", "x --far-gaps"))
       == CommandResult { exit_code: 2, stderr: "heapmend: \"x\": no such file or folder\n" }
     expect run_command(each("", "b --window 0")).exit_code == 2
   })
@@ -344,6 +344,141 @@ test "with --true-clocks, a tie is settled and a double free is listed" with sce
         """,
     }
   })
+}
+
+// Twelve events from time 100 on, which take any gap before them out of a small window.
+fn churn() -> Text {
+  List.filled_by(6, at => "{100 + 20 * at} alloc 0x9000 8\n{110 + 20 * at} free 0x9000\n").join("")
+}
+
+// The same in a trace, if they're the first log's from `line` on.
+fn churned(line: Int) -> Text {
+  List
+    .filled_by(12, at => {
+      call = if at % 2 == 0 { "alloc 0x9000 8" } else { "free 0x9000" }
+      "{100 + 10 * at} 1:{line + at} {call}\n"
+    })
+    .join("")
+}
+
+// Runs the command on logs that are named t1, t2 and so on. The trace is returned with no header.
+fn with_far_gaps(logs: [Text], options: Str = "") -> CommandResult {
+  names = List.filled_by(logs.size, thread => "t{thread + 1}")
+  var result = CommandResult {}
+  scenarios.run(main, autostart: false, () => {
+    for thread, log in logs { write_file("./{names[thread]}", log) }
+    result = run_command("{names.join(" ")} --far-gaps --window 2 {options}".trim())
+  })
+
+  heading = List.filled_by(logs.size, thread => "# thread {thread + 1} {names[thread]}\n").join("")
+  expect result.stdout.starts_with(heading)
+  CommandResult { ..result, stdout: copy result.stdout.trim_prefix(heading) }
+}
+
+test "with --far-gaps, a late start explains frees long after it" with scenarios {
+  expect with_far_gaps(["gap\n{churn()}300 free 0x100\n310 free 0x200\n"]) == CommandResult {
+    stdout: """
+      100 1:1 alloc 0x100 1 invented
+      100 1:1 alloc 0x200 1 invented
+      {churned(2)}300 1:14 free 0x100
+      310 1:15 free 0x200
+
+      """,
+    stderr: """
+      t1:1: invented: alloc 0x100 1 is needed before t1:14, and its true size is unknown
+      t1:1: invented: alloc 0x200 1 is needed before t1:15, and its true size is unknown
+      heapmend: 14 kept (0 moved), 2 invented, 0 left out
+
+      """,
+  }
+}
+
+test "a far gap supplies a lost free" with scenarios {
+  first = "10 alloc 0x100 64\n{churn()}300 alloc 0x120 16\n310 free 0x120\n"
+  result = with_far_gaps([first, "20 alloc 0x500 8\ngap 1\n30 free 0x500\n"], "--true-clocks")
+  expect result.exit_code == 0
+  expect result.stderr.ends_with(" 17 kept (0 moved), 1 invented, 0 left out\n")
+  expect result.stdout == """
+    10 1:1 alloc 0x100 64
+    20 2:1 alloc 0x500 8
+    30 2:2 free 0x100 invented
+    30 2:3 free 0x500
+    {churned(2)}300 1:14 alloc 0x120 16
+    310 1:15 free 0x120
+
+    """
+}
+
+test "a far gap supplies both a lost free and a lost allocation" with scenarios {
+  result = with_far_gaps(["10 alloc 0x100 64\ngap 2\n{churn()}300 free 0x120\n"])
+  expect result.exit_code == 0
+  expect result.stderr.ends_with(" 14 kept (0 moved), 2 invented, 0 left out\n")
+  expect result.stdout == """
+    10 1:1 alloc 0x100 64
+    100 1:2 free 0x100 invented
+    100 1:2 alloc 0x120 1 invented
+    {churned(3)}300 1:15 free 0x120
+
+    """
+}
+
+test "near and far inventions share a gap's count" with scenarios {
+  result = with_far_gaps(["gap 2\n10 free 0x100\n{churn()}300 free 0x200\n310 free 0x300\n"])
+  expect result.exit_code == 1 and result.stderr.contains("t1:16: contradiction: free 0x300")
+  expect result.stdout == """
+    10 1:1 alloc 0x100 1 invented
+    10 1:1 alloc 0x200 1 invented
+    10 1:2 free 0x100
+    {churned(3)}300 1:15 free 0x200
+
+    """
+}
+
+test "with --far-gaps, a double free names the first free however far back it is" with scenarios {
+  result = with_far_gaps(["gap\n10 alloc 0x100 16\n20 free 0x100\n{churn()}300 free 0x100\n"])
+  expect result.exit_code == 1
+  expect result.stderr.starts_with("t1:16: contradiction: free 0x100 was already freed by t1:3\n")
+  expect result.stdout == "10 1:2 alloc 0x100 16\n20 1:3 free 0x100\n{churned(4)}"
+}
+
+test "a far gap doesn't explain a free of memory that any block has used since" with scenarios {
+  result = with_far_gaps([
+    "gap\n10 alloc 0x100 16\n20 free 0x100\n{churn()}300 free 0x10f\n310 free 0x110\n",
+  ])
+
+  expect result.exit_code == 1 and result.stderr.contains("t1:16: contradiction: free 0x10f")
+  expect result.stdout == """
+    10 1:1 alloc 0x110 1 invented
+    10 1:2 alloc 0x100 16
+    20 1:3 free 0x100
+    {churned(4)}310 1:17 free 0x110
+
+    """
+}
+
+test "a thread's own far gap is tried before another thread's near one" with scenarios {
+  first = "gap 1\n{churn()}300 free 0x100\n310 free 0x200\n"
+  result = with_far_gaps([first, "280 alloc 0x500 8\ngap 1\n290 free 0x500\n"], "--true-clocks")
+  expect result.exit_code == 0
+  expect result.stderr.ends_with(" 16 kept (0 moved), 2 invented, 0 left out\n")
+  expect result.stdout == """
+    100 1:1 alloc 0x100 1 invented
+    {churned(2)}280 2:1 alloc 0x500 8
+    290 2:2 alloc 0x200 1 invented
+    290 2:3 free 0x500
+    300 1:14 free 0x100
+    310 1:15 free 0x200
+
+    """
+}
+
+test "with --far-gaps, an unfinished line is still one doubt" with scenarios {
+  expect with_far_gaps(["gap\n{churn()}300 free 0x100\n310 fr"]).stderr == """
+    t1:1: invented: alloc 0x100 1 is needed before t1:14, and its true size is unknown
+    t1:15: unfinished: the last line is cut short, and was skipped
+    heapmend: 13 kept (0 moved), 1 invented, 0 left out
+
+    """
 }
 
 const lossy_runs = embed "../test/lossy/"

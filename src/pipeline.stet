@@ -7,6 +7,8 @@
 // A write to a stream can block its core for good. So the writing stage has a second core for the
 // doubts, and after a signal each output can remove its unfinished file whatever the other is
 // doing.
+//
+// With far gaps, a first pass runs all but the writing stage, to learn what has to be invented.
 import cores
 import io
 import queue { Queue, Request, Response }
@@ -15,18 +17,23 @@ import ./feed { Chunk, Feeds, lines_to_read_ahead }
 import ./history { Source }
 import ./inputs { Input }
 import ./log { Unreadable }
-import ./mend { Mender }
+import ./mend { Mender, Planner }
 import ./merger { Merger, Step }
 import ./page { Page }
 import ./piece { Piece }
+import ./plan { Plan }
 import ./report { Report, Totals }
 import ./sheet { Sheet }
 import ./signals { end_at_signal }
+import ./snapshot { Cursor, Snapshot }
 import ./transcript { Scribe, Transcript }
 import ./window { Offset, share_of }
 
 // How many batches may wait for the next stage.
 const max_waiting = 2
+
+// The reading stage limits itself, and neither it nor the ordering one may block the other.
+const unlimited = 1 << 56
 
 // Standard output mustn't be `named`. `io.save_or_print` would then end the program at a closed
 // pipe, and leave the other output's unfinished file.
@@ -39,6 +46,7 @@ pub data Job {
   doubts: Target,
   window_size: Size,
   has_true_clocks: Bool = false,
+  has_far_gaps: Bool = false,
 
   // The stages pass on at least this many rows at once, and read at least as many ahead. It doesn't
   // change the output, so a test can lower it to fill every queue with a short log.
@@ -69,12 +77,14 @@ locked port Sheets = Queue<Parcel<Sheet>> { handle }
 locked port Errands = Queue<Errand> { handle }
 locked port Receipts = Queue<Receipt> { handle }
 locked port EndedSaves = Queue<Receipt> { handle }
+locked port Plans = Queue<Plan> { handle }
 
 fn wishes(take request: Request<Wish>) -> Response<Wish> { Wishes.handle(request) }
 fn deliveries(take request: Request<Delivery>) -> Response<Delivery> { Deliveries.handle(request) }
 fn errands(take request: Request<Errand>) -> Response<Errand> { Errands.handle(request) }
 fn receipts(take request: Request<Receipt>) -> Response<Receipt> { Receipts.handle(request) }
 fn ended_saves(take request: Request<Receipt>) -> Response<Receipt> { EndedSaves.handle(request) }
+fn plans(take request: Request<Plan>) -> Response<Plan> { Plans.handle(request) }
 fn steps(take request: Request<Parcel<Step>>) -> Response<Parcel<Step>> { Steps.handle(request) }
 
 fn transcripts(take request: Request<Transcript>) -> Response<Transcript> {
@@ -85,9 +95,11 @@ fn sheets(take request: Request<Parcel<Sheet>>) -> Response<Parcel<Sheet>> {
   Sheets.handle(request)
 }
 
+// What the first pass leaves for the second.
+type Survey { logs: List<Snapshot>, plan: Plan }
+
 pub fn run(job: Job) -> Totals fails Failure {
-  // The reading stage limits itself, and neither it nor the ordering one may block the other.
-  unlimited = 1 << 56
+  survey = if job.has_far_gaps { some(survey_logs(job)) } else { none }
   with Wishes = Queue<Wish>.new(unlimited),
       Deliveries = Queue<Delivery>.new(unlimited),
       Transcripts = Queue<Transcript>.new(unlimited),
@@ -98,9 +110,9 @@ pub fn run(job: Job) -> Totals fails Failure {
       EndedSaves = Queue<Receipt>.new(2) {
     saves = Saves { trace: job.out.is_saved(), doubts: job.doubts.is_saved() }
     if saves.trace or saves.doubts {
-      end_at_signal(() => run_stages(job, saves), () => wait_for(saves))
+      end_at_signal(() => run_stages(job, survey, saves), () => wait_for(saves))
     } else {
-      run_stages(job, saves)
+      run_stages(job, survey, saves)
     }
 
     :ok(:finished(totals, _)) = queue.try_pop(sheets) else fail canceled()
@@ -108,15 +120,69 @@ pub fn run(job: Job) -> Totals fails Failure {
   }
 }
 
-fn run_stages(job: Job, saves: Saves) fails Failure {
+fn run_stages(job: Job, survey: Survey?, saves: Saves) fails Failure {
   cores.each(6, core => match core {
     0 => {}  // This is main's own, which has to be free to notice a signal.
     1 => order_events(job)
-    2 => read_logs(job)
-    3 => mend_events(job)
+    2 => if survey is some(first) { read_logs_again(job, first) } else { read_logs(job) }
+    3 => mend_events(job, survey?.plan)
     4 => note_end(saves.doubts, () => write_doubts(job.doubts))
     else => note_end(saves.trace, () => { _ = queue.put(sheets, :finished(write_outputs(job), 0)) })
   })
+}
+
+// No output is open yet, so a signal needs no cleanup.
+fn survey_logs(job: Job) -> Survey fails Failure {
+  logs = List.filled_by(job.logs.size, thread => open_snapshot(job, thread))
+  with Wishes = Queue<Wish>.new(unlimited),
+      Deliveries = Queue<Delivery>.new(unlimited),
+      Steps = Queue<Parcel<Step>>.new(max_waiting),
+      Plans = Queue<Plan>.new(1) {
+    cores.each(3, core => match core {
+      0 => order_events(job)
+      1 => read_snapshots(job, logs)
+      else => plan_inventions(job)
+    })
+
+    :ok(plan) = queue.try_pop(plans) else fail canceled()
+    Survey { logs, plan }
+  }
+}
+
+fn open_snapshot(job: Job, thread: Size) -> Snapshot fails Failure {
+  opened = Snapshot.open(job.logs[thread]) catch e { fail Failure.bad_input("{e}") }
+  opened else fail Failure.bad_input(
+    "{job.names[thread]} is a pipe or a device, and --far-gaps has to read each log twice"
+  )
+}
+
+// A failed read stops the run at once, since the second pass might get past it.
+fn read_snapshots(job: Job, logs: [Snapshot]) fails Failure {
+  var cursors = logs.map(_ => Cursor.new())
+  feed_window(
+    job,
+    logs.map(_ => true),
+    (thread, edit into) => logs[thread].read(edit cursors[thread], edit into),
+    (_, outcome) => {
+      if outcome is :failed(message) { fail Failure.bad_input(message) }
+      true
+    },
+  )
+}
+
+// A bad line only ends the plan. The second pass reports it, after what was mended before it.
+fn plan_inventions(job: Job) {
+  var planner = Planner.new(job.logs.size)
+  loop {
+    match take queue.pop(steps) {
+      :ok(:items(items)) => for step in take items { planner.add((take step.excerpt).into_batch()) }
+      :ok(:bad_input(_) | :finished(_, _)) | :done => break
+      :not_yet => return
+    }
+  }
+
+  queue.close(wishes)
+  _ = queue.put(plans, planner.finish())
 }
 
 // Which outputs have an unfinished file until their writing ends.
@@ -143,11 +209,45 @@ fn read_logs(job: Job) {
     return
   }
 
+  can_read_ahead = inputs.map(input => input.is_regular())
+  feed_window_and_audit(job, can_read_ahead, (thread, edit into) => inputs[thread].read(edit into))
+}
+
+fn read_logs_again(job: Job, survey: Survey) {
+  var cursors = survey.logs.map(_ => Cursor.new())
+  feed_window_and_audit(job, survey.logs.map(_ => true), (thread, edit into) => {
+    survey.logs[thread].read(edit cursors[thread], edit into)
+  })
+}
+
+fn feed_window_and_audit(
+  job: Job,
+  can_read_ahead: [Bool],
+  read: fn(Size, edit [u8]) -> Int fails io.Error,
+) {
   _ = queue.put(sheets, :items([report.header(job.names)]))
-  share = share_of(job.window_size, inputs.size)
-  var feeds = Feeds.new(inputs.map(input => input.is_regular()), share)
-  var offsets = List<Offset>.filled(inputs.size, 0), chunks_sent = List.filled(inputs.size, 0)
-  var scribes = List.filled_by(inputs.size, Scribe.new)
+  var scribes = List.filled_by(job.logs.size, Scribe.new)
+
+  // The transcript goes first, so that it's there when its lines reach the audit. An empty one
+  // isn't sent, or they would pile up during a long run of comments or gaps.
+  feed_window(job, can_read_ahead, read, (thread, outcome) => {
+    :read(chunk) = outcome else return true
+    transcript = scribes[thread].transcribe(chunk)
+    is_news = transcript.is_last or not transcript.passages.is_empty()
+    not is_news or queue.put(transcripts, transcript)
+  })
+}
+
+// `read` puts a log's next bytes in a buffer. `preview` sees each outcome before the ordering stage
+// does, and returns whether to go on.
+fn feed_window<E>(
+  job: Job,
+  can_read_ahead: [Bool],
+  read: fn(Size, edit [u8]) -> Int fails io.Error,
+  preview: fn(Size, Outcome) -> Bool fails E,
+) {
+  var feeds = Feeds.new(can_read_ahead, share_of(job.window_size, job.logs.size))
+  var offsets = List<Offset>.filled(job.logs.size, 0), chunks_sent = List.filled(job.logs.size, 0)
   lines_ahead = lines_to_read_ahead(job.window_size, job.least_rows_passed)
   var lines_sent = 0, line_limit = job.window_size + lines_ahead
   loop {
@@ -163,21 +263,12 @@ fn read_logs(job: Job) {
       :done => return
     }
 
-    outcome = Outcome.read(
-      feeds.next(thread, (edit into) => inputs[thread].read(edit into))
-    ) catch e {
+    outcome = Outcome.read(feeds.next(thread, (edit into) => read(thread, edit into))) catch e {
       Outcome.failed("{e}")
     }
 
-    // The transcript goes first, so that it's there when its lines reach the audit. An empty one
-    // isn't sent, or they would pile up during a long run of comments or gaps.
-    if outcome is :read(chunk) {
-      lines_sent += chunk.line_count()
-      transcript = scribes[thread].transcribe(chunk)
-      is_news = transcript.is_last or not transcript.passages.is_empty()
-      if is_news and not queue.put(transcripts, transcript) { return }
-    }
-
+    if outcome is :read(chunk) { lines_sent += chunk.line_count() }
+    if not preview(thread, outcome) { return }
     chunks_sent[thread] += 1
     if not queue.put(deliveries, Delivery { thread, outcome }) { return }
   }
@@ -279,8 +370,8 @@ pub fn mend(take step: Step, edit mender: Mender, edit report: Report) -> List<S
   made
 }
 
-fn mend_events(job: Job) {
-  var mender = Mender.new(job.logs.size, job.window_size), report = Report.new(job.names)
+fn mend_events(job: Job, take plan: Plan?) {
+  var mender = Mender.new(job.logs.size, job.window_size, plan), report = Report.new(job.names)
   loop {
     match take queue.pop(steps) {
       :ok(:items(items)) => {

@@ -1,7 +1,5 @@
 import random
 import ./event
-import ./mend { Planner }
-import ./plan { Plan }
 import ./rules { expect_rules_hold }
 import ./windows { Texts }
 import /test/loss { cry_wolf, lose }

@@ -32,6 +32,20 @@ cat b.log > piped/b.log &
 (cd piped && "$PROGRAM" a.log b.log 2> /dev/null) | diff expected -
 wait
 
+# But not with --far-gaps, even if nobody ever opens its other end. Standard input will do if it's a
+# file, and the outputs may be pipes.
+expect_exit 2 sh -c 'cat b.log | "$PROGRAM" --far-gaps a.log /dev/stdin'
+expect_text err '/dev/stdin is a pipe'
+test ! -s out
+for log in piped/b.log /dev/null; do
+  expect_exit 2 "$PROGRAM" --far-gaps a.log "$log" -o refused -d piped/doubts
+  expect_text err "$log is a pipe or a device"
+  test ! -e refused
+  test ! -e piped/doubts
+done
+expect_exit 0 "$PROGRAM" --far-gaps a.log /dev/stdin < b.log
+"$PROGRAM" --far-gaps a.log b.log -d /dev/stdout 2> /dev/null | diff expected -
+
 expect_exit 0 "$PROGRAM" a.log b.log -o /dev/null -d /dev/null
 expect_exit 3 "$PROGRAM" a.log b.log -o /dev/full
 expect_exit 3 sh -c '"$PROGRAM" a.log b.log > /dev/full'
