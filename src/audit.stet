@@ -1,7 +1,7 @@
 // The last check before an entry is written. It replays the history from scratch, and ticks it off
 // against the logs. It takes nothing on trust from the code that put it in order or mended it.
 import ./batch { Call, Row, are_events, entries_of }
-import ./history { Entry, is_in_trace, trace_of }
+import ./history { Entry, is_contradiction, is_in_trace, trace_of }
 import ./registry { Registry }
 import ./replay { replays }
 import ./transcript { Backlog, Record, Transcript, records_in }
@@ -121,6 +121,8 @@ spec fn of_thread(entries: [Entry], thread: Int) -> List<Entry> {
   entries.filter(entry => entry.source.thread == thread)
 }
 
+pub spec fn Audit.left_out(self) -> Int { @passed.count(entry => is_contradiction(entry)) }
+
 pub fn Audit.new(thread_count: Size) -> Audit {
   claim result.passed.is_empty()
 
@@ -178,6 +180,7 @@ pub fn Audit.accepts(edit self, entry: Entry) -> Bool {
 pub fn Audit.accepts_rows(edit self, rows: [Row], calls: [Call]) -> Bool {
   claim if result { @passed == old @passed + entries_of(rows, calls) }
   claim if result { are_events(rows, calls) }
+  claim @left_out() == (old self).left_out()
 
   for row in rows {
     if not @accepts_row(row, calls[row.call]) { return false }
@@ -189,6 +192,8 @@ pub fn Audit.accepts_rows(edit self, rows: [Row], calls: [Call]) -> Bool {
 inline fn Audit.accepts_row(edit self, row: Row, call: Call) -> Bool {
   claim if result {
     @passed == old @passed + [row.entry(call)] and not call.is_gap()
+  } else {
+    @passed == old @passed
   }
 
   edit log = @logs[row.thread]

@@ -22,7 +22,7 @@ import ./merger { Merger, Step }
 import ./page { Page }
 import ./piece { Piece }
 import ./plan { Plan }
-import ./report { Report, Totals }
+import ./report { Refusal, Report, Totals }
 import ./sheet { Sheet }
 import ./signals { end_at_signal }
 import ./snapshot { Cursor, Snapshot }
@@ -77,6 +77,7 @@ locked port Sheets = Queue<Parcel<Sheet>> { handle }
 locked port Errands = Queue<Errand> { handle }
 locked port Receipts = Queue<Receipt> { handle }
 locked port EndedSaves = Queue<Receipt> { handle }
+locked port Digests = Queue<List<u64>> { handle }
 locked port Plans = Queue<Plan> { handle }
 
 fn wishes(take request: Request<Wish>) -> Response<Wish> { Wishes.handle(request) }
@@ -84,6 +85,7 @@ fn deliveries(take request: Request<Delivery>) -> Response<Delivery> { Deliverie
 fn errands(take request: Request<Errand>) -> Response<Errand> { Errands.handle(request) }
 fn receipts(take request: Request<Receipt>) -> Response<Receipt> { Receipts.handle(request) }
 fn ended_saves(take request: Request<Receipt>) -> Response<Receipt> { EndedSaves.handle(request) }
+fn digests(take request: Request<List<u64>>) -> Response<List<u64>> { Digests.handle(request) }
 fn plans(take request: Request<Plan>) -> Response<Plan> { Plans.handle(request) }
 fn steps(take request: Request<Parcel<Step>>) -> Response<Parcel<Step>> { Steps.handle(request) }
 
@@ -96,7 +98,7 @@ fn sheets(take request: Request<Parcel<Sheet>>) -> Response<Parcel<Sheet>> {
 }
 
 // What the first pass leaves for the second.
-type Survey { logs: List<Snapshot>, plan: Plan }
+type Survey { logs: List<Snapshot>, digests: List<u64>, plan: Plan }
 
 pub fn run(job: Job) -> Totals fails Failure {
   survey = if job.has_far_gaps { some(survey_logs(job)) } else { none }
@@ -137,6 +139,7 @@ fn survey_logs(job: Job) -> Survey fails Failure {
   with Wishes = Queue<Wish>.new(unlimited),
       Deliveries = Queue<Delivery>.new(unlimited),
       Steps = Queue<Parcel<Step>>.new(max_waiting),
+      Digests = Queue<List<u64>>.new(1),
       Plans = Queue<Plan>.new(1) {
     cores.each(3, core => match core {
       0 => order_events(job)
@@ -145,7 +148,8 @@ fn survey_logs(job: Job) -> Survey fails Failure {
     })
 
     :ok(plan) = queue.try_pop(plans) else fail canceled()
-    Survey { logs, plan }
+    :ok(found) = queue.try_pop(digests) else fail canceled()
+    Survey { logs, digests: found, plan }
   }
 }
 
@@ -168,6 +172,8 @@ fn read_snapshots(job: Job, logs: [Snapshot]) fails Failure {
       true
     },
   )
+
+  _ = queue.put(digests, cursors.map(cursor => cursor.digest()))
 }
 
 // A bad line only ends the plan. The second pass reports it, after what was mended before it.
@@ -214,7 +220,7 @@ fn read_logs(job: Job) {
 }
 
 fn read_logs_again(job: Job, survey: Survey) {
-  var cursors = survey.logs.map(_ => Cursor.new())
+  var cursors = survey.digests.map(digest => Cursor.new(digest))
   feed_window_and_audit(job, survey.logs.map(_ => true), (thread, edit into) => {
     survey.logs[thread].read(edit cursors[thread], edit into)
   })
@@ -377,7 +383,13 @@ fn mend_events(job: Job, take plan: Plan?) {
       :ok(:items(items)) => {
         while queue.try_pop(transcripts) is :ok(transcript) { report.hear(transcript) }
         var made = List<Sheet>()
-        for step in take items { made.append(mend(step, edit mender, edit report)) }
+        for step in take items {
+          made.append(mend(step, edit mender, edit report)) catch Refusal { place } {
+            if job.has_far_gaps and finds_bad_input() { return }
+            panic("the mended history breaks a rule at or after {place}")
+          }
+        }
+
         if not made.is_empty() and not queue.put(sheets, :items(made)) { return }
       }
       :ok(:bad_input(message)) => {
@@ -389,6 +401,23 @@ fn mend_events(job: Job, take plan: Plan?) {
         return
       }
       :not_yet => return
+    }
+  }
+}
+
+// A plan may not fit a log that has changed since it was made, and the reading stage only knows
+// that at the log's end. This skips the steps until then, and passes the failure on. It returns
+// false if the logs end with none.
+fn finds_bad_input() -> Bool {
+  loop {
+    match take queue.pop(steps) {
+      :ok(:items(_)) => _ = queue.drain(transcripts)
+      :ok(:bad_input(message)) => {
+        _ = queue.put(sheets, :bad_input(message))
+        return true
+      }
+      :ok(:finished(_, _)) | :done => return false
+      :not_yet => return true  // The run was canceled.
     }
   }
 }

@@ -10,6 +10,9 @@ import ./wording { words_of }
 
 pub data Totals { kept: Int = 0, moved: Int = 0, invented: Int = 0, left_out: Int = 0 }
 
+// The audit wouldn't accept the entry of this line, or one soon after it. The run has to stop.
+pub data Refusal { place: Text }
+
 // `doubts` holds what has been added since the last sheet.
 pub type Report {
   names: List<Text>,
@@ -85,11 +88,15 @@ pub fn Report.finish(self) -> Totals {
 // The sheet also has the offsets that were added since the last one.
 pub fn Report.sheet_of(edit self, take batch: Batch) -> Sheet {
   // The sheet carries on the trace with just what the audit has accepted for it.
-  claim @trace() == (old self).trace() + result.events() and result.heading.is_empty()
+  claim if succeeds {
+    @trace() == (old self).trace() + result.events() and result.heading.is_empty()
+  }
 
   // Whatever was left out is among its doubts, with its file and line.
-  claim (old @audit.passed).is_prefix_of(@audit.passed)
-  claim lists_contradictions(result.doubts, @names, @audit.passed[old @audit.passed.size..])
+  claim if succeeds {
+    (old @audit.passed).is_prefix_of(@audit.passed)
+      and lists_contradictions(result.doubts, @names, @audit.passed[old @audit.passed.size..])
+  }
 
   Batch { rows, calls, statuses, inventions } = take batch
   odd = statuses.keys().sorted()
@@ -125,14 +132,16 @@ fn Report.add_rows(edit self, edit sheet: Sheet, from: Int, to: Int) {
   claim sheet.heading == old sheet.heading
     and sheet.rows == old sheet.rows
     and sheet.calls == old sheet.calls
-  claim @trace() == (old self).trace() + entries_of(sheet.rows[from..to], sheet.calls)
-  claim @audit.passed == old @audit.passed + entries_of(sheet.rows[from..to], sheet.calls)
   claim @names == old @names and @doubts == old @doubts
-  claim sheet.events() == (old sheet).events() + entries_of(sheet.rows[from..to], sheet.calls)
+  claim if succeeds {
+    added = entries_of(sheet.rows[from..to], sheet.calls)
+    @trace() == (old self).trace() + added
+      and @audit.passed == old @audit.passed + added
+      and sheet.events() == (old sheet).events() + added
+  }
 
   if not sheet.add_rows(edit @audit, from, to) {
-    first = sheet.rows[from]
-    panic("the mended history breaks a rule at or after {@names[first.thread]}:{first.line}")
+    fail Refusal { place: @place(sheet.rows[from].source()) }
   }
 
   spec added = entries_of(sheet.rows[from..to], sheet.calls)
@@ -141,15 +150,16 @@ fn Report.add_rows(edit self, edit sheet: Sheet, from: Int, to: Int) {
 }
 
 fn Report.add(edit self, edit sheet: Sheet, entry: Entry) {
-  claim sheet.heading == old sheet.heading
-  claim @trace() == (old self).trace() + trace_of([entry])
-  claim @audit.passed == old @audit.passed + [entry] and @names == old @names
-  claim (old @doubts).is_prefix_of(@doubts) and lists_contradictions(@doubts, @names, [entry])
-  claim sheet.events() == (old sheet).events() + trace_of([entry])
-
-  if not sheet.add(edit @audit, entry) {
-    panic("the mended history breaks a rule at {@place(entry.source)}")
+  claim sheet.heading == old sheet.heading and @names == old @names
+  claim (old @doubts).is_prefix_of(@doubts)
+  claim if succeeds {
+    @trace() == (old self).trace() + trace_of([entry])
+      and @audit.passed == old @audit.passed + [entry]
+      and lists_contradictions(@doubts, @names, [entry])
+      and sheet.events() == (old sheet).events() + trace_of([entry])
   }
+
+  if not sheet.add(edit @audit, entry) { fail Refusal { place: @place(entry.source) } }
 
   if entry.action is :gap(_) { return }
   @totals.count(entry.status)

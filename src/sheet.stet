@@ -67,6 +67,7 @@ pub fn Sheet.new(number: Int, take rows: List<Row>, take calls: List<Call>) -> S
 pub fn Sheet.add_rows(edit self, edit audit: Audit, from: Int, to: Int) -> Bool {
   require 0 <= from <= to <= @rows.size
   claim @heading == old @heading and @rows == old @rows and @calls == old @calls
+  claim audit.left_out() == (old audit).left_out()
   claim if result {
     audit.passed == old audit.passed + entries_of(@rows[from..to], @calls)
       and @events() == (old self).events() + entries_of(@rows[from..to], @calls)

@@ -1,6 +1,7 @@
 // A log that's read twice. It stays open, and ends where it did at first, so its writer may go on
 // appending to it or rotate it.
 import io
+import xxh { Xxh64 }
 
 pub type Snapshot { file: io.File, size: Size }
 
@@ -12,15 +13,23 @@ pub fn Snapshot.open(path: Path) -> Snapshot? {
   Snapshot { size: file.size(), file }
 }
 
-// How far one pass has come through a snapshot.
-pub type Cursor { position: Size = 0 }
+// How far one pass has come through a snapshot, and a hash of what it has read.
+pub type Cursor { position: Size = 0, hash: Xxh64, expected: u64? }
 
-pub fn Cursor.new() -> Cursor { Cursor {} }
+// A second pass gives the first one's digest, and fails at the end if it has read anything else.
+pub fn Cursor.new(expected: u64? = none) -> Cursor { Cursor { hash: Xxh64.new(), expected } }
+
+pub fn Cursor.digest(self) -> u64 { @hash.digest() }
 
 // Returns how many bytes it read, which is 0 only at the end.
 pub fn Snapshot.read(self, edit cursor: Cursor, edit into: [u8]) -> Int {
   wanted = min(@size - cursor.position, into.size)
   count = @file.read_at(cursor.position, edit into[..wanted])
   cursor.position += count
+  cursor.hash.add(into[..count])
+  if count == 0 and cursor.expected is some(digest) and cursor.digest() != digest {
+    fail @file.error(:changed)
+  }
+
   count
 }
