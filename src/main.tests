@@ -511,7 +511,7 @@ test "after many frees were tried in vain, one that needs many is left out only 
 const log_names: List<Text> = ["a", "b", "c"]
 
 // What the plain version writes for some logs, up to any line that it can't read.
-fn plain_output(logs: [Text], window: Size) -> (Text, Text) {
+fn plain_output(logs: [Text], window: Size, has_far_gaps: Bool = false) -> (Text, Text) {
   var trace = List<u8>(), doubts = List<u8>(), whole = logs.map(log => some(copy log.bytes))
   _ = plain.run(
     log_names,
@@ -521,6 +521,7 @@ fn plain_output(logs: [Text], window: Size) -> (Text, Text) {
       trace.extend(more_trace)
       doubts.extend(more_doubts)
     },
+    has_far_gaps: has_far_gaps,
   ) catch _ {
     none
   }
@@ -569,7 +570,7 @@ test "a bad line stops every stage, after what was mended before it" with scenar
   })
 }
 
-// The stages as main runs them, but passing on a few rows at a time.
+// The stages as main runs them, but passing on a few rows at a time. Its one option is --far-gaps.
 fn main_in_small_steps() -> u8 {
   logs: List<Path> = ["a", "b", "c"]
   job = Job {
@@ -578,6 +579,7 @@ fn main_in_small_steps() -> u8 {
     out: :stdout,
     doubts: :named("doubts"),
     window_size: 48,
+    has_far_gaps: not Env.args().is_empty(),
     least_rows_passed: 8,
   }
 
@@ -586,6 +588,10 @@ fn main_in_small_steps() -> u8 {
   }
 
   0
+}
+
+fn option_for(has_far_gaps: Bool) -> Str {
+  if has_far_gaps { "--far-gaps" } else { "" }
 }
 
 // Each has several chunks, and together they have dozens of batches.
@@ -599,10 +605,11 @@ test "with every queue full, each order of the stages gives the plain output" wi
   var logs = logs_for_small_steps()
   has_bad_line = each(false, true)
   if has_bad_line { logs[1].add("oops\n") }
-  (trace, doubts) = plain_output(logs, 48)
+  has_far_gaps = each(false, true)
+  (trace, doubts) = plain_output(logs, 48, has_far_gaps)
   scenarios.run(main_in_small_steps, autostart: false, () => {
     for thread, log in logs { write_file("./{log_names[thread]}", log) }
-    result = simulate(only: [], () => run_command(""))
+    result = simulate(only: [], () => run_command(option_for(has_far_gaps)))
     expect result.stdout == trace and result.exit_code == if has_bad_line { 2 } else { 0 }
     expect read_file("doubts") == if has_bad_line { none } else { some(doubts) }
   })
@@ -654,4 +661,53 @@ test "a signal at any moment leaves each output whole or as it was, and no other
     files = main_host().edit_disk(disk => disk.files.keys())
     expect files.all(path => ["a", "b", "c", "trace", "doubts"].has(path.trim_prefix("./")))
   })
+}
+
+// The first log's gap has to explain its last line.
+fn logs_with_far_gap() -> List<Text> {
+  var logs = logs_for_small_steps()
+  logs[0] = "gap\n{logs[0]}900000 free 0x200\n"
+  logs
+}
+
+test "with --far-gaps, a fault in either pass is never called a success" with scenarios {
+  set_time_limit(120s)
+  logs = logs_with_far_gap()
+  (trace, doubts) = plain_output(logs, 48, has_far_gaps: true)
+  scenarios.run(main_in_small_steps, autostart: false, () => {
+    for thread, log in logs { write_file("./{log_names[thread]}", log) }
+    result = simulate(() => run_command("--far-gaps"))
+    expect trace.starts_with(result.stdout)
+    expect read_file("doubts") is none or read_file("doubts") == doubts
+    expect result.exit_code != 0 or (result.stdout == trace and read_file("doubts") == doubts)
+  })
+}
+
+test "with --far-gaps, a log that changes at any moment gives one version's trace, or stops the run"
+    with scenarios {
+  log = "gap\n{churn()}300 free 0x200\n"
+  changed = log.replace("free 0x9000", each("free 0x9001", "free 0x0200"))
+  traces = [log, changed].map(text => plain_output([text, "", ""], 2, has_far_gaps: true).0)
+  var stops = 0
+  for operation in 1..=80 {
+    scenarios.run(main, autostart: false, files: [("a", log.bytes), ("b", []), ("c", [])], () => {
+      (result, change) = sim.pause_at_file_operation(
+        operation,
+        1m,
+        () => run_command("a b c --window 2 --far-gaps -o trace"),
+        _ => main_host().edit_disk(disk => { disk.files["a"] = copy changed.bytes }),
+      )
+
+      if operation == 80 { expect change is none }  // So no operation was left out.
+      if read_file("trace") is some(trace) {
+        expect traces.has(trace) and result.exit_code == Int(trace == traces[1])
+      } else {
+        expect result.exit_code == 2
+        expect result.stderr.ends_with("heapmend: \"a\": it has changed since it was read\n")
+        stops += 1
+      }
+    })
+  }
+
+  expect stops > 0
 }

@@ -15,7 +15,7 @@ SIGNALS = [signal.SIGINT, signal.SIGTERM, signal.SIGHUP]
 # The pipe `idle` is open at both ends, but nobody reads or writes it. Nobody even opens `lonely`.
 SETUP = "mkfifo idle lonely; echo old > trace"
 
-# Each of these is still running after so many seconds. The last is in a search of 20 or so.
+# Each of these is still running after so many seconds. The last two are in a search of 20 or so.
 HELD_UP = [
     ("idle -o trace -d doubts", 0),
     ("lonely -o trace -d doubts", 0),
@@ -28,7 +28,10 @@ HELD_UP = [
     ("../noisy -d doubts > idle 2>&1", 0.5),
     ("../noisy -d doubts -o idle", 0.5),
     ("../noisy -d doubts -o /dev/stdout > idle 2>&1", 0.5),
+    ("../noisy --far-gaps -o trace -d idle", 0.5),
+    ("../noisy --far-gaps -d doubts -o idle", 0.5),
     ("../wild* -o trace -d doubts --window 2000000", 2),
+    ("../wild* -o trace -d doubts --window 2000000 --far-gaps", 2),
 ]
 
 # Standard output is the pipe that's closed. Each has the exit code that it ends with.
@@ -39,6 +42,7 @@ CLOSED = [
     ("../noisy -o trace -d /dev/stderr 2>&1", 3),
     ("../noisy -o trace 2>&1", 3),
     ("../noisy -d doubts", 141),
+    ("../noisy --far-gaps -d doubts", 141),
     ("../noisy -d doubts -o /dev/stdout", 141),
     ("../noisy -d doubts -o /dev/fd/3 3>&1 2> /dev/null", 3),
 ]
