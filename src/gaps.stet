@@ -1,4 +1,4 @@
-// The gaps that are still in the window, and the events that have been invented in them.
+// The gaps that can still explain an event, and the events that have been invented in them.
 //
 // A position is a place in the history: position `n` is just before its entry number `n`.
 import sorted { SortedSet }
@@ -36,7 +36,7 @@ type Gap { line: Source, end: Int = still_open, room: Size?, inventions: Heap<In
 
 pub type Gaps {
   by_id: Map<GapId, Gap> = Map(),
-  last_of_thread: List<GapId?>,
+  of_thread: List<List<GapId>>,  // In order.
   pub readonly is_in_gap: List<Bool>,
 
   // Each gap's end and id is in one of these, by whether it has room.
@@ -47,7 +47,7 @@ pub type Gaps {
 
 pub fn Gaps.new(thread_count: Size) -> Gaps {
   Gaps {
-    last_of_thread: List<GapId?>.filled(thread_count, none),
+    of_thread: List.filled(thread_count, List<GapId>()),
     is_in_gap: List.filled(thread_count, false),
   }
 }
@@ -56,7 +56,7 @@ pub fn Gaps.open(edit self, line: Source, lost: Size?, position: Int) {
   if lost == 0 { return }
   @by_id[position] = Gap { line, room: lost }
   _ = @spare.add((still_open, position))
-  @last_of_thread[line.thread] = position
+  @of_thread[line.thread].push(position)
   @is_in_gap[line.thread] = true
 }
 
@@ -64,7 +64,7 @@ pub fn Gaps.open(edit self, line: Source, lost: Size?, position: Int) {
 pub fn Gaps.close(edit self, thread: Size, position: Int) {
   if not @is_in_gap[thread] { return }
   @is_in_gap[thread] = false
-  id = @last_of_thread[thread] else panic("a thread that's in a gap has a last gap")
+  id = @of_thread[thread].last() else panic("a thread that's in a gap has a last gap")
   @update(id, (edit gap) => { gap.end = position })
 }
 
@@ -111,20 +111,39 @@ fn Gaps.take_seat(edit self, need: Need, moves_left: Int) -> GapId? {
 }
 
 fn Gaps.gap_with_room(self, need: Need) -> GapId? {
-  if @last_of_thread[need.likely_thread] is some(id)
-      and @by_id.get(id) is some(gap)
-      and gap.room != 0
-      and gap.end >= need.earliest
+  if @of_thread[need.likely_thread].last() is some(id)
+      and @by_id[id].room != 0
+      and @by_id[id].end >= need.earliest
       and id <= need.latest {
     return id
   }
 
+  // With far gaps, any number may have opened too late. So only a few are passed over one by one.
+  var passed = 0
   for (end, id) in @spare.iter().descending() {
     if end < need.earliest { break }
     if id <= need.latest { return id }
+    passed += 1
+    if passed > @of_thread.size {
+      (last_end, last) = try @last_spare_opened_by(need.latest)
+      return if last_end >= need.earliest { last } else { none }
+    }
   }
 
   none
+}
+
+// Of the gaps with room that had opened by a position, returns the end and id of the last to end.
+// Either it had ended too, or it's the last that its thread had opened.
+fn Gaps.last_spare_opened_by(self, position: Int) -> (Int, GapId)? {
+  var found = @spare.iter().at_most((position, still_open)).descending().first()
+  for ids in @of_thread {
+    id = ids[..ids.partition_point(opened => opened <= position)].last() else continue
+    gap = @by_id[id]
+    if gap.room != 0 and (found is not some(best) or best < (gap.end, id)) { found = (gap.end, id) }
+  }
+
+  found
 }
 
 // Of the full gaps that meet the need, returns the one with the invention that can go furthest
@@ -179,6 +198,10 @@ pub fn Gaps.release(edit self, position: Int) -> List<Invention> {
   for _, edit gap in @by_id {
     released.append(gap.inventions.unordered().filter(invention => invention.position < position))
     gap.inventions.retain(invention => invention.position >= position, can_go_earlier)
+  }
+
+  for edit ids in @of_thread {
+    ids.remove_range(0, ids.partition_point(id => @by_id[id].end < position))
   }
 
   @by_id.retain((_, gap) => gap.end >= position)
