@@ -32,11 +32,16 @@ SHAPES = {
     "a gap before each free": (0, lambda n: [log(n, "gap 1\n{now} free {now}00\n")]),
     "a gap that never closes": (0, lambda n: [["gap\n"], log(n, "{now} free {now}00\n")]),
     "double frees": (1, lambda n: [log(n, "{now} alloc {now} 1\n" + "{now} free {now}\n" * 2)]),
+    "repeated bugs": (
+        1, lambda n: [log(n, "{now} alloc {at} 1\n" + "{now} free {at}\n" * 2), ["gap 9\n"]]),
     "backdated stamps": (0, lambda n: [log(n, "{now}1 alloc 1 1\n{now}0 free 1\n")]),
     "a log that's far ahead": (0, lambda n: [reused(n // 2), reused(n // 2, 2, 10**9)]),
     "only gaps": (0, lambda n: [log(n, "gap 1\n")]),
     "only comments": (0, lambda n: [log(n, "# nothing happened here\n")]),
 }
+
+# With --far-gaps, these have few gaps, inventions and addresses, though some have many doubts.
+FAR_SHAPES = ["reused addresses", "a skewed handover", "backdated stamps", "only gaps", "repeated bugs"]
 
 
 def peak_mb(shape, lines, *options, stall=0):
@@ -58,16 +63,18 @@ def peak_mb(shape, lines, *options, stall=0):
     return usage.ru_maxrss >> 10
 
 
-def expect_level(shape, stall=0):
-    short, long = (
-        peak_mb(shape, lines, f"--window={SMALL_WINDOW}", stall=stall) for lines in (SHORT, LONG))
-    print(f"{shape}: {short} MB, then {long} MB")
+def expect_level(shape, *more_options, stall=0):
+    options = (f"--window={SMALL_WINDOW}", *more_options)
+    short, long = (peak_mb(shape, lines, *options, stall=stall) for lines in (SHORT, LONG))
+    print(shape, *more_options, f": {short} MB, then {long} MB")
     assert long <= short + SLACK_MB, shape
 
 
 for name in SHAPES:
     expect_level(name)
 expect_level("reused addresses", stall=2)
+for name in FAR_SHAPES:
+    expect_level(name, "--far-gaps")
 
 # These are the costliest shapes that are known.
 for name in ("a gap before each free", "a gap that never closes"):
