@@ -85,8 +85,9 @@ seen, and not a limit:
 
 If no fixed offsets quite fit, as with jitter on top of skew, looking for them can add 20 seconds.
 
-- Raise it if a block can outlive the window after its gap, since a gap that has left the window
-  explains nothing. Raise it too for hundreds of threads, so that each has enough events in view.
+- If a block can outlive the window after its gap, raise it or use `--far-gaps`. Otherwise a gap that
+  has left the window explains nothing.
+- Raise it for hundreds of threads, so that each has enough events in view.
 - Lower it if a clock drifts by more than a few dozen events within one window.
 
 ## How much skew and loss it can settle
@@ -137,8 +138,8 @@ coarse clocks that ticked out of step gave 3,300. Where stamps were off by 5 eve
 lost too, there were 1 or 2 for each 100 lost. A clock that jumped by 2,500 events or more in the
 middle of a run of 600,000 cost up to 3,000, and a wild first stamp up to 21,000.
 
-With true clocks, a gap that has left the window explains nothing. Lost events can cost good ones in
-two more ways:
+With true clocks, a gap that has left the window explains nothing, unless you use `--far-gaps`. Lost
+events can cost good ones in two more ways:
 - Events are invented one need at a time. That can use up a gap's room, or miss that a block was freed
   and allocated again within a gap. It cost an event or two in 1 of 40 simulated runs of 20,000.
 - If the logs are longer than the window, the losses can pass for skew. At `--window 8192`, 15 of 2,500
@@ -151,7 +152,7 @@ are, as when every thread reads one monotonic clock, and above all if the logs a
 window and have lost much. Then no offsets are searched for, no clock is corrected and no thread is
 held back, so an event that isn't among the doubts has exactly its own stamp. Single events may still
 be moved, since stamps can tie or race. If the clocks do differ, expect false contradictions. A gap
-that has left the window still explains nothing, so blocks that outlive it need a larger one.
+that has left the window still explains nothing, so blocks that outlive it need `--far-gaps` too.
 
 Without the option, heavy losses can pass for skew, which is a known limit of the guess. These logs
 had true clocks and the default window, and the first 30% of each was replaced by one `gap`, as a ring
@@ -162,10 +163,45 @@ buffer would:
 | `bench/make_logs.py DIR --threads 32 --events 2000000 --skew 0 --loss 0` | 3,578, and 123,933 moved, in 9 seconds | 0, as with `--true-clocks` |
 | A real capture of 16 threads | 175,336 | 1,727 |
 
+## Gaps that are far back
+Use `--far-gaps` if logging began while the service was running, or was out for a while, and blocks from
+that time are freed more than a window later. A gap can then explain an event however long ago it ended.
+It works as a near one does, and what's invented has the place and time that it would have if the gap
+were still in the window. If memory was used after the last gap, a free with no live block there is
+still a contradiction, and a double free names the first free however far back that is. The option
+changes only what's invented and what's left out. The window still settles the order and the clocks.
+
+**It can hide a real bug.** A gap with no count then explains any later free of memory that the logs
+never used, even a wild one. That's listed as `invented`, and not as a contradiction.
+
+It reads each log twice, so it takes about twice as long, and writes nothing during the first reading.
+- Each log has to be a regular file. A pipe or a device is refused, with exit code 2. The outputs may
+  still be pipes.
+- The service may go on appending. Each log is read as far as it went when the run began.
+- If lines change between the readings, the run stops with exit code 2. Files named by `-o` and `-d` are
+  then as they were.
+
+Memory also grows by about 100 bytes for each distinct address and each gap, and up to 400 for each
+invented event. A busy server reuses its addresses, so that's little. **Where no address is used twice,
+it grows with the logs:** 20 million such events take 960 MB and 10 seconds, and not 190 MB and 5.
+
+**A late start can still pass for skew,** so add `--true-clocks` if you can. These logs are from
+`bench/make_logs.py DIR --threads N --skew 0 --loss 0`, which makes 20 million events. In a late start,
+`gap` replaces the first 30% of each log. In an outage, a gap with its count replaces 30% to 40%.
+
+| Logs | Left out with `--true-clocks` | With both options | With only `--far-gaps` | With neither |
+|-|-|-|-|-|
+| Late start, 4 threads | 23,688 | 0 | 0, in 8 seconds | 23,688 |
+| Late start, 16 threads | 16,646 | 0 | 33,168, and 1.6 million moved, in 34 seconds | 52,955 |
+| Outage, 4 threads | 4,288 | 0 | 0, in 7 seconds | 4,288 |
+| Outage, 16 threads | 1,452 | 0 | 0, and 3,110 moved, in 7 seconds | 1,463 |
+
+With both options, each takes 1.2 to 1.5 seconds and about 100 MB.
+
 ## What's proved, checked and tested
-**Checked on every run.** Each event passes an audit before it's written, and the program stops
-rather than write one that breaks a rule. The audit has its own map of blocks, and its own copy of the
-logs straight from the parser. Of all that it accepts, it's proved that:
+**Checked on every run.** Each event passes an audit before it's written, and the program stops rather
+than write one that breaks a rule, with `--far-gaps` or without. The audit has its own map of blocks,
+and its own copy of the logs straight from the parser. Of all that it accepts, it's proved that:
 - No two live blocks overlap, only a live block is freed, and times never go back.
 - Each log's lines come in order and unchanged but for their times, with none skipped or repeated. A
   run checks at its end that no log has lines left, so each event is in the trace or was left out.
@@ -194,7 +230,8 @@ a doubt.
 **Only tested:** that the audit never has to stop a run, that an event is only left out if it has to
 be, the reason and the other line that a contradiction gives, the other doubts, the refusal of a file
 that's named twice, stopping at a signal, the clock offsets and the trace's times, what skew and loss
-cost, the choice of order and of gaps, and memory.
+cost, the choice of order and of gaps, and memory. So is it that `--far-gaps` finds what a far gap can
+explain, changes nothing else, refuses a pipe, and notices a changed log, which it does by a 64-bit hash.
 - The tests check the rules on the output's text, for simulated services, for skewed servers of drawn
   shapes, with and without gaps and real bugs, for logs that make no sense, and for two million events.
   They also compare the output, byte for byte, with that of a plain version of the program.
@@ -204,10 +241,13 @@ cost, the choice of order and of gaps, and memory.
   drawn logs whose clocks are said to be true, and cut drawn logs at any byte.
 - test/signals.py sends each signal during a long search and while the run waits for each kind of pipe,
   and closes the outputs' pipes. A simulation sends signals at other moments.
+- With `--far-gaps`, drawn logs are compared with a run without it, and with the plain version, which
+  holds the whole history. test/far_gaps.py tries long late starts and outages, and very many gaps.
+  test/changing_logs.py appends to, rotates and rewrites the logs during a run.
 - test/large_blocks.py limits the time that a large block over 100,000 small ones may take.
-- test/memory.py checks that memory stays level up to 3 million lines, for ten shapes of log at a small
-  window, and that the two costliest stay under 400 MB at the default one. Longer runs, and all of the
-  times above, were measured by hand.
+- test/memory.py checks that memory stays level up to 3 million lines, for eleven shapes of log at a
+  small window and five with `--far-gaps`, and that the two costliest stay under 400 MB at the default
+  one. Longer runs, and all of the times above, were measured by hand.
 
 ## The code
 src/pipeline.stet runs four stages, each on a core of its own.
@@ -231,6 +271,9 @@ src/pipeline.stet runs four stages, each on a core of its own.
    which asks the `audit`. That replays the heap on `plots`, which a `registry` finds.
 4. **Writing.** `page` and `digits` turn a sheet's rows into text. The doubts are written from a
    thread of their own, so that a blocked output can't keep the other from cleaning up for `signals`.
+
+With `--far-gaps`, the first three stages run twice, on a `snapshot` of each log, and the mender forgets
+nothing. The first pass only keeps what was invented, as a `plan`, which the second writes in time.
 
 `grammar`, `replay` and `wording` define the terms that the claims use, and aren't compiled.
 
