@@ -64,9 +64,11 @@ def peak_mb(shape, lines, *options, stall=0):
 
 
 def expect_level(shape, *more_options, stall=0):
-    options = (f"--window={SMALL_WINDOW}", *more_options)
+    options = [f"--window={SMALL_WINDOW}", *more_options]
+    if shape == "repeated bugs":
+        options.append("--true-clocks")  # It's slow to search for offsets, as "double frees" does.
     short, long = (peak_mb(shape, lines, *options, stall=stall) for lines in (SHORT, LONG))
-    print(shape, *more_options, f": {short} MB, then {long} MB")
+    print(f"{' '.join([shape, *more_options])}: {short} MB, then {long} MB")
     assert long <= short + SLACK_MB, shape
 
 
