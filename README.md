@@ -64,10 +64,10 @@ event that isn't among the doubts has its own stamp, plus its clock's last corre
 
 ## The window
 It reads `--window` events ahead, 262,144 by default, and holds back at least as many so that it can
-still invent an event among them. Memory levels off however long the logs are: at about 90 MB for a
-busy server, 190 MB where no address is used twice, and 300 to 360 MB where nearly every event is a
-doubt. Live blocks add about 200 bytes each, and a line is held whole, however long it is. A window
-that fills with over four billion events stops the run.
+still invent an event among them. Without `--far-gaps`, memory levels off however long the logs are: at
+about 90 MB for a busy server, 190 MB where no address is used twice, and 300 to 360 MB where nearly
+every event is a doubt. Live blocks add about 200 bytes each, and a line is held whole, however long it
+is. A window that fills with over four billion events stops the run.
 
 On four cores, 20 million events of a busy server with skew and gaps take 0.6 to 3 seconds.
 `bench/make_logs.py` writes such logs. Where no address is used twice, expect about 2 million events a
