@@ -1,19 +1,25 @@
 # Notes
 
 ## Open questions about the spec
-- With `--far-gaps`, memory may grow with the number of distinct addresses. Does the place where a block
-  ends count as one? It does here. Blocks that start at one address, each smaller than the last, each
-  leave some memory behind, and a later free of that has to name the line that freed it.
+- `--from` is to skip all that comes before TIME, and to keep every later line. But a later line may
+  free a block from the warm-up, and the trace has to replay (rule 2). So that block's allocation is
+  kept, though it's before TIME. Is that wanted, or should a trace with `--from` not have to replay?
+- If the logs go on for more than a window after TIME, a block that's live then is kept even if it's
+  never freed. Knowing that would take a second reading, which a pipe rules out, or memory that grows
+  with the logs (rule 6), or a temporary copy of the trace. Are fewer lines worth such a file?
 
 ## Rules that must always hold
 1. Each thread's recorded events appear in the trace in the order that it logged them.
-2. The trace replays: no two live blocks overlap, and only a live block is freed.
+2. The trace replays: no two live blocks overlap, and only a live block is freed. That goes for what's
+   written with `--from` too.
 3. An event is invented only where a log admits a gap, and never more of them than the gap lost.
 4. Every invented event is marked.
 5. No line but a blank one, a comment or a gap is missing from the trace without a doubt that names
    it. For a recorded event that's a contradiction, and for a line that was cut short it's `unfinished`.
+   The events that `--from` skips share one `skipped` doubt for each log, which names the last of them.
 6. Memory depends on the window and on the live blocks, and not on how long the logs are. With
-   `--far-gaps` it also depends on the number of gaps, invented events and distinct addresses.
+   `--far-gaps` it also depends on the number of gaps, invented events and distinct addresses. The place
+   where a block ends counts as a distinct address.
 7. Within the limit that README.md gives, fixed skew is expected to cost no event if at most one was
    lost, and otherwise at most one for each 100 lost. Those figures aren't promised. Dozens of threads
    that pass a few hundred blocks around are outside the limit, as are shared pools, many short gaps,
@@ -31,6 +37,8 @@
     with and without it have the same order and times, and the clock corrections are the same.
 14. With `--far-gaps`, the outputs are those of one beginning of each log, even if it's still growing. If
     lines change between the two readings, the run stops with exit code 2, and breaks no rule before that.
+15. With `--from`, every line that the trace would have from TIME on is still there, unchanged and in the
+    same order. The other doubts, the summary and the exit code are those of the whole run.
 
 ## Other rules
 - A real bug is mended if some history would explain it. A double free after a gap gets an invented
@@ -84,5 +92,12 @@
   input will do if it's a regular file.
 - With `--far-gaps`, each log ends where it did when it was opened, and may be renamed or removed after
   that. The outputs are only opened after the first reading, so one that can't be written is found then.
+- With `--from`, the allocations that are kept from the warm-up come first, each just as it is in the
+  whole trace, and in that order. They aren't counted as skipped. If no event comes at TIME or later,
+  none is kept.
+- A block from the warm-up that's never freed is skipped if the logs have at most `--window` events and
+  gaps from TIME on. With a few more it may still be, and with several windows more it's kept.
+- TIME is in decimal, may have a sign, and may have any number of digits.
+- A run that stops at a bad line lists no `skipped` doubt.
 - No file may be named twice, as a log or as an output, and no pipe that's a log. That counts links,
   and where standard output or error leads if it gets the trace or the doubts. But `2>&1` is fine.
