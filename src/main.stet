@@ -22,13 +22,34 @@ data Options {
   window: WindowSize = 262_144,  // how many events to look ahead, and how many to hold back
   true_clocks: Bool,             // the logs' clocks agree, so correct none of them
   far_gaps: Bool,                // let a gap explain events past the window; reads each log twice
+  from: Start?,                  // skip the events before this time on the trace's clock
 }
 
 type Logs = List<cli.File> where it.size > 0
 type WindowSize = Int where 1 <= it <= 1 << 56
 
 Options is cli.Cli {
-  logs as "LOG", out as "-o --out FILE", doubts as "-d --doubts FILE"
+  logs as "LOG", out as "-o --out FILE", doubts as "-d --doubts FILE", from as "--from TIME"
+}
+
+// Any whole number. No event has the lowest or the highest Int, so they stand for all beyond them.
+type Start { time: Int }
+
+Start is Shown {
+  fn text(self) -> Text { "{@time}" }
+}
+
+Start is FromText {
+  misfit = "must be a whole number"
+
+  fn read(text: Str) -> Start? {
+    time = text.parse_int() catch e {
+      if e is :malformed { return none }
+      if text.starts_with("-") { Int.min_value() } else { Int.max_value() }
+    }
+
+    Start { time }
+  }
 }
 
 // An output that's named by one of these adds to that stream, and replaces no file.
@@ -88,6 +109,7 @@ fn run(options: Options) -> Totals {
     window_size: options.window,
     has_true_clocks: options.true_clocks,
     has_far_gaps: options.far_gaps,
+    from: options.from?.time,
   })
 }
 

@@ -481,6 +481,152 @@ test "with --far-gaps, an unfinished line is still one doubt" with scenarios {
     """
 }
 
+const warm_a = "10 alloc 0x100 16\n30 free 0x200\n110 alloc 0x100 32\n130 free 0x300\n"
+const warm_b = """
+  # worker
+  20 alloc 0x200 8
+  25 free 0x100
+  27 alloc 0x400 8
+  28 free 0x400
+  120 alloc 0x300 8
+  140 free 0x100
+
+  """
+
+test "--from skips the events before its time, and keeps one that's at it" with scenarios {
+  with_logs(warm_a, warm_b, () => {
+    expect run_command("a b {each("--from 100", "--true-clocks --from 110")}") == CommandResult {
+      stdout: """
+        {header}110 1:3 alloc 0x100 32
+        120 2:6 alloc 0x300 8
+        130 1:4 free 0x300
+        140 2:7 free 0x100
+
+        """,
+      stderr: """
+        heapmend: 10 kept (0 moved), 0 invented, 0 left out
+
+        """,
+    }
+  })
+}
+
+test "--from changes nothing if the trace begins at its time or later" with scenarios {
+  with_logs(warm_a, warm_b, () => {
+    time = each("10", "+10", "0", "-5", "-{"9".repeat(50)}")
+    expect run_command("a b --from {time}") == run_command("a b")
+  })
+}
+
+test "--from may be after the trace's end" with scenarios {
+  with_logs(warm_a, warm_b, () => {
+    expect run_command("a b --from {each("141", "9".repeat(50))}") == CommandResult {
+      stdout: header,
+      stderr: """
+        heapmend: 10 kept (0 moved), 0 invented, 0 left out
+
+        """,
+    }
+  })
+}
+
+test "--from takes only a whole number" with scenarios {
+  with_logs(warm_a, warm_b, () => {
+    time = each("1.5", "", "-", "x", "1e3", "0x10", "10s", "{"9".repeat(50)}.5")
+    result = run_command("a b --from={time}")
+    expect result.exit_code == 2 and result.stdout == "" and result.stderr.contains("--from")
+  })
+}
+
+test "--from is compared with corrected times" with scenarios {
+  a = List.filled_by(4, at => "{1000 + 100 * at} alloc 0x1000 64\n").join("")
+  b = List.filled_by(4, at => "{50 + 100 * at} free 0x1000\n").join("")
+  with_logs(a, b, () => {
+    expect run_command("a b --from 1200") == CommandResult {
+      stdout: """
+        {header}1200 1:3 alloc 0x1000 64
+        1250 2:3 free 0x1000
+        1300 1:4 alloc 0x1000 64
+        1350 2:4 free 0x1000
+
+        """,
+      stderr: """
+        b:1: clock: add 1000 to the times from here on
+        heapmend: 8 kept (0 moved), 0 invented, 0 left out
+
+        """,
+    }
+  })
+}
+
+test "--from may be among negative times" with scenarios {
+  b = "1000 alloc 2 1\n1010 free 2\n1020 alloc 2 1\n2000 alloc 1 1\n2020 alloc 1 1\n"
+  with_logs("10 free 1\n30 free 1\n", b, () => {
+    expect run_command("a b --from -985").stdout == """
+      {header}-980 2:3 alloc 0x2 1
+      0 2:4 alloc 0x1 1
+      10 1:1 free 0x1
+      20 2:5 alloc 0x1 1
+      30 1:2 free 0x1
+
+      """
+  })
+}
+
+test "a bug in the warm-up is still a bug" with scenarios {
+  a = "10 alloc 0x100 16\n20 free 0x100\n30 free 0x100\n110 alloc 0x200 8\n120 free 0x200\n"
+  with_logs(a, "", () => {
+    expect run_command("a --from 100") == CommandResult {
+      exit_code: 1,
+      stdout: "# thread 1 a\n110 1:4 alloc 0x200 8\n120 1:5 free 0x200\n",
+      stderr: """
+        a:3: contradiction: free 0x100 was already freed by a:2
+        heapmend: 4 kept (0 moved), 0 invented, 1 left out
+
+        """,
+    }
+  })
+}
+
+test "--from works with --far-gaps" with scenarios {
+  a = "gap 1\n10 free 0x100\n20 alloc 0x300 8\n30 free 0x300\n110 alloc 0x200 8\ngap 1\n120 alloc 0x200 8\n"
+  with_logs(a, "", () => {
+    expect run_command("a --far-gaps --from 100") == CommandResult {
+      stdout: """
+        # thread 1 a
+        110 1:5 alloc 0x200 8
+        120 1:6 free 0x200 invented
+        120 1:7 alloc 0x200 8
+
+        """,
+      stderr: """
+        a:1: invented: alloc 0x100 1 is needed before a:2, and its true size is unknown
+        a:6: invented: free 0x200 is needed before a:7
+        heapmend: 5 kept (0 moved), 2 invented, 0 left out
+
+        """,
+    }
+  })
+}
+
+test "blocks that are freed after the warm-up keep their allocations, in order and as marked"
+    with scenarios {
+  a = "10 alloc 0x900 8\n20 alloc 0x300 8\n40 alloc 0x100 8\n50 free 0x900\n110 free 0x100\n"
+  with_logs(a, "gap 1\n30 alloc 0x200 8\n120 free 0x300\n130 free 0x200\n140 free 0x500\n", () => {
+    expect run_command("a b --true-clocks --from 100").stdout == """
+      {header}20 1:2 alloc 0x300 8
+      30 2:1 alloc 0x500 1 invented
+      30 2:2 alloc 0x200 8
+      40 1:3 alloc 0x100 8
+      110 1:5 free 0x100
+      120 2:3 free 0x300
+      130 2:4 free 0x200
+      140 2:5 free 0x500
+
+      """
+  })
+}
+
 const lossy_runs = embed "../test/lossy/"
 
 test "pieces of a server's skewed logs with gaps lose nothing more" with scenarios {

@@ -47,6 +47,7 @@ pub data Job {
   window_size: Size,
   has_true_clocks: Bool = false,
   has_far_gaps: Bool = false,
+  from: Int? = none,  // The events before this time are skipped.
 
   // The stages pass on at least this many rows at once, and read at least as many ahead. It doesn't
   // change the output, so a test can lower it to fill every queue with a short log.
@@ -377,7 +378,8 @@ pub fn mend(take step: Step, edit mender: Mender, edit report: Report) -> List<S
 }
 
 fn mend_events(job: Job, take plan: Plan?) {
-  var mender = Mender.new(job.logs.size, job.window_size, plan), report = Report.new(job.names)
+  var mender = Mender.new(job.logs.size, job.window_size, plan)
+  var report = Report.new(job.names, job.from)
   loop {
     match take queue.pop(steps) {
       :ok(:items(items)) => {

@@ -6,6 +6,7 @@ import ./history { Contradiction, Entry, Source, Status, is_contradiction, trace
 import ./sheet { Sheet, write_action }
 import ./transcript { Transcript }
 import ./unfinished { Fate }
+import ./warm_up { WarmUp }
 import ./wording { words_of }
 
 pub data Totals { kept: Int = 0, moved: Int = 0, invented: Int = 0, left_out: Int = 0 }
@@ -17,6 +18,7 @@ pub data Refusal { place: Text }
 pub type Report {
   names: List<Text>,
   audit: Audit,
+  warm_up: WarmUp,
   totals: Totals = Totals {},
   doubts: List<u8> = [],
   unfinished: List<(Source, Fate)> = [],  // The last lines that are still to be listed.
@@ -46,6 +48,13 @@ spec fn lists_contradictions(doubts: [u8], names: [Text], entries: [Entry]) -> B
 
 spec fn Report.trace(self) -> [Entry] { trace_of(@audit.passed) }
 
+// Since an earlier state, the warm-up has been given just what the trace has gained.
+spec fn Report.keeps_up(self, earlier: Report) -> Bool {
+  @warm_up.end == earlier.warm_up.end
+    and earlier.trace().is_prefix_of(@trace())
+    and @warm_up.whole == earlier.warm_up.whole + @trace()[earlier.trace().size..]
+}
+
 // A line break in a file's name mustn't be able to forge a line.
 fn printable(log_names: [Text]) -> List<Text> {
   log_names.map(name => printf.replace_control_chars(name))
@@ -54,8 +63,13 @@ fn printable(log_names: [Text]) -> List<Text> {
 // What the trace starts with.
 pub fn header(log_names: [Text]) -> Sheet { Sheet.header(printable(log_names)) }
 
-pub fn Report.new(log_names: [Text]) -> Report {
-  Report { names: printable(log_names), audit: Audit.new(log_names.size) }
+// The events before `from` are skipped.
+pub fn Report.new(log_names: [Text], from: Int? = none) -> Report {
+  Report {
+    names: printable(log_names),
+    audit: Audit.new(log_names.size),
+    warm_up: WarmUp.new(from),
+  }
 }
 
 // A line has to come here before its entry does.
@@ -87,9 +101,11 @@ pub fn Report.finish(self) -> Totals {
 
 // The sheet also has the offsets that were added since the last one.
 pub fn Report.sheet_of(edit self, take batch: Batch) -> Sheet {
-  // The sheet carries on the trace with just what the audit has accepted for it.
+  // The warm-up is given just what the audit has accepted, and the sheet has what it lets through.
   claim if succeeds {
-    @trace() == (old self).trace() + result.events() and result.heading.is_empty()
+    @keeps_up(old self)
+      and @warm_up.written == old @warm_up.written + result.events()
+      and result.heading.is_empty()
   }
 
   // Whatever was left out is among its doubts, with its file and line.
@@ -102,7 +118,8 @@ pub fn Report.sheet_of(edit self, take batch: Batch) -> Sheet {
   odd = statuses.keys().sorted()
   var sheet = Sheet.new(@sheet_count, rows, calls), at = 0, odd_done = 0, inventions_done = 0
   loop {
-    invariant @trace() == (old self).trace() + sheet.events() and sheet.heading.is_empty()
+    invariant @keeps_up(old self) and sheet.heading.is_empty()
+    invariant @warm_up.written == old @warm_up.written + sheet.events()
     invariant lists_contradictions(@doubts, @names, @audit.passed[old @audit.passed.size..])
 
     next_odd = odd.get(odd_done) else sheet.rows.size
@@ -137,10 +154,11 @@ fn Report.add_rows(edit self, edit sheet: Sheet, from: Int, to: Int) {
     added = entries_of(sheet.rows[from..to], sheet.calls)
     @trace() == (old self).trace() + added
       and @audit.passed == old @audit.passed + added
-      and sheet.events() == (old sheet).events() + added
+      and @warm_up.whole == old @warm_up.whole + added
+      and sheet.keeps_up(old sheet, @warm_up, old @warm_up)
   }
 
-  if not sheet.add_rows(edit @audit, from, to) {
+  if not sheet.add_rows(edit @audit, edit @warm_up, from, to) {
     fail Refusal { place: @place(sheet.rows[from].source()) }
   }
 
@@ -156,10 +174,13 @@ fn Report.add(edit self, edit sheet: Sheet, entry: Entry) {
     @trace() == (old self).trace() + trace_of([entry])
       and @audit.passed == old @audit.passed + [entry]
       and lists_contradictions(@doubts, @names, [entry])
-      and sheet.events() == (old sheet).events() + trace_of([entry])
+      and @warm_up.whole == old @warm_up.whole + trace_of([entry])
+      and sheet.keeps_up(old sheet, @warm_up, old @warm_up)
   }
 
-  if not sheet.add(edit @audit, entry) { fail Refusal { place: @place(entry.source) } }
+  if not sheet.add(edit @audit, edit @warm_up, entry) {
+    fail Refusal { place: @place(entry.source) }
+  }
 
   if entry.action is :gap(_) { return }
   @totals.count(entry.status)

@@ -1,13 +1,14 @@
 // Output that has passed the audit. Most of its lines are still rows, so that the core that writes
 // them can make their text in its own cache.
 //
-// The only way onto a sheet is through the audit.
+// The only way onto a sheet is through the audit, and then past the warm-up.
 import ./audit { Audit }
 import ./batch { Call, Row, are_events, entries_of }
 import ./digits { add_hex }
 import ./event { Action }
 import ./history { Entry, trace_of }
 import ./page { Page }
+import ./warm_up { WarmUp }
 import ./wording { line_of, lines_of, words_of }
 
 // The text is passed on in parts of about this size.
@@ -64,33 +65,69 @@ pub fn Sheet.new(number: Int, take rows: List<Row>, take calls: List<Call>) -> S
 }
 
 // Returns false if the audit refuses one of them.
-pub fn Sheet.add_rows(edit self, edit audit: Audit, from: Int, to: Int) -> Bool {
+pub fn Sheet.add_rows(
+  edit self,
+  edit audit: Audit,
+  edit warm_up: WarmUp,
+  from: Int,
+  to: Int,
+) -> Bool {
   require 0 <= from <= to <= @rows.size
   claim @heading == old @heading and @rows == old @rows and @calls == old @calls
   claim audit.left_out() == (old audit).left_out()
+  claim @keeps_up(old self, warm_up, old warm_up)
   claim if result {
     audit.passed == old audit.passed + entries_of(@rows[from..to], @calls)
-      and @events() == (old self).events() + entries_of(@rows[from..to], @calls)
+      and warm_up.whole == old warm_up.whole + entries_of(@rows[from..to], @calls)
       and are_events(@rows[from..to], @calls)
   }
 
   if not audit.accepts_rows(@rows[from..to], @calls) { return false }
-  @stretches.push(:rows(from, to))
+  start = from + warm_up.skip_rows(@rows[from..to], @calls)
+  if start == to { return true }
+  @add_carried(edit warm_up)
+  warm_up.pass_rows(@rows[start..to], @calls)
+  @stretches.push(:rows(start, to))
   true
 }
 
 // Returns false if the audit refuses it.
-pub fn Sheet.add(edit self, edit audit: Audit, entry: Entry) -> Bool {
+pub fn Sheet.add(edit self, edit audit: Audit, edit warm_up: WarmUp, entry: Entry) -> Bool {
   claim @heading == old @heading
   claim audit.passed == if result { old audit.passed + [entry] } else { old audit.passed }
-  claim @events() == (old self).events() + if result { trace_of([entry]) } else { [] }
+  claim warm_up.whole == old warm_up.whole + if result { trace_of([entry]) } else { [] }
+  claim @keeps_up(old self, warm_up, old warm_up)
 
   if not audit.accepts(entry) { return false }
   if entry.status is :left_out(_) or entry.action is :gap(_) { return true }
+  if warm_up.skips(entry) { return true }
+  @add_carried(edit warm_up)
+  warm_up.pass(entry)
+  @add_line(entry)
+  true
+}
+
+// Since an earlier state of both, the sheet has gained just what the warm-up has let through.
+pub spec fn Sheet.keeps_up(self, earlier: Sheet, warm_up: WarmUp, earlier_warm_up: WarmUp) -> Bool {
+  warm_up.end == earlier_warm_up.end
+    and earlier.events().is_prefix_of(@events())
+    and warm_up.written == earlier_warm_up.written + @events()[earlier.events().size..]
+}
+
+fn Sheet.add_carried(edit self, edit warm_up: WarmUp) {
+  claim @heading == old @heading and @rows == old @rows and @calls == old @calls
+  claim warm_up.whole == old warm_up.whole and @keeps_up(old self, warm_up, old warm_up)
+
+  for entry in warm_up.carry_over() { @add_line(entry) }
+}
+
+fn Sheet.add_line(edit self, entry: Entry) {
+  claim @heading == old @heading and @rows == old @rows and @calls == old @calls
+  claim @events() == (old self).events() + [entry]
+
   from = @text.size
   write_event(edit @text, entry)
   @stretches.push(:line(from, @text.size, proof_only(entry)))
-  true
 }
 
 fn write_event(edit trace: List<u8>, entry: Entry) {

@@ -1,0 +1,97 @@
+// Skips the start of the trace, for `--from`.
+//
+// What's left still has to replay, so a block that outlives the warm-up keeps its allocation.
+import ./batch { Call, Row, entries_of }
+import ./history { Entry }
+
+// An allocation from the warm-up. Its turn is its place among the others.
+data Held { turn: Int, entry: Entry }
+
+pub type WarmUp {
+  pub readonly end: Int,         // It has the events before this time.
+  live: Map<u64, Held> = Map(),  // By address.
+  turns: Int = 0,
+  pub readonly whole: ProofOnly<List<Entry>> = proof_only([]),    // All that it was given.
+  pub readonly written: ProofOnly<List<Entry>> = proof_only([]),  // All that it let through.
+}
+  // Every event from its end on is written, once and in order.
+  claim from_time(@written, @end) == from_time(@whole, @end)
+
+  // Nothing is made up or changed.
+  claim every entry in @written { @whole.has(entry) }
+  claim every _, held in @live { @whole.has(held.entry) and held.entry.time < @end }
+
+  // If no event comes before its end, it changes nothing.
+  claim @written == @whole or any entry in @whole { entry.time < @end }
+  claim every method { @end == old @end }
+
+spec fn from_time(entries: [Entry], time: Int) -> List<Entry> {
+  entries.filter(entry => entry.time >= time)
+}
+
+// With none, nothing is skipped.
+pub fn WarmUp.new(end: Int? = none) -> WarmUp {
+  claim result.whole.is_empty() and result.written.is_empty()
+  claim result.end == (end else Int.min_value())
+
+  WarmUp { end: end else Int.min_value() }
+}
+
+// Returns false, and does nothing, if the event comes after the warm-up.
+pub inline fn WarmUp.skips(edit self, entry: Entry) -> Bool {
+  claim @whole == if result { old @whole + [entry] } else { old @whole }
+  claim @written == old @written
+
+  if entry.time >= @end { return false }
+  @whole = proof_only(@whole + [entry])
+  match entry.action {
+    :alloc(block) => {
+      @live[block.address] = Held { turn: @turns, entry }
+      @turns += 1
+    }
+    :free(address) => _ = @live.swap_remove(address) else panic("the audit saw a live block")
+    :gap(_) => panic("a gap isn't in the trace")
+  }
+
+  true
+}
+
+// Returns how many of the first rows it skipped.
+pub fn WarmUp.skip_rows(edit self, rows: [Row], calls: [Call]) -> Int {
+  claim 0 <= result <= rows.size and @whole == old @whole + entries_of(rows[..result], calls)
+  claim @written == old @written
+
+  for at, row in rows {
+    if not @skips(row.entry(calls[row.call])) { return at }
+  }
+
+  rows.size
+}
+
+// Returns the allocations that have to be written before any later event. It does so only once.
+pub fn WarmUp.carry_over(edit self) -> List<Entry> {
+  claim @whole == old @whole and @written == old @written + result
+
+  if @live.is_empty() { return [] }
+  var held = replace(edit @live, Map()).values()
+  held.sort_by_int(block => block.turn)
+  carried = held.map(block => block.entry)
+  @written = proof_only(@written + carried)
+  carried
+}
+
+// Lets through an event that it didn't skip.
+pub fn WarmUp.pass(edit self, entry: Entry) {
+  claim @whole == old @whole + [entry] and @written == old @written + [entry]
+
+  @whole = proof_only(@whole + [entry])
+  @written = proof_only(@written + [entry])
+}
+
+pub fn WarmUp.pass_rows(edit self, rows: [Row], calls: [Call]) {
+  claim @whole == old @whole + entries_of(rows, calls)
+  claim @written == old @written + entries_of(rows, calls)
+
+  @whole = proof_only(@whole + entries_of(rows, calls))
+  @written = proof_only(@written + entries_of(rows, calls))
+}
