@@ -504,6 +504,8 @@ test "--from skips the events before its time, and keeps one that's at it" with 
 
         """,
       stderr: """
+        a:2: skipped: 2 up to this line
+        b:5: skipped: 4 up to this line
         heapmend: 10 kept (0 moved), 0 invented, 0 left out
 
         """,
@@ -523,6 +525,8 @@ test "--from may be after the trace's end" with scenarios {
     expect run_command("a b --from {each("141", "9".repeat(50))}") == CommandResult {
       stdout: header,
       stderr: """
+        a:4: skipped: 4 up to this line
+        b:7: skipped: 6 up to this line
         heapmend: 10 kept (0 moved), 0 invented, 0 left out
 
         """,
@@ -552,6 +556,8 @@ test "--from is compared with corrected times" with scenarios {
         """,
       stderr: """
         b:1: clock: add 1000 to the times from here on
+        a:2: skipped: 2 up to this line
+        b:2: skipped: 2 up to this line
         heapmend: 8 kept (0 moved), 0 invented, 0 left out
 
         """,
@@ -581,6 +587,7 @@ test "a bug in the warm-up is still a bug" with scenarios {
       stdout: "# thread 1 a\n110 1:4 alloc 0x200 8\n120 1:5 free 0x200\n",
       stderr: """
         a:3: contradiction: free 0x100 was already freed by a:2
+        a:2: skipped: 2 up to this line
         heapmend: 4 kept (0 moved), 0 invented, 1 left out
 
         """,
@@ -602,6 +609,7 @@ test "--from works with --far-gaps" with scenarios {
       stderr: """
         a:1: invented: alloc 0x100 1 is needed before a:2, and its true size is unknown
         a:6: invented: free 0x200 is needed before a:7
+        a:4: skipped: 3 up to this line
         heapmend: 5 kept (0 moved), 2 invented, 0 left out
 
         """,
@@ -624,6 +632,35 @@ test "blocks that are freed after the warm-up keep their allocations, in order a
       140 2:5 free 0x500
 
       """
+  })
+}
+
+test "an allocation that's kept isn't counted as skipped, or named as the last" with scenarios {
+  a = "10 alloc 1 1\n20 alloc 2 1\n30 free 2\n40 alloc 3 1\n110 free 1\n120 free 3\n130 free 4\n"
+  with_logs(a, "15 alloc 4 1\n", () => {
+    expect run_command("a b --from 100").stderr == """
+      a:3: skipped: 2 up to this line
+      heapmend: 8 kept (0 moved), 0 invented, 0 left out
+
+      """
+  })
+}
+
+test "skipped events are listed in the order of the logs, before unfinished lines" with scenarios {
+  with_logs("30 alloc 1 1\n40 fr", "10 alloc 2 1\n20 free 2\n50 free 9", () => {
+    expect run_command("a b --from 45 --window {each(1, 1000)}") == CommandResult {
+      exit_code: 1,
+      stdout: header,
+      stderr: """
+        b:3: contradiction: free 0x9 has no live block
+        a:1: skipped: 1 up to this line
+        b:2: skipped: 2 up to this line
+        a:2: unfinished: the last line is cut short, and was skipped
+        b:3: unfinished: the last line may be cut short, and was read as it stands
+        heapmend: 3 kept (0 moved), 0 invented, 1 left out
+
+        """,
+    }
   })
 }
 

@@ -6,7 +6,7 @@ import ./history { Contradiction, Entry, Source, Status, is_contradiction, trace
 import ./sheet { Sheet, write_action }
 import ./transcript { Transcript }
 import ./unfinished { Fate }
-import ./warm_up { WarmUp }
+import ./warm_up { Skipped, WarmUp }
 import ./wording { words_of }
 
 pub data Totals { kept: Int = 0, moved: Int = 0, invented: Int = 0, left_out: Int = 0 }
@@ -68,7 +68,7 @@ pub fn Report.new(log_names: [Text], from: Int? = none) -> Report {
   Report {
     names: printable(log_names),
     audit: Audit.new(log_names.size),
-    warm_up: WarmUp.new(from),
+    warm_up: WarmUp.new(log_names.size, from),
   }
 }
 
@@ -83,6 +83,13 @@ pub fn Report.hear(edit self, take transcript: Transcript) {
 
 // These doubts come last, so that their place doesn't depend on how far ahead the logs were read.
 pub fn Report.last_sheet(edit self) -> Sheet {
+  for thread, Skipped { count, last_line } in @warm_up.skipped() {
+    place = @place(Source { thread, line: last_line })
+    if count > 0 {
+      @doubts.extend("{place}: skipped: {count} up to this line\n")
+    }
+  }
+
   for (source, fate) in @unfinished.take().sorted_by(((source, _)) => source.thread) {
     @doubts.extend("{@place(source)}: unfinished: {fate.message}\n")
   }

@@ -7,11 +7,15 @@ import ./history { Entry }
 // An allocation from the warm-up. Its turn is its place among the others.
 data Held { turn: Int, entry: Entry }
 
+// How many of a log's recorded events aren't written, and the line of the last.
+pub data Skipped { count: Int = 0, last_line: Size = 0 }
+
 pub type WarmUp {
   pub readonly end: Int,         // It has the events before this time.
   live: Map<u64, Held> = Map(),  // By address.
   turns: Int = 0,
-  pub readonly whole: ProofOnly<List<Entry>> = proof_only([]),    // All that it was given.
+  dropped: List<Skipped>,  // By thread. A live block's allocation isn't counted yet.
+  pub readonly whole: ProofOnly<List<Entry>> = proof_only([]),  // All that it was given.
   pub readonly written: ProofOnly<List<Entry>> = proof_only([]),  // All that it let through.
 }
   // Every event from its end on is written, once and in order.
@@ -30,11 +34,11 @@ spec fn from_time(entries: [Entry], time: Int) -> List<Entry> {
 }
 
 // With none, nothing is skipped.
-pub fn WarmUp.new(end: Int? = none) -> WarmUp {
+pub fn WarmUp.new(thread_count: Size, end: Int? = none) -> WarmUp {
   claim result.whole.is_empty() and result.written.is_empty()
   claim result.end == (end else Int.min_value())
 
-  WarmUp { end: end else Int.min_value() }
+  WarmUp { end: end else Int.min_value(), dropped: List.filled(thread_count, Skipped {}) }
 }
 
 // Returns false, and does nothing, if the event comes after the warm-up.
@@ -49,11 +53,22 @@ pub inline fn WarmUp.skips(edit self, entry: Entry) -> Bool {
       @live[block.address] = Held { turn: @turns, entry }
       @turns += 1
     }
-    :free(address) => _ = @live.swap_remove(address) else panic("the audit saw a live block")
+    :free(address) => {
+      held = @live.swap_remove(address) else panic("the audit saw a live block")
+      tally(edit @dropped, held.entry)
+      tally(edit @dropped, entry)
+    }
     :gap(_) => panic("a gap isn't in the trace")
   }
 
   true
+}
+
+inline fn tally(edit by_thread: [Skipped], entry: Entry) {
+  if entry.is_invented() { return }
+  edit skipped = by_thread[entry.source.thread]
+  skipped.count += 1
+  skipped.last_line = max(skipped.last_line, entry.source.line)
 }
 
 // Returns how many of the first rows it skipped.
@@ -94,4 +109,11 @@ pub fn WarmUp.pass_rows(edit self, rows: [Row], calls: [Call]) {
 
   @whole = proof_only(@whole + entries_of(rows, calls))
   @written = proof_only(@written + entries_of(rows, calls))
+}
+
+// By thread, once the trace has ended.
+pub fn WarmUp.skipped(self) -> List<Skipped> {
+  var by_thread = copy @dropped
+  for _, held in @live { tally(edit by_thread, held.entry) }
+  by_thread
 }
