@@ -646,6 +646,29 @@ test "an allocation that's kept isn't counted as skipped, or named as the last" 
   })
 }
 
+test "a block that's never freed is skipped, unless the logs go on for longer than the window"
+    with scenarios {
+  with_logs("10 alloc 1 1\n20 free 1\n30 alloc 1 1\n{churn()}", "", () => {
+    expect run_command("a b --from 100 --window {each(12, 1000)}") == CommandResult {
+      stdout: header + churned(4),
+      stderr: "a:3: skipped: 3 up to this line\nheapmend: 15 kept (0 moved), 0 invented, 0 left out\n",
+    }
+
+    expect run_command("a b --from 100 --window 2") == CommandResult {
+      stdout: "{header}30 1:3 alloc 0x1 1\n{churned(4)}",
+      stderr: "a:2: skipped: 2 up to this line\nheapmend: 15 kept (0 moved), 0 invented, 0 left out\n",
+    }
+  })
+}
+
+test "a block keeps its allocation for an invented free, and not for one that's left out"
+    with scenarios {
+  with_logs("10 alloc 1 1\n20 alloc 16 8\n100 free 20\ngap 1\n110 alloc 1 1\n", "", () => {
+    expect run_command("a b --from 100").stdout
+      == "{header}10 1:1 alloc 0x1 1\n110 1:4 free 0x1 invented\n110 1:5 alloc 0x1 1\n"
+  })
+}
+
 test "skipped events are listed in the order of the logs, before unfinished lines" with scenarios {
   with_logs("30 alloc 1 1\n40 fr", "10 alloc 2 1\n20 free 2\n50 free 9", () => {
     expect run_command("a b --from 45 --window {each(1, 1000)}") == CommandResult {

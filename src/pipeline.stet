@@ -372,6 +372,7 @@ pub fn mend(take step: Step, edit mender: Mender, edit report: Report) -> List<S
   mender.add(excerpt.into_batch())
   var released = mender.release(is_last), made = List<Sheet>()
   if released.is_empty() and not new_offsets.is_empty() { released.push(Batch {}) }
+  if is_last { report.foresee(released) }
   for mended in take released { made.push(report.sheet_of(mended)) }
   if is_last { made.push(report.last_sheet()) }
   made

@@ -81,6 +81,9 @@ pub fn Report.hear(edit self, take transcript: Transcript) {
   @audit.hear(transcript)
 }
 
+// The last batches come here together, before any of them gets its sheet.
+pub fn Report.foresee(edit self, rest: [Batch]) { @warm_up.foresee(rest) }
+
 // These doubts come last, so that their place doesn't depend on how far ahead the logs were read.
 pub fn Report.last_sheet(edit self) -> Sheet {
   for thread, Skipped { count, last_line } in @warm_up.skipped() {

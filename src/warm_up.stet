@@ -1,7 +1,8 @@
 // Skips the start of the trace, for `--from`.
 //
-// What's left still has to replay, so a block that outlives the warm-up keeps its allocation.
-import ./batch { Call, Row, entries_of }
+// What's left still has to replay, so a block that outlives the warm-up keeps its allocation. That
+// has to be written first, so it's only skipped if the whole rest is in view and never frees it.
+import ./batch { Batch, Call, Row, entries_of }
 import ./history { Entry }
 
 // An allocation from the warm-up. Its turn is its place among the others.
@@ -14,6 +15,8 @@ pub type WarmUp {
   pub readonly end: Int,         // It has the events before this time.
   live: Map<u64, Held> = Map(),  // By address.
   turns: Int = 0,
+  is_over: Bool,
+  freed_later: Set<u64>? = none,  // This is none unless the end of the trace is in view.
   dropped: List<Skipped>,  // By thread. A live block's allocation isn't counted yet.
   pub readonly whole: ProofOnly<List<Entry>> = proof_only([]),  // All that it was given.
   pub readonly written: ProofOnly<List<Entry>> = proof_only([]),  // All that it let through.
@@ -38,7 +41,34 @@ pub fn WarmUp.new(thread_count: Size, end: Int? = none) -> WarmUp {
   claim result.whole.is_empty() and result.written.is_empty()
   claim result.end == (end else Int.min_value())
 
-  WarmUp { end: end else Int.min_value(), dropped: List.filled(thread_count, Skipped {}) }
+  WarmUp {
+    end: end else Int.min_value(),
+    is_over: end is none,
+    dropped: List.filled(thread_count, Skipped {}),
+  }
+}
+
+// Shows it all the batches that are still to come.
+pub fn WarmUp.foresee(edit self, rest: [Batch]) {
+  if not @is_over { @freed_later = freed_from(@end, rest) }
+}
+
+// The addresses that the trace frees at `time` or later.
+fn freed_from(time: Int, batches: [Batch]) -> Set<u64> {
+  var freed = Set<u64>()
+  for batch in batches {
+    for at, row in batch.rows {
+      call = batch.calls[row.call]
+      is_left_out = batch.statuses.get(at) is some(:left_out(_))
+      if row.time >= time and call.kind == :free and not is_left_out { _ = freed.add(call.address) }
+    }
+
+    for (_, entry) in batch.inventions {
+      if entry.time >= time and entry.action is :free(address) { _ = freed.add(address) }
+    }
+  }
+
+  freed
 }
 
 // Returns false, and does nothing, if the event comes after the warm-up.
@@ -87,10 +117,15 @@ pub fn WarmUp.skip_rows(edit self, rows: [Row], calls: [Call]) -> Int {
 pub fn WarmUp.carry_over(edit self) -> List<Entry> {
   claim @whole == old @whole and @written == old @written + result
 
-  if @live.is_empty() { return [] }
-  var held = replace(edit @live, Map()).values()
-  held.sort_by_int(block => block.turn)
-  carried = held.map(block => block.entry)
+  if replace(edit @is_over, true) { return [] }
+  var needed = List<Held>()
+  for address, held in replace(edit @live, Map()) {
+    is_needed = @freed_later is not some(freed) or freed.has(address)
+    if is_needed { needed.push(held) } else { tally(edit @dropped, held.entry) }
+  }
+
+  needed.sort_by_int(held => held.turn)
+  carried = needed.map(held => held.entry)
   @written = proof_only(@written + carried)
   carried
 }
