@@ -1,6 +1,6 @@
 import random
 import ./event
-import ./rules { expect_rules_hold }
+import ./rules { expect_rules_hold, expect_warm_up_skipped }
 import ./windows { Texts }
 import /test/loss { cry_wolf, lose }
 import /test/plain/log as plain_log
@@ -48,12 +48,13 @@ fn Output.fill(
   chunk_size: Size,
   has_true_clocks: Bool = false,
   has_far_gaps: Bool = false,
+  from: Int? = none,
 ) -> Totals {
   var texts = Texts(logs, chunk_size, share_of(window_size, logs.size)), page = Page.new(logs.size)
   var merger = Merger.new(logs.size, window_size, has_true_clocks)
   plan = if has_far_gaps { some(plan_of(texts, merger)) } else { none }
   var mender = Mender.new(logs.size, window_size, plan)
-  var reporter = Report.new(names_of(logs)), step = Step {}
+  var reporter = Report.new(names_of(logs), from), step = Step {}
   for transcript in texts.transcripts.take() { reporter.hear(transcript) }
   @add_sheet(report.header(names_of(logs)), edit page)
   loop {
@@ -480,13 +481,15 @@ table Loss | line: Str {
   unknown  | "gap\n"
 }
 
+fn senseless_log(lines: List<(Loss, Stamp, Call)>) -> Text {
+  lines.map(((loss, stamp, call)) => "{loss.line}{stamp.time} {call.text}\n").join("")
+}
+
 test "the rules hold for logs that make no sense" (
   lines: [List<(Loss, Stamp, Call)>; 3],
   window: u8,
 ) {
-  logs = lines.map(
-    log => log.map(((loss, stamp, call)) => "{loss.line}{stamp.time} {call.text}\n").join("")
-  )
+  logs = lines.map(senseless_log)
   _ = mended(logs, Int(window % 32) + 1)
   _ = mended_with_true_clocks(logs, Int(window % 32) + 1)
   _ = mended_with_far_gaps(logs, Int(window % 32) + 1, has_true_clocks: window >= 128)
@@ -499,9 +502,10 @@ fn expect_plain_output(
   chunk_size: Size = 1 << 16,
   has_true_clocks: Bool = false,
   has_far_gaps: Bool = false,
+  from: Int? = none,
 ) {
   var fast = Output {}, expected = Output {}, whole = logs.map(log => some(copy log.bytes))
-  fast_ending = fast.fill(logs, window_size, chunk_size, has_true_clocks, has_far_gaps)
+  fast_ending = fast.fill(logs, window_size, chunk_size, has_true_clocks, has_far_gaps, from)
       .summary() catch Unreadable { source, problem } {
     "{source} {problem}"
   }
@@ -514,6 +518,7 @@ fn expect_plain_output(
         (trace, doubts) => expected.add(trace, doubts),
         has_true_clocks,
         has_far_gaps,
+        from,
       )
       .summary() catch plain_log.Unreadable { source, problem } {
     "{source} {problem}"
@@ -634,6 +639,49 @@ test "far gaps explain all that a late start or an outage lost, and none of the 
   expect mended_with_far_gaps(logs, 256, has_true_clocks: true).left_out == 1
 }
 
+// Skips to an event's time, or to just beside it, and compares that with the whole run.
+fn expect_any_warm_up_skipped(logs: [Text], window: Size, edit rng: random.Rng) {
+  (has_true_clocks, has_far_gaps) = (rng.chance(0.3), rng.chance(0.3))
+  var whole = Output {}, cut = Output {}
+  totals = whole.fill(logs, window, 1 << 16, has_true_clocks, has_far_gaps)
+  whole_trace = whole.trace.utf8_lossy()
+  times = whole_trace.lines().filter_map(row => row.cut(' ').0.to_int())
+  from = (rng.choice(times) else 0) + rng.between(-1, 1)
+  expect cut.fill(logs, window, 1 << 16, has_true_clocks, has_far_gaps, from) == totals
+  (trace, doubts) = (cut.trace.utf8_lossy(), cut.doubts.utf8_lossy())
+  expect_warm_up_skipped(from, trace, doubts, whole_trace, whole.doubts.utf8_lossy())
+  expect_plain_output(logs, window, rng.between(1, 999), has_true_clocks, has_far_gaps, from)
+}
+
+test "without its warm-up, any service's trace replays and has every later line" (
+  allocator: Allocator,
+  seed: u64,
+) {
+  set_time_limit(120s)
+  var rng = random.new(seed)
+  service = Service {
+    threads: rng.between(1, 5),
+    events: 300,
+    blocks_per_thread: [1, 4, 30][rng.below(3)],
+    allocator,
+    skew: [0, 5000][rng.below(2)],
+    jitter: [0, 1000][rng.below(2)],
+    tick: [1, 300][rng.below(2)],
+    gap_chance: [0.0, 0.05][rng.below(2)],
+    double_free_chance: [0.0, 0.02][rng.below(2)],
+  }
+
+  expect_any_warm_up_skipped(service.run(seed).logs, [1, 8, 50, 100_000][rng.below(4)], edit rng)
+}
+
+test "the warm-up is skipped by the rules in logs that make no sense" (
+  lines: [List<(Loss, Stamp, Call)>; 3],
+  seed: u64,
+) {
+  var rng = random.new(seed)
+  expect_any_warm_up_skipped(lines.map(senseless_log), rng.between(1, 32), edit rng)
+}
+
 // Nearly all are lines that can be read, in each way that they can be written.
 fn odd_line(edit rng: random.Rng, edit now: Int) -> Text {
   now += [0, 1, 7, 997, 9_999_999][rng.below(5)]
@@ -664,6 +712,7 @@ test "odd and unreadable logs give the plain version's output" (seed: u64) {
   (window, chunk_size) = ([1, 5, 32, 10_000][rng.below(4)], rng.between(1, 2000))
   expect_plain_output(logs, window, chunk_size)
   expect_plain_output(logs, window, chunk_size, has_far_gaps: true)
+  expect_plain_output(logs, window, chunk_size, from: 1 << rng.below(34))
 }
 
 fn is_readable_line(line: Str) -> Bool {

@@ -90,3 +90,39 @@ pub fn expect_rules_hold(logs: [Text], trace: Str, doubts: Str) {
     }
   }
 }
+
+fn is_before(row: Str, time: Int) -> Bool {
+  not row.starts_with("#") and number(words_of(row)[0]) < time
+}
+
+// The rules for `--from`, given what the same run writes without it. No line is unfinished.
+pub fn expect_warm_up_skipped(from: Int, trace: Str, doubts: Str, whole: Str, whole_doubts: Str) {
+  rows = trace.lines()
+  var owners = Map<Int, Int>()
+  for row in rows {
+    if row.starts_with("#") { continue }
+    expect not is_before(row, from) or words_of(row)[2] == "alloc"
+    replay(edit owners, words_of(row)[2..])
+  }
+
+  // It's the whole trace, less some early rows. By thread, these are the recorded ones' lines.
+  var skipped = Map<Int, List<Int>>(), matched = rows.size
+  for row in whole.lines().reversed() {
+    if rows.get(matched - 1) == row {
+      matched -= 1
+      continue
+    }
+
+    expect is_before(row, from)
+    (thread, some(line)) = words_of(row)[1].cut(':') else panic("expected THREAD:LINE")
+    if not row.ends_with(" invented") {
+      skipped.get_or_insert(number(thread), []).push(number(line))
+    }
+  }
+
+  added = skipped.keys().sorted().map(thread => {
+    "{thread}:{skipped[thread][0]}: skipped: {skipped[thread].size} up to this line\n"
+  })
+
+  expect matched == 0 and doubts == whole_doubts + added.join("")
+}

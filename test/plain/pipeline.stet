@@ -137,6 +137,7 @@ fn write_batches(batches: [Batch], thread_count: Size, window_size: Size, edit r
   for Batch { entries, new_offsets, is_last } in batches {
     for (from, offset) in new_offsets { report.add_offset(from, offset) }
     mender.add(entries)
+    if is_last { report.see_end() }
     for entry in mender.release(is_last) { report.add(entry) }
   }
 }
@@ -158,6 +159,7 @@ fn write_with_far_gaps(
     for (from, offset) in batch.new_offsets { report.add_offset(from, offset) }
     held.push_back(batch.entries.size)
     held_size += batch.entries.size
+    if batch.is_last { report.see_end() }
     while held.first() is some(oldest) and (batch.is_last or held_size - oldest >= window_size) {
       _ = held.pop_front()
       held_size -= oldest
@@ -180,6 +182,7 @@ pub fn run<E>(
   emit: fn([u8], [u8]) fails E,
   has_true_clocks: Bool = false,
   has_far_gaps: Bool = false,
+  from: Int? = none,
 ) -> Totals {
   var merger = Merger {
     window: Window.new(names.size, window_size),
@@ -208,11 +211,13 @@ pub fn run<E>(
     write_batches(batches, names.size, window_size, edit report)
   }
 
+  skipped = report.write_trace(from)
   if bad_line is some(problem) {
     emit(report.trace, report.doubts)
     fail problem
   }
 
+  report.add_skipped(skipped)
   for log in merger.window.logs {
     if log.unfinished is some(last) { report.add_unfinished(last) }
   }

@@ -9,6 +9,8 @@ pub data Totals { kept: Int = 0, moved: Int = 0, invented: Int = 0, left_out: In
 pub type Report {
   names: List<Text>,
   pub readonly totals: Totals = Totals {},
+  events: List<Entry> = [],
+  last_release: Int? = none,  // How many of the events came before the logs' end was in view.
   pub readonly trace: List<u8> = [],
   pub readonly doubts: List<u8> = [],
 }
@@ -48,7 +50,37 @@ pub fn Report.add(edit self, entry: Entry) {
     }
   }
 
-  write_event(edit @trace, entry)
+  @events.push(entry)
+}
+
+pub fn Report.see_end(edit self) { @last_release = @events.size }
+
+// Writes the events from a time on, and the allocations that they may need. Returns the others.
+pub fn Report.write_trace(edit self, from: Int?) -> List<Entry> {
+  start = @events.count(entry => from is some(time) and entry.time < time)
+  knows_rest = start == @events.size or (@last_release is some(at) and at <= start)
+  var skipped = List<Entry>()
+  for at, entry in @events {
+    is_written = at >= start
+      or (entry.action is :alloc(block)
+        and not frees(@events[at..start], block.address)
+        and (not knows_rest or frees(@events[start..], block.address)))
+    if is_written { write_event(edit @trace, entry) } else { skipped.push(entry) }
+  }
+
+  skipped
+}
+
+fn frees(events: [Entry], address: u64) -> Bool {
+  events.any(entry => entry.action == :free(address))
+}
+
+pub fn Report.add_skipped(edit self, skipped: [Entry]) {
+  for thread in 0..@names.size {
+    own = skipped.filter(entry => entry.source.thread == thread and not entry.is_invented())
+    last = own.last() else continue
+    @doubts.extend("{@place(last.source)}: skipped: {own.size} up to this line\n")
+  }
 }
 
 pub fn Report.add_offset(edit self, from: Source, offset: Int) {
