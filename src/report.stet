@@ -65,6 +65,8 @@ pub fn header(log_names: [Text]) -> Sheet { Sheet.header(printable(log_names)) }
 
 // The events before `from` are skipped.
 pub fn Report.new(log_names: [Text], from: Int? = none) -> Report {
+  claim result.warm_up.end == (from else Int.min_value())
+
   Report {
     names: printable(log_names),
     audit: Audit.new(log_names.size),
@@ -116,6 +118,12 @@ pub fn Report.sheet_of(edit self, take batch: Batch) -> Sheet {
     @keeps_up(old self)
       and @warm_up.written == old @warm_up.written + result.events()
       and result.heading.is_empty()
+  }
+
+  // So with no warm-up, the sheet carries on the trace with just what the audit has accepted for
+  // it.
+  claim if succeeds and @warm_up.end == Int.min_value() {
+    @trace() == (old self).trace() + result.events()
   }
 
   // Whatever was left out is among its doubts, with its file and line.

@@ -118,7 +118,12 @@ fn Sheet.add_carried(edit self, edit warm_up: WarmUp) {
   claim @heading == old @heading and @rows == old @rows and @calls == old @calls
   claim warm_up.whole == old warm_up.whole and @keeps_up(old self, warm_up, old warm_up)
 
-  for entry in warm_up.carry_over() { @add_line(entry) }
+  carried = warm_up.carry_over()
+  for at, entry in carried {
+    invariant @events() == (old self).events() + carried[..at]
+
+    @add_line(entry)
+  }
 }
 
 fn Sheet.add_line(edit self, entry: Entry) {

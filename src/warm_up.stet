@@ -3,7 +3,10 @@
 // What's left still has to replay, so a block that outlives the warm-up keeps its allocation. That
 // has to be written first, so it's only skipped if the whole rest is in view and never frees it.
 import ./batch { Batch, Call, Row, entries_of }
+import ./event { Action }
 import ./history { Entry }
+import ./registry { Registry }
+import ./replay { replays }
 
 // An allocation from the warm-up. Its turn is its place among the others.
 data Held { turn: Int, entry: Entry }
@@ -18,6 +21,7 @@ pub type WarmUp {
   is_over: Bool,
   freed_later: Set<u64>? = none,  // This is none unless the end of the trace is in view.
   dropped: List<Skipped>,  // By thread. A live block's allocation isn't counted yet.
+  registry: Registry,  // The audit replays the whole trace, and this replays what's written of it.
   pub readonly whole: ProofOnly<List<Entry>> = proof_only([]),  // All that it was given.
   pub readonly written: ProofOnly<List<Entry>> = proof_only([]),  // All that it let through.
 }
@@ -30,7 +34,14 @@ pub type WarmUp {
 
   // If no event comes before its end, it changes nothing.
   claim @written == @whole or any entry in @whole { entry.time < @end }
+
+  // What's written replays. With nothing to skip, the audit has seen to that.
+  claim @end == Int.min_value()
+    or (@registry.plots.played == actions_of(@written) and replays(actions_of(@written)))
+
   claim every method { @end == old @end }
+
+spec fn actions_of(entries: [Entry]) -> List<Action> { entries.map(entry => entry.action) }
 
 spec fn from_time(entries: [Entry], time: Int) -> List<Entry> {
   entries.filter(entry => entry.time >= time)
@@ -44,12 +55,15 @@ pub fn WarmUp.new(thread_count: Size, end: Int? = none) -> WarmUp {
   WarmUp {
     end: end else Int.min_value(),
     is_over: end is none,
+    registry: Registry.new(),
     dropped: List.filled(thread_count, Skipped {}),
   }
 }
 
 // Shows it all the batches that are still to come.
 pub fn WarmUp.foresee(edit self, rest: [Batch]) {
+  claim @whole == old @whole and @written == old @written
+
   if not @is_over { @freed_later = freed_from(@end, rest) }
 }
 
@@ -120,12 +134,20 @@ pub fn WarmUp.carry_over(edit self) -> List<Entry> {
   if replace(edit @is_over, true) { return [] }
   var needed = List<Held>()
   for address, held in replace(edit @live, Map()) {
+    invariant every kept in needed { @whole.has(kept.entry) and kept.entry.time < @end }
+
     is_needed = @freed_later is not some(freed) or freed.has(address)
     if is_needed { needed.push(held) } else { tally(edit @dropped, held.entry) }
   }
 
   needed.sort_by_int(held => held.turn)
   carried = needed.map(held => held.entry)
+  prove every entry in carried { @whole.has(entry) and entry.time < @end }
+  prove from_time(carried, @end).is_empty()
+  if @end > Int.min_value() {
+    for entry in carried { play(edit @registry, Call.of(entry.action)) }
+  }
+
   @written = proof_only(@written + carried)
   carried
 }
@@ -134,6 +156,7 @@ pub fn WarmUp.carry_over(edit self) -> List<Entry> {
 pub fn WarmUp.pass(edit self, entry: Entry) {
   claim @whole == old @whole + [entry] and @written == old @written + [entry]
 
+  if @end > Int.min_value() { play(edit @registry, Call.of(entry.action)) }
   @whole = proof_only(@whole + [entry])
   @written = proof_only(@written + [entry])
 }
@@ -142,8 +165,18 @@ pub fn WarmUp.pass_rows(edit self, rows: [Row], calls: [Call]) {
   claim @whole == old @whole + entries_of(rows, calls)
   claim @written == old @written + entries_of(rows, calls)
 
+  if @end > Int.min_value() {
+    for row in rows { play(edit @registry, calls[row.call]) }
+  }
+
   @whole = proof_only(@whole + entries_of(rows, calls))
   @written = proof_only(@written + entries_of(rows, calls))
+}
+
+inline fn play(edit registry: Registry, call: Call) {
+  claim registry.plots.played == old registry.plots.played + [call.action()]
+
+  if not registry.play(call) { panic("the trace doesn't replay without its warm-up") }
 }
 
 // By thread, once the trace has ended.
