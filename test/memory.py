@@ -78,6 +78,10 @@ expect_level("reused addresses", stall=2)
 for name in FAR_SHAPES:
     expect_level(name, "--far-gaps")
 
+# The warm-up is next to nothing, and then the whole run.
+for start in (10_001, 10**18):
+    expect_level("new addresses", f"--from={start}")
+
 # These are the costliest shapes that are known.
 for name in ("a gap before each free", "a gap that never closes"):
     most = peak_mb(name, LONG)

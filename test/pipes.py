@@ -25,7 +25,7 @@ def pour(name, text, rng):
                 time.sleep(0.01)
 
 
-def run(texts, seed, wanted=None):
+def run(texts, seed, wanted=None, options=()):
     """Returns the exit code, the trace, the doubts and the last words. Seed 0 has no pipes, and
     seed 1 only pipes. With `wanted`, it closes the trace's pipe after so many bytes."""
     rng, writers = random.Random(seed), []
@@ -42,7 +42,7 @@ def run(texts, seed, wanted=None):
                 file.write(text)
 
     os.sched_setaffinity(0, rng.sample(CORES, min(rng.choice([1, 2, 4]), len(CORES))))
-    child = subprocess.Popen(COMMAND, stdout=subprocess.PIPE, stderr=subprocess.PIPE)
+    child = subprocess.Popen([*COMMAND, *options], stdout=subprocess.PIPE, stderr=subprocess.PIPE)
     os.sched_setaffinity(0, CORES)
     watchdog = threading.Timer(TIME_LIMIT, child.kill)
     for thread in [watchdog, *writers]:
@@ -76,6 +76,13 @@ assert exit_code == 1 and left_out(logs, trace, doubts) == 1 and ": invented: " 
 assert all(f"\n{at}: unfinished: " in doubts for at in [f"2:{len(logs[2])}", f"4:{len(logs[4]) + 1}"])
 for seed in range(1, RUNS):
     assert run(texts, seed) == whole, seed
+
+# So it is with --from.
+options = ["--from", trace.splitlines()[EVENTS // 2].split()[0]]
+late = run(texts, 0, options=options)
+assert late[0] == 1 and late[2].count(": skipped: ") == THREADS and len(late[1]) < len(trace) * 0.6
+for seed in range(1, 4):
+    assert run(texts, seed, options=options) == late, seed
 
 # A bad line stops the run after what was mended before it, though other pipes have more to give.
 middle = len(logs[3]) // 2
