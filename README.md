@@ -62,6 +62,34 @@ that the heap's logic put somewhere else than its corrected clock did, `backdate
 earlier than any one above it, and `postdated`, for one that leaps far past the stamp below it. An
 event that isn't among the doubts has its own stamp, plus its clock's last correction.
 
+## Skipping the warm-up
+`--from TIME` skips the events before TIME, and writes every later one just as it would have. TIME is a
+whole number on the trace's clock, so it's compared with corrected times. It may be negative, or after
+the trace's end. The logs are still read and mended from the top, and the doubts, the summary and the
+exit code cover the whole run. It works with pipes and with every other option.
+
+**The trace still replays, so it may begin with allocations from before TIME.** They're those of the
+blocks that are live at TIME, each with its own time, line and mark. With `--from 1300`, the example's
+trace goes on from its header with:
+
+    1200 1:4 alloc 0x2000 256
+    1350 2:4 free 0x2000 invented
+    1350 2:5 alloc 0x3000 16
+
+A block that's never freed isn't needed, and is skipped if the logs end within the window: that is, if
+all together they have at most `--window` events and gaps from TIME on. If they go on for longer, it
+may be kept, since its line has to be written before the rest has been read.
+
+Each log that had recorded events skipped gets one more doubt, which names the last of them and says how
+many there were. Invented events, contradictions and the allocations that were kept aren't counted.
+These doubts come in the order of the logs, after all others but `unfinished`:
+
+    example/main.log:3: skipped: 2 up to this line
+    example/worker.log:3: skipped: 2 up to this line
+
+Skipping nine tenths of 14 million events adds about 0.6 seconds to the run, and each live block takes
+about 150 bytes more.
+
 ## The window
 It reads `--window` events ahead, 262,144 by default, and holds back at least as many so that it can
 still invent an event among them. Without `--far-gaps`, memory levels off however long the logs are: at
@@ -207,10 +235,15 @@ and its own copy of the logs straight from the parser. Of all that it accepts, i
   run checks at its end that no log has lines left, so each event is in the trace or was left out.
 - Invented events are only in a gap, and are no more than the gap's count.
 
+The audit sees the whole trace, warm-up and all. With `--from`, what's written is replayed a second time,
+and the run stops rather than write an overlap, or a free of a block whose allocation was skipped.
+
 **Proved of the output,** which is made a sheet at a time:
 - No event gets onto a sheet without the audit, and none that was left out gets there at all.
-- A sheet prints exactly the lines of its audited events, byte for byte, each once and in order. An
-  invented event's line has its mark.
+- Each event that the audit accepts for the trace gets onto a sheet, unchanged, once and in order. With
+  `--from`, that goes for the events from TIME on, and for all of them if none comes before it.
+- A sheet prints exactly the lines of its events, byte for byte, each once and in order. An invented
+  event's line has its mark.
 - Each event that was left out is among its sheet's doubts, as a contradiction with its file and line,
   and is in the count that sets the exit code.
 
@@ -232,6 +265,8 @@ be, the reason and the other line that a contradiction gives, the other doubts, 
 that's named twice, stopping at a signal, the clock offsets and the trace's times, what skew and loss
 cost, the choice of order and of gaps, and memory. So is it that `--far-gaps` finds what a far gap can
 explain, changes nothing else, refuses a pipe, and notices a changed log, which it does by a 64-bit hash.
+With `--from`, reading TIME is only tested, as are which earlier allocations are kept, that they come
+first and in order, that the second replay never has to stop a run, and the `skipped` doubts.
 - The tests check the rules on the output's text, for simulated services, for skewed servers of drawn
   shapes, with and without gaps and real bugs, for logs that make no sense, and for two million events.
   They also compare the output, byte for byte, with that of a plain version of the program.
@@ -244,10 +279,12 @@ explain, changes nothing else, refuses a pipe, and notices a changed log, which 
 - With `--far-gaps`, drawn logs are compared with a run without it, and with the plain version, which
   holds the whole history. test/far_gaps.py tries long late starts and outages, and very many gaps.
   test/changing_logs.py appends to, rotates and rewrites the logs during a run.
+- With `--from`, drawn logs are compared with a run without it, and with the plain version.
+  test/warm_up.py compares the two runs for a million events.
 - test/large_blocks.py limits the time that a large block over 100,000 small ones may take.
 - test/memory.py checks that memory stays level up to 3 million lines, for eleven shapes of log at a
-  small window and five with `--far-gaps`, and that the two costliest stay under 400 MB at the default
-  one. Longer runs, and all of the times above, were measured by hand.
+  small window, five with `--far-gaps` and one with `--from`, and that the two costliest stay under 400 MB
+  at the default one. Longer runs, and all of the times above, were measured by hand.
 
 ## The code
 src/pipeline.stet runs four stages, each on a core of its own.
@@ -268,7 +305,8 @@ src/pipeline.stet runs four stages, each on a core of its own.
    - `order`, `repair` and `rehearsal` settle the order. They play rows on a `ledger` of the heap, and
      `uses` links those that have the same address.
 3. **Mending.** `mend` and `gaps` invent events or leave them out. `report` offers each to a `sheet`,
-   which asks the `audit`. That replays the heap on `plots`, which a `registry` finds.
+   which asks the `audit`. That replays the heap on `plots`, which a `registry` finds. `warm_up`
+   then keeps the events that `--from` skips off the sheet.
 4. **Writing.** `page` and `digits` turn a sheet's rows into text. The doubts are written from a
    thread of their own, so that a blocked output can't keep the other from cleaning up for `signals`.
 
