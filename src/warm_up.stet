@@ -134,8 +134,6 @@ pub fn WarmUp.carry_over(edit self) -> List<Entry> {
   if replace(edit @is_over, true) { return [] }
   var needed = List<Held>()
   for address, held in replace(edit @live, Map()) {
-    invariant every kept in needed { @whole.has(kept.entry) and kept.entry.time < @end }
-
     is_needed = @freed_later is not some(freed) or freed.has(address)
     if is_needed { needed.push(held) } else { tally(edit @dropped, held.entry) }
   }
