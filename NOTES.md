@@ -96,7 +96,7 @@
   whole trace, and in that order. They aren't counted as skipped. If no event comes at TIME or later,
   none is kept.
 - A block from the warm-up that's never freed is skipped if the logs have at most `--window` events and
-  gaps from TIME on. With a few more it may still be, and with several windows more it's kept.
+  gaps from TIME on. With more, it's only skipped if the logs' end is read before TIME leaves the window.
 - TIME is in decimal, may have a sign, and may have any number of digits.
 - A run that stops at a bad line lists no `skipped` doubt.
 - No file may be named twice, as a log or as an output, and no pipe that's a log. That counts links,
