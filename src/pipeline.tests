@@ -226,10 +226,28 @@ test "fixed skew costs no event if the logs fit in the window" (seed: u64) {
   expect mended(server.run(seed).logs).kept == server.events
 }
 
+// Events are 40 apart, so the skew spans a sixteenth of a window of 4000.
+fn long_server(seed: u64) -> Server { Server { ..drawn_server(seed), events: 8000, skew: 10_000 } }
+
 test "fixed skew costs no event if it spans a small part of the window" (seed: u64) {
-  // Events are 40 apart, so the skew spans a sixteenth.
-  server = Server { ..drawn_server(seed), events: 8000, skew: 10_000 }
-  expect mended(server.run(seed).logs, 4000).kept == server.events
+  server = long_server(seed)
+  logs = server.run(seed).logs
+  kept = mended(logs, 4000).kept
+
+  // A shared pool is outside README.md's limit, and about one in 400 needs a larger window.
+  shares_pool = server.spares < 1 << 56
+  expect kept == server.events or (shares_pool and mended(logs).kept == server.events)
+}
+
+test "a hundred servers, most with a shared pool, need no larger window" {
+  set_time_limit(120s)
+  seed = u64(each(0..100))
+  expect mended(long_server(seed).run(seed).logs, 4000).kept == 8000
+}
+
+test "a shared pool whose offsets are misjudged gets no worse, and a larger window cures it" {
+  logs = long_server(1_771_776).run(1_771_776).logs
+  expect mended(logs, 4000).left_out <= 80 and mended(logs, 6000).left_out == 0
 }
 
 test "fixed skew costs no event where many threads wait their turn" {
