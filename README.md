@@ -228,45 +228,48 @@ With both options, each takes 1.2 to 1.5 seconds and about 100 MB.
 
 ## What's proved, checked and tested
 **Checked on every run.** Each event passes an audit before it's written, and the program stops rather
-than write one that breaks a rule, with `--far-gaps` or without. The audit has its own map of blocks,
-and its own copy of the logs straight from the parser. Of all that it accepts, it's proved that:
+than write one that breaks a rule. The audit keeps its own map of blocks and its own copy of the logs.
+With any options, it's proved of all that it accepts that:
 - No two live blocks overlap, only a live block is freed, and times never go back.
-- Each log's lines come in order and unchanged but for their times, with none skipped or repeated. A
-  run checks at its end that no log has lines left, so each event is in the trace or was left out.
-- Invented events are only in a gap, and are no more than the gap's count.
+- Each log's events come in order, unchanged but for their times, and none is missed or repeated. A run
+  checks at its end that no log has lines left, so each event was either kept or left out.
+- Events are only invented in a gap, and no more of them than its count.
 
 The audit sees the whole trace, warm-up and all. With `--from`, what's written is replayed a second time,
 and the run stops rather than write an overlap, or a free of a block whose allocation was skipped.
 
-**Proved of the output,** which is made a sheet at a time:
-- No event gets onto a sheet without the audit, and none that was left out gets there at all.
-- Each event that the audit accepts for the trace gets onto a sheet, unchanged, once and in order. With
-  `--from`, that goes for the events from TIME on, and for all of them if none comes before it.
-- A sheet prints exactly the lines of its events, byte for byte, each once and in order. An invented
-  event's line has its mark.
-- Each event that was left out is among its sheet's doubts, as a contradiction with its file and line,
-  and is in the count that sets the exit code.
+**Proved of the output's text:**
+- It has no event that the audit didn't accept, and none that was left out.
+- It has one exact line for each event that was kept or invented, in order. With `--from`, that goes
+  for the events from TIME on.
+- An invented event's line is marked.
+- Each event that was left out is counted, and listed as a contradiction with its file and line.
 
-These proofs stop at a sheet's text. That each sheet reaches the writer in its turn is checked on
-every run. Handing its text and doubts to the files is only tested, as is the trace's header.
+The text is made in parts, and every run checks that each part reaches the writer in its turn.
 
-**Proved of the input:** the fast parser can't panic, and reads any text just as the grammar in
-src/grammar.stet does, up to the first line that can't be read. Cutting a log into chunks loses no
-byte and splits no line, and the audit's copy of a chunk has each of its events under the right line
-number. For gaps, it's proved of each piece of a chunk that they're copied, and added up where two
-pieces meet. The only text that's skipped is a last line with no line break, which can't be read but
-begins a line that could. The copy notes that line, and also one that's used as it stands. Getting the
-bytes from a file or a pipe, passing the copy to the audit, and stopping the run at a bad line are
-only tested. So is it that every such beginning is skipped and not refused, and that each note becomes
-a doubt.
+**Proved of the input:**
+- The parser can't panic. It reads each line as src/grammar.stet defines, up to the first bad one.
+- Reading a log a part at a time loses no byte and splits no line.
+- The audit's copy of each part has all of its allocations and frees, with the right line numbers.
+  For gaps and their counts, the copying is only proved a step at a time, and the whole is tested.
+- Before any bad line, the only text that's skipped is a last line with no line break, which can't be
+  read but begins a line that could.
 
-**Only tested:** that the audit never has to stop a run, that an event is only left out if it has to
-be, the reason and the other line that a contradiction gives, the other doubts, the refusal of a file
-that's named twice, stopping at a signal, the clock offsets and the trace's times, what skew and loss
-cost, the choice of order and of gaps, and memory. So is it that `--far-gaps` finds what a far gap can
-explain, changes nothing else, refuses a pipe, and notices a changed log, which it does by a 64-bit hash.
-With `--from`, reading TIME is only tested, as are which earlier allocations are kept, that they come
-first and in order, that the second replay never has to stop a run, and the `skipped` doubts.
+**None of this proves that the history is the true one, or that a contradiction is a real bug.** The
+audit would accept a run that left out every event, or that got every time wrong. Good events are
+sometimes left out, even with true clocks, and REVIEWS.md has examples.
+
+**Only tested:**
+- Which events are moved, invented or left out, the clock offsets and the trace's times.
+- The reason that a contradiction gives, every other kind of doubt, and the trace's header.
+- Reading files and pipes, passing the logs' copy to the audit, writing the outputs, and the exit code.
+- That a bad line stops the run, that a cut last line doesn't, and that the checks above never have to.
+- Refusing a file that's named twice, stopping at a signal, and memory.
+- That `--far-gaps` finds what a far gap can explain, changes nothing else and refuses a pipe. It notices
+  a changed log by a 64-bit hash.
+- With `--from`, reading TIME, which earlier allocations are kept, and that they come first and in order.
+
+**The tests:**
 - The tests check the rules on the output's text, for simulated services, for skewed servers of drawn
   shapes, with and without gaps and real bugs, for logs that make no sense, and for two million events.
   They also compare the output, byte for byte, with that of a plain version of the program.
