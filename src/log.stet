@@ -193,11 +193,15 @@ fn Log.unreadable(self, line: Size, problem: BadLine) -> Unreadable {
   Unreadable { source: Source { thread: @thread, line }, problem }
 }
 
-// Drops the first part's rows up to an index in its piece.
-pub fn Log.drop_until(edit self, end: Int) {
-  edit part = @parts[0]
-  @last_dropped = part.piece.rows.times[end - 1]
-  @size -= end - replace(edit part.from, end)
-  part.note_ends()
-  if part.is_empty() and @parts.size > 1 { _ = @parts.remove(0) }
+// Drops the first few parts' rows, each up to an index in its piece. There may be a part for each
+// line, so they're removed all at once.
+pub fn Log.drop_until(edit self, ends: [u16]) {
+  for number, end in ends {
+    edit part = @parts[number]
+    @last_dropped = part.piece.rows.times[end - 1]
+    @size -= end - replace(edit part.from, end)
+    part.note_ends()
+  }
+
+  @parts.remove_range(0, @parts[..@parts.size - 1].partition_point(part => part.is_empty()))
 }

@@ -80,9 +80,10 @@ pub fn Window.show(self, edit view: View) {
 // Drops rows that came from a view. They have to be the first of each of their logs.
 pub fn Window.drop(edit self, excerpt: Excerpt) {
   origins = excerpt.view.origins[..]
-  for number in origins.sorted_indexes((a, b) => a.serial < b.serial) {
-    end = excerpt.ends[number]
-    if end > 0 { @logs[origins[number].thread].drop_until(end) }
+  numbers =
+    origins.sorted_indexes((a, b) => a.serial < b.serial).filter(number => excerpt.ends[number] > 0)
+  for own in numbers.chunks_by(number => origins[number].thread) {
+    @logs[origins[own[0]].thread].drop_until(own.map(number => excerpt.ends[number]))
   }
 
   @remember_gaps(excerpt)
