@@ -17,6 +17,7 @@ const max_lines_ahead = 1 << 20
 type Feed {
   unfinished_line: List<u8> = [],
   is_read_ahead: Bool,
+  has_ended: Bool = false,
 
   // The stamps at the ends of its last two chunks.
   earlier_stamp: Time = 0,
@@ -53,7 +54,15 @@ pub fn lines_to_read_ahead(window_size: Size, least: Size) -> Int {
 }
 
 // `read` puts some of the log's next bytes in a buffer, and returns how many, or 0 at its end.
-pub fn Feeds.next<E>(edit self, thread: Size, read: fn(edit [u8]) -> Int fails E) -> Chunk {
+//
+// A pipe may bring a line at a time, and a chunk for each would cost far more than reading it. So
+// a short chunk waits for more, but only for the `wanted` events that the window can't do without.
+pub fn Feeds.next<E>(
+  edit self,
+  thread: Size,
+  wanted: Int,
+  read: fn(edit [u8]) -> Int fails E,
+) -> Chunk {
   // No byte is lost or parsed twice, and no line is cut in two.
   claim if succeeds {
     feed = @feeds[thread]
@@ -80,25 +89,32 @@ pub fn Feeds.next<E>(edit self, thread: Size, read: fn(edit [u8]) -> Int fails E
 
   edit feed = @feeds[thread]
   is_read_ahead = replace(edit feed.is_read_ahead, false)
-  var size = feed.unfinished_line.size, end: Int? = none
+  var size = feed.unfinished_line.size, end: Int? = none, left = wanted
   @buffer.grow_to(size, 0)
   @buffer[..size].copy_from(feed.unfinished_line)
   feed.received = proof_only([])
-  while end is none {
+  while end is none or left > 0 {
     invariant size <= @buffer.size and @buffer[..size] == feed.unfinished_line + feed.received
     invariant end is not some(at) or (0 < at <= size and @buffer[at - 1] == '\n')
     invariant not @buffer[(end else 0)..size].has('\n')
 
     @buffer.grow_to(size + @chunk_size, 0)
-    count = read(edit @buffer[size..size + @chunk_size])
+    count = if feed.has_ended { 0 } else { read(edit @buffer[size..size + @chunk_size]) }
     if count == 0 {
+      feed.has_ended = true
+      if end is not none { break }
       unfinished = fate_of(@buffer[..size])
       kept = if unfinished == :skipped { 0 } else { size }
       (feed.parsed, feed.unfinished_line) = (proof_only(@buffer[..kept]), copy @buffer[kept..size])
       return Chunk { pieces: @parser.parse(@buffer[..kept]), is_last: true, unfinished }
     }
 
-    end = @buffer[size..size + count].find_last('\n').map(at => size + at + 1)
+    if @buffer[size..size + count].find_last('\n') is some(at) {
+      lines = @buffer[(end else 0)..size + at]
+      left = if size + count < least_chunk_size { wanted_after(lines, left) } else { 0 }
+      end = size + at + 1
+    }
+
     feed.received = proof_only(feed.received + @buffer[size..size + count])
     size += count
   }
@@ -111,6 +127,17 @@ pub fn Feeds.next<E>(edit self, thread: Size, read: fn(edit [u8]) -> Int fails E
   feed.last_stamp = pieces.last()?.rows.times.last() else feed.last_stamp
   feed.is_read_ahead = is_read_ahead and pieces.all(parsed => parsed.problem is none)
   Chunk { pieces }
+}
+
+// A line that can't be read stops the run, so nothing is wanted after it.
+fn wanted_after(lines: [u8], wanted: Int) -> Int {
+  var left = wanted
+  for line in lines.split('\n') {
+    parsed = event.parse(line) catch _ { return 0 }
+    left -= Int(parsed is :event(_, _))
+  }
+
+  left
 }
 
 // The window keeps a share of each log in view past the horizon, so a log is judged by where its

@@ -91,8 +91,8 @@ pub fn Log.count_until(self, time: i128) -> Size {
 }
 
 // Reads `count` more allocations and frees, with the gaps before them, or as many as are left.
-// `next_piece` returns none at the end of the log.
-pub fn Log.read<E>(edit self, count: Int, next_piece: fn() -> Piece? fails E) {
+// `next_piece` is told how many are still wanted, and returns none at the end of the log.
+pub fn Log.read<E>(edit self, count: Int, next_piece: fn(Int) -> Piece? fails E) {
   var left = count
   while left > 0 and not @is_ended {
     var lines_before = 0
@@ -106,7 +106,7 @@ pub fn Log.read<E>(edit self, count: Int, next_piece: fn() -> Piece? fails E) {
       if part.piece.problem is some(problem) { fail @unreadable(lines_before, problem) }
     }
 
-    if next_piece() is some(piece) {
+    if next_piece(left) is some(piece) {
       @start(Part { piece, lines_before })
     } else {
       @is_ended = true

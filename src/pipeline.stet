@@ -59,7 +59,8 @@ pub type Failure = bad_input(Text) | lost_output(Text) | reader_left
 // What the ordering stage tells the reading one.
 type Wish =
   | progress(offsets: List<Offset>, lines_taken: Int)
-  | chunk(thread: Size, chunks_received: Int)  // It's waiting for this, unless it's on its way.
+  // It's waiting for this, unless it's on its way.
+  | chunk(thread: Size, chunks_received: Int, events_wanted: Int)
 
 type Outcome = read(Chunk) | failed(Text)
 data Delivery { thread: Size, outcome: Outcome }
@@ -259,18 +260,20 @@ fn feed_window<E>(
   var lines_sent = 0, line_limit = job.window_size + lines_ahead
   loop {
     guess = if lines_sent < line_limit { feeds.furthest_behind(offsets) } else { none }
-    thread = match if guess is none { queue.pop(wishes) } else { queue.try_pop(wishes) } {
+    (thread, wanted) = match if guess is none { queue.pop(wishes) } else { queue.try_pop(wishes) } {
       :ok(:progress(new_offsets, lines_taken)) => {
         (offsets, line_limit) = (new_offsets, lines_taken + lines_ahead)
         continue
       }
-      :ok(:chunk(wanted, received)) if received == chunks_sent[wanted] => wanted
-      :ok(:chunk(_, _)) => continue
-      :not_yet => guess else return
+      :ok(:chunk(asked, received, events)) if received == chunks_sent[asked] => (asked, events)
+      :ok(:chunk(_, _, _)) => continue
+      :not_yet => (guess else return, 0)
       :done => return
     }
 
-    outcome = Outcome.read(feeds.next(thread, (edit into) => read(thread, edit into))) catch e {
+    outcome = Outcome.read(
+      feeds.next(thread, wanted, (edit into) => read(thread, edit into))
+    ) catch e {
       Outcome.failed("{e}")
     }
 
@@ -308,14 +311,14 @@ fn Inboxes.add(edit self, take delivery: Delivery) {
 }
 
 // Returns none at the end of the log.
-fn Inboxes.next(edit self, thread: Size) -> Piece? {
+fn Inboxes.next(edit self, thread: Size, wanted: Int) -> Piece? {
   var has_asked = false
   while @by_thread[thread].pieces.is_empty() and not @by_thread[thread].has_ended {
     if @by_thread[thread].failure is some(message) { fail ReadFailure { message } }
     match take (if has_asked { queue.pop(deliveries) } else { queue.try_pop(deliveries) }) {
       :ok(delivery) => @add(delivery)
       :not_yet if not has_asked => {
-        _ = queue.put(wishes, :chunk(thread, @by_thread[thread].chunks_received))
+        _ = queue.put(wishes, :chunk(thread, @by_thread[thread].chunks_received, wanted))
         has_asked = true
       }
       :not_yet | :done => fail Canceled {}
@@ -332,7 +335,7 @@ fn order_events(job: Job) {
   var inboxes = Inboxes { by_thread: List.filled(job.logs.size, Inbox {}) }
   var ready = List<Step>(), ready_rows = 0, lines_reported = 0
   while not step.is_last {
-    merger.window.fill(thread => inboxes.next(thread)) catch problem {
+    merger.window.fill((thread, wanted) => inboxes.next(thread, wanted)) catch problem {
       message = match problem {
         Unreadable { source: Source { thread, line }, problem: bad_line } => {
           "{job.names[thread]}:{line}: {bad_line.message}"

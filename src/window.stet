@@ -33,18 +33,19 @@ pub fn share_of(size: Size, thread_count: Size) -> Size { max(size / (2 * thread
 
 pub fn Window.row_count(self) -> Size { @logs.sum(log => log.size) }
 
-pub fn Window.fill<E>(edit self, next_piece: fn(Size) -> Piece? fails E) {
+// `next_piece` is given a thread, and how many more of its events the window is sure to read.
+pub fn Window.fill<E>(edit self, next_piece: fn(Size, Int) -> Piece? fails E) {
   share = share_of(@size, @logs.size)
   for thread, edit log in @logs {
     // Two, since the first may be a gap.
-    log.read(max(share, 2) - log.size, () => next_piece(thread))
+    log.read(max(share, 2) - log.size, wanted => next_piece(thread, wanted))
   }
 
   var count = @row_count()
   while count < @size and @furthest_behind() is some(thread) {
     edit log = @logs[thread]
     count -= log.size
-    log.read(share.ceil_div(8), () => next_piece(thread))
+    log.read(share.ceil_div(8), wanted => next_piece(thread, wanted))
     count += log.size
   }
 }

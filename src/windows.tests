@@ -14,7 +14,7 @@ pub fn Texts.new(logs: [Text], chunk_size: Size = 1 << 16, share: Size = 500) ->
   for thread, log in logs {
     var at = 0, chunk = Chunk {}, scribe = Scribe(thread)
     while not chunk.is_last {
-      chunk = feeds.next(thread, (edit into) => {
+      chunk = feeds.next(thread, 0, (edit into) => {
         bytes = log.bytes[at..].first_items(min(chunk_size, into.size))
         into[..bytes.size].copy_from(bytes)
         at += bytes.size
@@ -30,7 +30,7 @@ pub fn Texts.new(logs: [Text], chunk_size: Size = 1 << 16, share: Size = 500) ->
 }
 
 pub fn Texts.fill(edit self, edit window: Window) {
-  window.fill(thread => @pieces[thread].pop_front())
+  window.fill((thread, _) => @pieces[thread].pop_front())
 }
 
 pub fn window_of(logs: [Text], size: Size = 100_000, chunk_size: Size = 1 << 16) -> Window {

@@ -56,6 +56,17 @@ seconds, outputs = from_files([[line + "gap 1\ngap 1\n" for line in log]])
 print(f"gaps in pairs: {seconds:.1f} s")
 assert seconds < 2 and outputs == from_files([[line + "gap 2\n\n" for line in log]])[1]
 
+# A bad line still stops the run at once, though its writer keeps the pipe open.
+os.remove("0")
+os.mkfifo("0")
+child = start(["0"])
+with open("0", "wb", buffering=0) as pipe:
+    for line in log[:10] + ["oops\n"]:
+        pipe.write(line.encode())
+        time.sleep(0.01)
+    assert child.wait(60) == 2
+os.remove("0")
+
 
 def split(text, rng):
     at, longest = 0, rng.choice([30, 60])
