@@ -346,6 +346,27 @@ test "with --true-clocks, a tie is settled and a double free is listed" with sce
   })
 }
 
+const tied_run: [u8] = embed "../test/tied/five_threads.logs"
+
+test "hundreds of events with one stamp are all kept, if no memory is used twice" with scenarios {
+  expect outcome(tied_run.utf8_lossy().split_text("\n\n").map(log => "{log.trim()}\n"))
+    == (0, "heapmend: 876 kept (0 moved), 0 invented, 0 left out\n")
+}
+
+test "a double free among ties is listed at the second free" with scenarios {
+  with_logs("5 free 0x10\n5 free 0x10\n", "5 alloc 0x10 16\n", () => {
+    expect run_command("a b{each("", " --true-clocks")}") == CommandResult {
+      exit_code: 1,
+      stdout: "{header}5 2:1 alloc 0x10 16\n5 1:1 free 0x10\n",
+      stderr: """
+        a:2: contradiction: free 0x10 was already freed by a:1
+        heapmend: 2 kept (0 moved), 0 invented, 1 left out
+
+        """,
+    }
+  })
+}
+
 // Twelve events from time 100 on, which take any gap before them out of a small window.
 fn churn() -> Text {
   List.filled_by(6, at => "{100 + 20 * at} alloc 0x9000 8\n{110 + 20 * at} free 0x9000\n").join("")
