@@ -9,6 +9,7 @@ import /test/plain/pipeline as plain
 import /test/plain/window as plain_window
 import /test/server { Server }
 import /test/service { Allocator, Service }
+import /test/ticks { History }
 
 // All that a run writes.
 data Output { trace: List<u8> = [], doubts: List<u8> = [] }
@@ -191,6 +192,54 @@ test "a coarse clock leaves no contradictions" {
 
 test "logs with no usable times are merged by the heap's logic alone" {
   expect mended(["0 alloc 16 8\n".repeat(500), "0 free 16\n".repeat(500)], 64).left_out == 0
+}
+
+fn fresh_history(edit rng: random.Rng) -> History {
+  events = [10, 100, 2000][rng.below(3)]
+  var history = History.fresh(edit rng, rng.between(2, 8), events, rng.between(1, events / 5))
+  history.tick_every([3, events / 3, events][rng.below(3)])
+  history
+}
+
+test "if no memory is used twice, ties cost no event and change no time" (seed: u64) {
+  var rng = random.new(seed)
+  history = fresh_history(edit rng)
+  (logs, window) = (history.logs(), [history.acts.size, 100_000][rng.below(2)])
+  expect mended_with_doubts(logs, window) == (Totals { kept: history.acts.size }, "")
+  expect mended_with_true_clocks(logs, window) == Totals { kept: history.acts.size }
+  expect_plain_output(logs, window)
+}
+
+test "nor do they if thousands tie, even in logs that are longer than the window" {
+  set_time_limit(120s)
+  var rng = random.new(u64(each(0..4)))
+  var history = History.fresh(edit rng, 8, 20_000, each(500, 2500))
+  (tick, window) = each((20_000, 100_000), (2000, 12_000))
+  history.tick_every(tick)
+  expect mended_with_doubts(history.logs(), window) == (Totals { kept: 20_000 }, "")
+}
+
+test "each double free among ties is listed at its second free, and nothing else is" (seed: u64) {
+  var rng = random.new(seed)
+  var history = fresh_history(edit rng)
+  for at in reverse 0..history.acts.size {
+    act = history.acts[at]
+    if not act.is_alloc and rng.below(history.acts.size) < 10 { history.acts.insert(at, act) }
+  }
+
+  var logs = history.logs(), bugs = List<Text>()
+  for thread, log in logs {
+    lines = log.lines()
+    for line in 1..lines.size {
+      if lines[line] != lines[line - 1] { continue }
+      bugs.push("{thread + 1}:{line + 1}: was already freed by {thread + 1}:{line}")
+    }
+  }
+
+  (_, doubts) = mended_with_doubts(logs)
+  listed = doubts.lines().map(doubt => "{doubt.cut(' ').0} was{doubt.cut_text(" was").1 else ""}")
+  expect listed.sorted() == bugs.sorted()
+  expect_plain_output(logs, 100_000)
 }
 
 test "a short true history is found whatever its clocks say" (allocator: Allocator, seed: u64) {

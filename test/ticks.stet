@@ -1,0 +1,34 @@
+// True histories for the tests of ties, which give the events whatever times they like.
+import random
+
+pub data Act { thread: Int, address: Int, is_alloc: Bool, time: Int = 0, is_lost: Bool = false }
+
+pub data History { threads: Int, acts: List<Act> }
+
+// The threads take turns of about `turn` events, and free the oldest block or allocate new memory.
+pub fn History.fresh(edit rng: random.Rng, threads: Int, events: Int, turn: Int) -> History {
+  var thread = 0, allocated = 0, freed = 0
+  acts = List.filled_by(events, _ => {
+    if rng.below(turn) == 0 { thread = rng.below(threads) }
+    is_alloc = freed == allocated or rng.chance(0.55)
+    if is_alloc { allocated += 1 } else { freed += 1 }
+    Act { thread, address: if is_alloc { allocated } else { freed }, is_alloc }
+  })
+
+  History { threads, acts }
+}
+
+// Gives each `size` events in a row one time.
+pub fn History.tick_every(edit self, size: Int) {
+  for at, edit act in @acts { act.time = at / size }
+}
+
+pub fn History.logs(self) -> List<Text> {
+  var logs = List.filled(@threads, Text())
+  for Act { thread, address, is_alloc, time, is_lost } in @acts {
+    call = if is_alloc { "alloc {address} 1" } else { "free {address}" }
+    logs[thread].add(if is_lost { "gap 1\n" } else { "{time} {call}\n" })
+  }
+
+  logs
+}
