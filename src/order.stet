@@ -81,7 +81,7 @@ pub fn Orderer.dry_run(edit self, count: Size, trust: Trust) -> Misfits {
   var misfits = Misfits {}
   @agreed_until = count
   while @stage.play_until_misfit(@stage.played, count) is some(id) {
-    misfit = @stage.misfit(id)
+    misfit = @stage.misfit(id, id)
     cause = @cause(misfit)
     if @looks_lost(misfit, cause, trust) {
       misfits.losses += 1
@@ -115,7 +115,7 @@ fn Orderer.compare_with_settling(edit self, misfit: Misfit, cause: Int) {
 fn Orderer.looks_lost(self, misfit: Misfit, cause: Int, trust: Trust) -> Bool {
   if trust is :nil or not @stage.has_gap_since(cause) { return false }
   if trust is :blind { return true }
-  partner = @stage.spare_partner(misfit, misfit.id, 0) else return true
+  partner = @stage.spare_partner(misfit, 0) else return true
   partner.evidence is :last_use or @stage.thread(partner.id) == @stage.thread(misfit.id)
 }
 
@@ -140,7 +140,7 @@ pub fn Orderer.order(edit self, count: Size) -> Excerpt {
   @stage.rewind(next)
   @blur = @agreed.last_where(((id, _)) => id < next)?.1 else @blur
   while @stage.play_until_misfit(next, end) is some(id) {
-    @settle(id)
+    @settle(@stage.misfit(id, id))
     next = id + 1
   }
 
@@ -162,8 +162,7 @@ fn Orderer.diagnose(self, misfit: Misfit, cause: Int, blur: F64, doubts_gaps: Bo
   may_be_lost = has_gap and not doubts_gaps
   is_tie = may_be_lost and @stage.ties_with_next_use(misfit)
   spread = max(blur_reach(blur), if may_be_lost and not is_tie { 0 } else { least_blur })
-  partner = @stage.spare_partner(misfit, misfit.id, spread)
-    else return Diagnosis { has_gap, may_be_lost }
+  partner = @stage.spare_partner(misfit, spread) else return Diagnosis { has_gap, may_be_lost }
 
   // Moving an entry wrongly upsets its neighbors. So where a gap could explain the misfit, it's
   // only moved past its neighbor, or as far as other stamps have been off, or among equal stamps.
@@ -201,16 +200,15 @@ fn Diagnosis.next_blur(self, blur: F64, is_repaired: Bool) -> F64 {
 }
 
 // Plays an entry that doesn't fit, in another order if there is one.
-fn Orderer.settle(edit self, id: Int) {
-  misfit = @stage.misfit(id)
+fn Orderer.settle(edit self, misfit: Misfit) {
   cause = @cause(misfit)
   diagnosis = @diagnose(misfit, cause, @blur, @doubts_gaps)
-  is_repaired = diagnosis.limits is some(limits) and @repair(id, Trial {}, limits)
+  is_repaired = diagnosis.limits is some(limits) and @repair(misfit, Trial {}, limits)
   @blur = diagnosis.next_blur(@blur, is_repaired)
   if is_repaired { return }
   is_played = not diagnosis.has_gap
-    and (@stretch_gap(id, cause) or @blame_older_gap(id, cause) or @blame_later_gap(misfit))
-  if not is_played { _ = @stage.play(id, last_resort(diagnosis.has_gap)) }
+    and (@stretch_gap(misfit, cause) or @blame_older_gap(misfit, cause) or @blame_later_gap(misfit))
+  if not is_played { _ = @stage.play(misfit.id, last_resort(diagnosis.has_gap)) }
 }
 
 // How far a stamp can be off, to judge by the others.
@@ -221,19 +219,20 @@ fn likely_reach(blur: F64) -> Int { max(blur_reach(blur), 1) }
 
 // The stamps around a gap are no better than the others. This forces a misfit if a gap that just
 // missed it can end a little later, or start a little sooner.
-fn Orderer.stretch_gap(edit self, id: Int, cause: Int) -> Bool {
+fn Orderer.stretch_gap(edit self, misfit: Misfit, cause: Int) -> Bool {
+  id = misfit.id
   reach = likely_reach(@blur)
   if @stage.last_gap_end() is some(end)
       and end >= max(id - max_rewind, 0)
       and cause >= 0
       and cause - end <= reach {
-    if @repair_by(id, Rule { first: cause, then: end }, id) { return true }
+    if @repair_by(misfit, Rule { first: cause, then: end }, id) { return true }
   }
 
   // A gap's entry comes just after the event that's in reach.
   for next in id + 1..min(id + reach + 2, @stage.size()) {
     if not @stage.opens_gap(next) or @stage.thread(next) == @stage.thread(id) { continue }
-    if @repair_by(id, Rule { first: next, then: id }, id) { return true }
+    if @repair_by(misfit, Rule { first: next, then: id }, id) { return true }
   }
 
   false
@@ -242,14 +241,14 @@ fn Orderer.stretch_gap(edit self, id: Int, cause: Int) -> Bool {
 // A race can hide a loss: a free whose allocation was lost seems to fit, if the next allocation
 // there is stamped just before it. The misfit then shows up later, when the gap is past. This looks
 // back through the address's last uses for such a race, and reverses it.
-fn Orderer.blame_older_gap(edit self, id: Int, cause: Int) -> Bool {
+fn Orderer.blame_older_gap(edit self, misfit: Misfit, cause: Int) -> Bool {
   var suspect = cause
   for _ in 0..max_suspects {
-    if suspect < max(id - max_rewind, 0) { break }
+    if suspect < max(misfit.id - max_rewind, 0) { break }
     for winner in @stage.races_lost(suspect, blur_reach(@blur)) {
       if @stage.is_alloc(winner) != @stage.is_alloc(suspect)
           and @stage.has_gap_since(@stage.previous_use(winner) else -@window)
-          and @repair_by(id, Rule { first: suspect, then: winner }, suspect) {
+          and @repair_by(misfit, Rule { first: suspect, then: winner }, suspect) {
         return true
       }
     }
@@ -264,7 +263,7 @@ fn Orderer.blame_older_gap(edit self, id: Int, cause: Int) -> Bool {
 // them was lost. So it may take the partner beside it, if a gap opens in time for the use that it
 // robs.
 fn Orderer.blame_later_gap(edit self, misfit: Misfit) -> Bool {
-  [partner, robbed, ..] = @stage.uses_to_come(misfit, misfit.id) else return false
+  [partner, robbed, ..] = @stage.uses_to_come(misfit) else return false
   if partner - misfit.id > likely_reach(@blur)
       or @stage.is_alloc(partner) == @stage.is_alloc(misfit.id) {
     return false
@@ -272,7 +271,7 @@ fn Orderer.blame_later_gap(edit self, misfit: Misfit) -> Bool {
 
   for next in partner..min(robbed, partner + max_rewind) {
     if @stage.opens_gap(next) {
-      return @repair_by(misfit.id, Rule { first: partner, then: misfit.id }, none)
+      return @repair_by(misfit, Rule { first: partner, then: misfit.id }, none)
     }
   }
 
@@ -280,14 +279,14 @@ fn Orderer.blame_later_gap(edit self, misfit: Misfit) -> Bool {
 }
 
 // Plays `goal` in an order that keeps the rule, and in which `excused` may be forced.
-fn Orderer.repair_by(edit self, goal: Int, rule: Rule, excused: Int?) -> Bool {
+fn Orderer.repair_by(edit self, goal: Misfit, rule: Rule, excused: Int?) -> Bool {
   if @saved_work < max_rewind { return false }
   limits = Limits { reach: likely_reach(@blur), blur: blur_reach(@blur), otherwise: :forced }
 
   @repair(goal, Trial { rules: [rule], excused }, limits)
 }
 
-fn Orderer.repair(edit self, goal: Int, first: Trial, limits: Limits) -> Bool {
+fn Orderer.repair(edit self, goal: Misfit, first: Trial, limits: Limits) -> Bool {
   // Running out of work where repairs are hard but mostly succeed would turn them all into
   // contradictions.
   least_work = if @success_rate > 0.5 { work_while_succeeding } else { 0 }

@@ -239,18 +239,19 @@ pub fn Rehearsal.rewind(edit self, count: Int) {
 pub fn Rehearsal.is_alloc(self, id: Int) -> Bool { @call(id).is_alloc() }
 
 // An entry that doesn't fit the heap. It needs an event of the other kind at `address`, and `near`
-// is an entry at that address that's close to it, if the batch has any.
-pub data Misfit { id: Int, address: u64, near: Int? }
+// is an entry at that address that's close to it, if the batch has any. Every entry before `floor`
+// is played.
+pub data Misfit { id: Int, floor: Int, address: u64, near: Int? }
 
-pub fn Rehearsal.misfit(edit self, id: Int) -> Misfit {
+pub fn Rehearsal.misfit(edit self, id: Int, floor: Int) -> Misfit {
   var address = @call(id).address
   if @is_alloc(id) {
     address = @ledger.obstacle(@view, id)?.address else panic("this entry fits")
   }
 
-  if address == @call(id).address { return Misfit { id, address, near: id } }
-  place = @ledger.by_address.find(address) else return Misfit { id, address, near: none }
-  Misfit { id, address, near: @uses.near(place, id) }
+  if address == @call(id).address { return Misfit { id, floor, address, near: id } }
+  place = @ledger.by_address.find(address) else return Misfit { id, floor, address, near: none }
+  Misfit { id, floor, address, near: @uses.near(place, id) }
 }
 
 // The id of what put the heap in a misfit's way: the allocation of a block that's live there, or
@@ -277,9 +278,9 @@ pub fn Rehearsal.previous_use(self, id: Int) -> Int? {
   use
 }
 
-// The next few entries at a misfit's address, apart from itself. All before `floor` are played.
-pub fn Rehearsal.uses_to_come(self, misfit: Misfit, floor: Int) -> List<Int> {
-  var found = List<Int>(), next = @uses.first_from(misfit.near else return [], floor)
+// The next few entries at a misfit's address, apart from itself.
+pub fn Rehearsal.uses_to_come(self, misfit: Misfit) -> List<Int> {
+  var found = List<Int>(), next = @uses.first_from(misfit.near else return [], misfit.floor)
   while next is some(use) and found.size < max_uses_seen {
     if use != misfit.id and not @is_played(use) { found.push(use) }
     next = @uses.after(use)
@@ -290,7 +291,7 @@ pub fn Rehearsal.uses_to_come(self, misfit: Misfit, floor: Int) -> List<Int> {
 
 // Whether another thread's next entry at a misfit's address has the same time as it.
 pub fn Rehearsal.ties_with_next_use(self, misfit: Misfit) -> Bool {
-  @uses_to_come(misfit, misfit.id).first() is some(next)
+  @uses_to_come(misfit).first() is some(next)
     and @thread(next) != @thread(misfit.id)
     and @time(next) == @time(misfit.id)
 }
@@ -307,8 +308,8 @@ pub data Spare { id: Int, evidence: Evidence }
 // come at its address pair up without it, then to pull one forward would only rob another.
 // Otherwise this returns the one that's left over. Two threads' events that are within `blur`
 // entries of each other may be the wrong way round themselves.
-pub fn Rehearsal.spare_partner(self, misfit: Misfit, floor: Int, blur: Int) -> Spare? {
-  uses = @uses_to_come(misfit, floor)
+pub fn Rehearsal.spare_partner(self, misfit: Misfit, blur: Int) -> Spare? {
+  uses = @uses_to_come(misfit)
   if @is_at_own_address(misfit) {
     @spare_between(misfit, uses, blur)
   } else {
@@ -371,8 +372,8 @@ fn Rehearsal.is_race(self, earlier: Int, later: Int, blur: Int) -> Bool {
 pub data Partner { id: Int, is_ready: Bool }
 
 // The first partner in each other thread, earliest first.
-pub fn Rehearsal.partners(self, misfit: Misfit, floor: Int) -> List<Partner> {
-  uses = @uses_to_come(misfit, floor)
+pub fn Rehearsal.partners(self, misfit: Misfit) -> List<Partner> {
+  uses = @uses_to_come(misfit)
   var partners = List<Partner>()
   for index, id in uses {
     thread = @thread(id)

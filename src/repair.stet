@@ -57,20 +57,20 @@ fn Search.work(self, stage: Rehearsal) -> Int { @steps + stage.cleared - @cleare
 
 pub data Outcome { is_repaired: Bool, work: Int }
 
-// `goal` is the first entry that hasn't been played. If this finds no way to play it that keeps the
-// first trial's rules, nothing changes. It starts no more trials once it has done `max_work`.
+// `goal` is the next entry of its thread. If this finds no way to play it that keeps the first
+// trial's rules, nothing changes. It starts no more trials once it has done `max_work`.
 pub fn repair(
   edit stage: Rehearsal,
-  goal: Int,
+  goal: Misfit,
   first: Trial,
   limits: Limits,
   max_work: Int,
 ) -> Outcome {
   var search = Search {
-    goal,
+    goal: goal.id,
     limits,
     kept: stage.played,
-    floor: goal,
+    floor: goal.floor,
     cleared_before: stage.cleared,
   }
 
@@ -134,13 +134,13 @@ fn Search.play(edit self, edit stage: Rehearsal, id: Int, trial: Trial) -> Bool 
 
   while not stage.play(id) {
     @steps += misfit_work
-    misfit = stage.misfit(id)
+    misfit = stage.misfit(id, @floor)
     if @manner_of(stage, misfit, trial) is some(manner) {
       _ = stage.play(id, manner)
       break
     }
 
-    partners = stage.partners(misfit, @floor)
+    partners = stage.partners(misfit)
     reversals = @reversals(stage, misfit)
     nearest = partners.first_where(partner => {
       partner.is_ready
@@ -188,7 +188,7 @@ fn Search.manner_of(self, stage: Rehearsal, misfit: Misfit, trial: Trial) -> Man
     return if move.manner is :fitting { none } else { move.manner }
   }
 
-  spare = stage.spare_partner(misfit, @floor, @limits.blur)
+  spare = stage.spare_partner(misfit, @limits.blur)
   if spare is some(partner) and partner.id - misfit.id <= @limits.reach {
     none
   } else {

@@ -64,7 +64,7 @@ pub fn Orderer.dry_run(edit self, count: Size, trust: Trust) -> Misfits {
   var misfits = Misfits {}
   for id in 0..count {
     if @stage.play(id) { continue }
-    misfit = @stage.misfit(id)
+    misfit = @stage.misfit(id, id)
     if @looks_lost(misfit, trust) {
       misfits.losses += 1
       _ = @stage.play(id, :forced)
@@ -87,7 +87,7 @@ pub fn Orderer.dry_run(edit self, count: Size, trust: Trust) -> Misfits {
 fn Orderer.looks_lost(self, misfit: Misfit, trust: Trust) -> Bool {
   if trust is :nil or not @stage.has_gap_since(@cause(misfit)) { return false }
   if trust is :blind { return true }
-  partner = @stage.spare_partner(misfit, misfit.id, 0) else return true
+  partner = @stage.spare_partner(misfit, 0) else return true
   partner.evidence is :last_use or @stage.thread(partner.id) == @stage.thread(misfit.id)
 }
 
@@ -112,7 +112,7 @@ pub fn Orderer.order(edit self, count: Size) -> List<Entry> {
   @saved_work = min(@saved_work, max_saved_work) + count * work_per_entry
   end = min(count + overshoot, (count + @stage.entries.size) / 2)
   for id in 0..end {
-    if not @stage.is_played(id) and not @stage.play(id) { @settle(id) }
+    if not @stage.is_played(id) and not @stage.play(id) { @settle(@stage.misfit(id, id)) }
   }
 
   @stage.rewind(count)
@@ -120,15 +120,14 @@ pub fn Orderer.order(edit self, count: Size) -> List<Entry> {
 }
 
 // Plays an entry that doesn't fit, in another order if there is one.
-fn Orderer.settle(edit self, id: Int) {
-  misfit = @stage.misfit(id)
+fn Orderer.settle(edit self, misfit: Misfit) {
   cause = @cause(misfit)
   has_gap = @stage.has_gap_since(cause)
   otherwise = if has_gap { Manner.forced } else { Manner.skipped }
   may_be_lost = has_gap and not @doubts_gaps
   is_tie = may_be_lost and @stage.ties_with_next_use(misfit)
   blur = max(@blur_reach(), if may_be_lost and not is_tie { 0 } else { least_blur })
-  if @stage.spare_partner(misfit, id, blur) is some(partner) {
+  if @stage.spare_partner(misfit, blur) is some(partner) {
     // Moving an entry wrongly upsets its neighbors. So where a gap could explain the misfit, it's
     // only moved past its neighbor, or as far as other stamps have been off, or among equal stamps.
     least_reach = if not may_be_lost {
@@ -140,8 +139,8 @@ fn Orderer.settle(edit self, id: Int) {
     }
 
     reach = max(@likely_reach(), least_reach)
-    distance = partner.id - id
-    is_repaired = distance <= reach and @repair(id, Trial {}, Limits { reach, blur, otherwise })
+    distance = partner.id - misfit.id
+    is_repaired = distance <= reach and @repair(misfit, Trial {}, Limits { reach, blur, otherwise })
     is_stamp_off = if may_be_lost {
       partner.evidence is :only_use and distance <= near
     } else {
@@ -157,8 +156,8 @@ fn Orderer.settle(edit self, id: Int) {
 
   @blur *= 0.995
   is_played = not has_gap
-    and (@stretch_gap(id, cause) or @blame_older_gap(id, cause) or @blame_later_gap(misfit))
-  if not is_played { _ = @stage.play(id, otherwise) }
+    and (@stretch_gap(misfit, cause) or @blame_older_gap(misfit, cause) or @blame_later_gap(misfit))
+  if not is_played { _ = @stage.play(misfit.id, otherwise) }
 }
 
 // How far a stamp can be off, to judge by the others.
@@ -169,19 +168,20 @@ fn Orderer.likely_reach(self) -> Int { max(@blur_reach(), 1) }
 
 // The stamps around a gap are no better than the others. This forces a misfit if a gap that just
 // missed it can end a little later, or start a little sooner.
-fn Orderer.stretch_gap(edit self, id: Int, cause: Int) -> Bool {
+fn Orderer.stretch_gap(edit self, misfit: Misfit, cause: Int) -> Bool {
+  id = misfit.id
   reach = @likely_reach()
   if @stage.last_gap_end() is some(end)
       and end >= max(id - max_rewind, 0)
       and cause >= 0
       and cause - end <= reach {
-    if @repair_by(id, Rule { first: cause, then: end }, id) { return true }
+    if @repair_by(misfit, Rule { first: cause, then: end }, id) { return true }
   }
 
   // A gap's entry comes just after the event that's in reach.
   for next in id + 1..min(id + reach + 2, @stage.entries.size) {
     if not @stage.opens_gap(next) or @stage.thread(next) == @stage.thread(id) { continue }
-    if @repair_by(id, Rule { first: next, then: id }, id) { return true }
+    if @repair_by(misfit, Rule { first: next, then: id }, id) { return true }
   }
 
   false
@@ -190,14 +190,14 @@ fn Orderer.stretch_gap(edit self, id: Int, cause: Int) -> Bool {
 // A race can hide a loss: a free whose allocation was lost seems to fit, if the next allocation
 // there is stamped just before it. The misfit then shows up later, when the gap is past. This looks
 // back through the address's last uses for such a race, and reverses it.
-fn Orderer.blame_older_gap(edit self, id: Int, cause: Int) -> Bool {
+fn Orderer.blame_older_gap(edit self, misfit: Misfit, cause: Int) -> Bool {
   var suspect = cause
   for _ in 0..max_suspects {
-    if suspect < max(id - max_rewind, 0) { break }
+    if suspect < max(misfit.id - max_rewind, 0) { break }
     for winner in @stage.races_lost(suspect, @blur_reach()) {
       if @stage.is_alloc(winner) != @stage.is_alloc(suspect)
           and @stage.has_gap_since(@stage.previous_use(winner) else -@window)
-          and @repair_by(id, Rule { first: suspect, then: winner }, suspect) {
+          and @repair_by(misfit, Rule { first: suspect, then: winner }, suspect) {
         return true
       }
     }
@@ -212,7 +212,7 @@ fn Orderer.blame_older_gap(edit self, id: Int, cause: Int) -> Bool {
 // them was lost. So it may take the partner beside it, if a gap opens in time for the use that it
 // robs.
 fn Orderer.blame_later_gap(edit self, misfit: Misfit) -> Bool {
-  [partner, robbed, ..] = @stage.uses_to_come(misfit, misfit.id) else return false
+  [partner, robbed, ..] = @stage.uses_to_come(misfit) else return false
   if partner - misfit.id > @likely_reach()
       or @stage.is_alloc(partner) == @stage.is_alloc(misfit.id) {
     return false
@@ -220,7 +220,7 @@ fn Orderer.blame_later_gap(edit self, misfit: Misfit) -> Bool {
 
   for next in partner..min(robbed, partner + max_rewind) {
     if @stage.opens_gap(next) {
-      return @repair_by(misfit.id, Rule { first: partner, then: misfit.id }, none)
+      return @repair_by(misfit, Rule { first: partner, then: misfit.id }, none)
     }
   }
 
@@ -228,14 +228,14 @@ fn Orderer.blame_later_gap(edit self, misfit: Misfit) -> Bool {
 }
 
 // Plays `goal` in an order that keeps the rule, and in which `excused` may be forced.
-fn Orderer.repair_by(edit self, goal: Int, rule: Rule, excused: Int?) -> Bool {
+fn Orderer.repair_by(edit self, goal: Misfit, rule: Rule, excused: Int?) -> Bool {
   if @saved_work < max_rewind { return false }
   limits = Limits { reach: @likely_reach(), blur: @blur_reach(), otherwise: :forced }
 
   @repair(goal, Trial { rules: [rule], excused }, limits)
 }
 
-fn Orderer.repair(edit self, goal: Int, first: Trial, limits: Limits) -> Bool {
+fn Orderer.repair(edit self, goal: Misfit, first: Trial, limits: Limits) -> Bool {
   // Running out of work where repairs are hard but mostly succeed would turn them all into
   // contradictions.
   least_work = if @success_rate > 0.5 { work_while_succeeding } else { 0 }

@@ -185,12 +185,13 @@ fn Rehearsal.obstacle(self, id: Int) -> Span<Int>? {
 
 pub fn Rehearsal.is_alloc(self, id: Int) -> Bool { @allocates[id] }
 
-// An entry that doesn't fit the heap. It needs an event of the other kind at `address`.
-pub data Misfit { id: Int, address: u64 }
+// An entry that doesn't fit the heap. It needs an event of the other kind at `address`. Every entry
+// before `floor` is played.
+pub data Misfit { id: Int, floor: Int, address: u64 }
 
-pub fn Rehearsal.misfit(self, id: Int) -> Misfit {
+pub fn Rehearsal.misfit(self, id: Int, floor: Int) -> Misfit {
   extent = if @is_alloc(id) { @obstacle(id)?.extent } else { @extent(id) }
-  Misfit { id, address: extent?.first else panic("this entry fits") }
+  Misfit { id, floor, address: extent?.first else panic("this entry fits") }
 }
 
 // The id of what put the heap in a misfit's way: the allocation of a block that's live there, or
@@ -214,11 +215,11 @@ pub fn Rehearsal.previous_use(self, id: Int) -> Int? {
   uses[..uses.partition_point(use => use < id)].last_where(use => @is_played(use))
 }
 
-// The next few entries at a misfit's address, apart from itself. All before `floor` are played.
-pub fn Rehearsal.uses_to_come(self, misfit: Misfit, floor: Int) -> List<Int> {
+// The next few entries at a misfit's address, apart from itself.
+pub fn Rehearsal.uses_to_come(self, misfit: Misfit) -> List<Int> {
   uses = @by_address.at(misfit.address)
   var found = List<Int>()
-  for use in uses[uses.partition_point(use => use < floor)..] {
+  for use in uses[uses.partition_point(use => use < misfit.floor)..] {
     if use != misfit.id and not @is_played(use) { found.push(use) }
     if found.size == max_uses_seen { break }
   }
@@ -228,7 +229,7 @@ pub fn Rehearsal.uses_to_come(self, misfit: Misfit, floor: Int) -> List<Int> {
 
 // Whether another thread's next entry at a misfit's address has the same time as it.
 pub fn Rehearsal.ties_with_next_use(self, misfit: Misfit) -> Bool {
-  @uses_to_come(misfit, misfit.id).first() is some(next)
+  @uses_to_come(misfit).first() is some(next)
     and @thread(next) != @thread(misfit.id)
     and @entries[next].time == @entries[misfit.id].time
 }
@@ -245,8 +246,8 @@ pub data Spare { id: Int, evidence: Evidence }
 // come at its address pair up without it, then to pull one forward would only rob another.
 // Otherwise this returns the one that's left over. Two threads' events that are within `blur`
 // entries of each other may be the wrong way round themselves.
-pub fn Rehearsal.spare_partner(self, misfit: Misfit, floor: Int, blur: Int) -> Spare? {
-  uses = @uses_to_come(misfit, floor)
+pub fn Rehearsal.spare_partner(self, misfit: Misfit, blur: Int) -> Spare? {
+  uses = @uses_to_come(misfit)
   if @is_at_own_address(misfit) {
     @spare_between(misfit, uses, blur)
   } else {
@@ -309,8 +310,8 @@ fn Rehearsal.is_race(self, earlier: Int, later: Int, blur: Int) -> Bool {
 pub data Partner { id: Int, is_ready: Bool }
 
 // The first partner in each other thread, earliest first.
-pub fn Rehearsal.partners(self, misfit: Misfit, floor: Int) -> List<Partner> {
-  uses = @uses_to_come(misfit, floor)
+pub fn Rehearsal.partners(self, misfit: Misfit) -> List<Partner> {
+  uses = @uses_to_come(misfit)
   var partners = List<Partner>()
   for index, id in uses {
     thread = @thread(id)
