@@ -3,6 +3,7 @@
 // It plays them by the clocks until one doesn't fit, and then looks for a repair. Whatever still
 // doesn't fit is passed on for the mender to settle, so a poor choice here can add doubts, but
 // can't break a rule.
+import ./pass { Pass }
 import ./rehearsal { Evidence, Manner, Misfit, Rehearsal }
 import ./repair { Limits, Rule, Trial, max_rewind, near }
 import ./view { Excerpt, View }
@@ -41,10 +42,11 @@ pub type Orderer {
   time: Int = Int.min_value(),
   pub doubts_gaps: Bool = false,  // A misfit is then put down to a gap only if no order helps.
 
-  // The dry run's first misfits, for as long as it played them as `order` would, each with the blur
-  // after it. Its moves stand up to `agreed_until`.
+  // The dry run's first misfits, for as long as it played them as `order` would, each as its floor
+  // and the blur after it. Its first `agreed_moves` stand, and take a pass to `agreed_until`.
   agreed: List<(Int, F64)> = [],
   agreed_until: Int = 0,
+  agreed_moves: Int = 0,
 }
 
 pub fn Orderer.new(thread_count: Size, window: Size) -> Orderer {
@@ -60,7 +62,7 @@ pub fn Orderer.load(edit self, show: fn(edit View)) {
 pub fn Orderer.take_back(edit self) {
   @stage.rewind(0)
   @agreed.clear()
-  @agreed_until = 0
+  (@agreed_until, @agreed_moves) = (0, 0)
 }
 
 // Which of the misfits that a gap could explain look like lost events.
@@ -78,19 +80,22 @@ pub data Misfits { count: Int = 0, overlaps: Set<u64> = Set(), losses: Int = 0 }
 pub fn Orderer.dry_run(edit self, count: Size, trust: Trust) -> Misfits {
   require @stage.played == 0
 
-  var misfits = Misfits {}
-  @agreed_until = count
-  while @stage.play_until_misfit(@stage.played, count) is some(id) {
-    misfit = @stage.misfit(id, id)
+  var misfits = Misfits {}, pass = Pass.new(), agrees = true
+  while pass.next_misfit(edit @stage, count) is some(misfit) {
+    if agrees {
+      (@agreed_until, @agreed_moves) = (pass.floor, pass.moves_before)
+    }
+
+    id = misfit.id
     cause = @cause(misfit)
     if @looks_lost(misfit, cause, trust) {
       misfits.losses += 1
-      if id < @agreed_until { @compare_with_settling(misfit, cause) }
+      agrees = agrees and @agrees_with_settling(misfit, cause)
       _ = @stage.play(id, :forced)
       continue
     }
 
-    @agreed_until = min(@agreed_until, id)
+    agrees = false
     address = @stage.call(id).address
     if address != misfit.address { _ = misfits.overlaps.add(max(address, misfit.address)) }
     misfits.count += 1
@@ -98,18 +103,17 @@ pub fn Orderer.dry_run(edit self, count: Size, trust: Trust) -> Misfits {
     _ = @stage.play(id, :skipped)
   }
 
+  if agrees { (@agreed_until, @agreed_moves) = (count, @stage.played) }
   misfits
 }
 
-// Notes whether `settle` would just force a misfit too. Gaps that are trusted are never doubted.
-fn Orderer.compare_with_settling(edit self, misfit: Misfit, cause: Int) {
+// Whether `settle` would just force a misfit too. Gaps that are trusted are never doubted.
+fn Orderer.agrees_with_settling(edit self, misfit: Misfit, cause: Int) -> Bool {
   blur = @agreed.last()?.1 else @blur
   diagnosis = @diagnose(misfit, cause, blur, doubts_gaps: false)
-  if diagnosis.limits is none {
-    @agreed.push((misfit.id, diagnosis.next_blur(blur, is_repaired: false)))
-  } else {
-    @agreed_until = misfit.id
-  }
+  if diagnosis.limits is not none { return false }
+  @agreed.push((misfit.floor, diagnosis.next_blur(blur, is_repaired: false)))
+  true
 }
 
 fn Orderer.looks_lost(self, misfit: Misfit, cause: Int, trust: Trust) -> Bool {
@@ -136,14 +140,10 @@ pub fn Orderer.order(edit self, count: Size) -> Excerpt {
 
   @saved_work = min(@saved_work, max_saved_work) + count * work_per_entry
   end = min(count + overshoot, (count + @stage.size()) / 2)
-  var next = min(@agreed_until, end)
-  @stage.rewind(next)
-  @blur = @agreed.last_where(((id, _)) => id < next)?.1 else @blur
-  while @stage.play_until_misfit(next, end) is some(id) {
-    @settle(@stage.misfit(id, id))
-    next = id + 1
-  }
-
+  var pass = Pass.new(min(@agreed_until, end))
+  @stage.rewind(@agreed_moves)
+  @blur = @agreed.last_where(((floor, _)) => floor < pass.floor)?.1 else @blur
+  while pass.next_misfit(edit @stage, end) is some(misfit) { @settle(misfit) }
   @stage.rewind(count)
   @stamped()
 }

@@ -95,6 +95,16 @@ test "equal stamps swap, even where a gap could explain them" {
   expect ordered(lines, tick: 100) == "0 2 3 4 1"
 }
 
+test "a free waits for an allocation that ties with it, and whatever that has to wait for" {
+  lines = ["0 free 8", "1 free 16", "2 alloc 99 1", "1 alloc 8 8", "2 alloc 16 8", "2 alloc 50 1"]
+  expect ordered(lines, tick: 100) == "2 4 1 3 0 5"
+}
+
+test "at a tie too, a double free doesn't take the next block that's allocated there" {
+  lines = ["0 alloc 0 8", "0 free 0", "0 free 0", "1 alloc 0 8", "1 free 0"]
+  expect ordered(lines, tick: each(2, 100)) == "0 1 2 3 4"
+}
+
 test "a gap that's in doubt is only the last resort" {
   lines = ["2 gap", "0 free 8", "1 alloc 91 1", "1 alloc 92 1", "1 alloc 8 8", "0 free 9"]
   expect ordered(lines, doubts_gaps: true) == "0 2* 3* 4* 1 5"

@@ -4,6 +4,7 @@
 // doesn't fit is passed on for the mender to settle, so a poor choice here can add doubts, but
 // can't break a rule.
 import /src/history { Entry }
+import ./pass { Pass }
 import ./rehearsal { Evidence, Manner, Misfit, Rehearsal, address_in }
 import ./repair { Limits, Rule, Trial, max_rewind, near }
 
@@ -61,10 +62,9 @@ pub data Misfits { count: Int = 0, overlaps: Set<u64> = Set(), losses: Int = 0 }
 // Finds some of the first `count` entries that don't fit as they are. If all do, they stay played,
 // which saves `order` the work.
 pub fn Orderer.dry_run(edit self, count: Size, trust: Trust) -> Misfits {
-  var misfits = Misfits {}
-  for id in 0..count {
-    if @stage.play(id) { continue }
-    misfit = @stage.misfit(id, id)
+  var misfits = Misfits {}, pass = Pass.new()
+  while pass.next_misfit(edit @stage, count) is some(misfit) {
+    id = misfit.id
     if @looks_lost(misfit, trust) {
       misfits.losses += 1
       _ = @stage.play(id, :forced)
@@ -111,10 +111,8 @@ pub fn Orderer.order(edit self, count: Size) -> List<Entry> {
 
   @saved_work = min(@saved_work, max_saved_work) + count * work_per_entry
   end = min(count + overshoot, (count + @stage.entries.size) / 2)
-  for id in 0..end {
-    if not @stage.is_played(id) and not @stage.play(id) { @settle(@stage.misfit(id, id)) }
-  }
-
+  var pass = Pass.new()
+  while pass.next_misfit(edit @stage, end) is some(misfit) { @settle(misfit) }
   @stage.rewind(count)
   @stamped()
 }

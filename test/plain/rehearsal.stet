@@ -7,7 +7,7 @@ import /src/history { Entry }
 import ./spans { Span, Spans }
 
 // How many of an address's next events are looked at, and how many of the heap's last changes.
-const max_uses_seen = 64
+pub const max_uses_seen = 64
 const max_changes_seen = 1024
 
 // Each live block's value is how many entries had been played before its allocation, in any batch.
@@ -87,6 +87,8 @@ pub fn Rehearsal.clash_rate(self) -> F64 {
 
   F64(clashes) / F64(max(@entries.size, 1))
 }
+
+pub fn Rehearsal.time(self, id: Int) -> Int { @entries[id].time }
 
 pub fn Rehearsal.thread(self, id: Int) -> Size { @entries[id].source.thread }
 
@@ -227,11 +229,30 @@ pub fn Rehearsal.uses_to_come(self, misfit: Misfit) -> List<Int> {
   found
 }
 
+// Whether two entries have the same time, and may have come in either order.
+pub fn Rehearsal.ties(self, id: Int, other: Int) -> Bool {
+  @time(id) == @time(other) and @thread(id) != @thread(other)
+}
+
 // Whether another thread's next entry at a misfit's address has the same time as it.
 pub fn Rehearsal.ties_with_next_use(self, misfit: Misfit) -> Bool {
-  @uses_to_come(misfit).first() is some(next)
-    and @thread(next) != @thread(misfit.id)
-    and @entries[next].time == @entries[misfit.id].time
+  @uses_to_come(misfit).first() is some(next) and @ties(next, misfit.id)
+}
+
+// If a misfit takes a partner that ties with it, this is the later use that's left with none. Uses
+// that tie may be in any order, so they're counted together.
+pub fn Rehearsal.robbed(self, misfit: Misfit) -> Int? {
+  if not @is_at_own_address(misfit) { return none }
+  uses = @uses_to_come(misfit)
+  var surplus = 0
+  for tick in uses.chunks_by(use => @time(use)) {
+    last = tick[tick.size - 1]
+    surplus += tick.sum(use => if @is_alloc(use) == @is_alloc(misfit.id) { -1 } else { 1 })
+    if surplus > 1 or last == uses.get(max_uses_seen - 1) { break }
+    if surplus < 1 { return last }
+  }
+
+  none
 }
 
 // What the other events at a misfit's address say about a spare partner.

@@ -1,0 +1,54 @@
+// Plays a batch's entries in turn, but lets a free wait for an allocation that ties with it, if no
+// address is allocated twice at that time.
+import ./rehearsal { Misfit, Rehearsal, address_in, max_uses_seen }
+
+// `goals` has the entries that are on their way to being played. Each is needed for the one before.
+pub type Pass { floor: Int = 0, goals: List<Int> = [], is_simple: Map<Int, Bool> = Map() }
+
+pub fn Pass.new() -> Pass { Pass {} }
+
+// Plays the entries before `end`, and returns the next that doesn't fit. The caller has to play it.
+pub fn Pass.next_misfit(edit self, edit stage: Rehearsal, end: Int) -> Misfit? {
+  while @floor < end {
+    goal = @goals.last() else @floor
+    if stage.is_played(goal) {
+      if @goals.pop() is none { @floor += 1 }
+      continue
+    }
+
+    id = stage.heads[stage.thread(goal)]
+    if stage.play(id) { continue }
+    misfit = stage.misfit(id, @floor)
+    @goals.push(@awaited(stage, misfit) else return misfit)
+  }
+
+  none
+}
+
+fn Pass.awaited(edit self, stage: Rehearsal, misfit: Misfit) -> Int? {
+  allocation = try stage.uses_to_come(misfit).first_where(use => stage.is_alloc(use))
+  time = stage.time(misfit.id)
+  if stage.is_alloc(misfit.id)
+      or stage.time(allocation) != time
+      or (@goals + [@floor]).any(goal => stage.thread(goal) == stage.thread(allocation))
+      or not @is_simple.get_or_insert_by(time, () => is_simple(stage, time)) {
+    return none
+  }
+
+  cause = stage.cause(misfit) else Int.min_value()
+  is_own_doing = cause >= 0 and stage.thread(cause) == stage.thread(misfit.id)
+  is_to_blame = stage.robbed(misfit) is not none and (stage.has_gap_since(cause) or is_own_doing)
+  if is_to_blame { none } else { allocation }
+}
+
+fn is_simple(stage: Rehearsal, time: Int) -> Bool {
+  var uses = Map<u64, Int>(), allocations = Map<u64, Int>()
+  for entry in stage.entries {
+    address = address_in(entry.action) else continue
+    if entry.time != time { continue }
+    uses.increment(address)
+    if entry.action is :alloc(_) { allocations.increment(address) }
+  }
+
+  uses.all((_, count) => count <= max_uses_seen) and allocations.all((_, count) => count == 1)
+}
