@@ -2,7 +2,8 @@
 //
 // A coarse clock gives thousands of events one time, and their order in the batch is only a guess.
 // If no address is allocated twice in such a tick, there's no need to guess: a free has to wait for
-// the one allocation of its block. So a pass plays that first, however far off it is.
+// the one allocation of its block. So a pass plays that first, however far off it is. In any tick,
+// it does so for the first free of a double free, so that the second is the one that's left out.
 import ./rehearsal { Misfit, Rehearsal, max_uses_seen }
 
 // The entries that have one time, which end at this id.
@@ -47,19 +48,10 @@ pub fn Pass.next_misfit(edit self, edit stage: Rehearsal, end: Int) -> Misfit? {
 
 // The allocation that a free only has to wait for.
 fn Pass.awaited(edit self, stage: Rehearsal, misfit: Misfit) -> Int? {
-  if stage.is_alloc(misfit.id) { return none }
-  allocation = try stage.uses_to_come(misfit).first_where(use => stage.is_alloc(use))
-  if not stage.ties(allocation, misfit.id) or @goals.has(stage.thread(allocation)) { return none }
+  allocation = try stage.tied_allocation(misfit)
+  if @goals.has(stage.thread(allocation)) { return none }
   if misfit.id >= @tick.end { @tick = tick_of(stage, misfit.id) }
-  if @tick.is_simple and not is_of_another_block(stage, misfit) { allocation } else { none }
-}
-
-// If two frees would share the allocation, this one is to blame where a gap may have lost its own,
-// or its thread has just freed that address.
-fn is_of_another_block(stage: Rehearsal, misfit: Misfit) -> Bool {
-  if stage.robbed(misfit) is none { return false }
-  cause = stage.cause(misfit) else Int.min_value()
-  stage.has_gap_since(cause) or (cause >= 0 and stage.thread(cause) == stage.thread(misfit.id))
+  if @tick.is_simple or stage.is_first_of_double_free(misfit) { allocation } else { none }
 }
 
 // A tick is simple if no address is allocated twice in it, or has too many uses to look through.

@@ -236,6 +236,11 @@ test "each double free among ties is listed at its second free, and nothing else
     }
   }
 
+  // Other memory may be reused meanwhile, if the ties are few enough for a repair to sort out.
+  if history.acts.size < 200 and rng.chance(0.5) {
+    logs.push("0 alloc 0 1\n0 free 0\n0 alloc 0 1\n")
+  }
+
   (_, doubts) = mended_with_doubts(logs)
   listed = doubts.lines().map(doubt => "{doubt.cut(' ').0} was{doubt.cut_text(" was").1 else ""}")
   expect listed.sorted() == bugs.sorted()

@@ -29,6 +29,7 @@ pub type Rehearsal {
   pub readonly ledger: Ledger,
   is_in_gap: List<Bool>,
   pub readonly cleared: Int = 0,  // How many blocks it has ever cleared away for forced moves.
+  skipped_allocations: Int = 0,
   open_gaps: Int = 0,
   earlier_gap_end: Int? = none,  // The last entry before this batch that ended a gap, as an id.
 
@@ -188,6 +189,7 @@ pub fn Rehearsal.play(edit self, id: Int, manner: Manner = :fitting) -> Bool {
 
   @take_turn(id)
   if manner is not :fitting { @unfitting.push(Move { id, manner }) }
+  if manner is :skipped { @skipped_allocations += Int(@is_alloc(id)) }
   was_in_gap = @is_in_gap[@thread(id)]
   if was_in_gap { @gap_ends.push(id) }
   if was_in_gap or @opens_gap(id) {
@@ -228,7 +230,11 @@ pub fn Rehearsal.rewind(edit self, count: Int) {
   @played = count
   turns = @turns[..]
   @ledger.undo(@view, id => turns[id] < count)
-  while @unfitting.last() is some(move) and not @is_played(move.id) { _ = @unfitting.pop() }
+  while @unfitting.last() is some(move) and not @is_played(move.id) {
+    if move.manner is :skipped { @skipped_allocations -= Int(@is_alloc(move.id)) }
+    _ = @unfitting.pop()
+  }
+
   while @gap_moves.last() is some(GapMove { id, was_in_gap }) and not @is_played(id) {
     @set_in_gap(@thread(id), was_in_gap)
     if was_in_gap { _ = @gap_ends.pop() }
@@ -313,6 +319,27 @@ pub fn Rehearsal.robbed(self, misfit: Misfit) -> Int? {
   }
 
   none
+}
+
+// The next allocation at a free's address, if the two tie. If another free needs it too, this one
+// gives way where a gap may have lost its own, or its thread has just freed that address.
+pub fn Rehearsal.tied_allocation(self, misfit: Misfit) -> Int? {
+  if @is_alloc(misfit.id) { return none }
+  allocation = try @uses_to_come(misfit).first_where(use => @is_alloc(use))
+  if not @ties(allocation, misfit.id) { return none }
+  if @robbed(misfit) is none { return allocation }
+  cause = @cause(misfit) else Int.min_value()
+  is_own_doing = cause >= 0 and @thread(cause) == @thread(misfit.id)
+  if @has_gap_since(cause) or is_own_doing { none } else { allocation }
+}
+
+// Whether a free ties with an allocation that's freed once more. It can only seem so if another was
+// skipped, or is still unread.
+pub fn Rehearsal.is_first_of_double_free(self, misfit: Misfit) -> Bool {
+  @skipped_allocations == 0
+    and @tied_allocation(misfit) is not none
+    and @robbed(misfit) is some(second)
+    and (@time(second) == @time(misfit.id) or @uses_to_come(misfit).size == 2)
 }
 
 // What the other events at a misfit's address say about a spare partner.

@@ -1,5 +1,5 @@
 // Plays a batch's entries in turn, but lets a free wait for an allocation that ties with it, if no
-// address is allocated twice at that time.
+// address is allocated twice at that time, or if it's the first free of a double free.
 import ./rehearsal { Misfit, Rehearsal, address_in, max_uses_seen }
 
 // `goals` has the entries that are on their way to being played. Each is needed for the one before.
@@ -26,19 +26,11 @@ pub fn Pass.next_misfit(edit self, edit stage: Rehearsal, end: Int) -> Misfit? {
 }
 
 fn Pass.awaited(edit self, stage: Rehearsal, misfit: Misfit) -> Int? {
-  allocation = try stage.uses_to_come(misfit).first_where(use => stage.is_alloc(use))
-  time = stage.time(misfit.id)
-  if stage.is_alloc(misfit.id)
-      or stage.time(allocation) != time
-      or (@goals + [@floor]).any(goal => stage.thread(goal) == stage.thread(allocation))
-      or not @is_simple.get_or_insert_by(time, () => is_simple(stage, time)) {
-    return none
-  }
-
-  cause = stage.cause(misfit) else Int.min_value()
-  is_own_doing = cause >= 0 and stage.thread(cause) == stage.thread(misfit.id)
-  is_to_blame = stage.robbed(misfit) is not none and (stage.has_gap_since(cause) or is_own_doing)
-  if is_to_blame { none } else { allocation }
+  (allocation, time) = (try stage.tied_allocation(misfit), stage.time(misfit.id))
+  is_waiting = (@goals + [@floor]).any(goal => stage.thread(goal) == stage.thread(allocation))
+  is_sure = stage.is_first_of_double_free(misfit)
+    or @is_simple.get_or_insert_by(time, () => is_simple(stage, time))
+  if is_sure and not is_waiting { allocation } else { none }
 }
 
 fn is_simple(stage: Rehearsal, time: Int) -> Bool {

@@ -28,6 +28,7 @@ pub type Rehearsal {
   pub readonly live: Live,
   is_in_gap: List<Bool>,
   pub readonly cleared: Int = 0,  // How many blocks it has ever cleared away for forced moves.
+  skipped_allocations: Int = 0,
   open_gaps: Int = 0,
   start: Int = 0,                // How many entries came before this batch.
   earlier_gap_end: Int? = none,  // The last entry before this batch that ended a gap, as an id.
@@ -118,6 +119,7 @@ pub fn Rehearsal.play(edit self, id: Int, manner: Manner = :fitting) -> Bool {
   if manner is not :skipped and not @change_heap(id) and manner is :fitting { return false }
   @turns[id] = @moves.size
   @moves.push(Move { id, manner })
+  if manner is :skipped { @skipped_allocations += Int(@is_alloc(id)) }
   @heads[@thread(id)] = @next_in_thread[id]
   if @is_in_gap[@thread(id)] { @gap_ends.push(id) }
   @set_in_gap(@thread(id), @opens_gap(id))
@@ -155,7 +157,8 @@ fn Rehearsal.clear_obstacles(edit self, id: Int) {
 
 // Takes moves back until only `count` are left.
 pub fn Rehearsal.rewind(edit self, count: Int) {
-  while @moves.size > count and @moves.pop() is some(Move { id, .. }) {
+  while @moves.size > count and @moves.pop() is some(Move { id, manner }) {
+    if manner is :skipped { @skipped_allocations -= Int(@is_alloc(id)) }
     @turns[id] = unplayed
     @heads[@thread(id)] = id
     ended_gap = @gap_ends.last() == id
@@ -253,6 +256,27 @@ pub fn Rehearsal.robbed(self, misfit: Misfit) -> Int? {
   }
 
   none
+}
+
+// The next allocation at a free's address, if the two tie. If another free needs it too, this one
+// gives way where a gap may have lost its own, or its thread has just freed that address.
+pub fn Rehearsal.tied_allocation(self, misfit: Misfit) -> Int? {
+  if @is_alloc(misfit.id) { return none }
+  allocation = try @uses_to_come(misfit).first_where(use => @is_alloc(use))
+  if not @ties(allocation, misfit.id) { return none }
+  if @robbed(misfit) is none { return allocation }
+  cause = @cause(misfit) else Int.min_value()
+  is_own_doing = cause >= 0 and @thread(cause) == @thread(misfit.id)
+  if @has_gap_since(cause) or is_own_doing { none } else { allocation }
+}
+
+// Whether a free ties with an allocation that's freed once more. It can only seem so if another was
+// skipped, or is still unread.
+pub fn Rehearsal.is_first_of_double_free(self, misfit: Misfit) -> Bool {
+  @skipped_allocations == 0
+    and @tied_allocation(misfit) is not none
+    and @robbed(misfit) is some(second)
+    and (@time(second) == @time(misfit.id) or @uses_to_come(misfit).size == 2)
 }
 
 // What the other events at a misfit's address say about a spare partner.

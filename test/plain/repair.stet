@@ -188,6 +188,7 @@ fn Search.manner_of(self, stage: Rehearsal, misfit: Misfit, trial: Trial) -> Man
     return if move.manner is :fitting { none } else { move.manner }
   }
 
+  if stage.is_first_of_double_free(misfit) { return none }
   spare = stage.spare_partner(misfit, @limits.blur)
   if spare is some(partner) and partner.id - misfit.id <= @limits.reach {
     none
