@@ -102,6 +102,22 @@ test "marks what it invents, and lists it" with scenarios {
   )
 }
 
+test "gaps in a row are one, with the first one's line and the sum of the counts" with scenarios {
+  with_logs("10 alloc 0x10 8\ngap 1\ngap 1\n20 free 0x20\n30 free 0x30\n40 free 0x40\n", "", () => {
+    result = run_command("a b")
+    expect result.exit_code == 1
+    expect result.stderr.contains("a:6: contradiction: free 0x40 has no live block\n")
+    expect result.stdout == """
+      {header}10 1:1 alloc 0x10 8
+      20 1:2 alloc 0x20 1 invented
+      20 1:2 alloc 0x30 1 invented
+      20 1:4 free 0x20
+      30 1:5 free 0x30
+
+      """
+  })
+}
+
 test "a clock that steps back is a doubt, and its log keeps its order" with scenarios {
   with_logs("10 alloc 1 1\n5 free 1", "", () => {
     result = run_command("a b")
@@ -363,6 +379,38 @@ test "a double free among ties is listed at the second free" with scenarios {
         heapmend: 2 kept (0 moved), 0 invented, 1 left out
 
         """,
+    }
+  })
+}
+
+test "at a tie, a log that's only a gap costs no event" with scenarios {
+  with_logs("5 free 0x20\n5 alloc 0x20 16\n", "5 alloc 0x10 16\n5 alloc 0x20 16\n", () => {
+    write_file("c", "gap 1\n")
+    expect run_command("a b c") == CommandResult {
+      stdout: """
+        {header}# thread 3 c
+        5 2:1 alloc 0x10 16
+        5 2:2 alloc 0x20 16
+        5 1:1 free 0x20
+        5 1:2 alloc 0x20 16
+
+        """,
+      stderr: "heapmend: 4 kept (0 moved), 0 invented, 0 left out\n",
+    }
+  })
+}
+
+test "at a tie, a gap at the top of a log costs no event" with scenarios {
+  with_logs("gap 1\n5 free 0x20\n5 alloc 0x20 16\n", "5 alloc 0x10 16\n5 alloc 0x20 16\n", () => {
+    expect run_command("a b --true-clocks") == CommandResult {
+      stdout: """
+        {header}5 2:1 alloc 0x10 16
+        5 2:2 alloc 0x20 16
+        5 1:2 free 0x20
+        5 1:3 alloc 0x20 16
+
+        """,
+      stderr: "heapmend: 4 kept (0 moved), 0 invented, 0 left out\n",
     }
   })
 }
