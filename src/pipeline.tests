@@ -247,6 +247,30 @@ test "each double free among ties is listed at its second free, and nothing else
   expect_plain_output(logs, 100_000)
 }
 
+fn pooled_history(edit rng: random.Rng) -> History {
+  events = [4, 8, 20, 60][rng.below(4)]
+  History.pooled(edit rng, rng.between(2, 4), events, [1, 3, 10][rng.below(3)])
+}
+
+test "logs that are kept whole with no doubt are still kept whole with gap lines" (seed: u64) {
+  var rng = random.new(seed)
+  for _ in 0..10 {
+    var history = pooled_history(edit rng)
+    history.tick_every([3, 20, 100][rng.below(3)])
+    (events, logs) = (history.acts.size, history.logs())
+    window = [events, events + 1, 100_000][rng.below(3)]
+    if mended_with_doubts(logs, window).1 != "" { continue }
+    gap = ["gap 0", "gap 1", "gap"][rng.below(3)]
+    var wary = cry_wolf(logs, gap, rng.between(0, 3), u64(rng.below(1 << 32)))
+    if rng.chance(0.5) { wary.insert(rng.between(0, wary.size), "{gap}\n") }
+    for totals in [mended(wary, window), mended_with_true_clocks(wary, window)] {
+      expect totals.invented == 0 and totals.left_out == 0
+    }
+
+    expect_plain_output(wary, window)
+  }
+}
+
 test "a short true history is found whatever its clocks say" (allocator: Allocator, seed: u64) {
   service = Service {
     threads: 3,

@@ -18,6 +18,19 @@ pub fn History.fresh(edit rng: random.Rng, threads: Int, events: Int, turn: Int)
   History { threads, acts }
 }
 
+// The threads take turns of about `turn` events, and all share a few addresses.
+pub fn History.pooled(edit rng: random.Rng, threads: Int, events: Int, turn: Int) -> History {
+  var thread = 0, is_live = List.filled([1, 3, 10][rng.below(3)], false)
+  acts = List.filled_by(events, _ => {
+    if rng.below(turn) == 0 { thread = rng.below(threads) }
+    address = rng.below(is_live.size)
+    is_live[address] = not is_live[address]
+    Act { thread, address, is_alloc: is_live[address] }
+  })
+
+  History { threads, acts }
+}
+
 // Gives each `size` events in a row one time.
 pub fn History.tick_every(edit self, size: Int) {
   for at, edit act in @acts { act.time = at / size }
