@@ -90,6 +90,19 @@ pub fn merge(logs: [Log], offsets: [Int], horizon: Int, edit view: View) {
   view.picks = picks
 }
 
+// The view that the same logs would have without their gap lines, which count in a tick's spread.
+pub fn without_gaps(view: View) -> View {
+  var items = List<Item>()
+  for id, pick in view.picks {
+    if not view.call(id).is_gap() { items.push(Item { time: view.time(id), pick }) }
+  }
+
+  ties = Ties { view, openers: [] }
+  items.sort_by(item => (item.time, ties.thread(item)))
+  ties.settle(edit items)
+  View { ..view, picks: items.map(item => item.pick) }
+}
+
 inline fn Run.pick(self, at: Int) -> Pick {
   Pick { call: @calls_before + @tags[at].call, index: u16(@index + at) }
 }

@@ -1,6 +1,7 @@
 // The stages that decide the order.
 import ./board { judged_part }
 import ./clocks { Clocks }
+import ./gapless { whole_history }
 import ./history { Source }
 import ./mend { Mender }
 import ./order { Orderer }
@@ -100,22 +101,28 @@ fn Merger.hides_jitter(self, offsets: [Offset]) -> Bool {
   spread > 0 and @orderer.longest_move() is some(time) and spread > max_spread_per_move * time
 }
 
-// A search that leaves clashes may have moved clocks that were true. So a whole history gives way
-// to the stamps' own order if that keeps more events, and not just by leaning on a gap with no end.
+// A search that leaves clashes may have moved clocks that were true. So a history of all of the
+// logs gives way to a better one that has every event at its own stamp.
 fn Merger.fall_back_on_stamps(edit self, edit history: Excerpt) {
-  cost = cost_of(history, @window.logs.size)
-  if cost.left_out == 0 { return }
   offsets = replace(edit @window.offsets, List.filled(@window.logs.size, 0))
   var view = View {}
   @window.show(edit view)
-  as_stamped = view.excerpt(view.picks)
-  other = cost_of(as_stamped, @window.logs.size)
-  saved = cost.left_out - other.left_out
-  if saved > 0 and other.invented - cost.invented <= max_inventions_per_save * saved {
-    history = as_stamped
+  if (whole_history(view, offsets.size) else @cheaper_history(view, history)) is some(better) {
+    history = better
   } else {
     @window.offsets = offsets
   }
+}
+
+// The stamps' own order, if that keeps more events, and not just by leaning on a gap with no end.
+fn Merger.cheaper_history(self, view: View, history: Excerpt) -> Excerpt? {
+  cost = cost_of(history, @window.logs.size)
+  if cost.left_out == 0 { return none }
+  as_stamped = view.excerpt(view.picks)
+  other = cost_of(as_stamped, @window.logs.size)
+  saved = cost.left_out - other.left_out
+  is_cheaper = saved > 0 and other.invented - cost.invented <= max_inventions_per_save * saved
+  if is_cheaper { as_stamped } else { none }
 }
 
 data Cost { left_out: Int, invented: Int }

@@ -133,4 +133,10 @@ fn Log.unreadable(self, problem: BadLine) -> Unreadable {
   Unreadable { source: Source { thread: @thread, line: @lines.number }, problem }
 }
 
+// It has to have ended.
+pub fn Log.without_gaps(self) -> Log {
+  events = @events.filter(event => event.action is not :gap(_))
+  Log { ..Log.new(@thread), events, is_ended: true }
+}
+
 pub fn Log.drop_first(edit self, count: Size) { @events.remove_range(0, count) }

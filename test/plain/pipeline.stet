@@ -98,11 +98,32 @@ fn Merger.fall_back_on_stamps(edit self, edit history: List<Entry>) {
   as_stamped = @window.merged()
   (cost, other) = (cost_of(history, @window.logs.size), cost_of(as_stamped, @window.logs.size))
   saved = cost.left_out - other.left_out
-  if saved > 0 and other.invented - cost.invented <= max_inventions_per_save * saved {
+  if cost != Cost { left_out: 0, invented: 0 } and @whole_history() is some(whole) {
+    history = whole
+  } else if saved > 0 and other.invented - cost.invented <= max_inventions_per_save * saved {
     history = as_stamped
   } else {
     @window.offsets = offsets
   }
+}
+
+// The history that the logs would have without their gap lines, if they have any, and no event is
+// then moved or left out.
+fn Merger.whole_history(self) -> List<Entry>? {
+  gaps = @window.merged().filter(entry => entry.action is :gap(_))
+  if gaps.is_empty() { return none }
+  var orderer = Orderer.new(@window.logs.size, 1)
+  orderer.load(@window.without_gaps().merged())
+  var history = orderer.order(orderer.stage.entries.size)
+  if history.any(entry => entry.status is :moved) { return none }
+  if cost_of(history, @window.logs.size).left_out > 0 { return none }
+  for gap in gaps {
+    Source { thread, line } = gap.source
+    below = history.find_where(entry => entry.source.thread == thread and entry.source.line > line)
+    history.insert(below else history.size, gap)
+  }
+
+  history
 }
 
 data Cost { left_out: Int, invented: Int }

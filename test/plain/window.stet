@@ -115,6 +115,10 @@ pub fn Window.merged(self) -> List<Entry> {
   entries
 }
 
+pub fn Window.without_gaps(self) -> Window {
+  Window { size: @size, logs: @logs.map(log => log.without_gaps()), offsets: @offsets }
+}
+
 // Drops entries that came from `merged`. They have to be the first of each of their logs.
 pub fn Window.drop(edit self, entries: [Entry]) {
   var counts = List.filled(@logs.size, 0)
