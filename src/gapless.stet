@@ -17,6 +17,15 @@ pub fn whole_history(view: View, thread_count: Size) -> Excerpt? {
   view.excerpt(with_gaps(view, events.view.picks, thread_count))
 }
 
+// Whether two threads' stamps tie, and all may fit if the ties are in the right order.
+pub fn may_hang_on_ties(view: View) -> Bool {
+  events = List.filled_by(view.size(), id => id).filter(id => not view.call(id).is_gap())
+  takes_turns(view)
+    and events
+      .chunks_by(id => view.time(id))
+      .any(tick => tick.any(id => view.thread(id) != view.thread(tick[0])))
+}
+
 // Whether each address has one block or none after every tick. This soon rules out logs that are
 // skewed or have lost events, for which the search would be slow.
 fn takes_turns(view: View) -> Bool {

@@ -56,6 +56,7 @@ pub type Log {
   thread: Size,
   previous_latest: Time = 0,
   pub readonly latest: Time = 0,
+  unread: Deque<Piece> = Deque(),  // These were put back.
 
   // Only the last part may have no rows, or more that are still to be read.
   pub readonly parts: List<Part> = [],
@@ -90,9 +91,10 @@ pub fn Log.count_until(self, time: i128) -> Size {
   count
 }
 
-// Reads `count` more allocations and frees, with the gaps before them, or as many as are left.
-// `next_piece` is told how many are still wanted, and returns none at the end of the log.
-pub fn Log.read<E>(edit self, count: Int, next_piece: fn(Int) -> Piece? fails E) {
+// Reads `count` more allocations and frees, with the gaps before them, or as many as are left,
+// and returns how many that was. `next_piece` is told how many are still wanted, and returns none
+// at the end of the log.
+pub fn Log.read<E>(edit self, count: Int, next_piece: fn(Int) -> Piece? fails E) -> Int {
   var left = count
   while left > 0 and not @is_ended {
     var lines_before = 0
@@ -106,12 +108,14 @@ pub fn Log.read<E>(edit self, count: Int, next_piece: fn(Int) -> Piece? fails E)
       if part.piece.problem is some(problem) { fail @unreadable(lines_before, problem) }
     }
 
-    if next_piece(left) is some(piece) {
+    if (@unread.pop_front() else next_piece(left)) is some(piece) {
       @start(Part { piece, lines_before })
     } else {
       @is_ended = true
     }
   }
+
+  count - left
 }
 
 // Gaps with no event between them cover the same time, so they become one.
@@ -121,19 +125,43 @@ fn Log.start(edit self, take part: Part) {
       and part.piece.call_at(0).is_gap()
       and @parts.last() is some(last)
       and last.piece.call_at(last.to - 1).is_gap() {
-    var total: Size? = none
-    if last.piece.call_at(last.to - 1).lost() is some(first)
-        and part.piece.call_at(0).lost() is some(second) {
-      line = part.lines_before + part.piece.rows.tags[0].line
-      total = Size.of(first + second) else fail @unreadable(line, :bad_count)
-    }
-
+    both = joined(last.piece.call_at(last.to - 1), part.piece.call_at(0))
+      else fail @unreadable(part.lines_before + part.piece.rows.tags[0].line, :bad_count)
     edit above = @parts[@parts.size - 1]
-    above.piece.call_at(above.to - 1) = Call.of(:gap(total))
+    above.piece.call_at(above.to - 1) = both
     (part.from, part.to, part.breaks_read) = (1, 1, 1)
   }
 
   @parts.push(part)
+}
+
+// This is none if the sum of the gaps' counts is too large.
+fn joined(above: Call, below: Call) -> Call? {
+  (some(first), some(second)) = (above.lost(), below.lost()) else return Call.of(:gap(none))
+  Call.of(:gap(try Size.of(first + second)))
+}
+
+// Keeps a piece that was fetched early, for `read`. One with no event joins the one before, so that
+// a long run of comments or gaps takes no memory. The last stays apart, as it may have a bad line.
+pub fn Log.put_back(edit self, take piece: Piece) {
+  if @unread.pop_back() is some(below) {
+    is_absorbed = edit @unread.last() is some(above) and absorb(edit above, below)
+    if not is_absorbed { @unread.push_back(below) }
+  }
+
+  @unread.push_back(piece)
+}
+
+fn absorb(edit above: Piece, below: Piece) -> Bool {
+  if below.size() > 0 {
+    if above.size() == 0 or below.size() > 1 { return false }
+    edit last = above.call_at(above.size() - 1)
+    if not last.is_gap() or not below.call_at(0).is_gap() { return false }
+    last = joined(last, below.call_at(0)) else return false
+  }
+
+  above.line_count += below.line_count
+  true
 }
 
 // Reads at least one row of the last part. Returns how many allocations and frees it read.

@@ -811,6 +811,21 @@ test "odd and unreadable logs give the plain version's output" (seed: u64) {
   expect_plain_output(logs, window, chunk_size, from: 1 << rng.below(34))
 }
 
+test "logs that just fill the window give the plain version's output, however they're split" (
+  seed: u64,
+) {
+  var rng = random.new(seed)
+  var history = pooled_history(edit rng)
+  history.tick_every([1, 3][rng.below(2)])
+  fillers = ["", "", "gap 1\n", "\ngap 1\n# no\ngap 2\n", "gap\n\n"]
+  endings = ["", "", "", "gap 1\n", "oops\n", "gap {1 << 56}\ngap 1\n"]
+  logs = history.logs().map(log => {
+    log.lines().map(line => "{fillers[rng.below(5)]}{line}\n").join("") + endings[rng.below(6)]
+  })
+
+  expect_plain_output(logs, history.acts.size + rng.between(-1, 2), rng.between(1, 40))
+}
+
 fn is_readable_line(line: Str) -> Bool {
   _ = event.parse(line) catch _ { return false }
   true

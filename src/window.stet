@@ -1,6 +1,7 @@
 // The part of the logs that's in memory, and its order by the corrected clocks.
 import ./event { max_time }
-import ./log { Log }
+import ./gapless { may_hang_on_ties }
+import ./log { Log, Unreadable }
 import ./merge { merge }
 import ./piece { Piece }
 import ./view { Excerpt, View }
@@ -36,18 +37,44 @@ pub fn Window.row_count(self) -> Size { @logs.sum(log => log.size) }
 // `next_piece` is given a thread, and how many more of its events the window is sure to read.
 pub fn Window.fill<E>(edit self, next_piece: fn(Size, Int) -> Piece? fails E) {
   share = share_of(@size, @logs.size)
+  is_first = @dropped == 0 and @row_count() == 0
+  var events = 0
   for thread, edit log in @logs {
     // Two, since the first may be a gap.
-    log.read(max(share, 2) - log.size, wanted => next_piece(thread, wanted))
+    events += log.read(max(share, 2) - log.size, wanted => next_piece(thread, wanted))
   }
 
   var count = @row_count()
   while count < @size and @furthest_behind() is some(thread) {
     edit log = @logs[thread]
     count -= log.size
-    log.read(share.ceil_div(8), wanted => next_piece(thread, wanted))
+    events += log.read(share.ceil_div(8), wanted => next_piece(thread, wanted))
     count += log.size
   }
+
+  if is_first and not @has_read_everything() { @take_in_the_rest(@size - events, next_piece) }
+}
+
+// Logs that have no more events than the window can still overflow it, by their gaps or by a read
+// that would only find their ends. Ties are best settled with all of the logs in view, so this
+// looks ahead for up to `room` more events. Any other logs are left as they were.
+fn Window.take_in_the_rest<E>(edit self, room: Int, next_piece: fn(Size, Int) -> Piece? fails E) {
+  var whole = copy self, left = room
+  while left >= 0 and whole.furthest_behind() is some(thread) {
+    count = min(left + 1, share_of(@size, @logs.size).ceil_div(8))
+    left -= whole.logs[thread].read(count, wanted => {
+      piece = try next_piece(thread, wanted)
+      @logs[thread].put_back(piece)
+      piece
+    }) catch Unreadable(_) {
+      return
+    }
+  }
+
+  if left < 0 { return }
+  var view = View {}
+  whole.show(edit view)
+  if may_hang_on_ties(view) { self = whole }
 }
 
 fn Window.furthest_behind(self) -> Size? {

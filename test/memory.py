@@ -2,6 +2,7 @@
 """Checks that $PROGRAM's memory stays level as logs of several shapes grow, with few blocks live.
 
 A child's peak counts what this script had when it started it, so no log is ever held in memory."""
+import itertools
 import os
 import subprocess
 import time
@@ -37,6 +38,9 @@ SHAPES = {
     "backdated stamps": (0, lambda n: [log(n, "{now}1 alloc 1 1\n{now}0 free 1\n")]),
     "a log that's far ahead": (0, lambda n: [reused(n // 2), reused(n // 2, 2, 10**9)]),
     "only gaps": (0, lambda n: [log(n, "gap 1\n")]),
+    "a window of events, and then gaps": (
+        0, lambda n: [itertools.chain((f"{at} alloc {at} 1\n" for at in range(SMALL_WINDOW)),
+                                      log(n, "gap 1\n# nothing else\n"))]),
     "only comments": (0, lambda n: [log(n, "# nothing happened here\n")]),
 }
 

@@ -19,6 +19,7 @@ pub data Unfinished { source: Source, is_used: Bool }
 pub type Log {
   thread: Size,
   lines: streams.LineReader,
+  pub put_back: List<u8> = [],  // These bytes come before any that are still to be fetched.
   previous_latest: Time = 0,
   pub readonly latest: Time = 0,
   pub readonly events: List<Event> = [],
@@ -35,7 +36,14 @@ pub fn Log.new(thread: Size) -> Log {
 pub fn Log.read<E>(edit self, count: Int, next_chunk: fn() -> List<u8>? fails E) {
   var left = count
   while left > 0 and not @is_ended {
-    has_line = @lines.next(next_chunk) catch streams.LineTooLong(_) { panic("lines have no limit") }
+    has_line = @lines.next(() => if @put_back.is_empty() {
+      next_chunk()
+    } else {
+      @put_back.take()
+    }) catch streams.LineTooLong(_) {
+      panic("lines have no limit")
+    }
+
     if has_line { left -= @add_line() } else { @is_ended = true }
   }
 }

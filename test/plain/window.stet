@@ -1,7 +1,7 @@
 // The part of the logs that's in memory, and its order by the corrected clocks.
 import /src/event { max_time }
 import /src/history { Entry, Source }
-import ./log { Event, Log }
+import ./log { Event, Log, Unreadable }
 
 // What to add to a log's times to get the first log's.
 pub type Offset = Int where -max_time <= it <= max_time
@@ -28,6 +28,7 @@ pub fn Window.new(thread_count: Size, size: Size) -> Window {
 // Half of the window is shared out equally, so that every log is in view however wrong its clock
 // is. The rest goes to whichever log is furthest behind.
 pub fn Window.fill<E>(edit self, next_chunk: fn(Size) -> List<u8>? fails E) {
+  if @dropped == 0 and @logs.all(log => log.events.is_empty()) { @take_in_whole(next_chunk) }
   share = max(@size / (2 * @logs.size), 1)
   for thread, edit log in @logs {
     // Two, since the first may be a gap.
@@ -37,6 +38,38 @@ pub fn Window.fill<E>(edit self, next_chunk: fn(Size) -> List<u8>? fails E) {
   while @logs.sum(log => log.events.size) < @size and @furthest_behind() is some(thread) {
     @logs[thread].read(share.ceil_div(8), () => next_chunk(thread))
   }
+}
+
+// Logs that have no more events than the window are read to their ends, if two threads' stamps tie,
+// and each address has one block or none after every tick.
+fn Window.take_in_whole<E>(edit self, next_chunk: fn(Size) -> List<u8>? fails E) {
+  var whole = Window.new(@logs.size, @size)
+  for thread, edit log in whole.logs {
+    log.read(@size + 1, () => {
+      chunk = try next_chunk(thread)
+      @logs[thread].put_back.extend(chunk)
+      chunk
+    }) catch Unreadable(_) {
+      return
+    }
+  }
+
+  events = whole.merged().filter(entry => entry.action is not :gap(_))
+  if events.size > @size or not whole.has_read_everything() { return }
+  var blocks = Map<u64, Int>(), has_tie = false
+  for tick in events.chunks_by(entry => entry.time) {
+    has_tie = has_tie or tick.any(entry => entry.source.thread != tick[0].source.thread)
+    changes = tick.filter_map(entry => match entry.action {
+      :alloc(block) => some((block.address, 1))
+      :free(address) => some((address, -1))
+      :gap(_) => none
+    })
+
+    for (address, change) in changes { blocks.get_or_insert(address, 0) += change }
+    if changes.any(((address, _)) => blocks[address] is not 0..=1) { return }
+  }
+
+  if has_tie { self = whole }
 }
 
 fn Window.furthest_behind(self) -> Size? {
