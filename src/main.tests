@@ -415,6 +415,32 @@ test "at a tie, a gap at the top of a log costs no event" with scenarios {
   })
 }
 
+test "at a tie, one lost event costs no good one, whichever log is named first" with scenarios {
+  a = "3 alloc 0x10 8\n9 free 0x10\ngap 1\n"
+  with_logs(a, "7 free 0x10\n9 alloc 0x10 8\n18 free 0x10\n", () => {
+    (first, second) = each(("a", "b"), ("b", "a"))
+    (x, y) = if first == "a" { (1, 2) } else { (2, 1) }
+    expect run_command("{first} {second}{each("", " --true-clocks")}") == CommandResult {
+      stdout: """
+        # thread 1 {first}
+        # thread 2 {second}
+        3 {x}:1 alloc 0x10 8
+        7 {y}:1 free 0x10
+        9 {y}:2 alloc 0x10 8
+        9 {x}:2 free 0x10
+        18 {x}:3 alloc 0x10 1 invented
+        18 {y}:3 free 0x10
+
+        """,
+      stderr: """
+        a:3: invented: alloc 0x10 1 is needed before b:3, and its true size is unknown
+        heapmend: 5 kept (0 moved), 1 invented, 0 left out
+
+        """,
+    }
+  })
+}
+
 // Twelve events from time 100 on, which take any gap before them out of a small window.
 fn churn() -> Text {
   List.filled_by(6, at => "{100 + 20 * at} alloc 0x9000 8\n{110 + 20 * at} free 0x9000\n").join("")
