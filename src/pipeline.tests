@@ -210,7 +210,7 @@ test "if no memory is used twice, ties cost no event and change no time" (seed: 
   expect_plain_output(logs, window)
 }
 
-test "nor do they if thousands tie, even in logs that are longer than the window" {
+test "thousands of ties cost no event either, even in logs that are longer than the window" {
   set_time_limit(120s)
   var rng = random.new(u64(each(0..4)))
   var history = History.fresh(edit rng, 8, 20_000, each(500, 2500))
@@ -269,6 +269,41 @@ test "logs that are kept whole with no doubt are still kept whole with gap lines
 
     expect_plain_output(wary, window)
   }
+}
+
+test "where uses of an address tie in pairs, one lost event costs no good one" {
+  set_time_limit(120s)
+  var rng = random.new(u64(each(0..500)))
+  var history = pooled_history(edit rng)
+  history.tie_in_pairs(edit rng, [0.3, 0.8][rng.below(2)])
+  history.lose_one(edit rng)
+  expect mended(history.logs()).left_out == 0
+  expect mended_with_true_clocks(history.logs(), 100_000).left_out == 0
+}
+
+test "where a clock's correction makes a tie, one lost event costs no good one" {
+  set_time_limit(120s)
+  var rng = random.new(u64(each(0..100)))
+  var history = History.passing(edit rng, 2000, rng.between(100, 100_000))
+  history.lose_one(edit rng)
+  expect mended(history.logs()).left_out == 0
+}
+
+test "where hundreds tie and no memory is used twice, one lost event costs no good one" (
+  seed: u64,
+) {
+  var rng = random.new(seed)
+  var history = fresh_history(edit rng)
+  history.lose_one(edit rng)
+  expect mended(history.logs()).left_out == 0
+}
+
+test "any ties among lost events give the plain version's output" (seed: u64) {
+  var rng = random.new(seed)
+  var history = History.pooled(edit rng, rng.between(2, 4), 200, [1, 3, 10][rng.below(3)])
+  history.tick_every([2, 5, 50][rng.below(3)])
+  logs = lose(history.logs(), rng.between(1, 4), 2, seed).logs
+  expect_plain_output(logs, [16, 100, 100_000][rng.below(3)], has_true_clocks: rng.chance(0.5))
 }
 
 test "a short true history is found whatever its clocks say" (allocator: Allocator, seed: u64) {

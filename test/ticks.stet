@@ -31,9 +31,39 @@ pub fn History.pooled(edit rng: random.Rng, threads: Int, events: Int, turn: Int
   History { threads, acts }
 }
 
+// Two threads pass one block back and forth, 1 to 79 units apart, and the second's clock is ahead.
+pub fn History.passing(edit rng: random.Rng, events: Int, skew: Int) -> History {
+  var now = 0
+  acts = List.filled_by(events, at => {
+    now += rng.between(1, 79)
+    thread = (at + 1) / 2 % 2
+    Act { thread, address: 16, is_alloc: at % 2 == 0, time: now + thread * skew }
+  })
+
+  History { threads: 2, acts }
+}
+
 // Gives each `size` events in a row one time.
 pub fn History.tick_every(edit self, size: Int) {
   for at, edit act in @acts { act.time = at / size }
+}
+
+// Each event ties with the one before by this chance, but no three at one address do.
+pub fn History.tie_in_pairs(edit self, edit rng: random.Rng, chance: F64) {
+  var now = 0, uses = Map<Int, Int>()
+  for edit act in @acts {
+    if uses.get(act.address) == 2 or not rng.chance(chance) {
+      now += rng.between(1, 9)
+      uses.clear()
+    }
+
+    uses.increment(act.address)
+    act.time = now
+  }
+}
+
+pub fn History.lose_one(edit self, edit rng: random.Rng) {
+  @acts[rng.below(@acts.size)].is_lost = true
 }
 
 pub fn History.logs(self) -> List<Text> {
