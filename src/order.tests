@@ -105,6 +105,18 @@ test "at a tie too, a double free doesn't take the next block that's allocated t
   expect ordered(lines, tick: each(2, 100)) == "0 1 2 3 4"
 }
 
+test "a gap that ties with a misfit opens in time for it" {
+  lines = ["0 alloc 0 8", "0 alloc 0 8", "1 alloc 91 1", "1 alloc 92 1", "1 alloc 93 1", "1 gap"]
+  expect ordered(lines, tick: 100) == "0 2 3 4 5 1"
+}
+
+test "ties that hid a loss are reversed, back to its gap" {
+  lines = [
+    "1 gap", "1 alloc 99 1", "0 alloc 0 8", "1 free 0", "0 alloc 0 8", "1 free 0", "0 free 0",
+  ]
+  expect ordered(lines, tick: 2) == "0 1 3 2 5 4 6"
+}
+
 test "a gap that's in doubt is only the last resort" {
   lines = ["2 gap", "0 free 8", "1 alloc 91 1", "1 alloc 92 1", "1 alloc 8 8", "0 free 9"]
   expect ordered(lines, doubts_gaps: true) == "0 2* 3* 4* 1 5"

@@ -50,6 +50,7 @@ pub type Rehearsal {
   // These are empty until a repair needs them. A thread has played all that's before its head.
   next_in_thread: List<u32> = [],
   heads: List<Int> = [],
+  gap_ids: List<Int>? = none,  // The entries that open a gap.
 }
 
 pub data Tangle { from: Int = 0, to: Int = 0 }
@@ -67,6 +68,7 @@ pub fn Rehearsal.load(edit self, show: fn(edit View)) {
   @gap_moves.clear()
   @gap_ends.clear()
   @heads.clear()
+  @gap_ids = none
   show(edit @view)
   @ledger.load(@view.calls)
   @uses.link(@view.picks, @ledger.places, @ledger.by_address.addresses.size + 1)
@@ -124,6 +126,16 @@ pub fn Rehearsal.gap_turns(self) -> List<Int> { @gap_moves.map(move => @turn(mov
 pub fn Rehearsal.all_fit(self) -> Bool { @unfitting.is_empty() }
 
 pub fn Rehearsal.opens_gap(self, id: Int) -> Bool { @call(id).opens_gap() }
+
+// The first few entries that open a gap, from an id on.
+pub fn Rehearsal.next_gaps(edit self, from: Int, count: Size) -> List<Int> {
+  if @gap_ids is none {
+    @gap_ids = List.filled_by(@size(), id => id).filter(id => @opens_gap(id))
+  }
+
+  ids = @gap_ids else panic("they have just been found")
+  copy ids[ids.partition_point(id => id < from)..].first_items(count)
+}
 
 pub fn Rehearsal.last_gap_end(self) -> Int? { @gap_ends.last() else @earlier_gap_end }
 

@@ -4,11 +4,15 @@
 // thread, and whatever those need in turn. If that comes round to a thread that's already waiting,
 // then in any order that works, one of the stuck entries has another partner, or wins a race that
 // it lost. Each such choice becomes a rule for a new trial, and the smallest moves are tried first.
-import ./rehearsal { Manner, Misfit, Move, Rehearsal }
+import ./rehearsal { Manner, Misfit, Move, Partner, Rehearsal }
+import ./ties { excuses, is_at_tie, partners_to_try }
 
 // How far a trial may always pull an entry, and what each rule adds to a trial's cost.
 const short_pull = 8
 const rule_cost = 4
+
+// What it adds to a trial among ties if an event has to be invented.
+const excuse_cost = 16
 
 // Looking into a misfit takes about as long as playing this many entries.
 const misfit_work = 48
@@ -31,9 +35,15 @@ pub data Trial {
 fn is_cheaper(a: Trial, b: Trial) -> Bool { a.cost < b.cost }
 
 pub data Limits {
-  reach: Int,         // How far an entry may move.
-  blur: Int,          // How far any stamp may be off.
-  otherwise: Manner,  // How to play an entry on the way that has no partner.
+  reach: Int,               // How far an entry may move.
+  blur: Int,                // How far any stamp may be off.
+  otherwise: Manner,        // How to play an entry on the way that has no partner.
+  ties_only: Bool = false,  // An entry may then only pass those that have its own time.
+}
+
+fn Limits.distance(self, stage: Rehearsal, from: Int, to: Int) -> Int {
+  if not @ties_only { return to - from }
+  if stage.time(from) == stage.time(to) { 0 } else { @reach + 1 }
 }
 
 type Search {
@@ -140,25 +150,39 @@ fn Search.play(edit self, edit stage: Rehearsal, id: Int, trial: Trial) -> Bool 
       break
     }
 
-    partners = stage.partners(misfit)
+    (partners, excusals) = @choices(edit stage, misfit)
     reversals = @reversals(stage, misfit)
     nearest = partners.first_where(partner => {
       partner.is_ready
-        and partner.id - id <= min(short_pull + trial.cost, @limits.reach)
+        and @limits.distance(stage, id, partner.id) <= min(short_pull + trial.cost, @limits.reach)
         and not @is_waiting(stage, partner.id)
     })
 
     if nearest is some(partner) and @pull(edit stage, partner.id, trial) { continue }
     for partner in partners {
-      if partner != nearest { @suggest(trial, Rule { first: partner.id, then: id }) }
+      if partner != nearest { @suggest(stage, trial, Rule { first: partner.id, then: id }) }
     }
 
-    for rule in reversals { @suggest(trial, rule) }
+    for rule in reversals { @suggest(stage, trial, rule) }
+    for (rule, excused) in excusals { @suggest(stage, trial, rule, excused) }
     return false
   }
 
   _ = @stuck.pop()
   true
+}
+
+// The partners that a misfit may take, and the excuses that it may be given.
+fn Search.choices(
+  self,
+  edit stage: Rehearsal,
+  misfit: Misfit,
+) -> (List<Partner>, List<(Rule, Int)>) {
+  if not @limits.ties_only { return (stage.partners(misfit), []) }
+  cause = stage.cause(misfit) else Int.min_value()
+  has_gap = stage.has_gap_since(cause)
+  excusals = if has_gap { [] } else { excuses(edit stage, misfit, cause) }
+  (partners_to_try(edit stage, misfit, has_gap), excusals)
 }
 
 // The rules that would reverse a race that's in a misfit's way.
@@ -182,6 +206,7 @@ fn Search.reversals(self, stage: Rehearsal, misfit: Misfit) -> List<Rule> {
 
 // How to play a misfit that no order would help, or none if one might.
 fn Search.manner_of(self, stage: Rehearsal, misfit: Misfit, trial: Trial) -> Manner? {
+  if @limits.ties_only { return @manner_among_ties(stage, misfit, trial) }
   if misfit.id == trial.excused { return :forced }
   if misfit.id == @goal { return none }
   if @undone.first_where(move => move.id == misfit.id) is some(move) {
@@ -197,9 +222,24 @@ fn Search.manner_of(self, stage: Rehearsal, misfit: Misfit, trial: Trial) -> Man
   }
 }
 
-fn Search.suggest(edit self, trial: Trial, rule: Rule) {
-  distance = (rule.first - rule.then).abs()
+// Among ties, a misfit is never skipped anew, and only forced if it has a gap.
+fn Search.manner_among_ties(self, stage: Rehearsal, misfit: Misfit, trial: Trial) -> Manner? {
+  cause = stage.cause(misfit) else Int.min_value()
+  has_gap = stage.has_gap_since(cause)
+  if has_gap and misfit.id == trial.excused { return :forced }
+  if @undone.first_where(move => move.id == misfit.id) is some(move) {
+    return if move.manner is :fitting { none } else { move.manner }
+  }
+
+  is_lost = has_gap and misfit.id != @goal and not is_at_tie(stage, misfit, cause)
+  if is_lost { :forced } else { none }
+}
+
+fn Search.suggest(edit self, stage: Rehearsal, trial: Trial, rule: Rule, excused: Int? = none) {
+  distance = @limits.distance(stage, rule.then, rule.first).abs()
   if distance > @limits.reach or trial.rules.has(rule) { return }
-  cost = max(trial.cost, distance) + rule_cost
-  @to_try.push(Trial { rules: trial.rules + [rule], excused: trial.excused, cost }, is_cheaper)
+  is_first_excuse = excused is not none and trial.excused is none
+  cost = max(trial.cost, distance) + rule_cost + if is_first_excuse { excuse_cost } else { 0 }
+  next = Trial { rules: trial.rules + [rule], excused: excused else trial.excused, cost }
+  @to_try.push(next, is_cheaper)
 }

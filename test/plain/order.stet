@@ -7,6 +7,7 @@ import /src/history { Entry }
 import ./pass { Pass }
 import ./rehearsal { Evidence, Manner, Misfit, Rehearsal, address_in }
 import ./repair { Limits, Rule, Trial, max_rewind, near }
+import ./ties { is_at_tie }
 
 // How many entries are played past the end of a batch, so that a race across the cut is seen while
 // it can still be undone.
@@ -38,6 +39,7 @@ pub type Orderer {
   // blame.
   blur: F64 = 0.0,
   saved_work: Int = max_saved_work,
+  saved_for_ties: Int = max_saved_work,
   success_rate: F64 = 1.0,  // A running mean over the searches.
   time: Int = Int.min_value(),
   pub doubts_gaps: Bool = false,  // A misfit is then put down to a gap only if no order helps.
@@ -110,6 +112,7 @@ pub fn Orderer.order(edit self, count: Size) -> List<Entry> {
   require count <= @stage.entries.size
 
   @saved_work = min(@saved_work, max_saved_work) + count * work_per_entry
+  @saved_for_ties = min(@saved_for_ties, max_saved_work) + count * work_per_entry
   end = min(count + overshoot, (count + @stage.entries.size) / 2)
   var pass = Pass.new()
   while pass.next_misfit(edit @stage, end) is some(misfit) { @settle(misfit) }
@@ -120,6 +123,7 @@ pub fn Orderer.order(edit self, count: Size) -> List<Entry> {
 // Plays an entry that doesn't fit, in another order if there is one.
 fn Orderer.settle(edit self, misfit: Misfit) {
   cause = @cause(misfit)
+  if @reorder_ties(misfit, cause) { return }
   has_gap = @stage.has_gap_since(cause)
   otherwise = if has_gap { Manner.forced } else { Manner.skipped }
   may_be_lost = has_gap and not @doubts_gaps
@@ -156,6 +160,23 @@ fn Orderer.settle(edit self, misfit: Misfit) {
   is_played = not has_gap
     and (@stretch_gap(misfit, cause) or @blame_older_gap(misfit, cause) or @blame_later_gap(misfit))
   if not is_played { _ = @stage.play(misfit.id, otherwise) }
+}
+
+// To change the order of equal stamps moves no event. So where a gap might be blamed for a misfit,
+// or just miss it, that comes first. Returns whether it played the misfit.
+fn Orderer.reorder_ties(edit self, misfit: Misfit, cause: Int) -> Bool {
+  is_worth_trying = if @stage.has_gap_since(cause) {
+    is_at_tie(@stage, misfit, cause)
+  } else {
+    @stage.has_gap_since(-@window) or not @stage.next_gaps(misfit.floor, 1).is_empty()
+  }
+
+  if not is_worth_trying or @saved_for_ties <= 0 { return false }
+  limits = Limits { reach: max_rewind, blur: 0, otherwise: :forced, ties_only: true }
+  work = min(@saved_for_ties / 16, max_work_per_repair)
+  outcome = repair.repair(edit @stage, misfit, Trial {}, limits, work)
+  @saved_for_ties -= outcome.work
+  outcome.is_repaired
 }
 
 // How far a stamp can be off, to judge by the others.

@@ -40,6 +40,7 @@ pub type Rehearsal {
   next_in_thread: List<Int> = [],
   allocates: List<Bool> = [],  // This is asked of entries all over the batch, so it's kept compact.
   by_address: Groups,
+  gap_ids: List<Int> = [],  // The entries that open a gap.
   changes: List<Change> = [],
   gap_ends: List<Int> = [],  // The played entries that ended a gap.
 }
@@ -73,6 +74,7 @@ pub fn Rehearsal.load(edit self, take entries: List<Entry>) {
   @by_address = Groups.of(entries.size, id => address_in(entries[id].action))
   @allocates = entries.map(entry => entry.action is :alloc(_))
   @entries = entries
+  @gap_ids = List.filled_by(@entries.size, id => id).filter(id => @opens_gap(id))
 }
 
 // The share of a newly loaded batch that follows another of its kind at the same address.
@@ -89,7 +91,11 @@ pub fn Rehearsal.clash_rate(self) -> F64 {
   F64(clashes) / F64(max(@entries.size, 1))
 }
 
-pub fn Rehearsal.time(self, id: Int) -> Int { @entries[id].time }
+// A gap has the time of the event that it follows, unless it's the first entry of its thread.
+pub fn Rehearsal.time(self, id: Int) -> Int {
+  if @entries[id].action is not :gap(_) { return @entries[id].time }
+  (@entries[..id].last_where(entry => entry.source.thread == @thread(id)) else @entries[id]).time
+}
 
 pub fn Rehearsal.thread(self, id: Int) -> Size { @entries[id].source.thread }
 
@@ -102,6 +108,11 @@ fn Rehearsal.turn(self, id: Int) -> Int {
 
 pub fn Rehearsal.opens_gap(self, id: Int) -> Bool {
   @entries[id].action is :gap(lost) and lost != 0
+}
+
+// The first few entries that open a gap, from an id on.
+pub fn Rehearsal.next_gaps(self, from: Int, count: Size) -> List<Int> {
+  copy @gap_ids.filter(id => id >= from).first_items(count)
 }
 
 pub fn Rehearsal.last_gap_end(self) -> Int? { @gap_ends.last() else @earlier_gap_end }
