@@ -118,7 +118,10 @@ fn Merger.fall_back_on_stamps(edit self, edit history: Excerpt) {
 fn Merger.cheaper_history(self, view: View, history: Excerpt) -> Excerpt? {
   cost = cost_of(history, @window.logs.size)
   if cost.left_out == 0 { return none }
-  as_stamped = view.excerpt(view.picks)
+  var orderer = Orderer.new(@window.logs.size, view.size())
+  orderer.may_move = false
+  orderer.load((edit shown) => { shown = view })
+  as_stamped = orderer.order(view.size())
   other = cost_of(as_stamped, @window.logs.size)
   saved = cost.left_out - other.left_out
   is_cheaper = saved > 0 and other.invented - cost.invented <= max_inventions_per_save * saved

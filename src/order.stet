@@ -43,6 +43,7 @@ pub type Orderer {
   success_rate: F64 = 1.0,  // A running mean over the searches.
   time: Int = Int.min_value(),
   pub doubts_gaps: Bool = false,  // A misfit is then put down to a gap only if no order helps.
+  pub may_move: Bool = true,      // If not, it only changes the order of ties.
 
   // The dry run's first misfits, for as long as it played them as `order` would, each as its floor
   // and the blur after it. Its first `agreed_moves` stand, and take a pass to `agreed_until`.
@@ -206,6 +207,11 @@ fn Diagnosis.next_blur(self, blur: F64, is_repaired: Bool) -> F64 {
 fn Orderer.settle(edit self, misfit: Misfit) {
   cause = @cause(misfit)
   if @reorder_ties(misfit, cause) { return }
+  if not @may_move {
+    _ = @stage.play(misfit.id, last_resort(@stage.has_gap_since(cause)))
+    return
+  }
+
   diagnosis = @diagnose(misfit, cause, @blur, @doubts_gaps)
   is_repaired = diagnosis.limits is some(limits) and @repair(misfit, Trial {}, limits)
   @blur = diagnosis.next_blur(@blur, is_repaired)

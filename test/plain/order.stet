@@ -43,6 +43,7 @@ pub type Orderer {
   success_rate: F64 = 1.0,  // A running mean over the searches.
   time: Int = Int.min_value(),
   pub doubts_gaps: Bool = false,  // A misfit is then put down to a gap only if no order helps.
+  pub may_move: Bool = true,      // If not, it only changes the order of ties.
 }
 
 pub fn Orderer.new(thread_count: Size, window: Size) -> Orderer {
@@ -124,6 +125,11 @@ pub fn Orderer.order(edit self, count: Size) -> List<Entry> {
 fn Orderer.settle(edit self, misfit: Misfit) {
   cause = @cause(misfit)
   if @reorder_ties(misfit, cause) { return }
+  if not @may_move {
+    _ = @stage.play(misfit.id, if @stage.has_gap_since(cause) { :forced } else { :skipped })
+    return
+  }
+
   has_gap = @stage.has_gap_since(cause)
   otherwise = if has_gap { Manner.forced } else { Manner.skipped }
   may_be_lost = has_gap and not @doubts_gaps

@@ -95,7 +95,10 @@ fn Merger.hides_jitter(self, offsets: [Offset]) -> Bool {
 // to the stamps' own order if that keeps more events, and not just by leaning on a gap with no end.
 fn Merger.fall_back_on_stamps(edit self, edit history: List<Entry>) {
   offsets = replace(edit @window.offsets, List.filled(@window.logs.size, 0))
-  as_stamped = @window.merged()
+  var orderer = Orderer.new(@window.logs.size, history.size)
+  orderer.may_move = false
+  orderer.load(@window.merged())
+  as_stamped = orderer.order(history.size)
   (cost, other) = (cost_of(history, @window.logs.size), cost_of(as_stamped, @window.logs.size))
   saved = cost.left_out - other.left_out
   if cost != Cost { left_out: 0, invented: 0 } and @whole_history() is some(whole) {
