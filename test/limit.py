@@ -6,11 +6,13 @@ import pathlib
 import random
 import re
 import subprocess
+import sys
 
 from helpers import left_out, write_logs
 
-README = (pathlib.Path(__file__).parent.parent / "README.md").read_text()
-COMMANDS = re.findall(r"(awk '[^']*') LOG\.\.\.", README)
+EVENTS = 300_000
+TOP = pathlib.Path(__file__).parent.parent
+COMMANDS = re.findall(r"(awk '[^']*') LOG\.\.\.", (TOP / "README.md").read_text())
 
 
 def is_within(names):
@@ -19,11 +21,11 @@ def is_within(names):
     return answers == {"within"}
 
 
-def cleaning_up(rng, skew):
+def cleaning_up(rng, skew, is_busy=False):
     """A worker reuses its own blocks, oldest first, and loses 0.5% of its events. Then the main
-    thread frees what's left."""
+    thread frees what's left. If it `is_busy`, it has used a block of its own meanwhile."""
     worker, live, spare = [], [], []
-    for at in range(300_000):
+    for at in range(EVENTS):
         if live and rng.random() < 0.5:
             spare.append(live.pop(rng.randrange(len(live))))
             call = f"free {spare[-1]:#x}"
@@ -34,7 +36,9 @@ def cleaning_up(rng, skew):
             worker.append("gap 100\n")
         if not 19_500 <= at % 20_000 < 19_600:
             worker.append(f"{40 * at + skew} {call}\n")
-    return [[f"{40 * at} free {block:#x}\n" for at, block in enumerate(live, 300_000)], worker]
+    own = [f"{40 * at} {call}\n" for at in range(0, EVENTS, 500) for call in ("alloc 0x1 1", "free 0x1")]
+    frees = [f"{40 * at} free {block:#x}\n" for at, block in enumerate(live, EVENTS)]
+    return [own * is_busy + frees, worker]
 
 
 def expect_figure(logs, label):
@@ -49,3 +53,14 @@ def expect_figure(logs, label):
 
 
 expect_figure(cleaning_up(random.Random(3), 100_000), "the second review's")
+
+for seed in range(7, 13):
+    shape = [20_000, 100_000, 600_000][seed % 3], seed % 2 == 1
+    expect_figure(cleaning_up(random.Random(seed), *shape), (seed, *shape))
+
+# The limit mustn't get out of this by excluding a busy server.
+for seed in range(1, 4):
+    shape = ["--events=200000", "--loss=0.003", f"--seed={seed}"]
+    subprocess.run([sys.executable, TOP / "bench" / "make_logs.py", "busy", *shape], check=True)
+    logs = [path.read_text().splitlines(True) for path in sorted(pathlib.Path("busy").iterdir())]
+    assert expect_figure(logs, f"busy server {seed}")
