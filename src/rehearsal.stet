@@ -312,6 +312,11 @@ pub fn Rehearsal.ties(self, id: Int, other: Int) -> Bool {
   @time(id) == @time(other) and @thread(id) != @thread(other)
 }
 
+// This is far quicker than a look through an address's uses.
+fn Rehearsal.shares_its_time(self, id: Int) -> Bool {
+  [id - 1, id + 1].any(other => 0 <= other < @size() and @time(other) == @time(id))
+}
+
 // Whether another thread's next entry at a misfit's address has the same time as it.
 pub fn Rehearsal.ties_with_next_use(self, misfit: Misfit) -> Bool {
   @uses_to_come(misfit).first() is some(next) and @ties(next, misfit.id)
@@ -336,7 +341,7 @@ pub fn Rehearsal.robbed(self, misfit: Misfit) -> Int? {
 // The next allocation at a free's address, if the two tie. If another free needs it too, this one
 // gives way where a gap may have lost its own, or its thread has just freed that address.
 pub fn Rehearsal.tied_allocation(self, misfit: Misfit) -> Int? {
-  if @is_alloc(misfit.id) { return none }
+  if @is_alloc(misfit.id) or not @shares_its_time(misfit.id) { return none }
   allocation = try @uses_to_come(misfit).first_where(use => @is_alloc(use))
   if not @ties(allocation, misfit.id) { return none }
   if @robbed(misfit) is none { return allocation }
