@@ -142,6 +142,18 @@ these hold:
 5. **The threads don't crowd around a few blocks.** Dozens of threads that pass a few hundred blocks
    around are outside the limit.
 6. **No clock jumps, and no stamp is wild.**
+7. **If a log has a gap, no thread cleans up after another,** as a main thread does when it frees the
+   blocks that a worker left. Take it that one does if it has 16 frees running of blocks that it didn't
+   allocate, whatever it allocates in between. The consumer of a queue counts too.
+
+       awk 'FNR == 1 { run = 0 } $1 == "gap" { gaps = 1 } $2 == "alloc" { own[FILENAME, $3] = 1 }
+            $2 == "free" { run = own[FILENAME, $3] ? 0 : run + 1; own[FILENAME, $3] = 0 }
+            run >= 16 { cleans = 1 } END { print gaps && cleans ? "outside" : "within" }' LOG...
+
+8. **The clock is fine enough.** Count the events that all the threads together log in one tick, at
+   their busiest. That's at most 10 if the clocks are true, and on average at most 1 if they're skewed.
+   At 25 events a microsecond, a tick may be 400 or 40 nanoseconds. A true clock may be as coarse as
+   you like if the logs fit in the window, nothing was lost and no memory is used twice.
 
 Within it, expect skew to cost no event if one was lost or none, and at most one for each 100 lost
 otherwise. Expect a gap line where nothing was lost to cost none. That's on top of what true clocks
@@ -152,8 +164,12 @@ It often does better: a simulated server and most captures of a real allocator, 
 threads and 5 ms of skew, met those figures at the default window. But the search is bounded, so a
 contradiction can be a false alarm, and the limit comes from simulation and isn't proved. Where
 threads take their blocks from one shared pool, a few in 100 long simulated runs lost events, and one
-of 900 threads lost a quarter of them. So did a capture of a real allocator with 200 threads. A
-contradiction that goes away with a larger `--window` was a false alarm.
+of 900 threads lost a quarter of them. So did a capture of a real allocator with 200 threads.
+
+A contradiction that goes away with a larger `--window` was a false alarm. **But a false alarm can
+outlast any `--window`,** and a larger one can even bring it on. That's so of a coarse clock's, and of
+those where a thread cleans up after another. A worker lost 0.5% of its events, the last of them just
+before it ended, and in half of 30 skewed runs its main thread had up to 137 false double frees.
 
 Where 44 threads passed the same 250 blocks around, one size of block and one at a time, it left out
 up to about 1,050 of 200,000 events. That happens with no gap at all, and a gap line changes how many.
