@@ -1,12 +1,7 @@
 # Notes
 
 ## Open questions about the spec
-- `--from` is to skip all that comes before TIME, and to keep every later line. But a later line may
-  free a block from the warm-up, and the trace has to replay (rule 2). So that block's allocation is
-  kept, though it's before TIME. Is that wanted, or should a trace with `--from` not have to replay?
-- If the logs go on for more than a window after TIME, a block that's live then is kept even if it's
-  never freed. Knowing that would take a second reading, which a pipe rules out, or memory that grows
-  with the logs (rule 6), or a temporary copy of the trace. Are fewer lines worth such a file?
+None.
 
 ## Rules that must always hold
 1. Each thread's recorded events appear in the trace in the order that it logged them.
@@ -23,7 +18,8 @@
 7. Within the limit that README.md gives, fixed skew is expected to cost no event if at most one was
    lost, and otherwise at most one for each 100 lost. Those figures aren't promised. Dozens of threads
    that pass a few hundred blocks around are outside the limit, as are shared pools, many short gaps,
-   clocks that jump and wild stamps.
+   clocks that jump, wild stamps, coarse clocks, and a thread that cleans up after another if a log has
+   a gap.
 8. Within that limit, a gap line where nothing was lost is expected to cost no event. That isn't
    promised either.
 9. A double free that no order and no gap explains is listed as a contradiction.
@@ -39,11 +35,21 @@
     lines change between the two readings, the run stops with exit code 2, and breaks no rule before that.
 15. With `--from`, every line that the trace would have from TIME on is still there, unchanged and in the
     same order. The other doubts, the summary and the exit code are those of the whole run.
+16. How a log is split into writes never changes the outputs.
+17. If the logs fit in the window, the clocks are true, nothing is lost and no memory is used twice, ties
+    cost no event. Logs fit if they have no more events than `--window`, however many gap lines they have.
+18. If the logs fit in the window, and without their gap lines would be kept whole with nothing moved and
+    no clock corrected, then with them nothing is invented or left out.
 
 ## Other rules
 - A real bug is mended if some history would explain it. A double free after a gap gets an invented
   allocation, and one that's soon followed by another thread's lasting allocation of that address
   moves the allocation or its clock. These are listed as doubts, but not as contradictions.
+- If both frees of a double free could take an allocation that ties with the first, the second is listed.
+  But a free that follows its own thread's free of that address doesn't take another free's allocation,
+  unless a gap opens in time to make up for it.
+- Other orders of equal stamps are tried before an event is invented or left out, whether the stamps tie
+  as they are or once they're corrected. Where memory is reused, that search is bounded and can fail.
 - A block of size 0 takes up one byte. Address 0 is like any other, so don't log `free(NULL)` or a
   failed allocation.
 - An invented allocation has size 1, the least that its free implies.
@@ -68,8 +74,9 @@
 - A clock correction is listed only once an event is written with it.
 - If the logs fit in the window, and moving single events would do, the clocks aren't moved more than
   16 times as far as those events would be.
-- If the logs fit in the window, and their stamps as they are would leave out fewer events, no clock
-  is corrected and no event is moved. That may cost up to 16 more inventions for each event it saves.
+- If the logs fit in the window, and their stamps as they are would leave out fewer events once their
+  ties are settled, no clock is corrected and no event is moved. That may cost up to 16 more inventions
+  for each event it saves.
 - A thread that frees four or more blocks which aren't live, and few that are, is held back in case
   their allocations are still unread. That happens at most 16 times to a thread, and shifts its clock
   even if the frees turn out to be real bugs. It takes more such frees if gaps could explain some, and

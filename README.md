@@ -21,7 +21,9 @@ syncing an output, the run has to wait for that first.
 ## The logs
 Give it one file or pipe for each thread. Times are whole numbers below 2^62, in any one unit.
 Addresses and sizes have 64 bits, in decimal or `0x` hex, and `#` starts a comment. Each pipe needs a
-writer of its own: one program that writes to several in turn can hang the run.
+writer of its own: one program that writes to several in turn can hang the run. How a log is split into
+writes never changes the outputs. Written one at a time, a line takes about 10 microseconds of processor
+time.
 
 | Line | Meaning |
 |-|-|
@@ -94,8 +96,9 @@ about 150 bytes more.
 It reads `--window` events ahead, 262,144 by default, and holds back at least as many so that it can
 still invent an event among them. Without `--far-gaps`, memory levels off however long the logs are: at
 about 90 MB for a busy server, 190 MB where no address is used twice, and 300 to 360 MB where nearly
-every event is a doubt. Live blocks add about 200 bytes each, and a line is held whole, however long it
-is. A window that fills with over four billion events stops the run.
+every event is a doubt. Two gap lines after every event can take 570 MB. Live blocks add about 200 bytes
+each, and a line is held whole, however long it is. A window that fills with over four billion events
+stops the run.
 
 On four cores, 20 million events of a busy server with skew and gaps take 0.6 to 3 seconds.
 `bench/make_logs.py` writes such logs. Where no address is used twice, expect about 2 million events a
@@ -185,10 +188,24 @@ middle of a run of 600,000 cost up to 3,000, and a wild first stamp up to 21,000
 With true clocks, a gap that has left the window explains nothing, unless you use `--far-gaps`. Lost
 events can cost good ones in two more ways:
 - Events are invented one need at a time. That can use up a gap's room, or miss that a block was freed
-  and allocated again within a gap. It cost an event or two in 1 of 40 simulated runs of 20,000.
+  and allocated again within a gap. It cost an event or two in 1 of 40 simulated runs of 20,000. It can
+  also excuse a free into the middle of a block, and then blame that block's own free.
 - If the logs are longer than the window, the losses can pass for skew. At `--window 8192`, 15 of 2,500
   simulated runs did worse than their stamps alone would have, by up to 245 of 40,000 events. All were
   outside the limit. Heavy losses do so at the default window too, as the next section shows.
+
+## Stamps that tie
+Events of different threads that have the same time may go in any order, and none is called `moved` for
+that. If the logs fit in the window, which is to say that they have no more events than `--window`:
+- Ties cost no event if the clocks are true, nothing was lost and no memory is used twice.
+- If the logs would be kept whole without their gap lines, with nothing moved and no clock corrected,
+  then with those lines nothing is invented or left out.
+
+**Where memory is reused, the order of many ties is a guess,** and good events can be left out, with
+`--true-clocks` too. With a clock that counts milliseconds, 332 of a busy server's 200,000 events were.
+So were 57,634 of a real capture's 480,119, and none when it counted microseconds. A lost event among
+many ties at its address can cost a good one too. Skewed clocks that tick out of step do worse: two
+threads with microsecond ticks lost 141 of 1,000 events. So log the finest clock that you have.
 
 ## Clocks that are true
 The logs can't always show whether their clocks are true. Use `--true-clocks` if you know that they
@@ -273,10 +290,11 @@ The text is made in parts, and every run checks that each part reaches the write
 
 **None of this proves that the history is the true one, or that a contradiction is a real bug.** The
 audit would accept a run that left out every event, or that got every time wrong. Good events are
-sometimes left out, even with true clocks, and REVIEWS.md has examples.
+sometimes left out, even with true clocks, as the sections above say.
 
 **Only tested:**
-- Which events are moved, invented or left out, the clock offsets and the trace's times.
+- Which events are moved, invented or left out, the clock offsets and the trace's times. That includes
+  the rules on ties.
 - The reason that a contradiction gives, every other kind of doubt, and the trace's header.
 - Reading files and pipes, passing the logs' copy to the audit, writing the outputs, and the exit code.
 - That a bad line stops the run, that a cut last line doesn't, and that the checks above never have to.
@@ -291,6 +309,10 @@ sometimes left out, even with true clocks, and REVIEWS.md has examples.
   They also compare the output, byte for byte, with that of a plain version of the program.
 - The four stages run in over 100 simulated orders with their queues small, and under faults.
   test/pipes.py sends the built program long logs in bursts, on one core and on several.
+- test/dripping.py limits the time that logs may take in very small writes, or with gap lines in a row.
+- Drawn histories with coarse clocks check the rules on ties, with double frees, with idle gaps and
+  with a lost event.
+- test/limit.py runs the limit's two commands, and checks its figure where both say `within`.
 - test/true_clocks.py checks every stamp of the ring buffer's logs above. Other tests check them for
   drawn logs whose clocks are said to be true, and cut drawn logs at any byte.
 - test/signals.py sends each signal during a long search and while the run waits for each kind of pipe,
@@ -301,7 +323,7 @@ sometimes left out, even with true clocks, and REVIEWS.md has examples.
 - With `--from`, drawn logs are compared with a run without it, and with the plain version.
   test/warm_up.py compares the two runs for a million events.
 - test/large_blocks.py limits the time that a large block over 100,000 small ones may take.
-- test/memory.py checks that memory stays level up to 3 million lines, for eleven shapes of log at a
+- test/memory.py checks that memory stays level up to 3 million lines, for twelve shapes of log at a
   small window, five with `--far-gaps` and one with `--from`, and that the two costliest stay under 400 MB
   at the default one. Longer runs, and all of the times above, were measured by hand.
 
@@ -323,6 +345,8 @@ src/pipeline.stet runs four stages, each on a core of its own.
    - Failing that, `clocks` and `alignment` estimate offsets. They can give the solver a start too.
    - `order`, `repair` and `rehearsal` settle the order. They play rows on a `ledger` of the heap, and
      `uses` links those that have the same address.
+   - A `pass` lets a free wait for an allocation that ties with it, and `ties` tells `repair` what to try
+     among equal stamps near a gap. `gapless` tries the logs without their gap lines.
 3. **Mending.** `mend` and `gaps` invent events or leave them out. `report` offers each to a `sheet`,
    which asks the `audit`. That replays the heap on `plots`, which a `registry` finds. `warm_up`
    then keeps the events that `--from` skips off the sheet.

@@ -1,4 +1,7 @@
 # Reviews
+Each review describes the program as it was then. Their bugs have since been fixed, but for ties where
+memory is reused, and a thread that cleans up after another. README.md's limit now excludes those two.
+The known gaps stay as limits.
 
 ## 2027-01-09, at f2c957a
 **Tried, and found right:**
