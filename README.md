@@ -309,7 +309,8 @@ sometimes left out, even with true clocks, as the sections above say.
   They also compare the output, byte for byte, with that of a plain version of the program.
 - The four stages run in over 100 simulated orders with their queues small, and under faults.
   test/pipes.py sends the built program long logs in bursts, on one core and on several.
-- test/dripping.py limits the time that logs may take in very small writes, or with gap lines in a row.
+- test/dripping.py and test/split_writes.py limit the time that logs may take in very small writes, or with
+  gap lines in a row.
 - Drawn histories with coarse clocks check the rules on ties, with double frees, with idle gaps and
   with a lost event.
 - test/limit.py runs the limit's two commands, and checks its figure where both say `within`.
